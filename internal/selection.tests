@@ -1,0 +1,49 @@
+import random
+
+fn points_of(rows: [List<Int>]) -> Points {
+  Points.new(rows.size, rows[0].size, (row, sensor) => F32(rows[row][sensor]))
+}
+
+// Measures every row against every chosen one, in whole numbers.
+fn plain_choose(rows: [List<Int>], required: [Size], limit: Size) -> List<Size> {
+  var chosen = copy required
+  while chosen.size < limit {
+    var farthest: Size = 0, widest = 0
+    for at, row in rows {
+      var gap = Int.max_value()
+      for other in chosen {
+        var distance = 0
+        for sensor, value in row { distance += (value - rows[other][sensor]).pow(2) }
+        gap = min(gap, distance)
+      }
+
+      if gap > widest { (farthest, widest) = (at, gap) }
+    }
+
+    if widest == 0 { break }
+    chosen.push(farthest)
+  }
+
+  chosen
+}
+
+test "a rare state is remembered before a second common one" {
+  rows: List<List<Int>> = [[0, 0], [1, 0], [0, 1], [1, 1], [50, 50], [100, 100]]
+  expect choose(points_of(rows), [0, 5], 3) == [0, 5, 4]
+}
+
+test "copies of a remembered state take no room" {
+  rows: List<List<Int>> = [[0, 0], [7, 7], [0, 0], [3, 3], [7, 7], [3, 3]]
+  expect choose(points_of(rows), [0, 1], 6) == [0, 1, 3]
+}
+
+test "skipping clusters never changes the choice" (seed: u32) {
+  var rng = random.new(seed)
+  sensor_count = 1 + rng.below(18)
+  levels = 2 + rng.below(30)
+  rows =
+    List.filled_by(2 + rng.below(50), _ => List.filled_by(sensor_count, _ => rng.below(levels)))
+  required: List<Size> = [rows.size - 1, 0]
+  limit = 2 + rng.below(20)
+  expect choose(points_of(rows), required, limit) == plain_choose(rows, required, limit)
+}
