@@ -1,0 +1,88 @@
+import random
+
+fn memory_of(rows: [List<F32>]) -> Memory {
+  Memory.new(rows.size, rows[0].size, (row, sensor) => rows[row][sensor])
+}
+
+fn predictions(rows: [List<F32>], state: [F32?], ignored_row: Size? = none) -> List<F32> {
+  memory = memory_of(rows)
+  var workspace = memory.workspace(), predicted = List.filled(state.size, F32(0))
+
+  // A workspace is reused, so what an earlier call left in it mustn't matter.
+  memory.predict(List.filled(state.size, some(F32(77))), none, edit workspace, edit predicted)
+  memory.predict(state, ignored_row, edit workspace, edit predicted)
+  predicted
+}
+
+// Predicts one sensor from scratch, in double precision.
+fn plain_prediction(rows: [List<F32>], state: [F32?], sensor: Size) -> F64 {
+  var distances = List<F64>()
+  for row in rows {
+    var distance = 0.0
+    for other, value in state {
+      if other != sensor and value is some(x) { distance += (F64(x) - F64(row[other])).powi(2) }
+    }
+
+    distances.push(distance)
+  }
+
+  nearest = distances.min() else panic("there's always a row")
+  var sum = 0.0, weights = 0.0
+  for at, row in rows {
+    excess = (distances[at] - nearest) / (2.0 * (nearest + F64(state.size)))
+    weight = max(1.0 - excess, 0.0).powi(4)
+    sum += weight * F64(row[sensor])
+    weights += weight
+  }
+
+  sum / weights
+}
+
+fn any_rows(edit rng: random.Rng) -> List<List<F32>> {
+  sensor_count = 2 + rng.below(7)
+  List.filled_by(2 + rng.below(50), _ => List.filled_by(sensor_count, _ => F32(rng.float() * 20.0)))
+}
+
+fn any_state(edit rng: random.Rng, sensor_count: Size) -> List<F32?> {
+  List.filled_by(sensor_count, _ => if rng.chance(0.1) {
+    none
+  } else {
+    some(F32(rng.float() * 24.0))
+  })
+}
+
+test "a sensor is predicted from the rows that match the other sensors" {
+  rows: List<List<F32>> = [[0.0, 100.0], [50.0, 300.0], [100.0, 900.0]]
+  expect predictions(rows, [50.0, 900.0]) == [100.0, 300.0]
+  expect predictions(rows, [25.0, none]) == [50.0, 200.0]
+}
+
+test "the vector loops agree with the plain version" (seed: u32) {
+  var rng = random.new(seed)
+  rows = any_rows(edit rng)
+  state = any_state(edit rng, rows[0].size)
+  for sensor, predicted in predictions(rows, state) {
+    expect F64(predicted).is_near(plain_prediction(rows, state, sensor), 1e-4)
+  }
+}
+
+test "ignoring a row is like never having had it" (seed: u32) {
+  var rng = random.new(seed)
+  rows = any_rows(edit rng)
+  ignored = rng.below(rows.size)
+  state = rows[ignored].map(value => some(value))
+  others = rows[..ignored] + rows[ignored + 1..]
+  for sensor, predicted in predictions(rows, state, ignored) {
+    expect F64(predicted).is_near(plain_prediction(others, state, sensor), 1e-4)
+  }
+}
+
+test "a sensor's own value doesn't change one bit of its prediction" (seed: u32, value: F32?) {
+  var rng = random.new(seed)
+  rows = any_rows(edit rng)
+  var state = any_state(edit rng, rows[0].size)
+  sensor = rng.below(state.size)
+  before = predictions(rows, state)[sensor]
+  state[sensor] = value
+  expect predictions(rows, state)[sensor].bits() == before.bits()
+}
