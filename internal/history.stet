@@ -1,11 +1,17 @@
 // Checks a healthy history, which has a row for each moment and a column for each sensor, and finds
 // each sensor's extremes in it.
 
-pub type HistoryError = empty | too_few_sensors | wrong_row_size(Size) | not_finite(Size, Size)
+pub type HistoryError =
+  | empty
+  | too_few_sensors
+  | wrong_row_size(Size)
+  | not_finite(Size, Size)
+  | never_changes
 
 HistoryError is Shown {
   fn text(self) -> Text {
     match self {
+      :never_changes => "every row of the history is the same"
       :empty => "the history has no rows"
       :too_few_sensors => "a sensor is predicted from the others, so there have to be at least two"
       :wrong_row_size(row) => "row {row} of the history isn't the same size as row 0"

@@ -5,7 +5,8 @@ const lanes = 16
 
 // A row has no weight once its squared distance exceeds the nearest row's by this many times the
 // sum of that distance and the number of sensors. The blend therefore widens where rows are sparse.
-const bandwidth: F32 = 2.0
+// Of 1, 2, 4, 8 and 16, this did best overall on simulated machines with 4 to 200 sensors.
+const bandwidth: F32 = 4.0
 
 // Stored a sensor at a time, so that a vector holds one sensor of several rows. Each column is
 // padded to whole vectors with copies of its last row.

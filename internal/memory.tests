@@ -29,7 +29,7 @@ fn plain_prediction(rows: [List<F32>], state: [F32?], sensor: Size) -> F64 {
   nearest = distances.min() else panic("there's always a row")
   var sum = 0.0, weights = 0.0
   for at, row in rows {
-    excess = (distances[at] - nearest) / (2.0 * (nearest + F64(state.size)))
+    excess = (distances[at] - nearest) / (4.0 * (nearest + F64(state.size)))
     weight = max(1.0 - excess, 0.0).powi(4)
     sum += weight * F64(row[sensor])
     weights += weight

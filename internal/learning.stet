@@ -1,0 +1,93 @@
+// Makes a model from a healthy history.
+import random
+import ./history { Extremes, HistoryError }
+import ./model { Model }
+import ./selection { Points }
+import ./sensor { Sensor }
+
+// The spreads are measured on about this many rows, which pins them to within a few percent.
+const sample_size = 4096
+
+pub type Share = F64 where 0.0 < it <= 1.0
+
+pub data Options {
+  // The most states to remember. Twice the number of sensors is always enough to learn with.
+  row_limit: Size = 512,
+  // How far one sensor can be from a state that the reading resembles, as a share of its range.
+  reach: Share = 0.2,
+}
+
+pub data RowLimitTooSmall { needed: Size }
+
+RowLimitTooSmall is Shown {
+  fn text(self) -> Text {
+    "row_limit has to be at least {@needed}, to hold the sensors' extremes"
+  }
+}
+
+pub fn learn(rows: [List<F32>], options: Options) -> Model {
+  sensor_count = history.check(rows)
+  extremes = history.find_extremes(rows)
+  required = extreme_rows(extremes)
+  if required.size < 2 { fail HistoryError.never_changes }
+  if required.size > options.row_limit { fail RowLimitTooSmall { needed: required.size } }
+
+  // What's similar depends on the spreads, which come from predicting, so a draft goes first.
+  sample = (required + sampled_rows(rows.size)).map(row => rows[row])
+  guessed = List.filled_by(sensor_count, at => {
+    Sensor.new(rows[extremes[at].lowest_row][at], rows[extremes[at].highest_row][at])
+  })
+
+  first_rows: List<Size> = List.filled_by(required.size, row => row)
+  draft = model.new(guessed, remember(sample, guessed, first_rows, options.row_limit))
+  sensors = calibrate(draft, sample, options.reach).map(each => each.counted_in_spreads())
+
+  states = remember(rows, sensors, required, options.row_limit)
+  model.new(calibrate(model.new(sensors, states), sample, options.reach), states)
+}
+
+fn extreme_rows(extremes: [Extremes]) -> List<Size> {
+  var rows = List<Size>()
+  for found in extremes {
+    rows.push_unique(found.lowest_row)
+    rows.push_unique(found.highest_row)
+  }
+
+  rows
+}
+
+// Takes a row from each stretch of the history. A fixed step could fall in time with a daily cycle.
+fn sampled_rows(row_count: Size) -> List<Size> {
+  count = min(row_count, sample_size)
+  var rng = random.new(0)
+  List.filled_by(count, at => {
+    start = at * row_count / count
+    start + rng.below((at + 1) * row_count / count - start)
+  })
+}
+
+fn remember(
+  rows: [List<F32>],
+  sensors: [Sensor],
+  required: [Size],
+  limit: Size,
+) -> List<List<F32>> {
+  points = Points.new(rows.size, sensors.size, (row, at) => sensors[at].scale(rows[row][at]))
+  selection.choose(points, required, limit).map(row => rows[row])
+}
+
+// Measures how well each sensor is predicted. A row that's remembered isn't allowed to predict
+// itself, which would make the model look better than it'll be on new readings.
+fn calibrate(draft: Model, sample: [List<F32>], reach: Share) -> List<Sensor> {
+  var squares = List.filled(draft.sensors.size, 0.0), workspace = draft.workspace()
+  for row in sample {
+    state = List.filled_by(row.size, at => some(draft.sensors[at].scale(row[at])))
+    for at, expected in draft.predict(state, edit workspace, draft.states.find(row)) {
+      squares[at] += (F64(row[at]) - F64(expected)).powi(2)
+    }
+  }
+
+  List.filled_by(squares.size, at => {
+    draft.sensors[at].calibrated((squares[at] / F64(sample.size)).sqrt(), reach)
+  })
+}

@@ -1,0 +1,58 @@
+// What's known of one sensor from its healthy history.
+
+// However well a sensor is predicted, its spread is taken to be at least this share of its range.
+const least_spread = 0.001
+
+// Before anything has been predicted, a spread is guessed to be this share of the range.
+const guessed_spread = 0.03
+
+// A sensor's reach is widened to this many spreads, so that noise alone doesn't exceed it.
+const spreads_in_reach = 8.0
+
+// The arithmetic is in F64, where no difference between two finite readings can overflow.
+pub type Sensor {
+  pub readonly low: F32,
+  pub readonly high: F32,
+  // The root mean square of a healthy reading's difference from its expected value.
+  pub readonly spread: F64,
+  // How far a reading can be from a remembered state's, and still resemble it.
+  pub readonly reach: F64,
+  // The memory counts this sensor in these units, from `low`.
+  unit: F64,
+}
+
+pub fn Sensor.new(low: F32, high: F32) -> Sensor {
+  range = F64(high) - F64(low)
+
+  // A sensor that never moved is 0 in every row, whatever its unit.
+  spread = if range == 0.0 { 1.0 } else { guessed_spread * range }
+  Sensor { low, high, spread, reach: range, unit: spread }
+}
+
+fn Sensor.range(self) -> F64 { F64(@high) - F64(@low) }
+
+// Takes in a spread that was measured. `reach` is a share of the healthy range.
+pub fn Sensor.calibrated(self, spread: F64, reach: F64) -> Sensor {
+  if @range() == 0.0 { return self }
+  Sensor {
+    ..self,
+    spread: max(spread, least_spread * @range()),
+    reach: min(max(reach * @range(), spreads_in_reach * spread), @range()),
+  }
+}
+
+// Counts the sensor in spreads, so that one that's mostly noise has little say in what's similar.
+pub fn Sensor.counted_in_spreads(self) -> Sensor { Sensor { ..self, unit: @spread } }
+
+pub fn Sensor.scale(self, value: F32) -> F32 { F32((F64(value) - F64(@low)) / @unit) }
+
+// A blend of remembered values lies between them, so the clamp only takes off rounding.
+pub fn Sensor.unscale(self, blend: F32) -> F32 {
+  F32((F64(@low) + F64(blend) * @unit).clamp(F64(@low), F64(@high)))
+}
+
+// Returns none for a value that's out of every remembered state's reach, or isn't a number. It says
+// nothing about which state is nearest, and would swamp the sensors that do.
+pub fn Sensor.comparable(self, value: F32) -> F32? {
+  if F64(@low) - @reach <= F64(value) <= F64(@high) + @reach { @scale(value) } else { none }
+}

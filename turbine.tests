@@ -1,0 +1,86 @@
+import random
+import ./demo/plant { Plant }
+
+// Readings from all over the plant's range of load and weather.
+fn survey(seed: Int, count: Size) -> List<List<F32>> {
+  var machine = Plant.new(seed), rng = random.new(seed)
+  List.filled_by(count, _ => machine.read_at(80.0 + 90.0 * rng.float(), 30.0 * rng.float() - 5.0))
+}
+
+const learned = learn(survey(1, 600), Options { row_limit: 128 }) catch e { panic("{e}") }
+
+// Any finite numbers at all, three to a row.
+fn finite_rows(values: [(F32, F32, F32)]) -> List<List<F32>> {
+  rows: List<List<F32>> = values.map(((a, b, c)) => [a, b, c])
+  rows.filter(row => row.all(value => value.is_finite())) + [[0.0, 1.0, 2.0], [1.0, 1.0, 2.0]]
+}
+
+test "learning refuses what it can't learn from" {
+  expect learn([]) fails HistoryError.empty
+  expect learn([[1.0, 2.0], [1.0, 2.0]]) fails HistoryError.never_changes
+
+  corners: List<List<F32>> = [[0.0, 5.0], [9.0, 5.0], [5.0, 0.0], [5.0, 9.0], [5.0, 5.0]]
+  expect learn(corners, Options { row_limit: 3 }) fails RowLimitTooSmall { needed: 4 }
+  expect learn(corners, Options { row_limit: 4 }).states == corners[..4]
+}
+
+test "the memory keeps to its limit, and has every extreme" (values: [(F32, F32, F32)], spare: u8) {
+  rows = finite_rows(values)
+  limit = 6 + Int(spare % 4)
+  states = learn(rows, Options { row_limit: limit }).states
+  expect states.size <= limit
+  expect states.all(state => rows.has(state))
+  for at in 0..3 {
+    expect states.any(state => rows.all(row => state[at] <= row[at]))
+    expect states.any(state => rows.all(row => state[at] >= row[at]))
+  }
+}
+
+test "any reading gets expected values in the healthy ranges" (
+  values: [(F32, F32, F32)],
+  reading: [F32; 3],
+) {
+  rows = finite_rows(values)
+  for at, expected in learn(rows).expected(reading) {
+    expect rows.any(row => row[at] <= expected) and rows.any(row => row[at] >= expected)
+  }
+}
+
+test "a sensor's own reading never influences its expected value" (
+  seed: u16,
+  value: F32,
+  nudge: i8,
+) {
+  reading = survey(seed, 1)[0]
+  at = Int(seed) % reading.size
+  for other in [value, reading[at] + F32(nudge) / 8.0, -9999.0, F32.nan(), F32.infinity()] {
+    var changed = copy reading
+    changed[at] = other
+    expect learned.expected(changed)[at].bits() == learned.expected(reading)[at].bits()
+  }
+}
+
+test "expected values follow load and weather" {
+  load = each(90.0, 125.0, 160.0)
+  air = each(0.0, 10.0, 20.0)
+  var machine = Plant.new(2)
+  expected = learned.expected(machine.read_at(load, air))
+  for kind in plant.Sensor.all {
+    truth = plant.true_value(kind, load, air)
+    expect F64(expected[Int(kind)]).is_near(truth, 2.0 * learned.sensors[Int(kind)].spread)
+    expect learned.sensors[Int(kind)].spread < 5.0 * kind.noise
+  }
+}
+
+test "a dead sensor doesn't spoil what's expected of the others" {
+  var machine = Plant.new(2), reading = machine.read_at(120.0, 10.0)
+  healthy = learned.expected(reading)
+  reading[Int(plant.Sensor.exhaust_2)] = each(0.0, -9999.0, 1e30, F32.nan())
+  for at, expected in learned.expected(reading) {
+    expect F64(expected).is_near(F64(healthy[at]), learned.sensors[at].spread)
+  }
+}
+
+test "a reading of the wrong size is refused" {
+  expect learned.expected([1.0]) fails WrongReadingSize { size: 1, sensor_count: 12 }
+}
