@@ -84,3 +84,65 @@ test "a dead sensor doesn't spoil what's expected of the others" {
 test "a reading of the wrong size is refused" {
   expect learned.expected([1.0]) fails WrongReadingSize { size: 1, sensor_count: 12 }
 }
+
+// Whether every state differs from the reading by more than `share` of some sensor's reach.
+fn is_far(known: Model, reading: [F32], share: F64) -> Bool {
+  known.states.all(state => {
+    var is_near = true
+    for at, value in reading {
+      if not ((F64(value) - F64(state[at])).abs() <= share * known.sensors[at].reach) {
+        is_near = false
+      }
+    }
+
+    not is_near
+  })
+}
+
+test "a reading is familiar just when a state is within reach" (seed: u16, nudges: [i8; 2]) {
+  var reading = copy survey(seed, 1)[0]
+  reading[Int(seed) % 12] += F32(nudges[0]) / 4.0
+  reading[Int(seed) / 12 % 12] += F32(nudges[1]) / 4.0
+
+  // At the very edge of a reach, rounding decides.
+  if is_far(learned, reading, 1.001) { expect not learned.is_familiar(reading) }
+  if not is_far(learned, reading, 0.999) { expect learned.is_familiar(reading) }
+}
+
+test "nothing is familiar that's a whole range beyond a sensor's extremes" (
+  values: [(F32, F32, F32)],
+  reading: [F32; 3],
+) {
+  rows = finite_rows(values)
+  known = learn(rows, Options { reach: 1.0 })
+  expect rows.all(row => known.is_familiar(row))
+  for at, value in reading {
+    var low = F64.infinity(), high = -F64.infinity()
+    for row in rows {
+      (low, high) = (min(low, F64(row[at])), max(high, F64(row[at])))
+    }
+
+    if not (2.0 * low - high <= F64(value) <= 2.0 * high - low) {
+      expect not known.is_familiar(reading)
+    }
+  }
+}
+
+test "new healthy readings are familiar" {
+  expect survey(3, 300).all(reading => learned.is_familiar(reading))
+}
+
+test "a gap in the history is unfamiliar, though every sensor is within its extremes" {
+  known =
+    learn(survey(1, 600).filter(row => row[0] < 95.0 or row[0] > 155.0), Options { row_limit: 64 })
+  var machine = Plant.new(2)
+  expect known.is_familiar(machine.read_at(90.0, 10.0))
+  expect not known.is_familiar(machine.read_at(125.0, 10.0))
+}
+
+test "any move is unfamiliar in a sensor that never moved" {
+  known = learn([[1.0, 2.0, 7.0], [2.0, 4.0, 7.0], [3.0, 6.0, 7.0]])
+  expect known.is_familiar([2.0, 4.0, 7.0])
+  expect not known.is_familiar([2.0, 4.0, 7.001])
+  expect known.expected([2.0, 4.0, 7.001])[2] == 7.0
+}

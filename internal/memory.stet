@@ -150,3 +150,27 @@ inline fn lane_sum(values: [F32; lanes]) -> F32 {
   odd = (halves[1] + halves[5]) + (halves[3] + halves[7])
   even + odd
 }
+
+// Counts the sensors that are beyond their reach of a row, for the row that has the fewest. A
+// sensor that's none in `state` is beyond reach of every row.
+pub simd fn Memory.fewest_misses(self, state: [F32?], reaches: [F32]) -> Size {
+  require state.size == @sensor_count, reaches.size == @sensor_count
+
+  var fewest = @sensor_count
+  for start in 0..@height by lanes {
+    var misses = [u32(0); lanes]
+    for sensor, compared in state {
+      // Every comparison with NaN is false, so it counts as a miss.
+      value = compared else F32.nan()
+      rows = @column(sensor)[start..][..lanes]
+      for lane in 0..lanes {
+        misses[lane] += if (rows[lane] - value).abs() <= reaches[sensor] { 0 } else { 1 }
+      }
+    }
+
+    for count in misses { fewest = min(fewest, count) }
+    if fewest == 0 { break }
+  }
+
+  fewest
+}

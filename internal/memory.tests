@@ -86,3 +86,20 @@ test "a sensor's own value doesn't change one bit of its prediction" (seed: u32,
   state[sensor] = value
   expect predictions(rows, state)[sensor].bits() == before.bits()
 }
+
+test "misses are counted as the plain way counts them" (seed: u32) {
+  var rng = random.new(seed)
+  rows = any_rows(edit rng)
+  state = any_state(edit rng, rows[0].size)
+  reaches = state.map(_ => F32(rng.float() * 8.0))
+  counts = rows.map(row => {
+    var count = 0
+    for at, value in row {
+      if not (state[at] is some(x) and (x - value).abs() <= reaches[at]) { count += 1 }
+    }
+
+    count
+  })
+
+  expect memory_of(rows).fewest_misses(state, reaches) == counts.min()
+}

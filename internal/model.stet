@@ -7,7 +7,12 @@ pub type Model {
   // The remembered rows, exactly as the history had them.
   pub readonly states: List<List<F32>>,
   memory: Memory,
+  // Each sensor's reach, in the memory's units.
+  reaches: List<F32>,
 }
+
+// How much of a reading is within reach of a single remembered state.
+internal type Resemblance = whole | all_but_one_sensor | less
 
 pub data WrongReadingSize { size: Size, sensor_count: Size }
 
@@ -19,13 +24,28 @@ WrongReadingSize is Shown {
 
 pub fn new(take sensors: List<Sensor>, take states: List<List<F32>>) -> Model {
   memory = Memory.new(states.size, sensors.size, (row, at) => sensors[at].scale(states[row][at]))
-  Model { sensors, states, memory }
+  reaches = sensors.map(each => each.scaled_reach())
+  Model { sensors, states, memory, reaches }
 }
 
 // Returns what each sensor should read, going by all the other sensors.
 pub fn Model.expected(self, reading: [F32]) -> List<F32> fails WrongReadingSize {
   var workspace = @workspace()
   @predict(@state_of(reading), edit workspace)
+}
+
+// Says whether some remembered state is within reach of the reading on every sensor. If none is,
+// the expected values are only those of the least distant states.
+pub fn Model.is_familiar(self, reading: [F32]) -> Bool fails WrongReadingSize {
+  @resemblance(@state_of(reading)) == :whole
+}
+
+internal fn Model.resemblance(self, state: [F32?]) -> Resemblance {
+  match @memory.fewest_misses(state, @reaches) {
+    0 => :whole
+    1 => :all_but_one_sensor
+    else => :less
+  }
 }
 
 internal fn Model.workspace(self) -> Workspace { @memory.workspace() }

@@ -46,6 +46,8 @@ pub fn Sensor.counted_in_spreads(self) -> Sensor { Sensor { ..self, unit: @sprea
 
 pub fn Sensor.scale(self, value: F32) -> F32 { F32((F64(value) - F64(@low)) / @unit) }
 
+pub fn Sensor.scaled_reach(self) -> F32 { F32(@reach / @unit) }
+
 // A blend of remembered values lies between them, so the clamp only takes off rounding.
 pub fn Sensor.unscale(self, blend: F32) -> F32 {
   F32((F64(@low) + F64(blend) * @unit).clamp(F64(@low), F64(@high)))
