@@ -1,0 +1,50 @@
+fn fresh() -> Evidence { Evidence.new(3, Thresholds { slack: 3.0, persistence: 4 }) }
+
+// Adds the same deviations several times, and returns the diagnosis after each.
+fn Evidence.repeat(edit self, deviations: [F64], times: Size) -> List<Label> {
+  List.filled_by(times, _ => {
+    @add(deviations)
+    @diagnosis
+  })
+}
+
+const quiet = [0.0, 0.0, 0.0]
+
+test "a difference has to persist, however large it is, and so does a recovery" {
+  var evidence = fresh()
+  suspect = Label.suspect_sensor(1)
+  deviations = [0.0, each(4.0, 1e9, F64.infinity()), 0.0]
+  expect evidence.repeat(deviations, 5) == [:healthy, :healthy, :healthy, suspect, suspect]
+  expect evidence.repeat(quiet, 4) == [suspect, suspect, suspect, :healthy]
+}
+
+test "a small difference adds up, and one within the slack never does" {
+  var evidence = fresh()
+  expect evidence.repeat([3.0, 3.0, 3.0], 100).all(label => label == :healthy)
+  expect evidence.repeat([3.25, 0.0, 0.0], 20).find(:suspect_sensor(0)) == 15
+}
+
+test "scattered spikes raise no alarm" {
+  var evidence = fresh()
+  for _ in 0..20 {
+    expect evidence.repeat([1e9, 1e9, 0.0], 1) + evidence.repeat(quiet, 1) == [:healthy, :healthy]
+  }
+}
+
+test "a second alarm makes it a wider change" {
+  var evidence = fresh()
+  expect evidence.repeat([9.0, 0.0, 0.0], 4).last() == :suspect_sensor(0)
+  expect evidence.repeat([9.0, 0.0, 9.0], 4).last() == :wider_change
+  expect evidence.alarmed() == [0, 2]
+}
+
+test "the last sensor to recover from a wider change is only accused if it stays off" {
+  var evidence = fresh()
+  _ = evidence.repeat([9.0, 9.0, 9.0], 4)
+  if each(true, false) {
+    labels = evidence.repeat([9.0, 0.0, 0.0], 2) + evidence.repeat(quiet, 4)
+    expect labels == List.filled(5, Label.wider_change) + [:healthy]
+  } else {
+    expect evidence.repeat([9.0, 0.0, 0.0], 8).find(:suspect_sensor(0)) == 7
+  }
+}
