@@ -3,16 +3,24 @@
 
 pub module
 
+import ./internal/evidence
 import ./internal/history
 import ./internal/learning
 import ./internal/model
+import ./internal/monitor
 import ./internal/sensor
 
-pub type Share = learning.Share
-
 pub type Options = learning.Options
+pub type Share = learning.Share
 pub type Model = model.Model
 pub type Sensor = sensor.Sensor
+
+pub type Monitor = monitor.Monitor
+pub type Thresholds = evidence.Thresholds
+pub type Slack = evidence.Slack
+pub type Persistence = evidence.Persistence
+pub type Verdict = monitor.Verdict
+pub type Label = evidence.Label
 
 pub type HistoryError = history.HistoryError
 pub type RowLimitTooSmall = learning.RowLimitTooSmall

@@ -1,13 +1,5 @@
-import random
 import ./demo/plant { Plant }
-
-// Readings from all over the plant's range of load and weather.
-fn survey(seed: Int, count: Size) -> List<List<F32>> {
-  var machine = Plant.new(seed), rng = random.new(seed)
-  List.filled_by(count, _ => machine.read_at(80.0 + 90.0 * rng.float(), 30.0 * rng.float() - 5.0))
-}
-
-const learned = learn(survey(1, 600), Options { row_limit: 128 }) catch e { panic("{e}") }
+import ./tests/helpers { learned, survey }
 
 // Any finite numbers at all, three to a row.
 fn finite_rows(values: [(F32, F32, F32)]) -> List<List<F32>> {

@@ -21,19 +21,15 @@ pub type Sensor {
   unit: F64,
 }
 
-pub fn Sensor.new(low: F32, high: F32) -> Sensor {
+internal fn Sensor.new(low: F32, high: F32) -> Sensor {
   range = F64(high) - F64(low)
-
-  // A sensor that never moved is 0 in every row, whatever its unit.
-  spread = if range == 0.0 { 1.0 } else { guessed_spread * range }
-  Sensor { low, high, spread, reach: range, unit: spread }
+  Sensor { low, high, spread: guessed_spread * range, reach: range, unit: 1.0 }.counted_in_spreads()
 }
 
 fn Sensor.range(self) -> F64 { F64(@high) - F64(@low) }
 
 // Takes in a spread that was measured. `reach` is a share of the healthy range.
-pub fn Sensor.calibrated(self, spread: F64, reach: F64) -> Sensor {
-  if @range() == 0.0 { return self }
+internal fn Sensor.calibrated(self, spread: F64, reach: F64) -> Sensor {
   Sensor {
     ..self,
     spread: max(spread, least_spread * @range()),
@@ -42,19 +38,28 @@ pub fn Sensor.calibrated(self, spread: F64, reach: F64) -> Sensor {
 }
 
 // Counts the sensor in spreads, so that one that's mostly noise has little say in what's similar.
-pub fn Sensor.counted_in_spreads(self) -> Sensor { Sensor { ..self, unit: @spread } }
+// One that never moved has no spread, and is 0 in every row whatever its unit.
+internal fn Sensor.counted_in_spreads(self) -> Sensor {
+  Sensor { ..self, unit: if @spread > 0.0 { @spread } else { 1.0 } }
+}
 
-pub fn Sensor.scale(self, value: F32) -> F32 { F32((F64(value) - F64(@low)) / @unit) }
+internal fn Sensor.scale(self, value: F32) -> F32 { F32((F64(value) - F64(@low)) / @unit) }
 
-pub fn Sensor.scaled_reach(self) -> F32 { F32(@reach / @unit) }
+internal fn Sensor.scaled_reach(self) -> F32 { F32(@reach / @unit) }
 
 // A blend of remembered values lies between them, so the clamp only takes off rounding.
-pub fn Sensor.unscale(self, blend: F32) -> F32 {
+internal fn Sensor.unscale(self, blend: F32) -> F32 {
   F32((F64(@low) + F64(blend) * @unit).clamp(F64(@low), F64(@high)))
 }
 
 // Returns none for a value that's out of every remembered state's reach, or isn't a number. It says
 // nothing about which state is nearest, and would swamp the sensors that do.
-pub fn Sensor.comparable(self, value: F32) -> F32? {
+internal fn Sensor.comparable(self, value: F32) -> F32? {
   if F64(@low) - @reach <= F64(value) <= F64(@high) + @reach { @scale(value) } else { none }
+}
+
+// Returns how many spreads a value is from what was expected, in either direction.
+internal fn Sensor.deviation(self, value: F32, expected: F32) -> F64 {
+  if @comparable(value) is none { return F64.infinity() }
+  if value == expected { 0.0 } else { (F64(value) - F64(expected)).abs() / @spread }
 }

@@ -1,0 +1,55 @@
+// Follows one machine's readings in order, and labels each.
+import ./evidence { Evidence, Label, Thresholds }
+import ./memory { Workspace }
+import ./model { Model, WrongReadingSize }
+
+pub type Monitor { pub readonly model: Model, workspace: Workspace, evidence: Evidence }
+
+pub data Verdict { label: Label, expected: List<F32> }
+
+pub fn Monitor.new(take model: Model, thresholds: Thresholds = Thresholds {}) -> Monitor {
+  workspace = model.workspace()
+  evidence = Evidence.new(model.sensors.size, thresholds)
+  Monitor { model, workspace, evidence }
+}
+
+// Takes the next reading. A value that's missing can be given as NaN.
+pub fn Monitor.observe(edit self, reading: [F32]) -> Verdict fails WrongReadingSize {
+  state = @model.state_of(reading)
+  expected = @model.predict(state, edit @workspace)
+  resemblance = @model.resemblance(state)
+
+  // Far from the memory, a difference says nothing for or against the machine, so the evidence is
+  // left as it is. But if only one sensor is far, the rest can still judge it and each other.
+  if resemblance != :less {
+    @evidence.add(@isolated_deviations(reading, state, expected))
+  }
+
+  Verdict { label: if resemblance == :whole { @evidence.diagnosis } else { :unfamiliar }, expected }
+}
+
+// A drifting sensor is in every other sensor's comparison, and pulls their expected values off too.
+// So the one that's furthest off is set aside, and the others are judged without it. If it was the
+// only fault they then look normal, and if the machine has changed they don't.
+fn Monitor.isolated_deviations(
+  edit self,
+  reading: [F32],
+  state: [F32?],
+  expected: [F32],
+) -> List<F64> {
+  deviations = @deviations(reading, expected)
+  var worst: Size? = none, largest = @evidence.thresholds.slack
+  for at, deviation in deviations {
+    if deviation > largest { (worst, largest) = (at, deviation) }
+  }
+
+  sensor = worst else return deviations
+  if state[sensor] is none { return deviations }
+  var others = copy state
+  others[sensor] = none
+  @deviations(reading, @model.predict(others, edit @workspace))
+}
+
+fn Monitor.deviations(self, reading: [F32], expected: [F32]) -> List<F64> {
+  List.filled_by(reading.size, at => @model.sensors[at].deviation(reading[at], expected[at]))
+}

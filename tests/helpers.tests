@@ -1,0 +1,13 @@
+import random
+import ../demo/plant { Plant }
+import ../turbine { Options }
+
+// Readings from all over the plant's range of load and weather.
+pub fn survey(seed: Int, count: Size) -> List<List<F32>> {
+  var machine = Plant.new(seed), rng = random.new(seed)
+  List.filled_by(count, _ => machine.read_at(80.0 + 90.0 * rng.float(), 30.0 * rng.float() - 5.0))
+}
+
+pub const learned = turbine.learn(survey(1, 600), Options { row_limit: 128 }) catch e {
+  panic("{e}")
+}

@@ -1,0 +1,103 @@
+import random
+import ../demo/plant { Plant, Sensor }
+import ../turbine { Label, Monitor, WrongReadingSize }
+import ./helpers { learned }
+
+// Sweeps the load up and down in mild weather.
+fn sweep(count: Size, fouling: F64 = 0.0) -> List<List<F32>> {
+  var machine = Plant.new(5)
+  List.filled_by(count, at => {
+    machine.read_at(
+      125.0 + 35.0 * (F64(at) / 9.0).sin(),
+      10.0 + 8.0 * (F64(at) / 23.0).sin(),
+      fouling,
+    )
+  })
+}
+
+fn shifted(take readings: List<List<F32>>, sensor: Sensor, by: F32) -> List<List<F32>> {
+  for edit reading in readings { reading[Int(sensor)] += by }
+  readings
+}
+
+// The labels in order, without repeats.
+fn phases(edit monitor: Monitor, readings: [List<F32>]) -> List<Label> {
+  var labels = readings.map(reading => monitor.observe(reading).label)
+  labels.dedup()
+  labels
+}
+
+test "a healthy machine stays healthy" {
+  var monitor = Monitor.new(learned)
+  expect phases(edit monitor, sweep(500)) == [:healthy]
+}
+
+test "whichever sensor drifts is named, and cleared once it's mended" {
+  sensor = each(Sensor.all)
+  known = learned.sensors[Int(sensor)]
+  drift = F32(each(-1.0, 1.0) * min(7.0 * known.spread, 0.9 * known.reach))
+  var monitor = Monitor.new(learned)
+  readings = shifted(sweep(60), sensor, drift) + sweep(30)
+  labels = phases(edit monitor, readings)
+  expect labels == [:healthy, :suspect_sensor(Int(sensor)), :healthy]
+}
+
+// Instruments that all measure the same thing, with a noise of 1.
+fn alike(edit rng: random.Rng, sensor_count: Size, value: F64) -> List<F32> {
+  List.filled_by(sensor_count, _ => F32(value + rng.normal()))
+}
+
+test "a drift that pulls the other expected values off is still one sensor's" {
+  var rng = random.new(1)
+  known = turbine.learn(List.filled_by(200, at => alike(edit rng, 3, F64(at))))
+  var readings = List.filled_by(40, at => alike(edit rng, 3, F64(80 + at)))
+  for edit reading in readings {
+    reading[1] += 25.0
+    expect F64(known.expected(reading)[0] - reading[0]) > 5.0 * known.sensors[0].spread
+  }
+
+  var monitor = Monitor.new(known)
+  expect phases(edit monitor, readings) == [:healthy, :suspect_sensor(1)]
+}
+
+test "when two sensors disagree and there's no third, neither is singled out" {
+  var rng = random.new(1)
+  var monitor = Monitor.new(turbine.learn(List.filled_by(200, at => alike(edit rng, 2, F64(at)))))
+  var readings = List.filled_by(40, at => alike(edit rng, 2, F64(130 + at)))
+  for edit reading in readings { reading[1] += 25.0 }
+  expect phases(edit monitor, readings) == [:healthy, :wider_change]
+}
+
+test "a fouled compressor is a wider change" {
+  var monitor = Monitor.new(learned)
+  expect phases(edit monitor, sweep(60, 0.03) + sweep(30)) == [:healthy, :wider_change, :healthy]
+}
+
+test "a load that was never seen is unfamiliar at once, and leaves no evidence behind" {
+  var monitor = Monitor.new(learned), machine = Plant.new(2)
+  readings = List.filled_by(40, _ => machine.read_at(30.0, 10.0)) + sweep(20)
+  expect phases(edit monitor, readings) == [:unfamiliar, :healthy]
+}
+
+test "unfamiliar readings don't clear an alarm" {
+  var monitor = Monitor.new(learned), machine = Plant.new(2)
+  idling = List.filled_by(40, _ => machine.read_at(30.0, 10.0))
+  readings = sweep(30, 0.03) + idling + sweep(1)
+  expect phases(edit monitor, readings) == [:healthy, :wider_change, :unfamiliar, :wider_change]
+}
+
+test "a verdict has the model's own expected values, whatever came before" (values: [(u8, F32)]) {
+  var monitor = Monitor.new(learned)
+  for at, healthy in sweep(min(values.size, 20)) {
+    var reading = copy healthy
+    reading[values[at].0 % 12] += values[at].1
+    verdict = monitor.observe(reading)
+    expect verdict.expected == learned.expected(reading)
+    expect (verdict.label == :unfamiliar) == not learned.is_familiar(reading)
+  }
+}
+
+test "a monitor refuses a reading of the wrong size" {
+  var monitor = Monitor.new(learned)
+  expect monitor.observe([]) fails WrongReadingSize { size: 0, sensor_count: 12 }
+}
