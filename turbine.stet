@@ -3,6 +3,7 @@
 
 pub module
 
+import ./internal/episodes
 import ./internal/evidence
 import ./internal/history
 import ./internal/learning
@@ -21,6 +22,7 @@ pub type Slack = evidence.Slack
 pub type Persistence = evidence.Persistence
 pub type Verdict = monitor.Verdict
 pub type Label = evidence.Label
+pub type Episode = episodes.Episode
 
 pub type HistoryError = history.HistoryError
 pub type RowLimitTooSmall = learning.RowLimitTooSmall

@@ -48,6 +48,15 @@ internal fn Model.resemblance(self, state: [F32?]) -> Resemblance {
   }
 }
 
+internal fn Model.sensors_out_of_range(self, reading: [F32]) -> List<Size> {
+  var outside = List<Size>()
+  for at, sensor in @sensors {
+    if not sensor.is_in_range(reading[at]) { outside.push(at) }
+  }
+
+  outside
+}
+
 internal fn Model.workspace(self) -> Workspace { @memory.workspace() }
 
 // Puts a reading in the memory's units.

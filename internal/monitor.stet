@@ -1,16 +1,23 @@
-// Follows one machine's readings in order, and labels each.
+// Follows one machine's readings in order, labels each, and gathers the labels into episodes.
+import ./episodes { Episode, Journal }
 import ./evidence { Evidence, Label, Thresholds }
 import ./memory { Workspace }
 import ./model { Model, WrongReadingSize }
 
-pub type Monitor { pub readonly model: Model, workspace: Workspace, evidence: Evidence }
+pub type Monitor {
+  pub readonly model: Model,
+  pub readonly reading_count: Int = 0,
+  workspace: Workspace,
+  evidence: Evidence,
+  journal: Journal,
+}
 
 pub data Verdict { label: Label, expected: List<F32> }
 
 pub fn Monitor.new(take model: Model, thresholds: Thresholds = Thresholds {}) -> Monitor {
   workspace = model.workspace()
   evidence = Evidence.new(model.sensors.size, thresholds)
-  Monitor { model, workspace, evidence }
+  Monitor { model, workspace, evidence, journal: Journal.new() }
 }
 
 // Takes the next reading. A value that's missing can be given as NaN.
@@ -18,15 +25,31 @@ pub fn Monitor.observe(edit self, reading: [F32]) -> Verdict fails WrongReadingS
   state = @model.state_of(reading)
   expected = @model.predict(state, edit @workspace)
   resemblance = @model.resemblance(state)
+  at = @reading_count
+  @reading_count += 1
 
   // Far from the memory, a difference says nothing for or against the machine, so the evidence is
   // left as it is. But if only one sensor is far, the rest can still judge it and each other.
   if resemblance != :less {
     @evidence.add(@isolated_deviations(reading, state, expected))
+    @journal.note_diagnosis(at, @evidence.diagnosis, @evidence.alarmed())
   }
 
-  Verdict { label: if resemblance == :whole { @evidence.diagnosis } else { :unfamiliar }, expected }
+  if resemblance != :whole {
+    @journal.note_unfamiliar(at, @model.sensors_out_of_range(reading))
+    return Verdict { label: :unfamiliar, expected }
+  }
+
+  @journal.note_familiar(at, @evidence.thresholds.persistence)
+  Verdict { label: @evidence.diagnosis, expected }
 }
+
+// Returns the episodes that have ended since the last call, in the order that they ended.
+pub fn Monitor.take_finished_episodes(edit self) -> List<Episode> { @journal.take_finished() }
+
+// Returns the episodes that are still going on: at most one fault, and then at most one stretch of
+// unfamiliar operation.
+pub fn Monitor.open_episodes(self) -> List<Episode> { @journal.open() }
 
 // A drifting sensor is in every other sensor's comparison, and pulls their expected values off too.
 // So the one that's furthest off is set aside, and the others are judged without it. If it was the

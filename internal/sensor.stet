@@ -28,6 +28,8 @@ internal fn Sensor.new(low: F32, high: F32) -> Sensor {
 
 fn Sensor.range(self) -> F64 { F64(@high) - F64(@low) }
 
+internal fn Sensor.is_in_range(self, value: F32) -> Bool { @low <= value <= @high }
+
 // Takes in a spread that was measured. `reach` is a share of the healthy range.
 internal fn Sensor.calibrated(self, spread: F64, reach: F64) -> Sensor {
   Sensor {

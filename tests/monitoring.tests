@@ -1,6 +1,6 @@
 import random
 import ../demo/plant { Plant, Sensor }
-import ../turbine { Label, Monitor, WrongReadingSize }
+import ../turbine { Episode, Label, Monitor, Thresholds, WrongReadingSize }
 import ./helpers { learned }
 
 // Sweeps the load up and down in mild weather.
@@ -100,4 +100,75 @@ test "a verdict has the model's own expected values, whatever came before" (valu
 test "a monitor refuses a reading of the wrong size" {
   var monitor = Monitor.new(learned)
   expect monitor.observe([]) fails WrongReadingSize { size: 0, sensor_count: 12 }
+  expect monitor.reading_count == 0
+}
+
+test "an episode is open while the drift lasts, and is handed over once when it ends" {
+  var monitor = Monitor.new(learned)
+  _ = phases(edit monitor, sweep(10) + shifted(sweep(30), :exhaust_2, 15.0))
+  drift = Episode { label: :suspect_sensor(6), first: 21, last: 39, sensors: [6] }
+  expect monitor.open_episodes() == [drift] and monitor.take_finished_episodes() == []
+
+  _ = phases(edit monitor, sweep(30))
+  expect monitor.open_episodes() == []
+  expect monitor.take_finished_episodes() == [Episode { ..drift, last: 50 }]
+  expect monitor.take_finished_episodes() == []
+}
+
+test "a dead sensor is unfamiliar, and is named once that persists" {
+  var monitor = Monitor.new(learned)
+  dead = shifted(sweep(30), :exhaust_2, each(F32.nan(), -9999.0, F32.infinity()))
+  expect phases(edit monitor, dead) == [:unfamiliar]
+  expect monitor.open_episodes() == [
+    Episode { label: :suspect_sensor(6), first: 11, last: 29, sensors: [6] },
+    Episode { label: :unfamiliar, first: 0, last: 29, sensors: [6] },
+  ]
+}
+
+test "a dead sensor doesn't hide a change in the machine" {
+  var monitor = Monitor.new(learned)
+  _ = phases(edit monitor, shifted(sweep(40, 0.03), :exhaust_2, F32.nan()))
+  expect monitor.open_episodes().map(episode => episode.label) == [:wider_change, :unfamiliar]
+}
+
+test "repeated dropouts make one episode, and accuse nothing" {
+  var monitor = Monitor.new(learned), readings = sweep(60)
+  for at in 5..40 by 5 { readings[at][6] = F32.nan() }
+  _ = phases(edit monitor, readings)
+  expect monitor.open_episodes() == []
+  expect monitor.take_finished_episodes()
+    == [Episode { label: :unfamiliar, first: 5, last: 35, sensors: [6] }]
+}
+
+type Spell = normal | drifting(Sensor) | dead(Sensor) | fouled | idling
+type Spells = List<(Spell, u8)> where it.size <= 12
+
+fn readings_of(spell: Spell, count: Size) -> List<List<F32>> {
+  var machine = Plant.new(2)
+  match spell {
+    :normal => sweep(count)
+    :drifting(sensor) => shifted(sweep(count), sensor, F32(10.0 * sensor.noise))
+    :dead(sensor) => shifted(sweep(count), sensor, F32.nan())
+    :fouled => sweep(count, 0.03)
+    :idling => List.filled_by(count, _ => machine.read_at(30.0, 10.0))
+  }
+}
+
+test "the episodes account for every label" (spells: Spells, persistence: u8) {
+  var monitor = Monitor.new(learned, Thresholds { persistence: 1 + u32(persistence % 4) })
+  readings = spells.flat_map(((spell, count)) => readings_of(spell, 1 + count % 8))
+  labels = readings.map(reading => monitor.observe(reading).label)
+  found = monitor.take_finished_episodes() + monitor.open_episodes()
+  for at, label in labels {
+    around = found.filter(episode => episode.first <= at <= episode.last)
+    expect around.count(episode => episode.label == label) == Int(label != :healthy)
+    expect around.all(episode => [episode.label, label].has(:unfamiliar) or episode.label == label)
+  }
+
+  for episode in found {
+    expect [episode.label, :unfamiliar].has(labels[episode.first])
+    expect [episode.label, :unfamiliar].has(labels[episode.last])
+    if episode.label is :suspect_sensor(sensor) { expect episode.sensors == [sensor] }
+    if episode.label is :wider_change { expect episode.sensors.size >= 2 }
+  }
 }
