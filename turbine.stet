@@ -26,11 +26,12 @@ pub type Episode = episodes.Episode
 
 pub type HistoryError = history.HistoryError
 pub type RowLimitTooSmall = learning.RowLimitTooSmall
+pub type UnknownCondition = learning.UnknownCondition
 pub type WrongReadingSize = model.WrongReadingSize
 
 // Learns from readings that were taken while the machine and its sensors were healthy. Each row has
 // one value for each sensor. The same history and options always give the same model.
 pub fn learn(rows: [List<F32>], options: Options = Options {}) -> Model
-    fails HistoryError | RowLimitTooSmall {
+    fails HistoryError | RowLimitTooSmall | UnknownCondition {
   learning.learn(rows, options)
 }

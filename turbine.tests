@@ -14,6 +14,7 @@ test "learning refuses what it can't learn from" {
   corners: List<List<F32>> = [[0.0, 5.0], [9.0, 5.0], [5.0, 0.0], [5.0, 9.0], [5.0, 5.0]]
   expect learn(corners, Options { row_limit: 3 }) fails RowLimitTooSmall { needed: 4 }
   expect learn(corners, Options { row_limit: 4 }).states == corners[..4]
+  expect learn(corners, Options { conditions: [0, 2] }) fails UnknownCondition { sensor: 2 }
 }
 
 test "the memory keeps to its limit, and has every extreme" (values: [(F32, F32, F32)], spare: u8) {

@@ -15,6 +15,9 @@ pub data Options {
   row_limit: Size = 512,
   // How far one sensor can be from a state that the reading resembles, as a share of its range.
   reach: Share = 0.2,
+  // The sensors that say how the machine is being run, such as load and air temperature. While one
+  // is outside its healthy range, operation is unfamiliar and nothing is blamed on the machine.
+  conditions: List<Size> = [],
 }
 
 pub data RowLimitTooSmall { needed: Size }
@@ -25,8 +28,20 @@ RowLimitTooSmall is Shown {
   }
 }
 
+pub data UnknownCondition { sensor: Size }
+
+UnknownCondition is Shown {
+  fn text(self) -> Text {
+    "conditions names sensor {@sensor}, which the history doesn't have"
+  }
+}
+
 pub fn learn(rows: [List<F32>], options: Options) -> Model {
   sensor_count = history.check(rows)
+  if options.conditions.first_where(at => at >= sensor_count) is some(unknown) {
+    fail UnknownCondition { sensor: unknown }
+  }
+
   extremes = history.find_extremes(rows)
   required = extreme_rows(extremes)
   if required.size < 2 { fail HistoryError.never_changes }
@@ -43,7 +58,11 @@ pub fn learn(rows: [List<F32>], options: Options) -> Model {
   sensors = calibrate(draft, sample, options.reach).map(each => each.counted_in_spreads())
 
   states = remember(rows, sensors, required, options.row_limit)
-  model.new(calibrate(model.new(sensors, states), sample, options.reach), states)
+  model.new(
+    calibrate(model.new(sensors, states), sample, options.reach),
+    states,
+    options.conditions,
+  )
 }
 
 fn extreme_rows(extremes: [Extremes]) -> List<Size> {

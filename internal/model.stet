@@ -6,6 +6,8 @@ pub type Model {
   pub readonly sensors: List<Sensor>,
   // The remembered rows, exactly as the history had them.
   pub readonly states: List<List<F32>>,
+  // The sensors that say how the machine is being run.
+  pub readonly conditions: List<Size>,
   memory: Memory,
   // Each sensor's reach, in the memory's units.
   reaches: List<F32>,
@@ -22,10 +24,14 @@ WrongReadingSize is Shown {
   }
 }
 
-pub fn new(take sensors: List<Sensor>, take states: List<List<F32>>) -> Model {
+pub fn new(
+  take sensors: List<Sensor>,
+  take states: List<List<F32>>,
+  conditions: [Size] = [],
+) -> Model {
   memory = Memory.new(states.size, sensors.size, (row, at) => sensors[at].scale(states[row][at]))
   reaches = sensors.map(each => each.scaled_reach())
-  Model { sensors, states, memory, reaches }
+  Model { sensors, states, conditions, memory, reaches }
 }
 
 // Returns what each sensor should read, going by all the other sensors.
@@ -34,13 +40,17 @@ pub fn Model.expected(self, reading: [F32]) -> List<F32> fails WrongReadingSize 
   @predict(@state_of(reading), edit workspace)
 }
 
-// Says whether some remembered state is within reach of the reading on every sensor. If none is,
-// the expected values are only those of the least distant states.
+// Says whether the conditions are within their healthy ranges, and some remembered state is within
+// reach of the reading on every sensor. If not, the expected values are only those of the least
+// distant states.
 pub fn Model.is_familiar(self, reading: [F32]) -> Bool fails WrongReadingSize {
-  @resemblance(@state_of(reading)) == :whole
+  @resemblance(reading, @state_of(reading)) == :whole
 }
 
-internal fn Model.resemblance(self, state: [F32?]) -> Resemblance {
+internal fn Model.resemblance(self, reading: [F32], state: [F32?]) -> Resemblance {
+  // A blend can't go beyond the memory, so a record heat wave would look like a changed machine.
+  if @conditions.any(at => not @sensors[at].is_in_range(reading[at])) { return :less }
+
   match @memory.fewest_misses(state, @reaches) {
     0 => :whole
     1 => :all_but_one_sensor

@@ -24,7 +24,7 @@ pub fn Monitor.new(take model: Model, thresholds: Thresholds = Thresholds {}) ->
 pub fn Monitor.observe(edit self, reading: [F32]) -> Verdict fails WrongReadingSize {
   state = @model.state_of(reading)
   expected = @model.predict(state, edit @workspace)
-  resemblance = @model.resemblance(state)
+  resemblance = @model.resemblance(reading, state)
   at = @reading_count
   @reading_count += 1
 

@@ -1,7 +1,7 @@
 import random
 import ../demo/plant { Plant, Sensor }
-import ../turbine { Episode, Label, Monitor, Thresholds, WrongReadingSize }
-import ./helpers { learned }
+import ../turbine { Episode, Label, Monitor, Options, Thresholds, WrongReadingSize }
+import ./helpers { learned, survey }
 
 // Sweeps the load up and down in mild weather.
 fn sweep(count: Size, fouling: F64 = 0.0) -> List<List<F32>> {
@@ -171,4 +171,17 @@ test "the episodes account for every label" (spells: Spells, persistence: u8) {
     if episode.label is :suspect_sensor(sensor) { expect episode.sensors == [sensor] }
     if episode.label is :wider_change { expect episode.sensors.size >= 2 }
   }
+}
+
+test "weather just beyond the history is unfamiliar if it's known to be a condition" {
+  var machine = Plant.new(2)
+  heat_wave = List.filled_by(30, _ => machine.read_at(120.0, 29.5))
+  var unaware = Monitor.new(learned)
+  expect phases(edit unaware, heat_wave).last() == :wider_change
+
+  options = Options { row_limit: 128, conditions: [Int(Sensor.load), Int(Sensor.air_temperature)] }
+  var aware = Monitor.new(turbine.learn(survey(1, 600), options))
+  expect phases(edit aware, heat_wave + sweep(5)) == [:unfamiliar, :healthy]
+  expect aware.open_episodes().map(episode => episode.label) == [:unfamiliar]
+  expect phases(edit aware, sweep(30, 0.03)) == [:healthy, :wider_change]
 }
