@@ -139,3 +139,14 @@ test "any move is unfamiliar in a sensor that never moved" {
   expect not known.is_familiar([2.0, 4.0, 7.001])
   expect known.expected([2.0, 4.0, 7.001])[2] == 7.0
 }
+
+test "a load that has only been seen in other weather is unfamiliar, if both are conditions" {
+  rows = survey(1, 600).filter(row => row[0] < 140.0 or row[1] < 15.0)
+  var machine = Plant.new(2)
+  hot_and_busy = machine.read_at(152.0, 19.0)
+  expect learn(rows, Options { row_limit: 400 }).is_familiar(hot_and_busy)
+
+  known = learn(rows, Options { row_limit: 400, conditions: [0, 1] })
+  expect not known.is_familiar(hot_and_busy)
+  expect rows.all(row => known.is_familiar(row))
+}

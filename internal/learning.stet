@@ -15,8 +15,8 @@ pub data Options {
   row_limit: Size = 512,
   // How far one sensor can be from a state that the reading resembles, as a share of its range.
   reach: Share = 0.2,
-  // The sensors that say how the machine is being run, such as load and air temperature. While one
-  // is outside its healthy range, operation is unfamiliar and nothing is blamed on the machine.
+  // The sensors that say how the machine is being run, such as load and air temperature. While they
+  // are unlike any in the history, operation is unfamiliar and nothing is blamed on the machine.
   conditions: List<Size> = [],
 }
 
@@ -58,11 +58,10 @@ pub fn learn(rows: [List<F32>], options: Options) -> Model {
   sensors = calibrate(draft, sample, options.reach).map(each => each.counted_in_spreads())
 
   states = remember(rows, sensors, required, options.row_limit)
-  model.new(
-    calibrate(model.new(sensors, states), sample, options.reach),
-    states,
-    options.conditions,
-  )
+  calibrated = calibrate(model.new(sensors, states), sample, options.reach)
+  var learned = model.new(calibrated, states, options.conditions)
+  learned.widen_condition_reach(sample)
+  learned
 }
 
 fn extreme_rows(extremes: [Extremes]) -> List<Size> {

@@ -174,3 +174,24 @@ pub simd fn Memory.fewest_misses(self, state: [F32?], reaches: [F32]) -> Size {
 
   fewest
 }
+
+// Returns how near the nearest row is, going by its largest difference in just the listed sensors.
+pub simd fn Memory.least_gap(self, values: [(Size, F32)], ignored_row: Size?) -> F32 {
+  var least = F32.infinity()
+  for start in 0..@height by lanes {
+    var gaps = [F32(0); lanes]
+    for (sensor, value) in values {
+      rows = @column(sensor)[start..][..lanes]
+      for lane in 0..lanes {
+        gap = (rows[lane] - value).abs()
+        gaps[lane] = if gap > gaps[lane] { gap } else { gaps[lane] }
+      }
+    }
+
+    for lane, gap in gaps {
+      if gap < least and start + lane < @row_count and start + lane != ignored_row { least = gap }
+    }
+  }
+
+  least
+}

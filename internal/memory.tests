@@ -103,3 +103,15 @@ test "misses are counted as the plain way counts them" (seed: u32) {
 
   expect memory_of(rows).fewest_misses(state, reaches) == counts.min()
 }
+
+test "the least gap is the plain way's" (seed: u32) {
+  var rng = random.new(seed)
+  rows = any_rows(edit rng)
+  ignored = if rng.chance(0.5) { rows.size - 1 } else { rng.below(rows.size) }
+  last = rows[0].size - 1
+  (a, b) = (rows[ignored][0], rows[ignored][last])
+  others = rows[..ignored] + rows[ignored + 1..]
+  gaps = others.map(row => max((row[0] - a).abs(), (row[last] - b).abs()))
+  expect memory_of(rows).least_gap([(0, a), (last, b)], ignored) == gaps.min()
+  expect memory_of(rows).least_gap([(0, a), (last, b)], none) == 0.0
+}

@@ -8,6 +8,8 @@ pub type Model {
   pub readonly states: List<List<F32>>,
   // The sensors that say how the machine is being run.
   pub readonly conditions: List<Size>,
+  // How far the conditions can be from the nearest state's, in the memory's units.
+  condition_reach: F32 = 0.0,
   memory: Memory,
   // Each sensor's reach, in the memory's units.
   reaches: List<F32>,
@@ -40,17 +42,15 @@ pub fn Model.expected(self, reading: [F32]) -> List<F32> fails WrongReadingSize 
   @predict(@state_of(reading), edit workspace)
 }
 
-// Says whether the conditions are within their healthy ranges, and some remembered state is within
-// reach of the reading on every sensor. If not, the expected values are only those of the least
-// distant states.
+// Says whether the conditions are like some in the history, and a remembered state is within reach
+// of the reading on every sensor. If not, the expected values are only those of the least distant
+// states.
 pub fn Model.is_familiar(self, reading: [F32]) -> Bool fails WrongReadingSize {
   @resemblance(reading, @state_of(reading)) == :whole
 }
 
 internal fn Model.resemblance(self, reading: [F32], state: [F32?]) -> Resemblance {
-  // A blend can't go beyond the memory, so a record heat wave would look like a changed machine.
-  if @conditions.any(at => not @sensors[at].is_in_range(reading[at])) { return :less }
-
+  if not @knows_conditions(reading) { return :less }
   match @memory.fewest_misses(state, @reaches) {
     0 => :whole
     1 => :all_but_one_sensor
@@ -88,4 +88,23 @@ internal fn Model.predict(
   @memory.predict(state, ignored_row, edit workspace, edit expected)
   for at, sensor in @sensors { expected[at] = sensor.unscale(expected[at]) }
   expected
+}
+
+// A blend can't go beyond the memory, so a record heat wave would look like a changed machine. So
+// would a load that has only been seen in other weather.
+fn Model.knows_conditions(self, reading: [F32]) -> Bool {
+  if @conditions.is_empty() { return true }
+  @conditions.all(at => @sensors[at].is_in_range(reading[at]))
+    and @condition_gap(reading, none) <= @condition_reach
+}
+
+// Lets the conditions be as far from the memory as those of any of these healthy rows are.
+internal fn Model.widen_condition_reach(edit self, rows: [List<F32>]) {
+  for row in rows {
+    @condition_reach = max(@condition_reach, @condition_gap(row, @states.find(row)))
+  }
+}
+
+fn Model.condition_gap(self, reading: [F32], ignored_row: Size?) -> F32 {
+  @memory.least_gap(@conditions.map(at => (at, @sensors[at].scale(reading[at]))), ignored_row)
 }
