@@ -24,8 +24,17 @@ HistoryError is Shown {
 // The first rows in which a sensor has its lowest and its highest reading.
 pub data Extremes { lowest_row: Size, highest_row: Size }
 
+pub spec fn is_well_formed(history: [List<F32>]) -> Bool {
+  history.size > 0 and history[0].size >= 2 and every row in history {
+    row.size == history[0].size and every value in row { value.is_finite() }
+  }
+}
+
 // Returns the number of sensors.
 pub fn check(history: [List<F32>]) -> Size {
+  claim succeeds == is_well_formed(history)
+  claim if succeeds { result == history[0].size }
+
   first = history.first() else fail HistoryError.empty
   if first.size < 2 { fail HistoryError.too_few_sensors }
   for at, row in history {
@@ -38,11 +47,27 @@ pub fn check(history: [List<F32>]) -> Size {
   first.size
 }
 
-// Returns the extremes of each sensor, in a history that has been checked.
 pub fn find_extremes(history: [List<F32>]) -> List<Extremes> {
+  proved require is_well_formed(history)
+
+  claim result.size == history[0].size
+  claim every sensor, found in result {
+    found.lowest_row < history.size and found.highest_row < history.size and every row in history {
+      history[found.lowest_row][sensor] <= row[sensor] <= history[found.highest_row][sensor]
+    }
+  }
+
   var extremes = List.filled(history[0].size, Extremes { lowest_row: 0, highest_row: 0 })
   for at, row in history {
+    invariant extremes.size == history[0].size
+    invariant every each, found in extremes { bounds(found, each, history, at) }
+
     for sensor, value in row {
+      invariant extremes.size == history[0].size
+      invariant every each, found in extremes {
+        bounds(found, each, history, if each < sensor { at + 1 } else { at })
+      }
+
       edit found = extremes[sensor]
       if value < history[found.lowest_row][sensor] { found.lowest_row = at }
       if value > history[found.highest_row][sensor] { found.highest_row = at }
@@ -50,4 +75,21 @@ pub fn find_extremes(history: [List<F32>]) -> List<Extremes> {
   }
 
   extremes
+}
+
+// Says that the rows which were found bound a sensor's values in the first `count` rows.
+spec fn bounds(found: Extremes, sensor: Int, history: [List<F32>], count: Int) -> Bool {
+  found.lowest_row < history.size and found.highest_row < history.size and every at in 0..count {
+    value_at(history, found.lowest_row, sensor)
+      <= value_at(history, at, sensor)
+      <= value_at(history, found.highest_row, sensor)
+  }
+}
+
+spec fn value_at(history: [List<F32>], row: Int, sensor: Int) -> F32 {
+  if 0 <= row < history.size and 0 <= sensor < history[row].size {
+    history[row][sensor]
+  } else {
+    0.0
+  }
 }

@@ -37,6 +37,28 @@ UnknownCondition is Shown {
 }
 
 pub fn learn(rows: [List<F32>], options: Options) -> Model {
+  claim if succeeds { result.states.size <= options.row_limit }
+  claim if succeeds { all_come_from(result.states, rows) }
+  claim if succeeds {
+    every at in 0..rows[0].size {
+      any state in result.states {
+        every row in rows { state[at] <= row[at] }
+      }
+    }
+  }
+
+  claim if succeeds {
+    every at in 0..rows[0].size {
+      any state in result.states {
+        every row in rows { state[at] >= row[at] }
+      }
+    }
+  }
+
+  claim if history.is_well_formed(rows) and has_a_change(rows) and suit(options, rows[0].size) {
+    succeeds
+  }
+
   sensor_count = history.check(rows)
   if options.conditions.first_where(at => at >= sensor_count) is some(unknown) {
     fail UnknownCondition { sensor: unknown }
@@ -65,6 +87,12 @@ pub fn learn(rows: [List<F32>], options: Options) -> Model {
 }
 
 fn extreme_rows(extremes: [Extremes]) -> List<Size> {
+  claim every found in extremes {
+    result.has(found.lowest_row) and result.has(found.highest_row)
+  }
+
+  claim result.size <= 2 * extremes.size
+
   var rows = List<Size>()
   for found in extremes {
     rows.push_unique(found.lowest_row)
@@ -90,6 +118,10 @@ fn remember(
   required: [Size],
   limit: Size,
 ) -> List<List<F32>> {
+  claim required.size <= result.size <= limit
+  claim every at, row in required { identical(result[at], rows[row]) }
+  claim all_come_from(result, rows)
+
   points = Points.new(rows.size, sensors.size, (row, at) => sensors[at].scale(rows[row][at]))
   selection.choose(points, required, limit).map(row => rows[row])
 }
@@ -108,4 +140,18 @@ fn calibrate(draft: Model, sample: [List<F32>], reach: Share) -> List<Sensor> {
   List.filled_by(squares.size, at => {
     draft.sensors[at].calibrated((squares[at] / F64(sample.size)).sqrt(), reach)
   })
+}
+
+spec fn all_come_from(states: [List<F32>], rows: [List<F32>]) -> Bool {
+  every state in states {
+    any row in rows { identical(state, row) }
+  }
+}
+
+spec fn has_a_change(rows: [List<F32>]) -> Bool {
+  any row in rows { row != rows[0] }
+}
+
+spec fn suit(options: Options, sensor_count: Int) -> Bool {
+  options.row_limit >= 2 * sensor_count and every at in options.conditions { at < sensor_count }
 }

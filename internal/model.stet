@@ -31,6 +31,8 @@ pub fn new(
   take states: List<List<F32>>,
   conditions: [Size] = [],
 ) -> Model {
+  claim identical(result.states, old states)
+
   memory = Memory.new(states.size, sensors.size, (row, at) => sensors[at].scale(states[row][at]))
   reaches = sensors.map(each => each.scaled_reach())
   Model { sensors, states, conditions, memory, reaches }

@@ -56,6 +56,9 @@ fn Cluster.add(edit self, member: Member) {
 pub fn choose(points: Points, required: [Size], limit: Size) -> List<Size> {
   require 1 <= required.size <= limit
 
+  claim required.size <= result.size <= limit
+  claim result[..required.size] == required
+
   var chosen = copy required, clusters: List<Cluster> = [Cluster.around(required[0])]
   for point in 0..points.count {
     clusters[0].add(Member { point, distance: points.squared_distance(point, required[0]) })
