@@ -18,16 +18,22 @@ pub type Journal {
   pub readonly unfamiliar: Episode? = none,
   pub readonly finished: List<Episode> = [],
 }
+  claim if @unfamiliar is some(open) { open.label == :unfamiliar }
 
 pub fn Journal.new() -> Journal { Journal {} }
 
 // Ends the open fault if the diagnosis has changed.
 pub fn Journal.note_diagnosis(edit self, at: Int, diagnosis: Label, sensors: [Size]) {
+  claim diagnosis == :healthy
+    or (@fault is some(open) and open.label == diagnosis and open.last == at)
+
   if @fault is some(open) and open.label != diagnosis { finish(edit @fault, edit @finished) }
   if diagnosis != :healthy { extend(edit @fault, diagnosis, at, sensors) }
 }
 
 pub fn Journal.note_unfamiliar(edit self, at: Int, sensors: [Size]) {
+  claim @unfamiliar is some(open) and open.last == at
+
   extend(edit @unfamiliar, :unfamiliar, at, sensors)
 }
 
@@ -42,6 +48,9 @@ pub fn Journal.note_familiar(edit self, at: Int, patience: Int) {
 pub fn Journal.take_finished(edit self) -> List<Episode> { replace(edit @finished, []) }
 
 pub fn Journal.open(self) -> List<Episode> {
+  claim if @fault is some(episode) { result.has(episode) }
+  claim if @unfamiliar is some(episode) { result.has(episode) }
+
   var open = List<Episode>()
   if @fault is some(episode) { open.push(episode) }
   if @unfamiliar is some(episode) { open.push(episode) }
@@ -49,6 +58,10 @@ pub fn Journal.open(self) -> List<Episode> {
 }
 
 fn extend(edit open: Episode?, label: Label, at: Int, sensors: [Size]) {
+  claim open is some(episode)
+    and episode.last == at
+    and episode.label == ((old open)?.label else label)
+
   if open is none { open = Episode { label, first: at, last: at, sensors: [] } }
   if edit open is some(episode) {
     episode.last = at

@@ -31,6 +31,7 @@ pub type Evidence {
   // How many readings in a row have had exactly one alarm.
   lone_readings: Int = 0,
 }
+  claim @diagnosis != :unfamiliar
 
 pub fn Evidence.new(sensor_count: Size, thresholds: Thresholds) -> Evidence {
   Evidence { thresholds, tallies: List.filled(sensor_count, Tally {}) }

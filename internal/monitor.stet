@@ -22,6 +22,19 @@ pub fn Monitor.new(take model: Model, thresholds: Thresholds = Thresholds {}) ->
 
 // Takes the next reading. A value that's missing can be given as NaN.
 pub fn Monitor.observe(edit self, reading: [F32]) -> Verdict fails WrongReadingSize {
+  claim fails == (reading.size != @model.sensors.size)
+  claim if fails { identical(self, old self) }
+  claim identical(@model, old @model)
+  claim if succeeds {
+    (result.label == :unfamiliar) == not @model.is_familiar(reading)
+  }
+
+  // No label goes unreported.
+  claim if succeeds and result.label != :healthy {
+    @open_episodes()
+      .any(episode => episode.label == result.label and episode.last == old @reading_count)
+  }
+
   state = @model.state_of(reading)
   expected = @model.predict(state, edit @workspace)
   resemblance = @model.resemblance(reading, state)
