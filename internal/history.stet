@@ -59,15 +59,9 @@ pub fn find_extremes(history: [List<F32>]) -> List<Extremes> {
 
   var extremes = List.filled(history[0].size, Extremes { lowest_row: 0, highest_row: 0 })
   for at, row in history {
-    invariant extremes.size == history[0].size
     invariant every each, found in extremes { bounds(found, each, history, at) }
 
     for sensor, value in row {
-      invariant extremes.size == history[0].size
-      invariant every each, found in extremes {
-        bounds(found, each, history, if each < sensor { at + 1 } else { at })
-      }
-
       edit found = extremes[sensor]
       if value < history[found.lowest_row][sensor] { found.lowest_row = at }
       if value > history[found.highest_row][sensor] { found.highest_row = at }
