@@ -115,10 +115,16 @@ test "nothing is familiar that's a whole range beyond a sensor's extremes" (
       (low, high) = (min(low, F64(row[at])), max(high, F64(row[at])))
     }
 
-    if not (2.0 * low - high <= F64(value) <= 2.0 * high - low) {
-      expect not known.is_familiar(reading)
-    }
+    range = 1.000001 * (high - low)  // At the very edge, rounding decides.
+    if not (low - range <= F64(value) <= high + range) { expect not known.is_familiar(reading) }
   }
+}
+
+test "only rounding blurs the edge of a reach" {
+  known =
+    learn([[0.0, 1.414966e-16, 0.0], [0.0, 1.0, 2.0], [1.0, 1.0, 2.0]], Options { reach: 1.0 })
+  expect known.is_familiar([0.0, 2.0, 0.0])
+  expect not known.is_familiar([0.0, F32(2).nextafter(3.0), 0.0])
 }
 
 test "new healthy readings are familiar" {
