@@ -6,6 +6,8 @@
   sensor alone is to blame and it lasts, a suspect sensor episode runs beside the unfamiliar one.
 - **How far is "far"?** SPEC.md doesn't say. A reading is far from a state if any one sensor differs
   from it by more than that sensor's reach, which is a share of its healthy range.
+- **Do the defaults suit a real turbine?** SPEC.md gives no sizes, rates or data, so they were chosen
+  on simulated machines.
 
 ## Rules that must always hold
 1. A sensor's own reading never influences its expected value, not even in the last bit.
@@ -15,3 +17,25 @@
 5. A difference that persists is reported, and a single odd reading accuses nothing.
 6. One drifting instrument is named, and isn't taken for a change in the machine.
 7. Every reading that isn't healthy is part of an episode with its label.
+
+## Other rules
+- A row limit that's too small for the rows with the extremes is refused, with the number needed.
+- Copies of a remembered state aren't remembered again, so the memory may be under its limit.
+- An expected value is always within its sensor's healthy range.
+- A value that's NaN, or more than its reach outside the healthy range, is left out of the other
+  sensors' comparisons.
+- At the very edge of a reach, rounding decides whether a reading is familiar.
+- Any move in a sensor that never moved in the history is unfamiliar.
+- A spread is at least a thousandth of its sensor's healthy range.
+- Time is counted in readings, from 0. A fault's episode begins when the alarm is raised, which is
+  later than the fault did, and ends when it clears.
+- While no state is within reach on all sensors but one, or the conditions are unfamiliar, alarms
+  neither build nor clear, and an open fault stays open. That includes while a condition's sensor is
+  dead.
+- An unfamiliar episode begins with one reading, and ends after `persistence` familiar ones in a row.
+- Two sensors that are off at once are a wider change. So are two that disagree with no third to
+  settle it.
+- A slow change in the machine may be a suspect sensor until a second sensor shows it. A change of
+  label ends one episode and begins another.
+- A wider change turns into a suspect sensor only after that sensor has been the only one alarmed for
+  more than `persistence` readings.
