@@ -1,0 +1,85 @@
+// Checks that the package gives exactly the answers of the plain version.
+import random
+import ../bench/station { Station }
+import ../turbine { Monitor, Options, Thresholds }
+import ./plain
+
+fn bits_of(values: [F32]) -> List<u32> { values.map(value => value.bits()) }
+
+fn expect_agreement(
+  history: [List<F32>],
+  options: Options,
+  readings: [List<F32>],
+  thresholds: Thresholds,
+) {
+  var fast = Monitor.new(turbine.learn(history, options), thresholds)
+  var slow = plain.Monitor.new(plain.learn(history, options), thresholds)
+  expect fast.model.states == slow.model.states
+  expect fast.model.sensors.map(each => (F64(each.low), F64(each.high), each.spread, each.reach))
+    == slow.model.sensors.map(each => (each.low, each.high, each.spread, each.reach))
+  for reading in readings {
+    verdict = fast.observe(reading)
+    (label, expected) = slow.observe(reading)
+    expect (verdict.label, bits_of(verdict.expected)) == (label, bits_of(expected))
+    expect fast.open_episodes() == slow.journal.open()
+  }
+
+  expect fast.take_finished_episodes() == slow.journal.finished
+}
+
+test "a turbine with 64 sensors gets the plain answers, through every kind of trouble" {
+  set_time_limit(120s)
+  var station = Station.new(1)
+  history = station.run(12_000).chunks(50).map(rows => rows[0])
+  var readings = List<List<F32>>()
+  for day in [0, 24, 1, 60, 40] {
+    readings.append(station.eventful_day(day).chunks(120).map(rows => rows[0]))
+  }
+
+  readings[3][20] = F32.nan()
+  options = Options { row_limit: 140, conditions: each([], [0, 1]) }
+  expect_agreement(history, options, readings, Thresholds { persistence: 3 })
+}
+
+// Sensors that follow a few hidden causes. Some are exact, some stuck, and some coarse.
+fn any_machine(edit rng: random.Rng, sensor_count: Size, count: Size) -> List<List<F32>> {
+  cause_count = 1 + rng.below(6)
+  noise = [0.0, 0.002, 0.02, 1.0][rng.below(4)]
+  step = if rng.chance(0.2) { 0.5 } else { 1e-9 }
+  sizes = List.filled_by(sensor_count, _ => [1.0, 1.0, 500.0, 1e-42, 1e37, 0.0][rng.below(6)])
+  mixes = sizes.map(_ => List.filled_by(cause_count, _ => rng.normal()))
+  List.filled_by(count, _ => {
+    causes = List.filled_by(cause_count, _ => rng.float())
+    List.filled_by(sensor_count, at => {
+      var value = noise * rng.normal()
+      for cause, share in mixes[at] { value += share * causes[cause] }
+      F32(sizes[at] * step * (value / step).round())
+    })
+  })
+}
+
+test "any machine gets the plain answers" (seed: u32) {
+  set_time_limit(120s)
+  var rng = random.new(seed)
+  sensor_count = 2 + rng.below(if rng.chance(0.7) { 8 } else { 34 })
+  var history = any_machine(edit rng, sensor_count, 16 + rng.below(80))
+  var readings = history.split_off(history.size - 14)
+  history[0][0] += 1.0 + history[1][0].abs() + history[0][0].abs()  // Something has to change.
+  faulty = rng.below(sensor_count)
+  for edit reading in readings {
+    if rng.chance(0.5) { reading[faulty] *= 1.3 }
+    while rng.chance(0.3) {
+      odd = [F32.nan(), F32.infinity(), -1e30, 0.0, history[0][faulty]][rng.below(5)]
+      reading[rng.below(sensor_count)] = odd
+    }
+  }
+
+  options = Options {
+    row_limit: 2 * sensor_count + rng.below(40),
+    reach: 1.0 - 0.95 * rng.float(),
+    conditions: List.filled_by(rng.below(3), _ => rng.below(sensor_count)),
+  }
+
+  thresholds = Thresholds { slack: 3.0 * rng.float(), persistence: u32(1 + rng.below(3)) }
+  expect_agreement(history, options, readings, thresholds)
+}

@@ -1,0 +1,281 @@
+// The package's method in its plainest form: every row is compared, one number at a time. The real
+// code has to give the same bits, so each sum here is in the order that it has to keep to.
+import random
+import ../internal/episodes { Journal }
+import ../turbine { Label, Options, Thresholds }
+
+pub data Sensor { low: F64, high: F64, spread: F64, reach: F64, unit: F64 }
+
+fn Sensor.scale(self, value: F32) -> F32 { F32((F64(value) - @low) / @unit) }
+
+fn Sensor.is_in_range(self, value: F32) -> Bool { @low <= F64(value) <= @high }
+
+fn Sensor.comparable(self, value: F32) -> F32? {
+  if @low - @reach <= F64(value) <= @high + @reach { @scale(value) } else { none }
+}
+
+fn Sensor.deviation(self, value: F32, expected: F32) -> F64 {
+  if @comparable(value) is none { return F64.infinity() }
+  if value == expected { 0.0 } else { (F64(value) - F64(expected)).abs() / @spread }
+}
+
+fn in_spreads(sensor: Sensor) -> Sensor {
+  Sensor { ..sensor, unit: if sensor.spread > 0.0 { sensor.spread } else { 1.0 } }
+}
+
+fn scaled(sensors: [Sensor], rows: [List<F32>]) -> List<List<F32>> {
+  rows.map(row => List.filled_by(row.size, at => sensors[at].scale(row[at])))
+}
+
+// Adds the second half to the first, until one number is left.
+fn folded_sum(take sums: List<F32>) -> F32 {
+  while sums.size > 1 {
+    for at, value in sums.split_off(sums.size / 2) { sums[at] += value }
+  }
+
+  sums[0]
+}
+
+// For each sensor, the squared distance over the sensors before it and those after it.
+fn distances_without_each(row: [F32], state: [F32?]) -> List<F32> {
+  squares = List.filled_by(row.size, at => state[at].map(x => (row[at] - x) * (row[at] - x)))
+  var distances = List.filled(row.size, F32(0)), before = F32(0), after = F32(0)
+  for at in 0..row.size {
+    distances[at] = before
+    before += squares[at] else 0.0
+  }
+
+  for at in reverse 0..row.size {
+    distances[at] += after
+    after += squares[at] else 0.0
+  }
+
+  distances
+}
+
+pub fn predict(rows: [List<F32>], state: [F32?], ignored_row: Size?) -> List<F32> {
+  var distances = rows.map(row => distances_without_each(row, state))
+  if ignored_row is some(row) { distances[row].fill(F32.infinity()) }
+  List.filled_by(state.size, sensor => {
+    var nearest = F32.infinity()
+    for row in distances { nearest = min(nearest, row[sensor]) }
+    slope = 1.0 / (4.0 * (nearest + F32(state.size)))
+    var weights = List.filled(16, F32(0)), sums = List.filled(16, F32(0))
+    for at, row in rows {
+      similarity = max(1.0 - (distances[at][sensor] - nearest) * slope, 0.0)
+      weight = (similarity * similarity) * (similarity * similarity)
+      weights[at % 16] += weight
+      sums[at % 16] += weight * row[sensor]
+    }
+
+    folded_sum(sums) / folded_sum(weights)
+  })
+}
+
+// Keeps taking the first of the points that are farthest from all that have been chosen.
+pub fn choose(points: [List<F32>], required: [Size], limit: Size) -> List<Size> {
+  var chosen = copy required, gaps = List.filled(points.size, F32.infinity()), measured = 0
+  while chosen.size < limit {
+    for center in chosen[measured..] {
+      for at, point in points {
+        var sums = List.filled(8, F32(0))
+        for sensor, value in point {
+          difference = value - points[center][sensor]
+          sums[sensor % 8] += difference * difference
+        }
+
+        gaps[at] = min(gaps[at], folded_sum(sums))
+      }
+    }
+
+    measured = chosen.size
+    var farthest: Size = 0
+    for at, gap in gaps {
+      if gap > gaps[farthest] { farthest = at }
+    }
+
+    if gaps[farthest] == 0.0 { break }
+    chosen.push(farthest)
+  }
+
+  chosen
+}
+
+pub data Model {
+  sensors: List<Sensor>,
+  states: List<List<F32>>,
+  memory: List<List<F32>>,
+  conditions: List<Size> = [],
+  condition_reach: F32 = 0.0,
+}
+
+fn remember(rows: [List<F32>], sensors: [Sensor], required: [Size], limit: Size) -> Model {
+  states = choose(scaled(sensors, rows), required, limit).map(row => rows[row])
+  Model { sensors, states, memory: scaled(sensors, states) }
+}
+
+fn Model.expected(self, state: [F32?], ignored_row: Size? = none) -> List<F32> {
+  blends = predict(@memory, state, ignored_row)
+  List.filled_by(state.size, at => {
+    Sensor { low, high, unit, .. } = @sensors[at]
+    F32((low + F64(blends[at]) * unit).clamp(low, high))
+  })
+}
+
+fn Model.calibrated(self, sample: [List<F32>], share: F64) -> List<Sensor> {
+  var squares = List.filled(@sensors.size, 0.0)
+  for row in sample {
+    state = List.filled_by(row.size, at => some(@sensors[at].scale(row[at])))
+    for at, expected in @expected(state, @states.find(row)) {
+      squares[at] += (F64(row[at]) - F64(expected)).powi(2)
+    }
+  }
+
+  List.filled_by(squares.size, at => {
+    range = @sensors[at].high - @sensors[at].low
+    spread = (squares[at] / F64(sample.size)).sqrt()
+    reach = min(max(share * range, 8.0 * spread), range)
+    Sensor { ..@sensors[at], spread: max(spread, 0.001 * range), reach }
+  })
+}
+
+fn Model.condition_gap(self, reading: [F32], ignored_row: Size?) -> F32 {
+  var least = F32.infinity()
+  for row, state in @memory {
+    var gap = F32(0)
+    for at in @conditions {
+      gap = max(gap, (state[at] - @sensors[at].scale(reading[at])).abs())
+    }
+
+    if row != ignored_row { least = min(least, gap) }
+  }
+
+  least
+}
+
+// Takes a history and options that the package accepts.
+pub fn learn(rows: [List<F32>], options: Options) -> Model {
+  var required = List<Size>(), guessed = List<Sensor>()
+  for at in 0..rows[0].size {
+    var lowest: Size = 0, highest: Size = 0
+    for row, values in rows {
+      if values[at] < rows[lowest][at] { lowest = row }
+      if values[at] > rows[highest][at] { highest = row }
+    }
+
+    required.push_unique(lowest)
+    required.push_unique(highest)
+    (low, high) = (F64(rows[lowest][at]), F64(rows[highest][at]))
+    range = high - low
+    guessed.push(in_spreads(Sensor { low, high, spread: 0.03 * range, reach: range, unit: 1.0 }))
+  }
+
+  count = min(rows.size, 4096)
+  var rng = random.new(0), sample = required.map(row => rows[row])
+  for at in 0..count {
+    start = at * rows.size / count
+    sample.push(rows[start + rng.below((at + 1) * rows.size / count - start)])
+  }
+
+  first_rows: List<Size> = List.filled_by(required.size, row => row)
+  draft = remember(sample, guessed, first_rows, options.row_limit)
+  sensors = draft.calibrated(sample, options.reach).map(in_spreads)
+  var model = remember(rows, sensors, required, options.row_limit)
+  model.sensors = model.calibrated(sample, options.reach)
+  model.conditions = options.conditions
+  for row in sample {
+    gap = model.condition_gap(row, model.states.find(row))
+    model.condition_reach = max(model.condition_reach, gap)
+  }
+
+  model
+}
+
+// Counts the sensors that are out of reach of the row that has the fewest, or 2 in unknown weather.
+fn Model.misses(self, reading: [F32], state: [F32?]) -> Int {
+  if @conditions.any(at => not @sensors[at].is_in_range(reading[at])) { return 2 }
+  if @condition_gap(reading, none) > @condition_reach { return 2 }
+  var fewest = reading.size
+  for row in @memory {
+    var count = 0
+    for at, sensor in @sensors {
+      reach = F32(sensor.reach / sensor.unit)
+      count += Int(not (state[at] is some(value) and (row[at] - value).abs() <= reach))
+    }
+
+    fewest = min(fewest, count)
+  }
+
+  fewest
+}
+
+pub data Monitor {
+  model: Model,
+  thresholds: Thresholds,
+  levels: List<F64>,
+  alarmed: List<Size> = [],
+  diagnosis: Label = :healthy,
+  lone_readings: Int = 0,
+  reading_count: Int = 0,
+  journal: Journal,
+}
+
+pub fn Monitor.new(take model: Model, thresholds: Thresholds) -> Monitor {
+  levels = List.filled(model.sensors.size, 0.0)
+  Monitor { model, thresholds, levels, journal: Journal.new() }
+}
+
+fn Monitor.weigh(edit self, reading: [F32], take state: List<F32?>) {
+  var deviations = @model.deviations(reading, state), worst: Size = 0
+  for at, deviation in deviations {
+    if deviation > deviations[worst] { worst = at }
+  }
+
+  if deviations[worst] > @thresholds.slack {
+    state[worst] = none
+    deviations = @model.deviations(reading, state)
+  }
+
+  full = F64(@thresholds.persistence)
+  var alarmed = List<Size>()
+  for at, edit level in @levels {
+    level = (level + (deviations[at] - @thresholds.slack).clamp(-1.0, 1.0)).clamp(0.0, full)
+    if level == full or (level > 0.0 and @alarmed.has(at)) { alarmed.push(at) }
+  }
+
+  @lone_readings = if alarmed.size == 1 { @lone_readings + 1 } else { 0 }
+  is_passing = @diagnosis == :wider_change and @lone_readings <= @thresholds.persistence
+  @diagnosis = match alarmed {
+    [] => :healthy
+    [sensor] if not is_passing => :suspect_sensor(sensor)
+    else => :wider_change
+  }
+
+  @alarmed = alarmed
+}
+
+fn Model.deviations(self, reading: [F32], state: [F32?]) -> List<F64> {
+  expected = @expected(state)
+  List.filled_by(reading.size, at => @sensors[at].deviation(reading[at], expected[at]))
+}
+
+pub fn Monitor.observe(edit self, reading: [F32]) -> (Label, List<F32>) {
+  state = List.filled_by(reading.size, at => @model.sensors[at].comparable(reading[at]))
+  misses = @model.misses(reading, state)
+  at = @reading_count
+  @reading_count += 1
+  if misses <= 1 {
+    @weigh(reading, state)
+    @journal.note_diagnosis(at, @diagnosis, @alarmed)
+  }
+
+  if misses == 0 {
+    @journal.note_familiar(at, @thresholds.persistence)
+    return (@diagnosis, @model.expected(state))
+  }
+
+  all: List<Size> = List.filled_by(reading.size, sensor => sensor)
+  outside = all.filter(sensor => not @model.sensors[sensor].is_in_range(reading[sensor]))
+  @journal.note_unfamiliar(at, outside)
+  (:unfamiliar, @model.expected(state))
+}
