@@ -1,17 +1,27 @@
 import random
+import ../tests/plain
 
 fn memory_of(rows: [List<F32>]) -> Memory {
   Memory.new(rows.size, rows[0].size, (row, sensor) => rows[row][sensor])
 }
 
+fn state_of(values: [F32?]) -> List<F32> {
+  vectors.padded(values.map(value => value else F32.nan()))
+}
+
 fn predictions(rows: [List<F32>], state: [F32?], ignored_row: Size? = none) -> List<F32> {
   memory = memory_of(rows)
-  var workspace = memory.workspace(), predicted = List.filled(state.size, F32(0))
+  var workspace = memory.workspace(), predicted = state_of(state)
 
   // A workspace is reused, so what an earlier call left in it mustn't matter.
-  memory.predict(List.filled(state.size, some(F32(77))), none, edit workspace, edit predicted)
-  memory.predict(state, ignored_row, edit workspace, edit predicted)
-  predicted
+  memory.predict(
+    state_of(List.filled(state.size, some(F32(77)))),
+    none,
+    edit workspace,
+    edit predicted,
+  )
+  memory.predict(state_of(state), ignored_row, edit workspace, edit predicted)
+  predicted[..state.size]
 }
 
 // Predicts one sensor from scratch, in double precision.
@@ -66,6 +76,17 @@ test "the vector loops agree with the plain version" (seed: u32) {
   }
 }
 
+test "the vector loops add in the plain version's order, in rows of any width" (seed: u32) {
+  var rng = random.new(seed)
+  sensor_count = 2 + rng.below(70)
+  rows = List.filled_by(2 + rng.below(60), _ => {
+    List.filled_by(sensor_count, _ => F32(rng.float() * 20.0))
+  })
+
+  state = any_state(edit rng, sensor_count)
+  expect predictions(rows, state) == plain.predict(rows, state, none)
+}
+
 test "ignoring a row is like never having had it" (seed: u32) {
   var rng = random.new(seed)
   rows = any_rows(edit rng)
@@ -101,17 +122,8 @@ test "misses are counted as the plain way counts them" (seed: u32) {
     count
   })
 
-  expect memory_of(rows).fewest_misses(state, reaches) == counts.min()
-}
-
-test "the least gap is the plain way's" (seed: u32) {
-  var rng = random.new(seed)
-  rows = any_rows(edit rng)
-  ignored = if rng.chance(0.5) { rows.size - 1 } else { rng.below(rows.size) }
-  last = rows[0].size - 1
-  (a, b) = (rows[ignored][0], rows[ignored][last])
-  others = rows[..ignored] + rows[ignored + 1..]
-  gaps = others.map(row => max((row[0] - a).abs(), (row[last] - b).abs()))
-  expect memory_of(rows).least_gap([(0, a), (last, b)], ignored) == gaps.min()
-  expect memory_of(rows).least_gap([(0, a), (last, b)], none) == 0.0
+  for limit in 0..=state.size {
+    fewest = memory_of(rows).fewest_misses(state_of(state), vectors.padded(reaches), limit)
+    expect fewest == (counts + [limit]).min()
+  }
 }

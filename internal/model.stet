@@ -1,6 +1,8 @@
 // A memory of healthy states, with what's needed to compare a reading with it.
+import ./conditions { Conditions }
 import ./memory { Memory, Workspace }
 import ./sensor { Sensor }
+import ./vectors { padded }
 
 pub type Model {
   pub readonly sensors: List<Sensor>,
@@ -8,8 +10,7 @@ pub type Model {
   pub readonly states: List<List<F32>>,
   // The sensors that say how the machine is being run.
   pub readonly conditions: List<Size>,
-  // How far the conditions can be from the nearest state's, in the memory's units.
-  condition_reach: F32 = 0.0,
+  known_conditions: Conditions,
   memory: Memory,
   // Each sensor's reach, in the memory's units.
   reaches: List<F32>,
@@ -34,8 +35,12 @@ pub fn new(
   claim identical(result.states, old states)
 
   memory = Memory.new(states.size, sensors.size, (row, at) => sensors[at].scale(states[row][at]))
-  reaches = sensors.map(each => each.scaled_reach())
-  Model { sensors, states, conditions, memory, reaches }
+  known_conditions = Conditions.new(states.size, conditions.size, (row, at) => {
+    sensors[conditions[at]].scale(states[row][conditions[at]])
+  })
+
+  reaches = padded(sensors.map(each => each.scaled_reach()))
+  Model { sensors, states, conditions, known_conditions, memory, reaches }
 }
 
 // Returns what each sensor should read, going by all the other sensors.
@@ -53,7 +58,7 @@ pub fn Model.is_familiar(self, reading: [F32]) -> Bool fails WrongReadingSize {
 
 internal fn Model.resemblance(self, reading: [F32], state: [F32?]) -> Resemblance {
   if not @knows_conditions(reading) { return :less }
-  match @memory.fewest_misses(state, @reaches) {
+  match @memory.fewest_misses(padded(state.map(value => value else F32.nan())), @reaches, 2) {
     0 => :whole
     1 => :all_but_one_sensor
     else => :less
@@ -86,8 +91,10 @@ internal fn Model.predict(
   edit workspace: Workspace,
   ignored_row: Size? = none,
 ) -> List<F32> {
-  var expected = List.filled(state.size, F32(0))
-  @memory.predict(state, ignored_row, edit workspace, edit expected)
+  values = padded(state.map(value => value else F32.nan()))
+  var expected = List.filled(values.size, F32(0))
+  @memory.predict(values, ignored_row, edit workspace, edit expected)
+  expected.truncate(state.size)
   for at, sensor in @sensors { expected[at] = sensor.unscale(expected[at]) }
   expected
 }
@@ -97,16 +104,16 @@ internal fn Model.predict(
 fn Model.knows_conditions(self, reading: [F32]) -> Bool {
   if @conditions.is_empty() { return true }
   @conditions.all(at => @sensors[at].is_in_range(reading[at]))
-    and @condition_gap(reading, none) <= @condition_reach
+    and @known_conditions.has_near(@conditions_of(reading))
 }
 
 // Lets the conditions be as far from the memory as those of any of these healthy rows are.
 internal fn Model.widen_condition_reach(edit self, rows: [List<F32>]) {
   for row in rows {
-    @condition_reach = max(@condition_reach, @condition_gap(row, @states.find(row)))
+    @known_conditions.admit(@conditions_of(row), @states.find(row))
   }
 }
 
-fn Model.condition_gap(self, reading: [F32], ignored_row: Size?) -> F32 {
-  @memory.least_gap(@conditions.map(at => (at, @sensors[at].scale(reading[at]))), ignored_row)
+fn Model.conditions_of(self, reading: [F32]) -> List<F32> {
+  @conditions.map(at => @sensors[at].scale(reading[at]))
 }
