@@ -15,6 +15,11 @@ const half = lanes / 2
 // Of 1, 2, 4, 8 and 16, this did best overall on simulated machines with 4 to 200 sensors.
 const bandwidth: F32 = 4.0
 
+// No row beyond this squared distance has any weight, if some row is as near as `nearest`.
+pub inline fn cutoff(nearest: F32, sensor_count: Size) -> F32 {
+  nearest + bandwidth * (nearest + F32(sensor_count))
+}
+
 // One vector of each of eight rows, or once it's transposed, sixteen sensors of eight rows.
 type Tile = [Vector; half]
 

@@ -5,6 +5,7 @@
 // NaN in it isn't compared.
 import masks
 import ./blending { Scratch, Target, folded }
+import ./shortlist { Index, Place }
 import ./vectors { Vector, lanes }
 
 pub type Memory {
@@ -14,9 +15,10 @@ pub type Memory {
   width: Size,
   // The rows one after another, each folded for blending.
   rows: List<Vector>,
+  index: Index,
 }
 
-pub type Workspace { state: List<Target>, listed: List<Size> = [], scratch: Scratch }
+pub type Workspace { state: List<Target>, listed: List<Size>, scratch: Scratch }
 
 pub fn Memory.new(row_count: Size, sensor_count: Size, value: fn(Size, Size) -> F32) -> Memory {
   require row_count > 0, sensor_count > 0
@@ -29,11 +31,15 @@ pub fn Memory.new(row_count: Size, sensor_count: Size, value: fn(Size, Size) -> 
     for at in 0..width { rows.push(folded(values, at)) }
   }
 
-  Memory { row_count, sensor_count, width, rows }
+  Memory { row_count, sensor_count, width, rows, index: Index.new(rows, width, sensor_count) }
 }
 
 pub fn Memory.workspace(self) -> Workspace {
-  Workspace { state: List.filled(@width, Target.of(vectors.zeros)), scratch: Scratch.new(@width) }
+  Workspace {
+    state: List.filled(@width, Target.of(vectors.zeros)),
+    listed: List.filled(@index.list_size(), 0),
+    scratch: Scratch.new(@width),
+  }
 }
 
 inline fn Memory.row(self, row: Size) -> [Vector] { @rows[row * @width..][..@width] }
@@ -50,19 +56,37 @@ pub simd fn Memory.predict(
   require state.size == @width * lanes, predicted.size == state.size
 
   for at, edit target in workspace.state { target = Target.of(folded(state, at)) }
-  workspace.listed.clear()
-  for row in 0..@row_count {
-    if row != ignored_row { workspace.listed.push(row) }
-  }
-
+  place = @index.place_of(workspace.state, ignored_row)
+  count = @shortlist(place, ignored_row, edit workspace)
   blending.blend(
     @rows,
-    workspace.listed,
+    workspace.listed[..count],
     workspace.state,
     @sensor_count,
     edit workspace.scratch,
     edit predicted,
   )
+}
+
+// Lists the rows that may have some weight, and returns how many there are. Any row's distance over
+// all the sensors sets a limit on that, and the nearer the row is, the fewer are listed.
+inline fn Memory.shortlist(
+  self,
+  place: Place,
+  ignored_row: Size?,
+  edit workspace: Workspace,
+) -> Size {
+  var squares = vectors.zeros
+  for at, values in @row(place.likely_row) {
+    squares = vectors.plus(squares, workspace.state[at].squared_differences(values))
+  }
+
+  square = blending.cutoff(vectors.sum(squares), @sensor_count)
+  count = @index.list_within(workspace.state, place, square, edit workspace.listed)
+  ignored = ignored_row else return count
+  at = workspace.listed[..count].find(ignored) else return count
+  workspace.listed.copy_items(at + 1, at, count - at - 1)
+  count - 1
 }
 
 // Counts the sensors that are beyond their reach of a row, for the row that has the fewest, and

@@ -33,3 +33,32 @@ pub inline fn greater(a: F32, b: F32) -> F32 {
 }
 
 pub inline fn least_of(a: Vector, b: Vector) -> Vector { of(lane => lesser(a[lane], b[lane])) }
+
+pub inline fn greatest_of(a: Vector, b: Vector) -> Vector { of(lane => greater(a[lane], b[lane])) }
+
+// Returns `a * b + c`.
+pub inline fn times_plus(a: Vector, b: Vector, c: Vector) -> Vector {
+  of(lane => a[lane].mul_add(b[lane], c[lane]))
+}
+
+pub inline fn all(value: F32) -> Vector { [value; lanes] }
+
+// Combines the lanes in pairs, until one number is left.
+inline fn reduced(vector: Vector, combine: fn(F32, F32) -> F32) -> F32 {
+  var eight = [F32(0); 8], four = [F32(0); 4]
+  for lane in 0..8 { eight[lane] = combine(vector[lane], vector[lane + 8]) }
+  for lane in 0..4 { four[lane] = combine(eight[lane], eight[lane + 4]) }
+  combine(combine(four[0], four[2]), combine(four[1], four[3]))
+}
+
+pub inline fn sum(vector: Vector) -> F32 { reduced(vector, (a, b) => a + b) }
+pub inline fn least(vector: Vector) -> F32 { reduced(vector, lesser) }
+pub inline fn greatest(vector: Vector) -> F32 { reduced(vector, greater) }
+
+pub inline fn dot(xs: [Vector], ys: [Vector]) -> F32 {
+  require xs.size == ys.size
+
+  var sums = zeros
+  for at, x in xs { sums = times_plus(x, ys[at], sums) }
+  sum(sums)
+}
