@@ -6,7 +6,7 @@
 //
 // To run both sums at once, a row is *folded* in the middle. The lower half of each vector goes
 // forward from the first sensor, and the upper half goes backward from the last.
-import ./vectors { Vector, greater, lanes, least_of, plus, zeros }
+import ./vectors { Vector, greater, lanes, least_of, plus, times, zeros }
 
 const half = lanes / 2
 
@@ -29,6 +29,16 @@ pub inline fn folded(values: [F32], at: Size) -> Vector {
   vectors.of(lane => if lane < half { front[lane] } else { back[lanes - 1 - lane] })
 }
 
+// Returns the vector and the lane that a sensor has, in a folded row of `width` vectors.
+pub inline fn folded_position(sensor: Size, width: Size) -> (Size, Size) {
+  from_end = width * lanes - 1 - sensor
+  if sensor < from_end {
+    (sensor / half, sensor % half)
+  } else {
+    (from_end / half, half + from_end % half)
+  }
+}
+
 inline fn unfold(vector: Vector, at: Size, edit values: [F32]) {
   edit front = values[at * half..][..half]
   for lane in 0..half { front[lane] = vector[lane] }
@@ -48,11 +58,14 @@ pub inline fn Target.of(values: Vector) -> Target {
   }
 }
 
+// These are 0 for a sensor that isn't compared.
+pub inline fn Target.differences(self, row: Vector) -> Vector {
+  vectors.of(lane => row[lane].mul_add(@is_compared[lane], -@values[lane]))
+}
+
 pub inline fn Target.squared_differences(self, row: Vector) -> Vector {
-  vectors.of(lane => {
-    difference = row[lane].mul_add(@is_compared[lane], -@values[lane])
-    difference * difference
-  })
+  differences = @differences(row)
+  times(differences, differences)
 }
 
 // What's kept of sixteen sensors between the two sweeps over eight rows.
@@ -122,7 +135,7 @@ pub simd fn blend(
         weight = weight_at(tile[k], least, slope)
         values = rows[row * width + at]
         weights[row % 16] = plus(weights[row % 16], weight)
-        sums[row % 16] = plus(sums[row % 16], vectors.of(lane => weight[lane] * values[lane]))
+        sums[row % 16] = plus(sums[row % 16], times(weight, values))
       }
     }
 

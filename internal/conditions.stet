@@ -6,36 +6,41 @@ pub type Conditions {
   row_count: Size,
   // The conditions of sixteen rows, and then those of the next sixteen. Padding is infinite.
   columns: List<Vector>,
-  count: Size,
+  sensors: List<Size>,
   // How far the conditions can be from the nearest row's.
   pub readonly reach: F32 = 0.0,
 }
 
-pub fn Conditions.new(row_count: Size, count: Size, value: fn(Size, Size) -> F32) -> Conditions {
-  var columns = List.filled(vectors.needed_for(row_count) * count, [F32.infinity(); lanes])
+pub fn Conditions.new(
+  row_count: Size,
+  sensors: [Size],
+  value: fn(Size, Size) -> F32,
+) -> Conditions {
+  var columns = List.filled(vectors.needed_for(row_count) * sensors.size, [F32.infinity(); lanes])
   for row in 0..row_count {
-    for at in 0..count {
-      columns[row / lanes * count + at][row % lanes] = value(row, at)
+    for at, sensor in sensors {
+      columns[row / lanes * sensors.size + at][row % lanes] = value(row, sensor)
     }
   }
 
-  Conditions { row_count, columns, count }
+  Conditions { row_count, columns, sensors }
 }
 
-// Each row's largest difference from the values, for the sixteen rows of a block.
-inline fn Conditions.gaps(self, block: Size, values: [F32]) -> Vector {
+// Each row's largest difference from the state, for the sixteen rows of a block.
+inline fn Conditions.gaps(self, block: Size, state: [F32]) -> Vector {
   var gaps = vectors.zeros
-  for at, column in @columns[block * @count..][..@count] {
-    gaps = vectors.of(lane => greater((column[lane] - values[at]).abs(), gaps[lane]))
+  for at, column in @columns.chunk(block, @sensors.size) {
+    value = state[@sensors[at]]
+    gaps = vectors.of(lane => greater((column[lane] - value).abs(), gaps[lane]))
   }
 
   gaps
 }
 
-// Says whether some row's conditions are all within reach of these.
-pub simd fn Conditions.has_near(self, values: [F32], ignored_row: Size? = none) -> Bool {
+// Says whether some row's conditions are all within reach of this state's.
+pub simd fn Conditions.has_near(self, state: [F32], ignored_row: Size? = none) -> Bool {
   for block in 0..vectors.needed_for(@row_count) {
-    gaps = @gaps(block, values)
+    gaps = @gaps(block, state)
     var near = masks.bitmask_x16(lane => gaps[lane] <= @reach)
     if ignored_row is some(row) and row / lanes == block { near &= ~(u16(1) << (row % lanes)) }
     if near != 0 { return true }
@@ -44,12 +49,12 @@ pub simd fn Conditions.has_near(self, values: [F32], ignored_row: Size? = none) 
   false
 }
 
-// Widens the reach just enough that these conditions are near a row other than `ignored_row`.
-pub fn Conditions.admit(edit self, values: [F32], ignored_row: Size?) {
-  if @has_near(values, ignored_row) { return }
+// Widens the reach just enough that this state is near a row other than `ignored_row`.
+pub fn Conditions.admit(edit self, state: [F32], ignored_row: Size?) {
+  if @has_near(state, ignored_row) { return }
   var least = F32.infinity()
   for block in 0..vectors.needed_for(@row_count) {
-    for lane, gap in @gaps(block, values) {
+    for lane, gap in @gaps(block, state) {
       if block * lanes + lane != ignored_row { least = min(least, gap) }
     }
   }

@@ -9,7 +9,8 @@ test "the reach is widened to the least gap, as the plain way finds it" (seed: u
   others = rows[..ignored] + rows[ignored + 1..]
   gaps = others.filter_map(row => List.filled_by(count, at => (row[at] - values[at]).abs()).max())
 
-  var known = Conditions.new(rows.size, count, (row, at) => rows[row][at])
+  var known =
+    Conditions.new(rows.size, List<Size>.filled_by(count, at => at), (row, at) => rows[row][at])
   known.admit(values, none)
   expect known.reach == 0.0 and known.has_near(values)
   expect known.has_near(values, ignored) == gaps.has(0.0)

@@ -129,10 +129,10 @@ fn remember(
 // Measures how well each sensor is predicted. A row that's remembered isn't allowed to predict
 // itself, which would make the model look better than it'll be on new readings.
 fn calibrate(draft: Model, sample: [List<F32>], reach: Share) -> List<Sensor> {
-  var squares = List.filled(draft.sensors.size, 0.0), workspace = draft.workspace()
+  var squares = List.filled(draft.sensors.size, 0.0), workspace = draft.memory.workspace()
   for row in sample {
-    state = List.filled_by(row.size, at => some(draft.sensors[at].scale(row[at])))
-    for at, expected in draft.predict(state, edit workspace, draft.states.find(row)) {
+    probe = draft.memory.probe(draft.gauges.state_of(row), draft.states.find(row))
+    for at, expected in draft.predict(probe, edit workspace) {
       squares[at] += (F64(row[at]) - F64(expected)).powi(2)
     }
   }

@@ -18,7 +18,10 @@ pub type Memory {
   index: Index,
 }
 
-pub type Workspace { state: List<Target>, listed: List<Size>, scratch: Scratch }
+// A state that's ready to be compared with the rows. `ignored_row` gets no weight.
+pub type Probe { state: List<Target>, place: Place, ignored_row: Size? }
+
+pub type Workspace { listed: List<Size>, scratch: Scratch }
 
 pub fn Memory.new(row_count: Size, sensor_count: Size, value: fn(Size, Size) -> F32) -> Memory {
   require row_count > 0, sensor_count > 0
@@ -35,81 +38,87 @@ pub fn Memory.new(row_count: Size, sensor_count: Size, value: fn(Size, Size) -> 
 }
 
 pub fn Memory.workspace(self) -> Workspace {
-  Workspace {
-    state: List.filled(@width, Target.of(vectors.zeros)),
-    listed: List.filled(@index.list_size(), 0),
-    scratch: Scratch.new(@width),
-  }
+  Workspace { listed: List.filled(@index.list_size(), 0), scratch: Scratch.new(@width) }
 }
 
 inline fn Memory.row(self, row: Size) -> [Vector] { @rows[row * @width..][..@width] }
 
-// Predicts each sensor from the others, as a blend of the rows that are most like `state`. A sensor
-// that isn't compared is still predicted. `ignored_row` gets no weight.
-pub simd fn Memory.predict(
-  self,
-  state: [F32],
-  ignored_row: Size?,
-  edit workspace: Workspace,
-  edit predicted: [F32],
-) {
-  require state.size == @width * lanes, predicted.size == state.size
+pub simd fn Memory.probe(self, values: [F32], ignored_row: Size? = none) -> Probe {
+  require values.size == @width * lanes
 
-  for at, edit target in workspace.state { target = Target.of(folded(state, at)) }
-  place = @index.place_of(workspace.state, ignored_row)
-  count = @shortlist(place, ignored_row, edit workspace)
-  blending.blend(
-    @rows,
-    workspace.listed[..count],
-    workspace.state,
-    @sensor_count,
-    edit workspace.scratch,
-    edit predicted,
-  )
+  var state = List<Target>()
+  state.reserve_exact(@width)
+  for at in 0..@width { state.push(Target.of(folded(values, at))) }
+  Probe { place: @index.place_of(state, ignored_row), state, ignored_row }
+}
+
+// Stops comparing one more sensor.
+pub simd fn Memory.set_aside(self, sensor: Size, edit probe: Probe) {
+  (at, aside) = blending.folded_position(sensor, @width)
+  Target { values, is_compared } = probe.state[at]
+  keep = vectors.of(lane => if u32(lane) == u32(aside) { 0.0 } else { is_compared[lane] })
+  probe.state[at] = Target { values: vectors.times(values, keep), is_compared: keep }
+  probe.place = @index.moved(probe.state, probe.place)
+}
+
+// Predicts each sensor from the others, as a blend of the rows that are most like the state. A
+// sensor that isn't compared is still predicted.
+pub fn Memory.predict(self, probe: Probe, edit workspace: Workspace, edit predicted: [F32]) {
+  count = @shortlist(probe, edit workspace.listed)
+  listed = workspace.listed[..count]
+  blending.blend(@rows, listed, probe.state, @sensor_count, edit workspace.scratch, edit predicted)
 }
 
 // Lists the rows that may have some weight, and returns how many there are. Any row's distance over
 // all the sensors sets a limit on that, and the nearer the row is, the fewer are listed.
-inline fn Memory.shortlist(
-  self,
-  place: Place,
-  ignored_row: Size?,
-  edit workspace: Workspace,
-) -> Size {
+simd fn Memory.shortlist(self, probe: Probe, edit listed: [Size]) -> Size {
   var squares = vectors.zeros
-  for at, values in @row(place.likely_row) {
-    squares = vectors.plus(squares, workspace.state[at].squared_differences(values))
+  for at, values in @row(probe.place.likely_row) {
+    squares = vectors.plus(squares, probe.state[at].squared_differences(values))
   }
 
   square = blending.cutoff(vectors.sum(squares), @sensor_count)
-  count = @index.list_within(workspace.state, place, square, edit workspace.listed)
-  ignored = ignored_row else return count
-  at = workspace.listed[..count].find(ignored) else return count
-  workspace.listed.copy_items(at + 1, at, count - at - 1)
+  count = @index.list_within(probe.state, probe.place, square, edit listed)
+  ignored = probe.ignored_row else return count
+  at = listed[..count].find(ignored) else return count
+  listed.copy_items(at + 1, at, count - at - 1)
   count - 1
+}
+
+// Each sensor's reach, in the form that `fewest_misses` takes.
+pub type Reaches { folded: List<Vector> }
+
+pub fn Reaches.new(take reaches: List<F32>) -> Reaches {
+  values = vectors.padded(reaches)
+  Reaches { folded: List.filled_by(values.size / lanes, at => folded(values, at)) }
 }
 
 // Counts the sensors that are beyond their reach of a row, for the row that has the fewest, and
 // stops counting at `limit`. A sensor that isn't compared is beyond reach of every row.
-pub simd fn Memory.fewest_misses(self, state: [F32], reaches: [F32], limit: Size) -> Size {
-  require state.size == @width * lanes, reaches.size == state.size
-
-  unavoidable = state.count(value => value != value)
-  var fewest = limit
-  for row in 0..@row_count {
-    if fewest <= unavoidable { break }
-    var misses: Size = 0
-    for at, values in @row(row) {
-      (wanted, reach) = (folded(state, at), folded(reaches, at))
-
-      // Every comparison with NaN is false, so it counts as a miss.
-      hits = masks.bitmask_x16(lane => (values[lane] - wanted[lane]).abs() <= reach[lane])
-      misses += lanes - hits.count_ones()
-      if misses >= fewest { break }
-    }
-
-    fewest = min(fewest, misses)
+pub simd fn Memory.fewest_misses(self, probe: Probe, reaches: Reaches, limit: Size) -> Size {
+  var uncompared: Size = 0
+  for target in probe.state {
+    uncompared += masks.bitmask_x16(lane => target.is_compared[lane] == 0.0).count_ones()
   }
 
-  fewest
+  if uncompared >= limit { return limit }
+  var fewest = @misses(probe.place.likely_row, probe, reaches, limit - uncompared)
+  for row in 0..@row_count {
+    if fewest == 0 { break }
+    fewest = @misses(row, probe, reaches, fewest)
+  }
+
+  uncompared + fewest
+}
+
+// Counts the compared sensors that are beyond their reach of a row, up to `limit`.
+inline fn Memory.misses(self, row: Size, probe: Probe, reaches: Reaches, limit: Size) -> Size {
+  var misses: Size = 0
+  for at, values in @row(row) {
+    (differences, reach) = (probe.state[at].differences(values), reaches.folded[at])
+    misses += masks.bitmask_x16(lane => differences[lane].abs() > reach[lane]).count_ones()
+    if misses >= limit { return limit }
+  }
+
+  misses
 }

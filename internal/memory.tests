@@ -14,13 +14,9 @@ fn predictions(rows: [List<F32>], state: [F32?], ignored_row: Size? = none) -> L
   var workspace = memory.workspace(), predicted = state_of(state)
 
   // A workspace is reused, so what an earlier call left in it mustn't matter.
-  memory.predict(
-    state_of(List.filled(state.size, some(F32(77)))),
-    none,
-    edit workspace,
-    edit predicted,
-  )
-  memory.predict(state_of(state), ignored_row, edit workspace, edit predicted)
+  earlier = memory.probe(state_of(List.filled(state.size, some(F32(77)))))
+  memory.predict(earlier, edit workspace, edit predicted)
+  memory.predict(memory.probe(state_of(state), ignored_row), edit workspace, edit predicted)
   predicted[..state.size]
 }
 
@@ -87,6 +83,20 @@ test "the vector loops add in the plain version's order, in rows of any width" (
   expect predictions(rows, state) == plain.predict(rows, state, none)
 }
 
+test "setting a sensor aside is like never having compared it" (seed: u32) {
+  var rng = random.new(seed)
+  rows = any_rows(edit rng)
+  var state = any_state(edit rng, rows[0].size)
+  memory = memory_of(rows)
+  var probe = memory.probe(state_of(state)), workspace = memory.workspace()
+  var predicted = state_of(state)
+  sensor = rng.below(state.size)
+  memory.set_aside(sensor, edit probe)
+  memory.predict(probe, edit workspace, edit predicted)
+  state[sensor] = none
+  expect predicted[..state.size] == predictions(rows, state)
+}
+
 test "ignoring a row is like never having had it" (seed: u32) {
   var rng = random.new(seed)
   rows = any_rows(edit rng)
@@ -122,8 +132,9 @@ test "misses are counted as the plain way counts them" (seed: u32) {
     count
   })
 
+  memory = memory_of(rows)
   for limit in 0..=state.size {
-    fewest = memory_of(rows).fewest_misses(state_of(state), vectors.padded(reaches), limit)
+    fewest = memory.fewest_misses(memory.probe(state_of(state)), Reaches.new(reaches), limit)
     expect fewest == (counts + [limit]).min()
   }
 }

@@ -1,8 +1,9 @@
 // A memory of healthy states, with what's needed to compare a reading with it.
 import ./conditions { Conditions }
-import ./memory { Memory, Workspace }
+import ./gauges { Gauges }
+import ./memory { Memory, Probe, Reaches, Workspace }
 import ./sensor { Sensor }
-import ./vectors { padded }
+import ./vectors
 
 pub type Model {
   pub readonly sensors: List<Sensor>,
@@ -11,9 +12,10 @@ pub type Model {
   // The sensors that say how the machine is being run.
   pub readonly conditions: List<Size>,
   known_conditions: Conditions,
-  memory: Memory,
+  internal readonly gauges: Gauges,
+  internal readonly memory: Memory,
   // Each sensor's reach, in the memory's units.
-  reaches: List<F32>,
+  reaches: Reaches,
 }
 
 // How much of a reading is within reach of a single remembered state.
@@ -35,30 +37,31 @@ pub fn new(
   claim identical(result.states, old states)
 
   memory = Memory.new(states.size, sensors.size, (row, at) => sensors[at].scale(states[row][at]))
-  known_conditions = Conditions.new(states.size, conditions.size, (row, at) => {
-    sensors[conditions[at]].scale(states[row][conditions[at]])
-  })
-
-  reaches = padded(sensors.map(each => each.scaled_reach()))
-  Model { sensors, states, conditions, known_conditions, memory, reaches }
+  known_conditions =
+    Conditions.new(states.size, conditions, (row, at) => sensors[at].scale(states[row][at]))
+  gauges = Gauges.new(sensors)
+  reaches = Reaches.new(sensors.map(each => each.scaled_reach()))
+  Model { sensors, states, conditions, known_conditions, gauges, memory, reaches }
 }
 
 // Returns what each sensor should read, going by all the other sensors.
 pub fn Model.expected(self, reading: [F32]) -> List<F32> fails WrongReadingSize {
-  var workspace = @workspace()
-  @predict(@state_of(reading), edit workspace)
+  probe = @memory.probe(@state_of(reading))
+  var workspace = @memory.workspace()
+  @predict(probe, edit workspace)
 }
 
 // Says whether the conditions are like some in the history, and a remembered state is within reach
 // of the reading on every sensor. If not, the expected values are only those of the least distant
 // states.
 pub fn Model.is_familiar(self, reading: [F32]) -> Bool fails WrongReadingSize {
-  @resemblance(reading, @state_of(reading)) == :whole
+  state = @state_of(reading)
+  @resemblance(reading, state, @memory.probe(state)) == :whole
 }
 
-internal fn Model.resemblance(self, reading: [F32], state: [F32?]) -> Resemblance {
-  if not @knows_conditions(reading) { return :less }
-  match @memory.fewest_misses(padded(state.map(value => value else F32.nan())), @reaches, 2) {
+internal fn Model.resemblance(self, reading: [F32], state: [F32], probe: Probe) -> Resemblance {
+  if not @knows_conditions(reading, state) { return :less }
+  match @memory.fewest_misses(probe, @reaches, 2) {
     0 => :whole
     1 => :all_but_one_sensor
     else => :less
@@ -74,46 +77,33 @@ internal fn Model.sensors_out_of_range(self, reading: [F32]) -> List<Size> {
   outside
 }
 
-internal fn Model.workspace(self) -> Workspace { @memory.workspace() }
-
 // Puts a reading in the memory's units.
-internal fn Model.state_of(self, reading: [F32]) -> List<F32?> {
+internal fn Model.state_of(self, reading: [F32]) -> List<F32> {
   if reading.size != @sensors.size {
     fail WrongReadingSize { size: reading.size, sensor_count: @sensors.size }
   }
 
-  List.filled_by(reading.size, at => @sensors[at].comparable(reading[at]))
+  @gauges.state_of(reading)
 }
 
-internal fn Model.predict(
-  self,
-  state: [F32?],
-  edit workspace: Workspace,
-  ignored_row: Size? = none,
-) -> List<F32> {
-  values = padded(state.map(value => value else F32.nan()))
-  var expected = List.filled(values.size, F32(0))
-  @memory.predict(values, ignored_row, edit workspace, edit expected)
-  expected.truncate(state.size)
-  for at, sensor in @sensors { expected[at] = sensor.unscale(expected[at]) }
+internal fn Model.predict(self, probe: Probe, edit workspace: Workspace) -> List<F32> {
+  var expected = List.filled(@sensors.size.round_up(vectors.lanes), F32(0))
+  @memory.predict(probe, edit workspace, edit expected)
+  @gauges.unscale(edit expected)
+  expected.truncate(@sensors.size)
   expected
 }
 
 // A blend can't go beyond the memory, so a record heat wave would look like a changed machine. So
 // would a load that has only been seen in other weather.
-fn Model.knows_conditions(self, reading: [F32]) -> Bool {
+fn Model.knows_conditions(self, reading: [F32], state: [F32]) -> Bool {
   if @conditions.is_empty() { return true }
-  @conditions.all(at => @sensors[at].is_in_range(reading[at]))
-    and @known_conditions.has_near(@conditions_of(reading))
+  @conditions.all(at => @sensors[at].is_in_range(reading[at])) and @known_conditions.has_near(state)
 }
 
 // Lets the conditions be as far from the memory as those of any of these healthy rows are.
 internal fn Model.widen_condition_reach(edit self, rows: [List<F32>]) {
   for row in rows {
-    @known_conditions.admit(@conditions_of(row), @states.find(row))
+    @known_conditions.admit(@gauges.state_of(row), @states.find(row))
   }
-}
-
-fn Model.conditions_of(self, reading: [F32]) -> List<F32> {
-  @conditions.map(at => @sensors[at].scale(reading[at]))
 }

@@ -1,13 +1,16 @@
 // Follows one machine's readings in order, labels each, and gathers the labels into episodes.
 import ./episodes { Episode, Journal }
 import ./evidence { Evidence, Label, Thresholds }
-import ./memory { Workspace }
+import ./memory { Probe, Workspace }
 import ./model { Model, WrongReadingSize }
+import ./vectors
 
 pub type Monitor {
   pub readonly model: Model,
   pub readonly reading_count: Int = 0,
   workspace: Workspace,
+  // Room for how far each sensor is from its expected value, padded to whole vectors.
+  deviations: List<F64>,
   evidence: Evidence,
   journal: Journal,
 }
@@ -15,9 +18,10 @@ pub type Monitor {
 pub data Verdict { label: Label, expected: List<F32> }
 
 pub fn Monitor.new(take model: Model, thresholds: Thresholds = Thresholds {}) -> Monitor {
-  workspace = model.workspace()
+  workspace = model.memory.workspace()
+  deviations = List.filled(model.sensors.size.round_up(vectors.lanes), 0.0)
   evidence = Evidence.new(model.sensors.size, thresholds)
-  Monitor { model, workspace, evidence, journal: Journal.new() }
+  Monitor { model, workspace, deviations, evidence, journal: Journal.new() }
 }
 
 // Takes the next reading. A value that's missing can be given as NaN.
@@ -36,15 +40,17 @@ pub fn Monitor.observe(edit self, reading: [F32]) -> Verdict fails WrongReadingS
   }
 
   state = @model.state_of(reading)
-  expected = @model.predict(state, edit @workspace)
-  resemblance = @model.resemblance(reading, state)
+  probe = @model.memory.probe(state)
+  expected = @model.predict(probe, edit @workspace)
+  resemblance = @model.resemblance(reading, state, probe)
   at = @reading_count
   @reading_count += 1
 
   // Far from the memory, a difference says nothing for or against the machine, so the evidence is
   // left as it is. But if only one sensor is far, the rest can still judge it and each other.
   if resemblance != :less {
-    @evidence.add(@isolated_deviations(reading, state, expected))
+    @isolate_deviations(reading, state, probe, expected)
+    @evidence.add(@deviations[..reading.size])
     @journal.note_diagnosis(at, @evidence.diagnosis, @evidence.alarmed())
   }
 
@@ -67,25 +73,18 @@ pub fn Monitor.open_episodes(self) -> List<Episode> { @journal.open() }
 // A drifting sensor is in every other sensor's comparison, and pulls their expected values off too.
 // So the one that's furthest off is set aside, and the others are judged without it. If it was the
 // only fault they then look normal, and if the machine has changed they don't.
-fn Monitor.isolated_deviations(
+fn Monitor.isolate_deviations(
   edit self,
   reading: [F32],
-  state: [F32?],
+  state: [F32],
+  take probe: Probe,
   expected: [F32],
-) -> List<F64> {
-  deviations = @deviations(reading, expected)
-  var worst: Size? = none, largest = @evidence.thresholds.slack
-  for at, deviation in deviations {
-    if deviation > largest { (worst, largest) = (at, deviation) }
-  }
-
-  sensor = worst else return deviations
-  if state[sensor] is none { return deviations }
-  var others = copy state
-  others[sensor] = none
-  @deviations(reading, @model.predict(others, edit @workspace))
-}
-
-fn Monitor.deviations(self, reading: [F32], expected: [F32]) -> List<F64> {
-  List.filled_by(reading.size, at => @model.sensors[at].deviation(reading[at], expected[at]))
+) {
+  largest = @model.gauges.deviations(reading, state, expected, edit @deviations)
+  if largest <= @evidence.thresholds.slack { return }
+  worst = @deviations.find(largest) else panic("the largest deviation is some sensor's")
+  if state[worst].is_nan() { return }
+  @model.memory.set_aside(worst, edit probe)
+  without_worst = @model.predict(probe, edit @workspace)
+  _ = @model.gauges.deviations(reading, state, without_worst, edit @deviations)
 }

@@ -18,7 +18,7 @@ pub type Sensor {
   // How far a reading can be from a remembered state's, and still resemble it.
   pub readonly reach: F64,
   // The memory counts this sensor in these units, from `low`.
-  unit: F64,
+  internal unit: F64,
 }
 
 internal fn Sensor.new(low: F32, high: F32) -> Sensor {
@@ -48,20 +48,3 @@ internal fn Sensor.counted_in_spreads(self) -> Sensor {
 internal fn Sensor.scale(self, value: F32) -> F32 { F32((F64(value) - F64(@low)) / @unit) }
 
 internal fn Sensor.scaled_reach(self) -> F32 { F32(@reach / @unit) }
-
-// A blend of remembered values lies between them, so the clamp only takes off rounding.
-internal fn Sensor.unscale(self, blend: F32) -> F32 {
-  F32((F64(@low) + F64(blend) * @unit).clamp(F64(@low), F64(@high)))
-}
-
-// Returns none for a value that's out of every remembered state's reach, or isn't a number. It says
-// nothing about which state is nearest, and would swamp the sensors that do.
-internal fn Sensor.comparable(self, value: F32) -> F32? {
-  if F64(@low) - @reach <= F64(value) <= F64(@high) + @reach { @scale(value) } else { none }
-}
-
-// Returns how many spreads a value is from what was expected, in either direction.
-internal fn Sensor.deviation(self, value: F32, expected: F32) -> F64 {
-  if @comparable(value) is none { return F64.infinity() }
-  if value == expected { 0.0 } else { (F64(value) - F64(expected)).abs() / @spread }
-}

@@ -72,6 +72,12 @@ pub inline fn Index.place_of(self, state: [Target], ignored_row: Size?) -> Place
   Place { filling, shadow, likely_row: @shadows.likely_nearest_but(likely_row, shadow) }
 }
 
+// Returns the place of a state that has had one more sensor set aside.
+pub inline fn Index.moved(self, state: [Target], place: Place) -> Place {
+  filling = place.shadow
+  Place { ..place, filling, shadow: @axes.shadow_of(at => @offset(state, filling, at)) }
+}
+
 pub inline fn Index.list_size(self) -> Size { @shadows.list_size() }
 
 // Lists in order at least the rows that are within a squared distance of the state when any one
@@ -88,7 +94,7 @@ pub inline fn Index.list_within(
     offset = @offset(state, place.filling, at)
     squares = times_plus(offset, offset, squares)
     stray = plus(gap(offset, part.offset_at(place.shadow)), @strays[at])
-    pull = times_plus(@roots[at], stray, zeros)
+    pull = vectors.times(@roots[at], stray)
     is_missing = vectors.of(lane => 1.0 - state[at].is_compared[lane])
     leverages = times_plus(part.leverage, is_missing, leverages)
     pulls = times_plus(pull, is_missing, pulls)

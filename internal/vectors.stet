@@ -21,7 +21,21 @@ pub inline fn of(value: fn(Int) -> F32) -> Vector {
   made
 }
 
+// Returns the vector with this number, and zeros for any of it that's past the end.
+pub inline fn load(values: [F32], at: Size) -> Vector {
+  rest = values[at * lanes..]
+  if rest.size >= lanes { return of(lane => rest[lane]) }
+  of(lane => if lane < rest.size { rest[lane] } else { 0.0 })
+}
+
+pub inline fn store(vector: Vector, at: Size, edit values: [F32]) {
+  edit part = values.chunk(at, lanes)
+  for lane in 0..lanes { part[lane] = vector[lane] }
+}
+
 pub inline fn plus(a: Vector, b: Vector) -> Vector { of(lane => a[lane] + b[lane]) }
+
+pub inline fn times(a: Vector, b: Vector) -> Vector { of(lane => a[lane] * b[lane]) }
 
 // Unlike `min` and `max`, these are one instruction. They return `b` if either is NaN.
 pub inline fn lesser(a: F32, b: F32) -> F32 {
@@ -44,8 +58,8 @@ pub inline fn times_plus(a: Vector, b: Vector, c: Vector) -> Vector {
 pub inline fn all(value: F32) -> Vector { [value; lanes] }
 
 // Combines the lanes in pairs, until one number is left.
-inline fn reduced(vector: Vector, combine: fn(F32, F32) -> F32) -> F32 {
-  var eight = [F32(0); 8], four = [F32(0); 4]
+pub inline fn reduced<T: Plain>(vector: [T; lanes], combine: fn(T, T) -> T) -> T {
+  var eight = [vector[0]; 8], four = [vector[0]; 4]
   for lane in 0..8 { eight[lane] = combine(vector[lane], vector[lane + 8]) }
   for lane in 0..4 { four[lane] = combine(eight[lane], eight[lane + 4]) }
   combine(combine(four[0], four[2]), combine(four[1], four[3]))
