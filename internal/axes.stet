@@ -7,7 +7,7 @@ import ./vectors { Vector, dot, greatest, greatest_of, times_plus, zeros }
 pub const axis_count = 4
 
 // The axes are fitted to at most this many rows, each by this many rounds of power iteration.
-const fitted_rows = 256
+pub const fitted_rows = 256
 const rounds = 3
 
 // A state's position along each axis.

@@ -1,14 +1,26 @@
 // Puts readings into the memory's units and takes blends out of them, sixteen sensors at a time.
 // The arithmetic is in F64, where no difference between two finite readings can overflow.
 import ./sensor { Sensor }
-import ./vectors { lanes }
+import ./vectors { Vector, lanes }
 
 type Column = [F64; lanes]
 
 // Sixteen sensors. Those that pad the last bank always read 0.
-type Bank { low: Column, high: Column, unit: Column, spread: Column, reach: Column }
+type Bank {
+  low: Column,
+  high: Column,
+  unit: Column,
+  spread: Column,
+  reach: Column,
+  rough_low: Vector,
+  rough_factor: Vector,
+}
 
-pub type Gauges { banks: List<Bank> }
+pub type Gauges {
+  banks: List<Bank>,
+  // A row of the history that's roughly scaled is within this distance of its point.
+  pub readonly roughness: F32,
+}
 
 pub fn Gauges.new(sensors: [Sensor]) -> Gauges {
   blank = Bank {
@@ -17,6 +29,8 @@ pub fn Gauges.new(sensors: [Sensor]) -> Gauges {
     unit: [1.0; lanes],
     spread: [1.0; lanes],
     reach: [0.0; lanes],
+    rough_low: vectors.zeros,
+    rough_factor: vectors.zeros,
   }
 
   var banks = List.filled(vectors.needed_for(sensors.size), blank)
@@ -27,9 +41,12 @@ pub fn Gauges.new(sensors: [Sensor]) -> Gauges {
     bank.unit[at % lanes] = each.unit
     bank.spread[at % lanes] = each.spread
     bank.reach[at % lanes] = each.reach
+    bank.rough_low[at % lanes] = each.low
+    bank.rough_factor[at % lanes] = F32(1.0 / each.unit)
   }
 
-  Gauges { banks }
+  diagonal = sensors.sum(each => F64(each.scale(each.high)).powi(2)).sqrt()
+  Gauges { banks, roughness: F32(2e-6 * diagonal) }
 }
 
 // Returns a state, padded to whole vectors. A value that's out of every remembered state's reach is
@@ -49,6 +66,24 @@ pub simd fn Gauges.state_of(self, reading: [F32]) -> List<F32> {
   }
 
   state
+}
+
+// Puts a row of the history in the memory's units.
+pub simd fn Gauges.point_of(self, row: [F32]) -> List<Vector> {
+  var point = List.filled(@banks.size, vectors.zeros)
+  for at, bank in @banks {
+    values = vectors.load(row, at)
+    point[at] = vectors.of(lane => F32((F64(values[lane]) - bank.low[lane]) / bank.unit[lane]))
+  }
+
+  point
+}
+
+// Returns one vector of `point_of`, to within a millionth of each value, and without dividing. It
+// may be infinite or NaN instead, if a range is near the limits of an F32.
+pub inline fn Gauges.roughly_scaled(self, row: [F32], at: Size) -> Vector {
+  bank = @banks[at]
+  vectors.times(vectors.minus(vectors.load(row, at), bank.rough_low), bank.rough_factor)
 }
 
 // A blend of remembered values lies between them, so the limits only take off rounding.

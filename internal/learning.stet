@@ -1,8 +1,9 @@
 // Makes a model from a healthy history.
 import random
+import ./gauges { Gauges }
 import ./history { Extremes, HistoryError }
 import ./model { Model }
-import ./selection { Points }
+import ./selection
 import ./sensor { Sensor }
 
 // The spreads are measured on about this many rows, which pins them to within a few percent.
@@ -122,8 +123,7 @@ fn remember(
   claim every at, row in required { identical(result[at], rows[row]) }
   claim all_come_from(result, rows)
 
-  points = Points.new(rows.size, sensors.size, (row, at) => sensors[at].scale(rows[row][at]))
-  selection.choose(points, required, limit).map(row => rows[row])
+  selection.choose(rows, Gauges.new(sensors), required, limit).map(row => rows[row])
 }
 
 // Measures how well each sensor is predicted. A row that's remembered isn't allowed to predict

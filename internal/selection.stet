@@ -1,117 +1,191 @@
 // Chooses the states to remember. After those that are required, it keeps taking the state that's
 // farthest from all that it has, so a rare way of running is covered as well as a common one.
+//
+// A point's *gap* is its squared distance from the nearest chosen one. Gaps only shrink, so a point
+// can be ignored until the widest gap has come down to a bound on its own. Each round therefore
+// looks again at just the points with the highest bounds. For most of them, a rough distance to one
+// chosen point gives a lower bound than that. The few that are left are measured exactly, and
+// compete.
+import ./axes { Axes, Shadow }
+import ./gauges { Gauges }
+import ./shadows { Shadows }
+import ./vectors { Vector, lanes, times_plus, zeros }
 
-const lanes = 8
+// A round chooses every point whose gap is at least this share of the highest bound.
+const round_share: F32 = 0.9
 
-// States one after another, each padded with zeros to whole vectors.
-pub type Points { pub readonly count: Size, width: Size, values: List<F32> }
+// The points are shared among threads in stretches of this many.
+const stretch_size = 4096
 
-pub fn Points.new(count: Size, sensor_count: Size, value: fn(Size, Size) -> F32) -> Points {
-  width = sensor_count.round_up(lanes)
-  var values = List.filled(count * width, F32(0))
-  for point in 0..count {
-    for sensor in 0..sensor_count { values[point * width + sensor] = value(point, sensor) }
-  }
+// The chosen points, in the memory's units.
+type Centers { axes: Axes, width: Size, values: List<Vector> = [], shadows: Shadows }
 
-  Points { count, width, values }
+inline fn Centers.at(self, center: Size) -> [Vector] { @values.chunk(center, @width) }
+
+inline fn Centers.shadow_of(self, point: [Vector]) -> Shadow {
+  @axes.shadow_of(at => @axes.parts[at].offset_of(point[at]))
 }
 
-inline fn Points.squared_distance(self, a: Size, b: Size) -> F32 {
-  xs = @values[a * @width..][..@width]
-  ys = @values[b * @width..][..@width]
-  var sums = [F32(0); lanes], at: Size = 0
-  while at + lanes <= xs.size {
-    for lane in 0..lanes {
-      difference = xs[at + lane] - ys[at + lane]
-      sums[lane] += difference * difference
-    }
+simd fn Centers.add(edit self, point: [Vector]) {
+  var squares = zeros
+  for at, part in @axes.parts {
+    offset = part.offset_of(point[at])
+    squares = times_plus(offset, offset, squares)
+  }
 
-    at += lanes
+  @shadows.add(@shadow_of(point), vectors.sum(squares))
+  @values.extend(point)
+}
+
+// Returns a point's exact gap, given one center that's probably near it.
+inline fn Centers.gap(self, point: [Vector], likely: Size, edit listed: List<Size>) -> F32 {
+  var gap = squared_distance(point, @at(likely))
+  shadow = @shadow_of(point)
+  rounding = vectors.rounding(@width)
+  radius = gap.sqrt() * (1.0 + rounding) + 2.0 * rounding * @shadows.greatest_square.sqrt()
+  listed.grow_to(@shadows.list_size(), 0)
+  count = @shadows.list_within(shadow, radius * radius + F32.smallest_normal(), edit listed)
+  for center in listed[..count] {
+    gap = vectors.lesser(squared_distance(point, @at(center)), gap)
+  }
+
+  gap
+}
+
+// Every eighth sensor goes into the same sum.
+inline fn squared_distance(xs: [Vector], ys: [Vector]) -> F32 {
+  require xs.size == ys.size
+
+  var sums = [F32(0); 8]
+  for at, x in xs {
+    differences = vectors.minus(x, ys[at])
+    squares = vectors.times(differences, differences)
+    for lane in 0..8 { sums[lane] = sums[lane] + squares[lane] + squares[lane + 8] }
   }
 
   ((sums[0] + sums[4]) + (sums[2] + sums[6])) + ((sums[1] + sums[5]) + (sums[3] + sums[7]))
 }
 
-// A point, and its squared distance from the center of its cluster.
-data Member { point: Size, distance: F32 }
+// A point whose exact gap is wide enough to be chosen in this round.
+type Contender { point: Size, gap: F32, values: List<Vector> }
 
-// A chosen point, and the points that are nearer to it than to any other.
-type Cluster { center: Size, members: List<Member>, farthest: Member }
+// A stretch of the points, with a bound on each one's gap.
+type Stretch { bounds: List<F32>, highest: F32, contenders: List<Contender> = [] }
 
-fn Cluster.around(center: Size) -> Cluster {
-  Cluster { center, members: [], farthest: Member { point: center, distance: 0.0 } }
-}
-
-// A tie goes to the earlier point, so that the order of a cluster's members doesn't matter.
-fn Member.is_beyond(self, other: Member) -> Bool {
-  @distance > other.distance or (@distance == other.distance and @point < other.point)
-}
-
-fn Cluster.add(edit self, member: Member) {
-  @members.push(member)
-  if member.is_beyond(@farthest) { @farthest = member }
-}
-
-// Returns the required points, and then others until there are `limit` or only copies are left.
-pub fn choose(points: Points, required: [Size], limit: Size) -> List<Size> {
+// Returns the required rows, and then others until there are `limit` or only copies are left. Of
+// two that are equally far, the earlier is chosen.
+pub fn choose(rows: [List<F32>], gauges: Gauges, required: [Size], limit: Size) -> List<Size> {
   require 1 <= required.size <= limit
 
-  claim required.size <= result.size <= limit
-  claim result[..required.size] == required
+  tested claim required.size <= result.size <= limit
+  tested claim result[..required.size] == required
 
-  var chosen = copy required, clusters: List<Cluster> = [Cluster.around(required[0])]
-  for point in 0..points.count {
-    clusters[0].add(Member { point, distance: points.squared_distance(point, required[0]) })
-  }
+  var chosen = copy required, centers = first_centers(rows, gauges, required)
+  var stretches = rows.chunks(stretch_size).map(part => {
+    Stretch { bounds: List.filled(part.size, F32.infinity()), highest: F32.infinity() }
+  })
 
-  for center in required[1..] { add_cluster(points, edit clusters, center) }
+  var floor = F32.infinity()
   while chosen.size < limit {
-    farthest = farthest_member(clusters)
-    if farthest.distance == 0.0 { break }
-    chosen.push(farthest.point)
-    add_cluster(points, edit clusters, farthest.point)
+    highest = stretches.map(stretch => stretch.highest).max() else break
+    if highest == 0.0 { break }
+    floor = round_share * min(highest, floor)
+    stretches.parallel_each((at, edit stretch) => {
+      if stretch.highest >= floor {
+        stretch.review(rows, at * stretch_size, gauges, centers, floor)
+      }
+    })
+
+    var contenders = List<Contender>()
+    for edit stretch in stretches { contenders.append(stretch.contenders.take()) }
+    while chosen.size < limit and not contenders.is_empty() {
+      winner = contenders.remove(farthest(contenders))
+      chosen.push(winner.point)
+      centers.add(winner.values)
+      stretches[winner.point / stretch_size].bounds[winner.point % stretch_size] = 0.0
+      narrow(edit contenders, winner.values, floor, edit stretches)
+    }
   }
 
   chosen
 }
 
-fn farthest_member(clusters: [Cluster]) -> Member {
-  var farthest = clusters[0].farthest
-  for cluster in clusters {
-    if cluster.farthest.is_beyond(farthest) { farthest = cluster.farthest }
+fn first_centers(rows: [List<F32>], gauges: Gauges, required: [Size]) -> Centers {
+  step = rows.size.ceil_div(axes.fitted_rows)
+  sample = rows.chunks(step).map(part => gauges.point_of(part[0])).flatten()
+  width = vectors.needed_for(rows[0].size)
+  fitted = Axes.fit(sample, width, 0.0, F32.infinity())
+  var centers = Centers { shadows: Shadows.new(fitted.count), axes: fitted, width }
+  for row in required { centers.add(gauges.point_of(rows[row])) }
+  centers
+}
+
+// Lowers each bound that's at least `floor`, or else makes its point a contender.
+simd fn Stretch.review(
+  edit self,
+  rows: [List<F32>],
+  start: Size,
+  gauges: Gauges,
+  centers: Centers,
+  floor: F32,
+) {
+  var due = List<Size>(), listed = List<Size>()
+  for at, bound in @bounds {
+    if bound >= floor { due.push(at) }
+  }
+
+  var point = List.filled(centers.width, zeros)
+  for number, at in due {
+    if due.get(number + 16) is some(later) { rows.prefetch(start + later) }
+    if due.get(number + 8) is some(later) {
+      for k in 0..centers.width + 1 { rows[start + later].prefetch(k * lanes) }
+    }
+
+    row = rows[start + at]
+    for k, edit values in point { values = gauges.roughly_scaled(row, k) }
+    likely = centers.shadows.likely_nearest(centers.shadow_of(point))
+    distance = squared_distance(point, centers.at(likely)).sqrt()
+        * (1.0 + vectors.rounding(centers.width))
+      + gauges.roughness
+    @bounds[at] = vectors.lesser(distance * distance, @bounds[at])
+    if @bounds[at] < floor { continue }
+
+    values = gauges.point_of(row)
+    gap = centers.gap(values, likely, edit listed)
+    @bounds[at] = gap
+    if gap >= floor {
+      @contenders.push(Contender { point: start + at, gap, values })
+    }
+  }
+
+  var highest = F32(0)
+  for bound in @bounds { highest = vectors.greater(bound, highest) }
+  @highest = highest
+}
+
+fn farthest(contenders: [Contender]) -> Size {
+  var farthest: Size = 0
+  for at, contender in contenders {
+    if contender.gap > contenders[farthest].gap { farthest = at }
   }
 
   farthest
 }
 
-// Moves each point that's nearer to the new center than to its own into a new cluster.
-simd fn add_cluster(points: Points, edit clusters: List<Cluster>, center: Size) {
-  var added = Cluster.around(center)
-  for edit cluster in clusters {
-    // A point stays if it's less than halfway to the new center, which rules out most clusters
-    // whole. Half is a quarter when squared, and a little is taken off that for rounding.
-    safe = 0.249 * points.squared_distance(cluster.center, center)
-    if cluster.farthest.distance <= safe { continue }
-
-    var kept: Size = 0, farthest = Member { point: cluster.center, distance: 0.0 }
-    for at in 0..cluster.members.size {
-      member = cluster.members[at]
-      if member.distance > safe {
-        distance = points.squared_distance(member.point, center)
-        if distance < member.distance {
-          added.add(Member { point: member.point, distance })
-          continue
-        }
-      }
-
-      cluster.members[kept] = member
-      kept += 1
-      if member.is_beyond(farthest) { farthest = member }
+// Takes a new center into account, and drops the contenders that it brings below `floor`.
+simd fn narrow(
+  edit contenders: List<Contender>,
+  center: [Vector],
+  floor: F32,
+  edit stretches: [Stretch],
+) {
+  for edit contender in contenders {
+    contender.gap = vectors.lesser(squared_distance(contender.values, center), contender.gap)
+    if contender.gap < floor {
+      stretches[contender.point / stretch_size].bounds[contender.point % stretch_size] =
+        contender.gap
     }
-
-    cluster.members.truncate(kept)
-    cluster.farthest = farthest
   }
 
-  clusters.push(added)
+  contenders.retain(contender => contender.gap >= floor)
 }

@@ -1,7 +1,11 @@
 import random
+import ./sensor { Sensor }
 
-fn points_of(rows: [List<Int>]) -> Points {
-  Points.new(rows.size, rows[0].size, (row, sensor) => F32(rows[row][sensor]))
+// Chooses with each sensor counted in ones, from 0.
+fn choose_from(rows: [List<Int>], required: [Size], limit: Size) -> List<Size> {
+  in_ones = Sensor.new(0.0, 1000.0).calibrated(1.0, 1.0).counted_in_spreads()
+  gauges = Gauges.new(List.filled(rows[0].size, in_ones))
+  choose(rows.map(row => row.map(value => F32(value))), gauges, required, limit)
 }
 
 // Measures every row against every chosen one, in whole numbers.
@@ -29,15 +33,15 @@ fn plain_choose(rows: [List<Int>], required: [Size], limit: Size) -> List<Size> 
 
 test "a rare state is remembered before a second common one" {
   rows: List<List<Int>> = [[0, 0], [1, 0], [0, 1], [1, 1], [50, 50], [100, 100]]
-  expect choose(points_of(rows), [0, 5], 3) == [0, 5, 4]
+  expect choose_from(rows, [0, 5], 3) == [0, 5, 4]
 }
 
 test "copies of a remembered state take no room" {
   rows: List<List<Int>> = [[0, 0], [7, 7], [0, 0], [3, 3], [7, 7], [3, 3]]
-  expect choose(points_of(rows), [0, 1], 6) == [0, 1, 3]
+  expect choose_from(rows, [0, 1], 6) == [0, 1, 3]
 }
 
-test "skipping clusters never changes the choice" (seed: u32) {
+test "skipping points never changes the choice" (seed: u32) {
   var rng = random.new(seed)
   sensor_count = 1 + rng.below(18)
   levels = 2 + rng.below(30)
@@ -45,5 +49,11 @@ test "skipping clusters never changes the choice" (seed: u32) {
     List.filled_by(2 + rng.below(50), _ => List.filled_by(sensor_count, _ => rng.below(levels)))
   required: List<Size> = [rows.size - 1, 0]
   limit = 2 + rng.below(20)
-  expect choose(points_of(rows), required, limit) == plain_choose(rows, required, limit)
+  expect choose_from(rows, required, limit) == plain_choose(rows, required, limit)
+}
+
+test "a tie goes to the earlier row, across stretches too" {
+  var rng = random.new(1)
+  rows = List.filled_by(2 * stretch_size + 50, _ => List.filled_by(2, _ => rng.below(90)))
+  expect choose_from(rows, [7], 12) == plain_choose(rows, [7], 12)
 }

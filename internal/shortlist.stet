@@ -102,8 +102,7 @@ pub inline fn Index.list_within(
     most_pulls = greatest_of(pull, most_pulls)
   }
 
-  // Every length here may be off by a few roundings of the longest, for each vector of a row.
-  rounding = 1e-6 * F32(state.size + 16)
+  rounding = vectors.rounding(state.size)
   blur = rounding * (sum(squares).sqrt() + @shadows.greatest_square.sqrt())
   kept = 1.0 - 100.0 * rounding - (sum(leverages) + greatest(most_leverages))
   pull = sum(pulls) + greatest(most_pulls) + blur

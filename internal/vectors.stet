@@ -9,6 +9,10 @@ pub const zeros: Vector = [0.0; lanes]
 // The number of vectors that hold this many numbers.
 pub inline fn needed_for(count: Size) -> Size { (count + lanes - 1) / lanes }
 
+// A generous bound on the error in a length that's worked out from rows of this many vectors, as a
+// share of the longest that went into it.
+pub inline fn rounding(width: Size) -> F32 { 1e-6 * F32(width + 16) }
+
 // Adds zeros, to make whole vectors.
 pub fn padded(take values: List<F32>) -> List<F32> {
   values.grow_to(needed_for(values.size) * lanes, 0.0)
@@ -34,6 +38,8 @@ pub inline fn store(vector: Vector, at: Size, edit values: [F32]) {
 }
 
 pub inline fn plus(a: Vector, b: Vector) -> Vector { of(lane => a[lane] + b[lane]) }
+
+pub inline fn minus(a: Vector, b: Vector) -> Vector { of(lane => a[lane] - b[lane]) }
 
 pub inline fn times(a: Vector, b: Vector) -> Vector { of(lane => a[lane] * b[lane]) }
 
