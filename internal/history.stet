@@ -1,5 +1,11 @@
 // Checks a healthy history, which has a row for each moment and a column for each sensor, and finds
 // each sensor's extremes in it.
+import masks
+import parallel
+import ./vectors { lanes }
+
+// The rows are shared among threads in stretches of this many.
+const stretch_size = 32_768
 
 pub type HistoryError =
   | empty
@@ -30,60 +36,68 @@ pub spec fn is_well_formed(history: [List<F32>]) -> Bool {
   }
 }
 
-// Returns the number of sensors.
-pub fn check(history: [List<F32>]) -> Size {
-  claim succeeds == is_well_formed(history)
-  claim if succeeds { result == history[0].size }
+// Returns each sensor's extremes, or fails at the first thing that's wrong with the history.
+pub fn find_extremes(history: [List<F32>]) -> List<Extremes> {
+  tested claim succeeds == is_well_formed(history)
+  tested claim if succeeds { result.size == history[0].size }
+  tested claim if succeeds {
+    every sensor, found in result {
+      found.lowest_row < history.size
+        and found.highest_row < history.size
+        and every row in history {
+          history[found.lowest_row][sensor] <= row[sensor] <= history[found.highest_row][sensor]
+        }
+    }
+  }
 
   first = history.first() else fail HistoryError.empty
   if first.size < 2 { fail HistoryError.too_few_sensors }
-  for at, row in history {
-    if row.size != first.size { fail HistoryError.wrong_row_size(at) }
-    if row.find_where(value => not value.is_finite()) is some(sensor) {
-      fail HistoryError.not_finite(at, sensor)
-    }
-  }
+  stretches = parallel.filled_by(history.size.ceil_div(stretch_size), at => {
+    extremes_between(history, at * stretch_size, min((at + 1) * stretch_size, history.size))
+  })
 
-  first.size
-}
+  var extremes = copy stretches[0]
+  for stretch in stretches[1..] {
+    for sensor, edit found in extremes {
+      Extremes { lowest_row, highest_row } = stretch[sensor]
+      if history[lowest_row][sensor] < history[found.lowest_row][sensor] {
+        found.lowest_row = lowest_row
+      }
 
-pub fn find_extremes(history: [List<F32>]) -> List<Extremes> {
-  proved require is_well_formed(history)
-
-  claim result.size == history[0].size
-  claim every sensor, found in result {
-    found.lowest_row < history.size and found.highest_row < history.size and every row in history {
-      history[found.lowest_row][sensor] <= row[sensor] <= history[found.highest_row][sensor]
-    }
-  }
-
-  var extremes = List.filled(history[0].size, Extremes { lowest_row: 0, highest_row: 0 })
-  for at, row in history {
-    invariant every each, found in extremes { bounds(found, each, history, at) }
-
-    for sensor, value in row {
-      edit found = extremes[sensor]
-      if value < history[found.lowest_row][sensor] { found.lowest_row = at }
-      if value > history[found.highest_row][sensor] { found.highest_row = at }
+      if history[highest_row][sensor] > history[found.highest_row][sensor] {
+        found.highest_row = highest_row
+      }
     }
   }
 
   extremes
 }
 
-// Says that the rows which were found bound a sensor's values in the first `count` rows.
-spec fn bounds(found: Extremes, sensor: Int, history: [List<F32>], count: Int) -> Bool {
-  found.lowest_row < history.size and found.highest_row < history.size and every at in 0..count {
-    value_at(history, found.lowest_row, sensor)
-      <= value_at(history, at, sensor)
-      <= value_at(history, found.highest_row, sensor)
+// Few values set a record, and one that isn't finite always seems to, so only those are looked at.
+simd fn extremes_between(history: [List<F32>], start: Size, end: Size) -> List<Extremes> {
+  sensor_count = history[0].size
+  var extremes = List.filled(sensor_count, Extremes { lowest_row: start, highest_row: start })
+  var lows = vectors.padded(List.filled(sensor_count, F32.infinity()))
+  var highs = vectors.padded(List.filled(sensor_count, -F32.infinity()))
+  for at in start..end {
+    row = history[at]
+    if row.size != sensor_count { fail HistoryError.wrong_row_size(at) }
+    for part in 0..lows.size / lanes {
+      if history.get(at + 16) is some(later) { later.prefetch(part * lanes) }
+      (values, low, high) =
+        (vectors.load(row, part), lows.chunk(part, lanes), highs.chunk(part, lanes))
+      var records =
+        ~masks.bitmask_x16(lane => (low[lane] <= values[lane]) & (values[lane] <= high[lane]))
+      while records != 0 {
+        sensor = part * lanes + records.trailing_zeros()
+        records &= records - 1
+        value = row[sensor]
+        if not value.is_finite() { fail HistoryError.not_finite(at, sensor) }
+        if value < lows[sensor] { (lows[sensor], extremes[sensor].lowest_row) = (value, at) }
+        if value > highs[sensor] { (highs[sensor], extremes[sensor].highest_row) = (value, at) }
+      }
+    }
   }
-}
 
-spec fn value_at(history: [List<F32>], row: Int, sensor: Int) -> F32 {
-  if 0 <= row < history.size and 0 <= sensor < history[row].size {
-    history[row][sensor]
-  } else {
-    0.0
-  }
+  extremes
 }

@@ -60,12 +60,12 @@ pub fn learn(rows: [List<F32>], options: Options) -> Model {
     succeeds
   }
 
-  sensor_count = history.check(rows)
+  extremes = history.find_extremes(rows)
+  sensor_count = extremes.size
   if options.conditions.first_where(at => at >= sensor_count) is some(unknown) {
     fail UnknownCondition { sensor: unknown }
   }
 
-  extremes = history.find_extremes(rows)
   required = extreme_rows(extremes)
   if required.size < 2 { fail HistoryError.never_changes }
   if required.size > options.row_limit { fail RowLimitTooSmall { needed: required.size } }
