@@ -1,4 +1,5 @@
 // Makes a model from a healthy history.
+import parallel
 import random
 import ./gauges { Gauges }
 import ./history { Extremes, HistoryError }
@@ -8,6 +9,9 @@ import ./sensor { Sensor }
 
 // The spreads are measured on about this many rows, which pins them to within a few percent.
 const sample_size = 4096
+
+// The sample is shared among threads in batches of this many rows.
+const batch_size = 128
 
 pub type Share = F64 where 0.0 < it <= 1.0
 
@@ -129,12 +133,21 @@ fn remember(
 // Measures how well each sensor is predicted. A row that's remembered isn't allowed to predict
 // itself, which would make the model look better than it'll be on new readings.
 fn calibrate(draft: Model, sample: [List<F32>], reach: Share) -> List<Sensor> {
-  var squares = List.filled(draft.sensors.size, 0.0), workspace = draft.memory.workspace()
-  for row in sample {
-    probe = draft.memory.probe(draft.gauges.state_of(row), draft.states.find(row))
-    for at, expected in draft.predict(probe, edit workspace) {
-      squares[at] += (F64(row[at]) - F64(expected)).powi(2)
-    }
+  own_rows = draft.find_states(sample)
+  batches = parallel.filled_by(sample.size.ceil_div(batch_size), batch => {
+    var workspace = draft.memory.workspace()
+    rows = sample.chunk_up_to(batch, batch_size)
+    List.filled_by(rows.size, at => {
+      state = draft.gauges.state_of(rows[at])
+      draft.predict(draft.memory.probe(state, own_rows[batch * batch_size + at]), edit workspace)
+    })
+  })
+
+  // The squares are added in one order, so that the sums don't depend on the batches.
+  var squares = List.filled(draft.sensors.size, 0.0)
+  for number, row in sample {
+    expected = batches[number / batch_size][number % batch_size]
+    for at, edit sum in squares { sum += (F64(row[at]) - F64(expected[at])).powi(2) }
   }
 
   List.filled_by(squares.size, at => {

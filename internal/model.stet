@@ -103,7 +103,17 @@ fn Model.knows_conditions(self, reading: [F32], state: [F32]) -> Bool {
 
 // Lets the conditions be as far from the memory as those of any of these healthy rows are.
 internal fn Model.widen_condition_reach(edit self, rows: [List<F32>]) {
-  for row in rows {
-    @known_conditions.admit(@gauges.state_of(row), @states.find(row))
+  if @conditions.is_empty() { return }
+  for at, own_row in @find_states(rows) {
+    @known_conditions.admit(@gauges.state_of(rows[at]), own_row)
   }
+}
+
+// Finds the first remembered state that's equal to each row, if there is one.
+internal fn Model.find_states(self, rows: [List<F32>]) -> List<Size?> {
+  order = @states.sorted_indexes((a, b) => a < b)
+  rows.map(row => {
+    state = try order.get(order.partition_point(at => @states[at] < row))
+    if @states[state] == row { some(Size(state)) } else { none }
+  })
 }
