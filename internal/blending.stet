@@ -68,21 +68,23 @@ pub inline fn Target.squared_differences(self, row: Vector) -> Vector {
   times(differences, differences)
 }
 
-// What's kept of sixteen sensors between the two sweeps over eight rows.
-type Strip { squares: Tile, outer_sums: Tile }
+// Rows are measured in groups of eight, and this is sixteen sensors of a group. The tile has their
+// squared differences, and later their distances.
+type Strip {
+  tile: Tile,
+  // The sums over the sensors between these and the ends of the rows.
+  outer_sums: Vector,
+}
 
 pub type Scratch {
-  strips: List<Strip>,
-  // Each sensor's least distance from any row.
-  nearest: List<Vector>,
-  // Each sensor's distance from each row, for eight rows at a time.
-  distances: List<Tile> = [],
+  // Where each listed row begins. The last group is filled out with copies of the last row.
+  starts: List<Size> = [],
+  // Each group's sums so far.
+  sums: List<Vector> = [],
+  strips: List<Strip> = [],
 }
 
-pub fn Scratch.new(width: Size) -> Scratch {
-  blank = Strip { squares: [zeros; half], outer_sums: [zeros; half] }
-  Scratch { strips: List.filled(width, blank), nearest: List.filled(width, zeros) }
-}
+pub fn Scratch.new() -> Scratch { Scratch {} }
 
 // Blends the rows that are listed, in rising order. `rows` has them all, folded, one after another.
 // A row that would have no weight can be left off the list without changing a bit.
@@ -98,97 +100,112 @@ pub simd fn blend(
 
   width = state.size
   group_count = (listed.size + half - 1) / half
-  if scratch.distances.size < group_count * width {
-    scratch.distances.grow_to(group_count * width, [zeros; half])
+  if scratch.sums.size < group_count {
+    scratch.starts.grow_to(group_count * half, 0)
+    scratch.sums.grow_to(group_count, zeros)
+    scratch.strips.grow_to(group_count * width, Strip { tile: [zeros; half], outer_sums: zeros })
   }
 
-  edit strips = scratch.strips[..width]
-  edit nearest = scratch.nearest[..width]
-  edit distances = scratch.distances[..]
-  for edit least in nearest { least = [F32.infinity(); lanes] }
-  for group in 0..group_count {
-    // The last group is filled out with copies of its last row.
-    var starts = [0; half]
-    for k in 0..half {
-      starts[k] = listed[min(group * half + k, listed.size - 1)] * width
-    }
-
-    measure(
-      rows,
-      starts,
-      state,
-      edit strips,
-      edit nearest,
-      edit distances[group * width..][..width],
-    )
-  }
-
-  for at in 0..width {
-    least = nearest[at]
-    slope = vectors.of(lane => 1.0 / (bandwidth * (least[lane] + F32(sensor_count))))
-
-    // Every sixteenth row of the memory goes into the same sum.
-    var weights = [zeros; lanes], sums = [zeros; lanes]
-    for group in 0..group_count {
-      tile = distances[group * width + at]
-      for k, row in listed[group * half..].first_items(half) {
-        weight = weight_at(tile[k], least, slope)
-        values = rows[row * width + at]
-        weights[row % 16] = plus(weights[row % 16], weight)
-        sums[row % 16] = plus(sums[row % 16], times(weight, values))
-      }
-    }
-
-    (sum, weight) = (total(sums), total(weights))
-    unfold(vectors.of(lane => sum[lane] / weight[lane]), at, edit predicted)
-  }
-}
-
-// Finds each sensor's distance from the eight rows that begin at `starts`.
-inline fn measure(
-  rows: [Vector],
-  starts: [Int; half],
-  state: [Target],
-  edit strips: [Strip],
-  edit nearest: [Vector],
-  edit distances: [Tile],
-) {
-  require strips.size == state.size, nearest.size == state.size, distances.size == state.size
-
-  // Sweep in from both ends of the rows.
-  var sums = zeros
+  edit starts = scratch.starts[..group_count * half]
+  edit sums = scratch.sums[..group_count]
+  edit strips = scratch.strips[..]
+  for edit start in starts[starts.size - half..] { start = listed[listed.size - 1] * width }
+  for at, row in listed { starts[at] = row * width }
+  for edit sum in sums { sum = zeros }
   for at, target in state {
-    var squares = [zeros; half]
-    for k in 0..half {
-      squares[k] = target.squared_differences(rows[starts[k] + at])
-    }
-
-    columns = transposed(squares)
-    for k in 0..half {
-      strips[at].squares[k] = columns[k]
-      strips[at].outer_sums[k] = sums
-      sums = plus(sums, columns[k])
-    }
+    sweep_in(rows[at..], starts, target, edit sums, edit strips.chunk(at, group_count))
   }
 
   // The two sums cross in the middle, and carry on out to the other end.
-  var inner = vectors.of(lane => sums[(lane + half) % lanes])
-  for at in reverse 0..state.size {
-    var columns = [zeros; half]
-    for k in reverse 0..half {
-      columns[k] = plus(strips[at].outer_sums[k], inner)
-      inner = plus(inner, strips[at].squares[k])
-    }
-
-    tile = transposed(columns)
-    var least = nearest[at]
-    for k in 0..half {
-      distances[at][k] = tile[k]
-      least = least_of(tile[k], least)
-    }
-
-    nearest[at] = least
+  for edit sum in sums { sum = swapped_halves(sum) }
+  for at in reverse 0..width {
+    edit part = strips.chunk(at, group_count)
+    nearest = sweep_out(edit sums, edit part)
+    mean = weighted_mean(rows[at..], listed, starts, part, nearest, sensor_count)
+    unfold(mean, at, edit predicted)
   }
+}
+
+inline fn swapped_halves(vector: Vector) -> Vector {
+  vectors.of(lane => vector[(lane + half) % lanes])
+}
+
+// Moves each group's sums in from the ends of its rows, by one vector.
+inline fn sweep_in(
+  rows: [Vector],
+  starts: [Size],
+  target: Target,
+  edit groups: [Vector],
+  edit strips: [Strip],
+) {
+  require strips.size == groups.size
+
+  for number, edit group in groups {
+    var squares = [zeros; half], sums = group
+    for k, start in starts.chunk(number, half) {
+      squares[k] = target.squared_differences(rows[start])
+    }
+
+    columns = transposed(squares)
+    strips[number].outer_sums = sums
+    for k in 0..half {
+      strips[number].tile[k] = columns[k]
+      sums = plus(sums, columns[k])
+    }
+
+    group = sums
+  }
+}
+
+// Moves the sums back out by one vector, which completes those sensors' distances from each row.
+// Returns the least of them.
+inline fn sweep_out(edit groups: [Vector], edit strips: [Strip]) -> Vector {
+  require strips.size == groups.size
+
+  var nearest = vectors.all(F32.infinity())
+  for number, edit strip in strips {
+    var columns = [strip.outer_sums; half], sums = groups[number]
+    for k in 1..half { columns[k] = plus(columns[k - 1], strip.tile[k - 1]) }
+    for k in reverse 0..half {
+      columns[k] = plus(columns[k], sums)
+      sums = plus(sums, strip.tile[k])
+    }
+
+    groups[number] = sums
+    distances = transposed(columns)
+    var least = distances[0]
+    for k in 1..half { least = least_of(distances[k], least) }
+    for k in 0..half { strip.tile[k] = distances[k] }
+    nearest = least_of(least, nearest)
+  }
+
+  nearest
+}
+
+inline fn weighted_mean(
+  rows: [Vector],
+  listed: [Size],
+  starts: [Size],
+  strips: [Strip],
+  nearest: Vector,
+  sensor_count: Size,
+) -> Vector {
+  require starts.size == strips.size * half
+
+  slope = vectors.of(lane => 1.0 / (bandwidth * (nearest[lane] + F32(sensor_count))))
+
+  // Every sixteenth row of the memory goes into the same sum.
+  var weights = [zeros; lanes], sums = [zeros; lanes]
+  for number, strip in strips {
+    for k, row in listed[number * half..].first_items(half) {
+      weight = weight_at(strip.tile[k], nearest, slope)
+      weights[row % 16] = plus(weights[row % 16], weight)
+      sums[row % 16] = plus(sums[row % 16], times(weight, rows[starts[number * half + k]]))
+    }
+  }
+
+  (sum, weight) = (total(sums), total(weights))
+  vectors.of(lane => sum[lane] / weight[lane])
 }
 
 // Transposes the lower halves of the vectors, and the upper halves too.

@@ -38,7 +38,7 @@ pub fn Memory.new(row_count: Size, sensor_count: Size, value: fn(Size, Size) -> 
 }
 
 pub fn Memory.workspace(self) -> Workspace {
-  Workspace { listed: List.filled(@index.list_size(), 0), scratch: Scratch.new(@width) }
+  Workspace { listed: List.filled(@index.list_size(), 0), scratch: Scratch.new() }
 }
 
 inline fn Memory.row(self, row: Size) -> [Vector] { @rows[row * @width..][..@width] }
