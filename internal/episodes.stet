@@ -65,8 +65,11 @@ fn extend(edit open: Episode?, label: Label, at: Int, sensors: [Size]) {
   if open is none { open = Episode { label, first: at, last: at, sensors: [] } }
   if edit open is some(episode) {
     episode.last = at
+
+    // Both lists are in order, so each search goes on from the last.
+    var place: Size = 0
     for sensor in sensors {
-      place = episode.sensors.partition_point(known => known < sensor)
+      while episode.sensors.get(place) is some(known) and known < sensor { place += 1 }
       if episode.sensors.get(place) != sensor { episode.sensors.insert(place, sensor) }
     }
   }

@@ -1,4 +1,5 @@
 // Accumulates each sensor's differences from its expected value, and says what they add up to.
+import ./vectors { limited }
 
 pub type Label = healthy | suspect_sensor(Size) | wider_change | unfamiliar
 
@@ -12,21 +13,15 @@ pub data Thresholds {
   persistence: Persistence = 12,
 }
 
-// A cumulative sum of one sensor's differences beyond the slack. A reading moves it by at most 1,
-// so a spike counts for little however high it is. The alarm is on from when it's full until it's
-// empty.
-type Tally { level: F64 = 0.0, is_alarmed: Bool = false }
-
-fn Tally.add(edit self, deviation: F64, thresholds: Thresholds) {
-  full = F64(thresholds.persistence)
-  @level = (@level + (deviation - thresholds.slack).clamp(-1.0, 1.0)).clamp(0.0, full)
-  if @level == full { @is_alarmed = true }
-  if @level == 0.0 { @is_alarmed = false }
-}
-
 pub type Evidence {
   pub readonly thresholds: Thresholds,
-  tallies: List<Tally>,
+  // A cumulative sum of each sensor's differences beyond the slack. A reading moves it by at most
+  // 1, so a spike counts for little however high it is.
+  levels: List<F64>,
+  // The level at which each alarm will turn. It's on from when its level is full until it's empty.
+  turning_levels: List<F64>,
+  // The sensors whose alarms are on, in order.
+  pub readonly alarmed: List<Size> = [],
   pub readonly diagnosis: Label = :healthy,
   // How many readings in a row have had exactly one alarm.
   lone_readings: Int = 0,
@@ -34,31 +29,48 @@ pub type Evidence {
   claim @diagnosis != :unfamiliar
 
 pub fn Evidence.new(sensor_count: Size, thresholds: Thresholds) -> Evidence {
-  Evidence { thresholds, tallies: List.filled(sensor_count, Tally {}) }
+  turning_levels = List.filled(sensor_count, F64(thresholds.persistence))
+  Evidence { thresholds, levels: List.filled(sensor_count, 0.0), turning_levels }
 }
 
 // Takes how far each sensor was from its expected value, in spreads and without a sign.
 pub fn Evidence.add(edit self, deviations: [F64]) {
-  require deviations.size == @tallies.size
+  full = F64(@thresholds.persistence)
+  if accumulate(deviations, @thresholds.slack, full, @turning_levels, edit @levels) {
+    @alarmed.clear()
+    for at, edit turning in @turning_levels {
+      if @levels[at] == turning { turning = full - turning }
+      if turning == 0.0 { @alarmed.push(at) }
+    }
+  }
 
-  for at, deviation in deviations { @tallies[at].add(deviation, @thresholds) }
-  alarmed = @alarmed()
-  @lone_readings = if alarmed.size == 1 { @lone_readings + 1 } else { 0 }
+  @lone_readings = if @alarmed.size == 1 { @lone_readings + 1 } else { 0 }
 
   // As a wider change passes, some sensor is the last to clear, and that's no reason to accuse it.
   is_passing = @diagnosis == :wider_change and @lone_readings <= @thresholds.persistence
-  @diagnosis = match alarmed {
+  @diagnosis = match @alarmed {
     [] => :healthy
     [sensor] if not is_passing => :suspect_sensor(sensor)
     else => :wider_change
   }
 }
 
-pub fn Evidence.alarmed(self) -> List<Size> {
-  var alarmed = List<Size>()
-  for at, tally in @tallies {
-    if tally.is_alarmed { alarmed.push(at) }
+// Adds to the levels, and says whether any alarm turns.
+simd fn accumulate(
+  deviations: [F64],
+  slack: F64,
+  full: F64,
+  turning_levels: [F64],
+  edit levels: [F64],
+) -> Bool {
+  require deviations.size == levels.size, turning_levels.size == levels.size
+
+  var turns: u64 = 0
+  for at in 0..levels.size {
+    level = limited(levels[at] + limited(deviations[at] - slack, -1.0, 1.0), 0.0, full)
+    levels[at] = level
+    turns |= if level == turning_levels[at] { 1 } else { 0 }
   }
 
-  alarmed
+  turns != 0
 }

@@ -35,7 +35,7 @@ test "a second alarm makes it a wider change" {
   var evidence = fresh()
   expect evidence.repeat([9.0, 0.0, 0.0], 4).last() == :suspect_sensor(0)
   expect evidence.repeat([9.0, 0.0, 9.0], 4).last() == :wider_change
-  expect evidence.alarmed() == [0, 2]
+  expect evidence.alarmed == [0, 2]
 }
 
 test "the last sensor to recover from a wider change is only accused if it stays off" {

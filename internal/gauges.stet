@@ -92,7 +92,7 @@ pub simd fn Gauges.unscale(self, edit blends: [F32]) {
     scaled = vectors.load(blends, at)
     values = vectors.of(lane => {
       (low, high) = (bank.low[lane], bank.high[lane])
-      F32((low + F64(scaled[lane]) * bank.unit[lane]).clamp(low, high))
+      F32(vectors.limited(low + F64(scaled[lane]) * bank.unit[lane], low, high))
     })
 
     vectors.store(values, at, edit blends)

@@ -51,7 +51,7 @@ pub fn Monitor.observe(edit self, reading: [F32]) -> Verdict fails WrongReadingS
   if resemblance != :less {
     @isolate_deviations(reading, state, probe, expected)
     @evidence.add(@deviations[..reading.size])
-    @journal.note_diagnosis(at, @evidence.diagnosis, @evidence.alarmed())
+    @journal.note_diagnosis(at, @evidence.diagnosis, @evidence.alarmed)
   }
 
   if resemblance != :whole {

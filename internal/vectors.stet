@@ -52,6 +52,12 @@ pub inline fn greater(a: F32, b: F32) -> F32 {
   if a > b { a } else { b }
 }
 
+// This is `clamp` in two instructions, for a value that isn't NaN.
+pub inline fn limited(value: F64, low: F64, high: F64) -> F64 {
+  raised = if low > value { low } else { value }
+  if high < raised { high } else { raised }
+}
+
 pub inline fn least_of(a: Vector, b: Vector) -> Vector { of(lane => lesser(a[lane], b[lane])) }
 
 pub inline fn greatest_of(a: Vector, b: Vector) -> Vector { of(lane => greater(a[lane], b[lane])) }
