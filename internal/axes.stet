@@ -2,7 +2,7 @@
 // a few directions. Two states are at least as far apart as their shadows on those axes, and
 // shadows are far cheaper to compare. The axes only affect how much work is skipped, and never an
 // answer.
-import ./vectors { Vector, dot, greatest, greatest_of, times_plus, zeros }
+import ./vectors { Vector, dot, greatest, greatest_of, lanes, times_plus, zeros }
 
 pub const axis_count = 4
 
@@ -109,6 +109,26 @@ pub inline fn Axes.shadow_of(self, offset: fn(Size) -> Vector) -> Shadow {
 
   for axis in 0..axis_count { shadow[axis] = vectors.sum(sums[axis]) }
   shadow
+}
+
+// Takes sixteen states, as each one's first vector, then each one's second, and so on. Returns
+// their positions on each axis.
+pub inline fn Axes.shadows_of(self, states: [[Vector; lanes]]) -> [Vector; axis_count] {
+  require states.size == @parts.size
+
+  var shadows = [zeros; axis_count]
+  for axis in 0..@count {
+    var sums = [zeros; lanes], origin = zeros
+    for at, part in @parts {
+      direction = part.directions[axis]
+      origin = times_plus(direction, part.center, origin)
+      for k in 0..lanes { sums[k] = times_plus(direction, states[at][k], sums[k]) }
+    }
+
+    shadows[axis] = vectors.minus(vectors.each_sum(sums), vectors.all(vectors.sum(origin)))
+  }
+
+  shadows
 }
 
 pub inline fn Part.offset_of(self, values: Vector) -> Vector {

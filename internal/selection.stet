@@ -6,6 +6,7 @@
 // looks again at just the points with the highest bounds. For most of them, a rough distance to one
 // chosen point gives a lower bound than that. The few that are left are measured exactly, and
 // compete.
+import masks
 import ./axes { Axes, Shadow }
 import ./gauges { Gauges }
 import ./shadows { Shadows }
@@ -37,13 +38,33 @@ simd fn Centers.add(edit self, point: [Vector]) {
   @values.extend(point)
 }
 
+// Bounds the gaps of sixteen points that were roughly scaled, by their distances from some centers.
+inline fn Centers.bounds(
+  self,
+  points: [[Vector; lanes]],
+  likely: [u32; lanes],
+  roughness: F32,
+) -> Vector {
+  var squares = [zeros; lanes]
+  for at, part in points {
+    column = @values[at..]
+    for k in 0..lanes {
+      differences = vectors.minus(part[k], column[Int(likely[k]) * @width])
+      squares[k] = times_plus(differences, differences, squares[k])
+    }
+  }
+
+  (sums, margin) = (vectors.each_sum(squares), 1.0 + vectors.rounding(@width))
+  distances = vectors.of(lane => sums[lane].sqrt() * margin + roughness)
+  vectors.times(distances, distances)
+}
+
 // Returns a point's exact gap, given one center that's probably near it.
-inline fn Centers.gap(self, point: [Vector], likely: Size, edit listed: List<Size>) -> F32 {
+inline fn Centers.gap(self, point: [Vector], likely: Size, edit listed: [Size]) -> F32 {
   var gap = squared_distance(point, @at(likely))
   shadow = @shadow_of(point)
   rounding = vectors.rounding(@width)
   radius = gap.sqrt() * (1.0 + rounding) + 2.0 * rounding * @shadows.greatest_square.sqrt()
-  listed.grow_to(@shadows.list_size(), 0)
   count = @shadows.list_within(shadow, radius * radius + F32.smallest_normal(), edit listed)
   for center in listed[..count] {
     gap = vectors.lesser(squared_distance(point, @at(center)), gap)
@@ -92,7 +113,13 @@ pub fn choose(rows: [List<F32>], gauges: Gauges, required: [Size], limit: Size) 
     floor = round_share * min(highest, floor)
     stretches.parallel_each((at, edit stretch) => {
       if stretch.highest >= floor {
-        stretch.review(rows, at * stretch_size, gauges, centers, floor)
+        stretch.review(
+          rows.chunk_up_to(at, stretch_size),
+          at * stretch_size,
+          gauges,
+          centers,
+          floor,
+        )
       }
     })
 
@@ -129,38 +156,62 @@ simd fn Stretch.review(
   centers: Centers,
   floor: F32,
 ) {
-  var due = List<Size>(), listed = List<Size>()
-  for at, bound in @bounds {
-    if bound >= floor { due.push(at) }
-  }
-
-  var point = List.filled(centers.width, zeros)
-  for number, at in due {
-    if due.get(number + 16) is some(later) { rows.prefetch(start + later) }
-    if due.get(number + 8) is some(later) {
-      for k in 0..centers.width + 1 { rows[start + later].prefetch(k * lanes) }
+  due = @due(floor)
+  var points = List.filled(centers.width, [zeros; lanes])
+  var listed = List<Size>.filled(centers.shadows.list_size(), 0)
+  for first in 0..due.size by lanes {
+    batch = due[first..].first_items(lanes)
+    for k, at in batch {
+      prefetch(rows, due[first + k..], centers.width)
+      for part, edit values in points { values[k] = gauges.roughly_scaled(rows[at], part) }
     }
 
-    row = rows[start + at]
-    for k, edit values in point { values = gauges.roughly_scaled(row, k) }
-    likely = centers.shadows.likely_nearest(centers.shadow_of(point))
-    distance = squared_distance(point, centers.at(likely)).sqrt()
-        * (1.0 + vectors.rounding(centers.width))
-      + gauges.roughness
-    @bounds[at] = vectors.lesser(distance * distance, @bounds[at])
-    if @bounds[at] < floor { continue }
-
-    values = gauges.point_of(row)
-    gap = centers.gap(values, likely, edit listed)
-    @bounds[at] = gap
-    if gap >= floor {
-      @contenders.push(Contender { point: start + at, gap, values })
+    shadows = centers.axes.shadows_of(points)
+    likely = centers.shadows.likely_nearest_each(shadows, floor.sqrt(), edit listed)
+    bounds = centers.bounds(points, likely, gauges.roughness)
+    for k, at in batch {
+      @bounds[at] = vectors.lesser(bounds[k], @bounds[at])
+      if @bounds[at] < floor { continue }
+      values = gauges.point_of(rows[at])
+      gap = centers.gap(values, likely[k], edit listed)
+      @bounds[at] = gap
+      if gap >= floor {
+        @contenders.push(Contender { point: start + at, gap, values })
+      }
     }
   }
 
-  var highest = F32(0)
-  for bound in @bounds { highest = vectors.greater(bound, highest) }
-  @highest = highest
+  var highest = zeros
+  for at in 0..vectors.needed_for(@bounds.size) {
+    highest = vectors.greatest_of(vectors.load(@bounds, at), highest)
+  }
+
+  @highest = vectors.greatest(highest)
+}
+
+// Asks for the values of a row in the next batch, and for the address of one in the batch after.
+inline fn prefetch(rows: [List<F32>], due: [Size], width: Size) {
+  if due.get(2 * lanes) is some(at) { rows.prefetch(at) }
+  if due.get(lanes) is some(at) {
+    row = rows[at]
+    for part in 0..width { row.prefetch(part * lanes) }
+  }
+}
+
+// Lists the points whose bounds are at least `floor`, which is above zero.
+inline fn Stretch.due(self, floor: F32) -> List<Size> {
+  var due = List<Size>()
+  due.reserve_exact(@bounds.size)
+  for at in 0..vectors.needed_for(@bounds.size) {
+    bounds = vectors.load(@bounds, at)
+    var found = masks.bitmask_x16(lane => bounds[lane] >= floor)
+    while found != 0 {
+      due.push(at * lanes + found.trailing_zeros())
+      found &= found - 1
+    }
+  }
+
+  due
 }
 
 fn farthest(contenders: [Contender]) -> Size {

@@ -110,6 +110,42 @@ pub simd fn Shadows.likely_nearest_but(self, ignored_row: Size, shadow: Shadow) 
   likely
 }
 
+// Makes that guess for sixteen shadows at once, given their positions on each axis. It passes over
+// the rows that are more than `reach` from all of them, so it's quick when they're close together.
+pub inline fn Shadows.likely_nearest_each(
+  self,
+  shadows: [Vector; axis_count],
+  reach: F32,
+  edit listed: [Size],
+) -> [u32; lanes] {
+  var middle = [F32(0); axis_count], squares = vectors.zeros
+  for axis in 0..axis_count {
+    middle[axis] = shadows[axis][lanes / 2]
+    offsets = vectors.minus(shadows[axis], vectors.all(middle[axis]))
+    squares = times_plus(offsets, offsets, squares)
+  }
+
+  radius = vectors.greatest(squares).sqrt() + reach
+  count = @list_within(middle, radius * radius, edit listed)
+  var best = vectors.all(F32.infinity()), likely = [u32(0); lanes]
+  for row in listed[..count] {
+    block = @blocks[row / block_size]
+    (at, k, this_row) = (row % block_size / lanes, row % lanes, u32(row))
+    var scores = vectors.all(block.row_squares[at][k])
+    for axis in 0..axis_count {
+      scores = times_plus(vectors.all(block.factors[axis][at][k]), shadows[axis], scores)
+    }
+
+    for lane in 0..lanes {
+      likely[lane] = if scores[lane] < best[lane] { this_row } else { likely[lane] }
+    }
+
+    best = least_of(scores, best)
+  }
+
+  likely
+}
+
 // Sets a bit for each row whose score isn't above the limit.
 inline fn Block.within(self, squares: Column, limit: F32, shadow: Shadow, used_axes: Size) -> u64 {
   var found: u64 = 0

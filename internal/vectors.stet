@@ -81,6 +81,21 @@ pub inline fn sum(vector: Vector) -> F32 { reduced(vector, (a, b) => a + b) }
 pub inline fn least(vector: Vector) -> F32 { reduced(vector, lesser) }
 pub inline fn greatest(vector: Vector) -> F32 { reduced(vector, greater) }
 
+// Returns the sums of sixteen vectors, one in each lane.
+pub inline fn each_sum(all: [Vector; lanes]) -> Vector {
+  var eight = [zeros; 8], four = [zeros; 4]
+  for k in 0..8 { eight[k] = paired(all[2 * k], all[2 * k + 1]) }
+  for k in 0..4 { four[k] = paired(eight[2 * k], eight[2 * k + 1]) }
+  paired(paired(four[0], four[1]), paired(four[2], four[3]))
+}
+
+// Adds neighboring lanes, first those of `a` and then those of `b`.
+inline fn paired(a: Vector, b: Vector) -> Vector {
+  evens = of(lane => if lane < 8 { a[2 * lane] } else { b[2 * lane - lanes] })
+  odds = of(lane => if lane < 8 { a[2 * lane + 1] } else { b[2 * lane + 1 - lanes] })
+  plus(evens, odds)
+}
+
 pub inline fn dot(xs: [Vector], ys: [Vector]) -> F32 {
   require xs.size == ys.size
 
