@@ -86,6 +86,9 @@ pub type Scratch {
 
 pub fn Scratch.new() -> Scratch { Scratch {} }
 
+// About how many vector instructions it takes to blend this many rows.
+pub fn cost(row_count: Size, width: Size) -> Size { width * (23 * row_count + 100) }
+
 // Blends the rows that are listed, in rising order. `rows` has them all, folded, one after another.
 // A row that would have no weight can be left off the list without changing a bit.
 pub simd fn blend(
@@ -192,7 +195,7 @@ inline fn weighted_mean(
 ) -> Vector {
   require starts.size == strips.size * half
 
-  slope = vectors.of(lane => 1.0 / (bandwidth * (nearest[lane] + F32(sensor_count))))
+  slope = vectors.of(lane => slope_for(nearest[lane], sensor_count))
 
   // Every sixteenth row of the memory goes into the same sum.
   var weights = [zeros; lanes], sums = [zeros; lanes]
@@ -218,9 +221,14 @@ inline fn transposed(tile: Tile) -> Tile {
   turned
 }
 
+// How fast similarity falls with squared distance, beyond the nearest row.
+pub inline fn slope_for(nearest: F32, sensor_count: Size) -> F32 {
+  1.0 / (bandwidth * (nearest + F32(sensor_count)))
+}
+
 // The weight (1 - x)^4 is shaped much like a Gaussian's, but needs no exponential and reaches zero.
 // The nearest row's is 1, so the weights never add up to nothing.
-inline fn weight_at(distance: Vector, nearest: Vector, slope: Vector) -> Vector {
+pub inline fn weight_at(distance: Vector, nearest: Vector, slope: Vector) -> Vector {
   vectors.of(lane => {
     similarity = greater(1.0 - (distance[lane] - nearest[lane]) * slope[lane], 0.0)
     squared = similarity * similarity

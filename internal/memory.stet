@@ -5,6 +5,7 @@
 // NaN in it isn't compared.
 import masks
 import ./blending { Scratch, Target, folded }
+import ./columns { Columns, Sums }
 import ./shortlist { Index, Place }
 import ./vectors { Vector, lanes }
 
@@ -16,12 +17,19 @@ pub type Memory {
   // The rows one after another, each folded for blending.
   rows: List<Vector>,
   index: Index,
+  // The same values again, a sensor at a time.
+  columns: Columns,
 }
 
 // A state that's ready to be compared with the rows. `ignored_row` gets no weight.
-pub type Probe { state: List<Target>, place: Place, ignored_row: Size? }
+pub type Probe {
+  pub readonly values: List<F32>,
+  state: List<Target>,
+  place: Place,
+  ignored_row: Size?,
+}
 
-pub type Workspace { listed: List<Size>, scratch: Scratch }
+pub type Workspace { listed: List<Size>, scratch: Scratch, sums: Sums }
 
 pub fn Memory.new(row_count: Size, sensor_count: Size, value: fn(Size, Size) -> F32) -> Memory {
   require row_count > 0, sensor_count > 0
@@ -34,22 +42,28 @@ pub fn Memory.new(row_count: Size, sensor_count: Size, value: fn(Size, Size) -> 
     for at in 0..width { rows.push(folded(values, at)) }
   }
 
-  Memory { row_count, sensor_count, width, rows, index: Index.new(rows, width, sensor_count) }
+  index = Index.new(rows, width, sensor_count)
+  columns = Columns.new(row_count, sensor_count, (row, sensor) => {
+    (at, lane) = blending.folded_position(sensor, width)
+    rows[row * width + at][lane]
+  })
+
+  Memory { row_count, sensor_count, width, rows, index, columns }
 }
 
 pub fn Memory.workspace(self) -> Workspace {
-  Workspace { listed: List.filled(@index.list_size(), 0), scratch: Scratch.new() }
+  Workspace { listed: List.filled(@index.list_size(), 0), scratch: Scratch.new(), sums: Sums.new() }
 }
 
 inline fn Memory.row(self, row: Size) -> [Vector] { @rows[row * @width..][..@width] }
 
-pub simd fn Memory.probe(self, values: [F32], ignored_row: Size? = none) -> Probe {
+pub simd fn Memory.probe(self, take values: List<F32>, ignored_row: Size? = none) -> Probe {
   require values.size == @width * lanes
 
   var state = List<Target>()
   state.reserve_exact(@width)
   for at in 0..@width { state.push(Target.of(folded(values, at))) }
-  Probe { place: @index.place_of(state, ignored_row), state, ignored_row }
+  Probe { place: @index.place_of(state, ignored_row), values, state, ignored_row }
 }
 
 // Stops comparing one more sensor.
@@ -58,15 +72,29 @@ pub simd fn Memory.set_aside(self, sensor: Size, edit probe: Probe) {
   Target { values, is_compared } = probe.state[at]
   keep = vectors.of(lane => if u32(lane) == u32(aside) { 0.0 } else { is_compared[lane] })
   probe.state[at] = Target { values: vectors.times(values, keep), is_compared: keep }
+  probe.values[sensor] = F32.nan()
   probe.place = @index.moved(probe.state, probe.place)
 }
 
 // Predicts each sensor from the others, as a blend of the rows that are most like the state. A
 // sensor that isn't compared is still predicted.
 pub fn Memory.predict(self, probe: Probe, edit workspace: Workspace, edit predicted: [F32]) {
-  count = @shortlist(probe, edit workspace.listed)
-  listed = workspace.listed[..count]
-  blending.blend(@rows, listed, probe.state, @sensor_count, edit workspace.scratch, edit predicted)
+  if @index.can_rule_out() {
+    count = @shortlist(probe, edit workspace.listed)
+    if blending.cost(count, @width) < @columns.cost() {
+      listed = workspace.listed[..count]
+      return blending.blend(
+        @rows,
+        listed,
+        probe.state,
+        @sensor_count,
+        edit workspace.scratch,
+        edit predicted,
+      )
+    }
+  }
+
+  @columns.blend(probe.values, probe.ignored_row, edit workspace.sums, edit predicted)
 }
 
 // Lists the rows that may have some weight, and returns how many there are. Any row's distance over

@@ -72,15 +72,50 @@ test "the vector loops agree with the plain version" (seed: u32) {
   }
 }
 
-test "the vector loops add in the plain version's order, in rows of any width" (seed: u32) {
+test "both ways of blending add in the plain version's order, in rows of any width" (seed: u32) {
   var rng = random.new(seed)
   sensor_count = 2 + rng.below(70)
   rows = List.filled_by(2 + rng.below(60), _ => {
     List.filled_by(sensor_count, _ => F32(rng.float() * 20.0))
   })
 
-  state = any_state(edit rng, sensor_count)
-  expect predictions(rows, state) == plain.predict(rows, state, none)
+  var state = any_state(edit rng, sensor_count)
+  while rng.chance(0.6) { state[rng.below(sensor_count)..].first_items(3).fill(none) }
+  ignored_row = if rng.chance(0.5) { none } else { some(rng.below(rows.size)) }
+  wanted = plain.predict(rows, state, ignored_row)
+  expect predictions(rows, state, ignored_row) == wanted
+
+  memory = memory_of(rows)
+  probe = memory.probe(state_of(state))
+  var workspace = memory.workspace(), by_rows = state_of(state), by_columns = state_of(state)
+  listed = List<Size>.filled_by(rows.size, row => row).filter(row => row != ignored_row)
+  blending.blend(
+    memory.rows,
+    listed,
+    probe.state,
+    sensor_count,
+    edit workspace.scratch,
+    edit by_rows,
+  )
+  memory.columns.blend(probe.values, ignored_row, edit workspace.sums, edit by_columns)
+  expect by_rows[..sensor_count] == wanted and by_columns[..sensor_count] == wanted
+}
+
+test "a memory that mostly follows two causes gets the plain answers from a shortlist" (seed: u32) {
+  var rng = random.new(seed)
+  mixes = List.filled_by(12 + rng.below(30), _ => (rng.float(), rng.float()))
+  rows = List.filled_by(100 + rng.below(60), _ => {
+    (x, y) = (100.0 * rng.float(), 30.0 * rng.float())
+    mixes.map(((a, b)) => F32(a * x + b * y + rng.normal()))
+  })
+
+  var state = rows[0].map(value => some(value))
+  sensor = rng.below(state.size)
+  before = predictions(rows, state, 0)
+  expect before == plain.predict(rows, state, 0)
+  expect memory_of(rows).index.can_rule_out()
+  state[sensor] = [none, some(F32(300.0 * rng.float())), some(F32(1e30))][rng.below(3)]
+  expect predictions(rows, state, 0)[sensor].bits() == before[sensor].bits()
 }
 
 test "setting a sensor aside is like never having compared it" (seed: u32) {

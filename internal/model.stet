@@ -46,7 +46,7 @@ pub fn new(
 
 // Returns what each sensor should read, going by all the other sensors.
 pub fn Model.expected(self, reading: [F32]) -> List<F32> fails WrongReadingSize {
-  probe = @memory.probe(@state_of(reading))
+  probe = @probe(reading)
   var workspace = @memory.workspace()
   @predict(probe, edit workspace)
 }
@@ -55,12 +55,11 @@ pub fn Model.expected(self, reading: [F32]) -> List<F32> fails WrongReadingSize 
 // of the reading on every sensor. If not, the expected values are only those of the least distant
 // states.
 pub fn Model.is_familiar(self, reading: [F32]) -> Bool fails WrongReadingSize {
-  state = @state_of(reading)
-  @resemblance(reading, state, @memory.probe(state)) == :whole
+  @resemblance(reading, @probe(reading)) == :whole
 }
 
-internal fn Model.resemblance(self, reading: [F32], state: [F32], probe: Probe) -> Resemblance {
-  if not @knows_conditions(reading, state) { return :less }
+internal fn Model.resemblance(self, reading: [F32], probe: Probe) -> Resemblance {
+  if not @knows_conditions(reading, probe.values) { return :less }
   match @memory.fewest_misses(probe, @reaches, 2) {
     0 => :whole
     1 => :all_but_one_sensor
@@ -77,13 +76,13 @@ internal fn Model.sensors_out_of_range(self, reading: [F32]) -> List<Size> {
   outside
 }
 
-// Puts a reading in the memory's units.
-internal fn Model.state_of(self, reading: [F32]) -> List<F32> {
+// Puts a reading in the memory's units, ready to be compared with the states.
+internal fn Model.probe(self, reading: [F32]) -> Probe {
   if reading.size != @sensors.size {
     fail WrongReadingSize { size: reading.size, sensor_count: @sensors.size }
   }
 
-  @gauges.state_of(reading)
+  @memory.probe(@gauges.state_of(reading))
 }
 
 internal fn Model.predict(self, probe: Probe, edit workspace: Workspace) -> List<F32> {

@@ -39,17 +39,16 @@ pub fn Monitor.observe(edit self, reading: [F32]) -> Verdict fails WrongReadingS
       .any(episode => episode.label == result.label and episode.last == old @reading_count)
   }
 
-  state = @model.state_of(reading)
-  probe = @model.memory.probe(state)
+  probe = @model.probe(reading)
   expected = @model.predict(probe, edit @workspace)
-  resemblance = @model.resemblance(reading, state, probe)
+  resemblance = @model.resemblance(reading, probe)
   at = @reading_count
   @reading_count += 1
 
   // Far from the memory, a difference says nothing for or against the machine, so the evidence is
   // left as it is. But if only one sensor is far, the rest can still judge it and each other.
   if resemblance != :less {
-    @isolate_deviations(reading, state, probe, expected)
+    @isolate_deviations(reading, probe, expected)
     @evidence.add(@deviations[..reading.size])
     @journal.note_diagnosis(at, @evidence.diagnosis, @evidence.alarmed)
   }
@@ -73,18 +72,15 @@ pub fn Monitor.open_episodes(self) -> List<Episode> { @journal.open() }
 // A drifting sensor is in every other sensor's comparison, and pulls their expected values off too.
 // So the one that's furthest off is set aside, and the others are judged without it. If it was the
 // only fault they then look normal, and if the machine has changed they don't.
-fn Monitor.isolate_deviations(
-  edit self,
-  reading: [F32],
-  state: [F32],
-  take probe: Probe,
-  expected: [F32],
-) {
-  largest = @model.gauges.deviations(reading, state, expected, edit @deviations)
+fn Monitor.isolate_deviations(edit self, reading: [F32], take probe: Probe, expected: [F32]) {
+  largest = @model.gauges.deviations(reading, probe.values, expected, edit @deviations)
   if largest <= @evidence.thresholds.slack { return }
   worst = @deviations.find(largest) else panic("the largest deviation is some sensor's")
-  if state[worst].is_nan() { return }
+  if probe.values[worst].is_nan() { return }
   @model.memory.set_aside(worst, edit probe)
   without_worst = @model.predict(probe, edit @workspace)
-  _ = @model.gauges.deviations(reading, state, without_worst, edit @deviations)
+  _ = @model.gauges.deviations(reading, probe.values, without_worst, edit @deviations)
+
+  // Its own expected value never depended on it, so it's as far off as it was.
+  @deviations[worst] = largest
 }

@@ -78,6 +78,8 @@ pub inline fn Index.moved(self, state: [Target], place: Place) -> Place {
   Place { ..place, filling, shadow: @axes.shadow_of(at => @offset(state, filling, at)) }
 }
 
+pub inline fn Index.can_rule_out(self) -> Bool { @axes.count > 0 }
+
 pub inline fn Index.list_size(self) -> Size { @shadows.list_size() }
 
 // Lists in order at least the rows that are within a squared distance of the state when any one

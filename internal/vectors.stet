@@ -69,7 +69,8 @@ pub inline fn times_plus(a: Vector, b: Vector, c: Vector) -> Vector {
 
 pub inline fn all(value: F32) -> Vector { [value; lanes] }
 
-// Combines the lanes in pairs, until one number is left.
+// Combines the second half of the lanes with the first, until one number is left. The last bits of
+// a blend depend on this order.
 pub inline fn reduced<T: Plain>(vector: [T; lanes], combine: fn(T, T) -> T) -> T {
   var eight = [vector[0]; 8], four = [vector[0]; 4]
   for lane in 0..8 { eight[lane] = combine(vector[lane], vector[lane + 8]) }
