@@ -10,8 +10,10 @@ import ./sensor { Sensor }
 // The spreads are measured on about this many rows, which pins them to within a few percent.
 const sample_size = 4096
 
-// The sample is shared among threads in batches of this many rows.
-const batch_size = 128
+// The sample is predicted in waves, so that few predictions are kept at once, and a wave is shared
+// among threads in batches.
+const wave_size = 512
+const batch_size = 32
 
 pub type Share = F64 where 0.0 < it <= 1.0
 
@@ -75,20 +77,36 @@ pub fn learn(rows: [List<F32>], options: Options) -> Model {
   if required.size > options.row_limit { fail RowLimitTooSmall { needed: required.size } }
 
   // What's similar depends on the spreads, which come from predicting, so a draft goes first.
-  sample = (required + sampled_rows(rows.size)).map(row => rows[row])
+  sample = required + sampled_rows(rows.size)
   guessed = List.filled_by(sensor_count, at => {
     Sensor.new(rows[extremes[at].lowest_row][at], rows[extremes[at].highest_row][at])
   })
 
-  first_rows: List<Size> = List.filled_by(required.size, row => row)
-  draft = model.new(guessed, remember(sample, guessed, first_rows, options.row_limit))
-  sensors = calibrate(draft, sample, options.reach).map(each => each.counted_in_spreads())
+  drafted = calibrate(
+    draft(rows, sample, guessed, required.size, options.row_limit),
+    rows,
+    sample,
+    options.reach,
+  )
+  sensors = drafted.map(each => each.counted_in_spreads())
 
-  states = remember(rows, sensors, required, options.row_limit)
-  calibrated = calibrate(model.new(sensors, states), sample, options.reach)
-  var learned = model.new(calibrated, states, options.conditions)
-  learned.widen_condition_reach(sample)
+  var learned =
+    model.new(sensors, remember(rows, sensors, required, options.row_limit), options.conditions)
+  learned.recalibrate(calibrate(learned, rows, sample, options.reach))
+  learned.widen_condition_reach(rows, sample)
   learned
+}
+
+// Makes a model from just the sample, which begins with the rows that are required.
+fn draft(
+  rows: [List<F32>],
+  sample: [Size],
+  sensors: [Sensor],
+  required_count: Size,
+  limit: Size,
+) -> Model {
+  first_rows: List<Size> = List.filled_by(required_count, row => row)
+  model.new(sensors, remember(sample.map(row => rows[row]), sensors, first_rows, limit))
 }
 
 fn extreme_rows(extremes: [Extremes]) -> List<Size> {
@@ -132,26 +150,28 @@ fn remember(
 
 // Measures how well each sensor is predicted. A row that's remembered isn't allowed to predict
 // itself, which would make the model look better than it'll be on new readings.
-fn calibrate(draft: Model, sample: [List<F32>], reach: Share) -> List<Sensor> {
-  own_rows = draft.find_states(sample)
-  batches = parallel.filled_by(sample.size.ceil_div(batch_size), batch => {
-    var workspace = draft.memory.workspace()
-    rows = sample.chunk_up_to(batch, batch_size)
-    List.filled_by(rows.size, at => {
-      state = draft.gauges.state_of(rows[at])
-      draft.predict(draft.memory.probe(state, own_rows[batch * batch_size + at]), edit workspace)
+fn calibrate(known: Model, rows: [List<F32>], sample: [Size], reach: Share) -> List<Sensor> {
+  var squares = List.filled(known.sensors.size, 0.0)
+  for wave in known.with_own_states(rows, sample).chunks(wave_size) {
+    batches = parallel.map(wave.chunks(batch_size).list(), batch => {
+      var workspace = known.memory.workspace()
+      batch.map(((row, own_state)) => {
+        known.predict(
+          known.memory.probe(known.gauges.state_of(rows[row]), own_state),
+          edit workspace,
+        )
+      })
     })
-  })
 
-  // The squares are added in one order, so that the sums don't depend on the batches.
-  var squares = List.filled(draft.sensors.size, 0.0)
-  for number, row in sample {
-    expected = batches[number / batch_size][number % batch_size]
-    for at, edit sum in squares { sum += (F64(row[at]) - F64(expected[at])).powi(2) }
+    // The squares are added in one order, so that the sums don't depend on the batches.
+    for number, (row, _) in wave {
+      (values, expected) = (rows[row][..], batches[number / batch_size][number % batch_size][..])
+      for at, edit sum in squares { sum += (F64(values[at]) - F64(expected[at])).powi(2) }
+    }
   }
 
   List.filled_by(squares.size, at => {
-    draft.sensors[at].calibrated((squares[at] / F64(sample.size)).sqrt(), reach)
+    known.sensors[at].calibrated((squares[at] / F64(sample.size)).sqrt(), reach)
   })
 }
 

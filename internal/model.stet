@@ -100,19 +100,29 @@ fn Model.knows_conditions(self, reading: [F32], state: [F32]) -> Bool {
   @conditions.all(at => @sensors[at].is_in_range(reading[at])) and @known_conditions.has_near(state)
 }
 
-// Lets the conditions be as far from the memory as those of any of these healthy rows are.
-internal fn Model.widen_condition_reach(edit self, rows: [List<F32>]) {
+// Takes new spreads and reaches for the sensors. Their units have to be as they were.
+internal fn Model.recalibrate(edit self, take sensors: List<Sensor>) {
+  @gauges = Gauges.new(sensors)
+  @reaches = Reaches.new(sensors.map(each => each.scaled_reach()))
+  @sensors = sensors
+}
+
+// Lets the conditions be as far from the memory as those of any row in a sample of the history are.
+internal fn Model.widen_condition_reach(edit self, rows: [List<F32>], sample: [Size]) {
   if @conditions.is_empty() { return }
-  for at, own_row in @find_states(rows) {
-    @known_conditions.admit(@gauges.state_of(rows[at]), own_row)
+  for (row, own_state) in @with_own_states(rows, sample) {
+    @known_conditions.admit(@gauges.state_of(rows[row]), own_state)
   }
 }
 
-// Finds the first remembered state that's equal to each row, if there is one.
-internal fn Model.find_states(self, rows: [List<F32>]) -> List<Size?> {
+// Pairs each row of a sample with the first remembered state that's equal to it, if there is one.
+internal fn Model.with_own_states(self, rows: [List<F32>], sample: [Size]) -> List<(Size, Size?)> {
   order = @states.sorted_indexes((a, b) => a < b)
-  rows.map(row => {
-    state = try order.get(order.partition_point(at => @states[at] < row))
-    if @states[state] == row { some(Size(state)) } else { none }
+  sample.map(row => {
+    next = order.get(order.partition_point(at => @states[at] < rows[row]))
+    (
+      row,
+      if next is some(state) and @states[state] == rows[row] { some(Size(state)) } else { none },
+    )
   })
 }
