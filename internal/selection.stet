@@ -6,8 +6,8 @@
 // looks again at just the points with the highest bounds. For most of them, a rough distance to one
 // chosen point gives a lower bound than that. The few that are left are measured exactly, and
 // compete.
-import masks
 import ./axes { Axes, Shadow }
+import ./ceilings { Ceilings }
 import ./gauges { Gauges }
 import ./shadows { Shadows }
 import ./vectors { Vector, lanes, times_plus, zeros }
@@ -91,7 +91,7 @@ inline fn squared_distance(xs: [Vector], ys: [Vector]) -> F32 {
 type Contender { point: Size, gap: F32, values: List<Vector> }
 
 // A stretch of the points, with a bound on each one's gap.
-type Stretch { bounds: List<F32>, highest: F32, contenders: List<Contender> = [] }
+type Stretch { bounds: Ceilings, highest: F32, contenders: List<Contender> = [] }
 
 // Returns the required rows, and then others until there are `limit` or only copies are left. Of
 // two that are equally far, the earlier is chosen.
@@ -103,14 +103,12 @@ pub fn choose(rows: [List<F32>], gauges: Gauges, required: [Size], limit: Size) 
 
   var chosen = copy required, centers = first_centers(rows, gauges, required)
   var stretches = rows.chunks(stretch_size).map(part => {
-    Stretch { bounds: List.filled(part.size, F32.infinity()), highest: F32.infinity() }
+    Stretch { bounds: Ceilings.unknown(part.size), highest: F32.infinity() }
   })
 
+  // The first round only finds bounds, as no gap is infinite.
   var floor = F32.infinity()
   while chosen.size < limit {
-    highest = stretches.map(stretch => stretch.highest).max() else break
-    if highest == 0.0 { break }
-    floor = round_share * min(highest, floor)
     stretches.parallel_each((at, edit stretch) => {
       if stretch.highest >= floor {
         stretch.review(
@@ -129,12 +127,26 @@ pub fn choose(rows: [List<F32>], gauges: Gauges, required: [Size], limit: Size) 
       winner = contenders.remove(farthest(contenders))
       chosen.push(winner.point)
       centers.add(winner.values)
-      stretches[winner.point / stretch_size].bounds[winner.point % stretch_size] = 0.0
+      set_bound(edit stretches, winner.point, 0.0)
       narrow(edit contenders, winner.values, floor, edit stretches)
     }
+
+    floor = next_floor(floor, stretches) else break
   }
 
   chosen
+}
+
+// Returns none if only copies are left.
+fn next_floor(floor: F32, stretches: [Stretch]) -> F32? {
+  var highest = F32(0)
+  for stretch in stretches { highest = vectors.greater(stretch.highest, highest) }
+  highest = min(highest, min(floor, F32.max_value()))
+  if highest >= F32.smallest_normal() { return round_share * highest }
+
+  // Smaller numbers may not shrink when they're multiplied, so they all share one last round.
+  least = F32.from_bits(1)
+  if highest > 0.0 and floor > least { least } else { none }
 }
 
 fn first_centers(rows: [List<F32>], gauges: Gauges, required: [Size]) -> Centers {
@@ -156,7 +168,7 @@ simd fn Stretch.review(
   centers: Centers,
   floor: F32,
 ) {
-  due = @due(floor)
+  due = @bounds.reaching(floor)
   var points = List.filled(centers.width, [zeros; lanes])
   var listed = List<Size>.filled(centers.shadows.list_size(), 0)
   for first in 0..due.size by lanes {
@@ -170,48 +182,30 @@ simd fn Stretch.review(
     likely = centers.shadows.likely_nearest_each(shadows, floor.sqrt(), edit listed)
     bounds = centers.bounds(points, likely, gauges.roughness)
     for k, at in batch {
-      @bounds[at] = vectors.lesser(bounds[k], @bounds[at])
-      if @bounds[at] < floor { continue }
+      if bounds[k] < floor {
+        @bounds.set(at, bounds[k])
+        continue
+      }
+
       values = gauges.point_of(rows[at])
       gap = centers.gap(values, likely[k], edit listed)
-      @bounds[at] = gap
+      @bounds.set(at, gap)
       if gap >= floor {
         @contenders.push(Contender { point: start + at, gap, values })
       }
     }
   }
 
-  var highest = zeros
-  for at in 0..vectors.needed_for(@bounds.size) {
-    highest = vectors.greatest_of(vectors.load(@bounds, at), highest)
-  }
-
-  @highest = vectors.greatest(highest)
+  @highest = @bounds.highest()
 }
 
 // Asks for the values of a row in the next batch, and for the address of one in the batch after.
-inline fn prefetch(rows: [List<F32>], due: [Size], width: Size) {
+inline fn prefetch(rows: [List<F32>], due: [u16], width: Size) {
   if due.get(2 * lanes) is some(at) { rows.prefetch(at) }
   if due.get(lanes) is some(at) {
     row = rows[at]
     for part in 0..width { row.prefetch(part * lanes) }
   }
-}
-
-// Lists the points whose bounds are at least `floor`, which is above zero.
-inline fn Stretch.due(self, floor: F32) -> List<Size> {
-  var due = List<Size>()
-  due.reserve_exact(@bounds.size)
-  for at in 0..vectors.needed_for(@bounds.size) {
-    bounds = vectors.load(@bounds, at)
-    var found = masks.bitmask_x16(lane => bounds[lane] >= floor)
-    while found != 0 {
-      due.push(at * lanes + found.trailing_zeros())
-      found &= found - 1
-    }
-  }
-
-  due
 }
 
 fn farthest(contenders: [Contender]) -> Size {
@@ -232,11 +226,12 @@ simd fn narrow(
 ) {
   for edit contender in contenders {
     contender.gap = vectors.lesser(squared_distance(contender.values, center), contender.gap)
-    if contender.gap < floor {
-      stretches[contender.point / stretch_size].bounds[contender.point % stretch_size] =
-        contender.gap
-    }
+    if contender.gap < floor { set_bound(edit stretches, contender.point, contender.gap) }
   }
 
   contenders.retain(contender => contender.gap >= floor)
+}
+
+inline fn set_bound(edit stretches: [Stretch], point: Size, gap: F32) {
+  stretches[point / stretch_size].bounds.set(point % stretch_size, gap)
 }

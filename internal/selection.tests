@@ -57,3 +57,9 @@ test "a tie goes to the earlier row, across stretches too" {
   rows = List.filled_by(2 * stretch_size + 50, _ => List.filled_by(2, _ => rng.below(90)))
   expect choose_from(rows, [7], 12) == plain_choose(rows, [7], 12)
 }
+
+test "rows that differ by almost nothing are still told apart" {
+  in_ones = Sensor.new(0.0, 1000.0).calibrated(1.0, 1.0).counted_in_spreads()
+  rows: List<List<F32>> = [[0.0, 0.0], [9.0, 9.0], [1e-30, 0.0], [0.0, 4e-23], [3e-20, 0.0]]
+  expect choose(rows, Gauges.new([in_ones, in_ones]), [0, 1], 9) == [0, 1, 4, 3]
+}
