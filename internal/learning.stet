@@ -3,7 +3,7 @@ import parallel
 import random
 import ./gauges { Gauges }
 import ./history { Extremes, HistoryError }
-import ./model { Model }
+import ./model { Model, Sampled }
 import ./selection
 import ./sensor { Sensor }
 
@@ -82,31 +82,29 @@ pub fn learn(rows: [List<F32>], options: Options) -> Model {
     Sensor.new(rows[extremes[at].lowest_row][at], rows[extremes[at].highest_row][at])
   })
 
-  drafted = calibrate(
-    draft(rows, sample, guessed, required.size, options.row_limit),
-    rows,
-    sample,
-    options.reach,
-  )
-  sensors = drafted.map(each => each.counted_in_spreads())
+  sensors =
+    draft(rows, sample, guessed, required.size, options).map(each => each.counted_in_spreads())
 
-  var learned =
-    model.new(sensors, remember(rows, sensors, required, options.row_limit), options.conditions)
-  learned.recalibrate(calibrate(learned, rows, sample, options.reach))
-  learned.widen_condition_reach(rows, sample)
+  states = remember(rows, sensors, required, options.row_limit)
+  var learned = model.new(sensors, states, options.conditions)
+  matched = learned.with_own_states(rows, sample)
+  learned.recalibrate(calibrate(learned, rows, matched, options.reach))
+  learned.widen_condition_reach(rows, matched)
   learned
 }
 
-// Makes a model from just the sample, which begins with the rows that are required.
+// Calibrates the sensors by a memory of just the sample, which begins with the required rows.
 fn draft(
   rows: [List<F32>],
   sample: [Size],
   sensors: [Sensor],
   required_count: Size,
-  limit: Size,
-) -> Model {
+  options: Options,
+) -> List<Sensor> {
   first_rows: List<Size> = List.filled_by(required_count, row => row)
-  model.new(sensors, remember(sample.map(row => rows[row]), sensors, first_rows, limit))
+  states = remember(sample.map(row => rows[row]), sensors, first_rows, options.row_limit)
+  known = model.new(sensors, states)
+  calibrate(known, rows, known.with_own_states(rows, sample), options.reach)
 }
 
 fn extreme_rows(extremes: [Extremes]) -> List<Size> {
@@ -150,9 +148,9 @@ fn remember(
 
 // Measures how well each sensor is predicted. A row that's remembered isn't allowed to predict
 // itself, which would make the model look better than it'll be on new readings.
-fn calibrate(known: Model, rows: [List<F32>], sample: [Size], reach: Share) -> List<Sensor> {
+fn calibrate(known: Model, rows: [List<F32>], sample: [Sampled], reach: Share) -> List<Sensor> {
   var squares = List.filled(known.sensors.size, 0.0)
-  for wave in known.with_own_states(rows, sample).chunks(wave_size) {
+  for wave in sample.chunks(wave_size) {
     batches = parallel.map(wave.chunks(batch_size).list(), batch => {
       var workspace = known.memory.workspace()
       batch.map(((row, own_state)) => {

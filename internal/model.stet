@@ -1,4 +1,5 @@
 // A memory of healthy states, with what's needed to compare a reading with it.
+import parallel
 import ./conditions { Conditions }
 import ./gauges { Gauges }
 import ./memory { Memory, Probe, Reaches, Workspace }
@@ -20,6 +21,9 @@ pub type Model {
 
 // How much of a reading is within reach of a single remembered state.
 internal type Resemblance = whole | all_but_one_sensor | less
+
+// A row of the history, and the remembered state that's equal to it if there is one.
+internal type Sampled = (Size, Size?)
 
 pub data WrongReadingSize { size: Size, sensor_count: Size }
 
@@ -108,17 +112,17 @@ internal fn Model.recalibrate(edit self, take sensors: List<Sensor>) {
 }
 
 // Lets the conditions be as far from the memory as those of any row in a sample of the history are.
-internal fn Model.widen_condition_reach(edit self, rows: [List<F32>], sample: [Size]) {
+internal fn Model.widen_condition_reach(edit self, rows: [List<F32>], sample: [Sampled]) {
   if @conditions.is_empty() { return }
-  for (row, own_state) in @with_own_states(rows, sample) {
+  for (row, own_state) in sample {
     @known_conditions.admit(@gauges.state_of(rows[row]), own_state)
   }
 }
 
 // Pairs each row of a sample with the first remembered state that's equal to it, if there is one.
-internal fn Model.with_own_states(self, rows: [List<F32>], sample: [Size]) -> List<(Size, Size?)> {
+internal fn Model.with_own_states(self, rows: [List<F32>], sample: [Size]) -> List<Sampled> {
   order = @states.sorted_indexes((a, b) => a < b)
-  sample.map(row => {
+  parallel.map(sample, row => {
     next = order.get(order.partition_point(at => @states[at] < rows[row]))
     (
       row,
