@@ -37,6 +37,15 @@ inline fn Conditions.gaps(self, block: Size, state: [F32]) -> Vector {
   gaps
 }
 
+// Says whether this row's conditions are all within reach of this state's.
+pub fn Conditions.is_near(self, state: [F32], row: Size) -> Bool {
+  for at, column in @columns.chunk(row / lanes, @sensors.size) {
+    if (column[row % lanes] - state[@sensors[at]]).abs() > @reach { return false }
+  }
+
+  true
+}
+
 // Says whether some row's conditions are all within reach of this state's.
 pub simd fn Conditions.has_near(self, state: [F32], ignored_row: Size? = none) -> Bool {
   for block in 0..vectors.needed_for(@row_count) {

@@ -16,4 +16,7 @@ test "the reach is widened to the least gap, as the plain way finds it" (seed: u
   expect known.has_near(values, ignored) == gaps.has(0.0)
   known.admit(values, ignored)
   expect known.reach == gaps.min() and known.has_near(values, ignored)
+  for at, gap in gaps {
+    expect known.is_near(values, at + Int(at >= ignored)) == (gap == known.reach)
+  }
 }

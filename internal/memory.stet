@@ -25,7 +25,7 @@ pub type Memory {
 pub type Probe {
   pub readonly values: List<F32>,
   state: List<Target>,
-  place: Place,
+  pub readonly place: Place,
   ignored_row: Size?,
 }
 

@@ -63,7 +63,7 @@ pub fn Model.is_familiar(self, reading: [F32]) -> Bool fails WrongReadingSize {
 }
 
 internal fn Model.resemblance(self, reading: [F32], probe: Probe) -> Resemblance {
-  if not @knows_conditions(reading, probe.values) { return :less }
+  if not @knows_conditions(reading, probe) { return :less }
   match @memory.fewest_misses(probe, @reaches, 2) {
     0 => :whole
     1 => :all_but_one_sensor
@@ -99,9 +99,11 @@ internal fn Model.predict(self, probe: Probe, edit workspace: Workspace) -> List
 
 // A blend can't go beyond the memory, so a record heat wave would look like a changed machine. So
 // would a load that has only been seen in other weather.
-fn Model.knows_conditions(self, reading: [F32], state: [F32]) -> Bool {
+fn Model.knows_conditions(self, reading: [F32], probe: Probe) -> Bool {
   if @conditions.is_empty() { return true }
-  @conditions.all(at => @sensors[at].is_in_range(reading[at])) and @known_conditions.has_near(state)
+  if @conditions.any(at => not @sensors[at].is_in_range(reading[at])) { return false }
+  @known_conditions.is_near(probe.values, probe.place.likely_row)
+    or @known_conditions.has_near(probe.values)
 }
 
 // Takes new spreads and reaches for the sensors. Their units have to be as they were.

@@ -97,11 +97,14 @@ pub inline fn Index.list_within(
     squares = times_plus(offset, offset, squares)
     stray = plus(gap(offset, part.offset_at(place.shadow)), @strays[at])
     pull = vectors.times(@roots[at], stray)
-    is_missing = vectors.of(lane => 1.0 - state[at].is_compared[lane])
+
+    // Every sensor that isn't compared is left out, and so is any one that is.
+    is_compared = state[at].is_compared
+    is_missing = vectors.minus(vectors.all(1.0), is_compared)
     leverages = times_plus(part.leverage, is_missing, leverages)
     pulls = times_plus(pull, is_missing, pulls)
-    most_leverages = greatest_of(part.leverage, most_leverages)
-    most_pulls = greatest_of(pull, most_pulls)
+    most_leverages = greatest_of(vectors.times(part.leverage, is_compared), most_leverages)
+    most_pulls = greatest_of(vectors.times(pull, is_compared), most_pulls)
   }
 
   rounding = vectors.rounding(state.size)
