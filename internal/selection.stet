@@ -98,8 +98,8 @@ type Stretch { bounds: Ceilings, highest: F32, contenders: List<Contender> = [] 
 pub fn choose(rows: [List<F32>], gauges: Gauges, required: [Size], limit: Size) -> List<Size> {
   require 1 <= required.size <= limit
 
-  tested claim required.size <= result.size <= limit
-  tested claim result[..required.size] == required
+  claim required.size <= result.size <= limit
+  claim result[..required.size] == required
 
   var chosen = copy required, centers = first_centers(rows, gauges, required)
   var stretches = rows.chunks(stretch_size).map(part => {
