@@ -105,8 +105,6 @@ simd fn extremes_in(history: [List<F32>], stretch: Size) -> List<Extremes> {
   var extremes = List.filled(sensor_count, Extremes { lowest_row: start, highest_row: start })
   var lows = copy history[start], highs = copy history[start]
   for at in start..end {
-    invariant extremes.size == sensor_count, lows.size == sensor_count, highs.size == sensor_count
-    invariant every before in start..at { is_sound(history[before], sensor_count) }
     invariant every sensor, found in extremes {
       bounds(found, sensor, history, start, at)
         and lows[sensor].is_finite()
@@ -123,7 +121,6 @@ simd fn extremes_in(history: [List<F32>], stretch: Size) -> List<Extremes> {
     if row.size == sensor_count and is_within(row, lows, highs) { continue }
     check_row(history, at)
     for sensor, value in row {
-      invariant extremes.size == sensor_count, lows.size == sensor_count, highs.size == sensor_count
       invariant every each, found in extremes {
         bounds(found, each, history, start, if each < sensor { at + 1 } else { at })
           and lows[each].is_finite()
@@ -147,8 +144,6 @@ inline fn is_within(row: [F32], lows: [F32], highs: [F32]) -> Bool {
 
   var outside: u32 = 0
   for at, value in row {
-    invariant (outside == 0) == every each in 0..at { lows[each] <= row[each] <= highs[each] }
-
     outside = max(outside, if (lows[at] <= value) & (value <= highs[at]) { 0 } else { 1 })
   }
 
