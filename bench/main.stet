@@ -26,8 +26,8 @@ fn main() {
       flagged += Int(monitor.observe(reading).label != :healthy)
     }
 
-    each_reading = (Clock.monotonic() - learned) / watched
+    micros = (F64((Clock.monotonic() - learned).micros()) / F64(watched)).to_fixed(1)
     Console.print("{sensor_count} sensors, {row_limit} states: learned in {learned - start}")
-    Console.print("  {each_reading} a reading, and {flagged} of {watched} weren't healthy")
+    Console.print("  {micros} µs a reading, and {flagged} of {watched} weren't healthy")
   }
 }

@@ -53,8 +53,9 @@ pub simd fn Axes.fit(rows: [Vector], width: Size, least_variance: F32, most_leve
     }
 
     // Rows with nothing left in them give a direction that's only rounding, or NaN.
-    is_true = (dot(direction, direction) - 1.0).abs() < 1e-6
-      and found.all(other => dot(other, direction).abs() < 1e-6)
+    tolerance = vectors.rounding(width) / 8.0
+    is_true = (dot(direction, direction) - 1.0).abs() < tolerance
+      and found.all(other => dot(other, direction).abs() < tolerance)
     if not (is_true and variance > least_variance and greatest(most) <= most_leverage) { break }
     for at, part in direction { leverage[at] = times_plus(part, part, leverage[at]) }
     found.push(direction)

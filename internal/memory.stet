@@ -24,6 +24,7 @@ pub type Memory {
 // A state that's ready to be compared with the rows. `ignored_row` gets no weight.
 pub type Probe {
   pub readonly values: List<F32>,
+  // The same values, folded as the rows are.
   state: List<Target>,
   pub readonly place: Place,
   ignored_row: Size?,

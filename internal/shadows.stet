@@ -5,17 +5,18 @@ import ./vectors { Vector, lanes, least_of, times_plus }
 
 // A block holds as many rows as a mask has bits.
 const block_size = 64
+const block_vectors = block_size / lanes
 
-type Column = [Vector; block_size / lanes]
+type Column = [Vector; block_vectors]
 
 // The squared distance between shadows a and b is a·a - 2a·b + b·b. For a row a, this has a·a and
 // each part of -2a, so comparing it with b takes one multiply-add for each axis.
 type Block {
   // These two are infinite where there's no row. The first is the whole row's, and not its
   // shadow's.
-  row_squares: Column = [[F32.infinity(); lanes]; block_size / lanes],
-  shadow_squares: Column = [[F32.infinity(); lanes]; block_size / lanes],
-  factors: [Column; axis_count] = [[vectors.zeros; block_size / lanes]; axis_count],
+  row_squares: Column = [[F32.infinity(); lanes]; block_vectors],
+  shadow_squares: Column = [[F32.infinity(); lanes]; block_vectors],
+  factors: [Column; axis_count] = [[vectors.zeros; block_vectors]; axis_count],
 }
 
 pub type Shadows {
@@ -62,8 +63,8 @@ pub inline fn Shadows.likely_nearest(self, shadow: Shadow) -> Size {
 inline fn Shadows.nearest_on(self, used_axes: Size, shadow: Shadow) -> Size {
   var best = vectors.all(F32.infinity()), best_blocks = [u32(0); lanes]
   for number, block in @blocks {
-    var scores = [vectors.zeros; block_size / lanes]
-    for at in 0..4 {
+    var scores = [vectors.zeros; block_vectors]
+    for at in 0..block_vectors {
       scores[at] = block.scores(block.row_squares[at], at, shadow, used_axes)
     }
 
@@ -149,7 +150,7 @@ pub inline fn Shadows.likely_nearest_each(
 // Sets a bit for each row whose score isn't above the limit.
 inline fn Block.within(self, squares: Column, limit: F32, shadow: Shadow, used_axes: Size) -> u64 {
   var found: u64 = 0
-  for at in 0..4 {
+  for at in 0..block_vectors {
     scores = @scores(squares[at], at, shadow, used_axes)
     found |= u64(masks.bitmask_x16(lane => scores[lane] <= limit)) << (at * lanes)
   }
