@@ -10,6 +10,7 @@ fn finite_rows(values: [(F32, F32, F32)]) -> List<List<F32>> {
 test "learning refuses what it can't learn from" {
   expect learn([]) fails HistoryError.empty
   expect learn([[1.0, 2.0], [1.0, 2.0]]) fails HistoryError.never_changes
+  expect learn([[5e36, -1500.0], [5e36, -1500.0]]) fails HistoryError.never_changes
 
   corners: List<List<F32>> = [[0.0, 5.0], [9.0, 5.0], [5.0, 0.0], [5.0, 9.0], [5.0, 5.0]]
   expect learn(corners, Options { row_limit: 3 }) fails RowLimitTooSmall { needed: 4 }

@@ -64,7 +64,10 @@ test "any machine gets the plain answers" (seed: u32) {
   sensor_count = 2 + rng.below(if rng.chance(0.7) { 8 } else { 34 })
   var history = any_machine(edit rng, sensor_count, 16 + rng.below(80))
   var readings = history.split_off(history.size - 14)
-  history[0][0] += 1.0 + history[1][0].abs() + history[0][0].abs()  // Something has to change.
+  history[0][0] += 1.0 + history[1][0].abs() + history[0][0].abs()
+
+  // Something has to change, and beside a huge value that nudge can round onto it.
+  if history[0] == history[1] { history[0][0] = 0.0 }
   faulty = rng.below(sensor_count)
   for edit reading in readings {
     if rng.chance(0.5) { reading[faulty] *= 1.3 }
