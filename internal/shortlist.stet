@@ -16,6 +16,9 @@ import ./vectors { Vector, greatest, greatest_of, plus, sum, times_plus, zeros }
 // With more than this in one sensor, the bound above would be too weak to rule much out.
 const most_leverage: F32 = 0.7
 
+// With fewer sensors than this, comparing every row costs no more than comparing the shadows.
+const fewest_sensors = 5
+
 pub type Index {
   axes: Axes,
   shadows: Shadows,
@@ -28,7 +31,8 @@ pub type Index {
 // Takes rows of `width` vectors, one after another.
 pub simd fn Index.new(rows: [Vector], width: Size, sensor_count: Size) -> Index {
   // Noise alone puts rows about this far apart, so a narrower axis would rule none of them out.
-  axes = Axes.fit(rows, width, F32(sensor_count), most_leverage)
+  least_variance = if sensor_count < fewest_sensors { F32.infinity() } else { F32(sensor_count) }
+  axes = Axes.fit(rows, width, least_variance, most_leverage)
   var shadows = Shadows.new(axes.count), strays = List.filled(width, zeros)
   for row in rows.chunks(width) {
     shadow = axes.shadow_of(at => axes.parts[at].offset_of(row[at]))
@@ -59,9 +63,10 @@ inline fn Index.offset(self, state: [Target], filling: Shadow, at: Size) -> Vect
 }
 
 pub inline fn Index.place_of(self, state: [Target], ignored_row: Size?) -> Place {
+  var filling = [F32(0); axes.axis_count], shadow = filling
+  if not @can_rule_out() { return Place { filling, shadow, likely_row: 0 } }
   var compared = vectors.all(1.0)
   for target in state { compared = vectors.least_of(target.is_compared, compared) }
-  var filling = [F32(0); axes.axis_count], shadow = filling
   for _ in 0..if vectors.least(compared) > 0.0 { 1 } else { 4 } {
     filling = shadow
     shadow = @axes.shadow_of(at => @offset(state, filling, at))
