@@ -17,6 +17,7 @@
 5. A difference that persists is reported, and a single odd reading accuses nothing.
 6. One drifting instrument is named, and isn't taken for a change in the machine.
 7. Every reading that isn't healthy is part of an episode with its label.
+8. The answers are the same to the last bit, whichever rows are skipped and however many cores run.
 
 ## Other rules
 - A row limit that's too small for the rows with the extremes is refused, with the number needed.
