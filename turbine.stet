@@ -33,5 +33,31 @@ pub type WrongReadingSize = model.WrongReadingSize
 // one value for each sensor. The same history and options always give the same model.
 pub fn learn(rows: [List<F32>], options: Options = Options {}) -> Model
     fails HistoryError | RowLimitTooSmall | UnknownCondition {
+  // The memory keeps to its limit, and holds only rows of the history.
+  claim if succeeds { result.states.size <= options.row_limit }
+  claim if succeeds {
+    every state in result.states {
+      any row in rows { identical(state, row) }
+    }
+  }
+
+  // It includes every sensor's lowest and highest reading, which are that sensor's healthy range.
+  claim if succeeds { result.sensors.size == rows[0].size }
+  claim if succeeds {
+    every at, each in result.sensors {
+      (every row in rows { each.low <= row[at] <= each.high })
+        and (any state in result.states { state[at] == each.low })
+        and (any state in result.states { state[at] == each.high })
+    }
+  }
+
+  // Nothing is refused that can be learned from.
+  claim if history.is_well_formed(rows)
+      and (any row in rows { row != rows[0] })
+      and options.row_limit >= 2 * rows[0].size
+      and (every at in options.conditions { at < rows[0].size }) {
+    succeeds
+  }
+
   learning.learn(rows, options)
 }

@@ -62,6 +62,15 @@ pub fn learn(rows: [List<F32>], options: Options) -> Model {
     }
   }
 
+  claim if succeeds { result.sensors.size == rows[0].size }
+  claim if succeeds {
+    every at, each in result.sensors {
+      (every row in rows { each.low <= row[at] <= each.high })
+        and (any state in result.states { state[at] == each.low })
+        and (any state in result.states { state[at] == each.high })
+    }
+  }
+
   claim if history.is_well_formed(rows) and has_a_change(rows) and suit(options, rows[0].size) {
     succeeds
   }
@@ -101,6 +110,8 @@ fn draft(
   required_count: Size,
   options: Options,
 ) -> List<Sensor> {
+  claim sensor.have_same_ranges(result, sensors)
+
   first_rows: List<Size> = List.filled_by(required_count, row => row)
   states = remember(sample.map(row => rows[row]), sensors, first_rows, options.row_limit)
   known = model.new(sensors, states)
@@ -149,6 +160,8 @@ fn remember(
 // Measures how well each sensor is predicted. A row that's remembered isn't allowed to predict
 // itself, which would make the model look better than it'll be on new readings.
 fn calibrate(known: Model, rows: [List<F32>], sample: [Sampled], reach: Share) -> List<Sensor> {
+  claim sensor.have_same_ranges(result, known.sensors)
+
   var squares = List.filled(known.sensors.size, 0.0)
   for wave in sample.chunks(wave_size) {
     batches = parallel.map(wave.chunks(batch_size).list(), batch => {

@@ -38,7 +38,7 @@ pub fn new(
   take states: List<List<F32>>,
   conditions: [Size] = [],
 ) -> Model {
-  claim identical(result.states, old states)
+  claim identical(result.states, old states) and identical(result.sensors, old sensors)
 
   memory = Memory.new(states.size, sensors.size, (row, at) => sensors[at].scale(states[row][at]))
   known_conditions =

@@ -48,3 +48,9 @@ internal fn Sensor.counted_in_spreads(self) -> Sensor {
 internal fn Sensor.scale(self, value: F32) -> F32 { F32((F64(value) - F64(@low)) / @unit) }
 
 internal fn Sensor.scaled_reach(self) -> F32 { F32(@reach / @unit) }
+
+internal spec fn have_same_ranges(sensors: [Sensor], others: [Sensor]) -> Bool {
+  sensors.size == others.size and every at, each in sensors {
+    identical(each.low, others[at].low) and identical(each.high, others[at].high)
+  }
+}
