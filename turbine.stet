@@ -51,6 +51,15 @@ pub fn learn(rows: [List<F32>], options: Options = Options {}) -> Model
     }
   }
 
+  // What counts as far is no farther than the options say.
+  claim if succeeds {
+    every each in result.sensors {
+      each.reach <= max(options.reach * (F64(each.high) - F64(each.low)), 8.0 * each.spread)
+    }
+  }
+
+  claim if succeeds { result.conditions == options.conditions }
+
   // Nothing is refused that can be learned from.
   claim if history.is_well_formed(rows)
       and (any row in rows { row != rows[0] })

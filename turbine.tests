@@ -128,6 +128,27 @@ test "only rounding blurs the edge of a reach" {
   expect not known.is_familiar([0.0, F32(2).nextafter(3.0), 0.0])
 }
 
+test "a range can be as narrow or as wide as an F32 allows" {
+  (tiny, huge) = (F32.from_bits(1), F32.max_value())
+  ends: List<F32> = [
+    -huge,
+    (-huge).nextafter(0.0),
+    -1.0,
+    -tiny,
+    0.0,
+    tiny,
+    F32(2).nextafter(0.0),
+    2.0,
+    huge,
+  ]
+  (a, b) = (each(ends), each(ends))
+  known = learn([[a, 0.0], [b, 1.0]], Options { reach: each(1e-300, 1.0) })
+  expect known.is_familiar([a, 0.0]) and known.is_familiar([b, 1.0])
+  for value in ends + [F32.nan(), F32.infinity()] {
+    if is_far(known, [value, 0.0], 1.001) { expect not known.is_familiar([value, 0.0]) }
+  }
+}
+
 test "new healthy readings are familiar" {
   expect survey(3, 300).all(reading => learned.is_familiar(reading))
 }

@@ -6,7 +6,7 @@
 //
 // To run both sums at once, a row is *folded* in the middle. The lower half of each vector goes
 // forward from the first sensor, and the upper half goes backward from the last.
-import ./vectors { Vector, greater, lanes, least_of, plus, times, zeros }
+import ./vectors { Vector, greater, item, lanes, least_of, plus, times, vector_in, zeros }
 
 const half = lanes / 2
 
@@ -23,8 +23,29 @@ pub inline fn cutoff(nearest: F32, sensor_count: Size) -> F32 {
 // One vector of each of eight rows, or once it's transposed, sixteen sensors of eight rows.
 type Tile = [Vector; half]
 
+// The sensor that's in one lane of a folded row of `width` vectors.
+pub spec fn sensor_at(at: Int, lane: Int, width: Int) -> Int {
+  if lane < half { at * half + lane } else { width * lanes - 1 - at * half - (lane - half) }
+}
+
+// Says that this is one vector of a row of `width` vectors, as it is when folded.
+pub spec fn is_fold(vector: Vector, values: [F32], at: Int, width: Int) -> Bool {
+  every lane in 0..lanes {
+    identical(vector[lane], item(values, sensor_at(at, lane, width)))
+  }
+}
+
+// Says that `rows` has all the points, folded, one after another.
+pub spec fn are_folded(rows: [Vector], points: [List<F32>], width: Int) -> Bool {
+  rows.size == points.size * width and every row, point in points {
+    every at in 0..width { is_fold(vector_in(rows, row, at, width), point, at, width) }
+  }
+}
+
 // Returns one vector of a row that's been padded to whole vectors, as it is when folded.
 pub inline fn folded(values: [F32], at: Size) -> Vector {
+  claim if values.size % lanes == 0 { is_fold(result, values, at, values.size / lanes) }
+
   (front, back) = (values[at * half..][..half], values[values.size - (at + 1) * half..][..half])
   vectors.of(lane => if lane < half { front[lane] } else { back[lanes - 1 - lane] })
 }
@@ -50,8 +71,27 @@ inline fn unfold(vector: Vector, at: Size, edit values: [F32]) {
 // otherwise `is_compared` is 1.
 pub data Target { values: Vector, is_compared: Vector }
 
+// Says that one lane of a target stands for this value.
+pub spec fn Target.holds(self, lane: Int, value: F32) -> Bool {
+  require 0 <= lane < lanes
+
+  identical(@values[lane], if value.is_nan() { 0.0 } else { value })
+    and identical(@is_compared[lane], if value.is_nan() { 0.0 } else { 1.0 })
+}
+
+// Says that the targets are these values, folded.
+pub spec fn are_targets(state: [Target], values: [F32]) -> Bool {
+  values.size == state.size * lanes and every at, target in state {
+    every lane in 0..lanes {
+      target.holds(lane, item(values, sensor_at(at, lane, state.size)))
+    }
+  }
+}
+
 // A value that's NaN isn't compared.
 pub inline fn Target.of(values: Vector) -> Target {
+  claim every lane in 0..lanes { result.holds(lane, values[lane]) }
+
   Target {
     values: vectors.of(lane => if values[lane] == values[lane] { values[lane] } else { 0.0 }),
     is_compared: vectors.of(lane => if values[lane] == values[lane] { 1.0 } else { 0.0 }),

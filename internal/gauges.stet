@@ -20,9 +20,30 @@ pub type Gauges {
   banks: List<Bank>,
   // A row of the history that's roughly scaled is within this distance of its point.
   pub readonly roughness: F32,
+  // The sensors as they were given, which only claims read.
+  pub readonly sensors: ProofOnly<List<Sensor>>,
+}
+  claim @banks.size == (@sensors.size + lanes - 1) / lanes
+  claim every at, bank in @banks {
+    every lane in 0..lanes { bank.holds(lane, @sensors.get(at * lanes + lane)) }
+  }
+
+spec fn Bank.holds(self, lane: Int, sensor: Sensor?) -> Bool {
+  require 0 <= lane < lanes
+
+  identical(
+    (@low[lane], @high[lane], @unit[lane], @spread[lane], @reach[lane]),
+    if sensor is some(it) {
+      (F64(it.low), F64(it.high), it.unit, it.spread, it.reach)
+    } else {
+      (0.0, 0.0, 1.0, 1.0, 0.0)
+    },
+  )
 }
 
 pub fn Gauges.new(sensors: [Sensor]) -> Gauges {
+  claim identical(result.sensors, sensors)
+
   blank = Bank {
     low: [0.0; lanes],
     high: [0.0; lanes],
@@ -35,6 +56,10 @@ pub fn Gauges.new(sensors: [Sensor]) -> Gauges {
 
   var banks = List.filled(vectors.needed_for(sensors.size), blank)
   for at, each in sensors {
+    invariant every number, bank in banks {
+      every lane in 0..lanes { bank.holds(lane, sensors[..at].get(number * lanes + lane)) }
+    }
+
     edit bank = banks[at / lanes]
     bank.low[at % lanes] = F64(each.low)
     bank.high[at % lanes] = F64(each.high)
@@ -46,26 +71,72 @@ pub fn Gauges.new(sensors: [Sensor]) -> Gauges {
   }
 
   diagonal = sensors.sum(each => F64(each.scale(each.high)).powi(2)).sqrt()
-  Gauges { banks, roughness: F32(2e-6 * diagonal) }
+  Gauges { banks, roughness: F32(2e-6 * diagonal), sensors: proof_only(sensors) }
+}
+
+// Says that this is what a reading's state has at one position.
+spec fn is_value_at(value: F32, sensors: [Sensor], reading: [F32], at: Int) -> Bool {
+  if sensors.get(at) is some(sensor) {
+    identical(value, sensor.compared(vectors.item(reading, at)))
+  } else {
+    value == 0.0
+  }
+}
+
+pub spec fn is_state_of(state: [F32], sensors: [Sensor], reading: [F32]) -> Bool {
+  state.size == (sensors.size + lanes - 1) / lanes * lanes
+    and every at, value in state { is_value_at(value, sensors, reading, at) }
 }
 
 // Returns a state, padded to whole vectors. A value that's out of every remembered state's reach is
 // NaN in it, since it says nothing about which state is nearest, and would swamp those that do.
 pub simd fn Gauges.state_of(self, reading: [F32]) -> List<F32> {
+  claim if reading.size == @sensors.size { is_state_of(result, @sensors, reading) }
+
   var state = List.filled(@banks.size * lanes, F32(0))
   for at, bank in @banks {
+    invariant if reading.size == @sensors.size {
+      every done in 0..at * lanes { is_value_at(state[done], @sensors, reading, done) }
+    }
+
     values = vectors.load(reading, at)
-    scaled = vectors.of(lane => {
-      (value, low, reach) = (F64(values[lane]), bank.low[lane], bank.reach[lane])
-      is_comparable = (low - reach <= value) & (value <= bank.high[lane] + reach)
-      scaled = (value - low) / bank.unit[lane]
-      F32(if is_comparable { scaled } else { F64.nan() })
-    })
+    scaled = vectors.of(lane => bank.compared(lane, values[lane]))
+    prove if reading.size == @sensors.size {
+      every lane in 0..lanes {
+        is_value_at(bank.compared(lane, values[lane]), @sensors, reading, at * lanes + lane)
+      }
+    } by {
+      prove every lane in 0..lanes {
+        is_value_at(bank.compared(lane, values[lane]), @sensors, reading, at * lanes + lane)
+      } by {
+        lane_is_compared(bank, lane, @sensors, reading, at * lanes + lane)
+      }
+    }
 
     vectors.store(scaled, at, edit state)
   }
 
   state
+}
+
+inline fn Bank.compared(self, lane: Int, reading: F32) -> F32 {
+  (value, low, reach) = (F64(reading), @low[lane], @reach[lane])
+  is_comparable = (low - reach <= value) & (value <= @high[lane] + reach)
+  scaled = (value - low) / @unit[lane]
+  F32(if is_comparable { scaled } else { F64.nan() })
+}
+
+proof fn lane_is_compared(bank: Bank, lane: Int, sensors: [Sensor], reading: [F32], at: Int) {
+  require 0 <= lane < lanes,
+    reading.size == sensors.size,
+    at >= 0,
+    bank.holds(lane, sensors.get(at))
+
+  claim is_value_at(bank.compared(lane, vectors.item(reading, at)), sensors, reading, at)
+
+  prove identical(F32(F64.nan()), F32.nan())
+
+  cases at < sensors.size
 }
 
 // Puts a row of the history in the memory's units.

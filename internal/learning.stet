@@ -71,6 +71,11 @@ pub fn learn(rows: [List<F32>], options: Options) -> Model {
     }
   }
 
+  claim if succeeds {
+    every each in result.sensors { each.has_reach_of(options.reach) }
+  }
+
+  claim if succeeds { result.conditions == options.conditions }
   claim if history.is_well_formed(rows) and has_a_change(rows) and suit(options, rows[0].size) {
     succeeds
   }
@@ -110,6 +115,8 @@ fn draft(
   required_count: Size,
   options: Options,
 ) -> List<Sensor> {
+  proved require every row in rows { model.is_in_ranges(row, sensors) }
+
   claim sensor.have_same_ranges(result, sensors)
 
   first_rows: List<Size> = List.filled_by(required_count, row => row)
@@ -160,7 +167,8 @@ fn remember(
 // Measures how well each sensor is predicted. A row that's remembered isn't allowed to predict
 // itself, which would make the model look better than it'll be on new readings.
 fn calibrate(known: Model, rows: [List<F32>], sample: [Sampled], reach: Share) -> List<Sensor> {
-  claim sensor.have_same_ranges(result, known.sensors)
+  claim sensor.have_same_units(result, known.sensors)
+  claim every each in result { each.has_reach_of(reach) }
 
   var squares = List.filled(known.sensors.size, 0.0)
   for wave in sample.chunks(wave_size) {

@@ -3,11 +3,10 @@
 //
 // A state has a value for each sensor, and is padded with zeros to whole vectors. A sensor that's
 // NaN in it isn't compared.
-import masks
-import ./blending { Scratch, Target, folded }
+import ./blending { Scratch, Target, are_folded, are_targets, folded, is_fold, sensor_at }
 import ./columns { Columns, Sums }
 import ./shortlist { Index, Place }
-import ./vectors { Vector, lanes }
+import ./vectors { Vector, item, lanes, vector_in }
 
 pub type Memory {
   pub readonly row_count: Size,
@@ -19,7 +18,13 @@ pub type Memory {
   index: Index,
   // The same values again, a sensor at a time.
   columns: Columns,
+  // The rows as they were given, which only claims read.
+  pub readonly points: ProofOnly<List<List<F32>>>,
 }
+  claim @row_count == @points.size and @row_count > 0
+  claim @width == (@sensor_count + lanes - 1) / lanes and @sensor_count > 0
+  claim every point in @points { point.size == @sensor_count }
+  claim are_folded(@rows, @points, @width)
 
 // A state that's ready to be compared with the rows. `ignored_row` gets no weight.
 pub type Probe {
@@ -32,38 +37,110 @@ pub type Probe {
 
 pub type Workspace { listed: List<Size>, scratch: Scratch, sums: Sums }
 
-pub fn Memory.new(row_count: Size, sensor_count: Size, value: fn(Size, Size) -> F32) -> Memory {
-  require row_count > 0, sensor_count > 0
+pub fn Memory.new(points: [List<F32>]) -> Memory {
+  require points.size > 0, points[0].size > 0
+  require every point in points { point.size == points[0].size }
 
+  claim identical(result.points, points)
+
+  (row_count, sensor_count) = (points.size, points[0].size)
   width = vectors.needed_for(sensor_count)
-  var rows = List<Vector>(), values = List.filled(width * lanes, F32(0))
-  rows.reserve_exact(row_count * width)
-  for row in 0..row_count {
-    for sensor in 0..sensor_count { values[sensor] = value(row, sensor) }
-    for at in 0..width { rows.push(folded(values, at)) }
+  rows = folded_rows(points, width)
+  index = Index.new(rows, width, sensor_count)
+  columns = Columns.new(row_count, sensor_count, (row, sensor) => points[row][sensor])
+  Memory { row_count, sensor_count, width, rows, index, columns, points: proof_only(points) }
+}
+
+fn folded_rows(points: [List<F32>], width: Size) -> List<Vector> {
+  proved require every point in points { (point.size + lanes - 1) / lanes == width }
+
+  claim are_folded(result, points, width)
+
+  var rows = List<Vector>()
+  rows.reserve_exact(points.size * width)
+  for row, point in points {
+    invariant are_folded(rows, points[..row], width)
+
+    spec before = rows
+    part = folded_row(point)
+    rows.extend(part)
+    proof one_more_row(before, part, points[..row], point, width)
+    prove identical(points[..row + 1], points[..row] + [point])
   }
 
-  index = Index.new(rows, width, sensor_count)
-  columns = Columns.new(row_count, sensor_count, (row, sensor) => {
-    (at, lane) = blending.folded_position(sensor, width)
-    rows[row * width + at][lane]
-  })
+  rows
+}
 
-  Memory { row_count, sensor_count, width, rows, index, columns }
+fn folded_row(point: [F32]) -> List<Vector> {
+  claim result.size == (point.size + lanes - 1) / lanes
+  claim every at, vector in result { is_fold(vector, point, at, result.size) }
+
+  values = vectors.padded(point)
+  List.filled_by(values.size / lanes, at => folded(values, at))
+}
+
+proof fn one_more_row(
+  rows: [Vector],
+  part: [Vector],
+  points: [List<F32>],
+  point: [F32],
+  width: Int,
+) {
+  require are_folded(rows, points, width), part.size == width
+  require every at, vector in part { is_fold(vector, point, at, width) }
+
+  claim are_folded(rows + part, points + [point], width)
+
+  prove every row in 0..points.size {
+    every at in 0..width {
+      identical(vector_in(rows + part, row, at, width), vector_in(rows, row, at, width))
+    }
+  }
+
+  prove every at in 0..width {
+    identical(vector_in(rows + part, points.size, at, width), part[at])
+  }
 }
 
 pub fn Memory.workspace(self) -> Workspace {
   Workspace { listed: List.filled(@index.list_size(), 0), scratch: Scratch.new(), sums: Sums.new() }
 }
 
-inline fn Memory.row(self, row: Size) -> [Vector] { @rows[row * @width..][..@width] }
+inline fn Memory.row(self, row: Size) -> [Vector] {
+  claim row < @row_count and result.size == @width
+  claim every at, vector in result { is_fold(vector, @points[row], at, @width) }
+
+  prove every at in 0..@width {
+    if row * @width + at < @rows.size {
+      identical(vector_in(@rows, row, at, @width), @rows[row * @width + at])
+    }
+  }
+
+  @rows[row * @width..][..@width]
+}
+
+// Says that a probe is of this memory's size, and that its two forms agree.
+pub spec fn Memory.suits(self, probe: Probe) -> Bool {
+  probe.state.size == @width and are_targets(probe.state, probe.values)
+}
 
 pub simd fn Memory.probe(self, take values: List<F32>, ignored_row: Size? = none) -> Probe {
   require values.size == @width * lanes
 
+  claim @suits(result) and identical(result.values, old values)
+
   var state = List<Target>()
   state.reserve_exact(@width)
-  for at in 0..@width { state.push(Target.of(folded(values, at))) }
+  for at in 0..@width {
+    invariant state.size == at and every done, target in state {
+      every lane in 0..lanes {
+        target.holds(lane, item(values, sensor_at(done, lane, @width)))
+      }
+    }
+
+    state.push(Target.of(folded(values, at)))
+  }
+
   Probe { place: @index.place_of(state, ignored_row), values, state, ignored_row }
 }
 
@@ -115,24 +192,52 @@ simd fn Memory.shortlist(self, probe: Probe, edit listed: [Size]) -> Size {
 }
 
 // Each sensor's reach, in the form that `fewest_misses` takes.
-pub type Reaches { folded: List<Vector> }
+pub type Reaches { folded: List<Vector>, pub readonly values: ProofOnly<List<F32>> }
+  claim @folded.size == (@values.size + lanes - 1) / lanes
+  claim every at, vector in @folded { is_fold(vector, @values, at, @folded.size) }
 
-pub fn Reaches.new(take reaches: List<F32>) -> Reaches {
-  values = vectors.padded(reaches)
-  Reaches { folded: List.filled_by(values.size / lanes, at => folded(values, at)) }
+pub fn Reaches.new(reaches: [F32]) -> Reaches {
+  claim identical(result.values, reaches)
+
+  Reaches { folded: folded_row(reaches), values: proof_only(reaches) }
+}
+
+pub spec fn is_beyond(remembered: F32, value: F32, reach: F32) -> Bool {
+  remembered.mul_add(1.0, -value).abs() > reach
+}
+
+// Says that no sensor is beyond its reach of a point.
+pub spec fn is_near(point: [F32], values: [F32], reaches: [F32]) -> Bool {
+  every sensor in 0..values.size {
+    not is_beyond(item(point, sensor), values[sensor], item(reaches, sensor))
+  }
+}
+
+pub spec fn are_all_compared(values: [F32]) -> Bool {
+  every value in values { not value.is_nan() }
 }
 
 // Counts the sensors that are beyond their reach of a row, for the row that has the fewest, and
 // stops counting at `limit`. A sensor that isn't compared is beyond reach of every row.
 pub simd fn Memory.fewest_misses(self, probe: Probe, reaches: Reaches, limit: Size) -> Size {
-  var uncompared: Size = 0
-  for target in probe.state {
-    uncompared += masks.bitmask_x16(lane => target.is_compared[lane] == 0.0).count_ones()
+  claim if @suits(probe) and reaches.values.size == @sensor_count and limit > 0 {
+    (result == 0)
+      == (are_all_compared(probe.values)
+        and any point in @points { is_near(point, probe.values, reaches.values) })
   }
 
+  uncompared = count_uncompared(probe)
   if uncompared >= limit { return limit }
   var fewest = @misses(probe.place.likely_row, probe, reaches, limit - uncompared)
   for row in 0..@row_count {
+    invariant if @suits(probe) and reaches.values.size == @sensor_count and uncompared == 0 {
+      if fewest == 0 {
+        any point in @points { is_near(point, probe.values, reaches.values) }
+      } else {
+        every done in 0..row { not is_near(@points[done], probe.values, reaches.values) }
+      }
+    }
+
     if fewest == 0 { break }
     fewest = @misses(row, probe, reaches, fewest)
   }
@@ -140,14 +245,55 @@ pub simd fn Memory.fewest_misses(self, probe: Probe, reaches: Reaches, limit: Si
   uncompared + fewest
 }
 
+inline fn count_uncompared(probe: Probe) -> Size {
+  claim if are_targets(probe.state, probe.values) {
+    (result == 0) == are_all_compared(probe.values)
+  }
+
+  var uncompared: Size = 0
+  for at, target in probe.state {
+    invariant if are_targets(probe.state, probe.values) {
+      (uncompared == 0) == every sensor, value in probe.values {
+        is_inside(sensor, at, probe.state.size) or not value.is_nan()
+      }
+    }
+
+    uncompared += vectors.count_above(vectors.all(1.0), target.is_compared)
+  }
+
+  uncompared
+}
+
 // Counts the compared sensors that are beyond their reach of a row, up to `limit`.
 inline fn Memory.misses(self, row: Size, probe: Probe, reaches: Reaches, limit: Size) -> Size {
+  claim row < @row_count
+  claim if @suits(probe)
+      and are_all_compared(probe.values)
+      and reaches.values.size == @sensor_count
+      and limit > 0 {
+    (result == 0) == is_near(@points[row], probe.values, reaches.values)
+  }
+
   var misses: Size = 0
   for at, values in @row(row) {
-    (differences, reach) = (probe.state[at].differences(values), reaches.folded[at])
-    misses += masks.bitmask_x16(lane => differences[lane].abs() > reach[lane]).count_ones()
+    invariant if @suits(probe)
+        and are_all_compared(probe.values)
+        and reaches.values.size == @sensor_count {
+      (misses == 0) == every sensor, value in probe.values {
+        is_inside(sensor, at, @width)
+          or not is_beyond(item(@points[row], sensor), value, item(reaches.values, sensor))
+      }
+    }
+
+    differences = probe.state[at].differences(values)
+    misses += vectors.count_above(vectors.of(lane => differences[lane].abs()), reaches.folded[at])
     if misses >= limit { return limit }
   }
 
   misses
+}
+
+// Says that a sensor is in none of the first `count` vectors of a folded row.
+spec fn is_inside(sensor: Int, count: Int, width: Int) -> Bool {
+  count * 8 <= sensor < width * lanes - count * 8
 }

@@ -1,16 +1,12 @@
 import random
 import ../tests/plain
 
-fn memory_of(rows: [List<F32>]) -> Memory {
-  Memory.new(rows.size, rows[0].size, (row, sensor) => rows[row][sensor])
-}
-
 fn state_of(values: [F32?]) -> List<F32> {
   vectors.padded(values.map(value => value else F32.nan()))
 }
 
 fn predictions(rows: [List<F32>], state: [F32?], ignored_row: Size? = none) -> List<F32> {
-  memory = memory_of(rows)
+  memory = Memory.new(rows)
   var workspace = memory.workspace(), predicted = state_of(state)
 
   // A workspace is reused, so what an earlier call left in it mustn't matter.
@@ -85,7 +81,7 @@ test "both ways of blending add in the plain version's order, in rows of any wid
   wanted = plain.predict(rows, state, ignored_row)
   expect predictions(rows, state, ignored_row) == wanted
 
-  memory = memory_of(rows)
+  memory = Memory.new(rows)
   probe = memory.probe(state_of(state))
   var workspace = memory.workspace(), by_rows = state_of(state), by_columns = state_of(state)
   listed = List<Size>.filled_by(rows.size, row => row).filter(row => row != ignored_row)
@@ -113,7 +109,7 @@ test "a memory that mostly follows two causes gets the plain answers from a shor
   sensor = rng.below(state.size)
   before = predictions(rows, state, 0)
   expect before == plain.predict(rows, state, 0)
-  expect memory_of(rows).index.can_rule_out()
+  expect Memory.new(rows).index.can_rule_out()
   state[sensor] = [none, some(F32(300.0 * rng.float())), some(F32(1e30))][rng.below(3)]
   expect predictions(rows, state, 0)[sensor].bits() == before[sensor].bits()
 }
@@ -122,7 +118,7 @@ test "setting a sensor aside is like never having compared it" (seed: u32) {
   var rng = random.new(seed)
   rows = any_rows(edit rng)
   var state = any_state(edit rng, rows[0].size)
-  memory = memory_of(rows)
+  memory = Memory.new(rows)
   var probe = memory.probe(state_of(state)), workspace = memory.workspace()
   var predicted = state_of(state)
   sensor = rng.below(state.size)
@@ -167,7 +163,7 @@ test "misses are counted as the plain way counts them" (seed: u32) {
     count
   })
 
-  memory = memory_of(rows)
+  memory = Memory.new(rows)
   for limit in 0..=state.size {
     fewest = memory.fewest_misses(memory.probe(state_of(state)), Reaches.new(reaches), limit)
     expect fewest == (counts + [limit]).min()

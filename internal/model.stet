@@ -1,4 +1,6 @@
 // A memory of healthy states, with what's needed to compare a reading with it.
+part proofs/model
+
 import parallel
 import ./conditions { Conditions }
 import ./gauges { Gauges }
@@ -17,6 +19,28 @@ pub type Model {
   internal readonly memory: Memory,
   // Each sensor's reach, in the memory's units.
   reaches: Reaches,
+}
+  // The states are within the sensors' ranges, and what's kept in other forms is never out of date.
+  claim every state in @states { is_in_ranges(state, @sensors) }
+  claim identical(@gauges.sensors, @sensors)
+  claim @memory.row_count == @states.size and @memory.sensor_count == @sensors.size
+  claim every row, state in @states {
+    every at, each in @sensors { identical(@memory.points[row][at], each.scale(state[at])) }
+  }
+
+  claim @reaches.values.size == @sensors.size
+  claim every at, each in @sensors { identical(@reaches.values[at], each.scaled_reach()) }
+
+internal spec fn is_in_ranges(row: [F32], sensors: [Sensor]) -> Bool {
+  row.size == sensors.size and every at, each in sensors { each.low <= row[at] <= each.high }
+}
+
+// Says that some state is within reach of the reading on every sensor, if each reach is widened by
+// this share of its sensor's healthy range.
+pub spec fn Model.has_state_near(self, reading: [F32], margin: F64) -> Bool {
+  reading.size == @sensors.size and any state in @states {
+    every at, each in @sensors { each.are_within_reach(state[at], reading[at], margin) }
+  }
 }
 
 // How much of a reading is within reach of a single remembered state.
@@ -38,11 +62,13 @@ pub fn new(
   take states: List<List<F32>>,
   conditions: [Size] = [],
 ) -> Model {
+  proved require every state in states { is_in_ranges(state, sensors) }
+
   claim identical(result.states, old states) and identical(result.sensors, old sensors)
 
-  memory = Memory.new(states.size, sensors.size, (row, at) => sensors[at].scale(states[row][at]))
-  known_conditions =
-    Conditions.new(states.size, conditions, (row, at) => sensors[at].scale(states[row][at]))
+  points = states.map(state => List.filled_by(sensors.size, at => sensors[at].scale(state[at])))
+  memory = Memory.new(points)
+  known_conditions = Conditions.new(states.size, conditions, (row, at) => points[row][at])
   gauges = Gauges.new(sensors)
   reaches = Reaches.new(sensors.map(each => each.scaled_reach()))
   Model { sensors, states, conditions, known_conditions, gauges, memory, reaches }
@@ -59,10 +85,20 @@ pub fn Model.expected(self, reading: [F32]) -> List<F32> fails WrongReadingSize 
 // of the reading on every sensor. If not, the expected values are only those of the least distant
 // states.
 pub fn Model.is_familiar(self, reading: [F32]) -> Bool fails WrongReadingSize {
+  claim fails == (reading.size != @sensors.size)
+  claim if succeeds and result { @has_state_near(reading, 1e-5) }
+  claim if @conditions.is_empty() and @has_state_near(reading, -1e-5) { succeeds and result }
+
   @resemblance(reading, @probe(reading)) == :whole
 }
 
 internal fn Model.resemblance(self, reading: [F32], probe: Probe) -> Resemblance {
+  proved require @is_probe_of(probe, reading)
+
+  claim if result == :whole { @has_state_near(reading, 1e-5) }
+  claim if @conditions.is_empty() and @has_state_near(reading, -1e-5) { result == :whole }
+
+  proof nearness_carries_over(self, reading, probe.values)
   if not @knows_conditions(reading, probe) { return :less }
   match @memory.fewest_misses(probe, @reaches, 2) {
     0 => :whole
@@ -80,8 +116,16 @@ internal fn Model.sensors_out_of_range(self, reading: [F32]) -> List<Size> {
   outside
 }
 
+internal spec fn Model.is_probe_of(self, probe: Probe, reading: [F32]) -> Bool {
+  reading.size == @sensors.size
+    and @memory.suits(probe)
+    and gauges.is_state_of(probe.values, @sensors, reading)
+}
+
 // Puts a reading in the memory's units, ready to be compared with the states.
 internal fn Model.probe(self, reading: [F32]) -> Probe {
+  claim if succeeds { @is_probe_of(result, reading) }
+
   if reading.size != @sensors.size {
     fail WrongReadingSize { size: reading.size, sensor_count: @sensors.size }
   }
@@ -108,6 +152,8 @@ fn Model.knows_conditions(self, reading: [F32], probe: Probe) -> Bool {
 
 // Takes new spreads and reaches for the sensors. Their units have to be as they were.
 internal fn Model.recalibrate(edit self, take sensors: List<Sensor>) {
+  proved require sensor.have_same_units(sensors, @sensors)
+
   @gauges = Gauges.new(sensors)
   @reaches = Reaches.new(sensors.map(each => each.scaled_reach()))
   @sensors = sensors

@@ -33,6 +33,9 @@ pub fn Monitor.observe(edit self, reading: [F32]) -> Verdict fails WrongReadingS
     (result.label == :unfamiliar) == not @model.is_familiar(reading)
   }
 
+  // A reading that's far from every remembered state is unfamiliar, and so never healthy.
+  claim if succeeds and not @model.has_state_near(reading, 1e-5) { result.label == :unfamiliar }
+
   // No label goes unreported.
   claim if succeeds and result.label != :healthy {
     @open_episodes()

@@ -1,4 +1,5 @@
 // What's known of one sensor from its healthy history.
+part proofs/sensor
 
 // However well a sensor is predicted, its spread is taken to be at least this share of its range.
 const least_spread = 0.001
@@ -20,18 +21,28 @@ pub type Sensor {
   // The memory counts this sensor in these units, from `low`.
   internal unit: F64,
 }
+  // This is what keeps the rounding of a scaled value small beside the sensor's range.
+  where low.is_finite()
+    and high.is_finite()
+    and 0.0 <= reach <= F64(high) - F64(low)
+    and 1e-50 <= unit <= 1e40
+    and (low == high or 0.5 * unit <= F64(high) - F64(low) <= 2000.0 * unit)
+    and (low == high or F64(low).abs() <= 1e8 * (F64(high) - F64(low)))
 
 internal fn Sensor.new(low: F32, high: F32) -> Sensor {
   range = F64(high) - F64(low)
-  Sensor { low, high, spread: guessed_spread * range, reach: range, unit: 1.0 }.counted_in_spreads()
+  spread = guessed_spread * range
+  Sensor { low, high, spread, reach: range, unit: unit_for(spread) }
 }
 
-fn Sensor.range(self) -> F64 { F64(@high) - F64(@low) }
+internal fn Sensor.range(self) -> F64 { F64(@high) - F64(@low) }
 
 internal fn Sensor.is_in_range(self, value: F32) -> Bool { @low <= value <= @high }
 
 // Takes in a spread that was measured. `reach` is a share of the healthy range.
 internal fn Sensor.calibrated(self, spread: F64, reach: F64) -> Sensor {
+  claim result.has_reach_of(reach)
+
   Sensor {
     ..self,
     spread: max(spread, least_spread * @range()),
@@ -40,17 +51,49 @@ internal fn Sensor.calibrated(self, spread: F64, reach: F64) -> Sensor {
 }
 
 // Counts the sensor in spreads, so that one that's mostly noise has little say in what's similar.
-// One that never moved has no spread, and is 0 in every row whatever its unit.
-internal fn Sensor.counted_in_spreads(self) -> Sensor {
-  Sensor { ..self, unit: if @spread > 0.0 { @spread } else { 1.0 } }
+internal fn Sensor.counted_in_spreads(self) -> Sensor { Sensor { ..self, unit: unit_for(@spread) } }
+
+// A sensor that never moved has no spread, and is 0 in every row whatever its unit.
+fn unit_for(spread: F64) -> F64 {
+  if spread > 0.0 { spread } else { 1.0 }
 }
 
 internal fn Sensor.scale(self, value: F32) -> F32 { F32((F64(value) - F64(@low)) / @unit) }
 
 internal fn Sensor.scaled_reach(self) -> F32 { F32(@reach / @unit) }
 
+internal spec fn Sensor.has_reach_of(self, share: F64) -> Bool {
+  @reach <= max(share * (F64(@high) - F64(@low)), 8.0 * @spread)
+}
+
 internal spec fn have_same_ranges(sensors: [Sensor], others: [Sensor]) -> Bool {
   sensors.size == others.size and every at, each in sensors {
     identical(each.low, others[at].low) and identical(each.high, others[at].high)
   }
+}
+
+internal spec fn have_same_units(sensors: [Sensor], others: [Sensor]) -> Bool {
+  have_same_ranges(sensors, others)
+    and every at, each in sensors { identical(each.unit, others[at].unit) }
+}
+
+// Says that a value is no more than its reach outside the healthy range, and so isn't NaN.
+internal spec fn Sensor.can_compare(self, value: F32) -> Bool {
+  F64(@low) - @reach <= F64(value) <= F64(@high) + @reach
+}
+
+// What a value is in a reading's state.
+internal spec fn Sensor.compared(self, value: F32) -> F32 {
+  if @can_compare(value) { @scale(value) } else { F32.nan() }
+}
+
+// The comparison that's made in the memory's units, with all its rounding.
+internal spec fn Sensor.seems_near(self, remembered: F32, value: F32) -> Bool {
+  not @compared(value).is_nan()
+    and not (@scale(remembered).mul_add(1.0, -@scale(value)).abs() > @scaled_reach())
+}
+
+// Says that two values differ by no more than the reach, plus this share of the healthy range.
+pub spec fn Sensor.are_within_reach(self, a: F32, b: F32, margin: F64) -> Bool {
+  (F64(a) - F64(b)).abs() <= @reach + margin * (F64(@high) - F64(@low))
 }

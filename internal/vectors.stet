@@ -1,4 +1,5 @@
 // Sixteen numbers that are worked on at once. Each of these is a few instructions in a `simd fn`.
+import masks
 
 pub const lanes = 16
 
@@ -13,8 +14,21 @@ pub inline fn needed_for(count: Size) -> Size { (count + lanes - 1) / lanes }
 // share of the longest that went into it.
 pub inline fn rounding(width: Size) -> F32 { 1e-6 * F32(width + 16) }
 
+// One number of a list that's padded with zeros.
+pub spec fn item(values: [F32], at: Int) -> F32 {
+  if 0 <= at < values.size { values[at] } else { 0.0 }
+}
+
+// One vector of a row, where rows of `width` vectors come one after another.
+pub spec fn vector_in(rows: [Vector], row: Int, at: Int, width: Int) -> Vector {
+  if 0 <= row * width + at < rows.size { rows[row * width + at] } else { zeros }
+}
+
 // Adds zeros, to make whole vectors.
 pub fn padded(take values: List<F32>) -> List<F32> {
+  claim result.size == needed_for((old values).size) * lanes
+  claim every at, value in result { identical(value, item(old values, at)) }
+
   values.grow_to(needed_for(values.size) * lanes, 0.0)
   values
 }
@@ -27,12 +41,18 @@ pub inline fn of(value: fn(Int) -> F32) -> Vector {
 
 // Returns the vector with this number, and zeros for any of it that's past the end.
 pub inline fn load(values: [F32], at: Size) -> Vector {
+  claim every lane in 0..lanes { identical(result[lane], item(values, at * lanes + lane)) }
+
   rest = values[at * lanes..]
   if rest.size >= lanes { return of(lane => rest[lane]) }
   of(lane => if lane < rest.size { rest[lane] } else { 0.0 })
 }
 
 pub inline fn store(vector: Vector, at: Size, edit values: [F32]) {
+  claim every other, value in values {
+    identical(value, if other / lanes == at { vector[other % lanes] } else { (old values)[other] })
+  }
+
   edit part = values.chunk(at, lanes)
   for lane in 0..lanes { part[lane] = vector[lane] }
 }
@@ -61,6 +81,13 @@ pub inline fn limited(value: F64, low: F64, high: F64) -> F64 {
 pub inline fn least_of(a: Vector, b: Vector) -> Vector { of(lane => lesser(a[lane], b[lane])) }
 
 pub inline fn greatest_of(a: Vector, b: Vector) -> Vector { of(lane => greater(a[lane], b[lane])) }
+
+// Counts the lanes in which `a` is greater.
+pub inline fn count_above(a: Vector, b: Vector) -> Size {
+  claim (result == 0) == every lane in 0..lanes { not (a[lane] > b[lane]) }
+
+  masks.bitmask_x16(lane => a[lane] > b[lane]).count_ones()
+}
 
 // Returns `a * b + c`.
 pub inline fn times_plus(a: Vector, b: Vector, c: Vector) -> Vector {
