@@ -48,3 +48,10 @@ test "the last sensor to recover from a wider change is only accused if it stays
     expect evidence.repeat([9.0, 0.0, 0.0], 8).find(:suspect_sensor(0)) == 7
   }
 }
+
+test "a deviation that's NaN counts as a difference, and doesn't silence its sensor" {
+  var evidence = fresh()
+  expect evidence.repeat([F64.nan(), 0.0, 0.0], 1) + evidence.repeat(quiet, 1)
+    == [:healthy, :healthy]
+  expect evidence.repeat([each(9.0, F64.nan()), 0.0, 0.0], 4).find(:suspect_sensor(0)) == 3
+}
