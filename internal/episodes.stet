@@ -18,12 +18,14 @@ pub type Journal {
   pub readonly unfamiliar: Episode? = none,
   pub readonly finished: List<Episode> = [],
 }
+  claim if @fault is some(open) { open.label != :healthy }
   claim if @unfamiliar is some(open) { open.label == :unfamiliar }
 
 pub fn Journal.new() -> Journal { Journal {} }
 
 // Ends the open fault if the diagnosis has changed.
 pub fn Journal.note_diagnosis(edit self, at: Int, diagnosis: Label, sensors: [Size]) {
+  claim (@fault is none) == (diagnosis == :healthy)
   claim diagnosis == :healthy
     or (@fault is some(open) and open.label == diagnosis and open.last == at)
 

@@ -75,6 +75,11 @@ pub fn Evidence.add(edit self, deviations: [F64]) {
       == if (old @alarmed).has(at) { level > 0.0 } else { level == F64(@thresholds.persistence) }
   }
 
+  claim if old @diagnosis == :healthy
+      and every level in @levels { level < F64(@thresholds.persistence) } {
+    @diagnosis == :healthy
+  }
+
   full = F64(@thresholds.persistence)
   prove 1.0 <= full <= 1e10
   if accumulate(deviations, @thresholds.slack, full, @turning_levels, edit @levels) {

@@ -1,5 +1,7 @@
 // Puts readings into the memory's units and takes blends out of them, sixteen sensors at a time.
 // The arithmetic is in F64, where no difference between two finite readings can overflow.
+part proofs/gauges
+
 import ./sensor { Sensor }
 import ./vectors { Vector, lanes }
 
@@ -126,19 +128,6 @@ inline fn Bank.compared(self, lane: Int, reading: F32) -> F32 {
   F32(if is_comparable { scaled } else { F64.nan() })
 }
 
-proof fn lane_is_compared(bank: Bank, lane: Int, sensors: [Sensor], reading: [F32], at: Int) {
-  require 0 <= lane < lanes,
-    reading.size == sensors.size,
-    at >= 0,
-    bank.holds(lane, sensors.get(at))
-
-  claim is_value_at(bank.compared(lane, vectors.item(reading, at)), sensors, reading, at)
-
-  prove identical(F32(F64.nan()), F32.nan())
-
-  cases at < sensors.size
-}
-
 // Puts a row of the history in the memory's units.
 pub simd fn Gauges.point_of(self, row: [F32]) -> List<Vector> {
   var point = List.filled(@banks.size, vectors.zeros)
@@ -179,22 +168,105 @@ pub simd fn Gauges.deviations(
   expected: [F32],
   edit deviations: [F64],
 ) -> F64 {
-  var largest = [0.0; lanes]
-  for at, bank in @banks {
-    (values, scaled) = (vectors.load(reading, at), vectors.load(state, at))
-    wanted = vectors.load(expected, at)
-    var found = [0.0; lanes]
-    for lane in 0..lanes {
-      gap = (F64(values[lane]) - F64(wanted[lane])).abs()
-      spreads = gap / bank.spread[lane]
-      compared = if gap == 0.0 { 0.0 } else { spreads }
-      found[lane] = if scaled[lane] == scaled[lane] { compared } else { F64.infinity() }
-      largest[lane] = if found[lane] > largest[lane] { found[lane] } else { largest[lane] }
-    }
+  spec suits = is_state_of(state, @sensors, reading)
+    and reading.size == @sensors.size
+    and expected.size == reading.size
+    and (old deviations).size == state.size
 
-    edit part = deviations.chunk(at, lanes)
-    for lane in 0..lanes { part[lane] = found[lane] }
+  claim if suits {
+    every at, found in deviations {
+      identical(found, deviation_at(@sensors, reading, expected, at))
+    }
   }
 
-  vectors.reduced(largest, (a, b) => if a > b { a } else { b })
+  claim if suits {
+    every found in deviations { not (found > result) }
+  }
+
+  claim if suits {
+    result == 0.0 or any found in deviations { found == result }
+  }
+
+  var largest = [0.0; lanes]
+  for at, bank in @banks {
+    invariant if suits {
+      every done in 0..at * lanes {
+        identical(deviations[done], deviation_at(@sensors, reading, expected, done))
+      }
+    }
+
+    invariant at * lanes <= deviations.size and are_largest(largest, deviations[..at * lanes])
+
+    found = bank.deviations(
+      vectors.load(reading, at),
+      vectors.load(state, at),
+      vectors.load(expected, at),
+    )
+    proof if suits {
+      bank_is_measured(bank, at, @sensors, reading, state, expected, found)
+    }
+
+    spec (earlier, most) = (deviations[..at * lanes], largest)
+    largest = greater_of(found, largest)
+    store(found, at, edit deviations)
+    proof largest_are_kept(most, largest, earlier, found, deviations[..(at + 1) * lanes])
+  }
+
+  prove if suits { identical(deviations[..@banks.size * lanes], deviations) }
+  greatest(largest)
+}
+
+inline fn Bank.deviations(self, values: Vector, scaled: Vector, expected: Vector) -> Column {
+  claim every lane in 0..lanes {
+    identical(result[lane], deviation(values[lane], scaled[lane], expected[lane], @spread[lane]))
+  }
+
+  var found = [0.0; lanes]
+  for lane in 0..lanes {
+    found[lane] = deviation(values[lane], scaled[lane], expected[lane], @spread[lane])
+  }
+
+  found
+}
+
+inline fn greater_of(a: Column, b: Column) -> Column {
+  claim every lane in 0..lanes { identical(result[lane], greater(a[lane], b[lane])) }
+
+  var found = [0.0; lanes]
+  for lane in 0..lanes { found[lane] = greater(a[lane], b[lane]) }
+  found
+}
+
+inline fn greater(a: F64, b: F64) -> F64 {
+  if a > b { a } else { b }
+}
+
+inline fn greatest(column: Column) -> F64 {
+  claim if (every value in column { value >= 0.0 }) {
+    (every value in column { value <= result }) and any value in column { value == result }
+  }
+
+  vectors.reduced(column, greater)
+}
+
+inline fn store(column: Column, at: Size, edit values: [F64]) {
+  claim (at + 1) * lanes <= values.size
+  claim every other, value in values {
+    identical(value, if other / lanes == at { column[other % lanes] } else { (old values)[other] })
+  }
+
+  edit part = values.chunk(at, lanes)
+  for lane in 0..lanes { part[lane] = column[lane] }
+}
+
+inline fn deviation(value: F32, scaled: F32, expected: F32, spread: F64) -> F64 {
+  gap = (F64(value) - F64(expected)).abs()
+  spreads = gap / spread
+  compared = if gap == 0.0 { 0.0 } else { spreads }
+  if scaled == scaled { compared } else { F64.infinity() }
+}
+
+pub spec fn deviation_at(sensors: [Sensor], reading: [F32], expected: [F32], at: Int) -> F64 {
+  sensor = sensors.get(at) else return 0.0
+  sensor.deviation(vectors.item(reading, at), vectors.item(expected, at))
 }

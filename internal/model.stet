@@ -49,6 +49,11 @@ internal type Resemblance = whole | all_but_one_sensor | less
 // A row of the history, and the remembered state that's equal to it if there is one.
 internal type Sampled = (Size, Size?)
 
+// How many spreads each value of a reading is from what was expected.
+pub spec fn Model.deviations(self, reading: [F32], expected: [F32]) -> [F64] {
+  range_list(0, @sensors.size).map(at => gauges.deviation_at(@sensors, reading, expected, at))
+}
+
 pub data WrongReadingSize { size: Size, sensor_count: Size }
 
 WrongReadingSize is Shown {
@@ -134,6 +139,8 @@ internal fn Model.probe(self, reading: [F32]) -> Probe {
 }
 
 internal fn Model.predict(self, probe: Probe, edit workspace: Workspace) -> List<F32> {
+  claim result.size == @sensors.size
+
   var expected = List.filled(@sensors.size.round_up(vectors.lanes), F32(0))
   @memory.predict(probe, edit workspace, edit expected)
   @gauges.unscale(edit expected)

@@ -14,10 +14,19 @@ pub type Monitor {
   evidence: Evidence,
   journal: Journal,
 }
+  claim @evidence.levels.size == @model.sensors.size
+  claim @deviations.size
+    == (@model.sensors.size + vectors.lanes - 1) / vectors.lanes * vectors.lanes
+
+  // A fault is open just while there's a diagnosis.
+  claim @evidence.diagnosis == (@journal.fault?.label else :healthy)
 
 pub data Verdict { label: Label, expected: List<F32> }
 
 pub fn Monitor.new(take model: Model, thresholds: Thresholds = Thresholds {}) -> Monitor {
+  claim result.is_settled() and identical(result.model, old model)
+  claim identical(result.thresholds(), thresholds)
+
   workspace = model.memory.workspace()
   deviations = List.filled(model.sensors.size.round_up(vectors.lanes), 0.0)
   evidence = Evidence.new(model.sensors.size, thresholds)
@@ -40,6 +49,31 @@ pub fn Monitor.observe(edit self, reading: [F32]) -> Verdict fails WrongReadingS
   claim if succeeds and result.label != :healthy {
     @open_episodes()
       .any(episode => episode.label == result.label and episode.last == old @reading_count)
+  }
+
+  // What a reading does to the evidence. proved.stet follows that through a run of readings.
+  claim identical(@thresholds(), (old self).thresholds())
+  claim if succeeds { result.label == :unfamiliar or result.label == @diagnosis() }
+  claim if succeeds {
+    every at, level in @levels() {
+      if result.label == :unfamiliar and identical(level, (old self).levels()[at]) {
+        true
+      } else {
+        is_weighed(
+          (old self).levels()[at],
+          level,
+          at,
+          @model.deviations(reading, result.expected),
+          @thresholds(),
+        )
+      }
+    }
+  }
+
+  claim if succeeds
+      and (old self).diagnosis() == :healthy
+      and (every level in @levels() { level < F64(@thresholds().persistence) }) {
+    @diagnosis() == :healthy
   }
 
   probe = @model.probe(reading)
@@ -76,9 +110,32 @@ pub fn Monitor.open_episodes(self) -> List<Episode> { @journal.open() }
 // So the one that's furthest off is set aside, and the others are judged without it. If it was the
 // only fault they then look normal, and if the machine has changed they don't.
 fn Monitor.isolate_deviations(edit self, reading: [F32], take probe: Probe, expected: [F32]) {
+  proved require @model.is_probe_of(probe, reading), expected.size == reading.size
+
+  spec first = (old @model).deviations(reading, expected)
+
+  claim if every found in first { found <= @evidence.thresholds.slack } {
+    every at, found in first { identical(@deviations[at], found) }
+  }
+
+  claim every at, found in first {
+    if is_furthest(first, at) { @deviations[at] == found }
+  }
+
   largest = @model.gauges.deviations(reading, probe.values, expected, edit @deviations)
+  prove every at, found in first { identical(@deviations[at], found) }
+  prove every at in first.size..@deviations.size { @deviations[at] == 0.0 }
+  prove largest == 0.0 or any found in first { found == largest }
+  prove every at, found in first {
+    if is_furthest(first, at) { largest == found }
+  }
+
   if largest <= @evidence.thresholds.slack { return }
   worst = @deviations.find(largest) else panic("the largest deviation is some sensor's")
+  prove every at in 0..first.size {
+    if is_furthest(first, at) { at == worst }
+  }
+
   if probe.values[worst].is_nan() { return }
   @model.memory.set_aside(worst, edit probe)
   without_worst = @model.predict(probe, edit @workspace)
@@ -86,4 +143,63 @@ fn Monitor.isolate_deviations(edit self, reading: [F32], take probe: Probe, expe
 
   // Its own expected value never depended on it, so it's as far off as it was.
   @deviations[worst] = largest
+}
+
+pub spec fn Monitor.thresholds(self) -> Thresholds { @evidence.thresholds }
+
+// How much each sensor's differences have added up to.
+pub spec fn Monitor.levels(self) -> [F64] { @evidence.levels }
+
+pub spec fn Monitor.diagnosis(self) -> Label { @evidence.diagnosis }
+
+pub spec fn Monitor.open_fault(self) -> Episode? { @journal.fault }
+
+// Says that nothing is held against any sensor, as in a new monitor.
+pub spec fn Monitor.is_settled(self) -> Bool {
+  every level in @evidence.levels { level == 0.0 }
+}
+
+// Says that one sensor is further from its expected value than every other.
+pub spec fn is_furthest(deviations: [F64], sensor: Int) -> Bool {
+  0 <= sensor < deviations.size
+    and deviations[sensor] > 0.0
+    and every other, found in deviations { other == sensor or found < deviations[sensor] }
+}
+
+// Says what a reading with these deviations can do to one sensor's level.
+pub spec fn is_weighed(
+  before: F64,
+  after: F64,
+  sensor: Int,
+  deviations: [F64],
+  thresholds: Thresholds,
+) -> Bool {
+  is_own = is_furthest(deviations, sensor)
+    or every found in deviations { found <= thresholds.slack }
+  0 <= sensor < deviations.size
+    and after <= before + 1.0
+    and if is_own {
+      evidence.is_step(
+        before,
+        after,
+        deviations[sensor] - thresholds.slack,
+        F64(thresholds.persistence),
+      )
+    } else {
+      true
+    }
+}
+
+// A sensor with an empty level isn't accused, and one with a full level is.
+pub proof fn diagnosis_follows_levels(watcher: Monitor) {
+  claim if watcher.is_settled() { watcher.diagnosis() == :healthy }
+  claim (watcher.open_fault() is none) == (watcher.diagnosis() == :healthy)
+  claim every at, level in watcher.levels() {
+    0.0 <= level <= F64(watcher.thresholds().persistence)
+      and (level < F64(watcher.thresholds().persistence)
+        or watcher.diagnosis() == :wider_change
+        or (watcher.diagnosis() is :suspect_sensor(sensor) and sensor == at))
+  }
+
+  if watcher.evidence.alarmed.first() is some(sensor) { prove watcher.levels()[sensor] > 0.0 }
 }

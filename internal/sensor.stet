@@ -97,3 +97,9 @@ internal spec fn Sensor.seems_near(self, remembered: F32, value: F32) -> Bool {
 pub spec fn Sensor.are_within_reach(self, a: F32, b: F32, margin: F64) -> Bool {
   (F64(a) - F64(b)).abs() <= @reach + margin * (F64(@high) - F64(@low))
 }
+
+// How many spreads a value is from what was expected, in either direction.
+pub spec fn Sensor.deviation(self, value: F32, expected: F32) -> F64 {
+  gap = (F64(value) - F64(expected)).abs()
+  if @compared(value).is_nan() { F64.infinity() } else if gap == 0.0 { 0.0 } else { gap / @spread }
+}

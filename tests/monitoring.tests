@@ -42,6 +42,35 @@ test "whichever sensor drifts is named, and cleared once it's mended" {
   expect labels == [:healthy, :suspect_sensor(Int(sensor)), :healthy]
 }
 
+test "one odd reading accuses nothing, whatever it holds" (values: [(u8, F32)], size: u8) {
+  var monitor = Monitor.new(learned, Thresholds { persistence: each(2, 12) }), readings = sweep(8)
+  for (at, value) in values {
+    spreads = F32(F64(size % 16) * learned.sensors[at % 12].spread)
+    readings[3][at % 12] += if at < 128 { spreads } else { value }
+  }
+
+  expect phases(edit monitor, readings).all(label => [Label.healthy, :unfamiliar].has(label))
+  episodes = monitor.take_finished_episodes() + monitor.open_episodes()
+  expect episodes.all(episode => episode.label == :unfamiliar)
+}
+
+// Only the sensor that's furthest off is sure to be weighed, and here that keeps changing.
+test "two sensors that stay off by the same amount are reported" {
+  (first, second) = (each(0..12), each(0..12))
+  if second <= first { return }
+  sign = each(-1.0, 1.0)
+  var monitor = Monitor.new(learned), readings = sweep(24)
+  for edit reading in readings {
+    for (at, direction) in [(first, 1.0), (second, sign)] {
+      known = learned.sensors[at]
+      reading[at] += F32(direction * min(7.0 * known.spread, 0.9 * known.reach))
+    }
+  }
+
+  expect phases(edit monitor, readings).last() != :healthy
+  expect not monitor.open_episodes().is_empty()
+}
+
 // Instruments that all measure the same thing, with a noise of 1.
 fn alike(edit rng: random.Rng, sensor_count: Size, value: F64) -> List<F32> {
   List.filled_by(sensor_count, _ => F32(value + rng.normal()))

@@ -1,0 +1,206 @@
+// Laws about a run of readings. Each function gives a monitor some readings, as a caller would, and
+// its claims say what comes of that. Nothing calls them, and `stet prove` proves them.
+import ./internal/monitor { Monitor, Verdict, is_furthest }
+
+// A sensor that's the furthest off, and a spread or more beyond the slack, is reported within
+// `persistence` familiar readings, whatever came before them. No other sensor is blamed for it.
+pub fn lasting_difference(
+  edit watcher: Monitor,
+  readings: [List<F32>],
+  sensor: Size,
+) -> List<Verdict> {
+  spec start = old watcher
+  spec persistence = (old watcher).thresholds().persistence
+
+  claim if succeeds { result.size == readings.size }
+  claim if succeeds
+      and readings.size >= persistence
+      and every at, verdict in result { stands_out(start, readings[at], verdict, sensor) } {
+    result[result.size - 1].label == :suspect_sensor(sensor)
+      or result[result.size - 1].label == :wider_change
+  }
+
+  proof monitor.diagnosis_follows_levels(watcher)
+  var verdicts = List<Verdict>()
+  for count, reading in readings {
+    invariant verdicts.size == count and is_same_watch(watcher, start)
+    invariant if count > 0
+        and every at, verdict in verdicts { stands_out(start, readings[at], verdict, sensor) } {
+      sensor < watcher.levels().size
+        and watcher.levels()[sensor] >= F64(min(count, persistence))
+        and verdicts[count - 1].label == watcher.diagnosis()
+    }
+
+    spec (before, earlier) = (watcher, verdicts)
+    verdicts.push(watcher.observe(reading))
+    spec verdict = verdicts[count]
+    proof if every at, each in verdicts { stands_out(start, readings[at], each, sensor) } {
+      prove every at, each in earlier {
+        identical(each, verdicts[at]) and stands_out(start, readings[at], each, sensor)
+      }
+
+      prove stands_out(start, reading, verdict, sensor)
+      monitor.diagnosis_follows_levels(before)
+      (was, now) = (before.levels()[sensor], watcher.levels()[sensor])
+      prove was >= F64(min(count, persistence))
+      prove now >= was + 1.0 or now == F64(persistence)
+      rises(was, now, count, persistence)
+    }
+  }
+
+  proof monitor.diagnosis_follows_levels(watcher)
+  verdicts
+}
+
+// A settled monitor accuses nothing until `persistence` readings have had some sensor beyond the
+// slack, however far beyond it they were.
+pub fn few_odd_readings(edit watcher: Monitor, readings: [List<F32>]) -> List<Verdict> {
+  spec start = old watcher
+  spec persistence = (old watcher).thresholds().persistence
+
+  claim if succeeds { result.size == readings.size }
+  claim if succeeds and start.is_settled() and odd_count(start, readings, result) < persistence {
+    watcher.open_fault() is none
+      and every verdict in result { verdict.label == :healthy or verdict.label == :unfamiliar }
+  }
+
+  proof monitor.diagnosis_follows_levels(watcher)
+  var verdicts = List<Verdict>()
+  for count, reading in readings {
+    invariant verdicts.size == count and is_same_watch(watcher, start)
+    invariant if start.is_settled() and odd_count(start, readings, verdicts) < persistence {
+      watcher.open_fault() is none
+        and (every level in watcher.levels() { level <= F64(odd_count(start, readings, verdicts)) })
+        and every verdict in verdicts { verdict.label == :healthy or verdict.label == :unfamiliar }
+    }
+
+    spec (before, earlier) = (watcher, verdicts)
+    verdicts.push(watcher.observe(reading))
+    prove identical(verdicts[..count], earlier)
+    spec (was, now) = (odd_count(start, readings, earlier), odd_count(start, readings, verdicts))
+    proof if start.is_settled() and now < persistence {
+      deviations = start.model.deviations(reading, verdicts[count].expected)
+      slack = start.thresholds().slack
+      prove now == was + if (every found in deviations { found <= slack }) { 0 } else { 1 }
+      counts_exactly(was)
+      prove F64(was) <= F64(now) < F64(persistence)
+      prove every at, level in watcher.levels() { level <= F64(now) } by {
+        prove before.levels()[at] <= F64(was)
+        prove before.levels()[at] + 1.0 <= F64(was) + 1.0
+        prove if now == was { deviations[at] - slack <= 0.0 }
+      }
+
+      monitor.diagnosis_follows_levels(before)
+      monitor.diagnosis_follows_levels(watcher)
+    }
+  }
+
+  proof monitor.diagnosis_follows_levels(watcher)
+  verdicts
+}
+
+// Any monitor is settled and healthy again after `persistence` familiar readings in which every
+// sensor is a spread or more inside the slack.
+pub fn recovery(edit watcher: Monitor, readings: [List<F32>]) -> List<Verdict> {
+  spec start = old watcher
+  spec persistence = (old watcher).thresholds().persistence
+
+  claim if succeeds { result.size == readings.size }
+  claim if succeeds
+      and readings.size >= persistence
+      and every at, verdict in result { is_calm(start, readings[at], verdict) } {
+    watcher.is_settled()
+      and watcher.open_fault() is none
+      and result[result.size - 1].label == :healthy
+  }
+
+  proof monitor.diagnosis_follows_levels(watcher)
+  var verdicts = List<Verdict>()
+  for count, reading in readings {
+    invariant verdicts.size == count and is_same_watch(watcher, start)
+    invariant if every at, verdict in verdicts { is_calm(start, readings[at], verdict) } {
+      (every level in watcher.levels() { level <= F64(max(persistence - count, 0)) })
+        and (count == 0 or verdicts[count - 1].label == watcher.diagnosis())
+    }
+
+    spec (before, earlier) = (watcher, verdicts)
+    verdicts.push(watcher.observe(reading))
+    spec verdict = verdicts[count]
+    proof if every at, each in verdicts { is_calm(start, readings[at], each) } {
+      prove every at, each in earlier {
+        identical(each, verdicts[at]) and is_calm(start, readings[at], each)
+      }
+
+      prove is_calm(start, reading, verdict)
+      prove every found in start.model.deviations(reading, verdict.expected) {
+        found <= start.thresholds().slack
+      }
+
+      prove every at, level in watcher.levels() {
+        level <= F64(max(persistence - count - 1, 0))
+      } by {
+        prove level <= before.levels()[at] + -1.0 or level == 0.0
+        falls(before.levels()[at], level, max(persistence - count, 0))
+      }
+    }
+  }
+
+  proof monitor.diagnosis_follows_levels(watcher)
+  verdicts
+}
+
+pub spec fn stands_out(watcher: Monitor, reading: [F32], verdict: Verdict, sensor: Int) -> Bool {
+  deviations = watcher.model.deviations(reading, verdict.expected)
+  verdict.label != :unfamiliar
+    and is_furthest(deviations, sensor)
+    and deviations[sensor] - watcher.thresholds().slack >= 1.0
+}
+
+pub spec fn is_calm(watcher: Monitor, reading: [F32], verdict: Verdict) -> Bool {
+  verdict.label != :unfamiliar
+    and every found in watcher.model.deviations(reading, verdict.expected) {
+      found - watcher.thresholds().slack <= -1.0
+    }
+}
+
+// How many of the readings that have a verdict had some sensor beyond the slack.
+pub spec fn odd_count(watcher: Monitor, readings: [List<F32>], verdicts: [Verdict]) -> Int {
+  require verdicts.size <= readings.size
+
+  claim result >= 0
+
+  last = verdicts.last() else return 0
+  deviations = watcher.model.deviations(readings[verdicts.size - 1], last.expected)
+  is_ordinary = every found in deviations { found <= watcher.thresholds().slack }
+  odd_count(watcher, readings, verdicts[..verdicts.size - 1]) + if is_ordinary { 0 } else { 1 }
+}
+
+spec fn is_same_watch(watcher: Monitor, start: Monitor) -> Bool {
+  identical(watcher.model, start.model) and identical(watcher.thresholds(), start.thresholds())
+}
+
+proof fn rises(was: F64, now: F64, count: Int, persistence: u32) {
+  require count >= 0,
+    was >= F64(min(count, persistence)),
+    now >= was + 1.0 or now == F64(persistence)
+
+  claim now >= F64(min(count + 1, persistence))
+
+  counts_exactly(min(count, persistence))
+  prove was + 1.0 >= F64(min(count, persistence)) + 1.0
+}
+
+proof fn falls(was: F64, now: F64, most: Int) {
+  require 0 <= most < 1 << 32, was <= F64(most), now <= was + -1.0 or now == 0.0
+
+  claim now <= F64(max(most - 1, 0))
+
+  counts_exactly(max(most - 1, 0))
+  prove was + -1.0 <= F64(most) + -1.0
+}
+
+proof fn counts_exactly(count: Int) {
+  require 0 <= count < 1 << 32
+
+  claim F64(count) + 1.0 == F64(count + 1) and F64(count + 1) + -1.0 == F64(count)
+}
