@@ -2,6 +2,7 @@
 import random
 import ../bench/station { Station }
 import ../turbine { Monitor, Options, Thresholds }
+import ./machines
 import ./plain
 
 fn bits_of(values: [F32]) -> List<u32> { values.map(value => value.bits()) }
@@ -41,42 +42,11 @@ test "a turbine with 64 sensors gets the plain answers, through every kind of tr
   expect_agreement(history, options, readings, Thresholds { persistence: 3 })
 }
 
-// Sensors that follow a few hidden causes. Some are exact, some stuck, and some coarse.
-fn any_machine(edit rng: random.Rng, sensor_count: Size, count: Size) -> List<List<F32>> {
-  cause_count = 1 + rng.below(6)
-  noise = [0.0, 0.002, 0.02, 1.0][rng.below(4)]
-  step = if rng.chance(0.2) { 0.5 } else { 1e-9 }
-  sizes = List.filled_by(sensor_count, _ => [1.0, 1.0, 500.0, 1e-42, 1e37, 0.0][rng.below(6)])
-  mixes = sizes.map(_ => List.filled_by(cause_count, _ => rng.normal()))
-  List.filled_by(count, _ => {
-    causes = List.filled_by(cause_count, _ => rng.float())
-    List.filled_by(sensor_count, at => {
-      var value = noise * rng.normal()
-      for cause, share in mixes[at] { value += share * causes[cause] }
-      F32(sizes[at] * step * (value / step).round())
-    })
-  })
-}
-
 test "any machine gets the plain answers" (seed: u32) {
   set_time_limit(120s)
   var rng = random.new(seed)
   sensor_count = 2 + rng.below(if rng.chance(0.7) { 8 } else { 34 })
-  var history = any_machine(edit rng, sensor_count, 16 + rng.below(80))
-  var readings = history.split_off(history.size - 14)
-  history[0][0] += 1.0 + history[1][0].abs() + history[0][0].abs()
-
-  // Something has to change, and beside a huge value that nudge can round onto it.
-  if history[0] == history[1] { history[0][0] = 0.0 }
-  faulty = rng.below(sensor_count)
-  for edit reading in readings {
-    if rng.chance(0.5) { reading[faulty] *= 1.3 }
-    while rng.chance(0.3) {
-      odd = [F32.nan(), F32.infinity(), -1e30, 0.0, history[0][faulty]][rng.below(5)]
-      reading[rng.below(sensor_count)] = odd
-    }
-  }
-
+  (history, readings) = machines.any_records(edit rng, sensor_count, 2 + rng.below(80), 14)
   options = Options {
     row_limit: 2 * sensor_count + rng.below(40),
     reach: 1.0 - 0.95 * rng.float(),
