@@ -169,3 +169,57 @@ test "misses are counted as the plain way counts them" (seed: u32) {
     expect fewest == (counts + [limit]).min()
   }
 }
+
+// Rows that follow two causes, and fill up to a thousand units, as a real memory's can.
+fn following_rows(edit rng: random.Rng) -> List<List<F32>> {
+  (size, noise) = ([30.0, 100.0, 500.0][rng.below(3)], [0.0, 1.0][rng.below(2)])
+  mixes = List.filled_by(6 + rng.below(30), _ => (rng.float(), 0.3 * rng.float()))
+  List.filled_by(100 + rng.below(60), _ => {
+    (x, y) = (size * rng.float(), size * rng.float())
+    mixes.map(((a, b)) => F32(a * x + b * y + noise * rng.normal()))
+  })
+}
+
+// A row with a tiny weight seldom changes a bit of a blend, so this looks at the weights
+// themselves.
+test "a row that's left off the shortlist has no weight for any sensor" (seed: u32) {
+  var rng = random.new(seed), rows = following_rows(edit rng)
+  var state = rows.remove(0).map(value => some(value))
+  while rng.chance(0.4) { state[rng.below(state.size)] = F32(500.0 * rng.float()) }
+  while rng.chance(0.4) { state[rng.below(state.size)] = none }
+  ignored_row = if rng.chance(0.7) { none } else { some(rng.below(rows.size)) }
+  memory = Memory.new(rows)
+  var probe = memory.probe(state_of(state), ignored_row), workspace = memory.workspace()
+  if rng.chance(0.3) {
+    aside = rng.below(state.size)
+    memory.set_aside(aside, edit probe)
+    state[aside] = none
+  }
+
+  if not memory.index.can_rule_out() { return }
+  count = memory.shortlist(probe, edit workspace.listed)
+  listed = workspace.listed[..count]
+  expect not listed.any(row => row == ignored_row)
+  for weights in plain.weights(rows, state, ignored_row) {
+    for row, weight in weights { expect weight == 0.0 or listed.has(row) }
+  }
+}
+
+test "a sensor's own value can change the shortlist and the way of blending, but not its prediction" {
+  var rng = random.new(1)
+  rows = List.filled_by(300, row => List.filled_by(20, _ => F32(F64(row) + rng.normal())))
+  memory = Memory.new(rows)
+  var state = rows[150].map(value => some(value + 0.5)), workspace = memory.workspace()
+  sensor = each(0, 9, 19)
+  wanted = predictions(rows, state)[sensor]
+  var counts = Set<Size>(), ways = Set<Bool>()
+  for value in [150.0, 160.0, 200.0, 300.0, 600.0] {
+    state[sensor] = F32(value)
+    count = memory.shortlist(memory.probe(state_of(state)), edit workspace.listed)
+    counts.add(count)
+    ways.add(blending.cost(count, memory.width) < memory.columns.cost())
+    expect predictions(rows, state)[sensor].bits() == wanted.bits()
+  }
+
+  expect counts.size >= 4 and ways.size == 2
+}

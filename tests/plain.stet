@@ -53,22 +53,31 @@ fn distances_without_each(row: [F32], state: [F32?]) -> List<F32> {
   distances
 }
 
-pub fn predict(rows: [List<F32>], state: [F32?], ignored_row: Size?) -> List<F32> {
+// For each sensor, the weight of each row.
+pub fn weights(rows: [List<F32>], state: [F32?], ignored_row: Size?) -> List<List<F32>> {
   var distances = rows.map(row => distances_without_each(row, state))
   if ignored_row is some(row) { distances[row].fill(F32.infinity()) }
   List.filled_by(state.size, sensor => {
     var nearest = F32.infinity()
     for row in distances { nearest = min(nearest, row[sensor]) }
     slope = 1.0 / (4.0 * (nearest + F32(state.size)))
-    var weights = List.filled(16, F32(0)), sums = List.filled(16, F32(0))
-    for at, row in rows {
-      similarity = max(1.0 - (distances[at][sensor] - nearest) * slope, 0.0)
-      weight = (similarity * similarity) * (similarity * similarity)
-      weights[at % 16] += weight
-      sums[at % 16] += weight * row[sensor]
+    distances.map(row => {
+      similarity = max(1.0 - (row[sensor] - nearest) * slope, 0.0)
+      (similarity * similarity) * (similarity * similarity)
+    })
+  })
+}
+
+pub fn predict(rows: [List<F32>], state: [F32?], ignored_row: Size?) -> List<F32> {
+  all = weights(rows, state, ignored_row)
+  List.filled_by(state.size, sensor => {
+    var totals = List.filled(16, F32(0)), sums = List.filled(16, F32(0))
+    for at, weight in all[sensor] {
+      totals[at % 16] += weight
+      sums[at % 16] += weight * rows[at][sensor]
     }
 
-    folded_sum(sums) / folded_sum(weights)
+    folded_sum(sums) / folded_sum(totals)
   })
 }
 
