@@ -63,3 +63,39 @@ test "rows that differ by almost nothing are still told apart" {
   rows: List<List<F32>> = [[0.0, 0.0], [9.0, 9.0], [1e-30, 0.0], [0.0, 4e-23], [3e-20, 0.0]]
   expect choose(rows, Gauges.new([in_ones, in_ones]), [0, 1], 9) == [0, 1, 4, 3]
 }
+
+// Rows on a line and far from zero, of which some are very close together.
+fn crowded_rows(edit rng: random.Rng) -> List<List<F32>> {
+  scales = List.filled_by(2 + rng.below(40), _ => (rng.normal(), 0.5 + rng.float()))
+  center = rng.float()
+  places =
+    [-1.0, 2.0] + List.filled_by(46, _ => center + 0.2 * rng.normal() * 10.0.powi(-rng.below(7)))
+  places.map(place => scales.map(((offset, slope)) => F32(offset + slope * place)))
+}
+
+test "rounding never makes a bound too low, or hides the nearest center" (seed: u32) {
+  var rng = random.new(seed)
+  rows = crowded_rows(edit rng)
+  gauges = Gauges.new(List.filled_by(rows[0].size, at => {
+    values = rows.map(row => row[at])
+    (low, high) = (values.min() else 0.0, values.max() else 0.0)
+    Sensor.new(low, high).calibrated(0.0, 1.0).counted_in_spreads()
+  }))
+
+  centers = first_centers(rows, gauges, List<Size>.filled_by(32, row => row))
+  points = List.filled_by(centers.width, part => {
+    var all = [zeros; lanes]
+    for k in 0..lanes { all[k] = gauges.roughly_scaled(rows[32 + k], part) }
+    all
+  })
+
+  var listed = List<Size>.filled(centers.shadows.list_size(), 0)
+  for k in 0..lanes {
+    point = gauges.point_of(rows[32 + k])
+    distances = List.filled_by(32, center => squared_distance(point, centers.at(center)))
+    for center, distance in distances {
+      expect centers.bounds(points, [u32(center); lanes], gauges.roughness)[k] >= distance
+      expect centers.gap(point, center, edit listed) == distances.min()
+    }
+  }
+}

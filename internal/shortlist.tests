@@ -59,3 +59,27 @@ test "rows that are well beyond the distance are left off, even with a sensor mi
   values[3] = each(150.0, F32.nan())
   expect listed_within(rows, values, 100.0) == [148, 149, 150, 151, 152]
 }
+
+// On a line that moves every sensor alike, the bound is exact, so only the margins keep a row
+// listed.
+test "rounding leaves no row off, where the bound has nothing else to spare" (seed: u32) {
+  var rng = random.new(seed)
+  sensor_count = 5 + rng.below(if rng.chance(0.8) { 12 } else { 100 })
+  signs = List.filled_by(sensor_count, _ => rng.chance(0.5))
+  center = [500.0, 1000.0 * rng.float()][rng.below(2)]
+  places =
+    [0.0, 1000.0] + List.filled_by(40, _ => center + rng.normal() * 10.0.powi(rng.below(7) - 4))
+  var rows =
+    places.map(place => signs.map(is_rising => F32(if is_rising { place } else { 1000.0 - place })))
+  var values = rows.pop() else panic("there are rows")
+  while rng.chance(0.3) { values[rng.below(sensor_count)] = F32.nan() }
+  state = packed(values).map(part => Target.of(part))
+  index = Index.new(rows.flat_map(row => packed(row)), state.size, sensor_count)
+  expect index.can_rule_out()
+  var listed = List<Size>.filled(index.list_size(), 0)
+  for at, row in rows {
+    square = F32(least_distance(row, values))
+    count = index.list_within(state, index.place_of(state, none), square, edit listed)
+    expect listed[..count].has(at)
+  }
+}
