@@ -25,6 +25,7 @@ pub type Memory {
   claim @width == (@sensor_count + lanes - 1) / lanes and @sensor_count > 0
   claim every point in @points { point.size == @sensor_count }
   claim are_folded(@rows, @points, @width)
+  claim identical(@columns.points, @points) and @columns.sensor_count == @sensor_count
 
 // A state that's ready to be compared with the rows. `ignored_row` gets no weight.
 pub type Probe {
@@ -47,7 +48,7 @@ pub fn Memory.new(points: [List<F32>]) -> Memory {
   width = vectors.needed_for(sensor_count)
   rows = folded_rows(points, width)
   index = Index.new(rows, width, sensor_count)
-  columns = Columns.new(row_count, sensor_count, (row, sensor) => points[row][sensor])
+  columns = Columns.new(points)
   Memory { row_count, sensor_count, width, rows, index, columns, points: proof_only(points) }
 }
 

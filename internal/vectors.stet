@@ -24,6 +24,41 @@ pub spec fn vector_in(rows: [Vector], row: Int, at: Int, width: Int) -> Vector {
   if 0 <= row * width + at < rows.size { rows[row * width + at] } else { zeros }
 }
 
+// What `chunk` returns, or nothing if it would panic.
+pub spec fn part<T: Exact>(items: [T], number: Int, size: Int) -> [T] {
+  if size >= 0 and number >= 0 and (number + 1) * size <= items.size {
+    items[number * size..(number + 1) * size]
+  } else {
+    []
+  }
+}
+
+pub spec fn has_other_parts<T: Exact>(after: [T], before: [T], changed: Int, size: Int) -> Bool {
+  every number: Int {
+    number == changed
+      or part(before, number, size).size == 0
+      or identical(part(after, number, size), part(before, number, size))
+  }
+}
+
+// Changing one part of a list, or adding it, leaves the others alone.
+pub proof fn other_parts_are_kept<T: Exact>(before: [T], after: [T], changed: Int, size: Int) {
+  require size > 0, changed >= 0, after.size >= before.size
+  require every at, each in before {
+    changed * size <= at < (changed + 1) * size or identical(after[at], each)
+  }
+
+  claim has_other_parts(after, before, changed, size)
+
+  prove every number: Int {
+    number == changed
+      or part(before, number, size).size == 0
+      or identical(part(after, number, size), part(before, number, size))
+  } by {
+    cases number < changed
+  }
+}
+
 // Adds zeros, to make whole vectors.
 pub fn padded(take values: List<F32>) -> List<F32> {
   claim result.size == needed_for((old values).size) * lanes
@@ -57,11 +92,19 @@ pub inline fn store(vector: Vector, at: Size, edit values: [F32]) {
   for lane in 0..lanes { part[lane] = vector[lane] }
 }
 
-pub inline fn plus(a: Vector, b: Vector) -> Vector { of(lane => a[lane] + b[lane]) }
+pub inline fn plus(a: Vector, b: Vector) -> Vector {
+  claim every lane in 0..lanes { identical(result[lane], a[lane] + b[lane]) }
+
+  of(lane => a[lane] + b[lane])
+}
 
 pub inline fn minus(a: Vector, b: Vector) -> Vector { of(lane => a[lane] - b[lane]) }
 
-pub inline fn times(a: Vector, b: Vector) -> Vector { of(lane => a[lane] * b[lane]) }
+pub inline fn times(a: Vector, b: Vector) -> Vector {
+  claim every lane in 0..lanes { identical(result[lane], a[lane] * b[lane]) }
+
+  of(lane => a[lane] * b[lane])
+}
 
 // Unlike `min` and `max`, these are one instruction. They return `b` if either is NaN.
 pub inline fn lesser(a: F32, b: F32) -> F32 {
@@ -78,7 +121,11 @@ pub inline fn limited(value: F64, low: F64, high: F64) -> F64 {
   if high < raised { high } else { raised }
 }
 
-pub inline fn least_of(a: Vector, b: Vector) -> Vector { of(lane => lesser(a[lane], b[lane])) }
+pub inline fn least_of(a: Vector, b: Vector) -> Vector {
+  claim every lane in 0..lanes { identical(result[lane], lesser(a[lane], b[lane])) }
+
+  of(lane => lesser(a[lane], b[lane]))
+}
 
 pub inline fn greatest_of(a: Vector, b: Vector) -> Vector { of(lane => greater(a[lane], b[lane])) }
 
@@ -106,7 +153,15 @@ pub inline fn reduced<T: Plain>(vector: [T; lanes], combine: fn(T, T) -> T) -> T
 }
 
 pub inline fn sum(vector: Vector) -> F32 { reduced(vector, (a, b) => a + b) }
-pub inline fn least(vector: Vector) -> F32 { reduced(vector, lesser) }
+
+pub inline fn least(vector: Vector) -> F32 {
+  claim if every value in vector { not value.is_nan() } {
+    (every value in vector { result <= value }) and any value in vector { identical(value, result) }
+  }
+
+  reduced(vector, lesser)
+}
+
 pub inline fn greatest(vector: Vector) -> F32 { reduced(vector, greater) }
 
 // Returns the sums of sixteen vectors, one in each lane.
