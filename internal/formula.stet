@@ -30,7 +30,10 @@ pub spec fn weighted(weights: [F32], points: [List<F32>], sensor: Int) -> [F32] 
 }
 
 pub spec fn weight(distance: F32, nearest: F32, sensor_count: Size) -> F32 {
-  slope = 1.0 / (4.0 * (nearest + F32(sensor_count)))
+  sloped(distance, nearest, 1.0 / (4.0 * (nearest + F32(sensor_count))))
+}
+
+pub spec fn sloped(distance: F32, nearest: F32, slope: F32) -> F32 {
   falling = 1.0 - (distance - nearest) * slope
   similarity = if falling > 0.0 { falling } else { 0.0 }
   (similarity * similarity) * (similarity * similarity)
@@ -93,4 +96,28 @@ pub spec fn is_length(x: F32) -> Bool { 0.0 <= x <= 1e31 and not identical(x, -0
 
 pub spec fn are_tame(points: [List<F32>], values: [F32]) -> Bool {
   points.size > 0 and every point in points { is_tame(point, values) }
+}
+
+// Says that these are rows of the memory, in rising order.
+pub spec fn are_rising(listed: [Size], row_count: Int) -> Bool {
+  every slot, row in listed {
+    row < row_count and every earlier in 0..slot { listed[earlier] < row }
+  }
+}
+
+// Says that every row which has some weight for this sensor is listed.
+pub spec fn has_all_weight(
+  listed: [Size],
+  points: [List<F32>],
+  values: [F32],
+  sensor: Int,
+  sensor_count: Size,
+) -> Bool {
+  every row, found in weights_at(points, values, sensor, sensor_count) {
+    found == 0.0 or is_listed(listed, row)
+  }
+}
+
+pub spec fn is_listed(listed: [Size], row: Int) -> Bool {
+  any each in listed { each == row }
 }

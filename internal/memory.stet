@@ -3,7 +3,9 @@
 //
 // A state has a value for each sensor, and is padded with zeros to whole vectors. A sensor that's
 // NaN in it isn't compared.
-import ./blending { Scratch, Target, are_folded, are_targets, folded, is_fold, sensor_at }
+import ./blending {
+  Given, Scratch, Target, are_folded, are_targets, folded, is_fold, is_inside, sensor_at,
+}
 import ./columns { Columns, Sums }
 import ./shortlist { Index, Place }
 import ./vectors { Vector, item, lanes, vector_in }
@@ -169,6 +171,7 @@ pub fn Memory.predict(self, probe: Probe, edit workspace: Workspace, edit predic
         @sensor_count,
         edit workspace.scratch,
         edit predicted,
+        proof_only(Given { points: @points, values: probe.values, listed }),
       )
     }
   }
@@ -292,9 +295,4 @@ inline fn Memory.misses(self, row: Size, probe: Probe, reaches: Reaches, limit: 
   }
 
   misses
-}
-
-// Says that a sensor is in none of the first `count` vectors of a folded row.
-spec fn is_inside(sensor: Int, count: Int, width: Int) -> Bool {
-  count * 8 <= sensor < width * lanes - count * 8
 }

@@ -92,6 +92,7 @@ test "both ways of blending add in the plain version's order, in rows of any wid
     sensor_count,
     edit workspace.scratch,
     edit by_rows,
+    proof_only(Given { points: rows, values: probe.values, listed }),
   )
   memory.columns.blend(probe.values, ignored_row, edit workspace.sums, edit by_columns)
   expect by_rows[..sensor_count] == wanted and by_columns[..sensor_count] == wanted

@@ -141,3 +141,17 @@ pub proof fn zeros_have_no_square(value: F32) {
 
   zero_squared(F32(0).mul_add(1.0, -value))
 }
+
+pub proof fn nearest_has_weight(nearest: F32, sensor_count: Size) {
+  require is_length(nearest), sensor_count > 0
+
+  claim weight(nearest, nearest, sensor_count) != 0.0
+
+  prove 1.0 <= F32(sensor_count) <= 1e18
+
+  slope = 1.0 / (4.0 * (nearest + F32(sensor_count)))
+  prove 0.0 <= slope <= 1.0
+  prove nearest - nearest == 0.0
+  prove (nearest - nearest) * slope == 0.0
+  prove 0.9 <= 1.0 - (nearest - nearest) * slope <= 1.1
+}
