@@ -1,6 +1,29 @@
-// Laws about a run of readings. Each function gives a monitor some readings, as a caller would, and
-// its claims say what comes of that. Nothing calls them, and `stet prove` proves them.
+// Laws about several calls. Each function makes the calls as a caller would, and its claims say
+// what comes of that. Nothing calls them, and `stet prove` proves them.
+import ./internal/model
 import ./internal/monitor { Monitor, Verdict, is_furthest }
+
+// Two readings that differ only in one sensor get the same bits as its expected value, one from the
+// model and one from a monitor with any past. With five sensors or more, rows may be skipped, and
+// then this holds as long as none that was skipped had any weight.
+pub fn own_reading_is_ignored(edit watcher: Monitor, a: [F32], b: [F32], own: Size) -> (F32, F32) {
+  require a.size == b.size, own < a.size
+
+  spec known = old watcher.model
+  spec is_same_elsewhere = every at, value in a { at == own or identical(value, b[at]) }
+
+  claim if succeeds and is_same_elsewhere and a.size < 5 { identical(result.0, result.1) }
+  claim if succeeds
+      and is_same_elsewhere
+      and known.skips_no_weight(a, known.new_space(), own)
+      and known.skips_no_weight(b, (old watcher).space(), own) {
+    identical(result.0, result.1)
+  }
+
+  proof if is_same_elsewhere { model.expectation_ignores_own(watcher.model, a, b, own) }
+  first = watcher.model.expected(a)[own]
+  (first, watcher.observe(b).expected[own])
+}
 
 // A sensor that's the furthest off, and a spread or more beyond the slack, is reported within
 // `persistence` familiar readings, whatever came before them. No other sensor is blamed for it.

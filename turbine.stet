@@ -10,6 +10,9 @@ import ./internal/learning
 import ./internal/model
 import ./internal/monitor
 import ./internal/sensor
+import ./internal/memory
+
+pub type Workspace = memory.Workspace
 
 pub type Options = learning.Options
 pub type Share = learning.Share

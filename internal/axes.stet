@@ -33,6 +33,8 @@ pub type Axes {
 pub simd fn Axes.fit(rows: [Vector], width: Size, least_variance: F32, most_leverage: F32) -> Axes {
   require width > 0, rows.size >= width
 
+  claim if least_variance == F32.infinity() { result.count == 0 }
+
   row_count = min(rows.size / width, fitted_rows)
   var rest = copy rows[..row_count * width], center = List.filled(width, zeros)
   for row in rest.chunks(width) { add_scaled(row, 1.0 / F32(row_count), edit center) }

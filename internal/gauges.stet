@@ -148,15 +148,40 @@ pub inline fn Gauges.roughly_scaled(self, row: [F32], at: Size) -> Vector {
 
 // A blend of remembered values lies between them, so the limits only take off rounding.
 pub simd fn Gauges.unscale(self, edit blends: [F32]) {
+  claim every at, each in @sensors { identical(blends[at], each.unscaled((old blends)[at])) }
+
   for at, bank in @banks {
-    scaled = vectors.load(blends, at)
-    values = vectors.of(lane => {
-      (low, high) = (bank.low[lane], bank.high[lane])
-      F32(vectors.limited(low + F64(scaled[lane]) * bank.unit[lane], low, high))
-    })
+    invariant at * lanes <= blends.size and every sensor, value in blends {
+      if sensor >= at * lanes {
+        identical(value, (old blends)[sensor])
+      } else {
+        sensor >= @sensors.size or identical(value, @sensors[sensor].unscaled((old blends)[sensor]))
+      }
+    }
+
+    values = bank.unscaled(vectors.load(blends, at))
+    prove every lane in 0..lanes {
+      if @sensors.get(at * lanes + lane) is some(each) {
+        identical(values[lane], each.unscaled(vectors.item(old blends, at * lanes + lane)))
+      }
+    }
 
     vectors.store(values, at, edit blends)
   }
+}
+
+inline fn Bank.unscaled(self, scaled: Vector) -> Vector {
+  claim every lane in 0..lanes {
+    identical(
+      result[lane],
+      F32(vectors.limited(@low[lane] + F64(scaled[lane]) * @unit[lane], @low[lane], @high[lane])),
+    )
+  }
+
+  vectors.of(lane => {
+    (low, high) = (@low[lane], @high[lane])
+    F32(vectors.limited(low + F64(scaled[lane]) * @unit[lane], low, high))
+  })
 }
 
 // Finds how many spreads each value is from what was expected, in either direction, and returns the

@@ -7,6 +7,7 @@ import ./blending {
   Given, Scratch, Target, are_folded, are_targets, folded, is_fold, is_inside, sensor_at,
 }
 import ./columns { Columns, Sums }
+import ./formula
 import ./shortlist { Index, Place }
 import ./vectors { Vector, item, lanes, vector_in }
 
@@ -27,6 +28,7 @@ pub type Memory {
   claim @width == (@sensor_count + lanes - 1) / lanes and @sensor_count > 0
   claim every point in @points { point.size == @sensor_count }
   claim are_folded(@rows, @points, @width)
+  claim if @sensor_count < 5 { not @index.can_rule_out() }
   claim identical(@columns.points, @points) and @columns.sensor_count == @sensor_count
 
 // A state that's ready to be compared with the rows. `ignored_row` gets no weight.
@@ -35,7 +37,7 @@ pub type Probe {
   // The same values, folded as the rows are.
   state: List<Target>,
   pub readonly place: Place,
-  ignored_row: Size?,
+  pub readonly ignored_row: Size?,
 }
 
 pub type Workspace { listed: List<Size>, scratch: Scratch, sums: Sums }
@@ -131,6 +133,7 @@ pub simd fn Memory.probe(self, take values: List<F32>, ignored_row: Size? = none
   require values.size == @width * lanes
 
   claim @suits(result) and identical(result.values, old values)
+  claim result.ignored_row == ignored_row
 
   var state = List<Target>()
   state.reserve_exact(@width)
@@ -160,6 +163,14 @@ pub simd fn Memory.set_aside(self, sensor: Size, edit probe: Probe) {
 // Predicts each sensor from the others, as a blend of the rows that are most like the state. A
 // sensor that isn't compared is still predicted.
 pub fn Memory.predict(self, probe: Probe, edit workspace: Workspace, edit predicted: [F32]) {
+  claim if @suits(probe) and probe.ignored_row is none and @is_tame(probe.values) {
+    every sensor in 0..@sensor_count {
+      if @skips_no_weight(probe, old workspace, sensor) {
+        identical(predicted[sensor], formula.blend_at(@points, probe.values, sensor, @sensor_count))
+      }
+    }
+  }
+
   if @index.can_rule_out() {
     count = @shortlist(probe, edit workspace.listed)
     if blending.cost(count, @width) < @columns.cost() {
@@ -177,6 +188,24 @@ pub fn Memory.predict(self, probe: Probe, edit workspace: Workspace, edit predic
   }
 
   @columns.blend(probe.values, probe.ignored_row, edit workspace.sums, edit predicted)
+}
+
+// Says that no number is near overflowing, and that the padding is zero.
+pub spec fn Memory.is_tame(self, values: [F32]) -> Bool { @columns.suits(values) }
+
+// Says that the shortlist is in order, and has every row that has some weight for this sensor. This
+// rests on the geometry in shortlist.stet, which is only tested.
+pub spec fn Memory.skips_no_weight(self, probe: Probe, workspace: Workspace, sensor: Int) -> Bool {
+  if not @index.can_rule_out() { return true }
+  listed = @shortlisted(probe, workspace.listed)
+  formula.are_rising(listed, @row_count)
+    and formula.has_all_weight(listed, @points, probe.values, sensor, @sensor_count)
+}
+
+// This is for claims, which can't call a function that edits its argument.
+fn Memory.shortlisted(self, probe: Probe, take listed: List<Size>) -> List<Size> {
+  count = @shortlist(probe, edit listed)
+  listed[..count]
 }
 
 // Lists the rows that may have some weight, and returns how many there are. Any row's distance over

@@ -3,6 +3,7 @@ part proofs/model
 
 import parallel
 import ./conditions { Conditions }
+import ./formula
 import ./gauges { Gauges }
 import ./memory { Memory, Probe, Reaches, Workspace }
 import ./sensor { Sensor }
@@ -81,9 +82,42 @@ pub fn new(
 
 // Returns what each sensor should read, going by all the other sensors.
 pub fn Model.expected(self, reading: [F32]) -> List<F32> fails WrongReadingSize {
+  claim fails == (reading.size != @sensors.size)
+  claim if succeeds { @are_expected(result, reading, @new_space()) }
+
   probe = @probe(reading)
   var workspace = @memory.workspace()
+  proof state_is_tame(self, reading, probe.values)
   @predict(probe, edit workspace)
+}
+
+// What a sensor should read. proved.stet shows that its own reading has no part in this.
+pub spec fn Model.expectation(self, reading: [F32], sensor: Int) -> F32 {
+  each = @sensors.get(sensor) else return 0.0
+  each.unscaled(formula.blend_at(@memory.points, @state(reading), sensor, @memory.sensor_count))
+}
+
+// A reading in the memory's units, padded to whole vectors.
+spec fn Model.state(self, reading: [F32]) -> [F32] {
+  claim gauges.is_state_of(result, @sensors, reading)
+
+  range_list(0, (@sensors.size + vectors.lanes - 1) / vectors.lanes * vectors.lanes).map(at => {
+    if @sensors.get(at) is some(each) { each.compared(vectors.item(reading, at)) } else { 0.0 }
+  })
+}
+
+// Says that each value is that sensor's expectation, unless a row that mattered was skipped.
+pub spec fn Model.are_expected(self, values: [F32], reading: [F32], workspace: Workspace) -> Bool {
+  values.size == @sensors.size and every sensor, value in values {
+    not @skips_no_weight(reading, workspace, sensor)
+      or identical(value, @expectation(reading, sensor))
+  }
+}
+
+pub spec fn Model.new_space(self) -> Workspace { @memory.workspace() }
+
+pub spec fn Model.skips_no_weight(self, reading: [F32], workspace: Workspace, sensor: Int) -> Bool {
+  @memory.skips_no_weight(@probe_of(reading), workspace, sensor)
 }
 
 // Says whether the conditions are like some in the history, and a remembered state is within reach
@@ -129,17 +163,32 @@ internal spec fn Model.is_probe_of(self, probe: Probe, reading: [F32]) -> Bool {
 
 // Puts a reading in the memory's units, ready to be compared with the states.
 internal fn Model.probe(self, reading: [F32]) -> Probe {
-  claim if succeeds { @is_probe_of(result, reading) }
+  claim if succeeds { @is_probe_of(result, reading) and result.ignored_row is none }
+  claim if succeeds { identical(result, @probe_of(reading)) }
 
   if reading.size != @sensors.size {
     fail WrongReadingSize { size: reading.size, sensor_count: @sensors.size }
   }
 
-  @memory.probe(@gauges.state_of(reading))
+  @probe_of(reading)
 }
+
+fn Model.probe_of(self, reading: [F32]) -> Probe { @memory.probe(@gauges.state_of(reading)) }
 
 internal fn Model.predict(self, probe: Probe, edit workspace: Workspace) -> List<F32> {
   claim result.size == @sensors.size
+  claim if @memory.suits(probe) and probe.ignored_row is none and @memory.is_tame(probe.values) {
+    every sensor, each in @sensors {
+      if @memory.skips_no_weight(probe, old workspace, sensor) {
+        identical(
+          result[sensor],
+          each.unscaled(
+            formula.blend_at(@memory.points, probe.values, sensor, @memory.sensor_count)
+          ),
+        )
+      }
+    }
+  }
 
   var expected = List.filled(@sensors.size.round_up(vectors.lanes), F32(0))
   @memory.predict(probe, edit workspace, edit expected)

@@ -45,6 +45,10 @@ pub fn Monitor.observe(edit self, reading: [F32]) -> Verdict fails WrongReadingS
   // A reading that's far from every remembered state is unfamiliar, and so never healthy.
   claim if succeeds and not @model.has_state_near(reading, 1e-5) { result.label == :unfamiliar }
 
+  claim if succeeds {
+    @model.are_expected(result.expected, reading, (old self).space())
+  }
+
   // No label goes unreported.
   claim if succeeds and result.label != :healthy {
     @open_episodes()
@@ -77,7 +81,9 @@ pub fn Monitor.observe(edit self, reading: [F32]) -> Verdict fails WrongReadingS
   }
 
   probe = @model.probe(reading)
+  proof model.state_is_tame(@model, reading, probe.values)
   expected = @model.predict(probe, edit @workspace)
+  prove @model.are_expected(expected, reading, old @workspace)
   resemblance = @model.resemblance(reading, probe)
   at = @reading_count
   @reading_count += 1
@@ -151,6 +157,8 @@ pub spec fn Monitor.thresholds(self) -> Thresholds { @evidence.thresholds }
 pub spec fn Monitor.levels(self) -> [F64] { @evidence.levels }
 
 pub spec fn Monitor.diagnosis(self) -> Label { @evidence.diagnosis }
+
+pub spec fn Monitor.space(self) -> Workspace { @workspace }
 
 pub spec fn Monitor.open_fault(self) -> Episode? { @journal.fault }
 

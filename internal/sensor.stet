@@ -1,6 +1,8 @@
 // What's known of one sensor from its healthy history.
 part proofs/sensor
 
+import ./vectors
+
 // However well a sensor is predicted, its spread is taken to be at least this share of its range.
 const least_spread = 0.001
 
@@ -102,4 +104,9 @@ pub spec fn Sensor.are_within_reach(self, a: F32, b: F32, margin: F64) -> Bool {
 pub spec fn Sensor.deviation(self, value: F32, expected: F32) -> F64 {
   gap = (F64(value) - F64(expected)).abs()
   if @compared(value).is_nan() { F64.infinity() } else if gap == 0.0 { 0.0 } else { gap / @spread }
+}
+
+// Takes a blend out of the memory's units.
+internal spec fn Sensor.unscaled(self, blend: F32) -> F32 {
+  F32(vectors.limited(F64(@low) + F64(blend) * @unit, F64(@low), F64(@high)))
 }

@@ -30,6 +30,8 @@ pub type Index {
 
 // Takes rows of `width` vectors, one after another.
 pub simd fn Index.new(rows: [Vector], width: Size, sensor_count: Size) -> Index {
+  claim if sensor_count < fewest_sensors { not result.can_rule_out() }
+
   // Noise alone puts rows about this far apart, so a narrower axis would rule none of them out.
   least_variance = if sensor_count < fewest_sensors { F32.infinity() } else { F32(sensor_count) }
   axes = Axes.fit(rows, width, least_variance, most_leverage)

@@ -8,7 +8,8 @@ pub proof fn own_value_is_ignored(
   sensor: Int,
   sensor_count: Size,
 ) {
-  require a.size == b.size, every at, value in a { at == sensor or is_alike(value, b[at]) }
+  require differ_only_at(a, b, sensor, sensor_count)
+  require every point in points { point.size == sensor_count }
 
   claim identical(
     blend_at(points, a, sensor, sensor_count),
@@ -18,30 +19,42 @@ pub proof fn own_value_is_ignored(
   prove every point in points {
     identical(distance(point, a, sensor), distance(point, b, sensor))
   } by {
-    sweeps_are_alike(point, a, b, sensor, false, sensor)
-    sweeps_are_alike(point, a, b, sensor, true, a.size - 1 - sensor)
+    sweeps_are_alike(point, a, b, sensor, sensor_count, false, sensor)
+    sweeps_are_alike(point, a, b, sensor, sensor_count, true, a.size - 1 - sensor)
   }
 
   prove identical(distances(points, a, sensor), distances(points, b, sensor))
 }
 
-pub spec fn is_alike(a: F32, b: F32) -> Bool { identical(a, b) }
+// Padding is zero, but of either sign.
+pub spec fn differ_only_at(a: [F32], b: [F32], sensor: Int, sensor_count: Int) -> Bool {
+  a.size == b.size and every at, value in a {
+    at == sensor
+      or if at < sensor_count { identical(value, b[at]) } else { value == 0.0 and b[at] == 0.0 }
+  }
+}
 
 proof fn sweeps_are_alike(
   point: [F32],
   a: [F32],
   b: [F32],
   sensor: Int,
+  sensor_count: Int,
   is_backward: Bool,
   count: Int,
 ) {
-  require a.size == b.size, every at, value in a { at == sensor or is_alike(value, b[at]) }
+  require differ_only_at(a, b, sensor, sensor_count), point.size == sensor_count
   require count <= if is_backward { a.size - 1 - sensor } else { sensor }
 
   claim identical(swept(point, a, is_backward, count), swept(point, b, is_backward, count))
 
   if count > 0 {
-    sweeps_are_alike(point, a, b, sensor, is_backward, count - 1)
+    sweeps_are_alike(point, a, b, sensor, sensor_count, is_backward, count - 1)
+    at = if is_backward { a.size - count } else { count - 1 }
+    if at >= sensor_count {
+      zeros_have_no_square(item(a, at))
+      zeros_have_no_square(item(b, at))
+    }
   }
 }
 
