@@ -21,10 +21,40 @@ pub type Journal {
   claim if @fault is some(open) { open.label != :healthy }
   claim if @unfamiliar is some(open) { open.label == :unfamiliar }
 
+pub spec fn Episode.covers(self, at: Int, label: Label) -> Bool {
+  @label == label and @first <= at <= @last
+}
+
+// Says that a reading is in an episode with this label, which is open or not yet handed over.
+pub spec fn Journal.covers(self, at: Int, label: Label) -> Bool {
+  is_covered(@fault, @finished, at, label) or is_covered(@unfamiliar, @finished, at, label)
+}
+
+spec fn is_covered(open: Episode?, finished: [Episode], at: Int, label: Label) -> Bool {
+  (open is some(episode) and episode.covers(at, label))
+    or any episode in finished { episode.covers(at, label) }
+}
+
+pub spec fn Journal.keeps(self, earlier: Journal) -> Bool {
+  every at: Int {
+    every label: Label { not earlier.covers(at, label) or @covers(at, label) }
+  }
+}
+
+// Says that no open episode goes beyond this reading.
+pub spec fn Journal.ends_by(self, at: Int) -> Bool {
+  ends_by(@fault, at) and ends_by(@unfamiliar, at)
+}
+
+spec fn ends_by(open: Episode?, at: Int) -> Bool {
+  if open is some(episode) { episode.first <= episode.last <= at } else { true }
+}
+
 pub fn Journal.new() -> Journal { Journal {} }
 
 // Ends the open fault if the diagnosis has changed.
 pub fn Journal.note_diagnosis(edit self, at: Int, diagnosis: Label, sensors: [Size]) {
+  claim if (old self).ends_by(at) { @ends_by(at) and @keeps(old self) }
   claim (@fault is none) == (diagnosis == :healthy)
   claim diagnosis == :healthy
     or (@fault is some(open) and open.label == diagnosis and open.last == at)
@@ -34,6 +64,7 @@ pub fn Journal.note_diagnosis(edit self, at: Int, diagnosis: Label, sensors: [Si
 }
 
 pub fn Journal.note_unfamiliar(edit self, at: Int, sensors: [Size]) {
+  claim if (old self).ends_by(at) { @ends_by(at) and @keeps(old self) }
   claim @unfamiliar is some(open) and open.last == at
 
   extend(edit @unfamiliar, :unfamiliar, at, sensors)
@@ -42,6 +73,8 @@ pub fn Journal.note_unfamiliar(edit self, at: Int, sensors: [Size]) {
 // Unfamiliar operation ends after `patience` familiar readings in a row, so that a machine which
 // hovers at the edge of the memory makes one episode and not hundreds.
 pub fn Journal.note_familiar(edit self, at: Int, patience: Int) {
+  claim if (old self).ends_by(at) { @ends_by(at) and @keeps(old self) }
+
   if @unfamiliar is some(open) and at - open.last >= patience {
     finish(edit @unfamiliar, edit @finished)
   }
@@ -61,6 +94,7 @@ pub fn Journal.open(self) -> List<Episode> {
 
 fn extend(edit open: Episode?, label: Label, at: Int, sensors: [Size]) {
   claim open is some(episode)
+    and episode.first == ((old open)?.first else at)
     and episode.last == at
     and episode.label == ((old open)?.label else label)
 

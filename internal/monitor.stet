@@ -18,6 +18,8 @@ pub type Monitor {
   claim @deviations.size
     == (@model.sensors.size + vectors.lanes - 1) / vectors.lanes * vectors.lanes
 
+  claim @journal.ends_by(@reading_count - 1)
+
   // A fault is open just while there's a diagnosis.
   claim @evidence.diagnosis == (@journal.fault?.label else :healthy)
 
@@ -53,6 +55,14 @@ pub fn Monitor.observe(edit self, reading: [F32]) -> Verdict fails WrongReadingS
   claim if succeeds and result.label != :healthy {
     @open_episodes()
       .any(episode => episode.label == result.label and episode.last == old @reading_count)
+  }
+
+  // Nor is one forgotten, until its episode has been handed over.
+  claim if succeeds and result.label != :healthy { @has_reported(old @reading_count, result.label) }
+  claim every at: Int {
+    every label: Label {
+      if (old self).has_reported(at, label) { @has_reported(at, label) }
+    }
   }
 
   // What a reading does to the evidence. proved.stet follows that through a run of readings.
@@ -106,7 +116,17 @@ pub fn Monitor.observe(edit self, reading: [F32]) -> Verdict fails WrongReadingS
 }
 
 // Returns the episodes that have ended since the last call, in the order that they ended.
-pub fn Monitor.take_finished_episodes(edit self) -> List<Episode> { @journal.take_finished() }
+pub fn Monitor.take_finished_episodes(edit self) -> List<Episode> {
+  claim every at: Int {
+    every label: Label {
+      if (old self).has_reported(at, label) {
+        @has_reported(at, label) or any episode in result { episode.covers(at, label) }
+      }
+    }
+  }
+
+  @journal.take_finished()
+}
 
 // Returns the episodes that are still going on: at most one fault, and then at most one stretch of
 // unfamiliar operation.
@@ -159,6 +179,9 @@ pub spec fn Monitor.levels(self) -> [F64] { @evidence.levels }
 pub spec fn Monitor.diagnosis(self) -> Label { @evidence.diagnosis }
 
 pub spec fn Monitor.space(self) -> Workspace { @workspace }
+
+// Says that a reading is in an episode with this label, which is open or not yet handed over.
+pub spec fn Monitor.has_reported(self, at: Int, label: Label) -> Bool { @journal.covers(at, label) }
 
 pub spec fn Monitor.open_fault(self) -> Episode? { @journal.fault }
 
