@@ -26,7 +26,8 @@ pub fn own_reading_is_ignored(edit watcher: Monitor, a: [F32], b: [F32], own: Si
 }
 
 // A sensor that's the furthest off, and a spread or more beyond the slack, is reported within
-// `persistence` familiar readings, whatever came before them. No other sensor is blamed for it.
+// `persistence` familiar readings, whatever came before them. By then it's the suspect, or part of
+// a wider change.
 pub fn lasting_difference(
   edit watcher: Monitor,
   readings: [List<F32>],
@@ -43,9 +44,9 @@ pub fn lasting_difference(
       or result[result.size - 1].label == :wider_change
   }
 
-  proof monitor.diagnosis_follows_levels(watcher)
   var verdicts = List<Verdict>()
   for count, reading in readings {
+    // The sensor's level has risen by 1 with each reading, until it's full.
     invariant verdicts.size == count and is_same_watch(watcher, start)
     invariant if count > 0
         and every at, verdict in verdicts { stands_out(start, readings[at], verdict, sensor) } {
@@ -54,15 +55,9 @@ pub fn lasting_difference(
         and verdicts[count - 1].label == watcher.diagnosis()
     }
 
-    spec (before, earlier) = (watcher, verdicts)
+    spec before = watcher
     verdicts.push(watcher.observe(reading))
-    spec verdict = verdicts[count]
     proof if every at, each in verdicts { stands_out(start, readings[at], each, sensor) } {
-      prove every at, each in earlier {
-        identical(each, verdicts[at]) and stands_out(start, readings[at], each, sensor)
-      }
-
-      prove stands_out(start, reading, verdict, sensor)
       monitor.diagnosis_follows_levels(before)
       (was, now) = (before.levels()[sensor], watcher.levels()[sensor])
       prove was >= F64(min(count, persistence))
@@ -209,7 +204,6 @@ proof fn rises(was: F64, now: F64, count: Int, persistence: u32) {
 
   claim now >= F64(min(count + 1, persistence))
 
-  counts_exactly(min(count, persistence))
   prove was + 1.0 >= F64(min(count, persistence)) + 1.0
 }
 
@@ -218,7 +212,6 @@ proof fn falls(was: F64, now: F64, most: Int) {
 
   claim now <= F64(max(most - 1, 0))
 
-  counts_exactly(max(most - 1, 0))
   prove was + -1.0 <= F64(most) + -1.0
 }
 

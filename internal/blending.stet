@@ -189,7 +189,6 @@ pub simd fn blend(
         }
     }
 
-    spec earlier = strips
     proof if is_covered { rows_are_found(given, rows, starts, at) }
     sweep_in(
       rows[at..],
@@ -200,8 +199,6 @@ pub simd fn blend(
       given,
       proof_only(at),
     )
-    proof vectors.other_parts_are_kept(earlier, strips, at, group_count)
-    prove identical(part(strips, at, group_count), strips.chunk(at, group_count))
   }
 
   // The two sums cross in the middle, and carry on out to the other end.
@@ -217,7 +214,7 @@ pub simd fn blend(
         and given.has_blends(predicted, at, sensor_count)
     }
 
-    spec (earlier, unfinished) = (strips, predicted)
+    spec earlier = strips
     proof if is_covered { rows_are_found(given, rows, starts, at) }
     edit these = strips.chunk(at, group_count)
     prove identical(these, part(earlier, at, group_count))
@@ -226,9 +223,6 @@ pub simd fn blend(
       weighted_mean(rows[at..], listed, starts, these, nearest, sensor_count, given, proof_only(at))
     unfold(mean, at, edit predicted)
     proof vectors.other_parts_are_kept(earlier, strips, at, group_count)
-    proof if is_covered {
-      blends_are_stored(given, unfinished, predicted, mean, at, sensor_count)
-    }
   }
 }
 
@@ -331,15 +325,10 @@ inline fn Strip.take_in(
   var sums = outer_sums
   @outer_sums = sums
   for k in 0..half {
-    invariant every done in 0..k { identical(@tile[done], columns[done]) }
     invariant if is_covered { given.has_sums(sums, group, false, at * half + k) }
 
-    spec earlier = sums
     @tile[k] = columns[k]
     sums = plus(sums, columns[k])
-    proof if is_covered {
-      sums_go_on(given, earlier, columns[k], sums, group, false, at * half + k)
-    }
   }
 
   sums
@@ -377,12 +366,6 @@ inline fn sweep_out(
   var nearest = vectors.all(F32.infinity())
   for number in 0..strips.size {
     invariant if is_covered {
-      every group, sums in groups {
-        given.has_sums(sums, group, true, given.values.size - (at + Int(group >= number)) * half)
-      }
-    }
-
-    invariant if is_covered {
       every group, strip in strips {
         if group < number {
           given.has_distances(strip.tile, group, at)
@@ -392,7 +375,12 @@ inline fn sweep_out(
       }
     }
 
-    invariant if is_covered { given.has_nearest(nearest, number * half, at) }
+    // The groups that are done have moved their sums out, and are counted in `nearest`.
+    invariant if is_covered {
+      given.has_nearest(nearest, number * half, at) and every group, sums in groups {
+        given.has_sums(sums, group, true, given.values.size - (at + Int(group >= number)) * half)
+      }
+    }
 
     columns = strips[number].completed(edit groups[number], given, proof_only(number), at)
     distances = transposed(columns)
@@ -439,9 +427,6 @@ inline fn Strip.completed(
     }
 
     columns[k] = plus(columns[k - 1], @tile[k - 1])
-    proof if is_covered {
-      sums_go_on(given, columns[k - 1], @tile[k - 1], columns[k], group, false, at * half + k - 1)
-    }
   }
 
   for k in reverse 0..half {
@@ -462,10 +447,7 @@ inline fn Strip.completed(
     spec (outer, inner) = (columns[k], sums)
     columns[k] = plus(columns[k], sums)
     sums = plus(sums, @tile[k])
-    proof if is_covered {
-      sums_meet(given, outer, inner, columns[k], group, at, k)
-      sums_go_on(given, inner, @tile[k], sums, group, true, at * half + k)
-    }
+    proof if is_covered { sums_meet(given, outer, inner, columns[k], group, at, k) }
   }
 
   inner_sums = sums
@@ -482,11 +464,7 @@ inline fn least_in(tile: Tile) -> Vector {
   claim is_least(result, tile, half)
 
   var least = tile[0]
-  for k in 1..half {
-    invariant is_least(least, tile, k)
-
-    least = least_of(tile[k], least)
-  }
+  for k in 1..half { least = least_of(tile[k], least) }
 
   least
 }
@@ -518,9 +496,6 @@ inline fn weighted_mean(
   }
 
   slope = vectors.of(lane => slope_for(nearest[lane], sensor_count))
-  prove every lane in 0..lanes {
-    identical(slope[lane], slope_for(nearest[lane], sensor_count))
-  }
 
   // Every sixteenth row of the memory goes into the same sum.
   var weights = [zeros; lanes], sums = [zeros; lanes]
@@ -539,7 +514,6 @@ inline fn weighted_mean(
       weights[row % 16] = plus(weights[row % 16], weight)
       sums[row % 16] = plus(sums[row % 16], times(weight, values))
       proof if is_covered {
-        prove given.has_distances(strip.tile, number, at) and row == given.listed[number * half + k]
         row_is_gathered(
           given,
           earlier,

@@ -95,6 +95,7 @@ pub simd fn Columns.blend(
       identical(nearest, formula.least(formula.distances(@points, state, sensor - 1)))
     }
 
+    // The earlier sensors have been predicted.
     invariant if is_covered {
       every done in 0..sensor {
         identical(predicted[done], formula.blend_at(@points, state, done, @sensor_count))
@@ -148,6 +149,7 @@ inline fn Columns.sum_backward(self, state: [F32], edit after: List<Vector>) -> 
   after[..@height].fill(zeros)
   proof if @suits(state) { sums_begin(after, self, state) }
   for sensor in reverse 1..@sensor_count {
+    // Each later sensor has its sums, in a column that it shares with any that aren't compared.
     invariant level == compared(state, sensor, @sensor_count)
     invariant if @suits(state) { has_sums_from(after, sensor, self, state) }
 
@@ -165,10 +167,6 @@ inline fn Columns.sum_backward(self, state: [F32], edit after: List<Vector>) -> 
       after[..start][start - @height..],
       edit after[start..][..@height],
     )
-    proof vectors.other_parts_are_kept(earlier, after, level, @height)
-    prove identical(part(after, level, @height), after[start..][..@height])
-    prove identical(part(earlier, level - 1, @height), earlier[..start][start - @height..])
-    prove identical(part(@values, sensor, @height), @values.chunk(sensor, @height))
     proof if @suits(state) { sums_grow(earlier, after, sensor, self, state) }
   }
 

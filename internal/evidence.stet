@@ -81,7 +81,6 @@ pub fn Evidence.add(edit self, deviations: [F64]) {
   }
 
   full = F64(@thresholds.persistence)
-  prove 1.0 <= full <= 1e10
   if accumulate(deviations, @thresholds.slack, full, @turning_levels, edit @levels) {
     @alarmed = turn_alarms(@levels, full, edit @turning_levels)
   }

@@ -220,8 +220,6 @@ pub simd fn Gauges.deviations(
       }
     }
 
-    invariant at * lanes <= deviations.size and are_largest(largest, deviations[..at * lanes])
-
     found = bank.deviations(
       vectors.load(reading, at),
       vectors.load(state, at),
@@ -237,7 +235,6 @@ pub simd fn Gauges.deviations(
     proof largest_are_kept(most, largest, earlier, found, deviations[..(at + 1) * lanes])
   }
 
-  prove if suits { identical(deviations[..@banks.size * lanes], deviations) }
   greatest(largest)
 }
 

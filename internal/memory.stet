@@ -63,16 +63,7 @@ fn folded_rows(points: [List<F32>], width: Size) -> List<Vector> {
 
   var rows = List<Vector>()
   rows.reserve_exact(points.size * width)
-  for row, point in points {
-    invariant are_folded(rows, points[..row], width)
-
-    spec before = rows
-    part = folded_row(point)
-    rows.extend(part)
-    proof one_more_row(before, part, points[..row], point, width)
-    prove identical(points[..row + 1], points[..row] + [point])
-  }
-
+  for point in points { rows.extend(folded_row(point)) }
   rows
 }
 
@@ -82,29 +73,6 @@ fn folded_row(point: [F32]) -> List<Vector> {
 
   values = vectors.padded(point)
   List.filled_by(values.size / lanes, at => folded(values, at))
-}
-
-proof fn one_more_row(
-  rows: [Vector],
-  part: [Vector],
-  points: [List<F32>],
-  point: [F32],
-  width: Int,
-) {
-  require are_folded(rows, points, width), part.size == width
-  require every at, vector in part { is_fold(vector, point, at, width) }
-
-  claim are_folded(rows + part, points + [point], width)
-
-  prove every row in 0..points.size {
-    every at in 0..width {
-      identical(vector_in(rows + part, row, at, width), vector_in(rows, row, at, width))
-    }
-  }
-
-  prove every at in 0..width {
-    identical(vector_in(rows + part, points.size, at, width), part[at])
-  }
 }
 
 pub fn Memory.workspace(self) -> Workspace {

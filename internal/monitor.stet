@@ -93,7 +93,6 @@ pub fn Monitor.observe(edit self, reading: [F32]) -> Verdict fails WrongReadingS
   probe = @model.probe(reading)
   proof model.state_is_tame(@model, reading, probe.values)
   expected = @model.predict(probe, edit @workspace)
-  prove @model.are_expected(expected, reading, old @workspace)
   resemblance = @model.resemblance(reading, probe)
   at = @reading_count
   @reading_count += 1
@@ -150,17 +149,9 @@ fn Monitor.isolate_deviations(edit self, reading: [F32], take probe: Probe, expe
 
   largest = @model.gauges.deviations(reading, probe.values, expected, edit @deviations)
   prove every at, found in first { identical(@deviations[at], found) }
-  prove every at in first.size..@deviations.size { @deviations[at] == 0.0 }
-  prove largest == 0.0 or any found in first { found == largest }
-  prove every at, found in first {
-    if is_furthest(first, at) { largest == found }
-  }
 
   if largest <= @evidence.thresholds.slack { return }
   worst = @deviations.find(largest) else panic("the largest deviation is some sensor's")
-  prove every at in 0..first.size {
-    if is_furthest(first, at) { at == worst }
-  }
 
   if probe.values[worst].is_nan() { return }
   @model.memory.set_aside(worst, edit probe)

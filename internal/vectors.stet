@@ -49,14 +49,6 @@ pub proof fn other_parts_are_kept<T: Exact>(before: [T], after: [T], changed: In
   }
 
   claim has_other_parts(after, before, changed, size)
-
-  prove every number: Int {
-    number == changed
-      or part(before, number, size).size == 0
-      or identical(part(after, number, size), part(before, number, size))
-  } by {
-    cases number < changed
-  }
 }
 
 // Adds zeros, to make whole vectors.

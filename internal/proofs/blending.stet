@@ -101,15 +101,6 @@ proof fn rows_are_found(given: Given, rows: [Vector], starts: [Size], at: Int) {
   require every slot, start in starts { start == given.row(slot) * given.width() }
 
   claim at <= rows.size and given.has_rows(rows[at..], starts, at)
-
-  prove at <= rows.size
-  prove every slot, start in starts {
-    start + at < rows.size and is_fold(rows[start + at], given.point(slot), at, given.width())
-  } by {
-    prove 0 <= given.row(slot) < given.points.size
-    prove start + at < rows.size
-    prove identical(vector_in(rows, given.row(slot), at, given.width()), rows[start + at])
-  }
 }
 
 proof fn squares_are_found(
@@ -144,10 +135,6 @@ proof fn squares_are_found(
   } by {
     (slot, place) = (group * half + lane % half, lane / half * half + k)
     sensor = sensor_at(at, place, given.width())
-    prove sensor
-      == if lane >= half { given.values.size - 1 - (at * half + k) } else { at * half + k }
-    prove is_fold(rows[starts[slot]], given.point(slot), at, given.width())
-    prove formula.is_tame(given.point(slot), given.values)
     square_is_found(
       target,
       rows[starts[slot]],
@@ -177,26 +164,6 @@ proof fn square_is_found(target: Target, row: Vector, lane: Int, remembered: F32
   }
 }
 
-// Adding a position's squares takes the sums one sensor further, from whichever end they began.
-proof fn sums_go_on(
-  given: Given,
-  sums: Vector,
-  squares: Vector,
-  next: Vector,
-  group: Int,
-  have_crossed: Bool,
-  position: Int,
-) {
-  spec count = if have_crossed { given.values.size - 1 - position } else { position }
-
-  require 0 <= position < given.values.size
-  require given.has_sums(sums, group, have_crossed, count),
-    given.has_squares(squares, group, position)
-  require every lane in 0..lanes { identical(next[lane], sums[lane] + squares[lane]) }
-
-  claim given.has_sums(next, group, have_crossed, count + 1)
-}
-
 proof fn sums_meet(
   given: Given,
   outer: Vector,
@@ -221,11 +188,7 @@ proof fn sums_meet(
       formula.swept(point, given.values, lane >= half, position),
       formula.swept(point, given.values, lane < half, given.values.size - 1 - position),
     )
-    prove identical(outer[lane], near) and identical(inner[lane], far)
-    prove sensor_at(at, lane / half * half + k, given.width())
-      == if lane < half { position } else { given.values.size - 1 - position }
     prove identical(near + far, far + near)
-    cases lane < half
   }
 }
 
@@ -241,16 +204,6 @@ proof fn columns_turn(given: Given, columns: Tile, turned: Tile, group: Int, at:
   require is_transposed(turned, columns)
 
   claim given.has_distances(turned, group, at)
-
-  prove every k in 0..half {
-    every lane in 0..lanes {
-      identical(turned[k][lane], given.distance(group * half + k, at, lane))
-    }
-  } by {
-    prove given.has_column(columns[lane % half], group, at, lane % half)
-    prove identical(turned[k][lane], columns[lane % half][lane / half * half + k])
-    cases lane < half
-  }
 }
 
 spec fn is_transposed(turned: Tile, tile: Tile) -> Bool {
@@ -299,8 +252,6 @@ proof fn nearest_goes_on(
 
   prove every lane in 0..lanes {
     every slot in group * half..(group + 1) * half { least[lane] <= given.distance(slot, at, lane) }
-  } by {
-    prove least[lane] <= tile[slot - group * half][lane]
   }
 
   prove every lane in 0..lanes {
@@ -361,37 +312,6 @@ spec fn gathered(terms: [F32], listed: [Size], bin: Int, count: Int) -> F32 {
   if row % lanes == bin { sum + item(terms, row) } else { sum }
 }
 
-proof fn row_is_weighed(
-  given: Given,
-  weight: Vector,
-  values: Vector,
-  nearest: Vector,
-  at: Int,
-  sensor_count: Size,
-  slot: Int,
-) {
-  require given.is_sound(),
-    0 <= slot < given.listed.size,
-    is_fold(values, given.point(slot), at, given.width())
-  require every lane in 0..lanes {
-    identical(
-      weight[lane],
-      formula.weight(given.distance(slot, at, lane), nearest[lane], sensor_count),
-    )
-  }
-
-  claim every lane in 0..lanes {
-    identical(
-      weight[lane],
-      item(given.weights(nearest, at, lane, sensor_count), given.listed[slot]),
-    )
-      and identical(
-        weight[lane] * values[lane],
-        item(given.terms(nearest, at, lane, sensor_count), given.listed[slot]),
-      )
-  }
-}
-
 proof fn row_is_gathered(
   given: Given,
   earlier: ([Vector; lanes], [Vector; lanes]),
@@ -428,8 +348,6 @@ proof fn row_is_gathered(
   }
 
   claim given.has_gathered(weights, sums, nearest, at, sensor_count, slot + 1)
-
-  row_is_weighed(given, weight, values, nearest, at, sensor_count, slot)
 }
 
 // Leaving out terms that are zero changes no bit of a sum.
@@ -448,34 +366,13 @@ proof fn zeros_can_be_skipped(terms: [F32], listed: [Size], bin: Int, count: Int
   )
   claim not identical(gathered(terms, listed, bin, count), -0.0)
 
-  if end == 0 {
-    prove count == 0 or listed[0] < 0
-  } else if count > 0 and listed[count - 1] == end - 1 {
+  if end > 0 and count > 0 and listed[count - 1] == end - 1 {
     zeros_can_be_skipped(terms, listed, bin, count - 1, end - 1)
-    one_more_term(terms, bin, end - 1)
     adding_keeps_sign(gathered(terms, listed, bin, count - 1), item(terms, end - 1))
-    cases (end - 1) % lanes == bin
-  } else {
-    prove every slot, row in listed { row != end - 1 }
+  } else if end > 0 {
     zeros_can_be_skipped(terms, listed, bin, count, end - 1)
-    prove item(terms, end - 1) == 0.0
-    one_more_term(terms, bin, end - 1)
     adding_keeps_sign(gathered(terms, listed, bin, count), item(terms, end - 1))
-    cases (end - 1) % lanes == bin
   }
-}
-
-proof fn one_more_term(terms: [F32], bin: Int, row: Int) {
-  spec sum = formula.lane_sum(terms, bin, (row - bin + lanes - 1) / lanes)
-
-  require 0 <= bin < lanes, row >= 0
-
-  claim identical(
-    formula.lane_sum(terms, bin, (row - bin + lanes) / lanes),
-    if row % lanes == bin { sum + item(terms, row) } else { sum },
-  )
-
-  cases row % lanes == bin
 }
 
 proof fn adding_keeps_sign(sum: F32, term: F32) {
@@ -539,14 +436,10 @@ proof fn nearest_is_found(
 
   formula.least_is_one(all)
   formula.nearest_has_weight(formula.least(all), sensor_count)
-  prove every slot in 0..slots {
-    identical(given.distance(slot, at, lane), all[given.row(slot)])
-  }
 
   prove every row, found in all {
     if identical(found, formula.least(all)) { nearest[lane] <= found }
   } by {
-    prove formula.weights_at(given.points, given.values, sensor, sensor_count)[row] != 0.0
     prove formula.is_listed(given.listed, row)
     prove every slot, each in given.listed {
       if each == row {
@@ -604,40 +497,6 @@ spec fn Given.is_blend(self, value: F32, sensor: Int, sensor_count: Size) -> Boo
 spec fn Given.has_blends(self, predicted: [F32], at: Int, sensor_count: Size) -> Bool {
   every sensor, value in predicted {
     not is_inside(sensor, at, @width()) or @is_blend(value, sensor, sensor_count)
-  }
-}
-
-proof fn blends_are_stored(
-  given: Given,
-  earlier: [F32],
-  predicted: [F32],
-  mean: Vector,
-  at: Int,
-  sensor_count: Size,
-) {
-  require 0 <= at < given.width(),
-    predicted.size == given.width() * lanes,
-    is_unfolded(predicted, earlier, mean, at)
-  require given.has_blends(earlier, at + 1, sensor_count)
-  require every lane in 0..lanes {
-    given.is_blend(mean[lane], sensor_at(at, lane, given.width()), sensor_count)
-  }
-
-  claim given.has_blends(predicted, at, sensor_count)
-
-  prove every sensor, value in predicted {
-    not is_inside(sensor, at, given.width()) or given.is_blend(value, sensor, sensor_count)
-  } by {
-    if at * half <= sensor < (at + 1) * half {
-      prove given.is_blend(
-        mean[sensor - at * half],
-        sensor_at(at, sensor - at * half, given.width()),
-        sensor_count,
-      )
-    } else if at * half <= predicted.size - 1 - sensor < (at + 1) * half {
-      lane = half + predicted.size - 1 - sensor - at * half
-      prove given.is_blend(mean[lane], sensor_at(at, lane, given.width()), sensor_count)
-    }
   }
 }
 

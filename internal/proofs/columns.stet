@@ -98,8 +98,6 @@ proof fn sums_begin(after: [Vector], known: Columns, state: [F32]) {
       state.size - known.sensor_count,
     )
   }
-
-  prove identical(part(after, 0, known.height), after[..known.height])
 }
 
 proof fn padding_adds_nothing(point: [F32], state: [F32], sensor_count: Int, count: Int) {
@@ -115,8 +113,6 @@ proof fn padding_adds_nothing(point: [F32], state: [F32], sensor_count: Int, cou
       formula.swept(point, state, true, count - 1),
       formula.square(item(point, state.size - count), item(state, state.size - count)),
     )
-    prove identical(square, 0.0)
-    prove not identical(was, -0.0)
     prove identical(was + square, was)
   }
 }
@@ -161,8 +157,6 @@ proof fn sums_grow(earlier: [Vector], after: [Vector], sensor: Int, known: Colum
 
   claim has_sums_from(after, sensor, known, state)
 
-  prove are_sums_from(part(earlier, level, known.height), known.points, state, sensor + 1)
-  prove is_column(part(known.values, sensor, known.height), known.points, sensor)
   prove are_sums_from(part(after, level + 1, known.height), known.points, state, sensor)
 }
 
@@ -196,7 +190,6 @@ proof fn one_more_before(
       sum_before(points, at * lanes + lane, state, sensor),
       formula.square(item(point, sensor), state[sensor]),
     )
-    prove identical(earlier[at][lane], was) and identical(column[at][lane], item(point, sensor))
     prove identical(was + square, sum_before(points, at * lanes + lane, state, sensor + 1))
     prove if state[sensor].is_nan() { identical(was + square, was) }
   }
@@ -316,8 +309,6 @@ proof fn least_is_found(before: [Vector], after: [Vector], all: [F32], nearest: 
   prove every row, found in all { nearest <= found } by {
     prove identical(sum_at(before, after, row / lanes, row % lanes), found)
   }
-
-  prove nearest <= all[0]
 
   formula.least_is_unique(all, nearest)
 }

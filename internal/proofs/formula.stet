@@ -62,8 +62,6 @@ pub proof fn square_is_small(remembered: F32, value: F32) {
   require remembered.abs() <= 9000.0, value.is_nan() or value.abs() <= 9000.0
 
   claim is_length(square(remembered, value)) and square(remembered, value) <= 1e9
-
-  if not value.is_nan() { prove remembered.mul_add(1.0, -value).abs() <= 20_000.0 }
 }
 
 // However long a sum of small squares is, it stops growing once they're lost in its rounding.
@@ -88,8 +86,6 @@ proof fn small_is_lost(sum: F32, small: F32) {
   require 0.0 <= sum <= 1e30, 0.0 <= small <= 1e9
 
   claim sum + small <= 1e30
-
-  prove sum + small <= F32(1e30) + F32(1e9)
 }
 
 pub proof fn distance_is_length(point: [F32], values: [F32], sensor: Int) {
@@ -107,8 +103,6 @@ pub proof fn least_is_unique(all: [F32], found: F32) {
   require any each in all { identical(each, found) }
 
   claim identical(least(all), found)
-
-  least_is_one(all)
 }
 
 pub proof fn least_is_one(all: [F32]) {
@@ -128,14 +122,9 @@ pub proof fn far_has_no_weight(nearest: F32, sensor_count: Size) {
   claim identical(weight(F32.infinity(), nearest, sensor_count), 0.0)
 
   prove F32(sensor_count) >= 0.0
-  prove not identical(4.0 * (nearest + F32(sensor_count)), -0.0)
 
   slope = 1.0 / (4.0 * (nearest + F32(sensor_count)))
-  prove slope >= 0.0
-  prove identical(F32.infinity() - nearest, F32.infinity())
-  prove not ((F32.infinity() - nearest) * slope < F32.infinity())
   falling = 1.0 - (F32.infinity() - nearest) * slope
-  prove not (falling > 0.0)
   similarity = if falling > 0.0 { falling } else { 0.0 }
   zero_squared(similarity)
   zero_squared(similarity * similarity)
@@ -159,12 +148,4 @@ pub proof fn nearest_has_weight(nearest: F32, sensor_count: Size) {
   require is_length(nearest), sensor_count > 0
 
   claim weight(nearest, nearest, sensor_count) != 0.0
-
-  prove 1.0 <= F32(sensor_count) <= 1e18
-
-  slope = 1.0 / (4.0 * (nearest + F32(sensor_count)))
-  prove 0.0 <= slope <= 1.0
-  prove nearest - nearest == 0.0
-  prove (nearest - nearest) * slope == 0.0
-  prove 0.9 <= 1.0 - (nearest - nearest) * slope <= 1.1
 }

@@ -7,10 +7,6 @@ proof fn lane_is_compared(bank: Bank, lane: Int, sensors: [Sensor], reading: [F3
     bank.holds(lane, sensors.get(at))
 
   claim is_value_at(bank.compared(lane, vectors.item(reading, at)), sensors, reading, at)
-
-  prove identical(F32(F64.nan()), F32.nan())
-
-  cases at < sensors.size
 }
 
 proof fn bank_is_measured(

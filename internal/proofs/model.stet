@@ -75,11 +75,6 @@ internal proof fn state_is_tame(known: Model, reading: [F32], values: [F32]) {
   }
 
   prove every at in 0..known.sensors.size {
-    known.memory.points[0][at].abs() <= 9000.0
-      and (values[at].is_nan() or values[at].abs() <= 9000.0)
-  }
-
-  prove every at in 0..known.sensors.size {
     identical(
       formula.blend_at(known.memory.points, values, at, known.memory.sensor_count),
       formula.blend_at(known.memory.points, known.state(reading), at, known.memory.sensor_count),
