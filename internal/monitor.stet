@@ -37,6 +37,8 @@ pub fn Monitor.new(take model: Model, thresholds: Thresholds = Thresholds {}) ->
 
 // Takes the next reading. A value that's missing can be given as NaN.
 pub fn Monitor.observe(edit self, reading: [F32]) -> Verdict fails WrongReadingSize {
+  spec before = (old self).levels()
+
   claim fails == (reading.size != @model.sensors.size)
   claim if fails { identical(self, old self) }
   claim identical(@model, old @model)
@@ -47,6 +49,7 @@ pub fn Monitor.observe(edit self, reading: [F32]) -> Verdict fails WrongReadingS
   // A reading that's far from every remembered state is unfamiliar, and so never healthy.
   claim if succeeds and not @model.has_state_near(reading, 1e-5) { result.label == :unfamiliar }
 
+  // What came before has no part in the expected values.
   claim if succeeds {
     @model.are_expected(result.expected, reading, (old self).space())
   }
@@ -70,17 +73,14 @@ pub fn Monitor.observe(edit self, reading: [F32]) -> Verdict fails WrongReadingS
   claim if succeeds { result.label == :unfamiliar or result.label == @diagnosis() }
   claim if succeeds {
     every at, level in @levels() {
-      if result.label == :unfamiliar and identical(level, (old self).levels()[at]) {
-        true
-      } else {
-        is_weighed(
-          (old self).levels()[at],
+      (result.label == :unfamiliar and identical(level, before[at]))
+        or is_weighed(
+          before[at],
           level,
           at,
           @model.deviations(reading, result.expected),
           @thresholds(),
         )
-      }
     }
   }
 
@@ -149,10 +149,8 @@ fn Monitor.isolate_deviations(edit self, reading: [F32], take probe: Probe, expe
 
   largest = @model.gauges.deviations(reading, probe.values, expected, edit @deviations)
   prove every at, found in first { identical(@deviations[at], found) }
-
   if largest <= @evidence.thresholds.slack { return }
   worst = @deviations.find(largest) else panic("the largest deviation is some sensor's")
-
   if probe.values[worst].is_nan() { return }
   @model.memory.set_aside(worst, edit probe)
   without_worst = @model.predict(probe, edit @workspace)
@@ -196,20 +194,14 @@ pub spec fn is_weighed(
   deviations: [F64],
   thresholds: Thresholds,
 ) -> Bool {
-  is_own = is_furthest(deviations, sensor)
+  // Otherwise another sensor is set aside, and this one's deviation is found again without it.
+  is_as_given = is_furthest(deviations, sensor)
     or every found in deviations { found <= thresholds.slack }
+  full = F64(thresholds.persistence)
   0 <= sensor < deviations.size
     and after <= before + 1.0
-    and if is_own {
-      evidence.is_step(
-        before,
-        after,
-        deviations[sensor] - thresholds.slack,
-        F64(thresholds.persistence),
-      )
-    } else {
-      true
-    }
+    and (not is_as_given
+      or evidence.is_step(before, after, deviations[sensor] - thresholds.slack, full))
 }
 
 // A sensor with an empty level isn't accused, and one with a full level is.

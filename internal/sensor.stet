@@ -37,7 +37,7 @@ internal fn Sensor.new(low: F32, high: F32) -> Sensor {
   Sensor { low, high, spread, reach: range, unit: unit_for(spread) }
 }
 
-internal fn Sensor.range(self) -> F64 { F64(@high) - F64(@low) }
+fn Sensor.range(self) -> F64 { F64(@high) - F64(@low) }
 
 internal fn Sensor.is_in_range(self, value: F32) -> Bool { @low <= value <= @high }
 

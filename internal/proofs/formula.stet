@@ -1,3 +1,4 @@
+// Why the formula ignores a sensor's own value, and what both ways of blending need to know of it.
 part of formula
 
 // A sensor's own value has no part in its blend.
