@@ -8,6 +8,8 @@
   from it by more than that sensor's reach, which is a share of its healthy range.
 - **Do the defaults suit a real turbine?** SPEC.md gives no sizes, rates or data, so they were chosen
   on simulated machines.
+- **Should a `persistence` of 1 be allowed?** It lets a single odd reading raise an alarm, against
+  rule 5. It's allowed, as the caller has asked for just that.
 
 ## Rules that must always hold
 1. A sensor's own reading never influences its expected value, not even in the last bit.
@@ -25,7 +27,12 @@
 - An expected value is always within its sensor's healthy range.
 - A value that's NaN, or more than its reach outside the healthy range, is left out of the other
   sensors' comparisons.
-- At the very edge of a reach, rounding decides whether a reading is familiar.
+- Within a hundred-thousandth of a sensor's range from the edge of its reach, rounding decides
+  whether a reading is familiar.
+- When some sensor is beyond the slack, the others are judged with the furthest one set aside. So
+  sensors that take turns at being furthest off may go unreported while they're barely beyond it.
+- A reading that's only just inside the slack wears down earlier differences slowly, so one odd
+  reading can complete an alarm that those had nearly raised.
 - Any move in a sensor that never moved in the history is unfamiliar.
 - A spread is at least a thousandth of its sensor's healthy range.
 - Time is counted in readings, from 0. A fault's episode begins when the alarm is raised, which is
