@@ -1,14 +1,33 @@
 // A real history has a few rows that are unlike the rest, from a start, a stop or a trip. They're
 // remembered, and shouldn't change how the rest of the machine's life is judged.
+import random
 import ../demo/plant { Plant, Sensor }
 import ../turbine { Label, Model, Monitor, Options }
-import ./helpers { survey }
+import ./helpers { learned, survey }
 
 const options = Options { row_limit: 128, conditions: [0, 1] }
 
 fn label_after(known: Model, readings: [List<F32>]) -> Label? {
   var monitor = Monitor.new(known)
   readings.map(reading => monitor.observe(reading).label).last()
+}
+
+// Up to three ways of running, in which four or more sensors are one to five ranges from the usual.
+// Each may have many copies. A row with one wild sensor is an instrument's fault, so isn't healthy.
+fn rare_rows(edit rng: random.Rng) -> List<List<F32>> {
+  var rows = List<List<F32>>()
+  for healthy in survey(2, 1 + rng.below(3)) {
+    var row = copy healthy, moved = List.filled_by(healthy.size, at => at)
+    rng.shuffle(edit moved)
+    for at in moved[..4 + rng.below(9)] {
+      range = F64(learned.sensors[at].high - learned.sensors[at].low)
+      row[at] += F32(range * (1.0 + 4.0 * rng.float()) * if rng.chance(0.5) { 1.0 } else { -1.0 })
+    }
+
+    rows.append(List.filled(if rng.chance(0.3) { 1 + rng.below(200) } else { 1 }, row))
+  }
+
+  rows
 }
 
 test "a stopped machine in the history doesn't hide faults in a running one" {
@@ -21,4 +40,14 @@ test "a stopped machine in the history doesn't hide faults in a running one" {
 
   fouled = List.filled_by(20, _ => machine.read_at(120.0, 10.0, 0.03))
   expect label_after(known, fouled) == :wider_change
+}
+
+// They can still double, since rare rows widen the ranges that the first guess at them comes from.
+test "a few rare rows don't set the spreads" (seed: u32) {
+  set_time_limit(120s)
+  var rng = random.new(seed)
+  known = turbine.learn(survey(1, 600) + rare_rows(edit rng), options)
+  for at, sensor in known.sensors {
+    expect 0.5 <= sensor.spread / learned.sensors[at].spread <= 3.0
+  }
 }
