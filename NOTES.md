@@ -34,7 +34,9 @@
 - A reading that's only just inside the slack wears down earlier differences slowly, so one odd
   reading can complete an alarm that those had nearly raised.
 - Any move in a sensor that never moved in the history is unfamiliar.
-- A spread is at least a thousandth of its sensor's healthy range.
+- A spread is a root mean square that leaves out errors of more than 8 spreads, and counts a
+  remembered state once however often it was logged. So a stop or a trip doesn't set it, unless the
+  history has under about 64 rows for each. It's at least a thousandth of the healthy range.
 - Time is counted in readings, from 0. A fault's episode begins when the alarm is raised, which is
   later than the fault did, and ends when it clears.
 - While no state is within reach on all sensors but one, or the conditions are unfamiliar, alarms

@@ -6,13 +6,12 @@ import ./history { Extremes, HistoryError }
 import ./model { Model, Sampled }
 import ./selection
 import ./sensor { Sensor }
+import ./typical
 
 // The spreads are measured on about this many rows, which pins them to within a few percent.
 const sample_size = 4096
 
-// The sample is predicted in waves, so that few predictions are kept at once, and a wave is shared
-// among threads in batches.
-const wave_size = 512
+// The sample is shared among threads in batches of this many.
 const batch_size = 32
 
 pub type Share = F64 where 0.0 < it <= 1.0
@@ -101,7 +100,7 @@ pub fn learn(rows: [List<F32>], options: Options) -> Model {
 
   states = remember(rows, sensors, required, options.row_limit)
   var learned = model.new(sensors, states, options.conditions)
-  matched = learned.with_own_states(rows, sample)
+  matched = once_each(learned.with_own_states(rows, sample))
   learned.recalibrate(calibrate(learned, rows, matched, options.reach))
   learned.widen_condition_reach(rows, matched)
   learned
@@ -122,7 +121,7 @@ fn draft(
   first_rows: List<Size> = List.filled_by(required_count, row => row)
   states = remember(sample.map(row => rows[row]), sensors, first_rows, options.row_limit)
   known = model.new(sensors, states)
-  calibrate(known, rows, known.with_own_states(rows, sample), options.reach)
+  calibrate(known, rows, once_each(known.with_own_states(rows, sample)), options.reach)
 }
 
 fn extreme_rows(extremes: [Extremes]) -> List<Size> {
@@ -164,33 +163,37 @@ fn remember(
   selection.choose(rows, Gauges.new(sensors), required, limit).map(row => rows[row])
 }
 
+// Keeps one copy of each remembered state. A rare state may have been logged for hours on end, and
+// its copies would make its errors look typical.
+fn once_each(sample: [Sampled]) -> List<Sampled> {
+  var seen = Set<Size>()
+  sample.filter(((_, own_state)) => if own_state is some(state) { seen.add(state) } else { true })
+}
+
 // Measures how well each sensor is predicted. A row that's remembered isn't allowed to predict
 // itself, which would make the model look better than it'll be on new readings.
 fn calibrate(known: Model, rows: [List<F32>], sample: [Sampled], reach: Share) -> List<Sensor> {
   claim sensor.have_same_units(result, known.sensors)
   claim every each in result { each.has_reach_of(reach) }
 
-  var squares = List.filled(known.sensors.size, 0.0)
-  for wave in sample.chunks(wave_size) {
-    batches = parallel.map(wave.chunks(batch_size).list(), batch => {
-      var workspace = known.memory.workspace()
-      batch.map(((row, own_state)) => {
-        known.predict(
-          known.memory.probe(known.gauges.state_of(rows[row]), own_state),
-          edit workspace,
-        )
-      })
+  spreads = typical_errors(known, rows, sample)
+  List.filled_by(known.sensors.size, at => known.sensors[at].calibrated(spreads[at], reach))
+}
+
+// Returns each sensor's typical distance from its expected value, in a sample.
+fn typical_errors(known: Model, rows: [List<F32>], sample: [Sampled]) -> List<F64> {
+  batches = parallel.map(sample.chunks(batch_size).list(), batch => {
+    var workspace = known.memory.workspace()
+    batch.map(((row, own_state)) => {
+      known.predict(known.memory.probe(known.gauges.state_of(rows[row]), own_state), edit workspace)
     })
+  })
 
-    // The squares are added in one order, so that the sums don't depend on the batches.
-    for number, (row, _) in wave {
-      (values, expected) = (rows[row][..], batches[number / batch_size][number % batch_size][..])
-      for at, edit sum in squares { sum += (F64(values[at]) - F64(expected[at])).powi(2) }
-    }
-  }
-
-  List.filled_by(squares.size, at => {
-    known.sensors[at].calibrated((squares[at] / F64(sample.size)).sqrt(), reach)
+  parallel.filled_by(known.sensors.size, at => {
+    typical.size_of(List.filled_by(sample.size, number => {
+      expected = batches[number / batch_size][number % batch_size][at]
+      F64(rows[sample[number].0][at]) - F64(expected)
+    }))
   })
 }
 

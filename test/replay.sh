@@ -1,12 +1,12 @@
 #!/bin/sh
 # Runs the whole replay in an optimized build, with real vectors and threads. Its episodes and its
-# digest have to be those that were recorded when every row was still compared with every reading.
+# digest have to be those that were recorded from tests/plain.stet, which takes minutes to give them.
 set -e
 folder=$(mktemp -d)
 trap 'rm -rf "$folder"' EXIT
 stet build bench/replay.stet -o "$folder/replay"
 "$folder/replay" > "$folder/answers"
-if [ "$(cksum < "$folder/answers")" != "3303281943 12149" ]; then
+if [ "$(cksum < "$folder/answers")" != "3734313355 11830" ]; then
   echo "the replay's answers have changed, to these:"
   cat "$folder/answers"
   exit 1

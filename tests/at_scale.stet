@@ -74,7 +74,7 @@ fn main() {
     [0, 24, 1, 60, 40].flat_map(day => station.eventful_day(day).chunks(8).map(rows => rows[0]))
   report("turbine", history, Options { row_limit: 300, conditions: [0, 1] }, readings)
 
-  // These sizes are on either side of a wave, a sample, and each kind of stretch.
+  // These sizes are on either side of the default limit, a sample, and each kind of stretch.
   sizes: List<Size> = [500, 513, 4095, 4096, 4097, 8191, 8193, 20_000, 32_768, 32_769, 65_537]
   sensor_counts: List<Size> = [2, 5, 16, 17, 40]
   var rng = random.new(1)

@@ -131,20 +131,45 @@ fn Model.expected(self, state: [F32?], ignored_row: Size? = none) -> List<F32> {
   })
 }
 
-fn Model.calibrated(self, sample: [List<F32>], share: F64) -> List<Sensor> {
-  var squares = List.filled(@sensors.size, 0.0)
+// The root mean square, once nothing is left that's more than 8 times that.
+fn typical(take values: List<F64>) -> F64 {
+  loop {
+    var squares = 0.0
+    for value in values { squares += value * value }
+    root = (squares / F64(values.size)).sqrt()
+    if values.all(value => value.abs() <= 8.0 * root) { return root }
+    values = values.filter(value => value.abs() <= 8.0 * root)
+  }
+}
+
+// Leaves out the second and later copies of each remembered state.
+fn Model.thinned(self, sample: [List<F32>]) -> List<List<F32>> {
+  var kept = List<List<F32>>()
+  for row in sample {
+    if not (@states.has(row) and kept.has(row)) { kept.push(row) }
+  }
+
+  kept
+}
+
+fn Model.errors(self, sample: [List<F32>]) -> List<F64> {
+  var errors = @sensors.map(_ => List<F64>())
   for row in sample {
     state = List.filled_by(row.size, at => some(@sensors[at].scale(row[at])))
     for at, expected in @expected(state, @states.find(row)) {
-      squares[at] += (F64(row[at]) - F64(expected)).powi(2)
+      errors[at].push(F64(row[at]) - F64(expected))
     }
   }
 
-  List.filled_by(squares.size, at => {
+  errors.map(values => typical(values))
+}
+
+fn Model.calibrated(self, sample: [List<F32>], share: F64) -> List<Sensor> {
+  spreads = @errors(@thinned(sample))
+  List.filled_by(spreads.size, at => {
     range = @sensors[at].high - @sensors[at].low
-    spread = (squares[at] / F64(sample.size)).sqrt()
-    reach = min(max(share * range, 8.0 * spread), range)
-    Sensor { ..@sensors[at], spread: max(spread, 0.001 * range), reach }
+    reach = min(max(share * range, 8.0 * spreads[at]), range)
+    Sensor { ..@sensors[at], spread: max(spreads[at], 0.001 * range), reach }
   })
 }
 
