@@ -51,3 +51,9 @@ test "a few rare rows don't set the spreads" (seed: u32) {
     expect 0.5 <= sensor.spread / learned.sensors[at].spread <= 3.0
   }
 }
+
+test "one reading at idle doesn't make the loads above it familiar" {
+  var machine = Plant.new(2)
+  known = turbine.learn(survey(1, 600) + [machine.read_at(35.0, 12.0)], options)
+  expect label_after(known, List.filled_by(20, _ => machine.read_at(68.0, 10.0))) == :unfamiliar
+}
