@@ -57,3 +57,24 @@ test "one reading at idle doesn't make the loads above it familiar" {
   known = turbine.learn(survey(1, 600) + [machine.read_at(35.0, 12.0)], options)
   expect label_after(known, List.filled_by(20, _ => machine.read_at(68.0, 10.0))) == :unfamiliar
 }
+
+// The usual history has loads of 80 to 170 MW, in air of -5 to 25 degrees.
+test "conditions that are unlike any row's are unfamiliar, whatever rare rows there are" (
+  seed: u32,
+) {
+  set_time_limit(120s)
+  var rng = random.new(seed), machine = Plant.new(seed)
+  rare = List.filled_by(1 + rng.below(4), _ => {
+    machine.read_at(250.0 * rng.float(), 90.0 * rng.float() - 35.0)
+  })
+
+  history = survey(1, 600) + rare
+  known = turbine.learn(history, options)
+  expect rare.all(row => known.is_familiar(row))
+  for _ in 0..40 {
+    reading = machine.read_at(50.0 + 150.0 * rng.float(), 50.0 * rng.float() - 15.0)
+    is_unseen =
+      history.all(row => (row[0] - reading[0]).abs() > 12.0 or (row[1] - reading[1]).abs() > 6.0)
+    if is_unseen { expect not known.is_familiar(reading) }
+  }
+}
