@@ -37,6 +37,9 @@
 - A spread is a root mean square that leaves out errors of more than 8 spreads, and counts a
   remembered state once however often it was logged. So a stop or a trip doesn't set it, unless the
   history has under about 64 rows for each. It's at least a thousandth of the healthy range.
+- Conditions are familiar if they're within their ranges, and no farther from a remembered state's
+  than those of a sample of the history were. A state that stands alone, more than 3 typical gaps
+  from the rest, doesn't widen that. In a long history, the odd row that wasn't sampled is unfamiliar.
 - Time is counted in readings, from 0. A fault's episode begins when the alarm is raised, which is
   later than the fault did, and ends when it clears.
 - While no state is within reach on all sensors but one, or the conditions are unfamiliar, alarms

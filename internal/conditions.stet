@@ -47,26 +47,25 @@ pub fn Conditions.is_near(self, state: [F32], row: Size) -> Bool {
 }
 
 // Says whether some row's conditions are all within reach of this state's.
-pub simd fn Conditions.has_near(self, state: [F32], ignored_row: Size? = none) -> Bool {
+pub simd fn Conditions.has_near(self, state: [F32]) -> Bool {
   for block in 0..vectors.needed_for(@row_count) {
     gaps = @gaps(block, state)
-    var near = masks.bitmask_x16(lane => gaps[lane] <= @reach)
-    if ignored_row is some(row) and row / lanes == block { near &= ~(u16(1) << (row % lanes)) }
-    if near != 0 { return true }
+    if masks.bitmask_x16(lane => gaps[lane] <= @reach) != 0 { return true }
   }
 
   false
 }
 
-// Widens the reach just enough that this state is near a row other than `ignored_row`.
-pub fn Conditions.admit(edit self, state: [F32], ignored_row: Size?) {
-  if @has_near(state, ignored_row) { return }
-  var least = F32.infinity()
+// Returns the least reach that would put this state near a row other than `ignored_row`.
+pub simd fn Conditions.least_gap(self, state: [F32], ignored_row: Size?) -> F32 {
+  var least = vectors.all(F32.infinity())
   for block in 0..vectors.needed_for(@row_count) {
-    for lane, gap in @gaps(block, state) {
-      if block * lanes + lane != ignored_row { least = min(least, gap) }
-    }
+    var gaps = @gaps(block, state)
+    if ignored_row is some(row) and row / lanes == block { gaps[row % lanes] = F32.infinity() }
+    least = vectors.least_of(gaps, least)
   }
 
-  @reach = least
+  vectors.least(least)
 }
+
+pub fn Conditions.widen_reach(edit self, gap: F32) { @reach = max(@reach, gap) }

@@ -11,12 +11,18 @@ test "the reach is widened to the least gap, as the plain way finds it" (seed: u
 
   var known =
     Conditions.new(rows.size, List<Size>.filled_by(count, at => at), (row, at) => rows[row][at])
-  known.admit(values, none)
+  known.widen_reach(known.least_gap(values, none))
   expect known.reach == 0.0 and known.has_near(values)
-  expect known.has_near(values, ignored) == gaps.has(0.0)
-  known.admit(values, ignored)
-  expect known.reach == gaps.min() and known.has_near(values, ignored)
+  known.widen_reach(known.least_gap(values, ignored))
+  known.widen_reach(0.0)
+  expect known.reach == gaps.min()
   for at, gap in gaps {
     expect known.is_near(values, at + Int(at >= ignored)) == (gap == known.reach)
   }
+
+  var rest =
+    Conditions.new(others.size, List<Size>.filled_by(count, at => at), (row, at) => others[row][at])
+  expect rest.has_near(values) == gaps.has(0.0)
+  rest.widen_reach(known.reach)
+  expect rest.has_near(values)
 }

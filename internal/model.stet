@@ -7,7 +7,12 @@ import ./formula
 import ./gauges { Gauges }
 import ./memory { Memory, Probe, Reaches, Workspace }
 import ./sensor { Sensor }
+import ./typical
 import ./vectors
+
+// A state stands alone if its conditions are more than this many typical gaps from any other's. On
+// simulated years, 4 let in more false faults, and 2.5 made more healthy readings unfamiliar.
+const gaps_to_stand_alone = 3.0
 
 pub type Model {
   pub readonly sensors: List<Sensor>,
@@ -215,11 +220,18 @@ internal fn Model.recalibrate(edit self, take sensors: List<Sensor>) {
   @sensors = sensors
 }
 
-// Lets the conditions be as far from the memory as those of any row in a sample of the history are.
+// Lets the conditions be as far from the memory as those of the rows in a sample of the history
+// are. A remembered row is measured from the others, as a new reading would be. But it's familiar
+// anyway, so one that stands alone has no say: its gap would make all that's around it familiar.
 internal fn Model.widen_condition_reach(edit self, rows: [List<F32>], sample: [Sampled]) {
   if @conditions.is_empty() { return }
-  for (row, own_state) in sample {
-    @known_conditions.admit(@gauges.state_of(rows[row]), own_state)
+  gaps = sample.map(((row, own_state)) => {
+    @known_conditions.least_gap(@gauges.state_of(rows[row]), own_state)
+  })
+
+  lonely_gap = gaps_to_stand_alone * typical.size_of(gaps.map(gap => F64(gap)))
+  for at, (_, own_state) in sample {
+    if own_state is none or F64(gaps[at]) <= lonely_gap { @known_conditions.widen_reach(gaps[at]) }
   }
 }
 

@@ -217,8 +217,11 @@ pub fn learn(rows: [List<F32>], options: Options) -> Model {
   var model = remember(rows, sensors, required, options.row_limit)
   model.sensors = model.calibrated(sample, options.reach)
   model.conditions = options.conditions
-  for row in sample {
-    gap = model.condition_gap(row, model.states.find(row))
+  thinned = model.thinned(sample)
+  gaps = thinned.map(row => model.condition_gap(row, model.states.find(row)))
+  usual = typical(gaps.map(gap => F64(gap)))
+  for at, gap in gaps {
+    if model.states.has(thinned[at]) and F64(gap) > 3.0 * usual { continue }
     model.condition_reach = max(model.condition_reach, gap)
   }
 

@@ -58,7 +58,8 @@ test "one reading at idle doesn't make the loads above it familiar" {
   expect label_after(known, List.filled_by(20, _ => machine.read_at(68.0, 10.0))) == :unfamiliar
 }
 
-// The usual history has loads of 80 to 170 MW, in air of -5 to 25 degrees.
+// The usual history has loads of 80 to 170 MW, in air of -5 to 25 degrees. With so few states,
+// three typical gaps come to at most about 11 MW or 7 degrees.
 test "conditions that are unlike any row's are unfamiliar, whatever rare rows there are" (
   seed: u32,
 ) {
@@ -72,9 +73,9 @@ test "conditions that are unlike any row's are unfamiliar, whatever rare rows th
   known = turbine.learn(history, options)
   expect rare.all(row => known.is_familiar(row))
   for _ in 0..40 {
-    reading = machine.read_at(50.0 + 150.0 * rng.float(), 50.0 * rng.float() - 15.0)
+    reading = machine.read_at(50.0 + 150.0 * rng.float(), 70.0 * rng.float() - 25.0)
     is_unseen =
-      history.all(row => (row[0] - reading[0]).abs() > 12.0 or (row[1] - reading[1]).abs() > 6.0)
+      history.all(row => (row[0] - reading[0]).abs() > 12.0 or (row[1] - reading[1]).abs() > 8.0)
     if is_unseen { expect not known.is_familiar(reading) }
   }
 }
