@@ -1,0 +1,60 @@
+// Two probes often measure one thing that the other sensors say little about. Each then relies on
+// the other for its expected value, which is far less sure once the other is set aside.
+import random
+import ../turbine { Episode, Model, Monitor, Options }
+
+// Instruments with these noises, which all measure the same thing.
+fn probes(edit rng: random.Rng, noises: [F64], truth: F64) -> List<F32> {
+  noises.map(noise => F32(truth + noise * rng.normal()))
+}
+
+// Learns them from 0 to 1,000.
+fn learn_probes(edit rng: random.Rng, noises: [F64]) -> Model {
+  history = List.filled_by(500, at => probes(edit rng, noises, 2.0 * F64(at)))
+  turbine.learn(history, Options { row_limit: 200 })
+}
+
+// Returns the faults that are found while one of them is off, and the truth stays where it is.
+fn faults(
+  edit rng: random.Rng,
+  known: Model,
+  noises: [F64],
+  truth: F64,
+  faulty: Size,
+  offset: F64,
+) -> List<Episode> {
+  var monitor = Monitor.new(known)
+  for _ in 0..30 {
+    var reading = probes(edit rng, noises, truth)
+    reading[faulty] += F32(offset)
+    _ = monitor.observe(reading)
+  }
+
+  episodes = monitor.take_finished_episodes() + monitor.open_episodes()
+  episodes.filter(episode => episode.label != :unfamiliar)
+}
+
+test "a dead probe is named, though its twin relied on it" {
+  var rng = random.new(1)
+  (noises, faulty) = ([1.0, 1.0], each(0, 1))
+  known = learn_probes(edit rng, noises)
+  found = faults(edit rng, known, noises, 800.0, faulty, F64.nan())
+  expect found.map(episode => episode.label) == [:suspect_sensor(faulty)]
+}
+
+test "a coarse third probe settles which twin has drifted far" {
+  var rng = random.new(1)
+  (noises, faulty) = ([1.0, 1.0, 15.0], each(0, 1))
+  known = learn_probes(edit rng, noises)
+  found = faults(edit rng, known, noises, 300.0, faulty, 150.0)
+  expect found.map(episode => episode.label) == [:suspect_sensor(faulty)]
+}
+
+test "a healthy probe isn't named because its twin has drifted to the middle of the range" {
+  var rng = random.new(1)
+  (noises, faulty) = ([1.0, 1.0], each(0, 1))
+  known = learn_probes(edit rng, noises)
+  middle = F64(known.expected([F32.nan(), F32.nan()])[0])
+  found = faults(edit rng, known, noises, middle - 30.0, faulty, 30.0)
+  expect found.map(episode => (episode.label, episode.sensors)) == [(:wider_change, [0, 1])]
+}
