@@ -46,8 +46,11 @@
   neither build nor clear, and an open fault stays open. That includes while a condition's sensor is
   dead.
 - An unfamiliar episode begins with one reading, and ends after `persistence` familiar ones in a row.
-- Two sensors that are off at once are a wider change. So are two that disagree with no third to
-  settle it.
+- Two sensors that are off at once are a wider change.
+- A sensor that relies on the furthest one is allowed the wider spread that it has without it, if
+  that one is dead, or is still beyond the slack without this one.
+- Otherwise, if they're twins, they're a wider change. Sensors are twins if one's spread is over 3
+  times as wide without the other. So a drifting twin is named once a third sensor can settle it.
 - A slow change in the machine may be a suspect sensor until a second sensor shows it. A change of
   label ends one episode and begins another.
 - A wider change turns into a suspect sensor only after that sensor has been the only one alarmed for

@@ -3,13 +3,20 @@ import parallel
 import random
 import ./gauges { Gauges }
 import ./history { Extremes, HistoryError }
-import ./model { Model, Sampled }
+import ./model { Dependent, Model, Sampled }
 import ./selection
 import ./sensor { Sensor }
 import ./typical
 
 // The spreads are measured on about this many rows, which pins them to within a few percent.
 const sample_size = 4096
+
+// This many of them are predicted again without each sensor. Few will do, since they're compared
+// with their own errors.
+const small_sample_size = 128
+
+// A spread that widens by less than this without some sensor is taken not to depend on it.
+const least_widening = 1.25
 
 // The sample is shared among threads in batches of this many.
 const batch_size = 32
@@ -103,6 +110,7 @@ pub fn learn(rows: [List<F32>], options: Options) -> Model {
   matched = once_each(learned.with_own_states(rows, sample))
   learned.recalibrate(calibrate(learned, rows, matched, options.reach))
   learned.widen_condition_reach(rows, matched)
+  learned.dependents = find_dependents(learned, rows, matched)
   learned
 }
 
@@ -180,12 +188,37 @@ fn calibrate(known: Model, rows: [List<F32>], sample: [Sampled], reach: Share) -
   List.filled_by(known.sensors.size, at => known.sensors[at].calibrated(spreads[at], reach))
 }
 
+// Sets each sensor aside in turn, and finds which of the others are then much less well predicted.
+fn find_dependents(known: Model, rows: [List<F32>], sample: [Sampled]) -> List<List<Dependent>> {
+  few = sample.chunks(sample.size.ceil_div(small_sample_size)).map(part => part[part.size - 1])
+  usual = typical_errors(known, rows, few)
+  parallel.filled_by(known.sensors.size, aside => {
+    without = typical_errors(known, rows, few, Size(aside))
+    var dependents = List<Dependent>()
+    for at, each in known.sensors {
+      (wide, narrow) = (each.spread_for(without[at]), each.spread_for(usual[at]))
+      if wide > least_widening * narrow {
+        dependents.push(Dependent { sensor: at, widening: wide / narrow })
+      }
+    }
+
+    dependents
+  })
+}
+
 // Returns each sensor's typical distance from its expected value, in a sample.
-fn typical_errors(known: Model, rows: [List<F32>], sample: [Sampled]) -> List<F64> {
+fn typical_errors(
+  known: Model,
+  rows: [List<F32>],
+  sample: [Sampled],
+  aside: Size? = none,
+) -> List<F64> {
   batches = parallel.map(sample.chunks(batch_size).list(), batch => {
     var workspace = known.memory.workspace()
     batch.map(((row, own_state)) => {
-      known.predict(known.memory.probe(known.gauges.state_of(rows[row]), own_state), edit workspace)
+      var probe = known.memory.probe(known.gauges.state_of(rows[row]), own_state)
+      if aside is some(at) { known.memory.set_aside(at, edit probe) }
+      known.predict(probe, edit workspace)
     })
   })
 

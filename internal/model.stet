@@ -25,6 +25,8 @@ pub type Model {
   internal readonly memory: Memory,
   // Each sensor's reach, in the memory's units.
   reaches: Reaches,
+  // For each sensor, those that are predicted much less well without it.
+  internal dependents: List<List<Dependent>>,
 }
   // The states are within the sensors' ranges, and what's kept in other forms is never out of date.
   claim every state in @states { is_in_ranges(state, @sensors) }
@@ -48,6 +50,9 @@ pub spec fn Model.has_state_near(self, reading: [F32], margin: F64) -> Bool {
     every at, each in @sensors { each.are_within_reach(state[at], reading[at], margin) }
   }
 }
+
+// A sensor whose spread is `widening` times as wide when some other one is set aside.
+internal data Dependent { sensor: Size, widening: F64 }
 
 // How much of a reading is within reach of a single remembered state.
 internal type Resemblance = whole | all_but_one_sensor | less
@@ -82,7 +87,8 @@ pub fn new(
   known_conditions = Conditions.new(states.size, conditions, (row, at) => points[row][at])
   gauges = Gauges.new(sensors)
   reaches = Reaches.new(sensors.map(each => each.scaled_reach()))
-  Model { sensors, states, conditions, known_conditions, gauges, memory, reaches }
+  dependents = List.filled(sensors.size, List<Dependent>())
+  Model { sensors, states, conditions, known_conditions, gauges, memory, reaches, dependents }
 }
 
 // Returns what each sensor should read, going by all the other sensors.
@@ -200,6 +206,30 @@ internal fn Model.predict(self, probe: Probe, edit workspace: Workspace) -> List
   @gauges.unscale(edit expected)
   expected.truncate(@sensors.size)
   expected
+}
+
+internal fn Model.predict_without(
+  self,
+  aside: Size,
+  take probe: Probe,
+  edit workspace: Workspace,
+) -> List<F32> {
+  @memory.set_aside(aside, edit probe)
+  @predict(probe, edit workspace)
+}
+
+// How far off a sensor is when another is set aside, in the spreads that it has then.
+internal fn Model.deviation_without(
+  self,
+  aside: Size,
+  sensor: Size,
+  reading: [F32],
+  probe: Probe,
+  edit workspace: Workspace,
+) -> F64 {
+  expected = @predict_without(aside, probe, edit workspace)[sensor]
+  widening = @dependents[aside].first_where(each => each.sensor == sensor)?.widening else 1.0
+  (F64(reading[sensor]) - F64(expected)).abs() / @sensors[sensor].spread / widening
 }
 
 // A blend can't go beyond the memory, so a record heat wave would look like a changed machine. So

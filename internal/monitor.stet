@@ -2,8 +2,12 @@
 import ./episodes { Episode, Journal }
 import ./evidence { Evidence, Label, Thresholds }
 import ./memory { Probe, Workspace }
-import ./model { Model, WrongReadingSize }
+import ./model { Dependent, Model, WrongReadingSize }
 import ./vectors
+
+// A sensor is another's twin if its spread is over this many times as wide without that one. A
+// drift in either then puts both about as far off, so which is further says little.
+const twin_widening = 3.0
 
 pub type Monitor {
   pub readonly model: Model,
@@ -134,7 +138,7 @@ pub fn Monitor.open_episodes(self) -> List<Episode> { @journal.open() }
 // A drifting sensor is in every other sensor's comparison, and pulls their expected values off too.
 // So the one that's furthest off is set aside, and the others are judged without it. If it was the
 // only fault they then look normal, and if the machine has changed they don't.
-fn Monitor.isolate_deviations(edit self, reading: [F32], take probe: Probe, expected: [F32]) {
+fn Monitor.isolate_deviations(edit self, reading: [F32], probe: Probe, expected: [F32]) {
   proved require @model.is_probe_of(probe, reading), expected.size == reading.size
 
   spec first = (old @model).deviations(reading, expected)
@@ -149,12 +153,29 @@ fn Monitor.isolate_deviations(edit self, reading: [F32], take probe: Probe, expe
 
   largest = @model.gauges.deviations(reading, probe.values, expected, edit @deviations)
   prove every at, found in first { identical(@deviations[at], found) }
-  if largest <= @evidence.thresholds.slack { return }
+  slack = @evidence.thresholds.slack
+  if largest <= slack { return }
   worst = @deviations.find(largest) else panic("the largest deviation is some sensor's")
-  if probe.values[worst].is_nan() { return }
-  @model.memory.set_aside(worst, edit probe)
-  without_worst = @model.predict(probe, edit @workspace)
-  _ = @model.gauges.deviations(reading, probe.values, without_worst, edit @deviations)
+
+  // A value that's missing or far out of range is set aside already, and is wrong beyond doubt.
+  is_dead = probe.values[worst].is_nan()
+  if not is_dead {
+    without_worst = @model.predict_without(worst, probe, edit @workspace)
+    _ = @model.gauges.deviations(reading, probe.values, without_worst, edit @deviations)
+  }
+
+  // Less can be expected of a sensor that relied on the worst one. But it may be the one that's
+  // wrong, so it's only excused if the worst is still off without it. If not, twins share the
+  // blame.
+  for Dependent { sensor, widening } in @model.dependents[worst] {
+    is_excused =
+      is_dead or @model.deviation_without(sensor, worst, reading, probe, edit @workspace) > slack
+    if is_excused {
+      @deviations[sensor] /= widening
+    } else if widening > twin_widening {
+      @deviations[sensor] = largest
+    }
+  }
 
   // Its own expected value never depended on it, so it's as far off as it was.
   @deviations[worst] = largest

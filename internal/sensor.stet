@@ -42,13 +42,15 @@ fn Sensor.range(self) -> F64 { F64(@high) - F64(@low) }
 
 internal fn Sensor.is_in_range(self, value: F32) -> Bool { @low <= value <= @high }
 
+internal fn Sensor.spread_for(self, measured: F64) -> F64 { max(measured, least_spread * @range()) }
+
 // Takes in a spread that was measured. `reach` is a share of the healthy range.
 internal fn Sensor.calibrated(self, spread: F64, reach: F64) -> Sensor {
   claim result.has_reach_of(reach)
 
   Sensor {
     ..self,
-    spread: max(spread, least_spread * @range()),
+    spread: @spread_for(spread),
     reach: min(max(reach * @range(), spreads_in_reach * spread), @range()),
   }
 }

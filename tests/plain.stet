@@ -116,6 +116,8 @@ pub data Model {
   memory: List<List<F32>>,
   conditions: List<Size> = [],
   condition_reach: F32 = 0.0,
+  // For each sensor that's set aside, how many times as wide each sensor's spread is.
+  widenings: List<List<F64>> = [],
 }
 
 fn remember(rows: [List<F32>], sensors: [Sensor], required: [Size], limit: Size) -> Model {
@@ -152,10 +154,11 @@ fn Model.thinned(self, sample: [List<F32>]) -> List<List<F32>> {
   kept
 }
 
-fn Model.errors(self, sample: [List<F32>]) -> List<F64> {
+fn Model.errors(self, sample: [List<F32>], aside: Size? = none) -> List<F64> {
   var errors = @sensors.map(_ => List<F64>())
   for row in sample {
-    state = List.filled_by(row.size, at => some(@sensors[at].scale(row[at])))
+    var state = List.filled_by(row.size, at => some(@sensors[at].scale(row[at])))
+    if aside is some(at) { state[at] = none }
     for at, expected in @expected(state, @states.find(row)) {
       errors[at].push(F64(row[at]) - F64(expected))
     }
@@ -170,6 +173,19 @@ fn Model.calibrated(self, sample: [List<F32>], share: F64) -> List<Sensor> {
     range = @sensors[at].high - @sensors[at].low
     reach = min(max(share * range, 8.0 * spreads[at]), range)
     Sensor { ..@sensors[at], spread: max(spreads[at], 0.001 * range), reach }
+  })
+}
+
+fn Model.widenings_in(self, sample: [List<F32>]) -> List<List<F64>> {
+  few = sample.chunks((sample.size + 127) / 128).map(rows => rows[rows.size - 1])
+  usual = @errors(few)
+  List.filled_by(@sensors.size, aside => {
+    without = @errors(few, Size(aside))
+    List.filled_by(@sensors.size, at => {
+      least = 0.001 * (@sensors[at].high - @sensors[at].low)
+      (wide, narrow) = (max(without[at], least), max(usual[at], least))
+      if wide > 1.25 * narrow { wide / narrow } else { 1.0 }
+    })
   })
 }
 
@@ -218,6 +234,7 @@ pub fn learn(rows: [List<F32>], options: Options) -> Model {
   model.sensors = model.calibrated(sample, options.reach)
   model.conditions = options.conditions
   thinned = model.thinned(sample)
+  model.widenings = model.widenings_in(thinned)
   gaps = thinned.map(row => model.condition_gap(row, model.states.find(row)))
   usual = typical(gaps.map(gap => F64(gap)))
   for at, gap in gaps {
@@ -262,15 +279,25 @@ pub fn Monitor.new(take model: Model, thresholds: Thresholds) -> Monitor {
   Monitor { model, thresholds, levels, journal: Journal.new() }
 }
 
-fn Monitor.weigh(edit self, reading: [F32], take state: List<F32?>) {
+fn Monitor.weigh(edit self, reading: [F32], state: [F32?]) {
   var deviations = @model.deviations(reading, state), worst: Size = 0
   for at, deviation in deviations {
     if deviation > deviations[worst] { worst = at }
   }
 
   if deviations[worst] > @thresholds.slack {
-    state[worst] = none
-    deviations = @model.deviations(reading, state)
+    largest = deviations[worst]
+    deviations = @model.deviations_without(worst, reading, copy state)
+    for at, widening in @model.widenings[worst] {
+      if widening == 1.0 { continue }
+      remaining =
+        @model.deviations_without(at, reading, copy state)[worst] / @model.widenings[at][worst]
+      if remaining > @thresholds.slack {
+        deviations[at] /= widening
+      } else if widening > 3.0 {
+        deviations[at] = largest
+      }
+    }
   }
 
   full = F64(@thresholds.persistence)
@@ -294,6 +321,16 @@ fn Monitor.weigh(edit self, reading: [F32], take state: List<F32?>) {
 fn Model.deviations(self, reading: [F32], state: [F32?]) -> List<F64> {
   expected = @expected(state)
   List.filled_by(reading.size, at => @sensors[at].deviation(reading[at], expected[at]))
+}
+
+fn Model.deviations_without(
+  self,
+  aside: Size,
+  reading: [F32],
+  take state: List<F32?>,
+) -> List<F64> {
+  state[aside] = none
+  @deviations(reading, state)
 }
 
 pub fn Monitor.observe(edit self, reading: [F32]) -> (Label, List<F32>) {
