@@ -55,3 +55,10 @@ test "a deviation that's NaN counts as a difference, and doesn't silence its sen
     == [:healthy, :healthy]
   expect evidence.repeat([each(9.0, F64.nan()), 0.0, 0.0], 4).find(:suspect_sensor(0)) == 3
 }
+
+test "a sensor whose alarm comes on just as another's clears hasn't been alone for long" {
+  var evidence = fresh()
+  _ = evidence.repeat([9.0, 9.0, 0.0], 4) + evidence.repeat([9.0, 0.0, 0.0], 2)
+  expect evidence.repeat([0.0, 0.0, 9.0], 4).last() == :wider_change and evidence.alarmed == [2]
+  expect evidence.repeat([0.0, 0.0, 9.0], 4).find(:suspect_sensor(2)) == 3
+}
