@@ -1,3 +1,5 @@
+import random
+
 fn fresh() -> Evidence { Evidence.new(3, Thresholds { slack: 3.0, persistence: 4 }) }
 
 // Adds the same deviations several times, and returns the diagnosis after each.
@@ -61,4 +63,23 @@ test "a sensor whose alarm comes on just as another's clears hasn't been alone f
   _ = evidence.repeat([9.0, 9.0, 0.0], 4) + evidence.repeat([9.0, 0.0, 0.0], 2)
   expect evidence.repeat([0.0, 0.0, 9.0], 4).last() == :wider_change and evidence.alarmed == [2]
   expect evidence.repeat([0.0, 0.0, 9.0], 4).find(:suspect_sensor(2)) == 3
+}
+
+test "a wider change names a sensor once it has been alone for more than the persistence" (
+  seed: u32,
+) {
+  var evidence = fresh(), rng = random.new(seed), alarms = List<List<Size>>()
+  for _ in 0..100 {
+    deviations = List.filled_by(3, _ => if rng.chance(0.4) { 9.0 } else { 0.0 })
+    for _ in 0..1 + rng.below(6) {
+      was_wider = evidence.diagnosis == :wider_change
+      evidence.add(deviations)
+      alarms.push(evidence.alarmed)
+      if was_wider and evidence.alarmed is [sensor] {
+        is_long_alone = alarms.last_items(5).all(alarmed => alarmed == [sensor])
+        expect evidence.diagnosis
+          == if is_long_alone { :suspect_sensor(sensor) } else { :wider_change }
+      }
+    }
+  }
 }
