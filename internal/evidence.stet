@@ -23,7 +23,7 @@ pub type Evidence {
   // The sensors whose alarms are on, in order.
   pub readonly alarmed: List<Size> = [],
   pub readonly diagnosis: Label = :healthy,
-  // How many readings in a row have had exactly one alarm.
+  // For how many readings in a row the same alarm has been the only one.
   lone_readings: Int = 0,
 }
   claim @diagnosis != :unfamiliar
@@ -83,6 +83,7 @@ pub fn Evidence.add(edit self, deviations: [F64]) {
   full = F64(@thresholds.persistence)
   if accumulate(deviations, @thresholds.slack, full, @turning_levels, edit @levels) {
     @alarmed = turn_alarms(@levels, full, edit @turning_levels)
+    @lone_readings = 0
   }
 
   @lone_readings = if @alarmed.size == 1 { @lone_readings + 1 } else { 0 }

@@ -307,6 +307,7 @@ fn Monitor.weigh(edit self, reading: [F32], state: [F32?]) {
     if level == full or (level > 0.0 and @alarmed.has(at)) { alarmed.push(at) }
   }
 
+  if alarmed != @alarmed { @lone_readings = 0 }
   @lone_readings = if alarmed.size == 1 { @lone_readings + 1 } else { 0 }
   is_passing = @diagnosis == :wider_change and @lone_readings <= @thresholds.persistence
   @diagnosis = match alarmed {
