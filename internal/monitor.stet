@@ -128,6 +128,15 @@ pub fn Monitor.take_finished_episodes(edit self) -> List<Episode> {
     }
   }
 
+  // Asking for episodes, however often, has no effect on what's found later.
+  claim identical(@model, old @model) and @reading_count == old @reading_count
+  claim identical(@evidence, old @evidence) and identical(@space(), (old self).space())
+  claim identical(@journal.fault, old @journal.fault)
+  claim identical(@journal.unfamiliar, old @journal.unfamiliar)
+
+  // Each is handed over once, as it was.
+  claim identical(result, old @journal.finished) and @journal.finished.is_empty()
+
   @journal.take_finished()
 }
 
