@@ -214,3 +214,36 @@ test "weather just beyond the history is unfamiliar if it's known to be a condit
   expect aware.open_episodes().map(episode => episode.label) == [:unfamiliar]
   expect phases(edit aware, sweep(30, 0.03)) == [:healthy, :wider_change]
 }
+
+// The plain version gathers episodes with the real code, so this works them out from the labels.
+test "episodes begin and end where the labels say" (spells: Spells, persistence: u8) {
+  patience = 1 + persistence % 4
+  var monitor = Monitor.new(learned, Thresholds { persistence: u32(patience) })
+  var labels = List<Label>(), finished = List<Episode>()
+  for reading in spells.flat_map(((spell, count)) => readings_of(spell, 1 + count % 8)) {
+    labels.push(monitor.observe(reading).label)
+    finished.append(monitor.take_finished_episodes())
+  }
+
+  var stretches = List<(Int, Int)>()
+  for at, label in labels {
+    if label != :unfamiliar { continue }
+    if edit stretches.last() is some(last) and at - last.1 <= Int(patience) {
+      last.1 = at
+    } else {
+      stretches.push((at, at))
+    }
+  }
+
+  found = finished + monitor.open_episodes()
+  unfamiliar = found.filter(episode => episode.label == :unfamiliar)
+  expect unfamiliar.map(episode => (episode.first, episode.last)) == stretches
+  expect monitor.open_episodes().any(episode => episode.label == :unfamiliar)
+    == labels.last_items(patience).has(:unfamiliar)
+
+  // A fault isn't cut in two while its label stays the same.
+  for episode in found.filter(episode => episode.label != :unfamiliar) {
+    expect labels.get(episode.first - 1) != episode.label
+    expect labels.get(episode.last + 1) != episode.label
+  }
+}
