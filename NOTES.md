@@ -10,6 +10,17 @@
   on simulated machines.
 - **Should a `persistence` of 1 be allowed?** It lets a single odd reading raise an alarm, against
   rule 5. It's allowed, as the caller has asked for just that.
+- **What should be said of two probes that disagree, when little else can settle it?** No label means
+  "one of these two". Twins are a wider change, which can't blame the wrong one, but bends rule 6.
+  For a pair that's less closely tied the furthest is named. At a drift of about 4 spreads, that was
+  the healthy one in up to 16% of simulated readings, and in almost none from 8 spreads.
+- **Should learning refuse or drop an instrument's glitches?** It takes every row as healthy, and has
+  to remember the extremes, so spikes get into the expected values. With spikes in 0.2% of a year's
+  rows, 7% of the next year's readings were false faults, against 0.1%. The caller has to clean them.
+- **Should a sensor that's only off now and then be reported?** It isn't, unless it's off nearly half
+  of the time. A loose wire that was 25 spreads off in 30% of readings was always labeled healthy.
+- **Should watching go on with two dead sensors, or a dead condition?** Every reading is then
+  unfamiliar, and no fault is found or sensor accused until they're mended.
 
 ## Rules that must always hold
 1. A sensor's own reading never influences its expected value, not even in the last bit.
