@@ -17,6 +17,9 @@
 - **Should learning refuse or drop an instrument's glitches?** It takes every row as healthy, and has
   to remember the extremes, so spikes get into the expected values. With spikes in 0.2% of a year's
   rows, 7% of the next year's readings were false faults, against 0.1%. The caller has to clean them.
+- **Should spreads differ with the way of running?** Each sensor has one. If the machine is stopped,
+  with quiet sensors, for 90% of the history, they're too narrow, and 15 to 33% of a running year's
+  readings were false faults. At 70% it was under 1%. The caller has to thin such rows.
 - **Should a sensor that's only off now and then be reported?** It isn't, unless it's off nearly half
   of the time. A loose wire that was 25 spreads off in 30% of readings was always labeled healthy.
 - **Should watching go on with two dead sensors, or a dead condition?** Every reading is then
