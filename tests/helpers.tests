@@ -1,6 +1,6 @@
 import random
 import ../demo/plant { Plant }
-import ../turbine { Options }
+import ../turbine { Episode, Model, Monitor, Options }
 
 // Readings from all over the plant's range of load and weather.
 pub fn survey(seed: Int, count: Size) -> List<List<F32>> {
@@ -10,4 +10,12 @@ pub fn survey(seed: Int, count: Size) -> List<List<F32>> {
 
 pub const learned = turbine.learn(survey(1, 600), Options { row_limit: 128 }) catch e {
   panic("{e}")
+}
+
+// The fault episodes that a new monitor finds in some readings.
+pub fn faults_of(known: Model, readings: [List<F32>]) -> List<Episode> {
+  var monitor = Monitor.new(known)
+  for reading in readings { _ = monitor.observe(reading) }
+  episodes = monitor.take_finished_episodes() + monitor.open_episodes()
+  episodes.filter(episode => episode.label != :unfamiliar)
 }

@@ -1,0 +1,60 @@
+// A thermocouple with a loose wire is far off now and then, and right in between.
+import random
+import ../turbine { Episode, Model, Monitor }
+import ./helpers { faults_of }
+import ./peaker
+
+fn learn_running() -> Model {
+  var rng = random.new(1)
+  turbine.learn(peaker.running.rows(edit rng, 2500), peaker.options)
+}
+
+const steady: List<F32> = [120.0, 15.0, 515.0, 515.0, 515.0, 515.0, 515.0, 515.0]
+
+// Sensor 4 reads `value` in reading 0, and again after every `step` as far as `last`.
+fn loose(value: F32, step: Int, last: Int) -> List<List<F32>> {
+  var readings = List.filled(1100, steady)
+  for at in 0..=last / step { readings[at * step][4] = value }
+  readings
+}
+
+fn suspect(first: Int, last: Int) -> Episode {
+  Episode { label: :suspect_sensor(4), first, last, sensors: [4] }
+}
+
+test "a sensor that's far off in every fourth reading is named, until it's mended" {
+  known = learn_running()
+  readings = loose(each(495.0, 535.0), 4, 996)
+  expect faults_of(known, readings) == [suspect(44, 1007)]
+
+  var monitor = Monitor.new(known)
+  for at, reading in readings {
+    expect monitor.observe(reading).label
+      == if 44 <= at <= 1007 { :suspect_sensor(4) } else { :healthy }
+  }
+}
+
+test "far-off readings add up, unless there are `persistence` others between them" {
+  known = learn_running()
+  expect faults_of(known, loose(495.0, 12, 996)) == [suspect(132, 1007)]
+  expect faults_of(known, loose(495.0, 13, 988)) == []
+}
+
+test "fewer than `persistence` far-off readings accuse nothing" {
+  expect faults_of(learn_running(), loose(495.0, 4, 40)) == []
+}
+
+test "a sensor that's about 5 spreads off in every fourth reading isn't accused" {
+  expect faults_of(learn_running(), loose(505.0, 4, 996)) == []
+}
+
+test "a sensor that's missing from every fourth reading is named, and those are unfamiliar" {
+  known = learn_running()
+  readings = loose(F32.nan(), 4, 996)
+  expect faults_of(known, readings) == [suspect(44, 1007)]
+
+  var monitor = Monitor.new(known)
+  for reading in readings {
+    expect (monitor.observe(reading).label == :unfamiliar) == reading[4].is_nan()
+  }
+}

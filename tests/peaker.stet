@@ -1,0 +1,19 @@
+// A made-up peaking turbine, with sensors for load, air and six thermocouples.
+import random
+import ../turbine { Options }
+
+pub const options = Options { conditions: [0, 1] }
+
+// A way of running. Each thermocouple reads `heat` + load + air, give or take `noise`.
+pub data Duty { least_load: F64, most_load: F64, heat: F64 = 380.0, noise: F64 }
+
+pub const running = Duty { least_load: 80.0, most_load: 170.0, noise: 3.0 }
+
+pub fn Duty.rows(self, edit rng: random.Rng, count: Size) -> List<List<F32>> {
+  List.filled_by(count, _ => {
+    load = @least_load + (@most_load - @least_load) * rng.float()
+    air = 30.0 * rng.float()
+    exhaust = List.filled_by(6, _ => F32(@heat + load + air + @noise * (2.0 * rng.float() - 1.0)))
+    [F32(load), F32(air)] + exhaust
+  })
+}
