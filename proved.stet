@@ -70,6 +70,32 @@ pub fn lasting_difference(
   verdicts
 }
 
+// A sensor that's far off in `persistence` readings, with never `persistence` others in a row
+// between them or since, is reported, whatever came before them and whatever the others hold.
+pub fn recurring_difference(
+  edit watcher: Monitor,
+  readings: [List<F32>],
+  sensor: Size,
+) -> List<Verdict> {
+  spec start = old watcher
+  spec persistence = (old watcher).thresholds().persistence
+
+  claim if succeeds { result.size == readings.size }
+  claim if succeeds and far_run(start, readings, result, sensor).count >= persistence {
+    watcher.open_fault() is some(fault)
+      and (fault.label == :suspect_sensor(sensor) or fault.label == :wider_change)
+  }
+
+  var verdicts = List<Verdict>()
+  for count, reading in readings {
+    invariant verdicts.size == count and is_same_watch(watcher, start)
+
+    verdicts.push(watcher.observe(reading))
+  }
+
+  verdicts
+}
+
 // A settled monitor accuses nothing until `persistence` readings have had some sensor beyond the
 // slack, however far beyond it they were.
 pub fn few_odd_readings(edit watcher: Monitor, readings: [List<F32>]) -> List<Verdict> {
@@ -172,6 +198,30 @@ pub spec fn stands_out(watcher: Monitor, reading: [F32], verdict: Verdict, senso
   verdict.label != :unfamiliar
     and is_furthest(deviations, sensor)
     and deviations[sensor] - watcher.thresholds().slack >= 1.0
+}
+
+// A missing or dead value is infinitely far from what was expected, so it's far off too.
+pub spec fn is_far_off(watcher: Monitor, reading: [F32], verdict: Verdict, sensor: Int) -> Bool {
+  deviations = watcher.model.deviations(reading, verdict.expected)
+  is_furthest(deviations, sensor) and deviations[sensor] - watcher.thresholds().slack >= 5.0
+}
+
+// How many far-off readings a sensor has had lately, and how many others since the last.
+pub spec data Run { count: Int, others: Int }
+
+// Goes through the readings that have a verdict. `persistence` others in a row end a run.
+pub spec fn far_run(watcher: Monitor, readings: [List<F32>], verdicts: [Verdict], sensor: Int) -> Run {
+  require verdicts.size <= readings.size
+
+  claim result.count >= 0 and result.others >= 0
+
+  last = verdicts.last() else return Run { count: 0, others: 0 }
+  reading = readings[verdicts.size - 1]
+  run = far_run(watcher, readings, verdicts[..verdicts.size - 1], sensor)
+  if not watcher.model.can_judge(reading) { return run }
+  if is_far_off(watcher, reading, last, sensor) { return Run { count: run.count + 1, others: 0 } }
+  others = run.others + 1
+  Run { count: if others < watcher.thresholds().persistence { run.count } else { 0 }, others }
 }
 
 pub spec fn is_calm(watcher: Monitor, reading: [F32], verdict: Verdict) -> Bool {

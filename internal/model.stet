@@ -142,6 +142,12 @@ pub fn Model.is_familiar(self, reading: [F32]) -> Bool fails WrongReadingSize {
   @resemblance(reading, @probe(reading)) == :whole
 }
 
+// Says that a reading's conditions are familiar, and that some state is within reach of it on all
+// sensors but one. Alarms neither build nor clear in any other.
+pub spec fn Model.can_judge(self, reading: [F32]) -> Bool {
+  reading.size == @sensors.size and @resemblance(reading, @probe_of(reading)) != :less
+}
+
 internal fn Model.resemblance(self, reading: [F32], probe: Probe) -> Resemblance {
   proved require @is_probe_of(probe, reading)
 

@@ -1,7 +1,8 @@
 // A thermocouple with a loose wire is far off now and then, and right in between.
 import random
-import ../turbine { Episode, Model, Monitor }
-import ./helpers { faults_of }
+import ../demo/plant
+import ../turbine { Episode, Model, Monitor, Thresholds }
+import ./helpers { faults_of, learned }
 import ./peaker
 
 fn learn_running() -> Model {
@@ -57,4 +58,26 @@ test "a sensor that's missing from every fourth reading is named, and those are 
   for reading in readings {
     expect (monitor.observe(reading).label == :unfamiliar) == reading[4].is_nan()
   }
+}
+
+test "any sensor that keeps going far off is named, however its bad readings are spaced" (
+  seed: u32,
+) {
+  var rng = random.new(seed)
+  (faulty, persistence) = (rng.below(12), 1 + rng.below(8))
+  var monitor = Monitor.new(learned, Thresholds { persistence: u32(persistence) })
+  healthy = plant.Sensor.all.map(kind => F32(plant.true_value(kind, 120.0, 10.0)))
+  for count in 1..=2 * persistence {
+    var reading = copy healthy
+    spreads = [12.0, -12.0, 1e9, F64.nan()][rng.below(4)]
+    reading[faulty] += F32(spreads * learned.sensors[faulty].spread)
+    for each_reading in [reading] + List.filled(rng.below(persistence), healthy) {
+      _ = monitor.observe(each_reading)
+      open = monitor.open_episodes().map(episode => episode.label)
+      expect open.has(:suspect_sensor(faulty)) == (count >= persistence)
+    }
+  }
+
+  for _ in 0..persistence { _ = monitor.observe(healthy) }
+  expect monitor.open_episodes() == []
 }
