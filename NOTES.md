@@ -20,8 +20,6 @@
 - **Should spreads differ with the way of running?** Each sensor has one. If the machine is stopped,
   with quiet sensors, for 90% of the history, they're too narrow, and 15 to 33% of a running year's
   readings were false faults. At 70% it was under 1%. The caller has to thin such rows.
-- **Should a sensor that's only off now and then be reported?** It isn't, unless it's off nearly half
-  of the time. A loose wire that was 25 spreads off in 30% of readings was always labeled healthy.
 - **Should watching go on with two dead sensors, or a dead condition?** Every reading is then
   unfamiliar, and no fault is found or sensor accused until they're mended.
 
@@ -34,6 +32,8 @@
 6. One drifting instrument is named, and isn't taken for a change in the machine.
 7. Every reading that isn't healthy is part of an episode with its label.
 8. The answers are the same to the last bit, whichever rows are skipped and however many cores run.
+9. A sensor that's far off in `persistence` readings, with never `persistence` other readings in a
+   row between them, is reported.
 
 ## Other rules
 - A row limit that's too small for the rows with the extremes is refused, with the number needed.
@@ -57,8 +57,9 @@
 - Time is counted in readings, from 0. A fault's episode begins when the alarm is raised, which is
   later than the fault did, and ends when it clears.
 - While no state is within reach on all sensors but one, or the conditions are unfamiliar, alarms
-  neither build nor clear, and an open fault stays open. That includes while a condition's sensor is
-  dead.
+  neither build nor clear by either rule, and an open fault stays open. That includes while a
+  condition's sensor is dead.
+- A sensor that's alarmed by its sum, by its far-off readings or by both has one alarm.
 - An unfamiliar episode begins with one reading, and ends after `persistence` familiar ones in a row.
 - Two sensors that are off at once are a wider change.
 - A sensor that relies on the furthest one is allowed the wider spread that it has without it, if

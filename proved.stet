@@ -1,7 +1,7 @@
 // Laws about several calls. Each function makes the calls as a caller would, and its claims say
 // what comes of that. Nothing calls them, and `stet prove` proves them.
 import ./internal/model
-import ./internal/monitor { Monitor, Verdict, is_furthest }
+import ./internal/monitor { Monitor, Verdict, is_furthest, tallies }
 
 // Two readings that differ only in one sensor get the same bits as its expected value, one from the
 // model and one from a monitor with any past. With five sensors or more, rows may be skipped, and
@@ -71,12 +71,13 @@ pub fn lasting_difference(
 }
 
 // A sensor that's far off in `persistence` readings, with never `persistence` others in a row
-// between them or since, is reported, whatever came before them and whatever the others hold.
+// between them or since, is reported, whatever came before them and whatever the others hold. A
+// reading that can't be judged is skipped, and has no verdict here.
 pub fn recurring_difference(
   edit watcher: Monitor,
   readings: [List<F32>],
   sensor: Size,
-) -> List<Verdict> {
+) -> List<Verdict?> {
   spec start = old watcher
   spec persistence = (old watcher).thresholds().persistence
 
@@ -86,13 +87,18 @@ pub fn recurring_difference(
       and (fault.label == :suspect_sensor(sensor) or fault.label == :wider_change)
   }
 
-  var verdicts = List<Verdict>()
+  var verdicts = List<Verdict?>()
   for count, reading in readings {
     invariant verdicts.size == count and is_same_watch(watcher, start)
+    invariant has_counted(watcher, sensor, far_run(start, readings, verdicts, sensor))
 
-    verdicts.push(watcher.observe(reading))
+    spec earlier = verdicts
+    verdict = watcher.observe(reading)
+    verdicts.push(if model.can_judge(watcher.model, reading) { some(verdict) } else { none })
+    prove identical(verdicts[..count], earlier)
   }
 
+  proof monitor.diagnosis_follows_levels(watcher)
   verdicts
 }
 
@@ -118,6 +124,10 @@ pub fn few_odd_readings(edit watcher: Monitor, readings: [List<F32>]) -> List<Ve
         and every verdict in verdicts { verdict.label == :healthy or verdict.label == :unfamiliar }
     }
 
+    invariant if start.is_settled() and odd_count(start, readings, verdicts) < persistence {
+      every tally in tallies(watcher) { tally.count <= odd_count(start, readings, verdicts) }
+    }
+
     spec (before, earlier) = (watcher, verdicts)
     verdicts.push(watcher.observe(reading))
     prove identical(verdicts[..count], earlier)
@@ -131,6 +141,11 @@ pub fn few_odd_readings(edit watcher: Monitor, readings: [List<F32>]) -> List<Ve
       prove every at, level in watcher.levels() { level <= F64(now) } by {
         prove before.levels()[at] <= F64(was)
         prove before.levels()[at] + 1.0 <= F64(was) + 1.0
+        prove if now == was { deviations[at] - slack <= 0.0 }
+      }
+
+      prove every at, tally in tallies(watcher) { tally.count <= now } by {
+        prove tallies(before)[at].count <= was
         prove if now == was { deviations[at] - slack <= 0.0 }
       }
 
@@ -164,6 +179,10 @@ pub fn recovery(edit watcher: Monitor, readings: [List<F32>]) -> List<Verdict> {
     invariant verdicts.size == count and is_same_watch(watcher, start)
     invariant if every at, verdict in verdicts { is_calm(start, readings[at], verdict) } {
       (every level in watcher.levels() { level <= F64(max(persistence - count, 0)) })
+        and (every tally in tallies(watcher) {
+          tally.readings_left <= max(persistence - count, 0)
+            and (count < persistence or tally.count == 0)
+        })
         and (count == 0 or verdicts[count - 1].label == watcher.diagnosis())
     }
 
@@ -209,16 +228,21 @@ pub spec fn is_far_off(watcher: Monitor, reading: [F32], verdict: Verdict, senso
 // How many far-off readings a sensor has had lately, and how many others since the last.
 pub spec data Run { count: Int, others: Int }
 
-// Goes through the readings that have a verdict. `persistence` others in a row end a run.
-pub spec fn far_run(watcher: Monitor, readings: [List<F32>], verdicts: [Verdict], sensor: Int) -> Run {
+// `persistence` other readings in a row end a run.
+pub spec fn far_run(
+  watcher: Monitor,
+  readings: [List<F32>],
+  verdicts: [Verdict?],
+  sensor: Int,
+) -> Run {
   require verdicts.size <= readings.size
 
   claim result.count >= 0 and result.others >= 0
 
-  last = verdicts.last() else return Run { count: 0, others: 0 }
+  if verdicts.is_empty() { return Run { count: 0, others: 0 } }
   reading = readings[verdicts.size - 1]
   run = far_run(watcher, readings, verdicts[..verdicts.size - 1], sensor)
-  if not watcher.model.can_judge(reading) { return run }
+  last = verdicts[verdicts.size - 1] else return run
   if is_far_off(watcher, reading, last, sensor) { return Run { count: run.count + 1, others: 0 } }
   others = run.others + 1
   Run { count: if others < watcher.thresholds().persistence { run.count } else { 0 }, others }
@@ -241,6 +265,15 @@ pub spec fn odd_count(watcher: Monitor, readings: [List<F32>], verdicts: [Verdic
   deviations = watcher.model.deviations(readings[verdicts.size - 1], last.expected)
   is_ordinary = every found in deviations { found <= watcher.thresholds().slack }
   odd_count(watcher, readings, verdicts[..verdicts.size - 1]) + if is_ordinary { 0 } else { 1 }
+}
+
+// The tally may be ahead of the run, as a sensor can be far off without being the furthest.
+spec fn has_counted(watcher: Monitor, sensor: Int, run: Run) -> Bool {
+  persistence = watcher.thresholds().persistence
+  run.count == 0
+    or (tallies(watcher).get(sensor) is some(tally)
+      and tally.count >= min(run.count, persistence)
+      and tally.readings_left >= persistence - run.others)
 }
 
 spec fn is_same_watch(watcher: Monitor, start: Monitor) -> Bool {

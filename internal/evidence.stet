@@ -1,6 +1,9 @@
 // Accumulates each sensor's differences from its expected value, and says what they add up to.
 import ./vectors { limited }
 
+// A sensor is far off in a reading if it's this many spreads or more beyond the slack.
+const far_excess = 5.0
+
 pub type Label = healthy | suspect_sensor(Size) | wider_change | unfamiliar
 
 pub type Slack = F64 where 0.0 <= it < F64.infinity()
@@ -13,6 +16,14 @@ pub data Thresholds {
   persistence: Persistence = 12,
 }
 
+// A sensor's far-off readings, as from a loose wire, whose good ones would keep its level down.
+pub data Tally {
+  // This stops at the persistence, and the sensor is alarmed while it's there.
+  count: u32 = 0,
+  // How many more readings in a row that aren't far off will put the count back to 0.
+  readings_left: u32 = 0,
+}
+
 pub type Evidence {
   pub readonly thresholds: Thresholds,
   // A cumulative sum of each sensor's differences beyond the slack. A reading moves it by at most
@@ -20,7 +31,8 @@ pub type Evidence {
   pub readonly levels: List<F64>,
   // The level at which each alarm will turn. It's on from when its level is full until it's empty.
   turning_levels: List<F64>,
-  // The sensors whose alarms are on, in order.
+  pub readonly tallies: List<Tally>,
+  // The sensors that are alarmed by their level, their tally or both, in order.
   pub readonly alarmed: List<Size> = [],
   pub readonly diagnosis: Label = :healthy,
   // For how many readings in a row the same alarm has been the only one.
@@ -30,9 +42,16 @@ pub type Evidence {
   claim (@diagnosis == :healthy) == @alarmed.is_empty()
   claim if @diagnosis is :suspect_sensor(sensor) { @alarmed == [sensor] }
   claim @turning_levels.size == @levels.size and every sensor in @alarmed { sensor < @levels.size }
+  claim @tallies.size == @levels.size
+  claim every tally in @tallies { tally.readings_left <= @thresholds.persistence }
+  claim every at in 0..@levels.size {
+    @alarmed.has(at)
+      == (@turning_levels[at] == 0.0 or @tallies[at].count >= @thresholds.persistence)
+  }
+
   claim every at, level in @levels {
-    if @alarmed.has(at) {
-      @turning_levels[at] == 0.0 and 0.0 < level <= F64(@thresholds.persistence)
+    if @turning_levels[at] == 0.0 {
+      0.0 < level <= F64(@thresholds.persistence)
     } else {
       @turning_levels[at] == F64(@thresholds.persistence)
         and 0.0 <= level < F64(@thresholds.persistence)
@@ -48,12 +67,25 @@ pub spec fn is_step(before: F64, after: F64, excess: F64, full: F64) -> Bool {
     and (if excess <= -1.0 { after <= before + -1.0 or after == 0.0 })
 }
 
+// Says what one reading does to a tally.
+pub spec fn is_counted(before: Tally, after: Tally, is_far_off: Bool, persistence: Int) -> Bool {
+  if is_far_off {
+    after.count == min(before.count + 1, persistence) and after.readings_left == persistence
+  } else if before.readings_left > 1 {
+    after.count == before.count and after.readings_left == before.readings_left - 1
+  } else {
+    after.count == 0 and after.readings_left == 0
+  }
+}
+
 pub fn Evidence.new(sensor_count: Size, thresholds: Thresholds) -> Evidence {
   claim result.levels.size == sensor_count and every level in result.levels { level == 0.0 }
+  claim every tally in result.tallies { tally.count == 0 }
   claim identical(result.thresholds, thresholds) and result.diagnosis == :healthy
 
   turning_levels = List.filled(sensor_count, F64(thresholds.persistence))
-  Evidence { thresholds, levels: List.filled(sensor_count, 0.0), turning_levels }
+  tallies = List.filled(sensor_count, Tally {})
+  Evidence { thresholds, levels: List.filled(sensor_count, 0.0), turning_levels, tallies }
 }
 
 // Takes how far each sensor was from its expected value, in spreads and without a sign.
@@ -69,21 +101,38 @@ pub fn Evidence.add(edit self, deviations: [F64]) {
     )
   }
 
-  // An alarm is raised only by a full level, and cleared only by an empty one.
+  claim every at, tally in @tallies {
+    is_counted(
+      (old @tallies)[at],
+      tally,
+      not (deviations[at] - @thresholds.slack < 5.0),
+      @thresholds.persistence,
+    )
+  }
+
+  // A level raises an alarm only when it's full, and clears it only when it's empty.
   claim every at, level in @levels {
-    @alarmed.has(at)
-      == if (old @alarmed).has(at) { level > 0.0 } else { level == F64(@thresholds.persistence) }
+    (@turning_levels[at] == 0.0)
+      == if (old @turning_levels)[at] == 0.0 {
+        level > 0.0
+      } else {
+        level == F64(@thresholds.persistence)
+      }
   }
 
   claim if old @diagnosis == :healthy
-      and every level in @levels { level < F64(@thresholds.persistence) } {
+      and (every level in @levels { level < F64(@thresholds.persistence) })
+      and (every tally in @tallies { tally.count < @thresholds.persistence }) {
     @diagnosis == :healthy
   }
 
   full = F64(@thresholds.persistence)
-  if accumulate(deviations, @thresholds.slack, full, @turning_levels, edit @levels) {
-    @alarmed = turn_alarms(@levels, full, edit @turning_levels)
-    @lone_readings = 0
+  has_level_turned = accumulate(deviations, @thresholds.slack, full, @turning_levels, edit @levels)
+  has_tally_turned = count_far_off(deviations, @thresholds, edit @tallies)
+  if has_level_turned or has_tally_turned {
+    alarmed = turn_alarms(@levels, @tallies, @thresholds.persistence, edit @turning_levels)
+    if alarmed != @alarmed { @lone_readings = 0 }
+    @alarmed = alarmed
   }
 
   @lone_readings = if @alarmed.size == 1 { @lone_readings + 1 } else { 0 }
@@ -97,11 +146,17 @@ pub fn Evidence.add(edit self, deviations: [F64]) {
   }
 }
 
-// Turns each alarm whose level has reached its turning level, and lists those that are then on.
-fn turn_alarms(levels: [F64], full: F64, edit turning_levels: [F64]) -> List<Size> {
+// Turns each alarm whose level has reached its turning level, and lists the sensors that are then
+// alarmed for either reason.
+fn turn_alarms(
+  levels: [F64],
+  tallies: [Tally],
+  persistence: u32,
+  edit turning_levels: [F64],
+) -> List<Size> {
   claim every at, turning in turning_levels {
-    identical(turning, turned((old turning_levels)[at], levels[at], full))
-      and result.has(at) == (turning == 0.0)
+    identical(turning, turned((old turning_levels)[at], levels[at], F64(persistence)))
+      and result.has(at) == (turning == 0.0 or tallies[at].count >= persistence)
   }
 
   claim every sensor in result { sensor < turning_levels.size }
@@ -110,8 +165,8 @@ fn turn_alarms(levels: [F64], full: F64, edit turning_levels: [F64]) -> List<Siz
   for at, edit turning in turning_levels {
     invariant every sensor in alarmed { sensor < at }
 
-    turning = turned(turning, levels[at], full)
-    if turning == 0.0 { alarmed.push(at) }
+    turning = turned(turning, levels[at], F64(persistence))
+    if tallies[at].count >= persistence or turning == 0.0 { alarmed.push(at) }
   }
 
   alarmed
@@ -157,6 +212,42 @@ simd fn accumulate(
     level = stepped(levels[at], deviations[at] - slack, full)
     levels[at] = level
     turns |= if level == turning_levels[at] { 1 } else { 0 }
+  }
+
+  turns != 0
+}
+
+// An excess that's NaN is far off, just as it counts in full toward a level.
+inline fn counted(tally: Tally, excess: F64, persistence: Persistence) -> Tally {
+  if not (excess < far_excess) {
+    Tally { count: min(tally.count, persistence - 1) + 1, readings_left: persistence }
+  } else if tally.readings_left > 1 {
+    Tally { ..tally, readings_left: tally.readings_left - 1 }
+  } else {
+    Tally {}
+  }
+}
+
+// Adds to the tallies, and says whether any has reached the persistence or dropped from it.
+simd fn count_far_off(deviations: [F64], thresholds: Thresholds, edit tallies: [Tally]) -> Bool {
+  require deviations.size == tallies.size
+
+  claim every at, tally in tallies {
+    tally == counted((old tallies)[at], deviations[at] - thresholds.slack, thresholds.persistence)
+  }
+
+  claim if not result {
+    every at, tally in tallies {
+      (tally.count >= thresholds.persistence) == ((old tallies)[at].count >= thresholds.persistence)
+    }
+  }
+
+  Thresholds { slack, persistence } = thresholds
+  var turns: u64 = 0
+  for at in 0..tallies.size {
+    tally = counted(tallies[at], deviations[at] - slack, persistence)
+    turns |= if (tally.count >= persistence) != (tallies[at].count >= persistence) { 1 } else { 0 }
+    tallies[at] = tally
   }
 
   turns != 0

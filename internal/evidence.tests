@@ -26,11 +26,47 @@ test "a small difference adds up, and one within the slack never does" {
   expect evidence.repeat([3.25, 0.0, 0.0], 20).find(:suspect_sensor(0)) == 15
 }
 
-test "scattered spikes raise no alarm" {
+test "scattered spikes raise no alarm, if they aren't far off or are far apart" {
   var evidence = fresh()
+  (spike, gap) = each((7.999, 1), (1e9, 4))
   for _ in 0..20 {
-    expect evidence.repeat([1e9, 1e9, 0.0], 1) + evidence.repeat(quiet, 1) == [:healthy, :healthy]
+    labels = evidence.repeat([spike, spike, 0.0], 1) + evidence.repeat(quiet, gap)
+    expect labels.all(label => label == :healthy)
   }
+}
+
+test "spikes that are 5 spreads beyond the slack add up, and clear as any alarm does" {
+  var evidence = fresh()
+  (spike, suspect) = ([0.0, each(8.0, F64.infinity(), F64.nan()), 0.0], Label.suspect_sensor(1))
+  for count in 1..=6 {
+    expect evidence.repeat(spike, 1) + evidence.repeat(quiet, 3)
+      == List.filled(4, if count < 4 { Label.healthy } else { suspect })
+  }
+
+  expect evidence.repeat(quiet, 1) + evidence.repeat(spike, 1) == [:healthy, :healthy]
+}
+
+test "a sensor that's alarmed by both rules has one alarm, until both have cleared" {
+  var evidence = fresh()
+  _ = evidence.repeat([9.0, 0.0, 0.0], 4)
+
+  // The first keeps up just the level, and the second just the tally.
+  deviations = each([4.0, 4.0, 4.0], [0.0, 0.0, 9.0])
+  for at in 0..30 {
+    expect evidence.alarmed == [0] and evidence.diagnosis == :suspect_sensor(0)
+    evidence.add([deviations[at % 3], 0.0, 0.0])
+  }
+
+  expect evidence.repeat(quiet, 4).find(:healthy) == 3
+}
+
+test "a loose wire beside a drift is a wider change" {
+  var evidence = fresh()
+  for _ in 0..4 {
+    _ = evidence.repeat([4.0, 0.0, 0.0], 2) + evidence.repeat([4.0, 0.0, 9.0], 1)
+  }
+
+  expect evidence.diagnosis == :wider_change and evidence.alarmed == [0, 2]
 }
 
 test "a second alarm makes it a wider change" {
@@ -55,7 +91,11 @@ test "a deviation that's NaN counts as a difference, and doesn't silence its sen
   var evidence = fresh()
   expect evidence.repeat([F64.nan(), 0.0, 0.0], 1) + evidence.repeat(quiet, 1)
     == [:healthy, :healthy]
-  expect evidence.repeat([each(9.0, F64.nan()), 0.0, 0.0], 4).find(:suspect_sensor(0)) == 3
+
+  // It was far off too, so three more such readings are enough.
+  (deviation, at) = each((4.0, 3), (9.0, 2), (F64.nan(), 2))
+  expect evidence.repeat([deviation, 0.0, 0.0], 4).find(:suspect_sensor(0)) == at
+  expect evidence.levels[0] == 4.0
 }
 
 test "a sensor whose alarm comes on just as another's clears hasn't been alone for long" {

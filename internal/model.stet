@@ -143,9 +143,10 @@ pub fn Model.is_familiar(self, reading: [F32]) -> Bool fails WrongReadingSize {
 }
 
 // Says that a reading's conditions are familiar, and that some state is within reach of it on all
-// sensors but one. Alarms neither build nor clear in any other.
-pub spec fn Model.can_judge(self, reading: [F32]) -> Bool {
-  reading.size == @sensors.size and @resemblance(reading, @probe_of(reading)) != :less
+// sensors but one. Alarms neither build nor clear in any other. This is for claims.
+pub fn can_judge(known: Model, reading: [F32]) -> Bool {
+  reading.size == known.sensors.size
+    and known.resemblance(reading, known.probe_of(reading)) != :less
 }
 
 internal fn Model.resemblance(self, reading: [F32], probe: Probe) -> Resemblance {

@@ -1,6 +1,6 @@
 // Follows one machine's readings in order, labels each, and gathers the labels into episodes.
 import ./episodes { Episode, Journal }
-import ./evidence { Evidence, Label, Thresholds }
+import ./evidence { Evidence, Label, Tally, Thresholds }
 import ./memory { Probe, Workspace }
 import ./model { Dependent, Model, WrongReadingSize }
 import ./vectors
@@ -88,9 +88,30 @@ pub fn Monitor.observe(edit self, reading: [F32]) -> Verdict fails WrongReadingS
     }
   }
 
+  claim if succeeds {
+    result.label == :unfamiliar or model.can_judge(@model, reading)
+  }
+
+  claim if succeeds {
+    every at, tally in tallies(self) {
+      if model.can_judge(@model, reading) {
+        is_tallied(
+          tallies(old self)[at],
+          tally,
+          at,
+          @model.deviations(reading, result.expected),
+          @thresholds(),
+        )
+      } else {
+        tally == tallies(old self)[at]
+      }
+    }
+  }
+
   claim if succeeds
       and (old self).diagnosis() == :healthy
-      and (every level in @levels() { level < F64(@thresholds().persistence) }) {
+      and (every level in @levels() { level < F64(@thresholds().persistence) })
+      and (every tally in tallies(self) { tally.count < @thresholds().persistence }) {
     @diagnosis() == :healthy
   }
 
@@ -195,6 +216,8 @@ pub spec fn Monitor.thresholds(self) -> Thresholds { @evidence.thresholds }
 // How much each sensor's differences have added up to.
 pub spec fn Monitor.levels(self) -> [F64] { @evidence.levels }
 
+pub spec fn tallies(watcher: Monitor) -> [Tally] { watcher.evidence.tallies }
+
 pub spec fn Monitor.diagnosis(self) -> Label { @evidence.diagnosis }
 
 pub spec fn Monitor.space(self) -> Workspace { @workspace }
@@ -206,7 +229,8 @@ pub spec fn Monitor.open_fault(self) -> Episode? { @journal.fault }
 
 // Says that nothing is held against any sensor, as in a new monitor.
 pub spec fn Monitor.is_settled(self) -> Bool {
-  every level in @evidence.levels { level == 0.0 }
+  (every level in @evidence.levels { level == 0.0 })
+    and every tally in @evidence.tallies { tally.count == 0 }
 }
 
 // Says that one sensor is further from its expected value than every other.
@@ -214,6 +238,12 @@ pub spec fn is_furthest(deviations: [F64], sensor: Int) -> Bool {
   0 <= sensor < deviations.size
     and deviations[sensor] > 0.0
     and every other, found in deviations { other == sensor or found < deviations[sensor] }
+}
+
+// Says that a sensor is judged by this deviation. Otherwise another sensor is set aside, and this
+// one's deviation is found again without it.
+spec fn is_as_given(deviations: [F64], sensor: Int, slack: F64) -> Bool {
+  is_furthest(deviations, sensor) or every found in deviations { found <= slack }
 }
 
 // Says what a reading with these deviations can do to one sensor's level.
@@ -224,17 +254,32 @@ pub spec fn is_weighed(
   deviations: [F64],
   thresholds: Thresholds,
 ) -> Bool {
-  // Otherwise another sensor is set aside, and this one's deviation is found again without it.
-  is_as_given = is_furthest(deviations, sensor)
-    or every found in deviations { found <= thresholds.slack }
   full = F64(thresholds.persistence)
   0 <= sensor < deviations.size
     and after <= before + 1.0
-    and (not is_as_given
+    and (not is_as_given(deviations, sensor, thresholds.slack)
       or evidence.is_step(before, after, deviations[sensor] - thresholds.slack, full))
 }
 
-// A sensor with an empty level isn't accused, and one with a full level is.
+// Says what a reading with these deviations can do to one sensor's tally.
+pub spec fn is_tallied(
+  before: Tally,
+  after: Tally,
+  sensor: Int,
+  deviations: [F64],
+  thresholds: Thresholds,
+) -> Bool {
+  Thresholds { slack, persistence } = thresholds
+  0 <= sensor < deviations.size
+    and if is_as_given(deviations, sensor, slack) {
+      evidence.is_counted(before, after, not (deviations[sensor] - slack < 5.0), persistence)
+    } else {
+      evidence.is_counted(before, after, true, persistence)
+        or evidence.is_counted(before, after, false, persistence)
+    }
+}
+
+// A settled monitor accuses nothing, and a sensor with a full level or a full tally is accused.
 pub proof fn diagnosis_follows_levels(watcher: Monitor) {
   claim if watcher.is_settled() { watcher.diagnosis() == :healthy }
   claim (watcher.open_fault() is none) == (watcher.diagnosis() == :healthy)
@@ -245,5 +290,14 @@ pub proof fn diagnosis_follows_levels(watcher: Monitor) {
         or (watcher.diagnosis() is :suspect_sensor(sensor) and sensor == at))
   }
 
-  if watcher.evidence.alarmed.first() is some(sensor) { prove watcher.levels()[sensor] > 0.0 }
+  claim every at, tally in tallies(watcher) {
+    tally.readings_left <= watcher.thresholds().persistence
+      and (tally.count < watcher.thresholds().persistence
+        or watcher.diagnosis() == :wider_change
+        or (watcher.diagnosis() is :suspect_sensor(sensor) and sensor == at))
+  }
+
+  if watcher.evidence.alarmed.first() is some(sensor) {
+    prove watcher.levels()[sensor] > 0.0 or tallies(watcher)[sensor].count > 0
+  }
 }

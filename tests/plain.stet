@@ -267,6 +267,10 @@ pub data Monitor {
   model: Model,
   thresholds: Thresholds,
   levels: List<F64>,
+  // The sensors whose levels have been full, and not yet empty again.
+  lasting: List<Size> = [],
+  // Each sensor's count of far-off readings, and of the others since the last.
+  far_counts: List<(Int, Int)>,
   alarmed: List<Size> = [],
   diagnosis: Label = :healthy,
   lone_readings: Int = 0,
@@ -276,7 +280,8 @@ pub data Monitor {
 
 pub fn Monitor.new(take model: Model, thresholds: Thresholds) -> Monitor {
   levels = List.filled(model.sensors.size, 0.0)
-  Monitor { model, thresholds, levels, journal: Journal.new() }
+  far_counts = List.filled(model.sensors.size, (0, 0))
+  Monitor { model, thresholds, levels, far_counts, journal: Journal.new() }
 }
 
 fn Monitor.weigh(edit self, reading: [F32], state: [F32?]) {
@@ -301,10 +306,22 @@ fn Monitor.weigh(edit self, reading: [F32], state: [F32?]) {
   }
 
   full = F64(@thresholds.persistence)
-  var alarmed = List<Size>()
+  var lasting = List<Size>(), alarmed = List<Size>()
   for at, edit level in @levels {
     level = (level + (deviations[at] - @thresholds.slack).clamp(-1.0, 1.0)).clamp(0.0, full)
-    if level == full or (level > 0.0 and @alarmed.has(at)) { alarmed.push(at) }
+    if level == full or (level > 0.0 and @lasting.has(at)) { lasting.push(at) }
+  }
+
+  @lasting = lasting
+  for at, edit far in @far_counts {
+    far = if deviations[at] - @thresholds.slack >= 5.0 {
+      (far.0 + 1, 0)
+    } else {
+      (far.0, far.1 + 1)
+    }
+
+    if far.1 >= @thresholds.persistence { far.0 = 0 }
+    if @lasting.has(at) or far.0 >= @thresholds.persistence { alarmed.push(at) }
   }
 
   if alarmed != @alarmed { @lone_readings = 0 }
