@@ -8,6 +8,7 @@ pub const options = Options { conditions: [0, 1] }
 pub data Duty { least_load: F64, most_load: F64, heat: F64 = 380.0, noise: F64 }
 
 pub const running = Duty { least_load: 80.0, most_load: 170.0, noise: 3.0 }
+pub const stopped = Duty { least_load: 0.0, most_load: 0.0, heat: 0.0, noise: 0.1 }
 
 pub fn Duty.rows(self, edit rng: random.Rng, count: Size) -> List<List<F32>> {
   List.filled_by(count, _ => {
@@ -16,4 +17,11 @@ pub fn Duty.rows(self, edit rng: random.Rng, count: Size) -> List<List<F32>> {
     exhaust = List.filled_by(6, _ => F32(@heat + load + air + @noise * (2.0 * rng.float() - 1.0)))
     [F32(load), F32(air)] + exhaust
   })
+}
+
+// A shuffled history, with so many rows of each way of running.
+pub fn history(edit rng: random.Rng, duties: [(Duty, Size)]) -> List<List<F32>> {
+  var rows = duties.flat_map(((duty, count)) => duty.rows(edit rng, count))
+  rng.shuffle(edit rows)
+  rows
 }
