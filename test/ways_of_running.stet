@@ -1,0 +1,79 @@
+// Draws histories that were spent unevenly in a few ways of running, and checks that each way is
+// judged fairly. They're too long to learn so many times in an unoptimized test.
+import random
+import ../tests/peaker { Duty }
+import ../turbine { Label, Model, Monitor, Options }
+
+data Unfair { what: Text }
+
+Unfair is Shown {
+  fn text(self) -> Text { @what }
+}
+
+// The ticket's running, and one or two of stopped, idling, a steady load and peak firing. One of
+// them takes up most of the history, and the others have as little as README.md promises to cover.
+fn any_duties(edit rng: random.Rng) -> List<(Duty, Size)> {
+  steady = 80.0 + 90.0 * rng.float()
+  others = [(0.0, 0.0), (25.0, 35.0), (steady, steady), (190.0, 200.0)].map(
+    ((least_load, most_load)) => {
+      heat = if most_load > 0.0 { 380.0 } else { 0.0 }
+      Duty { least_load, most_load, heat, noise: [0.0, 0.1, 1.0, 3.0][rng.below(4)] }
+    }
+  )
+
+  var duties = rng.sample(others, 1 + rng.below(2)) + [peaker.running]
+  rng.shuffle(edit duties)
+  total = [8000, 50_000, 200_000][rng.below(3)]
+  rarer = duties[1..].map(duty => (duty, Size(max(total / 50, 1000) * [1, 1, 3][rng.below(3)])))
+  rarer + [(duties[0], Size(total - rarer.sum(each => each.1)))]
+}
+
+fn labels_of(known: Model, readings: [List<F32>]) -> List<Label> {
+  var monitor = Monitor.new(known)
+  readings.map(reading => monitor.observe(reading).label)
+}
+
+fn check(edit rng: random.Rng, known: Model, duty: Duty) {
+  healthy = labels_of(known, duty.rows(edit rng, 5000))
+  accused = healthy.count(label => label is :suspect_sensor(_) | :wider_change)
+  unfamiliar = healthy.count(label => label == :unfamiliar)
+  if accused > 50 or unfamiliar > 150 {
+    fail Unfair { what: "{accused} of 5000 were accused, and {unfamiliar} unfamiliar" }
+  }
+
+  (faulty, drift) = (2 + rng.below(6), if rng.chance(0.5) { 12.0 } else { -12.0 })
+  var drifted = duty.rows(edit rng, 500)
+  for edit reading in drifted { reading[faulty] += F32(drift) }
+  var labels = labels_of(known, drifted)[19..].filter(label => label != :unfamiliar)
+  labels.dedup()
+  if labels != [:suspect_sensor(faulty)] {
+    fail Unfair { what: "a drift in sensor {faulty} gave {labels}" }
+  }
+}
+
+fn main() {
+  for seed in 0..100 {
+    var rng = random.new(seed)
+    duties = any_duties(edit rng)
+    var history = duties.flat_map(((duty, count)) => duty.rows(edit rng, count))
+
+    // A few rows from starts and trips, which are like no others.
+    history.append(
+      Duty { least_load: 0.0, most_load: 80.0, heat: 200.0, noise: 150.0 }.rows(
+        edit rng,
+        [0, 3, 30][rng.below(3)],
+      )
+    )
+    if rng.chance(0.5) { rng.shuffle(edit history) }
+    known = turbine.learn(history, Options {
+      ..peaker.options,
+      row_limit: [512, 512, 2048][rng.below(3)],
+    })
+
+    for (duty, count) in duties {
+      check(edit rng, known, duty) catch Unfair(e) {
+        fail Unfair { what: "seed {seed}, {count} rows of {duty}: {e.what}" }
+      }
+    }
+  }
+}
