@@ -12,7 +12,6 @@ type Bank {
   low: Column,
   high: Column,
   unit: Column,
-  spread: Column,
   reach: Column,
   rough_low: Vector,
   rough_factor: Vector,
@@ -34,11 +33,11 @@ spec fn Bank.holds(self, lane: Int, sensor: Sensor?) -> Bool {
   require 0 <= lane < lanes
 
   identical(
-    (@low[lane], @high[lane], @unit[lane], @spread[lane], @reach[lane]),
+    (@low[lane], @high[lane], @unit[lane], @reach[lane]),
     if sensor is some(it) {
-      (F64(it.low), F64(it.high), it.unit, it.spread, it.reach)
+      (F64(it.low), F64(it.high), it.unit, it.reach)
     } else {
-      (0.0, 0.0, 1.0, 1.0, 0.0)
+      (0.0, 0.0, 1.0, 0.0)
     },
   )
 }
@@ -50,7 +49,6 @@ pub fn Gauges.new(sensors: [Sensor]) -> Gauges {
     low: [0.0; lanes],
     high: [0.0; lanes],
     unit: [1.0; lanes],
-    spread: [1.0; lanes],
     reach: [0.0; lanes],
     rough_low: vectors.zeros,
     rough_factor: vectors.zeros,
@@ -66,7 +64,6 @@ pub fn Gauges.new(sensors: [Sensor]) -> Gauges {
     bank.low[at % lanes] = F64(each.low)
     bank.high[at % lanes] = F64(each.high)
     bank.unit[at % lanes] = each.unit
-    bank.spread[at % lanes] = each.spread
     bank.reach[at % lanes] = each.reach
     bank.rough_low[at % lanes] = each.low
     bank.rough_factor[at % lanes] = F32(1.0 / each.unit)
@@ -188,6 +185,7 @@ inline fn Bank.unscaled(self, scaled: Vector) -> Vector {
 // most. That's infinite for a sensor that's NaN in the reading's state.
 pub simd fn Gauges.deviations(
   self,
+  spreads: [F64],
   reading: [F32],
   state: [F32],
   expected: [F32],
@@ -200,7 +198,7 @@ pub simd fn Gauges.deviations(
 
   claim if suits {
     every at, found in deviations {
-      identical(found, deviation_at(@sensors, reading, expected, at))
+      identical(found, deviation_at(@sensors, spreads, reading, expected, at))
     }
   }
 
@@ -213,20 +211,21 @@ pub simd fn Gauges.deviations(
   }
 
   var largest = [0.0; lanes]
-  for at, bank in @banks {
+  for at in 0..@banks.size {
     invariant if suits {
       every done in 0..at * lanes {
-        identical(deviations[done], deviation_at(@sensors, reading, expected, done))
+        identical(deviations[done], deviation_at(@sensors, spreads, reading, expected, done))
       }
     }
 
-    found = bank.deviations(
+    found = deviations_of(
+      spreads.chunk(at, lanes),
       vectors.load(reading, at),
       vectors.load(state, at),
       vectors.load(expected, at),
     )
     proof if suits {
-      bank_is_measured(bank, at, @sensors, reading, state, expected, found)
+      lanes_are_measured(at, @sensors, spreads, reading, state, expected, found)
     }
 
     spec (earlier, most) = (deviations[..at * lanes], largest)
@@ -238,14 +237,21 @@ pub simd fn Gauges.deviations(
   greatest(largest)
 }
 
-inline fn Bank.deviations(self, values: Vector, scaled: Vector, expected: Vector) -> Column {
+inline fn deviations_of(
+  spreads: [F64],
+  values: Vector,
+  scaled: Vector,
+  expected: Vector,
+) -> Column {
+  require spreads.size == lanes
+
   claim every lane in 0..lanes {
-    identical(result[lane], deviation(values[lane], scaled[lane], expected[lane], @spread[lane]))
+    identical(result[lane], deviation(values[lane], scaled[lane], expected[lane], spreads[lane]))
   }
 
   var found = [0.0; lanes]
   for lane in 0..lanes {
-    found[lane] = deviation(values[lane], scaled[lane], expected[lane], @spread[lane])
+    found[lane] = deviation(values[lane], scaled[lane], expected[lane], spreads[lane])
   }
 
   found
@@ -288,7 +294,13 @@ inline fn deviation(value: F32, scaled: F32, expected: F32, spread: F64) -> F64 
   if scaled == scaled { compared } else { F64.infinity() }
 }
 
-pub spec fn deviation_at(sensors: [Sensor], reading: [F32], expected: [F32], at: Int) -> F64 {
+pub spec fn deviation_at(
+  sensors: [Sensor],
+  spreads: [F64],
+  reading: [F32],
+  expected: [F32],
+  at: Int,
+) -> F64 {
   sensor = sensors.get(at) else return 0.0
-  sensor.deviation(vectors.item(reading, at), vectors.item(expected, at))
+  sensor.deviation(vectors.item(reading, at), vectors.item(expected, at), spreads.get(at) else 1.0)
 }

@@ -1,22 +1,27 @@
 // Makes a model from a healthy history.
 import parallel
-import random
 import ./gauges { Gauges }
 import ./history { Extremes, HistoryError }
 import ./model { Dependent, Model, Sampled }
+import ./sampling { Samples, WaySample }
 import ./selection
 import ./sensor { Sensor }
 import ./typical
+import ./ways { Bounds, Way, Ways }
 
-// The spreads are measured on about this many rows, which pins them to within a few percent.
-const sample_size = 4096
-
-// This many of them are predicted again without each sensor. Few will do, since they're compared
-// with their own errors.
+// This many sampled rows are predicted again without each sensor. Few will do, since they're
+// compared with their own errors.
 const small_sample_size = 128
 
 // A spread that widens by less than this without some sensor is taken not to depend on it.
 const least_widening = 1.25
+
+// No way's spread is under this share of its sensor's. The memory counts in the sensors' spreads,
+// so a blend can be off by that much, and a drift in one sensor could put another more spreads off.
+const narrowest_share = 0.3
+
+// A way with fewer sampled rows than this may only seem quiet, so it keeps the sensor's spread.
+const fewest_to_narrow = 16
 
 // The sample is shared among threads in batches of this many.
 const batch_size = 32
@@ -48,6 +53,9 @@ UnknownCondition is Shown {
     "conditions names sensor {@sensor}, which the history doesn't have"
   }
 }
+
+// One way of running, and each sensor's typical distance from its expected value there.
+type Measured { center: Size, row_count: Size, sample: List<Sampled>, errors: List<F64> }
 
 pub fn learn(rows: [List<F32>], options: Options) -> Model {
   claim if succeeds { result.states.size <= options.row_limit }
@@ -97,27 +105,31 @@ pub fn learn(rows: [List<F32>], options: Options) -> Model {
   if required.size > options.row_limit { fail RowLimitTooSmall { needed: required.size } }
 
   // What's similar depends on the spreads, which come from predicting, so a draft goes first.
-  sample = required + sampled_rows(rows.size)
   guessed = List.filled_by(sensor_count, at => {
     Sensor.new(rows[extremes[at].lowest_row][at], rows[extremes[at].highest_row][at])
   })
 
+  samples = Samples.of(rows, guessed, required)
   sensors =
-    draft(rows, sample, guessed, required.size, options).map(each => each.counted_in_spreads())
+    draft(rows, samples, guessed, required.size, options).map(each => each.counted_in_spreads())
 
   states = remember(rows, sensors, required, options.row_limit)
   var learned = model.new(sensors, states, options.conditions)
-  matched = once_each(learned.with_own_states(rows, sample))
-  learned.recalibrate(calibrate(learned, rows, matched, options.reach))
-  learned.widen_condition_reach(rows, matched)
+  measured = measure(learned, rows, samples)
+  learned.recalibrate(calibrate(learned, measured, options.reach))
+  learned.ways = find_ways(learned.sensors, rows, measured)
+  matched = once_each(learned.with_own_states(rows, samples.overall))
+  learned.widen_condition_reach(rows, matched, learned.typical_gap(rows, matched))
+  sparsest = widest(measured, way => learned.typical_gap(rows, way.sample))
+  learned.widen_condition_reach(rows, measured.flat_map(way => way.sample), sparsest)
   learned.dependents = find_dependents(learned, rows, matched)
   learned
 }
 
-// Calibrates the sensors by a memory of just the sample, which begins with the required rows.
+// Calibrates the sensors by a memory of just the samples, which begin with the required rows.
 fn draft(
   rows: [List<F32>],
-  sample: [Size],
+  samples: Samples,
   sensors: [Sensor],
   required_count: Size,
   options: Options,
@@ -126,10 +138,11 @@ fn draft(
 
   claim sensor.have_same_ranges(result, sensors)
 
+  sample = samples.overall + samples.by_way.flat_map(way => way.rows)
   first_rows: List<Size> = List.filled_by(required_count, row => row)
   states = remember(sample.map(row => rows[row]), sensors, first_rows, options.row_limit)
   known = model.new(sensors, states)
-  calibrate(known, rows, once_each(known.with_own_states(rows, sample)), options.reach)
+  calibrate(known, measure(known, rows, samples), options.reach)
 }
 
 fn extreme_rows(extremes: [Extremes]) -> List<Size> {
@@ -146,16 +159,6 @@ fn extreme_rows(extremes: [Extremes]) -> List<Size> {
   }
 
   rows
-}
-
-// Takes a row from each stretch of the history. A fixed step could fall in time with a daily cycle.
-fn sampled_rows(row_count: Size) -> List<Size> {
-  count = min(row_count, sample_size)
-  var rng = random.new(0)
-  List.filled_by(count, at => {
-    start = at * row_count / count
-    start + rng.below((at + 1) * row_count / count - start)
-  })
 }
 
 fn remember(
@@ -178,14 +181,74 @@ fn once_each(sample: [Sampled]) -> List<Sampled> {
   sample.filter(((_, own_state)) => if own_state is some(state) { seen.add(state) } else { true })
 }
 
-// Measures how well each sensor is predicted. A row that's remembered isn't allowed to predict
-// itself, which would make the model look better than it'll be on new readings.
-fn calibrate(known: Model, rows: [List<F32>], sample: [Sampled], reach: Share) -> List<Sensor> {
+// Measures how well each sensor is predicted in each way of running. A row that's remembered isn't
+// allowed to predict itself, which would make the model look better than it'll be on new readings.
+// So a way that's all copies of one state can't be measured. If none can, the history is one way.
+fn measure(known: Model, rows: [List<F32>], samples: Samples) -> List<Measured> {
+  var measured =
+    parallel.map(samples.by_way, way => measure_way(known, rows, way)).filter_map(way => way)
+  if measured.is_empty() {
+    whole = WaySample { center: 0, rows: samples.overall, row_count: rows.size }
+    measured.push(measure_way(known, rows, whole) else panic("the extremes are two states or more"))
+  }
+
+  measured
+}
+
+fn measure_way(known: Model, rows: [List<F32>], way: WaySample) -> Measured? {
+  sample = once_each(known.with_own_states(rows, way.rows))
+  if sample.size < 2 { return none }
+  errors = typical_errors(known, rows, sample)
+  Measured { center: way.center, row_count: way.row_count, sample, errors }
+}
+
+// Ways of running are rare if they have fewer rows than this between them. It's two thirds of what
+// README.md promises to cover, since a commoner way may overlap one and take some of its rows. But
+// an eighth of a short history isn't rare.
+fn enough_rows(measured: [Measured]) -> Size {
+  total = measured.sum(way => way.row_count)
+  min(max(total / 50, 1000) * 2 / 3, total / 8)
+}
+
+// Returns how large something is in the ways of running where it's largest, passing over rare ones.
+fn widest(measured: [Measured], size: fn(Measured) -> F64) -> F64 {
+  sizes = measured.map(way => (size(way), way.row_count))
+  typical.pooled(sizes.map(each => each.0), typical.widest_in(sizes, enough_rows(measured)))
+}
+
+fn calibrate(known: Model, measured: [Measured], reach: Share) -> List<Sensor> {
   claim sensor.have_same_units(result, known.sensors)
   claim every each in result { each.has_reach_of(reach) }
 
-  spreads = typical_errors(known, rows, sample)
+  spreads = List.filled_by(known.sensors.size, at => widest(measured, way => way.errors[at]))
   List.filled_by(known.sensors.size, at => known.sensors[at].calibrated(spreads[at], reach))
+}
+
+fn find_ways(sensors: [Sensor], rows: [List<F32>], measured: [Measured]) -> Ways {
+  spreads = parallel.filled_by(sensors.size, at => way_spreads(sensors[at], Size(at), measured))
+  ways = parallel.filled_by(measured.size, way => Way {
+    center: rows[measured[way].center],
+    bounds: Bounds.of(rows, measured[way].sample.map(((row, _)) => row)),
+    spreads: spreads.map(each => each[way]),
+  })
+
+  Ways.new(sensors, ways)
+}
+
+// Returns one sensor's spread in each way of running.
+fn way_spreads(known: Sensor, at: Size, measured: [Measured]) -> List<F64> {
+  errors = measured.map(way => way.errors[at])
+
+  // A way needs fewer rows to set just its own spread, but still more than a few.
+  enough = enough_rows(measured) * 3 / 8
+  most = typical.widest_in(measured.map(way => (way.errors[at], way.row_count)), enough)
+  measured.map(way => {
+    // One way's sample is small, so it isn't taken to be quieter than those that are like it.
+    own = way.errors[at]
+    pooled = typical.pooled(errors, own)
+    least = known.spread * if way.sample.size < fewest_to_narrow { 1.0 } else { narrowest_share }
+    known.spread_for(max(min(max(own, pooled), most), least))
+  })
 }
 
 // Sets each sensor aside in turn, and finds which of the others are then much less well predicted.

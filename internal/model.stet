@@ -9,6 +9,7 @@ import ./memory { Memory, Probe, Reaches, Workspace }
 import ./sensor { Sensor }
 import ./typical
 import ./vectors
+import ./ways { Ways }
 
 // A state stands alone if its conditions are more than this many typical gaps from any other's. On
 // simulated years, 4 let in more false faults, and 2.5 made more healthy readings unfamiliar.
@@ -25,6 +26,7 @@ pub type Model {
   internal readonly memory: Memory,
   // Each sensor's reach, in the memory's units.
   reaches: Reaches,
+  internal ways: Ways,
   // For each sensor, those that are predicted much less well without it.
   internal dependents: List<List<Dependent>>,
 }
@@ -60,9 +62,11 @@ internal type Resemblance = whole | all_but_one_sensor | less
 // A row of the history, and the remembered state that's equal to it if there is one.
 internal type Sampled = (Size, Size?)
 
-// How many spreads each value of a reading is from what was expected.
+// How far each value of a reading is from what was expected, in its way of running's spreads.
 pub spec fn Model.deviations(self, reading: [F32], expected: [F32]) -> [F64] {
-  range_list(0, @sensors.size).map(at => gauges.deviation_at(@sensors, reading, expected, at))
+  spreads = @ways.spreads[@ways.way_of(reading)]
+  range_list(0, @sensors.size)
+    .map(at => gauges.deviation_at(@sensors, spreads, reading, expected, at))
 }
 
 pub data WrongReadingSize { size: Size, sensor_count: Size }
@@ -87,8 +91,9 @@ pub fn new(
   known_conditions = Conditions.new(states.size, conditions, (row, at) => points[row][at])
   gauges = Gauges.new(sensors)
   reaches = Reaches.new(sensors.map(each => each.scaled_reach()))
+  ways = Ways.new(sensors, [])
   dependents = List.filled(sensors.size, List<Dependent>())
-  Model { sensors, states, conditions, known_conditions, gauges, memory, reaches, dependents }
+  Model { sensors, states, conditions, known_conditions, gauges, memory, reaches, ways, dependents }
 }
 
 // Returns what each sensor should read, going by all the other sensors.
@@ -232,11 +237,12 @@ internal fn Model.deviation_without(
   sensor: Size,
   reading: [F32],
   probe: Probe,
+  way: Size,
   edit workspace: Workspace,
 ) -> F64 {
   expected = @predict_without(aside, probe, edit workspace)[sensor]
   widening = @dependents[aside].first_where(each => each.sensor == sensor)?.widening else 1.0
-  (F64(reading[sensor]) - F64(expected)).abs() / @sensors[sensor].spread / widening
+  (F64(reading[sensor]) - F64(expected)).abs() / @ways.spreads[way][sensor] / widening
 }
 
 // A blend can't go beyond the memory, so a record heat wave would look like a changed machine. So
@@ -257,16 +263,30 @@ internal fn Model.recalibrate(edit self, take sensors: List<Sensor>) {
   @sensors = sensors
 }
 
-// Lets the conditions be as far from the memory as those of the rows in a sample of the history
-// are. A remembered row is measured from the others, as a new reading would be. But it's familiar
-// anyway, so one that stands alone has no say: its gap would make all that's around it familiar.
-internal fn Model.widen_condition_reach(edit self, rows: [List<F32>], sample: [Sampled]) {
-  if @conditions.is_empty() { return }
-  gaps = sample.map(((row, own_state)) => {
+// How far each sampled row's conditions are from the memory. A remembered row is measured from the
+// others, as a new reading would be.
+fn Model.condition_gaps(self, rows: [List<F32>], sample: [Sampled]) -> List<F32> {
+  if @conditions.is_empty() { return List.filled(sample.size, 0.0) }
+  parallel.map(sample, ((row, own_state)) => {
     @known_conditions.least_gap(@gauges.state_of(rows[row]), own_state)
   })
+}
 
-  lonely_gap = gaps_to_stand_alone * typical.size_of(gaps.map(gap => F64(gap)))
+internal fn Model.typical_gap(self, rows: [List<F32>], sample: [Sampled]) -> F64 {
+  typical.size_of(@condition_gaps(rows, sample).map(gap => F64(gap)))
+}
+
+// Lets the conditions be as far from the memory as those of the rows in a sample of the history
+// are. But a remembered row is familiar anyway, so one that stands alone has no say: its gap would
+// make all that's around it familiar.
+internal fn Model.widen_condition_reach(
+  edit self,
+  rows: [List<F32>],
+  sample: [Sampled],
+  typical_gap: F64,
+) {
+  gaps = @condition_gaps(rows, sample)
+  lonely_gap = gaps_to_stand_alone * typical_gap
   for at, (_, own_state) in sample {
     if own_state is none or F64(gaps[at]) <= lonely_gap { @known_conditions.widen_reach(gaps[at]) }
   }

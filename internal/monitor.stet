@@ -181,7 +181,9 @@ fn Monitor.isolate_deviations(edit self, reading: [F32], probe: Probe, expected:
     if is_furthest(first, at) { @deviations[at] == found }
   }
 
-  largest = @model.gauges.deviations(reading, probe.values, expected, edit @deviations)
+  way = @model.ways.way_of(reading)
+  spreads = @model.ways.spreads[way]
+  largest = @model.gauges.deviations(spreads, reading, probe.values, expected, edit @deviations)
   prove every at, found in first { identical(@deviations[at], found) }
   slack = @evidence.thresholds.slack
   if largest <= slack { return }
@@ -191,15 +193,15 @@ fn Monitor.isolate_deviations(edit self, reading: [F32], probe: Probe, expected:
   is_dead = probe.values[worst].is_nan()
   if not is_dead {
     without_worst = @model.predict_without(worst, probe, edit @workspace)
-    _ = @model.gauges.deviations(reading, probe.values, without_worst, edit @deviations)
+    _ = @model.gauges.deviations(spreads, reading, probe.values, without_worst, edit @deviations)
   }
 
   // Less can be expected of a sensor that relied on the worst one. But it may be the one that's
   // wrong, so it's only excused if the worst is still off without it. If not, twins share the
   // blame.
   for Dependent { sensor, widening } in @model.dependents[worst] {
-    is_excused =
-      is_dead or @model.deviation_without(sensor, worst, reading, probe, edit @workspace) > slack
+    is_excused = is_dead
+      or @model.deviation_without(sensor, worst, reading, probe, way, edit @workspace) > slack
     if is_excused {
       @deviations[sensor] /= widening
     } else if widening > twin_widening {

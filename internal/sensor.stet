@@ -104,9 +104,9 @@ pub spec fn Sensor.are_within_reach(self, a: F32, b: F32, margin: F64) -> Bool {
 }
 
 // How many spreads a value is from what was expected, in either direction.
-pub spec fn Sensor.deviation(self, value: F32, expected: F32) -> F64 {
+pub spec fn Sensor.deviation(self, value: F32, expected: F32, spread: F64) -> F64 {
   gap = (F64(value) - F64(expected)).abs()
-  if @compared(value).is_nan() { F64.infinity() } else if gap == 0.0 { 0.0 } else { gap / @spread }
+  if @compared(value).is_nan() { F64.infinity() } else if gap == 0.0 { 0.0 } else { gap / spread }
 }
 
 // Takes a blend out of the memory's units.

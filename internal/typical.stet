@@ -6,6 +6,9 @@
 // errors that are all of one size only do if they're fewer than one in 64.
 const wild_factor = 8.0
 
+// Ways of running are alike if one's errors are no more than this many times the other's.
+const alike_factor = 3.0
+
 // Returns the root mean square of the errors that aren't wild.
 pub fn size_of(take errors: List<F64>) -> F64 {
   require errors.size > 0
@@ -18,3 +21,23 @@ pub fn size_of(take errors: List<F64>) -> F64 {
     if errors.size == count { return size }
   }
 }
+
+// Takes the size of the errors in each way of running, with its number of rows. Returns the widest
+// that's reached in `enough` rows, by one way or by several.
+pub fn widest_in(ways: [(F64, Size)], enough: Size) -> F64 {
+  require ways.size > 0
+
+  var widest = 0.0, total = 0
+  for (size, row_count) in ways.sorted_by(way => -way.0) {
+    widest = size
+    total += row_count
+    if total >= enough { break }
+  }
+
+  widest
+}
+
+pub fn are_alike(a: F64, b: F64) -> Bool { a <= alike_factor * b and b <= alike_factor * a }
+
+// Returns the typical size among those that are like `own`, which is one of them.
+pub fn pooled(sizes: [F64], own: F64) -> F64 { size_of(sizes.filter(size => are_alike(size, own))) }

@@ -3,6 +3,7 @@ import random
 import ../bench/station { Station }
 import ../turbine { Monitor, Options, Thresholds }
 import ./machines
+import ./peaker { running, stopped }
 import ./plain
 
 fn bits_of(values: [F32]) -> List<u32> { values.map(value => value.bits()) }
@@ -39,6 +40,20 @@ test "a turbine with 64 sensors gets the plain answers, through every kind of tr
 
   readings[3][20] = F32.nan()
   options = Options { row_limit: 140, conditions: each([], [0, 1]) }
+  expect_agreement(history, options, readings, Thresholds { persistence: 3 })
+}
+
+test "a peaking turbine gets the plain answers, running, stopped and in between" {
+  set_time_limit(120s)
+  var rng = random.new(1)
+  starting = peaker.Duty { least_load: 0.0, most_load: 80.0, heat: 200.0, noise: 50.0 }
+  history = peaker.history(edit rng, [(running, 700), (stopped, 1000), (starting, 10)])
+  var readings = [running, starting, stopped].flat_map(duty => duty.rows(edit rng, 120))
+  for at, edit reading in readings {
+    reading[at / 15 % 8] += [0.0, 0.0, 3.0, 6.0, -20.0, F32.nan()][rng.below(6)]
+  }
+
+  options = Options { row_limit: 100, conditions: [0, 1] }
   expect_agreement(history, options, readings, Thresholds { persistence: 3 })
 }
 

@@ -34,3 +34,37 @@ test "one stopped row doesn't spoil the judging of a running turbine" {
   history = peaker.history(edit rng, [(running, 50_000), (stopped, 1)])
   expect_fair(edit rng, turbine.learn(history, peaker.options), running)
 }
+
+test "a stop that's logged as one row, over and over, doesn't set the spreads" {
+  set_time_limit(120s)
+  var rng = random.new(1)
+  parked = stopped.rows(edit rng, 1)[0]
+  known = turbine.learn(running.rows(edit rng, 1000) + List.filled(49_000, parked), peaker.options)
+  expect_fair(edit rng, known, running)
+  expect faults_of(known, List.filled(100, parked)) == []
+}
+
+test "a noisier way of running is allowed its noise, and doesn't hide a drift in another" {
+  set_time_limit(120s)
+  var rng = random.new(1)
+  idling = Duty { least_load: 30.0, most_load: 35.0, noise: 10.0 }
+  known =
+    turbine.learn(peaker.history(edit rng, [(running, 49_000), (idling, 1000)]), peaker.options)
+  expect_fair(edit rng, known, running)
+  expect faults_of(known, idling.rows(edit rng, 2000).sorted_by(row => row[1])) == []
+}
+
+test "a few rows from starts don't set the spreads, though they lead up to a way of running" {
+  set_time_limit(120s)
+  var rng = random.new(each(0..4))
+  starts = List.filled_by(20, _ => rng.float()).flat_map(progress => {
+    load = 80.0 * progress
+    Duty { least_load: load, most_load: load, heat: 380.0 * progress, noise: 25.0 }.rows(
+      edit rng,
+      1,
+    )
+  })
+
+  known = turbine.learn(running.rows(edit rng, 2500) + starts, peaker.options)
+  expect known.sensors[2..].all(sensor => 1.7 <= sensor.spread <= 2.5)
+}

@@ -14,9 +14,9 @@ fn Sensor.comparable(self, value: F32) -> F32? {
   if @low - @reach <= F64(value) <= @high + @reach { @scale(value) } else { none }
 }
 
-fn Sensor.deviation(self, value: F32, expected: F32) -> F64 {
+fn Sensor.deviation(self, value: F32, expected: F32, spread: F64) -> F64 {
   if @comparable(value) is none { return F64.infinity() }
-  if value == expected { 0.0 } else { (F64(value) - F64(expected)).abs() / @spread }
+  if value == expected { 0.0 } else { (F64(value) - F64(expected)).abs() / spread }
 }
 
 fn in_spreads(sensor: Sensor) -> Sensor {
@@ -118,6 +118,10 @@ pub data Model {
   condition_reach: F32 = 0.0,
   // For each sensor that's set aside, how many times as wide each sensor's spread is.
   widenings: List<List<F64>> = [],
+  // Each way of running's center, and each sensor's bounds and spread there.
+  centers: List<List<F32>> = [],
+  bounds: List<List<(F32, F32)>> = [],
+  spreads: List<List<F64>> = [],
 }
 
 fn remember(rows: [List<F32>], sensors: [Sensor], required: [Size], limit: Size) -> Model {
@@ -167,13 +171,129 @@ fn Model.errors(self, sample: [List<F32>], aside: Size? = none) -> List<F64> {
   errors.map(values => typical(values))
 }
 
-fn Model.calibrated(self, sample: [List<F32>], share: F64) -> List<Sensor> {
-  spreads = @errors(@thinned(sample))
+// A way of running: its center, a sample of its rows, and about how many it has in the history.
+pub data Way { center: List<F32>, sample: List<List<F32>>, row_count: Int }
+
+// One item from each of at most so many stretches.
+fn picked<T: Copy>(items: [T], most: Size) -> List<T> {
+  count = min(items.size, most)
+  var rng = random.new(0)
+  List.filled_by(count, at => {
+    start = at * items.size / count
+    items[start + rng.below((at + 1) * items.size / count - start)]
+  })
+}
+
+// The squared distance in shares of each range, over the values that are within it.
+fn apart(sensors: [Sensor], center: [F32], reading: [F32]) -> F32 {
+  var square = F32(0)
+  for at, sensor in sensors {
+    if sensor.low == sensor.high or not sensor.is_in_range(reading[at]) { continue }
+    shares = [center[at], reading[at]].map(
+      value => F32((F64(value) - sensor.low) * (1.0 / (sensor.high - sensor.low)))
+    )
+    square += (shares[0] - shares[1]) * (shares[0] - shares[1])
+  }
+
+  square
+}
+
+fn divided(rows: [List<F32>], sensors: [Sensor]) -> List<Way> {
+  if rows.size <= 1000 { return [] }
+  centers = remember(picked(rows, 1024), sensors, [0], 32).states
+  surveyed = picked(rows, 32_768)
+  var members = centers.map(_ => List<List<F32>>())
+  for row in surveyed {
+    nearest = centers.find_min_by(center => apart(sensors, center, row)) else panic("no centers")
+    members[nearest].push(row)
+  }
+
+  List.filled_by(centers.size, at => {
+    center = centers[at]
+    squares = members[at].map(row => apart(sensors, center, row)).sorted()
+    near = members[at].filter(row => apart(sensors, center, row) <= 4.0 * squares[squares.size / 2])
+    Way {
+      center,
+      sample: picked(near, 128),
+      row_count: members[at].size * rows.size / surveyed.size,
+    }
+  })
+}
+
+// Thins each way's sample, and leaves out the ways that then have under two rows.
+fn Model.measurable(self, ways: [Way], whole: Way) -> List<Way> {
+  all = ways.map(way => Way { ..way, sample: @thinned(way.sample) })
+  kept = all.filter(way => way.sample.size >= 2)
+  if kept.is_empty() { [Way { ..whole, sample: @thinned(whole.sample) }] } else { kept }
+}
+
+// The greatest of the ways' sizes that's matched or exceeded in enough rows.
+fn reached(ways: [Way], sizes: [F64], enough: Int) -> F64 {
+  var greatest = 0.0
+  for size in sizes {
+    var row_count = 0
+    for at, way in ways {
+      if sizes[at] >= size { row_count += way.row_count }
+    }
+
+    if row_count >= enough { greatest = max(greatest, size) }
+  }
+
+  greatest
+}
+
+fn enough_rows(ways: [Way]) -> Int {
+  total = ways.sum(way => way.row_count)
+  min(max(total / 50, 1000) * 2 / 3, total / 8)
+}
+
+fn pooled(sizes: [F64], own: F64) -> F64 {
+  typical(sizes.filter(size => size <= 3.0 * own and own <= 3.0 * size))
+}
+
+fn widest(ways: [Way], sizes: [F64]) -> F64 {
+  pooled(sizes, reached(ways, sizes, enough_rows(ways)))
+}
+
+fn Model.calibrated(self, ways: [Way], share: F64) -> List<Sensor> {
+  errors = ways.map(way => @errors(way.sample))
+  spreads = List.filled_by(@sensors.size, at => widest(ways, errors.map(way => way[at])))
   List.filled_by(spreads.size, at => {
     range = @sensors[at].high - @sensors[at].low
     reach = min(max(share * range, 8.0 * spreads[at]), range)
     Sensor { ..@sensors[at], spread: max(spreads[at], 0.001 * range), reach }
   })
+}
+
+fn Way.bounds(self) -> List<(F32, F32)> {
+  List.filled_by(@center.size, at => {
+    var sum = 0.0
+    for row in @sample { sum += F64(row[at]) }
+    mean = sum / F64(@sample.size)
+    margin = 3.0 * typical(@sample.map(row => F64(row[at]) - mean))
+    (F32(mean - margin), F32(mean + margin))
+  })
+}
+
+fn Model.spreads_in(self, ways: [Way]) -> List<List<F64>> {
+  errors = ways.map(way => @errors(way.sample))
+  List.filled_by(ways.size, way => List.filled_by(@sensors.size, at => {
+    Sensor { low, high, spread, .. } = @sensors[at]
+    (own, all) = (errors[way][at], errors.map(each => each[at]))
+    least =
+      max(if ways[way].sample.size < 16 { spread } else { 0.3 * spread }, 0.001 * (high - low))
+    max(min(max(own, pooled(all, own)), reached(ways, all, enough_rows(ways) * 3 / 8)), least)
+  }))
+}
+
+fn Model.way_of(self, reading: [F32]) -> Int? {
+  way = try @centers.find_min_by(center => apart(@sensors, center, reading))
+  var outside = 0
+  for at, (floor, ceiling) in @bounds[way] {
+    if reading[at] < floor or reading[at] > ceiling { outside += 1 }
+  }
+
+  if outside <= 1 { way } else { none }
 }
 
 fn Model.widenings_in(self, sample: [List<F32>]) -> List<List<F64>> {
@@ -203,6 +323,18 @@ fn Model.condition_gap(self, reading: [F32], ignored_row: Size?) -> F32 {
   least
 }
 
+fn Model.usual_gap(self, sample: [List<F32>]) -> F64 {
+  typical(sample.map(row => F64(@condition_gap(row, @states.find(row)))))
+}
+
+fn Model.widen(edit self, sample: [List<F32>], usual: F64) {
+  for row in sample {
+    gap = @condition_gap(row, @states.find(row))
+    if @states.has(row) and F64(gap) > 3.0 * usual { continue }
+    @condition_reach = max(@condition_reach, gap)
+  }
+}
+
 // Takes a history and options that the package accepts.
 pub fn learn(rows: [List<F32>], options: Options) -> Model {
   var required = List<Size>(), guessed = List<Sensor>()
@@ -220,28 +352,26 @@ pub fn learn(rows: [List<F32>], options: Options) -> Model {
     guessed.push(in_spreads(Sensor { low, high, spread: 0.03 * range, reach: range, unit: 1.0 }))
   }
 
-  count = min(rows.size, 4096)
-  var rng = random.new(0), sample = required.map(row => rows[row])
-  for at in 0..count {
-    start = at * rows.size / count
-    sample.push(rows[start + rng.below((at + 1) * rows.size / count - start)])
-  }
+  sample = required.map(row => rows[row]) + picked(rows, 4096)
+  whole = Way { center: rows[0], sample, row_count: rows.size }
+  parts = divided(rows, guessed)
 
   first_rows: List<Size> = List.filled_by(required.size, row => row)
-  draft = remember(sample, guessed, first_rows, options.row_limit)
-  sensors = draft.calibrated(sample, options.reach).map(in_spreads)
+  draft =
+    remember(sample + parts.flat_map(way => way.sample), guessed, first_rows, options.row_limit)
+  sensors = draft.calibrated(draft.measurable(parts, whole), options.reach).map(in_spreads)
   var model = remember(rows, sensors, required, options.row_limit)
-  model.sensors = model.calibrated(sample, options.reach)
+  ways = model.measurable(parts, whole)
+  model.sensors = model.calibrated(ways, options.reach)
+  model.centers = ways.map(way => way.center)
+  model.bounds = ways.map(way => way.bounds())
+  model.spreads = model.spreads_in(ways)
   model.conditions = options.conditions
+  model.widenings = model.widenings_in(model.thinned(sample))
   thinned = model.thinned(sample)
-  model.widenings = model.widenings_in(thinned)
-  gaps = thinned.map(row => model.condition_gap(row, model.states.find(row)))
-  usual = typical(gaps.map(gap => F64(gap)))
-  for at, gap in gaps {
-    if model.states.has(thinned[at]) and F64(gap) > 3.0 * usual { continue }
-    model.condition_reach = max(model.condition_reach, gap)
-  }
-
+  model.widen(thinned, model.usual_gap(thinned))
+  sparsest = widest(ways, ways.map(way => model.usual_gap(way.sample)))
+  for way in ways { model.widen(way.sample, sparsest) }
   model
 }
 
@@ -338,7 +468,13 @@ fn Monitor.weigh(edit self, reading: [F32], state: [F32?]) {
 
 fn Model.deviations(self, reading: [F32], state: [F32?]) -> List<F64> {
   expected = @expected(state)
-  List.filled_by(reading.size, at => @sensors[at].deviation(reading[at], expected[at]))
+  spreads = if @way_of(reading) is some(way) {
+    @spreads[way]
+  } else {
+    @sensors.map(each => each.spread)
+  }
+
+  List.filled_by(reading.size, at => @sensors[at].deviation(reading[at], expected[at], spreads[at]))
 }
 
 fn Model.deviations_without(

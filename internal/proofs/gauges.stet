@@ -9,34 +9,34 @@ proof fn lane_is_compared(bank: Bank, lane: Int, sensors: [Sensor], reading: [F3
   claim is_value_at(bank.compared(lane, vectors.item(reading, at)), sensors, reading, at)
 }
 
-proof fn bank_is_measured(
-  bank: Bank,
+proof fn lanes_are_measured(
   at: Int,
   sensors: [Sensor],
+  spreads: [F64],
   reading: [F32],
   state: [F32],
   expected: [F32],
   found: Column,
 ) {
   require at >= 0,
+    (at + 1) * lanes <= spreads.size,
     reading.size == sensors.size,
     expected.size == sensors.size,
     is_state_of(state, sensors, reading)
   require every lane in 0..lanes {
-    bank.holds(lane, sensors.get(at * lanes + lane))
-      and identical(
-        found[lane],
-        deviation(
-          vectors.item(reading, at * lanes + lane),
-          vectors.item(state, at * lanes + lane),
-          vectors.item(expected, at * lanes + lane),
-          bank.spread[lane],
-        ),
-      )
+    identical(
+      found[lane],
+      deviation(
+        vectors.item(reading, at * lanes + lane),
+        vectors.item(state, at * lanes + lane),
+        vectors.item(expected, at * lanes + lane),
+        spreads[at * lanes + lane],
+      ),
+    )
   }
 
   claim every lane in 0..lanes {
-    identical(found[lane], deviation_at(sensors, reading, expected, at * lanes + lane))
+    identical(found[lane], deviation_at(sensors, spreads, reading, expected, at * lanes + lane))
   } by {
     cases at * lanes + lane < sensors.size
   }

@@ -1,0 +1,62 @@
+// The ways that a machine was run in its history, each with its own spreads. A stopped machine's
+// sensors may be far quieter than a running one's, and neither should be judged by the other.
+import ./centers { Centers }
+import ./sensor { Sensor }
+import ./typical
+import ./vectors
+
+// A way's bounds are this many typical distances on either side of its mean.
+const bounds_factor = 3.0
+
+// What each sensor usually reads in one way of running.
+pub type Bounds { floors: List<F32>, ceilings: List<F32> } where floors.size == ceilings.size
+
+pub fn Bounds.of(rows: [List<F32>], sample: [Size]) -> Bounds {
+  var floors = List<F32>(), ceilings = List<F32>()
+  for at in 0..rows[0].size {
+    values = sample.map(row => F64(rows[row][at]))
+    mean = values.sum() / F64(values.size)
+    margin = bounds_factor * typical.size_of(values.map(value => value - mean))
+    floors.push(F32(mean - margin))
+    ceilings.push(F32(mean + margin))
+  }
+
+  Bounds { floors, ceilings }
+}
+
+// Says whether a reading is inside, but for one sensor that may be faulty.
+simd fn Bounds.hold(self, reading: [F32]) -> Bool {
+  if reading.size != @floors.size { return false }
+  var outside = 0
+  for at, value in reading {
+    outside += Int((value < @floors[at]) | (value > @ceilings[at]))
+  }
+
+  outside <= 1
+}
+
+pub data Way { center: List<F32>, bounds: Bounds, spreads: List<F64> }
+
+pub type Ways {
+  centers: Centers,
+  bounds: List<Bounds>,
+  // Each way's spreads, padded to whole vectors. The last are for a reading that's in none of them.
+  pub readonly spreads: List<List<F64>>,
+} where bounds.size == centers.count and spreads.size == centers.count + 1
+
+pub fn Ways.new(sensors: [Sensor], ways: [Way]) -> Ways {
+  var spreads = ways.map(way => way.spreads) + [sensors.map(each => each.spread)]
+  for edit each in spreads { each.grow_to(sensors.size.round_up(vectors.lanes), 1.0) }
+  centers = Centers.new(sensors, ways.map(way => way.center))
+  Ways { centers, bounds: ways.map(way => way.bounds), spreads }
+}
+
+// Says whose spreads a reading is judged by. Being nearest to a way isn't enough, since a quiet and
+// steady one can lie in the middle of one that's noisy and rare.
+pub fn Ways.way_of(self, reading: [F32]) -> Size {
+  claim result < @spreads.size
+
+  if @centers.count == 0 { return 0 }
+  (way, _) = @centers.nearest(reading)
+  if @bounds[way].hold(reading) { way } else { @centers.count }
+}
