@@ -20,8 +20,8 @@ const least_widening = 1.25
 // so a blend can be off by that much, and a drift in one sensor could put another more spreads off.
 const narrowest_share = 0.3
 
-// A way with fewer sampled rows than this may only seem quiet, so it keeps the sensor's spread.
-const fewest_to_narrow = 16
+// A way with fewer sampled rows than this may only seem quiet, or seem to tie two sensors together.
+const fewest_trusted = 16
 
 // The sample is shared among threads in batches of this many.
 const batch_size = 32
@@ -122,7 +122,7 @@ pub fn learn(rows: [List<F32>], options: Options) -> Model {
   learned.widen_condition_reach(rows, matched, learned.typical_gap(rows, matched))
   sparsest = widest(measured, way => learned.typical_gap(rows, way.sample))
   learned.widen_condition_reach(rows, measured.flat_map(way => way.sample), sparsest)
-  learned.dependents = find_dependents(learned, rows, matched)
+  learned.dependents = find_dependents(learned, rows, measured)
   learned
 }
 
@@ -246,27 +246,54 @@ fn way_spreads(known: Sensor, at: Size, measured: [Measured]) -> List<F64> {
     // One way's sample is small, so it isn't taken to be quieter than those that are like it.
     own = way.errors[at]
     pooled = typical.pooled(errors, own)
-    least = known.spread * if way.sample.size < fewest_to_narrow { 1.0 } else { narrowest_share }
+    least = known.spread * if way.sample.size < fewest_trusted { 1.0 } else { narrowest_share }
     known.spread_for(max(min(max(own, pooled), most), least))
   })
 }
 
 // Sets each sensor aside in turn, and finds which of the others are then much less well predicted.
-fn find_dependents(known: Model, rows: [List<F32>], sample: [Sampled]) -> List<List<Dependent>> {
-  few = sample.chunks(sample.size.ceil_div(small_sample_size)).map(part => part[part.size - 1])
-  usual = typical_errors(known, rows, few)
+fn find_dependents(known: Model, rows: [List<F32>], measured: [Measured]) -> List<List<Dependent>> {
+  few = measured.map(way => {
+    step = way.sample.size.ceil_div(small_sample_size / measured.size)
+    way.sample.chunks(step).map(part => part[part.size - 1])
+  })
+
+  usual = few.map(sample => typical_errors(known, rows, sample))
+  peers =
+    parallel.filled_by(known.sensors.size, at => peers_of(known.sensors[at], Size(at), measured))
   parallel.filled_by(known.sensors.size, aside => {
-    without = typical_errors(known, rows, few, Size(aside))
+    without = few.map(sample => typical_errors(known, rows, sample, Size(aside)))
     var dependents = List<Dependent>()
     for at, each in known.sensors {
-      (wide, narrow) = (each.spread_for(without[at]), each.spread_for(usual[at]))
-      if wide > least_widening * narrow {
-        dependents.push(Dependent { sensor: at, widening: wide / narrow })
+      errors = List.filled_by(few.size, way => (without[way][at], usual[way][at]))
+      if errors.all(((wide, narrow)) => wide <= least_widening * narrow) { continue }
+      widenings = peers[at].map(ways => widening(each, ways.map(way => errors[way])))
+      if widenings.any(found => found > 1.0) {
+        dependents.push(Dependent { sensor: at, widenings })
       }
     }
 
     dependents
   })
+}
+
+// A way has too few of those rows to go by, so it's pooled with the ways in which the sensor is
+// about as noisy. This lists them for each way, and then for a reading that's in none.
+fn peers_of(known: Sensor, at: Size, measured: [Measured]) -> List<List<Int>> {
+  sizes = measured.map(way => known.spread_for(way.errors[at]))
+  all = List.filled_by(measured.size, way => way)
+  (sizes + [known.spread]).map(own => {
+    alike = all.filter(way => typical.are_alike(sizes[way], own))
+    trusted = alike.filter(way => measured[way].sample.size >= fewest_trusted)
+    if trusted.is_empty() { alike } else { trusted }
+  })
+}
+
+// Takes a sensor's typical errors in some ways of running, without another sensor and with it.
+fn widening(known: Sensor, errors: [(F64, F64)]) -> F64 {
+  wide = known.spread_for(typical.size_of(errors.map(each => each.0)))
+  narrow = known.spread_for(typical.size_of(errors.map(each => each.1)))
+  if wide > least_widening * narrow { wide / narrow } else { 1.0 }
 }
 
 // Returns each sensor's typical distance from its expected value, in a sample.

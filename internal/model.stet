@@ -53,8 +53,9 @@ pub spec fn Model.has_state_near(self, reading: [F32], margin: F64) -> Bool {
   }
 }
 
-// A sensor whose spread is `widening` times as wide when some other one is set aside.
-internal data Dependent { sensor: Size, widening: F64 }
+// A sensor whose spread is wider when some other one is set aside. `widenings` says how many times
+// as wide, for each of the ways' spreads.
+internal data Dependent { sensor: Size, widenings: List<F64> }
 
 // How much of a reading is within reach of a single remembered state.
 internal type Resemblance = whole | all_but_one_sensor | less
@@ -241,7 +242,8 @@ internal fn Model.deviation_without(
   edit workspace: Workspace,
 ) -> F64 {
   expected = @predict_without(aside, probe, edit workspace)[sensor]
-  widening = @dependents[aside].first_where(each => each.sensor == sensor)?.widening else 1.0
+  dependent = @dependents[aside].first_where(each => each.sensor == sensor)
+  widening = dependent.map(each => each.widenings[way]) else 1.0
   (F64(reading[sensor]) - F64(expected)).abs() / @ways.spreads[way][sensor] / widening
 }
 

@@ -199,7 +199,9 @@ fn Monitor.isolate_deviations(edit self, reading: [F32], probe: Probe, expected:
   // Less can be expected of a sensor that relied on the worst one. But it may be the one that's
   // wrong, so it's only excused if the worst is still off without it. If not, twins share the
   // blame.
-  for Dependent { sensor, widening } in @model.dependents[worst] {
+  for Dependent { sensor, widenings } in @model.dependents[worst] {
+    widening = widenings[way]
+    if widening == 1.0 { continue }
     is_excused = is_dead
       or @model.deviation_without(sensor, worst, reading, probe, way, edit @workspace) > slack
     if is_excused {

@@ -116,8 +116,9 @@ pub data Model {
   memory: List<List<F32>>,
   conditions: List<Size> = [],
   condition_reach: F32 = 0.0,
-  // For each sensor that's set aside, how many times as wide each sensor's spread is.
-  widenings: List<List<F64>> = [],
+  // For each sensor that's set aside, how many times as wide each sensor's spread is in each way
+  // of running, and then in none.
+  widenings: List<List<List<F64>>> = [],
   // Each way of running's center, and each sensor's bounds and spread there.
   centers: List<List<F32>> = [],
   bounds: List<List<(F32, F32)>> = [],
@@ -296,16 +297,31 @@ fn Model.way_of(self, reading: [F32]) -> Int? {
   if outside <= 1 { way } else { none }
 }
 
-fn Model.widenings_in(self, sample: [List<F32>]) -> List<List<F64>> {
-  few = sample.chunks((sample.size + 127) / 128).map(rows => rows[rows.size - 1])
-  usual = @errors(few)
+fn Model.widenings_in(self, ways: [Way]) -> List<List<List<F64>>> {
+  count = 128 / ways.size
+  few = ways.map(
+    way => way.sample.chunks((way.sample.size + count - 1) / count).map(rows => rows[rows.size - 1])
+  )
+  errors = ways.map(way => @errors(way.sample))
+  usual = few.map(rows => @errors(rows))
   List.filled_by(@sensors.size, aside => {
-    without = @errors(few, Size(aside))
-    List.filled_by(@sensors.size, at => {
+    without = few.map(rows => @errors(rows, Size(aside)))
+    List.filled_by(@sensors.size, at => List.filled_by(ways.size + 1, way => {
       least = 0.001 * (@sensors[at].high - @sensors[at].low)
-      (wide, narrow) = (max(without[at], least), max(usual[at], least))
+      own = if way < ways.size { max(errors[way][at], least) } else { @sensors[at].spread }
+      var peers = List.filled_by(ways.size, peer => peer)
+      peers.retain(
+        peer => max(errors[peer][at], least) <= 3.0 * own
+          and own <= 3.0 * max(errors[peer][at], least)
+      )
+      if peers.any(peer => ways[peer].sample.size >= 16) {
+        peers.retain(peer => ways[peer].sample.size >= 16)
+      }
+
+      wide = max(typical(peers.map(peer => without[peer][at])), least)
+      narrow = max(typical(peers.map(peer => usual[peer][at])), least)
       if wide > 1.25 * narrow { wide / narrow } else { 1.0 }
-    })
+    }))
   })
 }
 
@@ -367,7 +383,7 @@ pub fn learn(rows: [List<F32>], options: Options) -> Model {
   model.bounds = ways.map(way => way.bounds())
   model.spreads = model.spreads_in(ways)
   model.conditions = options.conditions
-  model.widenings = model.widenings_in(model.thinned(sample))
+  model.widenings = model.widenings_in(ways)
   thinned = model.thinned(sample)
   model.widen(thinned, model.usual_gap(thinned))
   sparsest = widest(ways, ways.map(way => model.usual_gap(way.sample)))
@@ -423,10 +439,12 @@ fn Monitor.weigh(edit self, reading: [F32], state: [F32?]) {
   if deviations[worst] > @thresholds.slack {
     largest = deviations[worst]
     deviations = @model.deviations_without(worst, reading, copy state)
-    for at, widening in @model.widenings[worst] {
+    way = @model.way_of(reading) else @model.centers.size
+    for at, widenings in @model.widenings[worst] {
+      widening = widenings[way]
       if widening == 1.0 { continue }
       remaining =
-        @model.deviations_without(at, reading, copy state)[worst] / @model.widenings[at][worst]
+        @model.deviations_without(at, reading, copy state)[worst] / @model.widenings[at][worst][way]
       if remaining > @thresholds.slack {
         deviations[at] /= widening
       } else if widening > 3.0 {

@@ -83,3 +83,22 @@ test "however probes rely on each other, one that fails is reported and no other
     expect [suspect, :wider_change].has(episode.label) and episode.sensors.has(faulty)
   }
 }
+
+test "a dead twin is named while the machine runs, though it was mostly stopped" {
+  set_time_limit(120s)
+  var rng = random.new(1)
+  (noises, faulty) = ([1.0, 1.0, 25.0], each(0, 1))
+
+  // While it's stopped, the probes read unrelated noise, and none relies on another.
+  stopped = List.filled(3, each(0.1, 3.0))
+  history = List.filled_by(50_000, at => {
+    if at % 50 == 0 {
+      probes(edit rng, noises, 500.0 + F64(at) / 100.0)
+    } else {
+      probes(edit rng, stopped, 0.0)
+    }
+  })
+
+  found = faults(edit rng, turbine.learn(history), noises, 800.0, faulty, F64.nan())
+  expect found.map(episode => episode.label) == [:suspect_sensor(faulty)]
+}
