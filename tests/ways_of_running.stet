@@ -1,7 +1,7 @@
 // Draws histories that were spent unevenly in a few ways of running, and checks that each way is
-// judged fairly. They're too long to learn so many times in an unoptimized test.
+// judged fairly. test/ways_of_running.sh runs it.
 import random
-import ../tests/peaker { Duty }
+import ./peaker { Duty }
 import ../turbine { Label, Model, Monitor, Options }
 
 data Unfair { what: Text }
@@ -66,7 +66,7 @@ fn main() {
     )
     if rng.chance(0.5) { rng.shuffle(edit history) }
     known = turbine.learn(history, Options {
-      ..peaker.options,
+      conditions: [0, 1],
       row_limit: [512, 512, 2048][rng.below(3)],
     })
 
