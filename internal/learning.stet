@@ -116,11 +116,12 @@ pub fn learn(rows: [List<F32>], options: Options) -> Model {
   states = remember(rows, sensors, required, options.row_limit)
   var learned = model.new(sensors, states, options.conditions)
   measured = measure(learned, rows, samples)
-  learned.recalibrate(calibrate(learned, measured, options.reach))
+  enough = enough_rows(measured, rows.size)
+  learned.recalibrate(calibrate(learned, measured, enough, options.reach))
   learned.ways = find_ways(learned.sensors, rows, measured)
   matched = once_each(learned.with_own_states(rows, samples.overall))
   learned.widen_condition_reach(rows, matched, learned.typical_gap(rows, matched))
-  sparsest = widest(measured, way => learned.typical_gap(rows, way.sample))
+  sparsest = widest(measured, enough, way => learned.typical_gap(rows, way.sample))
   learned.widen_condition_reach(rows, measured.flat_map(way => way.sample), sparsest)
   learned.dependents = find_dependents(learned, rows, measured)
   learned
@@ -142,7 +143,8 @@ fn draft(
   first_rows: List<Size> = List.filled_by(required_count, row => row)
   states = remember(sample.map(row => rows[row]), sensors, first_rows, options.row_limit)
   known = model.new(sensors, states)
-  calibrate(known, measure(known, rows, samples), options.reach)
+  measured = measure(known, rows, samples)
+  calibrate(known, measured, enough_rows(measured, rows.size), options.reach)
 }
 
 fn extreme_rows(extremes: [Extremes]) -> List<Size> {
@@ -204,28 +206,32 @@ fn measure_way(known: Model, rows: [List<F32>], way: WaySample) -> Measured? {
 
 // Ways of running are rare if they have fewer rows than this between them. It's two thirds of what
 // README.md promises to cover, since a commoner way may overlap one and take some of its rows. But
-// an eighth of a short history isn't rare.
-fn enough_rows(measured: [Measured]) -> Size {
-  total = measured.sum(way => way.row_count)
-  min(max(total / 50, 1000) * 2 / 3, total / 8)
+// an eighth of a short history isn't rare, and nor is most of what could be measured.
+fn enough_rows(measured: [Measured], row_count: Size) -> Size {
+  promised = max(row_count / 50, 1000)
+  min(min(promised, measured.sum(way => way.row_count)) * 2 / 3, row_count / 8)
 }
 
 // Returns how large something is in the ways of running where it's largest, passing over rare ones.
-fn widest(measured: [Measured], size: fn(Measured) -> F64) -> F64 {
+fn widest(measured: [Measured], enough: Size, size: fn(Measured) -> F64) -> F64 {
   sizes = measured.map(way => (size(way), way.row_count))
-  typical.pooled(sizes.map(each => each.0), typical.widest_in(sizes, enough_rows(measured)))
+  typical.pooled(sizes.map(each => each.0), typical.widest_in(sizes, enough))
 }
 
-fn calibrate(known: Model, measured: [Measured], reach: Share) -> List<Sensor> {
+fn calibrate(known: Model, measured: [Measured], enough: Size, reach: Share) -> List<Sensor> {
   claim sensor.have_same_units(result, known.sensors)
   claim every each in result { each.has_reach_of(reach) }
 
-  spreads = List.filled_by(known.sensors.size, at => widest(measured, way => way.errors[at]))
+  spreads =
+    List.filled_by(known.sensors.size, at => widest(measured, enough, way => way.errors[at]))
   List.filled_by(known.sensors.size, at => known.sensors[at].calibrated(spreads[at], reach))
 }
 
 fn find_ways(sensors: [Sensor], rows: [List<F32>], measured: [Measured]) -> Ways {
-  spreads = parallel.filled_by(sensors.size, at => way_spreads(sensors[at], Size(at), measured))
+  // A way needs fewer rows to set just its own spreads, but still more than a few.
+  enough = enough_rows(measured, rows.size) * 3 / 8
+  spreads =
+    parallel.filled_by(sensors.size, at => way_spreads(sensors[at], Size(at), measured, enough))
   ways = parallel.filled_by(measured.size, way => Way {
     center: rows[measured[way].center],
     bounds: Bounds.of(rows, measured[way].sample.map(((row, _)) => row)),
@@ -236,11 +242,8 @@ fn find_ways(sensors: [Sensor], rows: [List<F32>], measured: [Measured]) -> Ways
 }
 
 // Returns one sensor's spread in each way of running.
-fn way_spreads(known: Sensor, at: Size, measured: [Measured]) -> List<F64> {
+fn way_spreads(known: Sensor, at: Size, measured: [Measured], enough: Size) -> List<F64> {
   errors = measured.map(way => way.errors[at])
-
-  // A way needs fewer rows to set just its own spread, but still more than a few.
-  enough = enough_rows(measured) * 3 / 8
   most = typical.widest_in(measured.map(way => (way.errors[at], way.row_count)), enough)
   measured.map(way => {
     // One way's sample is small, so it isn't taken to be quieter than those that are like it.

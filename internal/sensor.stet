@@ -17,7 +17,7 @@ pub type Sensor {
   pub readonly low: F32,
   pub readonly high: F32,
   // The root mean square of a healthy reading's difference from its expected value, leaving out the
-  // rare ones that are far larger.
+  // rare ones that are far larger. Where ways of running differ much, it's that of the noisiest.
   pub readonly spread: F64,
   // How far a reading can be from a remembered state's, and still resemble it.
   pub readonly reach: F64,

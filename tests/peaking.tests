@@ -54,17 +54,26 @@ test "a noisier way of running is allowed its noise, and doesn't hide a drift in
   expect faults_of(known, idling.rows(edit rng, 2000).sorted_by(row => row[1])) == []
 }
 
+// Noisy rows from between stopped and running.
+fn starts(edit rng: random.Rng, count: Size) -> List<List<F32>> {
+  List.filled_by(count, _ => 80.0 * rng.float()).flat_map(load => {
+    Duty { least_load: load, most_load: load, heat: 4.75 * load, noise: 25.0 }.rows(edit rng, 1)
+  })
+}
+
 test "a few rows from starts don't set the spreads, though they lead up to a way of running" {
   set_time_limit(120s)
   var rng = random.new(each(0..4))
-  starts = List.filled_by(20, _ => rng.float()).flat_map(progress => {
-    load = 80.0 * progress
-    Duty { least_load: load, most_load: load, heat: 380.0 * progress, noise: 25.0 }.rows(
-      edit rng,
-      1,
-    )
-  })
-
-  known = turbine.learn(running.rows(edit rng, 2500) + starts, peaker.options)
+  rare = starts(edit rng, 20)
+  known = turbine.learn(running.rows(edit rng, 2500) + rare, peaker.options)
   expect known.sensors[2..].all(sensor => 1.7 <= sensor.spread <= 2.5)
+}
+
+test "starts are just as rare when the stops are all copies of one row" {
+  set_time_limit(120s)
+  var rng = random.new(1)
+  parked = List.filled(49_000, stopped.rows(edit rng, 1)[0])
+  known =
+    turbine.learn(running.rows(edit rng, 1000) + starts(edit rng, 300) + parked, peaker.options)
+  expect_fair(edit rng, known, running)
 }

@@ -243,22 +243,21 @@ fn reached(ways: [Way], sizes: [F64], enough: Int) -> F64 {
   greatest
 }
 
-fn enough_rows(ways: [Way]) -> Int {
-  total = ways.sum(way => way.row_count)
-  min(max(total / 50, 1000) * 2 / 3, total / 8)
+fn enough_rows(ways: [Way], total: Int) -> Int {
+  min(min(max(total / 50, 1000) * 2 / 3, ways.sum(way => way.row_count) * 2 / 3), total / 8)
 }
 
 fn pooled(sizes: [F64], own: F64) -> F64 {
   typical(sizes.filter(size => size <= 3.0 * own and own <= 3.0 * size))
 }
 
-fn widest(ways: [Way], sizes: [F64]) -> F64 {
-  pooled(sizes, reached(ways, sizes, enough_rows(ways)))
+fn widest(ways: [Way], total: Int, sizes: [F64]) -> F64 {
+  pooled(sizes, reached(ways, sizes, enough_rows(ways, total)))
 }
 
-fn Model.calibrated(self, ways: [Way], share: F64) -> List<Sensor> {
+fn Model.calibrated(self, ways: [Way], total: Int, share: F64) -> List<Sensor> {
   errors = ways.map(way => @errors(way.sample))
-  spreads = List.filled_by(@sensors.size, at => widest(ways, errors.map(way => way[at])))
+  spreads = List.filled_by(@sensors.size, at => widest(ways, total, errors.map(way => way[at])))
   List.filled_by(spreads.size, at => {
     range = @sensors[at].high - @sensors[at].low
     reach = min(max(share * range, 8.0 * spreads[at]), range)
@@ -276,14 +275,17 @@ fn Way.bounds(self) -> List<(F32, F32)> {
   })
 }
 
-fn Model.spreads_in(self, ways: [Way]) -> List<List<F64>> {
+fn Model.spreads_in(self, ways: [Way], total: Int) -> List<List<F64>> {
   errors = ways.map(way => @errors(way.sample))
   List.filled_by(ways.size, way => List.filled_by(@sensors.size, at => {
     Sensor { low, high, spread, .. } = @sensors[at]
     (own, all) = (errors[way][at], errors.map(each => each[at]))
     least =
       max(if ways[way].sample.size < 16 { spread } else { 0.3 * spread }, 0.001 * (high - low))
-    max(min(max(own, pooled(all, own)), reached(ways, all, enough_rows(ways) * 3 / 8)), least)
+    max(
+      min(max(own, pooled(all, own)), reached(ways, all, enough_rows(ways, total) * 3 / 8)),
+      least,
+    )
   }))
 }
 
@@ -375,18 +377,19 @@ pub fn learn(rows: [List<F32>], options: Options) -> Model {
   first_rows: List<Size> = List.filled_by(required.size, row => row)
   draft =
     remember(sample + parts.flat_map(way => way.sample), guessed, first_rows, options.row_limit)
-  sensors = draft.calibrated(draft.measurable(parts, whole), options.reach).map(in_spreads)
+  sensors =
+    draft.calibrated(draft.measurable(parts, whole), rows.size, options.reach).map(in_spreads)
   var model = remember(rows, sensors, required, options.row_limit)
   ways = model.measurable(parts, whole)
-  model.sensors = model.calibrated(ways, options.reach)
+  model.sensors = model.calibrated(ways, rows.size, options.reach)
   model.centers = ways.map(way => way.center)
   model.bounds = ways.map(way => way.bounds())
-  model.spreads = model.spreads_in(ways)
+  model.spreads = model.spreads_in(ways, rows.size)
   model.conditions = options.conditions
   model.widenings = model.widenings_in(ways)
   thinned = model.thinned(sample)
   model.widen(thinned, model.usual_gap(thinned))
-  sparsest = widest(ways, ways.map(way => model.usual_gap(way.sample)))
+  sparsest = widest(ways, rows.size, ways.map(way => model.usual_gap(way.sample)))
   for way in ways { model.widen(way.sample, sparsest) }
   model
 }
