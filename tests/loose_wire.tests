@@ -81,3 +81,20 @@ test "any sensor that keeps going far off is named, however its bad readings are
   for _ in 0..persistence { _ = monitor.observe(healthy) }
   expect monitor.open_episodes() == []
 }
+
+test "readings that can't be judged neither add to the count nor end it" {
+  var unknown_load = copy steady, readings = List<List<F32>>()
+  (unknown_load[0], unknown_load[4]) = (30.0, each(495.0, 515.0))
+  for reading in loose(495.0, 4, 44)[..60] {
+    readings.append([reading] + List.filled(19, unknown_load))
+  }
+
+  expect faults_of(learn_running(), readings) == [suspect(44 * 20, 55 * 20)]
+}
+
+test "a loose wire is found while another sensor is further off" {
+  var readings = loose(495.0, 4, 1096)
+  for edit reading in readings { reading[6] += 24.0 }
+  found = faults_of(learn_running(), readings).map(fault => (fault.label, fault.first))
+  expect found == [(:suspect_sensor(6), 11), (:wider_change, 44)]
+}
