@@ -202,6 +202,9 @@ pub fn recovery(edit watcher: Monitor, readings: [List<F32>]) -> List<Verdict> {
       prove every at, level in watcher.levels() {
         level <= F64(max(persistence - count - 1, 0))
       } by {
+        prove before.levels()[at] <= F64(max(persistence - count, 0))
+        prove start.model.deviations(reading, verdict.expected)[at] - start.thresholds().slack
+          <= -1.0
         prove level <= before.levels()[at] + -1.0 or level == 0.0
         falls(before.levels()[at], level, max(persistence - count, 0))
       }
