@@ -1,41 +1,40 @@
 # Notes
 
 ## Open questions
-- **Is a sensor that has failed outright "suspect" or "unfamiliar"?** It puts the reading far from
-  every remembered state, and SPEC.md says that such readings are unfamiliar, so they are. If that
-  sensor alone is to blame and it lasts, a suspect sensor episode runs beside the unfamiliar one.
-- **How far is "far"?** SPEC.md doesn't say. A reading is far from a state if any one sensor differs
-  from it by more than that sensor's reach, which is a share of its healthy range.
-- **Do the defaults suit a real turbine?** SPEC.md gives no sizes, rates or data, so they were chosen
-  on simulated machines.
-- **Should a `persistence` of 1 be allowed?** It lets a single odd reading raise an alarm, against
-  rule 5. It's allowed, as the caller has asked for just that.
-- **What should be said of two probes that disagree, when little else can settle it?** No label means
-  "one of these two". Twins are a wider change, which can't blame the wrong one, but bends rule 6.
-  For a pair that's less closely tied the furthest is named. At a drift of about 4 spreads, that was
-  the healthy one in up to 16% of simulated readings, and in almost none from 8 spreads.
-- **Should learning refuse or drop an instrument's glitches?** It takes every row as healthy, and has
-  to remember the extremes, so spikes get into the expected values. With spikes in 0.2% of a year's
-  rows, 7% of the next year's readings were false faults, against 0.1%. The caller has to clean them.
-- **Should spreads differ with the way of running?** Each sensor has one. If the machine is stopped,
-  with quiet sensors, for 90% of the history, they're too narrow, and 15 to 33% of a running year's
-  readings were false faults. At 70% it was under 1%. The caller has to thin such rows.
-- **Should watching go on with two dead sensors, or a dead condition?** Every reading is then
-  unfamiliar, and no fault is found or sensor accused until they're mended.
+- **Should each way of running have its own memory?** They share one, whose blends are no finer than
+  the noisiest way allows. With idling 3 times as noisy as running, a 12 degree drift in the ticket's
+  machine was named. At 5 times it was named promptly in two thirds of trials, and at 10 times it
+  took 24 degrees. Choosing among memories would have to leave each sensor out, to keep rule 1.
+- **How close can two ways of running be, and still be two?** The history is cut into at most 32
+  parts, and a rare, noisy way that shares a part with a common, quiet one is judged too strictly
+  there. With 2% of rows 30 times as noisy as the loads right beside them, readings in no order had no
+  false faults. When they lingered at each load, the worst of 30 trials had 13%, against rule 10.
 
 ## Rules that must always hold
 1. A sensor's own reading never influences its expected value, not even in the last bit.
 2. The memory never has more rows than its limit.
 3. The memory includes every sensor's lowest and highest healthy reading.
 4. A reading that's far from all remembered states is labeled unfamiliar, and never healthy.
-5. A difference that persists is reported, and a single odd reading accuses nothing.
+5. A difference that persists is reported, and a single odd reading accuses nothing, unless the
+   caller has set `persistence` to 1.
 6. One drifting instrument is named, and isn't taken for a change in the machine.
 7. Every reading that isn't healthy is part of an episode with its label.
 8. The answers are the same to the last bit, whichever rows are skipped and however many cores run.
 9. A sensor that's far off in `persistence` readings, with never `persistence` other readings in a
    row between them, is reported.
+10. A healthy turbine isn't accused because its history was mostly spent in another way of running,
+    if this one has at least one row in 50 and 1,000 rows.
 
 ## Other rules
+- Every row of a history is taken as healthy, so the caller removes glitches.
+- A reading is "far" from a state if any one sensor differs from it by more than that sensor's reach.
+- A failed sensor makes its readings unfamiliar. If it alone is to blame, and that lasts or keeps
+  recurring, a suspect sensor episode runs beside the unfamiliar one.
+- Two failed sensors, or a failed condition, make readings unfamiliar too, and stop fault finding.
+- The defaults are those in README.md. They were chosen on simulated machines.
+- A `persistence` of 1 is allowed.
+- No label means "one of these two probes". Twins that nothing can settle are a wider change, despite
+  rule 6. Of a pair that's less closely tied, the furthest is named.
 - A row limit that's too small for the rows with the extremes is refused, with the number needed.
 - Copies of a remembered state aren't remembered again, so the memory may be under its limit.
 - An expected value is always within its sensor's healthy range.
@@ -51,6 +50,13 @@
 - A spread is a root mean square that leaves out errors of more than 8 spreads, and counts a
   remembered state once however often it was logged. So a stop or a trip doesn't set it, unless the
   history has under about 64 rows for each. It's at least a thousandth of the healthy range.
+- A history of over 1,000 rows is divided into ways of running. A sensor's `spread` is pooled from the
+  ways within 3 times of the noisiest that isn't rare. Noisy ways are rare if together they have under
+  one row in 75 or under 667 rows, unless that's an eighth of the history.
+- A reading is judged by the spreads of the nearest way, or by the sensors' own if two or more of its
+  values are unusual for that way. So a change in the machine can widen the spreads it's judged by.
+- A way's spread is at least 0.3 of its sensor's. It's no wider than is reached in three eighths of
+  the rows above, which is one in 200 of a long history, so starts that are rarer may be accused.
 - Conditions are familiar if they're within their ranges, and no farther from a remembered state's
   than those of a sample of the history were. A state that stands alone, more than 3 typical gaps
   from the rest, doesn't widen that. In a long history, the odd row that wasn't sampled is unfamiliar.
