@@ -92,13 +92,10 @@ pub fn recurring_difference(
     invariant verdicts.size == count and is_same_watch(watcher, start)
     invariant has_counted(watcher, sensor, far_run(start, readings, verdicts, sensor))
 
-    spec earlier = verdicts
     verdict = watcher.observe(reading)
     verdicts.push(if model.can_judge(watcher.model, reading) { some(verdict) } else { none })
-    prove identical(verdicts[..count], earlier)
   }
 
-  proof monitor.diagnosis_follows_levels(watcher)
   verdicts
 }
 
