@@ -1,14 +1,7 @@
 # Notes
 
 ## Open questions
-- **Should each way of running have its own memory?** They share one, whose blends are no finer than
-  the noisiest way allows. With idling 3 times as noisy as running, a 12 degree drift in the ticket's
-  machine was named. At 5 times it was named promptly in two thirds of trials, and at 10 times it
-  took 24 degrees. Choosing among memories would have to leave each sensor out, to keep rule 1.
-- **How close can two ways of running be, and still be two?** The history is cut into at most 32
-  parts, and a rare, noisy way that shares a part with a common, quiet one is judged too strictly
-  there. With 2% of rows 30 times as noisy as the loads right beside them, readings in no order had no
-  false faults. When they lingered at each load, the worst of 30 trials had 13%, against rule 10.
+None.
 
 ## Rules that must always hold
 1. A sensor's own reading never influences its expected value, not even in the last bit.
@@ -23,14 +16,20 @@
 9. A sensor that's far off in `persistence` readings, with never `persistence` other readings in a
    row between them, is reported.
 10. A healthy turbine isn't accused because its history was mostly spent in another way of running,
-    if this one has at least one row in 50 and 1,000 rows.
+    if this one has at least one row in 50 and 1,000 rows. But a rare, noisy way that touches a
+    common, quiet one may be judged too strictly.
+11. The value of a sensor that's out of service changes no label, expected value or episode, not even
+    in the last bit, then or after it's put back.
+12. A healthy turbine isn't accused because sensors are out of service.
+13. While sensors are out of service, rules 1, 4, 5, 6 and 9 hold for those that are in it.
 
 ## Other rules
 - Every row of a history is taken as healthy, so the caller removes glitches.
 - A reading is "far" from a state if any one sensor differs from it by more than that sensor's reach.
 - A failed sensor makes its readings unfamiliar. If it alone is to blame, and that lasts or keeps
   recurring, a suspect sensor episode runs beside the unfamiliar one.
-- Two failed sensors, or a failed condition, make readings unfamiliar too, and stop fault finding.
+- Two failed sensors, or a failed condition, make readings unfamiliar too, and stop fault finding
+  until the caller takes them out of service.
 - The defaults are those in README.md. They were chosen on simulated machines.
 - A `persistence` of 1 is allowed.
 - No label means "one of these two probes". Twins that nothing can settle are a wider change, despite
@@ -53,6 +52,7 @@
 - A history of over 1,000 rows is divided into ways of running. A sensor's `spread` is pooled from the
   ways within 3 times of the noisiest that isn't rare. Noisy ways are rare if together they have under
   one row in 75 or under 667 rows, unless that's an eighth of the history.
+- The ways of running share one memory, whose blends are no finer than the noisiest way allows.
 - A reading is judged by the spreads of the nearest way, or by the sensors' own if two or more of its
   values are unusual for that way. So a change in the machine can widen the spreads it's judged by.
 - A way's spread is at least 0.3 of its sensor's. It's no wider than is reached in three eighths of
@@ -64,7 +64,7 @@
   later than the fault did, and ends when it clears.
 - While no state is within reach on all sensors but one, or the conditions are unfamiliar, alarms
   neither build nor clear by either rule, and an open fault stays open. That includes while a
-  condition's sensor is dead.
+  condition's sensor is dead and in service.
 - A sensor that's alarmed by its sum, by its far-off readings or by both has one alarm.
 - An unfamiliar episode begins with one reading, and ends after `persistence` familiar ones in a row.
 - Two sensors that are off at once are a wider change.
@@ -76,3 +76,14 @@
   label ends one episode and begins another.
 - A wider change turns into a suspect sensor only after that sensor has been the only one alarmed for
   more than `persistence` readings.
+- Only the caller takes a sensor out of service, and that changes nothing but that monitor. An unknown
+  sensor is refused, and so is leaving fewer than two in service. Asking twice changes nothing.
+- A sensor that's out still gets an expected value. It's never alarmed or added to an episode, but it
+  stays in an episode that had it already.
+- Familiarity and the way of running go by the sensors in service, with the reaches as they were.
+- A sensor that's harder to predict without those that are out gets a wider spread. One that's
+  predicted about as well is watched about as closely.
+- Taking a sensor out clears all that was held against it, and nothing against the others. If no alarm
+  is left, the open fault finishes at once, at the last reading it had. Otherwise the label follows
+  the remaining alarms from the next reading that's judged.
+- A sensor that's put back starts with nothing against it.
