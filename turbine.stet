@@ -31,6 +31,7 @@ pub type HistoryError = history.HistoryError
 pub type RowLimitTooSmall = learning.RowLimitTooSmall
 pub type UnknownCondition = learning.UnknownCondition
 pub type WrongReadingSize = model.WrongReadingSize
+pub type ServiceError = monitor.ServiceError
 
 // Learns from readings that were taken while the machine and its sensors were healthy. Each row has
 // one value for each sensor. The same history and options always give the same model.

@@ -26,7 +26,8 @@ pub fn Conditions.new(
   Conditions { row_count, columns, sensors }
 }
 
-// Each row's largest difference from the state, for the sixteen rows of a block.
+// Each row's largest difference from the state, for the sixteen rows of a block. A condition that's
+// NaN makes no difference, here or in `is_near`.
 inline fn Conditions.gaps(self, block: Size, state: [F32]) -> Vector {
   var gaps = vectors.zeros
   for at, column in @columns.chunk(block, @sensors.size) {

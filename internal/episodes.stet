@@ -63,6 +63,9 @@ pub fn Journal.note_diagnosis(edit self, at: Int, diagnosis: Label, sensors: [Si
   if diagnosis != :healthy { extend(edit @fault, diagnosis, at, sensors) }
 }
 
+// Ends the open fault, if there is one, at the last reading that it had.
+pub fn Journal.end_fault(edit self) { finish(edit @fault, edit @finished) }
+
 pub fn Journal.note_unfamiliar(edit self, at: Int, sensors: [Size]) {
   claim if (old self).ends_by(at) { @ends_by(at) and @keeps(old self) }
   claim @unfamiliar is some(open) and open.last == at

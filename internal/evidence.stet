@@ -146,6 +146,19 @@ pub fn Evidence.add(edit self, deviations: [F64]) {
   }
 }
 
+// Drops all that's held against a sensor. If other alarms remain, the diagnosis catches up with
+// them at the next reading.
+pub fn Evidence.clear(edit self, sensor: Size) {
+  @levels[sensor] = 0.0
+  @turning_levels[sensor] = F64(@thresholds.persistence)
+  @tallies[sensor] = Tally {}
+  if @alarmed.has(sensor) {
+    @alarmed.retain(other => other != sensor)
+    @lone_readings = 0
+    if @alarmed.is_empty() { @diagnosis = :healthy }
+  }
+}
+
 // Turns each alarm whose level has reached its turning level, and lists the sensors that are then
 // alarmed for either reason.
 fn turn_alarms(

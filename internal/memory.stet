@@ -219,15 +219,27 @@ pub spec fn are_all_compared(values: [F32]) -> Bool {
 }
 
 // Counts the sensors that are beyond their reach of a row, for the row that has the fewest, and
-// stops counting at `limit`. A sensor that isn't compared is beyond reach of every row.
-pub simd fn Memory.fewest_misses(self, probe: Probe, reaches: Reaches, limit: Size) -> Size {
+// stops counting at `limit`. A sensor that isn't compared is beyond reach of every row, unless it's
+// one of those that are `out`.
+pub simd fn Memory.fewest_misses(
+  self,
+  probe: Probe,
+  reaches: Reaches,
+  limit: Size,
+  out: [Size] = [],
+) -> Size {
   claim if @suits(probe) and reaches.values.size == @sensor_count and limit > 0 {
     (result == 0)
       == (are_all_compared(probe.values)
         and any point in @points { is_near(point, probe.values, reaches.values) })
   }
 
-  uncompared = count_uncompared(probe)
+  uncompared = if out.is_empty() {
+    count_uncompared(probe)
+  } else {
+    count_missing(probe.values, out)
+  }
+
   if uncompared >= limit { return limit }
   var fewest = @misses(probe.place.likely_row, probe, reaches, limit - uncompared)
   for row in 0..@row_count {
@@ -244,6 +256,15 @@ pub simd fn Memory.fewest_misses(self, probe: Probe, reaches: Reaches, limit: Si
   }
 
   uncompared + fewest
+}
+
+fn count_missing(values: [F32], out: [Size]) -> Size {
+  var missing: Size = 0
+  for at, value in values {
+    if value.is_nan() and not out.has(at) { missing += 1 }
+  }
+
+  missing
 }
 
 inline fn count_uncompared(probe: Probe) -> Size {

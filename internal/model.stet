@@ -155,25 +155,26 @@ pub fn can_judge(known: Model, reading: [F32]) -> Bool {
     and known.resemblance(reading, known.probe_of(reading)) != :less
 }
 
-internal fn Model.resemblance(self, reading: [F32], probe: Probe) -> Resemblance {
+// This leaves out the sensors that are `out`, whose values have to be NaN.
+internal fn Model.resemblance(self, reading: [F32], probe: Probe, out: [Size] = []) -> Resemblance {
   proved require @is_probe_of(probe, reading)
 
   claim if result == :whole { @has_state_near(reading, 1e-5) }
   claim if @conditions.is_empty() and @has_state_near(reading, -1e-5) { result == :whole }
 
   proof nearness_carries_over(self, reading, probe.values)
-  if not @knows_conditions(reading, probe) { return :less }
-  match @memory.fewest_misses(probe, @reaches, 2) {
+  if not @knows_conditions(reading, probe, out) { return :less }
+  match @memory.fewest_misses(probe, @reaches, 2, out) {
     0 => :whole
     1 => :all_but_one_sensor
     else => :less
   }
 }
 
-internal fn Model.sensors_out_of_range(self, reading: [F32]) -> List<Size> {
+internal fn Model.sensors_out_of_range(self, reading: [F32], out: [Size]) -> List<Size> {
   var outside = List<Size>()
   for at, sensor in @sensors {
-    if not sensor.is_in_range(reading[at]) { outside.push(at) }
+    if not sensor.is_in_range(reading[at]) and not out.has(at) { outside.push(at) }
   }
 
   outside
@@ -183,6 +184,16 @@ internal spec fn Model.is_probe_of(self, probe: Probe, reading: [F32]) -> Bool {
   reading.size == @sensors.size
     and @memory.suits(probe)
     and gauges.is_state_of(probe.values, @sensors, reading)
+}
+
+// Returns a reading with no values for the sensors that are `out`, whatever its size.
+internal fn blanked(reading: [F32], out: [Size]) -> List<F32> {
+  var values = copy reading
+  for at in out {
+    if at < values.size { values[at] = F32.nan() }
+  }
+
+  values
 }
 
 // Puts a reading in the memory's units, ready to be compared with the states.
@@ -231,6 +242,28 @@ internal fn Model.predict_without(
   @predict(probe, edit workspace)
 }
 
+// Finds how many spreads each value is from what was expected, and returns the most. A sensor
+// that's `out` is never off at all.
+internal fn Model.find_deviations(
+  self,
+  reading: [F32],
+  probe: Probe,
+  expected: [F32],
+  way: Size,
+  out: [Size],
+  edit deviations: [F64],
+) -> F64 {
+  largest = @gauges.deviations(@ways.spreads[way], reading, probe.values, expected, edit deviations)
+  if out.is_empty() { return largest }
+  for at in out { deviations[at] = 0.0 }
+  var most = 0.0
+  for found in deviations {
+    if found > most { most = found }
+  }
+
+  most
+}
+
 // How far off a sensor is when another is set aside, in the spreads that it has then.
 internal fn Model.deviation_without(
   self,
@@ -249,9 +282,12 @@ internal fn Model.deviation_without(
 
 // A blend can't go beyond the memory, so a record heat wave would look like a changed machine. So
 // would a load that has only been seen in other weather.
-fn Model.knows_conditions(self, reading: [F32], probe: Probe) -> Bool {
+fn Model.knows_conditions(self, reading: [F32], probe: Probe, out: [Size]) -> Bool {
   if @conditions.is_empty() { return true }
-  if @conditions.any(at => not @sensors[at].is_in_range(reading[at])) { return false }
+  if @conditions.any(at => not @sensors[at].is_in_range(reading[at]) and not out.has(at)) {
+    return false
+  }
+
   @known_conditions.is_near(probe.values, probe.place.likely_row)
     or @known_conditions.has_near(probe.values)
 }

@@ -12,6 +12,8 @@ const twin_widening = 3.0
 pub type Monitor {
   pub readonly model: Model,
   pub readonly reading_count: Int = 0,
+  // The sensors that the caller has taken out of service, in order.
+  pub readonly out_of_service: List<Size> = [],
   workspace: Workspace,
   // Room for how far each sensor is from its expected value, padded to whole vectors.
   deviations: List<F64>,
@@ -28,6 +30,17 @@ pub type Monitor {
   claim @evidence.diagnosis == (@journal.fault?.label else :healthy)
 
 pub data Verdict { label: Label, expected: List<F32> }
+
+pub type ServiceError = unknown_sensor(Int) | too_few_in_service
+
+ServiceError is Shown {
+  fn text(self) -> Text {
+    match self {
+      :unknown_sensor(sensor) => "the model has no sensor {sensor}"
+      :too_few_in_service => "a sensor is predicted from the others, so two have to stay in service"
+    }
+  }
+}
 
 pub fn Monitor.new(take model: Model, thresholds: Thresholds = Thresholds {}) -> Monitor {
   claim result.is_settled() and identical(result.model, old model)
@@ -115,10 +128,15 @@ pub fn Monitor.observe(edit self, reading: [F32]) -> Verdict fails WrongReadingS
     @diagnosis() == :healthy
   }
 
+  @judge(model.blanked(reading, @out_of_service))
+}
+
+// Takes a reading in which the sensors that are out of service are NaN.
+fn Monitor.judge(edit self, reading: [F32]) -> Verdict fails WrongReadingSize {
   probe = @model.probe(reading)
   proof model.state_is_tame(@model, reading, probe.values)
   expected = @model.predict(probe, edit @workspace)
-  resemblance = @model.resemblance(reading, probe)
+  resemblance = @model.resemblance(reading, probe, @out_of_service)
   at = @reading_count
   @reading_count += 1
 
@@ -131,12 +149,30 @@ pub fn Monitor.observe(edit self, reading: [F32]) -> Verdict fails WrongReadingS
   }
 
   if resemblance != :whole {
-    @journal.note_unfamiliar(at, @model.sensors_out_of_range(reading))
+    @journal.note_unfamiliar(at, @model.sensors_out_of_range(reading, @out_of_service))
     return Verdict { label: :unfamiliar, expected }
   }
 
   @journal.note_familiar(at, @evidence.thresholds.persistence)
   Verdict { label: @evidence.diagnosis, expected }
+}
+
+// Stops watching a sensor that's known to be bad, and drops all that was held against it. Its value
+// is ignored until it's put back, and it still gets an expected value.
+pub fn Monitor.take_out(edit self, sensor: Int) fails ServiceError {
+  if not (0 <= sensor < @model.sensors.size) { fail :unknown_sensor(sensor) }
+  if @out_of_service.has(sensor) { return }
+  if @model.sensors.size - @out_of_service.size <= 2 { fail :too_few_in_service }
+
+  @out_of_service.insert(@out_of_service.partition_point(other => other < sensor), sensor)
+  @evidence.clear(sensor)
+  if @evidence.diagnosis == :healthy { @journal.end_fault() }
+}
+
+// Watches a sensor again, with nothing held against it.
+pub fn Monitor.put_back(edit self, sensor: Int) fails ServiceError {
+  if not (0 <= sensor < @model.sensors.size) { fail :unknown_sensor(sensor) }
+  @out_of_service.retain(other => other != sensor)
 }
 
 // Returns the episodes that have ended since the last call, in the order that they ended.
@@ -182,8 +218,7 @@ fn Monitor.isolate_deviations(edit self, reading: [F32], probe: Probe, expected:
   }
 
   way = @model.ways.way_of(reading)
-  spreads = @model.ways.spreads[way]
-  largest = @model.gauges.deviations(spreads, reading, probe.values, expected, edit @deviations)
+  largest = @model.find_deviations(reading, probe, expected, way, @out_of_service, edit @deviations)
   prove every at, found in first { identical(@deviations[at], found) }
   slack = @evidence.thresholds.slack
   if largest <= slack { return }
@@ -193,7 +228,14 @@ fn Monitor.isolate_deviations(edit self, reading: [F32], probe: Probe, expected:
   is_dead = probe.values[worst].is_nan()
   if not is_dead {
     without_worst = @model.predict_without(worst, probe, edit @workspace)
-    _ = @model.gauges.deviations(spreads, reading, probe.values, without_worst, edit @deviations)
+    _ = @model.find_deviations(
+      reading,
+      probe,
+      without_worst,
+      way,
+      @out_of_service,
+      edit @deviations,
+    )
   }
 
   // Less can be expected of a sensor that relied on the worst one. But it may be the one that's
@@ -201,7 +243,7 @@ fn Monitor.isolate_deviations(edit self, reading: [F32], probe: Probe, expected:
   // blame.
   for Dependent { sensor, widenings } in @model.dependents[worst] {
     widening = widenings[way]
-    if widening == 1.0 { continue }
+    if widening == 1.0 or @out_of_service.has(sensor) { continue }
     is_excused = is_dead
       or @model.deviation_without(sensor, worst, reading, probe, way, edit @workspace) > slack
     if is_excused {

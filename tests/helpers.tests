@@ -19,3 +19,14 @@ pub fn faults_of(known: Model, readings: [List<F32>]) -> List<Episode> {
   episodes = monitor.take_finished_episodes() + monitor.open_episodes()
   episodes.filter(episode => episode.label != :unfamiliar)
 }
+
+// A new monitor, with some sensors out of service.
+pub fn monitor_without(known: Model, out: [Int]) -> Monitor {
+  var monitor = Monitor.new(known)
+  for sensor in out { monitor.take_out(sensor) }
+  monitor
+}
+
+pub fn episodes_of(edit monitor: Monitor) -> List<Episode> {
+  monitor.take_finished_episodes() + monitor.open_episodes()
+}

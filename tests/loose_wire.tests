@@ -3,14 +3,12 @@ import random
 import ../demo/plant
 import ../turbine { Episode, Model, Monitor, Thresholds }
 import ./helpers { faults_of, learned }
-import ./peaker
+import ./peaker { steady }
 
 fn learn_running() -> Model {
   var rng = random.new(1)
   turbine.learn(peaker.running.rows(edit rng, 2500), peaker.options)
 }
-
-const steady: List<F32> = [120.0, 15.0, 515.0, 515.0, 515.0, 515.0, 515.0, 515.0]
 
 // Sensor 4 reads `value` in reading 0, and again after every `step` as far as `last`.
 fn loose(value: F32, step: Int, last: Int) -> List<List<F32>> {

@@ -10,6 +10,8 @@ pub data Duty { least_load: F64, most_load: F64, heat: F64 = 380.0, noise: F64 }
 pub const running = Duty { least_load: 80.0, most_load: 170.0, noise: 3.0 }
 pub const stopped = Duty { least_load: 0.0, most_load: 0.0, heat: 0.0, noise: 0.1 }
 
+pub const steady: List<F32> = [120.0, 15.0, 515.0, 515.0, 515.0, 515.0, 515.0, 515.0]
+
 pub fn Duty.rows(self, edit rng: random.Rng, count: Size) -> List<List<F32>> {
   List.filled_by(count, _ => {
     load = @least_load + (@most_load - @least_load) * rng.float()
