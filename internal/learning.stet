@@ -14,14 +14,14 @@ import ./ways { Bounds, Way, Ways }
 const small_sample_size = 128
 
 // A spread that widens by less than this without some sensor is taken not to depend on it.
-const least_widening = 1.25
+pub const least_widening = 1.25
 
 // No way's spread is under this share of its sensor's. The memory counts in the sensors' spreads,
 // so a blend can be off by that much, and a drift in one sensor could put another more spreads off.
 const narrowest_share = 0.3
 
 // A way with fewer sampled rows than this may only seem quiet, or seem to tie two sensors together.
-const fewest_trusted = 16
+pub const fewest_trusted = 16
 
 // The sample is shared among threads in batches of this many.
 const batch_size = 32
@@ -55,7 +55,11 @@ UnknownCondition is Shown {
 }
 
 // One way of running, and each sensor's typical distance from its expected value there.
-type Measured { center: Size, row_count: Size, sample: List<Sampled>, errors: List<F64> }
+pub data Measured { center: Size, row_count: Size, sample: List<Sampled>, errors: List<F64> }
+
+// What a model keeps of its history, so that it can be measured again without some sensors. The
+// ways number their rows as `rows` does.
+pub data Survey { rows: List<List<F32>> = [], ways: List<Measured> = [], enough: Size = 0 }
 
 pub fn learn(rows: [List<F32>], options: Options) -> Model {
   claim if succeeds { result.states.size <= options.row_limit }
@@ -124,7 +128,23 @@ pub fn learn(rows: [List<F32>], options: Options) -> Model {
   sparsest = widest(measured, enough, way => learned.typical_gap(rows, way.sample))
   learned.widen_condition_reach(rows, measured.flat_map(way => way.sample), sparsest)
   learned.dependents = find_dependents(learned, rows, measured)
+  learned.survey = Survey.of(rows, measured, enough)
   learned
+}
+
+fn Survey.of(rows: [List<F32>], measured: [Measured], enough: Size) -> Survey {
+  var survey = Survey { ways: measured, enough }
+  for edit way in survey.ways {
+    way.center = keep(rows[way.center], edit survey.rows)
+    for edit sampled in way.sample { sampled.0 = keep(rows[sampled.0], edit survey.rows) }
+  }
+
+  survey
+}
+
+fn keep(row: [F32], edit kept: List<List<F32>>) -> Size {
+  kept.push(row)
+  kept.size - 1
 }
 
 // Calibrates the sensors by a memory of just the samples, which begin with the required rows.
@@ -213,7 +233,7 @@ fn enough_rows(measured: [Measured], row_count: Size) -> Size {
 }
 
 // Returns how large something is in the ways of running where it's largest, passing over rare ones.
-fn widest(measured: [Measured], enough: Size, size: fn(Measured) -> F64) -> F64 {
+pub fn widest(measured: [Measured], enough: Size, size: fn(Measured) -> F64) -> F64 {
   sizes = measured.map(way => (size(way), way.row_count))
   typical.pooled(sizes.map(each => each.0), typical.widest_in(sizes, enough))
 }
@@ -255,17 +275,22 @@ fn way_spreads(known: Sensor, at: Size, measured: [Measured], enough: Size) -> L
 }
 
 // Sets each sensor aside in turn, and finds which of the others are then much less well predicted.
-fn find_dependents(known: Model, rows: [List<F32>], measured: [Measured]) -> List<List<Dependent>> {
+pub fn find_dependents(
+  known: Model,
+  rows: [List<F32>],
+  measured: [Measured],
+  out: [Size] = [],
+) -> List<List<Dependent>> {
   few = measured.map(way => {
     step = way.sample.size.ceil_div(small_sample_size / measured.size)
     way.sample.chunks(step).map(part => part[part.size - 1])
   })
 
-  usual = few.map(sample => typical_errors(known, rows, sample))
+  usual = few.map(sample => typical_errors(known, rows, sample, out))
   peers =
     parallel.filled_by(known.sensors.size, at => peers_of(known.sensors[at], Size(at), measured))
   parallel.filled_by(known.sensors.size, aside => {
-    without = few.map(sample => typical_errors(known, rows, sample, Size(aside)))
+    without = few.map(sample => typical_errors(known, rows, sample, out, Size(aside)))
     var dependents = List<Dependent>()
     for at, each in known.sensors {
       errors = List.filled_by(few.size, way => (without[way][at], usual[way][at]))
@@ -299,17 +324,20 @@ fn widening(known: Sensor, errors: [(F64, F64)]) -> F64 {
   if wide > least_widening * narrow { wide / narrow } else { 1.0 }
 }
 
-// Returns each sensor's typical distance from its expected value, in a sample.
-fn typical_errors(
+// Returns each sensor's typical distance from its expected value, in a sample. Nothing is predicted
+// from the sensors that are `out` or `aside`.
+pub fn typical_errors(
   known: Model,
   rows: [List<F32>],
   sample: [Sampled],
+  out: [Size] = [],
   aside: Size? = none,
 ) -> List<F64> {
   batches = parallel.map(sample.chunks(batch_size).list(), batch => {
     var workspace = known.memory.workspace()
     batch.map(((row, own_state)) => {
-      var probe = known.memory.probe(known.gauges.state_of(rows[row]), own_state)
+      state = model.blanked(known.gauges.state_of(rows[row]), out)
+      var probe = known.memory.probe(state, own_state)
       if aside is some(at) { known.memory.set_aside(at, edit probe) }
       known.predict(probe, edit workspace)
     })

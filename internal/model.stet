@@ -5,6 +5,7 @@ import parallel
 import ./conditions { Conditions }
 import ./formula
 import ./gauges { Gauges }
+import ./learning { Survey }
 import ./memory { Memory, Probe, Reaches, Workspace }
 import ./sensor { Sensor }
 import ./typical
@@ -29,6 +30,7 @@ pub type Model {
   internal ways: Ways,
   // For each sensor, those that are predicted much less well without it.
   internal dependents: List<List<Dependent>>,
+  internal survey: Survey = Survey {},
 }
   // The states are within the sensors' ranges, and what's kept in other forms is never out of date.
   claim every state in @states { is_in_ranges(state, @sensors) }
@@ -187,8 +189,7 @@ internal spec fn Model.is_probe_of(self, probe: Probe, reading: [F32]) -> Bool {
 }
 
 // Returns a reading with no values for the sensors that are `out`, whatever its size.
-internal fn blanked(reading: [F32], out: [Size]) -> List<F32> {
-  var values = copy reading
+internal fn blanked(take values: List<F32>, out: [Size]) -> List<F32> {
   for at in out {
     if at < values.size { values[at] = F32.nan() }
   }

@@ -3,6 +3,7 @@ import ./episodes { Episode, Journal }
 import ./evidence { Evidence, Label, Tally, Thresholds }
 import ./memory { Probe, Workspace }
 import ./model { Dependent, Model, WrongReadingSize }
+import ./outage
 import ./vectors
 
 // A sensor is another's twin if its spread is over this many times as wide without that one. A
@@ -14,6 +15,8 @@ pub type Monitor {
   pub readonly reading_count: Int = 0,
   // The sensors that the caller has taken out of service, in order.
   pub readonly out_of_service: List<Size> = [],
+  // While any are, this is what the others are predicted and judged by.
+  reduced: Model? = none,
   workspace: Workspace,
   // Room for how far each sensor is from its expected value, padded to whole vectors.
   deviations: List<F64>,
@@ -133,17 +136,34 @@ pub fn Monitor.observe(edit self, reading: [F32]) -> Verdict fails WrongReadingS
 
 // Takes a reading in which the sensors that are out of service are NaN.
 fn Monitor.judge(edit self, reading: [F32]) -> Verdict fails WrongReadingSize {
-  probe = @model.probe(reading)
-  proof model.state_is_tame(@model, reading, probe.values)
-  expected = @model.predict(probe, edit @workspace)
-  resemblance = @model.resemblance(reading, probe, @out_of_service)
+  known = @reduced else @model
+  probe = known.probe(reading)
+  proof model.state_is_tame(known, reading, probe.values)
+  expected = known.predict(probe, edit @workspace)
+
+  // What's familiar is always for the whole model to say, in its own units.
+  resemblance = if @reduced is none {
+    @model.resemblance(reading, probe)
+  } else {
+    @model.resemblance(reading, @model.probe(reading), @out_of_service)
+  }
+
   at = @reading_count
   @reading_count += 1
 
   // Far from the memory, a difference says nothing for or against the machine, so the evidence is
   // left as it is. But if only one sensor is far, the rest can still judge it and each other.
   if resemblance != :less {
-    @isolate_deviations(reading, probe, expected)
+    isolate_deviations(
+      known,
+      @out_of_service,
+      @evidence.thresholds.slack,
+      reading,
+      probe,
+      expected,
+      edit @workspace,
+      edit @deviations,
+    )
     @evidence.add(@deviations[..reading.size])
     @journal.note_diagnosis(at, @evidence.diagnosis, @evidence.alarmed)
   }
@@ -165,6 +185,7 @@ pub fn Monitor.take_out(edit self, sensor: Int) fails ServiceError {
   if @model.sensors.size - @out_of_service.size <= 2 { fail :too_few_in_service }
 
   @out_of_service.insert(@out_of_service.partition_point(other => other < sensor), sensor)
+  @reduced = outage.reduce(@model, @out_of_service)
   @evidence.clear(sensor)
   if @evidence.diagnosis == :healthy { @journal.end_fault() }
 }
@@ -172,7 +193,18 @@ pub fn Monitor.take_out(edit self, sensor: Int) fails ServiceError {
 // Watches a sensor again, with nothing held against it.
 pub fn Monitor.put_back(edit self, sensor: Int) fails ServiceError {
   if not (0 <= sensor < @model.sensors.size) { fail :unknown_sensor(sensor) }
+  if not @out_of_service.has(sensor) { return }
+
   @out_of_service.retain(other => other != sensor)
+  @reduced = outage.reduce(@model, @out_of_service)
+}
+
+// Returns each sensor's spread as it now stands, or none for one that's out of service.
+pub fn Monitor.spreads(self) -> List<F64?> {
+  known = @reduced else @model
+  List.filled_by(known.sensors.size, at => {
+    if @out_of_service.has(at) { none } else { some(known.sensors[at].spread) }
+  })
 }
 
 // Returns the episodes that have ended since the last call, in the order that they ended.
@@ -204,57 +236,58 @@ pub fn Monitor.open_episodes(self) -> List<Episode> { @journal.open() }
 // A drifting sensor is in every other sensor's comparison, and pulls their expected values off too.
 // So the one that's furthest off is set aside, and the others are judged without it. If it was the
 // only fault they then look normal, and if the machine has changed they don't.
-fn Monitor.isolate_deviations(edit self, reading: [F32], probe: Probe, expected: [F32]) {
-  proved require @model.is_probe_of(probe, reading), expected.size == reading.size
+fn isolate_deviations(
+  known: Model,
+  out: [Size],
+  slack: F64,
+  reading: [F32],
+  probe: Probe,
+  expected: [F32],
+  edit workspace: Workspace,
+  edit deviations: [F64],
+) {
+  proved require known.is_probe_of(probe, reading), expected.size == reading.size
 
-  spec first = (old @model).deviations(reading, expected)
+  spec first = known.deviations(reading, expected)
 
-  claim if every found in first { found <= @evidence.thresholds.slack } {
-    every at, found in first { identical(@deviations[at], found) }
+  claim if every found in first { found <= slack } {
+    every at, found in first { identical(deviations[at], found) }
   }
 
   claim every at, found in first {
-    if is_furthest(first, at) { @deviations[at] == found }
+    if is_furthest(first, at) { deviations[at] == found }
   }
 
-  way = @model.ways.way_of(reading)
-  largest = @model.find_deviations(reading, probe, expected, way, @out_of_service, edit @deviations)
-  prove every at, found in first { identical(@deviations[at], found) }
-  slack = @evidence.thresholds.slack
+  way = known.ways.way_of(reading)
+  largest = known.find_deviations(reading, probe, expected, way, out, edit deviations)
+  prove every at, found in first { identical(deviations[at], found) }
   if largest <= slack { return }
-  worst = @deviations.find(largest) else panic("the largest deviation is some sensor's")
+  worst = deviations.find(largest) else panic("the largest deviation is some sensor's")
 
   // A value that's missing or far out of range is set aside already, and is wrong beyond doubt.
   is_dead = probe.values[worst].is_nan()
   if not is_dead {
-    without_worst = @model.predict_without(worst, probe, edit @workspace)
-    _ = @model.find_deviations(
-      reading,
-      probe,
-      without_worst,
-      way,
-      @out_of_service,
-      edit @deviations,
-    )
+    without_worst = known.predict_without(worst, probe, edit workspace)
+    _ = known.find_deviations(reading, probe, without_worst, way, out, edit deviations)
   }
 
   // Less can be expected of a sensor that relied on the worst one. But it may be the one that's
   // wrong, so it's only excused if the worst is still off without it. If not, twins share the
   // blame.
-  for Dependent { sensor, widenings } in @model.dependents[worst] {
+  for Dependent { sensor, widenings } in known.dependents[worst] {
     widening = widenings[way]
-    if widening == 1.0 or @out_of_service.has(sensor) { continue }
-    is_excused = is_dead
-      or @model.deviation_without(sensor, worst, reading, probe, way, edit @workspace) > slack
+    if widening == 1.0 or out.has(sensor) { continue }
+    is_excused =
+      is_dead or known.deviation_without(sensor, worst, reading, probe, way, edit workspace) > slack
     if is_excused {
-      @deviations[sensor] /= widening
+      deviations[sensor] /= widening
     } else if widening > twin_widening {
-      @deviations[sensor] = largest
+      deviations[sensor] = largest
     }
   }
 
   // Its own expected value never depended on it, so it's as far off as it was.
-  @deviations[worst] = largest
+  deviations[worst] = largest
 }
 
 pub spec fn Monitor.thresholds(self) -> Thresholds { @evidence.thresholds }

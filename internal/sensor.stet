@@ -58,6 +58,14 @@ internal fn Sensor.calibrated(self, spread: F64, reach: F64) -> Sensor {
 // Counts the sensor in spreads, so that one that's mostly noise has little say in what's similar.
 internal fn Sensor.counted_in_spreads(self) -> Sensor { Sensor { ..self, unit: unit_for(@spread) } }
 
+// Counts the sensor in whole ranges, so that the memory's rows hardly differ in it.
+internal fn Sensor.counted_in_ranges(self) -> Sensor { Sensor { ..self, unit: unit_for(@range()) } }
+
+// Takes a spread that was measured with fewer sensors. The reach stays as it is.
+internal fn Sensor.widened(self, spread: F64) -> Sensor {
+  Sensor { ..self, spread: max(@spread, spread) }
+}
+
 // A sensor that never moved has no spread, and is 0 in every row whatever its unit.
 fn unit_for(spread: F64) -> F64 {
   if spread > 0.0 { spread } else { 1.0 }

@@ -51,6 +51,10 @@ pub fn Ways.new(sensors: [Sensor], ways: [Way]) -> Ways {
   Ways { centers, bounds: ways.map(way => way.bounds), spreads }
 }
 
+pub fn Ways.widen(edit self, way: Size, sensor: Size, spread: F64) {
+  @spreads[way][sensor] = max(@spreads[way][sensor], spread)
+}
+
 // Says whose spreads a reading is judged by. Being nearest to a way isn't enough, since a quiet and
 // steady one can lie in the middle of one that's noisy and rare.
 pub fn Ways.way_of(self, reading: [F32]) -> Size {

@@ -27,6 +27,7 @@ test "the values of sensors that are out change nothing, then or after they're p
   var rng = random.new(2), dead = monitor_without(learn_running(), [5, 3]), other = copy dead
   expect dead.out_of_service == [3, 5]
   offset: F32 = each(0.0, F32.infinity(), 30.0)
+  var labels = List<Label>()
   for at, healthy in running.rows(edit rng, 5200) {
     var a = copy healthy, b = copy healthy
     if at >= 5000 { (a[4], b[4]) = (a[4] + 14.0, b[4] + 14.0) }
@@ -40,12 +41,15 @@ test "the values of sensors that are out change nothing, then or after they're p
     }
 
     (first, second) = (dead.observe(a), other.observe(b))
+    labels.push(first.label)
     expect first.label == second.label
     expect first.expected.map(value => value.bits()) == second.expected.map(value => value.bits())
     expect dead.open_episodes() == other.open_episodes()
   }
 
   expect episodes_of(edit dead) == episodes_of(edit other)
+  expect labels[..5000].count(label => label is :suspect_sensor(_) | :wider_change) <= 50
+  expect labels[..5000].count(label => label == :unfamiliar) <= 150
 }
 
 test "a sensor that's out still gets an expected value" {
@@ -102,6 +106,7 @@ test "taking out the suspect ends its episode at once, and it's named again if i
   labels.append(watch(edit monitor, 100, [(4, 529.0)]))
   expect labels[..61].all(label => label == :healthy)
   expect episodes_of(edit monitor) == [suspect(111, 199)]
+  expect monitor.spreads() == monitor.model.sensors.map(each => some(each.spread))
 }
 
 test "taking a sensor out clears its sum and its far-off readings, even if it's put straight back" {
@@ -153,6 +158,21 @@ test "a condition that's in service is still checked" {
   expect monitor.observe([175.0, F32.nan()] + List<F32>.filled(6, 570.0)).label == :unfamiliar
   expect monitor.observe([169.0, F32.nan()] + List<F32>.filled(6, 564.0)).label == :healthy
   expect monitor.open_episodes()[0].sensors == [0]
+}
+
+test "what a monitor finds depends on which sensors are out, and not on how they came to be" {
+  known = learn_running()
+  var direct = monitor_without(known, [1, 3]), roundabout = monitor_without(known, [3, 0, 6, 1])
+  expect roundabout.model.sensors.map(each => each.spread) == known.sensors.map(each => each.spread)
+  expect roundabout.model.expected(steady) == known.expected(steady)
+  roundabout.put_back(0)
+  roundabout.put_back(6)
+  expect roundabout.spreads() == direct.spreads()
+  expect roundabout.observe(steady).expected == direct.observe(steady).expected
+
+  direct.put_back(1)
+  direct.put_back(3)
+  expect direct.observe(steady).expected == known.expected(steady)
 }
 
 test "an unknown sensor is refused, and so is leaving fewer than two in service" {

@@ -27,3 +27,8 @@ pub fn history(edit rng: random.Rng, duties: [(Duty, Size)]) -> List<List<F32>> 
   rng.shuffle(edit rows)
   rows
 }
+
+// Adds three vibration probes to a row, each with its own noise.
+pub fn with_probes(edit rng: random.Rng, row: [F32], vibration: F64) -> List<F32> {
+  row + List.filled_by(3, _ => F32(vibration + 0.05 * (2.0 * rng.float() - 1.0)))
+}

@@ -1,0 +1,109 @@
+// Measures a model again for a monitor that has sensors out of service. The states, the reaches and
+// the ways of running stay as they are, and no spread gets narrower.
+import parallel
+import ./learning { Measured }
+import ./model { Model }
+import ./sensor { Sensor }
+import ./ways { Ways }
+
+// A way passes for another if at least one of its rows in this many is now taken to be in that one.
+const rows_per_mistake = 32
+
+// A sensor whose spread is over this many times as wide has lost what it was predicted from.
+const lost_widening = 2.0
+
+// Such a sensor is never further off than this in a remembered state. It's inside the usual slack.
+const most_in_a_state = 2.5
+
+// Returns a model for readings in which the sensors that are `out` are NaN, or none if none is out.
+pub fn reduce(whole: Model, out: [Size]) -> Model? {
+  if out.is_empty() { return none }
+  var reduced = model.new(recounted(whole, out), whole.states)
+  measured = measure(reduced, whole, out)
+  reduced.recalibrate(widened(reduced.sensors, whole, measured))
+  reduced.ways = widened_ways(reduced.sensors, whole, measured, out)
+  allow_for_states(edit reduced, whole, out)
+  reduced.dependents = learning.find_dependents(reduced, whole.survey.rows, measured, out)
+  reduced
+}
+
+// Measures each way of running on the rows that the whole model was measured on.
+fn measure(known: Model, whole: Model, out: [Size]) -> List<Measured> {
+  parallel.map(whole.survey.ways, way => {
+    Measured { ..way, errors: learning.typical_errors(known, whole.survey.rows, way.sample, out) }
+  })
+}
+
+fn widened(sensors: [Sensor], whole: Model, measured: [Measured]) -> List<Sensor> {
+  List.filled_by(sensors.size, at => {
+    sensors[at].widened(learning.widest(measured, whole.survey.enough, way => way.errors[at]))
+  })
+}
+
+// In their old units, the sensors that are out would keep rows from being skipped. So would one
+// that relied on them, which would also have too much say in what's similar.
+fn recounted(whole: Model, out: [Size]) -> List<Sensor> {
+  drafts = widened(whole.sensors, whole, measure(whole, whole, out))
+  List.filled_by(whole.sensors.size, at => {
+    known = whole.sensors[at]
+    if out.has(at) {
+      known.counted_in_ranges()
+    } else if drafts[at].spread > learning.least_widening * known.spread {
+      drafts[at].counted_in_spreads()
+    } else {
+      known
+    }
+  })
+}
+
+fn widened_ways(sensors: [Sensor], whole: Model, measured: [Measured], out: [Size]) -> Ways {
+  var found = whole.ways
+  for at, each in sensors { found.widen(measured.size, at, each.spread) }
+  for way in 0..measured.size {
+    judges = [Size(way)] + mistaken_for(whole, measured[way], out)
+    for at, each in sensors {
+      (was, now) = (whole.survey.ways[way].errors[at], measured[way].errors[at])
+
+      // A rare way may have been allowed less than its errors, and then it gets the same share.
+      spread = whole.ways.spreads[way][at]
+      needed = if was > spread { now * (spread / was) } else { now }
+      least = if measured[way].sample.size < learning.fewest_trusted { each.spread } else { 0.0 }
+      for judge in judges { found.widen(judge, at, max(needed, least)) }
+    }
+  }
+
+  found
+}
+
+// The sensors that are out may be all that told a noisy way from a quiet one. This lists the ways
+// whose spreads some of this one's readings will now be judged by.
+fn mistaken_for(whole: Model, way: Measured, out: [Size]) -> List<Size> {
+  var counts = List.filled(whole.ways.spreads.size, 0)
+  for (row, _) in way.sample {
+    reading = whole.survey.rows[row]
+    now = whole.ways.way_of(model.blanked(reading, out))
+    if now != whole.ways.way_of(reading) { counts[now] += 1 }
+  }
+
+  all: List<Size> = List.filled_by(counts.size, other => other)
+  all.filter(other => counts[other] * rows_per_mistake >= way.sample.size)
+}
+
+// The errors of a sensor that has lost what it was predicted from aren't noise, but its own ups and
+// downs, and a rare one can last for hours. A typical error leaves those out, but the memory has
+// them. A way in which the sensor is still well predicted is left as it is.
+fn allow_for_states(edit reduced: Model, whole: Model, out: [Size]) {
+  var workspace = reduced.memory.workspace()
+  for row, state in whole.states {
+    reading = model.blanked(state, out)
+    expected =
+      reduced.predict(reduced.memory.probe(reduced.gauges.state_of(reading), row), edit workspace)
+    way = reduced.ways.way_of(reading)
+    for at, known in whole.sensors {
+      is_lost = reduced.sensors[at].spread > lost_widening * known.spread
+      if is_lost and reduced.ways.spreads[way][at] > lost_widening * whole.ways.spreads[way][at] {
+        reduced.ways.widen(way, at, (F64(state[at]) - F64(expected[at])).abs() / most_in_a_state)
+      }
+    }
+  }
+}
