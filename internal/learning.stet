@@ -18,7 +18,7 @@ pub const least_widening = 1.25
 
 // No way's spread is under this share of its sensor's. The memory counts in the sensors' spreads,
 // so a blend can be off by that much, and a drift in one sensor could put another more spreads off.
-const narrowest_share = 0.3
+pub const narrowest_share = 0.3
 
 // A way with fewer sampled rows than this may only seem quiet, or seem to tie two sensors together.
 pub const fewest_trusted = 16

@@ -8,18 +8,35 @@ import ./plain
 
 fn bits_of(values: [F32]) -> List<u32> { values.map(value => value.bits()) }
 
+// Each switch is a reading, and a sensor that's taken out or put back just before it.
 fn expect_agreement(
   history: [List<F32>],
   options: Options,
   readings: [List<F32>],
   thresholds: Thresholds,
+  switches: [(Int, Size)] = [],
 ) {
   var fast = Monitor.new(turbine.learn(history, options), thresholds)
   var slow = plain.Monitor.new(plain.learn(history, options), thresholds)
   expect fast.model.states == slow.model.states
   expect fast.model.sensors.map(each => (F64(each.low), F64(each.high), each.spread, each.reach))
     == slow.model.sensors.map(each => (each.low, each.high, each.spread, each.reach))
-  for reading in readings {
+  for at, reading in readings {
+    for (_, sensor) in switches.filter(each => each.0 == at) {
+      if fast.out_of_service.has(sensor) {
+        fast.put_back(sensor)
+      } else {
+        fast.take_out(sensor) catch :too_few_in_service {
+          expect slow.model.out.size == reading.size - 2
+          continue
+        }
+      }
+
+      slow.switch([sensor])
+      expect fast.out_of_service == slow.model.out and fast.spreads() == slow.spreads()
+      expect fast.open_episodes() == slow.journal.open()
+    }
+
     verdict = fast.observe(reading)
     (label, expected) = slow.observe(reading)
     expect (verdict.label, bits_of(verdict.expected)) == (label, bits_of(expected))
@@ -54,7 +71,8 @@ test "a peaking turbine gets the plain answers, running, stopped and in between"
   }
 
   options = Options { row_limit: 100, conditions: [0, 1] }
-  expect_agreement(history, options, readings, Thresholds { persistence: 3 })
+  switches: List<(Int, Size)> = each([], [(20, 1), (170, 4), (230, 1), (280, 0)])
+  expect_agreement(history, options, readings, Thresholds { persistence: 3 }, switches)
 }
 
 test "any machine gets the plain answers" (seed: u32) {
@@ -70,4 +88,20 @@ test "any machine gets the plain answers" (seed: u32) {
 
   thresholds = Thresholds { slack: 3.0 * rng.float(), persistence: u32(1 + rng.below(3)) }
   expect_agreement(history, options, readings, thresholds)
+}
+
+test "any machine gets the plain answers, as sensors are taken out and put back" (seed: u32) {
+  set_time_limit(120s)
+  var rng = random.new(seed)
+  sensor_count = 2 + rng.below(if rng.chance(0.9) { 7 } else { 17 })
+  (history, readings) = machines.any_records(edit rng, sensor_count, 2 + rng.below(40), 24)
+  options = Options {
+    row_limit: 2 * sensor_count + rng.below(20),
+    reach: 1.0 - 0.95 * rng.float(),
+    conditions: List.filled_by(rng.below(3), _ => rng.below(sensor_count)),
+  }
+
+  thresholds = Thresholds { slack: 3.0 * rng.float(), persistence: u32(1 + rng.below(3)) }
+  switches: List<(Int, Size)> = List.filled_by(5, _ => (rng.below(20), rng.below(sensor_count)))
+  expect_agreement(history, options, readings, thresholds, switches)
 }

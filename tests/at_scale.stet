@@ -15,27 +15,37 @@ data Answers {
   sensors: List<(F64, F64, F64, F64)>,
   verdicts: List<(Label, List<F32>)>,
   episodes: List<turbine.Episode>,
+  // These are as they stand at the end.
+  spreads: List<F64?>,
+}
+
+// The readings are watched with every sensor, and then again without these.
+fn retired(sensor_count: Size) -> List<Size> {
+  all: List<Size> = [1, 4, 9]
+  all.filter(at => at < sensor_count - 1)
 }
 
 fn real_answers(history: [List<F32>], options: Options, readings: [List<F32>]) -> Answers {
   var monitor = Monitor.new(turbine.learn(history, options), thresholds)
-  verdicts = readings.map(reading => {
-    verdict = monitor.observe(reading)
-    (verdict.label, verdict.expected)
-  })
+  var found = readings.map(reading => monitor.observe(reading))
+  for at in retired(history[0].size) { monitor.take_out(at) }
+  found.append(readings.map(reading => monitor.observe(reading)))
+  verdicts = found.map(verdict => (verdict.label, verdict.expected))
 
   episodes = monitor.take_finished_episodes() + monitor.open_episodes()
   sensors =
     monitor.model.sensors.map(each => (F64(each.low), F64(each.high), each.spread, each.reach))
-  Answers { states: monitor.model.states, sensors, verdicts, episodes }
+  Answers { states: monitor.model.states, sensors, verdicts, episodes, spreads: monitor.spreads() }
 }
 
 fn plain_answers(history: [List<F32>], options: Options, readings: [List<F32>]) -> Answers {
   var monitor = plain.Monitor.new(plain.learn(history, options), thresholds)
-  verdicts = readings.map(reading => monitor.observe(reading))
+  var verdicts = readings.map(reading => monitor.observe(reading))
+  monitor.switch(retired(history[0].size))
+  verdicts.append(readings.map(reading => monitor.observe(reading)))
   episodes = monitor.journal.finished + monitor.journal.open()
   sensors = monitor.model.sensors.map(each => (each.low, each.high, each.spread, each.reach))
-  Answers { states: monitor.model.states, sensors, verdicts, episodes }
+  Answers { states: monitor.model.states, sensors, verdicts, episodes, spreads: monitor.spreads() }
 }
 
 // Mixes in every bit of some values.
@@ -62,6 +72,7 @@ fn report(title: Str, history: [List<F32>], options: Options, readings: [List<F3
   }
 
   for episode in answers.episodes { Console.print("{title}: {episode}") }
+  for spread in answers.spreads { Console.print("{title}: a spread is now {spread else -1.0}") }
 }
 
 fn main() {

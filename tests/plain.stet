@@ -119,15 +119,29 @@ pub data Model {
   // For each sensor that's set aside, how many times as wide each sensor's spread is in each way
   // of running, and then in none.
   widenings: List<List<List<F64>>> = [],
-  // Each way of running's center, and each sensor's bounds and spread there.
+  // Each way of running's center, and each sensor's bounds and spread there. The last spreads are
+  // for a reading that's in none.
   centers: List<List<F32>> = [],
   bounds: List<List<(F32, F32)>> = [],
   spreads: List<List<F64>> = [],
+  // The ways that it was measured on, and the size of the history.
+  ways: List<Way> = [],
+  row_count: Int = 0,
+  // The sensors that are out of service, from which nothing is predicted.
+  out: List<Size> = [],
 }
 
 fn remember(rows: [List<F32>], sensors: [Sensor], required: [Size], limit: Size) -> Model {
   states = choose(scaled(sensors, rows), required, limit).map(row => rows[row])
   Model { sensors, states, memory: scaled(sensors, states) }
+}
+
+fn Model.state_of(self, reading: [F32]) -> List<F32?> {
+  List.filled_by(reading.size, at => if @out.has(at) {
+    none
+  } else {
+    @sensors[at].comparable(reading[at])
+  })
 }
 
 fn Model.expected(self, state: [F32?], ignored_row: Size? = none) -> List<F32> {
@@ -162,7 +176,7 @@ fn Model.thinned(self, sample: [List<F32>]) -> List<List<F32>> {
 fn Model.errors(self, sample: [List<F32>], aside: Size? = none) -> List<F64> {
   var errors = @sensors.map(_ => List<F64>())
   for row in sample {
-    var state = List.filled_by(row.size, at => some(@sensors[at].scale(row[at])))
+    var state = @state_of(row)
     if aside is some(at) { state[at] = none }
     for at, expected in @expected(state, @states.find(row)) {
       errors[at].push(F64(row[at]) - F64(expected))
@@ -186,10 +200,10 @@ fn picked<T: Copy>(items: [T], most: Size) -> List<T> {
 }
 
 // The squared distance in shares of each range, over the values that are within it.
-fn apart(sensors: [Sensor], center: [F32], reading: [F32]) -> F32 {
+fn apart(sensors: [Sensor], center: [F32], reading: [F32], out: [Size] = []) -> F32 {
   var square = F32(0)
   for at, sensor in sensors {
-    if sensor.low == sensor.high or not sensor.is_in_range(reading[at]) { continue }
+    if out.has(at) or sensor.low == sensor.high or not sensor.is_in_range(reading[at]) { continue }
     shares = [center[at], reading[at]].map(
       value => F32((F64(value) - sensor.low) * (1.0 / (sensor.high - sensor.low)))
     )
@@ -289,14 +303,15 @@ fn Model.spreads_in(self, ways: [Way], total: Int) -> List<List<F64>> {
   }))
 }
 
-fn Model.way_of(self, reading: [F32]) -> Int? {
-  way = try @centers.find_min_by(center => apart(@sensors, center, reading))
+// Returns the number of ways, for a reading that's in none of them.
+fn Model.way_of(self, reading: [F32]) -> Int {
+  way = @centers.find_min_by(center => apart(@sensors, center, reading, @out)) else return 0
   var outside = 0
   for at, (floor, ceiling) in @bounds[way] {
-    if reading[at] < floor or reading[at] > ceiling { outside += 1 }
+    if not @out.has(at) and (reading[at] < floor or reading[at] > ceiling) { outside += 1 }
   }
 
-  if outside <= 1 { way } else { none }
+  if outside <= 1 { way } else { @centers.size }
 }
 
 fn Model.widenings_in(self, ways: [Way]) -> List<List<List<F64>>> {
@@ -332,6 +347,7 @@ fn Model.condition_gap(self, reading: [F32], ignored_row: Size?) -> F32 {
   for row, state in @memory {
     var gap = F32(0)
     for at in @conditions {
+      if @out.has(at) { continue }
       gap = max(gap, (state[at] - @sensors[at].scale(reading[at])).abs())
     }
 
@@ -384,7 +400,8 @@ pub fn learn(rows: [List<F32>], options: Options) -> Model {
   model.sensors = model.calibrated(ways, rows.size, options.reach)
   model.centers = ways.map(way => way.center)
   model.bounds = ways.map(way => way.bounds())
-  model.spreads = model.spreads_in(ways, rows.size)
+  model.spreads = model.spreads_in(ways, rows.size) + [model.sensors.map(each => each.spread)]
+  (model.ways, model.row_count) = (ways, rows.size)
   model.conditions = options.conditions
   model.widenings = model.widenings_in(ways)
   thinned = model.thinned(sample)
@@ -394,14 +411,79 @@ pub fn learn(rows: [List<F32>], options: Options) -> Model {
   model
 }
 
+// Each sensor's spread as this model measures it, or as it was if that's wider.
+fn Model.no_narrower(self) -> List<Sensor> {
+  errors = @ways.map(way => @errors(way.sample))
+  List.filled_by(@sensors.size, at => {
+    spread = max(@sensors[at].spread, widest(@ways, @row_count, errors.map(way => way[at])))
+    Sensor { ..@sensors[at], spread }
+  })
+}
+
+// The model that predicts and judges while some sensors are out of service.
+fn Model.without(self, out: [Size]) -> Model {
+  if out.is_empty() { return self }
+  var fewer = Model { ..self, out }
+  for at, draft in fewer.no_narrower() {
+    if out.has(at) {
+      fewer.sensors[at].unit = if draft.low < draft.high { draft.high - draft.low } else { 1.0 }
+    } else if draft.spread > 1.25 * @sensors[at].spread {
+      fewer.sensors[at] = in_spreads(draft)
+    }
+  }
+
+  fewer.memory = scaled(fewer.sensors, @states)
+  fewer.sensors = fewer.no_narrower()
+  fewer.spreads[@ways.size] = fewer.sensors.map(each => each.spread)
+  for own, way in @ways {
+    (was, now) = (@errors(way.sample), fewer.errors(way.sample))
+    moved =
+      way.sample.filter(row => fewer.way_of(row) != @way_of(row)).map(row => fewer.way_of(row))
+    for other in 0..=@ways.size {
+      if other != own and 32 * moved.count(each => each == other) < way.sample.size { continue }
+      for at, sensor in fewer.sensors {
+        share = if was[at] > @spreads[own][at] { @spreads[own][at] / was[at] } else { 1.0 }
+        least = if way.sample.size < 16 { sensor.spread } else { 0.0 }
+        fewer.spreads[other][at] = max(fewer.spreads[other][at], max(share * now[at], least))
+      }
+    }
+  }
+
+  for row, state in @states {
+    way = fewer.way_of(state)
+    for at, expected in fewer.expected(fewer.state_of(state), Size(row)) {
+      spread = fewer.spreads[way][at]
+      if fewer.sensors[at].spread > 2.0 * @sensors[at].spread and spread > 2.0 * @spreads[way][at] {
+        fewer.spreads[way][at] = max(spread, (F64(state[at]) - F64(expected)).abs() / 2.5)
+      }
+    }
+  }
+
+  all: List<Size> = List.filled_by(@sensors.size, at => at)
+  moving = all.filter(at => not out.has(at) and fewer.sensors[at].spread > 0.0)
+  pull = min(0.3 * F64(all.size - 1) / F64(all.size - 1 - out.size), 1.0)
+  for edit spreads in fewer.spreads {
+    most = moving.map(at => min(spreads[at] / fewer.sensors[at].spread, 1.0)).max() else 0.0
+    for at, sensor in @sensors { spreads[at] = max(spreads[at], pull * most * sensor.spread) }
+  }
+
+  fewer.widenings = fewer.widenings_in(@ways)
+  fewer
+}
+
 // Counts the sensors that are out of reach of the row that has the fewest, or 2 in unknown weather.
-fn Model.misses(self, reading: [F32], state: [F32?]) -> Int {
-  if @conditions.any(at => not @sensors[at].is_in_range(reading[at])) { return 2 }
+fn Model.misses(self, reading: [F32]) -> Int {
+  state = @state_of(reading)
+  if @conditions.any(at => not @out.has(at) and not @sensors[at].is_in_range(reading[at])) {
+    return 2
+  }
+
   if @condition_gap(reading, none) > @condition_reach { return 2 }
   var fewest = reading.size
   for row in @memory {
     var count = 0
     for at, sensor in @sensors {
+      if @out.has(at) { continue }
       reach = F32(sensor.reach / sensor.unit)
       count += Int(not (state[at] is some(value) and (row[at] - value).abs() <= reach))
     }
@@ -413,7 +495,9 @@ fn Model.misses(self, reading: [F32], state: [F32?]) -> Int {
 }
 
 pub data Monitor {
+  // The first says what's familiar, and the second does the rest.
   model: Model,
+  judge: Model,
   thresholds: Thresholds,
   levels: List<F64>,
   // The sensors whose levels have been full, and not yet empty again.
@@ -430,24 +514,48 @@ pub data Monitor {
 pub fn Monitor.new(take model: Model, thresholds: Thresholds) -> Monitor {
   levels = List.filled(model.sensors.size, 0.0)
   far_counts = List.filled(model.sensors.size, (0, 0))
-  Monitor { model, thresholds, levels, far_counts, journal: Journal.new() }
+  Monitor { model, judge: model, thresholds, levels, far_counts, journal: Journal.new() }
+}
+
+// Takes these sensors out of service, or puts back those that are out. Two have to stay in.
+pub fn Monitor.switch(edit self, sensors: [Size]) {
+  all: List<Size> = List.filled_by(@levels.size, at => at)
+  out = all.filter(at => @model.out.has(at) != sensors.has(at))
+  @judge = Model { ..@model, out: [] }.without(out)
+  @model.out = out
+  for at in sensors { (@levels[at], @far_counts[at]) = (0.0, (0, 0)) }
+  @lasting.retain(at => not sensors.has(at))
+  if @alarmed.any(at => sensors.has(at)) { @lone_readings = 0 }
+  @alarmed.retain(at => not sensors.has(at))
+  if @alarmed.is_empty() {
+    @diagnosis = :healthy
+    @journal.note_diagnosis(@reading_count, :healthy, [])
+  }
+}
+
+pub fn Monitor.spreads(self) -> List<F64?> {
+  List.filled_by(@levels.size, at => if @judge.out.has(at) {
+    none
+  } else {
+    some(@judge.sensors[at].spread)
+  })
 }
 
 fn Monitor.weigh(edit self, reading: [F32], state: [F32?]) {
-  var deviations = @model.deviations(reading, state), worst: Size = 0
+  var deviations = @judge.deviations(reading, state), worst: Size = 0
   for at, deviation in deviations {
     if deviation > deviations[worst] { worst = at }
   }
 
   if deviations[worst] > @thresholds.slack {
     largest = deviations[worst]
-    deviations = @model.deviations_without(worst, reading, copy state)
-    way = @model.way_of(reading) else @model.centers.size
-    for at, widenings in @model.widenings[worst] {
+    deviations = @judge.deviations_without(worst, reading, copy state)
+    way = @judge.way_of(reading)
+    for at, widenings in @judge.widenings[worst] {
       widening = widenings[way]
-      if widening == 1.0 { continue }
+      if widening == 1.0 or @judge.out.has(at) { continue }
       remaining =
-        @model.deviations_without(at, reading, copy state)[worst] / @model.widenings[at][worst][way]
+        @judge.deviations_without(at, reading, copy state)[worst] / @judge.widenings[at][worst][way]
       if remaining > @thresholds.slack {
         deviations[at] /= widening
       } else if widening > 3.0 {
@@ -489,13 +597,14 @@ fn Monitor.weigh(edit self, reading: [F32], state: [F32?]) {
 
 fn Model.deviations(self, reading: [F32], state: [F32?]) -> List<F64> {
   expected = @expected(state)
-  spreads = if @way_of(reading) is some(way) {
-    @spreads[way]
-  } else {
-    @sensors.map(each => each.spread)
-  }
-
-  List.filled_by(reading.size, at => @sensors[at].deviation(reading[at], expected[at], spreads[at]))
+  spreads = @spreads[@way_of(reading)]
+  List.filled_by(reading.size, at => {
+    if @out.has(at) {
+      0.0
+    } else {
+      @sensors[at].deviation(reading[at], expected[at], spreads[at])
+    }
+  })
 }
 
 fn Model.deviations_without(
@@ -509,8 +618,8 @@ fn Model.deviations_without(
 }
 
 pub fn Monitor.observe(edit self, reading: [F32]) -> (Label, List<F32>) {
-  state = List.filled_by(reading.size, at => @model.sensors[at].comparable(reading[at]))
-  misses = @model.misses(reading, state)
+  state = @judge.state_of(reading)
+  misses = @model.misses(reading)
   at = @reading_count
   @reading_count += 1
   if misses <= 1 {
@@ -520,11 +629,13 @@ pub fn Monitor.observe(edit self, reading: [F32]) -> (Label, List<F32>) {
 
   if misses == 0 {
     @journal.note_familiar(at, @thresholds.persistence)
-    return (@diagnosis, @model.expected(state))
+    return (@diagnosis, @judge.expected(state))
   }
 
   all: List<Size> = List.filled_by(reading.size, sensor => sensor)
-  outside = all.filter(sensor => not @model.sensors[sensor].is_in_range(reading[sensor]))
+  outside = all.filter(
+    sensor => not @model.out.has(sensor) and not @model.sensors[sensor].is_in_range(reading[sensor])
+  )
   @journal.note_unfamiliar(at, outside)
-  (:unfamiliar, @model.expected(state))
+  (:unfamiliar, @judge.expected(state))
 }

@@ -1,8 +1,8 @@
 // Draws histories that were spent unevenly in a few ways of running, and checks that each way is
-// judged fairly. test/ways_of_running.sh runs it.
+// judged fairly, with every sensor and with some out of service. test/ways_of_running.sh runs it.
 import random
 import ./peaker { Duty }
-import ../turbine { Label, Model, Monitor, Options }
+import ../turbine { Label, Monitor, Options }
 
 data Unfair { what: Text }
 
@@ -28,23 +28,26 @@ fn any_duties(edit rng: random.Rng) -> List<(Duty, Size)> {
   rarer + [(duties[0], Size(total - rarer.sum(each => each.1)))]
 }
 
-fn labels_of(known: Model, readings: [List<F32>]) -> List<Label> {
-  var monitor = Monitor.new(known)
+fn labels_of(take monitor: Monitor, readings: [List<F32>]) -> List<Label> {
   readings.map(reading => monitor.observe(reading).label)
 }
 
-fn check(edit rng: random.Rng, known: Model, duty: Duty) {
-  healthy = labels_of(known, duty.rows(edit rng, 5000))
+fn check_healthy(edit rng: random.Rng, monitor: Monitor, duty: Duty) {
+  healthy = labels_of(monitor, duty.rows(edit rng, 5000))
   accused = healthy.count(label => label is :suspect_sensor(_) | :wider_change)
   unfamiliar = healthy.count(label => label == :unfamiliar)
   if accused > 50 or unfamiliar > 150 {
     fail Unfair { what: "{accused} of 5000 were accused, and {unfamiliar} unfamiliar" }
   }
+}
 
-  (faulty, drift) = (2 + rng.below(6), if rng.chance(0.5) { 12.0 } else { -12.0 })
+fn check_drift(edit rng: random.Rng, monitor: Monitor, duty: Duty) {
+  all: List<Size> = [2, 3, 4, 5, 6, 7]
+  watched = all.filter(at => not monitor.out_of_service.has(at))
+  (faulty, drift) = (watched[rng.below(watched.size)], if rng.chance(0.5) { 12.0 } else { -12.0 })
   var drifted = duty.rows(edit rng, 500)
   for edit reading in drifted { reading[faulty] += F32(drift) }
-  var labels = labels_of(known, drifted)[19..].filter(label => label != :unfamiliar)
+  var labels = labels_of(monitor, drifted)[19..].filter(label => label != :unfamiliar)
   labels.dedup()
   if labels != [:suspect_sensor(faulty)] {
     fail Unfair { what: "a drift in sensor {faulty} gave {labels}" }
@@ -70,9 +73,19 @@ fn main() {
       row_limit: [512, 512, 2048][rng.below(3)],
     })
 
-    for (duty, count) in duties {
-      check(edit rng, known, duty) catch Unfair(e) {
-        fail Unfair { what: "seed {seed}, {count} rows of {duty}: {e.what}" }
+    // With any two sensors out a drift is still named, and with any number nothing is accused.
+    var monitor = Monitor.new(known), order = [0, 1, 2, 3, 4, 5, 6, 7], shuffler = random.new(seed)
+    shuffler.shuffle(edit order)
+    for out_count in [0, 2, 3 + seed % 4] {
+      for sensor in order[..out_count] { monitor.take_out(sensor) }
+      for (duty, count) in duties {
+        {
+          check_healthy(edit rng, monitor, duty)
+          if out_count <= 2 { check_drift(edit rng, monitor, duty) }
+        } catch Unfair(e) {
+          out = monitor.out_of_service
+          fail Unfair { what: "seed {seed}, without {out}, {count} rows of {duty}: {e.what}" }
+        }
       }
     }
   }
