@@ -1,16 +1,17 @@
 // Laws about several calls. Each function makes the calls as a caller would, and its claims say
 // what comes of that. Nothing calls them, and `stet prove` proves them.
 import ./internal/model
-import ./internal/monitor { Monitor, Verdict, is_furthest, tallies }
+import ./internal/monitor { Monitor, Verdict, deviations_in, is_furthest, tallies }
 
 // Two readings that differ only in one sensor get the same bits as its expected value, one from the
-// model and one from a monitor with any past. With five sensors or more, rows may be skipped, and
-// then this holds as long as none that was skipped had any weight.
+// model and one from a monitor with any past and no sensor out. With five sensors or more, rows may
+// be skipped, and then this holds as long as none that was skipped had any weight.
 pub fn own_reading_is_ignored(edit watcher: Monitor, a: [F32], b: [F32], own: Size) -> (F32, F32) {
   require a.size == b.size, own < a.size
 
   spec known = old watcher.model
-  spec is_same_elsewhere = every at, value in a { at == own or identical(value, b[at]) }
+  spec is_same_elsewhere = (old watcher).out_of_service.is_empty()
+    and every at, value in a { at == own or identical(value, b[at]) }
 
   claim if succeeds and is_same_elsewhere and a.size < 5 { identical(result.0, result.1) }
   claim if succeeds
@@ -23,6 +24,57 @@ pub fn own_reading_is_ignored(edit watcher: Monitor, a: [F32], b: [F32], own: Si
   proof if is_same_elsewhere { model.expectation_ignores_own(watcher.model, a, b, own) }
   first = watcher.model.expected(a)[own]
   (first, watcher.observe(b).expected[own])
+}
+
+// The same goes for two copies of a monitor, whichever sensors are out of service.
+pub fn own_reading_is_ignored_with_some_out(
+  watcher: Monitor,
+  a: [F32],
+  b: [F32],
+  own: Size,
+) -> (F32, F32) {
+  require a.size == b.size, own < a.size
+
+  spec known = watcher.working()
+  spec is_same_elsewhere = every at, value in a { at == own or identical(value, b[at]) }
+
+  claim if succeeds and is_same_elsewhere and a.size < 5 { identical(result.0, result.1) }
+  claim if succeeds
+      and is_same_elsewhere
+      and known.skips_no_weight(watcher.seen(a), watcher.space(), own)
+      and known.skips_no_weight(watcher.seen(b), watcher.space(), own) {
+    identical(result.0, result.1)
+  }
+
+  proof if is_same_elsewhere {
+    model.expectation_ignores_own(known, watcher.seen(a), watcher.seen(b), own)
+  }
+
+  var first = copy watcher, second = copy watcher
+  (first.observe(a).expected[own], second.observe(b).expected[own])
+}
+
+// Two readings that differ only in sensors that are out of service get the same verdict to the last
+// bit, and leave two copies of a monitor the same in every way. So nothing later can differ either.
+pub fn out_values_are_ignored(
+  edit first: Monitor,
+  edit second: Monitor,
+  a: [F32],
+  b: [F32],
+) -> (Verdict, Verdict) {
+  require a.size == b.size
+
+  claim if succeeds
+      and identical(old first, old second)
+      and every at, value in a { first.out_of_service.has(at) or identical(value, b[at]) } {
+    identical(result.0, result.1) and identical(first, second)
+  }
+
+  prove if every at, value in a { first.out_of_service.has(at) or identical(value, b[at]) } {
+    identical(first.seen(a), first.seen(b))
+  }
+
+  (first.observe(a), second.observe(b))
 }
 
 // A sensor that's the furthest off, and a spread or more beyond the slack, is reported within
@@ -93,7 +145,7 @@ pub fn recurring_difference(
     invariant has_counted(watcher, sensor, far_run(start, readings, verdicts, sensor))
 
     verdict = watcher.observe(reading)
-    verdicts.push(if model.can_judge(watcher.model, reading) { some(verdict) } else { none })
+    verdicts.push(if monitor.can_judge(watcher, reading) { some(verdict) } else { none })
   }
 
   verdicts
@@ -130,7 +182,7 @@ pub fn few_odd_readings(edit watcher: Monitor, readings: [List<F32>]) -> List<Ve
     prove identical(verdicts[..count], earlier)
     spec (was, now) = (odd_count(start, readings, earlier), odd_count(start, readings, verdicts))
     proof if start.is_settled() and now < persistence {
-      deviations = start.model.deviations(reading, verdicts[count].expected)
+      deviations = deviations_in(start, reading, verdicts[count].expected)
       slack = start.thresholds().slack
       prove now == was + if (every found in deviations { found <= slack }) { 0 } else { 1 }
       counts_exactly(was)
@@ -192,7 +244,7 @@ pub fn recovery(edit watcher: Monitor, readings: [List<F32>]) -> List<Verdict> {
       }
 
       prove is_calm(start, reading, verdict)
-      prove every found in start.model.deviations(reading, verdict.expected) {
+      prove every found in deviations_in(start, reading, verdict.expected) {
         found <= start.thresholds().slack
       }
 
@@ -200,8 +252,7 @@ pub fn recovery(edit watcher: Monitor, readings: [List<F32>]) -> List<Verdict> {
         level <= F64(max(persistence - count - 1, 0))
       } by {
         prove before.levels()[at] <= F64(max(persistence - count, 0))
-        prove start.model.deviations(reading, verdict.expected)[at] - start.thresholds().slack
-          <= -1.0
+        prove deviations_in(start, reading, verdict.expected)[at] - start.thresholds().slack <= -1.0
         prove level <= before.levels()[at] + -1.0 or level == 0.0
         falls(before.levels()[at], level, max(persistence - count, 0))
       }
@@ -213,7 +264,7 @@ pub fn recovery(edit watcher: Monitor, readings: [List<F32>]) -> List<Verdict> {
 }
 
 pub spec fn stands_out(watcher: Monitor, reading: [F32], verdict: Verdict, sensor: Int) -> Bool {
-  deviations = watcher.model.deviations(reading, verdict.expected)
+  deviations = deviations_in(watcher, reading, verdict.expected)
   verdict.label != :unfamiliar
     and is_furthest(deviations, sensor)
     and deviations[sensor] - watcher.thresholds().slack >= 1.0
@@ -221,7 +272,7 @@ pub spec fn stands_out(watcher: Monitor, reading: [F32], verdict: Verdict, senso
 
 // A missing or dead value is infinitely far from what was expected, so it's far off too.
 pub spec fn is_far_off(watcher: Monitor, reading: [F32], verdict: Verdict, sensor: Int) -> Bool {
-  deviations = watcher.model.deviations(reading, verdict.expected)
+  deviations = deviations_in(watcher, reading, verdict.expected)
   is_furthest(deviations, sensor) and deviations[sensor] - watcher.thresholds().slack >= 5.0
 }
 
@@ -250,7 +301,7 @@ pub spec fn far_run(
 
 pub spec fn is_calm(watcher: Monitor, reading: [F32], verdict: Verdict) -> Bool {
   verdict.label != :unfamiliar
-    and every found in watcher.model.deviations(reading, verdict.expected) {
+    and every found in deviations_in(watcher, reading, verdict.expected) {
       found - watcher.thresholds().slack <= -1.0
     }
 }
@@ -262,7 +313,7 @@ pub spec fn odd_count(watcher: Monitor, readings: [List<F32>], verdicts: [Verdic
   claim result >= 0
 
   last = verdicts.last() else return 0
-  deviations = watcher.model.deviations(readings[verdicts.size - 1], last.expected)
+  deviations = deviations_in(watcher, readings[verdicts.size - 1], last.expected)
   is_ordinary = every found in deviations { found <= watcher.thresholds().slack }
   odd_count(watcher, readings, verdicts[..verdicts.size - 1]) + if is_ordinary { 0 } else { 1 }
 }
@@ -277,7 +328,10 @@ spec fn has_counted(watcher: Monitor, sensor: Int, run: Run) -> Bool {
 }
 
 spec fn is_same_watch(watcher: Monitor, start: Monitor) -> Bool {
-  identical(watcher.model, start.model) and identical(watcher.thresholds(), start.thresholds())
+  identical(watcher.model, start.model)
+    and watcher.out_of_service == start.out_of_service
+    and identical(watcher.working(), start.working())
+    and identical(watcher.thresholds(), start.thresholds())
 }
 
 proof fn rises(was: F64, now: F64, count: Int, persistence: u32) {

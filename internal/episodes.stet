@@ -41,6 +41,11 @@ pub spec fn Journal.keeps(self, earlier: Journal) -> Bool {
   }
 }
 
+// Says that an open episode lists this sensor.
+pub spec fn lists(open: Episode?, sensor: Int) -> Bool {
+  open is some(episode) and episode.sensors.has(sensor)
+}
+
 // Says that no open episode goes beyond this reading.
 pub spec fn Journal.ends_by(self, at: Int) -> Bool {
   ends_by(@fault, at) and ends_by(@unfamiliar, at)
@@ -64,7 +69,12 @@ pub fn Journal.note_diagnosis(edit self, at: Int, diagnosis: Label, sensors: [Si
 }
 
 // Ends the open fault, if there is one, at the last reading that it had.
-pub fn Journal.end_fault(edit self) { finish(edit @fault, edit @finished) }
+pub fn Journal.end_fault(edit self) {
+  claim @keeps(old self) and @fault is none and @unfamiliar == old @unfamiliar
+  claim @finished == if old @fault is some(open) { old @finished + [open] } else { old @finished }
+
+  finish(edit @fault, edit @finished)
+}
 
 pub fn Journal.note_unfamiliar(edit self, at: Int, sensors: [Size]) {
   claim if (old self).ends_by(at) { @ends_by(at) and @keeps(old self) }
@@ -100,6 +110,9 @@ fn extend(edit open: Episode?, label: Label, at: Int, sensors: [Size]) {
     and episode.first == ((old open)?.first else at)
     and episode.last == at
     and episode.label == ((old open)?.label else label)
+  claim every sensor: Size {
+    if lists(open, sensor) { lists(old open, sensor) or sensors.has(sensor) }
+  }
 
   if open is none { open = Episode { label, first: at, last: at, sensors: [] } }
   if edit open is some(episode) {

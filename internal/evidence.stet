@@ -149,6 +149,15 @@ pub fn Evidence.add(edit self, deviations: [F64]) {
 // Drops all that's held against a sensor. If other alarms remain, the diagnosis catches up with
 // them at the next reading.
 pub fn Evidence.clear(edit self, sensor: Size) {
+  claim identical(@thresholds, old @thresholds) and @levels.size == (old @levels).size
+  claim every at, level in @levels {
+    identical(level, if at == sensor { 0.0 } else { (old @levels)[at] })
+      and @tallies[at] == (if at == sensor { Tally {} } else { (old @tallies)[at] })
+      and @alarmed.has(at) == (at != sensor and (old @alarmed).has(at))
+  }
+
+  claim @diagnosis == if @alarmed.is_empty() { :healthy } else { old @diagnosis }
+
   @levels[sensor] = 0.0
   @turning_levels[sensor] = F64(@thresholds.persistence)
   @tallies[sensor] = Tally {}

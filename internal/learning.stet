@@ -118,6 +118,11 @@ pub fn learn(rows: [List<F32>], options: Options) -> Model {
     draft(rows, samples, guessed, required.size, options).map(each => each.counted_in_spreads())
 
   states = remember(rows, sensors, required, options.row_limit)
+  prove every at, each in sensors {
+    (any state in states { state[at] == each.low })
+      and any state in states { state[at] == each.high }
+  }
+
   var learned = model.new(sensors, states, options.conditions)
   measured = measure(learned, rows, samples)
   enough = enough_rows(measured, rows.size)

@@ -204,7 +204,7 @@ pub fn Reaches.new(reaches: [F32]) -> Reaches {
 }
 
 pub spec fn is_beyond(remembered: F32, value: F32, reach: F32) -> Bool {
-  remembered.mul_add(1.0, -value).abs() > reach
+  not value.is_nan() and remembered.mul_add(1.0, -value).abs() > reach
 }
 
 // Says that no sensor is beyond its reach of a point.
@@ -214,8 +214,15 @@ pub spec fn is_near(point: [F32], values: [F32], reaches: [F32]) -> Bool {
   }
 }
 
-pub spec fn are_all_compared(values: [F32]) -> Bool {
-  every value in values { not value.is_nan() }
+pub spec fn are_all_compared(values: [F32], out: [Size]) -> Bool {
+  every at, value in values { not value.is_nan() or out.has(at) }
+}
+
+spec fn Memory.can_count_misses(self, probe: Probe, reaches: Reaches) -> Bool {
+  @suits(probe)
+    and formula.are_tame(@points, probe.values)
+    and reaches.values.size == @sensor_count
+    and every reach in reaches.values { reach >= 0.0 }
 }
 
 // Counts the sensors that are beyond their reach of a row, for the row that has the fewest, and
@@ -228,9 +235,9 @@ pub simd fn Memory.fewest_misses(
   limit: Size,
   out: [Size] = [],
 ) -> Size {
-  claim if @suits(probe) and reaches.values.size == @sensor_count and limit > 0 {
+  claim if @can_count_misses(probe, reaches) and limit > 0 {
     (result == 0)
-      == (are_all_compared(probe.values)
+      == (are_all_compared(probe.values, out)
         and any point in @points { is_near(point, probe.values, reaches.values) })
   }
 
@@ -243,7 +250,7 @@ pub simd fn Memory.fewest_misses(
   if uncompared >= limit { return limit }
   var fewest = @misses(probe.place.likely_row, probe, reaches, limit - uncompared)
   for row in 0..@row_count {
-    invariant if @suits(probe) and reaches.values.size == @sensor_count and uncompared == 0 {
+    invariant if @can_count_misses(probe, reaches) and uncompared == 0 {
       if fewest == 0 {
         any point in @points { is_near(point, probe.values, reaches.values) }
       } else {
@@ -259,6 +266,8 @@ pub simd fn Memory.fewest_misses(
 }
 
 fn count_missing(values: [F32], out: [Size]) -> Size {
+  claim (result == 0) == are_all_compared(values, out)
+
   var missing: Size = 0
   for at, value in values {
     if value.is_nan() and not out.has(at) { missing += 1 }
@@ -269,7 +278,7 @@ fn count_missing(values: [F32], out: [Size]) -> Size {
 
 inline fn count_uncompared(probe: Probe) -> Size {
   claim if are_targets(probe.state, probe.values) {
-    (result == 0) == are_all_compared(probe.values)
+    (result == 0) == are_all_compared(probe.values, [])
   }
 
   var uncompared: Size = 0
@@ -289,18 +298,13 @@ inline fn count_uncompared(probe: Probe) -> Size {
 // Counts the compared sensors that are beyond their reach of a row, up to `limit`.
 inline fn Memory.misses(self, row: Size, probe: Probe, reaches: Reaches, limit: Size) -> Size {
   claim row < @row_count
-  claim if @suits(probe)
-      and are_all_compared(probe.values)
-      and reaches.values.size == @sensor_count
-      and limit > 0 {
+  claim if @can_count_misses(probe, reaches) and limit > 0 {
     (result == 0) == is_near(@points[row], probe.values, reaches.values)
   }
 
   var misses: Size = 0
   for at, values in @row(row) {
-    invariant if @suits(probe)
-        and are_all_compared(probe.values)
-        and reaches.values.size == @sensor_count {
+    invariant if @can_count_misses(probe, reaches) {
       (misses == 0) == every sensor, value in probe.values {
         is_inside(sensor, at, @width)
           or not is_beyond(item(@points[row], sensor), value, item(reaches.values, sensor))
@@ -308,9 +312,43 @@ inline fn Memory.misses(self, row: Size, probe: Probe, reaches: Reaches, limit: 
     }
 
     differences = probe.state[at].differences(values)
+    prove if @can_count_misses(probe, reaches) {
+      every lane in 0..lanes {
+        (differences[lane].abs() > reaches.folded[at][lane]) == is_beyond(
+          item(@points[row], sensor_at(at, lane, @width)),
+          item(probe.values, sensor_at(at, lane, @width)),
+          item(reaches.values, sensor_at(at, lane, @width)),
+        )
+      }
+    } by {
+      prove every lane in 0..lanes {
+        (differences[lane].abs() > reaches.folded[at][lane]) == is_beyond(
+          item(@points[row], sensor_at(at, lane, @width)),
+          item(probe.values, sensor_at(at, lane, @width)),
+          item(reaches.values, sensor_at(at, lane, @width)),
+        )
+      } by {
+        lane_is_beyond(
+          probe.state[at],
+          lane,
+          values[lane],
+          item(probe.values, sensor_at(at, lane, @width)),
+          reaches.folded[at][lane],
+        )
+      }
+    }
+
     misses += vectors.count_above(vectors.of(lane => differences[lane].abs()), reaches.folded[at])
     if misses >= limit { return limit }
   }
 
   misses
+}
+
+// A value that's NaN differs by nothing in a target, and isn't beyond any reach either.
+proof fn lane_is_beyond(target: Target, lane: Int, remembered: F32, value: F32, reach: F32) {
+  require 0 <= lane < lanes, target.holds(lane, value), reach >= 0.0, remembered.abs() <= 9000.0
+
+  claim (remembered.mul_add(target.is_compared[lane], -target.values[lane]).abs() > reach)
+    == is_beyond(remembered, value, reach)
 }

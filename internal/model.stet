@@ -50,8 +50,15 @@ internal spec fn is_in_ranges(row: [F32], sensors: [Sensor]) -> Bool {
 // Says that some state is within reach of the reading on every sensor, if each reach is widened by
 // this share of its sensor's healthy range.
 pub spec fn Model.has_state_near(self, reading: [F32], margin: F64) -> Bool {
+  @has_state_near_without(reading, margin, [])
+}
+
+// Says the same of just the sensors that aren't `out`.
+pub spec fn Model.has_state_near_without(self, reading: [F32], margin: F64, out: [Size]) -> Bool {
   reading.size == @sensors.size and any state in @states {
-    every at, each in @sensors { each.are_within_reach(state[at], reading[at], margin) }
+    every at, each in @sensors {
+      out.has(at) or each.are_within_reach(state[at], reading[at], margin)
+    }
   }
 }
 
@@ -66,10 +73,14 @@ internal type Resemblance = whole | all_but_one_sensor | less
 internal type Sampled = (Size, Size?)
 
 // How far each value of a reading is from what was expected, in its way of running's spreads.
-pub spec fn Model.deviations(self, reading: [F32], expected: [F32]) -> [F64] {
+// A sensor that's `out` is never off at all.
+pub spec fn Model.deviations(self, reading: [F32], expected: [F32], out: [Size]) -> [F64] {
   spreads = @ways.spreads[@ways.way_of(reading)]
-  range_list(0, @sensors.size)
-    .map(at => gauges.deviation_at(@sensors, spreads, reading, expected, at))
+  range_list(0, @sensors.size).map(at => if out.has(at) {
+    0.0
+  } else {
+    gauges.deviation_at(@sensors, spreads, reading, expected, at)
+  })
 }
 
 pub data WrongReadingSize { size: Size, sensor_count: Size }
@@ -152,19 +163,27 @@ pub fn Model.is_familiar(self, reading: [F32]) -> Bool fails WrongReadingSize {
 
 // Says that a reading's conditions are familiar, and that some state is within reach of it on all
 // sensors but one. Alarms neither build nor clear in any other. This is for claims.
-pub fn can_judge(known: Model, reading: [F32]) -> Bool {
+pub fn can_judge(known: Model, reading: [F32], out: [Size] = []) -> Bool {
   reading.size == known.sensors.size
-    and known.resemblance(reading, known.probe_of(reading)) != :less
+    and known.resemblance(reading, known.probe_of(reading), out) != :less
 }
 
 // This leaves out the sensors that are `out`, whose values have to be NaN.
 internal fn Model.resemblance(self, reading: [F32], probe: Probe, out: [Size] = []) -> Resemblance {
   proved require @is_probe_of(probe, reading)
 
-  claim if result == :whole { @has_state_near(reading, 1e-5) }
-  claim if @conditions.is_empty() and @has_state_near(reading, -1e-5) { result == :whole }
+  claim if is_blank(reading, out) and result == :whole {
+    @has_state_near_without(reading, 1e-5, out)
+  }
 
-  proof nearness_carries_over(self, reading, probe.values)
+  claim if is_blank(reading, out)
+      and @conditions.is_empty()
+      and @has_state_near_without(reading, -1e-5, out) {
+    result == :whole
+  }
+
+  proof state_is_tame(self, reading, probe.values)
+  proof if is_blank(reading, out) { nearness_carries_over(self, reading, probe.values, out) }
   if not @knows_conditions(reading, probe, out) { return :less }
   match @memory.fewest_misses(probe, @reaches, 2, out) {
     0 => :whole
@@ -174,6 +193,8 @@ internal fn Model.resemblance(self, reading: [F32], probe: Probe, out: [Size] = 
 }
 
 internal fn Model.sensors_out_of_range(self, reading: [F32], out: [Size]) -> List<Size> {
+  claim every at in result { not out.has(at) }
+
   var outside = List<Size>()
   for at, sensor in @sensors {
     if not sensor.is_in_range(reading[at]) and not out.has(at) { outside.push(at) }
@@ -188,8 +209,17 @@ internal spec fn Model.is_probe_of(self, probe: Probe, reading: [F32]) -> Bool {
     and gauges.is_state_of(probe.values, @sensors, reading)
 }
 
+spec fn is_blank(reading: [F32], out: [Size]) -> Bool {
+  every at, value in reading { not out.has(at) or value.is_nan() }
+}
+
 // Returns a reading with no values for the sensors that are `out`, whatever its size.
 internal fn blanked(take values: List<F32>, out: [Size]) -> List<F32> {
+  claim result.size == (old values).size
+  claim every at, value in result {
+    identical(value, if out.has(at) { F32.nan() } else { (old values)[at] })
+  }
+
   for at in out {
     if at < values.size { values[at] = F32.nan() }
   }
@@ -254,6 +284,29 @@ internal fn Model.find_deviations(
   out: [Size],
   edit deviations: [F64],
 ) -> F64 {
+  spec suits = @is_probe_of(probe, reading)
+    and expected.size == reading.size
+    and (old deviations).size == probe.values.size
+
+  claim every at in out { at < deviations.size and deviations[at] == 0.0 }
+  claim if suits {
+    every at, found in deviations {
+      identical(
+        found,
+        if out.has(at) {
+          0.0
+        } else {
+          gauges.deviation_at(@sensors, @ways.spreads[way], reading, expected, at)
+        },
+      )
+    }
+  }
+
+  claim if suits {
+    (every found in deviations { not (found > result) })
+      and (result == 0.0 or any found in deviations { found == result })
+  }
+
   largest = @gauges.deviations(@ways.spreads[way], reading, probe.values, expected, edit deviations)
   if out.is_empty() { return largest }
   for at in out { deviations[at] = 0.0 }

@@ -1,5 +1,5 @@
 // Follows one machine's readings in order, labels each, and gathers the labels into episodes.
-import ./episodes { Episode, Journal }
+import ./episodes { Episode, Journal, lists }
 import ./evidence { Evidence, Label, Tally, Thresholds }
 import ./memory { Probe, Workspace }
 import ./model { Dependent, Model, WrongReadingSize }
@@ -32,6 +32,24 @@ pub type Monitor {
   // A fault is open just while there's a diagnosis.
   claim @evidence.diagnosis == (@journal.fault?.label else :healthy)
 
+  // With no sensor out of service, everything goes by the model itself.
+  claim (@reduced is none) == @out_of_service.is_empty()
+  claim if @reduced is some(reduced) { reduced.sensors.size == @model.sensors.size }
+
+  // The sensors that are out are in order, and nothing is held against them.
+  claim every at, sensor in @out_of_service {
+    every earlier in 0..at { @out_of_service[earlier] < sensor }
+  }
+
+  claim every sensor in @out_of_service {
+    sensor < @model.sensors.size
+      and @evidence.levels[sensor] == 0.0
+      and @evidence.tallies[sensor].count == 0
+      and not @evidence.alarmed.has(sensor)
+  }
+
+  claim @out_of_service.is_empty() or @model.sensors.size - @out_of_service.size >= 2
+
 pub data Verdict { label: Label, expected: List<F32> }
 
 pub type ServiceError = unknown_sensor(Int) | too_few_in_service
@@ -47,7 +65,7 @@ ServiceError is Shown {
 
 pub fn Monitor.new(take model: Model, thresholds: Thresholds = Thresholds {}) -> Monitor {
   claim result.is_settled() and identical(result.model, old model)
-  claim identical(result.thresholds(), thresholds)
+  claim identical(result.thresholds(), thresholds) and result.out_of_service.is_empty()
 
   workspace = model.memory.workspace()
   deviations = List.filled(model.sensors.size.round_up(vectors.lanes), 0.0)
@@ -55,23 +73,44 @@ pub fn Monitor.new(take model: Model, thresholds: Thresholds = Thresholds {}) ->
   Monitor { model, workspace, deviations, evidence, journal: Journal.new() }
 }
 
-// Takes the next reading. A value that's missing can be given as NaN.
+// Takes the next reading. A value that's missing can be given as NaN, and one from a sensor that's
+// out of service can be anything.
 pub fn Monitor.observe(edit self, reading: [F32]) -> Verdict fails WrongReadingSize {
   spec before = (old self).levels()
 
   claim fails == (reading.size != @model.sensors.size)
   claim if fails { identical(self, old self) }
-  claim identical(@model, old @model)
-  claim if succeeds {
+  claim identical(@model, old @model) and identical(@working(), (old self).working())
+  claim @out_of_service == old @out_of_service
+  claim if succeeds and @out_of_service.is_empty() {
     (result.label == :unfamiliar) == not @model.is_familiar(reading)
   }
 
   // A reading that's far from every remembered state is unfamiliar, and so never healthy.
-  claim if succeeds and not @model.has_state_near(reading, 1e-5) { result.label == :unfamiliar }
+  claim if succeeds and not @model.has_state_near_without(reading, 1e-5, @out_of_service) {
+    result.label == :unfamiliar
+  }
+
+  // Sensors that are out of service don't make one unfamiliar, and aren't added to an episode.
+  claim if succeeds
+      and @model.conditions.is_empty()
+      and @model.has_state_near_without(reading, -1e-5, @out_of_service) {
+    result.label != :unfamiliar
+  }
+
+  claim every sensor in @out_of_service {
+    (not lists(@journal.fault, sensor) or lists(old @journal.fault, sensor))
+      and (not lists(@journal.unfamiliar, sensor) or lists(old @journal.unfamiliar, sensor))
+  }
+
+  // Their values have no part in the verdict, or in what the monitor is left with.
+  claim if succeeds {
+    identical((result, self), outcome(old self, model.blanked(reading, @out_of_service)))
+  }
 
   // What came before has no part in the expected values.
   claim if succeeds {
-    @model.are_expected(result.expected, reading, (old self).space())
+    @working().are_expected(result.expected, @seen(reading), (old self).space())
   }
 
   // No label goes unreported.
@@ -98,24 +137,22 @@ pub fn Monitor.observe(edit self, reading: [F32]) -> Verdict fails WrongReadingS
           before[at],
           level,
           at,
-          @model.deviations(reading, result.expected),
+          deviations_in(self, reading, result.expected),
           @thresholds(),
         )
     }
   }
 
-  claim if succeeds {
-    result.label == :unfamiliar or model.can_judge(@model, reading)
-  }
+  claim if succeeds { result.label == :unfamiliar or can_judge(self, reading) }
 
   claim if succeeds {
     every at, tally in tallies(self) {
-      if model.can_judge(@model, reading) {
+      if can_judge(self, reading) {
         is_tallied(
           tallies(old self)[at],
           tally,
           at,
-          @model.deviations(reading, result.expected),
+          deviations_in(self, reading, result.expected),
           @thresholds(),
         )
       } else {
@@ -164,6 +201,10 @@ fn Monitor.judge(edit self, reading: [F32]) -> Verdict fails WrongReadingSize {
       edit @workspace,
       edit @deviations,
     )
+    prove every sensor in @out_of_service {
+      @deviations[sensor] - @evidence.thresholds.slack <= 0.0
+    }
+
     @evidence.add(@deviations[..reading.size])
     @journal.note_diagnosis(at, @evidence.diagnosis, @evidence.alarmed)
   }
@@ -177,9 +218,45 @@ fn Monitor.judge(edit self, reading: [F32]) -> Verdict fails WrongReadingSize {
   Verdict { label: @evidence.diagnosis, expected }
 }
 
+// This is for claims, which can't call a function that edits its argument.
+fn outcome(take watcher: Monitor, reading: [F32]) -> (Verdict, Monitor) fails WrongReadingSize {
+  verdict = watcher.judge(reading)
+  (verdict, watcher)
+}
+
 // Stops watching a sensor that's known to be bad, and drops all that was held against it. Its value
 // is ignored until it's put back, and it still gets an expected value.
 pub fn Monitor.take_out(edit self, sensor: Int) fails ServiceError {
+  spec was_out = any at in old @out_of_service { at == sensor }
+
+  claim succeeds
+    == (was_out
+      or (0 <= sensor < @model.sensors.size
+        and @model.sensors.size - (old @out_of_service).size > 2))
+  claim if fails or was_out { identical(self, old self) }
+  claim identical(@model, old @model) and identical(@thresholds(), (old self).thresholds())
+  claim if succeeds {
+    every at: Size {
+      @out_of_service.has(at) == (at == sensor or (old @out_of_service).has(at))
+    }
+  }
+
+  // What's held against the others is kept.
+  claim every at, level in @levels() {
+    at == sensor
+      or (identical(level, (old self).levels()[at])
+        and tallies(self)[at] == tallies(old self)[at]
+        and @evidence.alarmed.has(at) == (old @evidence.alarmed).has(at))
+  }
+
+  // The open fault finishes, just as it was, if no alarm is left. No other episode is touched.
+  claim @reading_count == old @reading_count and @journal.unfamiliar == old @journal.unfamiliar
+  claim if @evidence.alarmed.is_empty() and (old self).open_fault() is some(fault) {
+    @open_fault() is none and @journal.finished == old @journal.finished + [fault]
+  } else {
+    @open_fault() == (old self).open_fault() and @journal.finished == old @journal.finished
+  }
+
   if not (0 <= sensor < @model.sensors.size) { fail :unknown_sensor(sensor) }
   if @out_of_service.has(sensor) { return }
   if @model.sensors.size - @out_of_service.size <= 2 { fail :too_few_in_service }
@@ -192,6 +269,15 @@ pub fn Monitor.take_out(edit self, sensor: Int) fails ServiceError {
 
 // Watches a sensor again, with nothing held against it.
 pub fn Monitor.put_back(edit self, sensor: Int) fails ServiceError {
+  claim succeeds == (0 <= sensor < @model.sensors.size)
+  claim if every at in old @out_of_service { at != sensor } { identical(self, old self) }
+  claim every at: Size {
+    @out_of_service.has(at) == (at != sensor and (old @out_of_service).has(at))
+  }
+
+  claim identical(@model, old @model) and @reading_count == old @reading_count
+  claim identical(@evidence, old @evidence) and identical(@journal, old @journal)
+
   if not (0 <= sensor < @model.sensors.size) { fail :unknown_sensor(sensor) }
   if not @out_of_service.has(sensor) { return }
 
@@ -201,6 +287,12 @@ pub fn Monitor.put_back(edit self, sensor: Int) fails ServiceError {
 
 // Returns each sensor's spread as it now stands, or none for one that's out of service.
 pub fn Monitor.spreads(self) -> List<F64?> {
+  claim result.size == @model.sensors.size
+  claim every at, spread in result {
+    (spread is none) == @out_of_service.has(at)
+      and if @out_of_service.is_empty() { identical(spread, some(@model.sensors[at].spread)) }
+  }
+
   known = @reduced else @model
   List.filled_by(known.sensors.size, at => {
     if @out_of_service.has(at) { none } else { some(known.sensors[at].spread) }
@@ -220,6 +312,7 @@ pub fn Monitor.take_finished_episodes(edit self) -> List<Episode> {
   // Asking for episodes, however often, has no effect on what's found later.
   claim identical(@model, old @model) and @reading_count == old @reading_count
   claim identical(@evidence, old @evidence) and identical(@space(), (old self).space())
+  claim @out_of_service == old @out_of_service and identical(@reduced, old @reduced)
   claim identical(@journal.fault, old @journal.fault)
   claim identical(@journal.unfamiliar, old @journal.unfamiliar)
 
@@ -247,8 +340,9 @@ fn isolate_deviations(
   edit deviations: [F64],
 ) {
   proved require known.is_probe_of(probe, reading), expected.size == reading.size
+  proved require deviations.size == probe.values.size, slack >= 0.0
 
-  spec first = known.deviations(reading, expected)
+  spec first = known.deviations(reading, expected, out)
 
   claim if every found in first { found <= slack } {
     every at, found in first { identical(deviations[at], found) }
@@ -257,6 +351,8 @@ fn isolate_deviations(
   claim every at, found in first {
     if is_furthest(first, at) { deviations[at] == found }
   }
+
+  claim every at in out { at < deviations.size and deviations[at] == 0.0 }
 
   way = known.ways.way_of(reading)
   largest = known.find_deviations(reading, probe, expected, way, out, edit deviations)
@@ -288,6 +384,26 @@ fn isolate_deviations(
 
   // Its own expected value never depended on it, so it's as far off as it was.
   deviations[worst] = largest
+}
+
+// The model that predicts the sensors and has their spreads, as things stand.
+pub spec fn Monitor.working(self) -> Model { @reduced else @model }
+
+// A reading without the values of the sensors that are out of service.
+pub spec fn Monitor.seen(self, reading: [F32]) -> [F32] { model.blanked(reading, @out_of_service) }
+
+// How far each value of a reading is from what was expected, in the spreads that it's judged by.
+pub spec fn deviations_in(watcher: Monitor, reading: [F32], expected: [F32]) -> [F64] {
+  watcher.working().deviations(watcher.seen(reading), expected, watcher.out_of_service)
+}
+
+// Says that a reading isn't skipped, going by the sensors in service. This is for claims.
+pub fn can_judge(watcher: Monitor, reading: [F32]) -> Bool {
+  model.can_judge(
+    watcher.model,
+    model.blanked(reading, watcher.out_of_service),
+    watcher.out_of_service,
+  )
 }
 
 pub spec fn Monitor.thresholds(self) -> Thresholds { @evidence.thresholds }

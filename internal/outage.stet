@@ -17,6 +17,12 @@ const most_in_a_state = 2.5
 
 // Returns a model for readings in which the sensors that are `out` are NaN, or none if none is out.
 pub fn reduce(whole: Model, out: [Size]) -> Model? {
+  claim (result is none) == out.is_empty()
+  claim if result is some(reduced) {
+    identical(reduced.states, whole.states)
+      and sensor.have_same_ranges(reduced.sensors, whole.sensors)
+  }
+
   if out.is_empty() { return none }
   var reduced = model.new(recounted(whole, out), whole.states)
   measured = measure(reduced, whole, out)
@@ -36,6 +42,8 @@ fn measure(known: Model, whole: Model, out: [Size]) -> List<Measured> {
 }
 
 fn widened(sensors: [Sensor], whole: Model, measured: [Measured]) -> List<Sensor> {
+  claim sensor.have_same_units(result, sensors)
+
   List.filled_by(sensors.size, at => {
     sensors[at].widened(learning.widest(measured, whole.survey.enough, way => way.errors[at]))
   })
@@ -44,6 +52,8 @@ fn widened(sensors: [Sensor], whole: Model, measured: [Measured]) -> List<Sensor
 // In their old units, the sensors that are out would keep rows from being skipped. So would one
 // that relied on them, which would also have too much say in what's similar.
 fn recounted(whole: Model, out: [Size]) -> List<Sensor> {
+  claim sensor.have_same_ranges(result, whole.sensors)
+
   drafts = widened(whole.sensors, whole, measure(whole, whole, out))
   List.filled_by(whole.sensors.size, at => {
     known = whole.sensors[at]

@@ -1,44 +1,48 @@
 part of model
 
 // What's near in the memory's units is near in the sensors' own, and the other way around.
-proof fn nearness_carries_over(known: Model, reading: [F32], values: [F32]) {
+proof fn nearness_carries_over(known: Model, reading: [F32], values: [F32], out: [Size]) {
   require reading.size == known.sensors.size, gauges.is_state_of(values, known.sensors, reading)
+  require is_blank(reading, out)
 
-  spec seems_near = memory.are_all_compared(values)
+  spec seems_near = memory.are_all_compared(values, out)
     and any point in known.memory.points { memory.is_near(point, values, known.reaches.values) }
 
-  claim if seems_near { known.has_state_near(reading, 1e-5) }
-  claim if known.has_state_near(reading, -1e-5) { seems_near }
+  claim every reach in known.reaches.values { reach >= 0.0 }
+  claim if seems_near { known.has_state_near_without(reading, 1e-5, out) }
+  claim if known.has_state_near_without(reading, -1e-5, out) { seems_near }
 
-  prove every row in 0..known.states.size { carries_over(known, reading, values, row) } by {
-    row_carries_over(known, reading, values, row)
+  prove every row in 0..known.states.size { carries_over(known, reading, values, out, row) } by {
+    row_carries_over(known, reading, values, out, row)
   }
 }
 
-spec fn carries_over(known: Model, reading: [F32], values: [F32], row: Int) -> Bool {
+spec fn carries_over(known: Model, reading: [F32], values: [F32], out: [Size], row: Int) -> Bool {
   require 0 <= row < known.states.size, reading.size == known.sensors.size
 
-  if memory.are_all_compared(values)
+  if memory.are_all_compared(values, out)
       and memory.is_near(known.memory.points[row], values, known.reaches.values) {
     every at, each in known.sensors {
-      each.are_within_reach(known.states[row][at], reading[at], 1e-5)
+      out.has(at) or each.are_within_reach(known.states[row][at], reading[at], 1e-5)
     }
   } else {
     not every at, each in known.sensors {
-      each.are_within_reach(known.states[row][at], reading[at], -1e-5)
+      out.has(at) or each.are_within_reach(known.states[row][at], reading[at], -1e-5)
     }
   }
 }
 
-proof fn row_carries_over(known: Model, reading: [F32], values: [F32], row: Int) {
+proof fn row_carries_over(known: Model, reading: [F32], values: [F32], out: [Size], row: Int) {
   require reading.size == known.sensors.size, gauges.is_state_of(values, known.sensors, reading)
-  require 0 <= row < known.states.size
+  require 0 <= row < known.states.size, is_blank(reading, out)
 
-  claim carries_over(known, reading, values, row)
+  claim carries_over(known, reading, values, out, row)
 
   (state, point) = (known.states[row], known.memory.points[row])
   prove every at, each in known.sensors {
-    if not values[at].is_nan()
+    if out.has(at) {
+      values[at].is_nan() and not memory.is_beyond(point[at], values[at], known.reaches.values[at])
+    } else if not values[at].is_nan()
         and not memory.is_beyond(point[at], values[at], known.reaches.values[at]) {
       each.are_within_reach(state[at], reading[at], 1e-5)
     } else {
