@@ -21,6 +21,11 @@ pub fn own_reading_is_ignored(edit watcher: Monitor, a: [F32], b: [F32], own: Si
     identical(result.0, result.1)
   }
 
+  // With no sensor out, the monitor gives the reading to its model as it is.
+  prove if is_same_elsewhere {
+    identical(watcher.seen(b), b) and identical(watcher.working(), known)
+  }
+
   proof if is_same_elsewhere { model.expectation_ignores_own(watcher.model, a, b, own) }
   first = watcher.model.expected(a)[own]
   (first, watcher.observe(b).expected[own])
@@ -246,6 +251,8 @@ pub fn recovery(edit watcher: Monitor, readings: [List<F32>]) -> List<Verdict> {
       prove is_calm(start, reading, verdict)
       prove every found in deviations_in(start, reading, verdict.expected) {
         found <= start.thresholds().slack
+      } by {
+        calm_is_inside(found, start.thresholds().slack)
       }
 
       prove every at, level in watcher.levels() {
@@ -350,6 +357,10 @@ proof fn falls(was: F64, now: F64, most: Int) {
   claim now <= F64(max(most - 1, 0))
 
   prove was + -1.0 <= F64(most) + -1.0
+}
+
+proof fn calm_is_inside(deviation: F64, slack: F64) {
+  claim if deviation - slack <= -1.0 { deviation <= slack }
 }
 
 proof fn counts_exactly(count: Int) {
