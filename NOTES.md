@@ -49,9 +49,9 @@ None.
 - A spread is a root mean square that leaves out errors of more than 8 spreads, and counts a
   remembered state once however often it was logged. So a stop or a trip doesn't set it, unless the
   history has under about 64 rows for each. It's at least a thousandth of the healthy range.
-- A history of over 1,000 rows is divided into ways of running. A sensor's `spread` is pooled from the
-  ways within 3 times of the noisiest that isn't rare. Noisy ways are rare if together they have under
-  one row in 75 or under 667 rows, unless that's an eighth of the history.
+- A history of over 1,000 rows is divided into ways of running. A sensor's `spread` is pooled from
+  the ways within 3 times of the noisiest that isn't rare. Noisy ways are rare if together they have
+  under one row in 75 or under 667 rows, unless that's an eighth of the history.
 - The ways of running share one memory, whose blends are no finer than the noisiest way allows.
 - A reading is judged by the spreads of the nearest way, or by the sensors' own if two or more of its
   values are unusual for that way. So a change in the machine can widen the spreads it's judged by.
@@ -59,7 +59,8 @@ None.
   the rows above, which is one in 200 of a long history, so starts that are rarer may be accused.
 - Conditions are familiar if they're within their ranges, and no farther from a remembered state's
   than those of a sample of the history were. A state that stands alone, more than 3 typical gaps
-  from the rest, doesn't widen that. In a long history, the odd row that wasn't sampled is unfamiliar.
+  from the rest, doesn't widen that. In a long history, the odd row that wasn't sampled is
+  unfamiliar.
 - Time is counted in readings, from 0. A fault's episode begins when the alarm is raised, which is
   later than the fault did, and ends when it clears.
 - While no state is within reach on all sensors but one, or the conditions are unfamiliar, alarms
@@ -76,14 +77,25 @@ None.
   label ends one episode and begins another.
 - A wider change turns into a suspect sensor only after that sensor has been the only one alarmed for
   more than `persistence` readings.
-- Only the caller takes a sensor out of service, and that changes nothing but that monitor. An unknown
-  sensor is refused, and so is leaving fewer than two in service. Asking twice changes nothing.
+- Only the caller takes a sensor out of service, and that changes nothing but that monitor. An
+  unknown sensor is refused, and so is leaving fewer than two in service. Asking twice changes
+  nothing.
 - A sensor that's out still gets an expected value. It's never alarmed or added to an episode, but it
   stays in an episode that had it already.
 - Familiarity and the way of running go by the sensors in service, with the reaches as they were.
 - A sensor that's harder to predict without those that are out gets a wider spread. One that's
-  predicted about as well is watched about as closely.
-- Taking a sensor out clears all that was held against it, and nothing against the others. If no alarm
-  is left, the open fault finishes at once, at the last reading it had. Otherwise the label follows
-  the remaining alarms from the next reading that's judged.
+  predicted about as well is watched about as closely. No spread gets narrower, and the spreads
+  depend only on which sensors are out.
+- A way of running also gets the spreads of any other from which one row in 32 now falls into it. So
+  rule 12 comes before close watching, where a quiet way can't be told from a noisy one.
+- If a sensor's spread has more than doubled, overall and in a way, that way's is widened until none
+  of its remembered states is over 2.5 spreads off. `spreads()` doesn't show that. A level that only
+  a few dozen rows of the history had can still be accused if it lasts, despite rule 12.
+- With fewer sensors a drift pulls the others further, so no sensor in a way is left much more
+  closely watched than the rest. With two of eight out, a quiet way's spreads can be 1.4 times as
+  wide for that.
+- A drift that the sensors in service can't pin on one of them is a wider change, as with twins.
+- Taking a sensor out clears all that was held against it, and nothing against the others. If no
+  alarm is left, the open fault finishes at once, at the last reading it had. Otherwise the label
+  follows the remaining alarms from the next reading that's judged.
 - A sensor that's put back starts with nothing against it.
