@@ -316,7 +316,10 @@ fn peers_of(known: Sensor, at: Size, measured: [Measured]) -> List<List<Int>> {
   sizes = measured.map(way => known.spread_for(way.errors[at]))
   all = List.filled_by(measured.size, way => way)
   (sizes + [known.spread]).map(own => {
-    alike = all.filter(way => typical.are_alike(sizes[way], own))
+    var alike = all.filter(way => typical.are_alike(sizes[way], own))
+
+    // With sensors out, a spread stays as wide as it was, and so may be unlike any way's errors.
+    if alike.is_empty() { alike = all }
     trusted = alike.filter(way => measured[way].sample.size >= fewest_trusted)
     if trusted.is_empty() { alike } else { trusted }
   })

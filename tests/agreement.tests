@@ -105,3 +105,17 @@ test "any machine gets the plain answers, as sensors are taken out and put back"
   switches: List<(Int, Size)> = List.filled_by(5, _ => (rng.below(20), rng.below(sensor_count)))
   expect_agreement(history, options, readings, thresholds, switches)
 }
+
+test "a sensor that's far better predicted once another is out gets the plain answers" {
+  set_time_limit(120s)
+
+  // Once the first pair is out, the states are far closer together in what is left.
+  var rng = random.new(1)
+  rows: List<List<F32>> = List.filled_by(310, _ => {
+    (wandering, truth) = (F32(rng.float()), F32(rng.float()))
+    [wandering, wandering, truth, truth]
+  })
+
+  switches: List<(Int, Size)> = [(2, 0), (4, 1)]
+  expect_agreement(rows[..300], Options { row_limit: 300 }, rows[300..], Thresholds {}, switches)
+}

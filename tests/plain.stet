@@ -331,6 +331,7 @@ fn Model.widenings_in(self, ways: [Way]) -> List<List<List<F64>>> {
         peer => max(errors[peer][at], least) <= 3.0 * own
           and own <= 3.0 * max(errors[peer][at], least)
       )
+      if peers.is_empty() { peers = List.filled_by(ways.size, peer => peer) }
       if peers.any(peer => ways[peer].sample.size >= 16) {
         peers.retain(peer => ways[peer].sample.size >= 16)
       }
