@@ -6,7 +6,7 @@ None.
 ## Rules that must always hold
 1. A sensor's own reading never influences its expected value, not even in the last bit.
 2. The memory never has more rows than its limit.
-3. The memory includes every sensor's lowest and highest healthy reading.
+3. The memory includes every sensor's lowest and highest healthy reading, even if its row has blanks.
 4. A reading that's far from all remembered states is labeled unfamiliar, and never healthy.
 5. A difference that persists is reported, and a single odd reading accuses nothing, unless the
    caller has set `persistence` to 1.
@@ -22,9 +22,19 @@ None.
     in the last bit, then or after it's put back.
 12. A healthy turbine isn't accused because sensors are out of service.
 13. While sensors are out of service, rules 1, 4, 5, 6 and 9 hold for those that are in it.
+14. No remembered state, range, spread or expected value is ever NaN.
+15. Accepting blanks changes no bit of the answers for a history that has none.
 
 ## Other rules
 - Every row of a history is taken as healthy, so the caller removes glitches.
+- A history with blanks is learned from its complete rows, and those are what the row counts here and
+  in README.md refer to. The only other rows that are used are those that rule 3 needs: the first
+  with each extreme that no complete row has.
+- Such a row's blanks are filled in from the most similar state that the complete rows alone give.
+  It counts toward the row limit, and doesn't make its conditions familiar, since a guess could get a
+  healthy sensor accused.
+- Too few complete rows is refused before anything that's wrong with the options.
+- A history in which only the blanks differ is refused as one that never changes.
 - A reading is "far" from a state if any one sensor differs from it by more than that sensor's reach.
 - A failed sensor makes its readings unfamiliar. If it alone is to blame, and that lasts or keeps
   recurring, a suspect sensor episode runs beside the unfamiliar one.
