@@ -1,5 +1,5 @@
 // Checks a healthy history, which has a row for each moment and a column for each sensor, and finds
-// each sensor's extremes in it.
+// each sensor's extremes in it. A value that's NaN is missing, and a row with none is *complete*.
 import parallel
 import ./vectors { lanes }
 
@@ -12,6 +12,8 @@ pub type HistoryError =
   | wrong_row_size(Size)
   | not_finite(Size, Size)
   | never_changes
+  // This names the first of the sensors that are missing most often.
+  | too_few_complete_rows(Size)
 
 HistoryError is Shown {
   fn text(self) -> Text {
@@ -22,6 +24,8 @@ HistoryError is Shown {
       :wrong_row_size(row) => "row {row} of the history isn't the same size as row 0"
       :not_finite(row, sensor) =>
         "sensor {sensor} isn't a finite number in row {row} of the history"
+      :too_few_complete_rows(sensor) =>
+        "under half of the history's rows are complete, and sensor {sensor} is missing most often"
     }
   }
 }
@@ -29,67 +33,66 @@ HistoryError is Shown {
 // The first rows in which a sensor has its lowest and its highest reading.
 pub data Extremes { lowest_row: Size, highest_row: Size }
 
+// What's found in a history, or in a stretch of one.
+pub data Summary { extremes: List<Extremes>, missing_counts: List<Size>, incomplete_rows: Size }
+
 pub spec fn is_well_formed(history: [List<F32>]) -> Bool {
-  history.size > 0 and history[0].size >= 2 and every row in history {
-    row.size == history[0].size and every value in row { value.is_finite() }
-  }
+  history.size > 0
+    and history[0].size >= 2
+    and every row in history { is_sound(row, history[0].size) }
 }
 
-// Returns each sensor's extremes, or fails at the first thing that's wrong with the history.
-pub fn find_extremes(history: [List<F32>]) -> List<Extremes> {
-  claim succeeds == is_well_formed(history)
-  claim if succeeds { result.size == history[0].size }
+pub spec fn is_half_complete(history: [List<F32>]) -> Bool {
+  2 * history.count(row => every value in row { not value.is_nan() }) >= history.size
+}
+
+// Fails at the first thing that's wrong with the history, or else if too few rows are complete.
+pub fn summarize(history: [List<F32>]) -> Summary {
+  claim succeeds == (is_well_formed(history) and is_half_complete(history))
+  claim if succeeds { result.extremes.size == history[0].size }
   claim if succeeds {
-    every sensor, found in result {
-      found.lowest_row < history.size
-        and found.highest_row < history.size
-        and every row in history {
-          history[found.lowest_row][sensor] <= row[sensor] <= history[found.highest_row][sensor]
-        }
-    }
+    every sensor, found in result.extremes { bounds(found, sensor, history, 0, history.size) }
   }
 
   first = history.first() else fail HistoryError.empty
   if first.size < 2 { fail HistoryError.too_few_sensors }
-  stretches =
-    parallel.filled_by(history.size.ceil_div(stretch_size), at => { extremes_in(history, at) })
+  stretches = parallel.filled_by(history.size.ceil_div(stretch_size), at => scan(history, at))
 
-  prove every at in 0..history.size { is_sound(history[at], first.size) } by {
-    prove 0 <= at / stretch_size < stretches.size
-    prove stretches[at / stretch_size].size == first.size
+  missing_counts: List<Size> =
+    List.filled_by(first.size, sensor => stretches.sum(each => each.missing_counts[sensor]))
+  incomplete_rows = stretches.sum(each => each.incomplete_rows)
+  if 2 * incomplete_rows > history.size {
+    worst = missing_counts.find_max_by(count => count) else panic("there are two sensors or more")
+    fail HistoryError.too_few_complete_rows(worst)
   }
 
-  prove every at, stretch in stretches { covers(stretch, history, at) }
-  List.filled_by(first.size, sensor => joined(history, stretches, sensor))
+  extremes = List.filled_by(first.size, sensor => joined(history, stretches, sensor))
+  Summary { extremes, missing_counts, incomplete_rows }
 }
 
 // Returns a sensor's extremes in the whole history, given those in each stretch.
-fn joined(history: [List<F32>], stretches: [List<Extremes>], sensor: Size) -> Extremes {
+fn joined(history: [List<F32>], stretches: [Summary], sensor: Size) -> Extremes {
   proved require is_well_formed(history), sensor < history[0].size
   proved require stretches.size == history.size.ceil_div(stretch_size)
-  proved require every at, stretch in stretches { covers(stretch, history, at) }
+  proved require every at, stretch in stretches { covers(stretch.extremes, history, at) }
 
   claim bounds(result, sensor, history, 0, history.size)
 
   var found = Extremes { lowest_row: 0, highest_row: 0 }
-  for at, stretch in stretches {
-    invariant bounds(found, sensor, history, 0, min(at * stretch_size, history.size))
-
-    Extremes { lowest_row, highest_row } = stretch[sensor]
-    if history[lowest_row][sensor] < history[found.lowest_row][sensor] {
-      found.lowest_row = lowest_row
-    }
-
-    if history[highest_row][sensor] > history[found.highest_row][sensor] {
-      found.highest_row = highest_row
-    }
+  var low = F32.infinity(), high = -F32.infinity()
+  for stretch in stretches {
+    Extremes { lowest_row, highest_row } = stretch.extremes[sensor]
+    (lowest, highest) = (history[lowest_row][sensor], history[highest_row][sensor])
+    if lowest < low { (low, found.lowest_row) = (lowest, lowest_row) }
+    if highest > high { (high, found.highest_row) = (highest, highest_row) }
   }
 
   found
 }
 
 // Few rows set a record, and one that isn't finite always seems to, so only those are looked into.
-simd fn extremes_in(history: [List<F32>], stretch: Size) -> List<Extremes> {
+// If a sensor is missing from the whole stretch, its extremes are both a blank.
+simd fn scan(history: [List<F32>], stretch: Size) -> Summary {
   require stretch * stretch_size < history.size
 
   claim succeeds
@@ -97,22 +100,15 @@ simd fn extremes_in(history: [List<F32>], stretch: Size) -> List<Extremes> {
       is_sound(history[at], history[0].size)
     }
 
-  claim if succeeds { covers(result, history, stretch) }
+  claim if succeeds { covers(result.extremes, history, stretch) }
 
   (start, end) = (stretch * stretch_size, min((stretch + 1) * stretch_size, history.size))
   sensor_count = history[0].size
-  check_row(history, start)
   var extremes = List.filled(sensor_count, Extremes { lowest_row: start, highest_row: start })
-  var lows = copy history[start], highs = copy history[start]
+  var lows = List.filled(sensor_count, F32.infinity())
+  var highs = List.filled(sensor_count, -F32.infinity())
+  var missing_counts = List<Size>.filled(sensor_count, 0), incomplete_rows: Size = 0
   for at in start..end {
-    invariant every sensor, found in extremes {
-      bounds(found, sensor, history, start, at)
-        and lows[sensor].is_finite()
-        and highs[sensor].is_finite()
-        and lows[sensor] == value_at(history, found.lowest_row, sensor)
-        and highs[sensor] == value_at(history, found.highest_row, sensor)
-    }
-
     if history.get(at + 16) is some(later) {
       for part in 0..vectors.needed_for(sensor_count) { later.prefetch(part * lanes) }
     }
@@ -120,22 +116,18 @@ simd fn extremes_in(history: [List<F32>], stretch: Size) -> List<Extremes> {
     row = history[at]
     if row.size == sensor_count and is_within(row, lows, highs) { continue }
     check_row(history, at)
+    if not is_complete(row) { incomplete_rows += 1 }
     for sensor, value in row {
-      invariant every each, found in extremes {
-        bounds(found, each, history, start, if each < sensor { at + 1 } else { at })
-          and lows[each].is_finite()
-          and highs[each].is_finite()
-          and lows[each] == value_at(history, found.lowest_row, each)
-          and highs[each] == value_at(history, found.highest_row, each)
-      }
-
+      if value.is_nan() { missing_counts[sensor] += 1 }
       if value < lows[sensor] { (lows[sensor], extremes[sensor].lowest_row) = (value, at) }
       if value > highs[sensor] { (highs[sensor], extremes[sensor].highest_row) = (value, at) }
     }
   }
 
-  extremes
+  Summary { extremes, missing_counts, incomplete_rows }
 }
+
+pub fn is_complete(row: [F32]) -> Bool { not row.any(value => value.is_nan()) }
 
 inline fn is_within(row: [F32], lows: [F32], highs: [F32]) -> Bool {
   require lows.size == row.size, highs.size == row.size
@@ -156,9 +148,13 @@ fn check_row(history: [List<F32>], at: Size) {
   claim succeeds == is_sound(history[at], history[0].size)
 
   if history[at].size != history[0].size { fail HistoryError.wrong_row_size(at) }
-  if history[at].find_where(value => not value.is_finite()) is some(sensor) {
+  if history[at].find_where(value => value.abs() == F32.infinity()) is some(sensor) {
     fail HistoryError.not_finite(at, sensor)
   }
+}
+
+spec fn is_sound(row: [F32], sensor_count: Int) -> Bool {
+  row.size == sensor_count and every value in row { value.is_finite() or value.is_nan() }
 }
 
 spec fn covers(extremes: [Extremes], history: [List<F32>], stretch: Int) -> Bool {
@@ -173,16 +169,13 @@ spec fn covers(extremes: [Extremes], history: [List<F32>], stretch: Int) -> Bool
   }
 }
 
-spec fn is_sound(row: [F32], sensor_count: Int) -> Bool {
-  row.size == sensor_count and every value in row { value.is_finite() }
-}
-
 // Says that the rows which were found bound a sensor's values in the rows from `start` to `end`.
 spec fn bounds(found: Extremes, sensor: Int, history: [List<F32>], start: Int, end: Int) -> Bool {
   found.lowest_row < history.size and found.highest_row < history.size and every at in start..end {
-    value_at(history, found.lowest_row, sensor)
-      <= value_at(history, at, sensor)
-      <= value_at(history, found.highest_row, sensor)
+    value_at(history, at, sensor).is_nan()
+      or value_at(history, found.lowest_row, sensor)
+        <= value_at(history, at, sensor)
+        <= value_at(history, found.highest_row, sensor)
   }
 }
 

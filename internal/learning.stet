@@ -98,18 +98,30 @@ pub fn learn(rows: [List<F32>], options: Options) -> Model {
     succeeds
   }
 
-  extremes = history.find_extremes(rows)
-  sensor_count = extremes.size
-  if options.conditions.first_where(at => at >= sensor_count) is some(unknown) {
+  summary = history.summarize(rows)
+  if options.conditions.first_where(at => at >= summary.extremes.size) is some(unknown) {
     fail UnknownCondition { sensor: unknown }
   }
 
+  var learned = if summary.incomplete_rows == 0 {
+    learn_complete(rows, summary.extremes, options)
+  } else {
+    complete = parallel.filter(rows, row => history.is_complete(row))
+    learn_complete(complete, history.summarize(complete).extremes, options)
+  }
+
+  learned.note_missing(summary.missing_counts)
+  learned
+}
+
+// Learns from rows that have no blanks.
+fn learn_complete(rows: [List<F32>], extremes: [Extremes], options: Options) -> Model {
   required = extreme_rows(extremes)
   if required.size < 2 { fail HistoryError.never_changes }
   if required.size > options.row_limit { fail RowLimitTooSmall { needed: required.size } }
 
   // What's similar depends on the spreads, which come from predicting, so a draft goes first.
-  guessed = List.filled_by(sensor_count, at => {
+  guessed = List.filled_by(extremes.size, at => {
     Sensor.new(rows[extremes[at].lowest_row][at], rows[extremes[at].highest_row][at])
   })
 

@@ -22,6 +22,8 @@ pub type Model {
   pub readonly states: List<List<F32>>,
   // The sensors that say how the machine is being run.
   pub readonly conditions: List<Size>,
+  // How many of each sensor's values were missing from the history.
+  pub readonly missing_counts: List<Size> = [],
   known_conditions: Conditions,
   internal readonly gauges: Gauges,
   internal readonly memory: Memory,
@@ -354,6 +356,8 @@ internal fn Model.recalibrate(edit self, take sensors: List<Sensor>) {
   @reaches = Reaches.new(sensors.map(each => each.scaled_reach()))
   @sensors = sensors
 }
+
+internal fn Model.note_missing(edit self, take counts: List<Size>) { @missing_counts = counts }
 
 // How far each sampled row's conditions are from the memory. A remembered row is measured from the
 // others, as a new reading would be.

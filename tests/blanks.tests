@@ -1,0 +1,104 @@
+// Learning from a history in which some values are missing.
+import random
+import ../turbine { Episode, HistoryError, Model, Monitor, Options }
+import ./helpers { episodes_of, expect_fair, monitor_without }
+import ./peaker { running, steady, stopped }
+
+const every_sensor: List<Size> = [0, 1, 2, 3, 4, 5, 6, 7]
+
+fn lacking(sensors: [Size], take row: List<F32> = steady) -> List<F32> {
+  for at in sensors { row[at] = F32.nan() }
+  row
+}
+
+fn learn_shuffled(edit rng: random.Rng, take rows: List<List<F32>>) -> Model {
+  rng.shuffle(edit rows)
+  turbine.learn(rows, peaker.options)
+}
+
+test "blanks are counted, and the model judges about as well as one of the complete rows" {
+  set_time_limit(120s)
+  var rng = random.new(1)
+  complete = running.rows(edit rng, 2500)
+  known = learn_shuffled(edit rng, complete + List.filled(100, lacking([4])))
+  expect known.missing_counts == [0, 0, 0, 0, 100, 0, 0, 0]
+  expect_fair(edit rng, known, running)
+
+  alone = turbine.learn(complete, peaker.options)
+  expect alone.missing_counts == [0, 0, 0, 0, 0, 0, 0, 0]
+  for at, sensor in alone.sensors {
+    expect known.sensors[at].spread.is_near(sensor.spread, sensor.spread / 4.0)
+  }
+}
+
+test "a sensor that had blanks is watched as any other" {
+  set_time_limit(120s)
+  var rng = random.new(1), high = copy steady
+  known = learn_shuffled(edit rng, running.rows(edit rng, 2500) + List.filled(100, lacking([4])))
+  high[4] = 529.0
+  outages: List<List<Int>> = [[], [3]]
+  for out in outages {
+    var monitor = monitor_without(known, out)
+    for _ in 0..100 { _ = monitor.observe(high) }
+    expect episodes_of(edit monitor)
+      == [Episode { label: :suspect_sensor(4), first: 11, last: 99, sensors: [4] }]
+  }
+
+  var fresh = Monitor.new(known)
+  verdict = fresh.observe(lacking([4]))
+  expect verdict.label == :unfamiliar and (verdict.expected[4] - 515.0).abs() <= 5.0
+}
+
+test "a row may lack a condition, or every value, even if it's the first" {
+  set_time_limit(120s)
+  var rng = random.new(1), rows = running.rows(edit rng, 2500)
+  rows += List.filled(50, lacking([0])) + List.filled(50, lacking([1, 7]))
+  rows += List.filled(9, lacking(every_sensor))
+  rng.shuffle(edit rows)
+  known = turbine.learn([lacking(every_sensor)] + rows, peaker.options)
+  expect known.missing_counts == [60, 60, 10, 10, 10, 10, 10, 60]
+  expect_fair(edit rng, known, running)
+}
+
+test "half of the rows have to be complete, or the sensor that's missing most is named" {
+  set_time_limit(120s)
+  var rng = random.new(1)
+  complete = running.rows(edit rng, 2500)
+  expect learn_shuffled(edit rng, complete + List.filled(2500, lacking([6]))).missing_counts[6]
+    == 2500
+  expect learn_shuffled(
+    edit rng,
+    complete + List.filled(2501, lacking([6])),
+  ) fails HistoryError.too_few_complete_rows(6)
+  expect learn_shuffled(
+    edit rng,
+    complete + List.filled(2501, lacking([3, 6])),
+  ) fails HistoryError.too_few_complete_rows(3)
+  expect learn_shuffled(
+    edit rng,
+    List.filled(10, lacking(every_sensor)),
+  ) fails HistoryError.too_few_complete_rows(0)
+}
+
+test "an infinite value or a short row is refused first, by the caller's row number" {
+  var infinite = List.filled(10, lacking([1])), short = copy infinite
+  infinite[7][2] = F32.infinity()
+  expect turbine.learn(infinite, peaker.options) fails HistoryError.not_finite(7, 2)
+  short[5].truncate(7)
+  expect turbine.learn(short, peaker.options) fails HistoryError.wrong_row_size(5)
+}
+
+test "blanks in one way of running don't spoil the judging of either" {
+  set_time_limit(120s)
+  var rng = random.new(1)
+  parked = lacking([5], [0.0, 15.0, 15.0, 15.0, 15.0, 15.0, 15.0, 15.0])
+  complete = peaker.history(edit rng, [(running, 2500), (stopped, 47_500)])
+  known = learn_shuffled(edit rng, complete + List.filled(2000, parked))
+  expect known.missing_counts[5] == 2000
+  expect_fair(edit rng, known, running)
+  expect_fair(edit rng, known, stopped)
+}
+
+test "a blank isn't a change" {
+  expect turbine.learn([[1.0, 2.0], [1.0, F32.nan()]]) fails HistoryError.never_changes
+}
