@@ -1,5 +1,6 @@
 // Makes a model from a healthy history.
 import parallel
+import ./blanks
 import ./gauges { Gauges }
 import ./history { Extremes, HistoryError }
 import ./model { Dependent, Model, Sampled }
@@ -106,12 +107,31 @@ pub fn learn(rows: [List<F32>], options: Options) -> Model {
   var learned = if summary.incomplete_rows == 0 {
     learn_complete(rows, summary.extremes, options)
   } else {
-    complete = parallel.filter(rows, row => history.is_complete(row))
-    learn_complete(complete, history.summarize(complete).extremes, options)
+    usable = without_blanks(rows, summary.extremes, options.row_limit)
+    learn_complete(usable, history.summarize(usable).extremes, options)
   }
 
   learned.note_missing(summary.missing_counts)
   learned
+}
+
+// Returns the complete rows, and then those that are needed for their extremes, filled in.
+fn without_blanks(rows: [List<F32>], extremes: [Extremes], row_limit: Size) -> List<List<F32>> {
+  var usable = parallel.filter(rows, row => history.is_complete(row))
+  complete_extremes = history.summarize(usable).extremes
+  needed = blanks.needed_rows(rows, extremes, usable, complete_extremes).map(row => rows[row])
+  if needed.is_empty() { return usable }
+  filled = if usable.all(row => row == usable[0]) {
+    needed.map(row => blanks.filled(row, usable[0]))
+  } else {
+    // The complete rows' own extremes may take more room than the whole history's.
+    options = Options { row_limit: max(row_limit, 2 * extremes.size) }
+    known = learn_complete(usable, complete_extremes, options)
+    parallel.map(needed, row => blanks.filled(row, blanks.most_like(known, row)))
+  }
+
+  usable.append(filled)
+  usable
 }
 
 // Learns from rows that have no blanks.

@@ -1,6 +1,6 @@
 // Learning from a history in which some values are missing.
 import random
-import ../turbine { Episode, HistoryError, Model, Monitor, Options }
+import ../turbine { Episode, HistoryError, Model, Monitor, Options, RowLimitTooSmall }
 import ./helpers { episodes_of, expect_fair, monitor_without }
 import ./peaker { running, steady, stopped }
 
@@ -101,4 +101,75 @@ test "blanks in one way of running don't spoil the judging of either" {
 
 test "a blank isn't a change" {
   expect turbine.learn([[1.0, 2.0], [1.0, F32.nan()]]) fails HistoryError.never_changes
+}
+
+test "an extreme is remembered though its row has a blank, which is filled in from its like" {
+  set_time_limit(120s)
+  var rng = random.new(1)
+  hot = lacking([4], [120.0, 33.0, 533.0, 533.0, 533.0, 533.0, 533.0, 533.0])
+  cold = lacking([5], [0.0, -2.0, -2.0, -2.0, -2.0, -2.0, -2.0, -2.0])
+  complete = peaker.history(edit rng, [(running, 2500), (stopped, 2500)])
+  known = learn_shuffled(edit rng, complete + [hot, cold])
+  expect (known.sensors[1].low, known.sensors[1].high) == (-2.0, 33.0)
+  expect known.states.any(state => state[1] == 33.0 and (state[4] - 533.0).abs() <= 8.0)
+  expect known.states.any(state => state[1] == -2.0 and state[5].abs() <= 2.0)
+  expect_fair(edit rng, known, running)
+  expect_fair(edit rng, known, stopped)
+}
+
+test "an extreme is remembered though it's all that its row has" {
+  set_time_limit(120s)
+  var rng = random.new(1), rows = running.rows(edit rng, 2500)
+  for at, value in [175.0, 35.0, 590.0, 450.0, 590.0, 450.0, 590.0, 450.0] {
+    rows.push(lacking(every_sensor))
+    rows[2500 + at][at] = F32(value)
+  }
+
+  known = learn_shuffled(edit rng, rows)
+  for at, row in rows[2500..] { expect known.states.any(state => state[at] == row[at]) }
+  expect_fair(edit rng, known, running)
+}
+
+test "a row with a blank isn't used for an extreme that a complete row has too" {
+  rows: List<List<F32>> = [[0.0, F32.nan()], [F32.nan(), 9.0], [0.0, 5.0], [3.0, 9.0]]
+  expect turbine.learn(rows).states == rows[2..]
+}
+
+test "rows that are filled in count toward the row limit, and those that they outdo don't" {
+  corners: List<List<F32>> = [[1.0, 5.0], [8.0, 5.0], [5.0, 1.0], [5.0, 8.0]]
+  rows = corners.map(row => row + [0.0]) + [[0.0, 0.0, F32.nan()], [9.0, 9.0, F32.nan()]]
+  expect turbine.learn(rows, Options { row_limit: 2 }) fails RowLimitTooSmall { needed: 3 }
+  expect turbine.learn(rows, Options { row_limit: 3 }).states
+    == [[0.0, 0.0, 0.0], [9.0, 9.0, 0.0], [1.0, 5.0, 0.0]]
+}
+
+test "a history is learned though only its incomplete rows change" {
+  expect turbine.learn([[3.0, F32.nan()], [1.0, 2.0]]).states == [[1.0, 2.0], [3.0, 2.0]]
+}
+
+test "any blanks leave every extreme in the memory, and nothing NaN" (
+  values: [(F32, F32, F32)],
+  reading: [F32; 3],
+  spare: u8,
+) {
+  drawn: List<List<F32>> = values.map(((a, b, c)) => [a, b, c])
+  var rows = drawn.map(row => row.map(value => if value.is_finite() { value } else { F32.nan() }))
+  for at, edit row in rows {
+    if at % 4 < 3 and at % 2 == spare % 2 { row[at % 4] = F32.nan() }
+  }
+
+  rows += List.filled_by(rows.size + 2, at => [F32(at % 2), 1.0, 2.0])
+  limit = 6 + Int(spare / 64)
+  known = turbine.learn(rows, Options { row_limit: limit, conditions: [0] })
+  expect known.states.size <= limit
+  expect known.states.all(state => state.all(value => value.is_finite()))
+  expect known.expected(reading).all(value => value.is_finite())
+  for at, sensor in known.sensors {
+    seen = rows.map(row => row[at]).filter(value => not value.is_nan())
+    remembered = known.states.map(state => state[at])
+    expect known.missing_counts[at] == rows.size - seen.size
+    expect seen.min() == sensor.low and seen.max() == sensor.high
+    expect remembered.min() == sensor.low and remembered.max() == sensor.high
+    expect sensor.spread.is_finite() and sensor.reach.is_finite()
+  }
 }
