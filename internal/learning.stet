@@ -107,44 +107,19 @@ pub fn learn(rows: [List<F32>], options: Options) -> Model {
   var learned = if summary.incomplete_rows == 0 {
     learn_complete(rows, summary.extremes, options)
   } else {
-    usable = without_blanks(rows, summary.extremes, options.row_limit)
-    learn_complete(usable, history.summarize(usable).extremes, options)
+    learn_with_blanks(rows, summary.extremes, options)
   }
 
   learned.note_missing(summary.missing_counts)
   learned
 }
 
-// Returns the complete rows, and then those that are needed for their extremes, filled in.
-fn without_blanks(rows: [List<F32>], extremes: [Extremes], row_limit: Size) -> List<List<F32>> {
-  var usable = parallel.filter(rows, row => history.is_complete(row))
-  complete_extremes = history.summarize(usable).extremes
-  needed = blanks.needed_rows(rows, extremes, usable, complete_extremes).map(row => rows[row])
-  if needed.is_empty() { return usable }
-  filled = if usable.all(row => row == usable[0]) {
-    needed.map(row => blanks.filled(row, usable[0]))
-  } else {
-    // The complete rows' own extremes may take more room than the whole history's.
-    options = Options { row_limit: max(row_limit, 2 * extremes.size) }
-    known = learn_complete(usable, complete_extremes, options)
-    parallel.map(needed, row => blanks.filled(row, blanks.most_like(known, row)))
-  }
-
-  usable.append(filled)
-  usable
-}
-
 // Learns from rows that have no blanks.
 fn learn_complete(rows: [List<F32>], extremes: [Extremes], options: Options) -> Model {
-  required = extreme_rows(extremes)
-  if required.size < 2 { fail HistoryError.never_changes }
-  if required.size > options.row_limit { fail RowLimitTooSmall { needed: required.size } }
+  required = required_rows(extremes, options.row_limit)
 
   // What's similar depends on the spreads, which come from predicting, so a draft goes first.
-  guessed = List.filled_by(extremes.size, at => {
-    Sensor.new(rows[extremes[at].lowest_row][at], rows[extremes[at].highest_row][at])
-  })
-
+  guessed = guess(rows, extremes)
   samples = Samples.of(rows, guessed, required)
   sensors =
     draft(rows, samples, guessed, required.size, options).map(each => each.counted_in_spreads())
@@ -155,10 +130,56 @@ fn learn_complete(rows: [List<F32>], extremes: [Extremes], options: Options) -> 
       and any state in states { state[at] == each.high }
   }
 
-  var learned = model.new(sensors, states, options.conditions)
+  finish(model.new(sensors, states, options.conditions), rows, samples, options.reach)
+}
+
+// Learns from the complete rows, and makes room for any others that have an extreme. Those get no
+// say in the units or the spreads, since they're partly guessed.
+fn learn_with_blanks(rows: [List<F32>], extremes: [Extremes], options: Options) -> Model {
+  complete = parallel.filter(rows, row => history.is_complete(row))
+  complete_extremes = history.summarize(complete).extremes
+  needed = blanks.needed_rows(rows, extremes, complete, complete_extremes).map(row => rows[row])
+  if needed.is_empty() { return learn_complete(complete, complete_extremes, options) }
+
+  // If the complete rows are all the same, there's nothing to measure without the others.
+  if complete.all(row => row == complete[0]) {
+    few = [complete[0]] + needed.map(row => blanks.filled(row, complete[0]))
+    return learn_complete(few, history.summarize(few).extremes, options)
+  }
+
+  // Their own extremes may take more room than the whole history's.
+  roomy = Options { row_limit: max(options.row_limit, 2 * extremes.size) }
+  alone = learn_complete(complete, complete_extremes, roomy)
+  candidates =
+    alone.states + parallel.map(needed, row => blanks.filled(row, blanks.most_like(alone, row)))
+
+  widest_extremes = history.summarize(candidates).extremes
+  required = required_rows(widest_extremes, options.row_limit)
+  guessed = guess(candidates, widest_extremes)
+  sensors = List.filled_by(guessed.size, at => guessed[at].counted_like(alone.sensors[at]))
+  states = remember(candidates, sensors, required, options.row_limit)
+  samples = Samples.of(complete, guessed, extreme_rows(complete_extremes))
+  finish(model.new(sensors, states, options.conditions), complete, samples, options.reach)
+}
+
+fn required_rows(extremes: [Extremes], row_limit: Size) -> List<Size> {
+  required = extreme_rows(extremes)
+  if required.size < 2 { fail HistoryError.never_changes }
+  if required.size > row_limit { fail RowLimitTooSmall { needed: required.size } }
+  required
+}
+
+fn guess(rows: [List<F32>], extremes: [Extremes]) -> List<Sensor> {
+  List.filled_by(extremes.size, at => {
+    Sensor.new(rows[extremes[at].lowest_row][at], rows[extremes[at].highest_row][at])
+  })
+}
+
+// Takes a model that has its states, and measures the rest of it on samples of these rows.
+fn finish(take learned: Model, rows: [List<F32>], samples: Samples, reach: Share) -> Model {
   measured = measure(learned, rows, samples)
   enough = enough_rows(measured, rows.size)
-  learned.recalibrate(calibrate(learned, measured, enough, options.reach))
+  learned.recalibrate(calibrate(learned, measured, enough, reach))
   learned.ways = find_ways(learned.sensors, rows, measured)
   matched = once_each(learned.with_own_states(rows, samples.overall))
   learned.widen_condition_reach(rows, matched, learned.typical_gap(rows, matched))

@@ -58,6 +58,14 @@ internal fn Sensor.calibrated(self, spread: F64, reach: F64) -> Sensor {
 // Counts the sensor in spreads, so that one that's mostly noise has little say in what's similar.
 internal fn Sensor.counted_in_spreads(self) -> Sensor { Sensor { ..self, unit: unit_for(@spread) } }
 
+// Counts the sensor as it was counted in a part of its range, if it moved there at all.
+internal fn Sensor.counted_like(self, other: Sensor) -> Sensor {
+  Sensor {
+    ..self,
+    unit: unit_for(@spread_for(if other.low < other.high { other.unit } else { 0.0 })),
+  }
+}
+
 // Counts the sensor in whole ranges, so that the memory's rows hardly differ in it.
 internal fn Sensor.counted_in_ranges(self) -> Sensor { Sensor { ..self, unit: unit_for(@range()) } }
 

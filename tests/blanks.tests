@@ -173,3 +173,14 @@ test "any blanks leave every extreme in the memory, and nothing NaN" (
     expect sensor.spread.is_finite() and sensor.reach.is_finite()
   }
 }
+
+test "rows that are filled in don't widen the spreads, however far off they are" {
+  set_time_limit(120s)
+  var rng = random.new(1)
+  complete = running.rows(edit rng, each(600, 2500))
+  stops = stopped.rows(edit rng, 500).map(row => lacking([5], row))
+  known = turbine.learn(complete + stops, peaker.options)
+  for at, sensor in turbine.learn(complete, peaker.options).sensors {
+    expect known.sensors[at].spread.is_near(sensor.spread, sensor.spread / 4.0)
+  }
+}
