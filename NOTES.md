@@ -27,12 +27,14 @@ None.
 
 ## Other rules
 - Every row of a history is taken as healthy, so the caller removes glitches.
-- A history with blanks is learned from its complete rows, and those are what the row counts here and
-  in README.md refer to. The only other rows that are used are those that rule 3 needs: the first
-  with each extreme that no complete row has.
+- A history with blanks is learned from its complete rows, and those are what the row counts here
+  and in README.md refer to. The only other rows that are used are those that rule 3 needs: the
+  first with each extreme that no complete row has.
 - Such a row's blanks are filled in from the most similar state that the complete rows alone give.
-  It counts toward the row limit, and doesn't make its conditions familiar, since a guess could get a
-  healthy sensor accused.
+  It counts toward the row limit, and sets `low` or `high`, and so the reach and the least spread.
+  It isn't measured for the spreads, and makes no conditions familiar, not even its own, since a
+  guess could get a healthy sensor accused. But if the complete rows are all the same, it's learned
+  from as if it were complete.
 - Too few complete rows is refused before anything that's wrong with the options.
 - A history in which only the blanks differ is refused as one that never changes.
 - A reading is "far" from a state if any one sensor differs from it by more than that sensor's reach.

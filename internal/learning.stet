@@ -158,8 +158,10 @@ fn learn_with_blanks(rows: [List<F32>], extremes: [Extremes], options: Options) 
   guessed = guess(candidates, widest_extremes)
   sensors = List.filled_by(guessed.size, at => guessed[at].counted_like(alone.sensors[at]))
   states = remember(candidates, sensors, required, options.row_limit)
+  var learned = model.new(sensors, states, options.conditions)
+  learned.limit_conditions(alone)
   samples = Samples.of(complete, guessed, extreme_rows(complete_extremes))
-  finish(model.new(sensors, states, options.conditions), complete, samples, options.reach)
+  finish(learned, complete, samples, options.reach)
 }
 
 fn required_rows(extremes: [Extremes], row_limit: Size) -> List<Size> {

@@ -25,6 +25,8 @@ pub type Model {
   // How many of each sensor's values were missing from the history.
   pub readonly missing_counts: List<Size> = [],
   known_conditions: Conditions,
+  // Each sensor's range in the history's complete rows, which a familiar condition is within.
+  known_ranges: List<(F32, F32)>,
   internal readonly gauges: Gauges,
   internal readonly memory: Memory,
   // Each sensor's reach, in the memory's units.
@@ -105,11 +107,23 @@ pub fn new(
   points = states.map(state => List.filled_by(sensors.size, at => sensors[at].scale(state[at])))
   memory = Memory.new(points)
   known_conditions = Conditions.new(states.size, conditions, (row, at) => points[row][at])
+  known_ranges = sensors.map(each => (each.low, each.high))
   gauges = Gauges.new(sensors)
   reaches = Reaches.new(sensors.map(each => each.scaled_reach()))
   ways = Ways.new(sensors, [])
   dependents = List.filled(sensors.size, List<Dependent>())
-  Model { sensors, states, conditions, known_conditions, gauges, memory, reaches, ways, dependents }
+  Model {
+    sensors,
+    states,
+    conditions,
+    known_conditions,
+    known_ranges,
+    gauges,
+    memory,
+    reaches,
+    ways,
+    dependents,
+  }
 }
 
 // Returns what each sensor should read, going by all the other sensors.
@@ -340,8 +354,9 @@ internal fn Model.deviation_without(
 // would a load that has only been seen in other weather.
 fn Model.knows_conditions(self, reading: [F32], probe: Probe, out: [Size]) -> Bool {
   if @conditions.is_empty() { return true }
-  if @conditions.any(at => not @sensors[at].is_in_range(reading[at]) and not out.has(at)) {
-    return false
+  for at in @conditions {
+    (low, high) = @known_ranges[at]
+    if not (low <= reading[at] <= high) and not out.has(at) { return false }
   }
 
   @known_conditions.is_near(probe.values, probe.place.likely_row)
@@ -355,6 +370,15 @@ internal fn Model.recalibrate(edit self, take sensors: List<Sensor>) {
   @gauges = Gauges.new(sensors)
   @reaches = Reaches.new(sensors.map(each => each.scaled_reach()))
   @sensors = sensors
+}
+
+// Keeps just the conditions that are known from the complete rows, given their model. Beyond those
+// the memory has only states that were filled in, and a guess could get a healthy sensor accused.
+internal fn Model.limit_conditions(edit self, alone: Model) {
+  @known_ranges = alone.known_ranges
+  for row, state in @states {
+    if not alone.states.has(state) { @known_conditions.forget(row) }
+  }
 }
 
 internal fn Model.note_missing(edit self, take counts: List<Size>) { @missing_counts = counts }

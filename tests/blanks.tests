@@ -1,7 +1,7 @@
 // Learning from a history in which some values are missing.
 import random
 import ../turbine { Episode, HistoryError, Model, Monitor, Options, RowLimitTooSmall }
-import ./helpers { episodes_of, expect_fair, monitor_without }
+import ./helpers { episodes_of, expect_fair, faults_of, monitor_without }
 import ./peaker { running, steady, stopped }
 
 const every_sensor: List<Size> = [0, 1, 2, 3, 4, 5, 6, 7]
@@ -183,4 +183,29 @@ test "rows that are filled in don't widen the spreads, however far off they are"
   for at, sensor in turbine.learn(complete, peaker.options).sensors {
     expect known.sensors[at].spread.is_near(sensor.spread, sensor.spread / 4.0)
   }
+}
+
+test "a heat wave that one logger missed is unfamiliar, and nothing is accused in it" {
+  set_time_limit(120s)
+  var rng = random.new(1)
+  wave = running.rows(edit rng, 200).map(row => {
+    [row[0]] + row[1..].map(value => value - row[1] + 30.1 + 0.4 * row[1])
+  })
+
+  known =
+    learn_shuffled(edit rng, running.rows(edit rng, 2500) + wave.map(row => lacking([4], row)))
+  expect known.sensors[1].high > 41.0
+  expect wave.all(reading => not known.is_familiar(reading))
+  expect faults_of(known, wave.flat_map(reading => List.filled(20, reading))) == []
+  expect_fair(edit rng, known, running)
+}
+
+test "a state that was filled in doesn't make its conditions familiar, though they're in range" {
+  set_time_limit(120s)
+  var rng = random.new(1)
+  firing = peaker.Duty { least_load: 50.0, most_load: 50.0, heat: 600.0, noise: 3.0 }
+  complete = peaker.history(edit rng, [(running, 1500), (stopped, 1500)])
+  missed = firing.rows(edit rng, 100)
+  known = learn_shuffled(edit rng, complete + missed.map(row => lacking([5], row)))
+  expect faults_of(known, missed.flat_map(reading => List.filled(20, reading))) == []
 }
