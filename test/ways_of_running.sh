@@ -1,5 +1,5 @@
 #!/bin/sh
-# Checks a hundred long histories of mixed running. Without optimizing, that would take minutes.
+# Checks 130 long histories of mixed running. Without optimizing, that would take minutes.
 set -e
 folder=$(mktemp -d)
 trap 'rm -rf "$folder"' EXIT

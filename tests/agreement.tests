@@ -106,6 +106,23 @@ test "any machine gets the plain answers, as sensors are taken out and put back"
   expect_agreement(history, options, readings, thresholds, switches)
 }
 
+test "any machine gets the plain answers, when its history has blanks" (seed: u32) {
+  set_time_limit(120s)
+  var rng = random.new(seed)
+  sensor_count = 2 + rng.below(if rng.chance(0.9) { 7 } else { 17 })
+  (records, readings) = machines.any_records(edit rng, sensor_count, 2 + rng.below(40), 14)
+  var history = copy records
+  machines.make_blanks(edit rng, edit history)
+  rng.shuffle(edit history)
+  options = Options {
+    row_limit: 2 * sensor_count + rng.below(20),
+    conditions: List.filled_by(rng.below(3), _ => rng.below(sensor_count)),
+  }
+
+  switches: List<(Int, Size)> = [(rng.below(20), rng.below(sensor_count))]
+  expect_agreement(history, options, readings, Thresholds { persistence: 2 }, switches)
+}
+
 test "a sensor that's far better predicted once another is out gets the plain answers" {
   set_time_limit(120s)
 

@@ -100,4 +100,13 @@ fn main() {
       report("{size} rows of {sensor_count}", rows, options, later)
     }
   }
+
+  // With blanks, the complete rows are fewer than a sample, or fill one stretch or two.
+  gappy_sizes: List<Size> = [900, 5000, 40_000, 70_000]
+  for size in gappy_sizes {
+    (records, later) = machines.any_records(edit rng, 17, size, 60)
+    var rows = copy records
+    machines.make_blanks(edit rng, edit rows)
+    report("{size} rows with blanks", rows, Options { row_limit: 80, conditions: [0] }, later)
+  }
 }

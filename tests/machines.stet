@@ -42,3 +42,19 @@ pub fn any_records(
 
   (history, readings)
 }
+
+// Makes blanks in up to half of a history's rows. The first two stay, so something still changes.
+pub fn make_blanks(edit rng: random.Rng, edit history: List<List<F32>>) {
+  for _ in 0..min(history.size - 2, 1 + rng.below(history.size / 2)) {
+    blank_some(edit rng, edit history[2 + rng.below(history.size - 2)])
+  }
+}
+
+// Blanks one of a row's values, or some, or nearly all.
+pub fn blank_some(edit rng: random.Rng, edit row: [F32]) {
+  share = [0.0, 0.3, 0.9][rng.below(3)]
+  row[rng.below(row.size)] = F32.nan()
+  for edit value in row {
+    if rng.chance(share) { value = F32.nan() }
+  }
+}

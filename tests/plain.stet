@@ -116,6 +116,9 @@ pub data Model {
   memory: List<List<F32>>,
   conditions: List<Size> = [],
   condition_reach: F32 = 0.0,
+  // The states that were filled in, and each sensor's range without them.
+  filled: List<List<F32>> = [],
+  complete_sensors: List<Sensor> = [],
   // For each sensor that's set aside, how many times as wide each sensor's spread is in each way
   // of running, and then in none.
   widenings: List<List<List<F64>>> = [],
@@ -350,6 +353,7 @@ fn Model.condition_gap(self, reading: [F32], ignored_row: Size?) -> F32 {
     for at in @conditions {
       if @out.has(at) { continue }
       gap = max(gap, (state[at] - @sensors[at].scale(reading[at])).abs())
+      if @filled.has(@states[row]) { gap = F32.infinity() }
     }
 
     if row != ignored_row { least = min(least, gap) }
@@ -370,8 +374,8 @@ fn Model.widen(edit self, sample: [List<F32>], usual: F64) {
   }
 }
 
-// Takes a history and options that the package accepts.
-pub fn learn(rows: [List<F32>], options: Options) -> Model {
+// Returns the first rows with each sensor's extremes, and a guess at each sensor.
+fn extremes_of(rows: [List<F32>]) -> (List<Size>, List<Sensor>) {
   var required = List<Size>(), guessed = List<Sensor>()
   for at in 0..rows[0].size {
     var lowest: Size = 0, highest: Size = 0
@@ -387,6 +391,64 @@ pub fn learn(rows: [List<F32>], options: Options) -> Model {
     guessed.push(in_spreads(Sensor { low, high, spread: 0.03 * range, reach: range, unit: 1.0 }))
   }
 
+  (required, guessed)
+}
+
+// Adds each incomplete row that's the first with an extreme which the complete rows don't reach.
+// Its blanks come from the nearest of the states.
+fn with_extremes(states: [List<F32>], sensors: [Sensor], rows: [List<F32>]) -> List<List<F32>> {
+  var needed = Set<Int>()
+  for at, sensor in sensors {
+    seen = rows.map(row => row[at]).filter(value => not value.is_nan())
+    for extreme in [seen.min(), seen.max()] {
+      first = rows.find_where(row => row[at] == extreme) else panic("no extreme")
+      if not sensor.is_in_range(rows[first][at]) { _ = needed.add(first) }
+    }
+  }
+
+  states + needed.keys().sorted().map(number => {
+    row = rows[number]
+    present = List.filled_by(row.size, at => at).filter(at => not row[at].is_nan())
+    var source = copy states.min_by(
+      state => present.sum(at => (F64(row[at]) - F64(state[at])).abs() / sensors[at].unit)
+    ) else panic("no states")
+    for at in present { source[at] = row[at] }
+    source
+  })
+}
+
+// Takes a history and options that the package accepts.
+pub fn learn(rows: [List<F32>], options: Options) -> Model {
+  complete = rows.filter(row => row.all(value => not value.is_nan()))
+  (own_rows, own_sensors) = extremes_of(complete)
+  few = with_extremes([complete[0]], own_sensors, rows)
+  if few.size == 1 { return learn_complete(complete, options) }
+  if own_rows.size == 1 { return learn_complete(few, options) }
+
+  alone = learn_complete(complete, Options { row_limit: max(options.row_limit, 2 * rows[0].size) })
+  candidates = with_extremes(alone.states, alone.sensors, rows)
+  (required, guessed) = extremes_of(candidates)
+  var sensors = copy guessed
+  for at, edit sensor in sensors {
+    least = 0.001 * (sensor.high - sensor.low)
+    if least > 0.0 {
+      sensor.unit = if own_sensors[at].reach > 0.0 {
+        max(alone.sensors[at].unit, least)
+      } else {
+        least
+      }
+    }
+  }
+
+  var model = remember(candidates, sensors, required, options.row_limit)
+  model.filled = candidates[alone.states.size..]
+  model.complete_sensors = own_sensors
+  sample = own_rows.map(row => complete[row]) + picked(complete, 4096)
+  measured(model, complete, sample, divided(complete, guessed), options)
+}
+
+fn learn_complete(rows: [List<F32>], options: Options) -> Model {
+  (required, guessed) = extremes_of(rows)
   sample = required.map(row => rows[row]) + picked(rows, 4096)
   whole = Way { center: rows[0], sample, row_count: rows.size }
   parts = divided(rows, guessed)
@@ -397,6 +459,18 @@ pub fn learn(rows: [List<F32>], options: Options) -> Model {
   sensors =
     draft.calibrated(draft.measurable(parts, whole), rows.size, options.reach).map(in_spreads)
   var model = remember(rows, sensors, required, options.row_limit)
+  model.complete_sensors = guessed
+  measured(model, rows, sample, parts, options)
+}
+
+fn measured(
+  take model: Model,
+  rows: [List<F32>],
+  sample: [List<F32>],
+  parts: [Way],
+  options: Options,
+) -> Model {
+  whole = Way { center: rows[0], sample, row_count: rows.size }
   ways = model.measurable(parts, whole)
   model.sensors = model.calibrated(ways, rows.size, options.reach)
   model.centers = ways.map(way => way.center)
@@ -475,7 +549,9 @@ fn Model.without(self, out: [Size]) -> Model {
 // Counts the sensors that are out of reach of the row that has the fewest, or 2 in unknown weather.
 fn Model.misses(self, reading: [F32]) -> Int {
   state = @state_of(reading)
-  if @conditions.any(at => not @out.has(at) and not @sensors[at].is_in_range(reading[at])) {
+  if @conditions.any(
+    at => not @out.has(at) and not @complete_sensors[at].is_in_range(reading[at])
+  ) {
     return 2
   }
 

@@ -1,6 +1,7 @@
 // Draws histories that were spent unevenly in a few ways of running, and checks that each way is
 // judged fairly, with every sensor and with some out of service. test/ways_of_running.sh runs it.
 import random
+import ./machines
 import ./peaker { Duty }
 import ../turbine { Label, Monitor, Options }
 
@@ -55,18 +56,23 @@ fn check_drift(edit rng: random.Rng, monitor: Monitor, duty: Duty) {
 }
 
 fn main() {
-  for seed in 0..100 {
+  for seed in 0..130 {
     var rng = random.new(seed)
     duties = any_duties(edit rng)
     var history = duties.flat_map(((duty, count)) => duty.rows(edit rng, count))
 
     // A few rows from starts and trips, which are like no others.
-    history.append(
-      Duty { least_load: 0.0, most_load: 80.0, heat: 200.0, noise: 150.0 }.rows(
-        edit rng,
-        [0, 3, 30][rng.below(3)],
-      )
-    )
+    starting = Duty { least_load: 0.0, most_load: 80.0, heat: 200.0, noise: 150.0 }
+    history.append(starting.rows(edit rng, [0, 3, 30][rng.below(3)]))
+
+    // The last thirty histories also have rows with blanks, from each way and from starts.
+    if seed >= 100 {
+      var more = duties.flat_map(((duty, count)) => duty.rows(edit rng, count / 2))
+      more.append(starting.rows(edit rng, [0, 3, 30][rng.below(3)]))
+      for edit row in more { machines.blank_some(edit rng, edit row) }
+      history.append(more)
+    }
+
     if rng.chance(0.5) { rng.shuffle(edit history) }
     known = turbine.learn(history, Options {
       conditions: [0, 1],
