@@ -42,22 +42,62 @@ pub spec fn is_well_formed(history: [List<F32>]) -> Bool {
     and every row in history { is_sound(row, history[0].size) }
 }
 
+pub spec fn has_blank(row: [F32]) -> Bool {
+  any value in row { value.is_nan() }
+}
+
+pub spec fn incomplete_count(rows: [List<F32>]) -> Int { rows.count(row => has_blank(row)) }
+
+pub spec fn missing_count(rows: [List<F32>], sensor: Int) -> Int {
+  rows.count(row => vectors.item(row, sensor).is_nan())
+}
+
 pub spec fn is_half_complete(history: [List<F32>]) -> Bool {
-  2 * history.count(row => every value in row { not value.is_nan() }) >= history.size
+  2 * incomplete_count(history) <= history.size
+}
+
+pub spec fn is_first_most_missing(history: [List<F32>], sensor: Int) -> Bool {
+  history.size > 0 and 0 <= sensor < history[0].size and every other in 0..history[0].size {
+    missing_count(history, other) + (if other < sensor { 1 } else { 0 })
+      <= missing_count(history, sensor)
+  }
+}
+
+// Says that the rows which were found have each sensor's lowest and highest value.
+pub spec fn are_extremes(extremes: [Extremes], history: [List<F32>]) -> Bool {
+  is_well_formed(history) and extremes.size == history[0].size and every sensor, found in extremes {
+    found.lowest_row < history.size
+      and found.highest_row < history.size
+      and history[found.lowest_row][sensor] <= history[found.highest_row][sensor]
+      and every row in history {
+        row[sensor].is_nan()
+          or history[found.lowest_row][sensor] <= row[sensor] <= history[found.highest_row][sensor]
+      }
+  }
 }
 
 // Fails at the first thing that's wrong with the history, or else if too few rows are complete.
 pub fn summarize(history: [List<F32>]) -> Summary {
   claim succeeds == (is_well_formed(history) and is_half_complete(history))
-  claim if succeeds { result.extremes.size == history[0].size }
+  claim if is_well_formed(history) and not is_half_complete(history) {
+    fails HistoryError.too_few_complete_rows(sensor) and is_first_most_missing(history, sensor)
+  }
+
   claim if succeeds {
-    every sensor, found in result.extremes { bounds(found, sensor, history, 0, history.size) }
+    are_extremes(result.extremes, history) and counts(result, history, history[0].size)
   }
 
   first = history.first() else fail HistoryError.empty
   if first.size < 2 { fail HistoryError.too_few_sensors }
   stretches = parallel.filled_by(history.size.ceil_div(stretch_size), at => scan(history, at))
 
+  prove every at in 0..history.size { is_sound(history[at], first.size) } by {
+    prove 0 <= at / stretch_size < stretches.size
+    prove stretches[at / stretch_size].extremes.size == first.size
+  }
+
+  prove every at, stretch in stretches { covers(stretch, history, at) }
+  proof counts_add_up(history, stretches, stretches.size)
   missing_counts: List<Size> =
     List.filled_by(first.size, sensor => stretches.sum(each => each.missing_counts[sensor]))
   incomplete_rows = stretches.sum(each => each.incomplete_rows)
@@ -74,13 +114,16 @@ pub fn summarize(history: [List<F32>]) -> Summary {
 fn joined(history: [List<F32>], stretches: [Summary], sensor: Size) -> Extremes {
   proved require is_well_formed(history), sensor < history[0].size
   proved require stretches.size == history.size.ceil_div(stretch_size)
-  proved require every at, stretch in stretches { covers(stretch.extremes, history, at) }
+  proved require every at, stretch in stretches { covers(stretch, history, at) }
 
   claim bounds(result, sensor, history, 0, history.size)
 
   var found = Extremes { lowest_row: 0, highest_row: 0 }
   var low = F32.infinity(), high = -F32.infinity()
-  for stretch in stretches {
+  for at, stretch in stretches {
+    invariant are_records(low, high, found, sensor, history)
+    invariant hold(low, high, sensor, history, 0, min(at * stretch_size, history.size))
+
     Extremes { lowest_row, highest_row } = stretch.extremes[sensor]
     (lowest, highest) = (history[lowest_row][sensor], history[highest_row][sensor])
     if lowest < low { (low, found.lowest_row) = (lowest, lowest_row) }
@@ -100,7 +143,7 @@ simd fn scan(history: [List<F32>], stretch: Size) -> Summary {
       is_sound(history[at], history[0].size)
     }
 
-  claim if succeeds { covers(result.extremes, history, stretch) }
+  claim if succeeds { covers(result, history, stretch) }
 
   (start, end) = (stretch * stretch_size, min((stretch + 1) * stretch_size, history.size))
   sensor_count = history[0].size
@@ -109,6 +152,18 @@ simd fn scan(history: [List<F32>], stretch: Size) -> Summary {
   var highs = List.filled(sensor_count, -F32.infinity())
   var missing_counts = List<Size>.filled(sensor_count, 0), incomplete_rows: Size = 0
   for at in start..end {
+    invariant every done in start..at { is_sound(history[done], sensor_count) }
+    invariant incomplete_rows == incomplete_count(history[start..at])
+    invariant every sensor, count in missing_counts {
+      count == missing_count(history[start..at], sensor)
+    }
+
+    invariant every sensor, found in extremes {
+      hold(lows[sensor], highs[sensor], sensor, history, start, at)
+        and are_records(lows[sensor], highs[sensor], found, sensor, history)
+    }
+
+    proof one_more_row(history, start, at)
     if history.get(at + 16) is some(later) {
       for part in 0..vectors.needed_for(sensor_count) { later.prefetch(part * lanes) }
     }
@@ -118,6 +173,15 @@ simd fn scan(history: [List<F32>], stretch: Size) -> Summary {
     check_row(history, at)
     if not is_complete(row) { incomplete_rows += 1 }
     for sensor, value in row {
+      invariant every each, count in missing_counts {
+        count == missing_count(history[start..if each < sensor { at + 1 } else { at }], each)
+      }
+
+      invariant every each, found in extremes {
+        hold(lows[each], highs[each], each, history, start, if each < sensor { at + 1 } else { at })
+          and are_records(lows[each], highs[each], found, each, history)
+      }
+
       if value.is_nan() { missing_counts[sensor] += 1 }
       if value < lows[sensor] { (lows[sensor], extremes[sensor].lowest_row) = (value, at) }
       if value > highs[sensor] { (highs[sensor], extremes[sensor].highest_row) = (value, at) }
@@ -127,7 +191,11 @@ simd fn scan(history: [List<F32>], stretch: Size) -> Summary {
   Summary { extremes, missing_counts, incomplete_rows }
 }
 
-pub fn is_complete(row: [F32]) -> Bool { not row.any(value => value.is_nan()) }
+pub fn is_complete(row: [F32]) -> Bool {
+  claim result == not has_blank(row)
+
+  not row.any(value => value.is_nan())
+}
 
 inline fn is_within(row: [F32], lows: [F32], highs: [F32]) -> Bool {
   require lows.size == row.size, highs.size == row.size
@@ -153,29 +221,52 @@ fn check_row(history: [List<F32>], at: Size) {
   }
 }
 
-spec fn is_sound(row: [F32], sensor_count: Int) -> Bool {
+pub spec fn is_sound(row: [F32], sensor_count: Int) -> Bool {
   row.size == sensor_count and every value in row { value.is_finite() or value.is_nan() }
 }
 
-spec fn covers(extremes: [Extremes], history: [List<F32>], stretch: Int) -> Bool {
-  history.size > 0 and extremes.size == history[0].size and every sensor, found in extremes {
-    bounds(
-      found,
-      sensor,
-      history,
-      stretch * stretch_size,
-      min((stretch + 1) * stretch_size, history.size),
-    )
-  }
+spec fn counts(summary: Summary, rows: [List<F32>], sensor_count: Int) -> Bool {
+  summary.incomplete_rows == incomplete_count(rows)
+    and summary.missing_counts.size == sensor_count
+    and every sensor, count in summary.missing_counts { count == missing_count(rows, sensor) }
+}
+
+spec fn covers(summary: Summary, history: [List<F32>], stretch: Int) -> Bool {
+  (start, end) = (stretch * stretch_size, min((stretch + 1) * stretch_size, history.size))
+  0 <= start < end
+    and counts(summary, history[start..end], history[0].size)
+    and summary.extremes.size == history[0].size
+    and every sensor, found in summary.extremes { bounds(found, sensor, history, start, end) }
+}
+
+// Says that these are the values in the rows that were found, or else that there's none yet.
+spec fn are_records(
+  low: F32,
+  high: F32,
+  found: Extremes,
+  sensor: Int,
+  history: [List<F32>],
+) -> Bool {
+  found.lowest_row < history.size
+    and found.highest_row < history.size
+    and (low == F32.infinity()
+      or (low.is_finite() and low == value_at(history, found.lowest_row, sensor)))
+    and (high == -F32.infinity()
+      or (high.is_finite() and high == value_at(history, found.highest_row, sensor)))
 }
 
 // Says that the rows which were found bound a sensor's values in the rows from `start` to `end`.
 spec fn bounds(found: Extremes, sensor: Int, history: [List<F32>], start: Int, end: Int) -> Bool {
-  found.lowest_row < history.size and found.highest_row < history.size and every at in start..end {
-    value_at(history, at, sensor).is_nan()
-      or value_at(history, found.lowest_row, sensor)
-        <= value_at(history, at, sensor)
-        <= value_at(history, found.highest_row, sensor)
+  (low, high) =
+    (value_at(history, found.lowest_row, sensor), value_at(history, found.highest_row, sensor))
+  found.lowest_row < history.size
+    and found.highest_row < history.size
+    and hold(low, high, sensor, history, start, end)
+}
+
+spec fn hold(low: F32, high: F32, sensor: Int, history: [List<F32>], start: Int, end: Int) -> Bool {
+  every at in start..end {
+    value_at(history, at, sensor).is_nan() or low <= value_at(history, at, sensor) <= high
   }
 }
 
@@ -184,5 +275,42 @@ spec fn value_at(history: [List<F32>], row: Int, sensor: Int) -> F32 {
     history[row][sensor]
   } else {
     0.0
+  }
+}
+
+proof fn one_more_row(history: [List<F32>], start: Int, at: Int) {
+  require 0 <= start <= at < history.size
+
+  claim incomplete_count(history[start..at + 1])
+    == incomplete_count(history[start..at]) + if has_blank(history[at]) { 1 } else { 0 }
+
+  claim every sensor: Int {
+    missing_count(history[start..at + 1], sensor)
+      == missing_count(history[start..at], sensor)
+        + if vectors.item(history[at], sensor).is_nan() { 1 } else { 0 }
+  }
+
+  prove identical(history[start..at + 1], history[start..at] + [history[at]])
+}
+
+// The counts in the first stretches add up to those in their rows.
+proof fn counts_add_up(history: [List<F32>], stretches: [Summary], done: Int) {
+  require 0 <= done <= stretches.size, history.size > 0
+  require every at, stretch in stretches { covers(stretch, history, at) }
+
+  spec rows = history[..min(done * stretch_size, history.size)]
+
+  claim stretches[..done].sum(each => each.incomplete_rows) == incomplete_count(rows)
+  claim every sensor in 0..history[0].size {
+    stretches[..done].sum(each => each.missing_counts.get(sensor) else 0)
+      == missing_count(rows, sensor)
+  }
+
+  if done > 0 {
+    counts_add_up(history, stretches, done - 1)
+    start = (done - 1) * stretch_size
+    prove covers(stretches[done - 1], history, done - 1)
+    prove identical(rows, history[..start] + history[start..rows.size])
+    prove identical(stretches[..done], stretches[..done - 1] + [stretches[done - 1]])
   }
 }

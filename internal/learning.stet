@@ -1,4 +1,6 @@
 // Makes a model from a healthy history.
+part proofs/learning
+
 import parallel
 import ./blanks
 import ./gauges { Gauges }
@@ -8,6 +10,7 @@ import ./sampling { Samples, WaySample }
 import ./selection
 import ./sensor { Sensor }
 import ./typical
+import ./vectors
 import ./ways { Bounds, Way, Ways }
 
 // This many sampled rows are predicted again without each sensor. Few will do, since they're
@@ -63,39 +66,24 @@ pub data Measured { center: Size, row_count: Size, sample: List<Sampled>, errors
 pub data Survey { rows: List<List<F32>> = [], ways: List<Measured> = [], enough: Size = 0 }
 
 pub fn learn(rows: [List<F32>], options: Options) -> Model {
-  claim if succeeds { result.states.size <= options.row_limit }
-  claim if succeeds { all_come_from(result.states, rows) }
   claim if succeeds {
-    every at in 0..rows[0].size {
-      any state in result.states {
-        every row in rows { state[at] <= row[at] }
-      }
-    }
+    spans(result, rows, options) and blanks.are_drawn_from(result.states, rows)
   }
 
   claim if succeeds {
-    every at in 0..rows[0].size {
-      any state in result.states {
-        every row in rows { state[at] >= row[at] }
-      }
-    }
+    result.missing_counts.size == rows[0].size
+      and every at, count in result.missing_counts { count == history.missing_count(rows, at) }
   }
 
-  claim if succeeds { result.sensors.size == rows[0].size }
-  claim if succeeds {
-    every at, each in result.sensors {
-      (every row in rows { each.low <= row[at] <= each.high })
-        and (any state in result.states { state[at] == each.low })
-        and (any state in result.states { state[at] == each.high })
-    }
+  claim if history.is_well_formed(rows) and not history.is_half_complete(rows) {
+    fails HistoryError.too_few_complete_rows(at) and history.is_first_most_missing(rows, at)
   }
 
-  claim if succeeds {
-    every each in result.sensors { each.has_reach_of(options.reach) }
-  }
-
-  claim if succeeds { result.conditions == options.conditions }
-  claim if history.is_well_formed(rows) and has_a_change(rows) and suit(options, rows[0].size) {
+  claim if not history.is_well_formed(rows) { fails }
+  claim if history.is_well_formed(rows)
+      and history.is_half_complete(rows)
+      and has_a_change(rows)
+      and suit(options, rows[0].size) {
     succeeds
   }
 
@@ -116,6 +104,14 @@ pub fn learn(rows: [List<F32>], options: Options) -> Model {
 
 // Learns from rows that have no blanks.
 fn learn_complete(rows: [List<F32>], extremes: [Extremes], options: Options) -> Model {
+  proved require history.are_extremes(extremes, rows), are_complete(rows)
+
+  claim if succeeds {
+    spans(result, rows, options) and all_come_from(result.states, rows)
+  }
+
+  claim if has_a_change(rows) and options.row_limit >= 2 * rows[0].size { succeeds }
+
   required = required_rows(extremes, options.row_limit)
 
   // What's similar depends on the spreads, which come from predicting, so a draft goes first.
@@ -136,32 +132,68 @@ fn learn_complete(rows: [List<F32>], extremes: [Extremes], options: Options) -> 
 // Learns from the complete rows, and makes room for any others that have an extreme. Those get no
 // say in the units or the spreads, since they're partly guessed.
 fn learn_with_blanks(rows: [List<F32>], extremes: [Extremes], options: Options) -> Model {
+  proved require history.are_extremes(extremes, rows), history.is_half_complete(rows)
+
+  claim if succeeds {
+    spans(result, rows, options) and blanks.are_drawn_from(result.states, rows)
+  }
+
+  claim if has_a_change(rows) and options.row_limit >= 2 * rows[0].size { succeeds }
+
   complete = parallel.filter(rows, row => history.is_complete(row))
+  proof some_are_complete(complete, rows)
   complete_extremes = history.summarize(complete).extremes
-  needed = blanks.needed_rows(rows, extremes, complete, complete_extremes).map(row => rows[row])
-  if needed.is_empty() { return learn_complete(complete, complete_extremes, options) }
+  needed = blanks.needed_rows(rows, extremes, complete, complete_extremes)
+  if needed.is_empty() {
+    proof carries_over(complete, rows, options)
+    return learn_complete(complete, complete_extremes, options)
+  }
 
   // If the complete rows are all the same, there's nothing to measure without the others.
   if complete.all(row => row == complete[0]) {
-    few = [complete[0]] + needed.map(row => blanks.filled(row, complete[0]))
+    proof blanks.still_needed(needed, rows, complete, complete[..1])
+    few = blanks.added(complete[..1], guess(complete, complete_extremes), rows, needed)
+    proof carries_over(few, rows, options)
     return learn_complete(few, history.summarize(few).extremes, options)
   }
 
   // Their own extremes may take more room than the whole history's.
   roomy = Options { row_limit: max(options.row_limit, 2 * extremes.size) }
+  prove has_a_change(complete)
   alone = learn_complete(complete, complete_extremes, roomy)
-  candidates =
-    alone.states + parallel.map(needed, row => blanks.filled(row, blanks.most_like(alone, row)))
+  proof rows_are_within(alone, complete, roomy)
+  proof blanks.still_needed(needed, rows, complete, alone.states)
+  candidates = blanks.added(alone.states, alone.sensors, rows, needed)
+  proof carries_over(candidates, rows, options)
+  wider = stretched(alone, candidates, options)
+  guessed = wider.sensors.map(each => Sensor.new(each.low, each.high))
+  samples = Samples.of(complete, guessed, extreme_rows(complete_extremes))
+  finish(wider, complete, samples, options.reach)
+}
 
-  widest_extremes = history.summarize(candidates).extremes
-  required = required_rows(widest_extremes, options.row_limit)
-  guessed = guess(candidates, widest_extremes)
+// Chooses the states again, from those of the complete rows and some that were filled in.
+fn stretched(alone: Model, candidates: [List<F32>], options: Options) -> Model {
+  proved require history.is_well_formed(candidates), are_complete(candidates)
+
+  claim if succeeds {
+    has_extremes(result, candidates, options) and all_come_from(result.states, candidates)
+  }
+
+  claim if has_a_change(candidates) and options.row_limit >= 2 * candidates[0].size { succeeds }
+
+  extremes = history.summarize(candidates).extremes
+  required = required_rows(extremes, options.row_limit)
+  guessed = guess(candidates, extremes)
   sensors = List.filled_by(guessed.size, at => guessed[at].counted_like(alone.sensors[at]))
   states = remember(candidates, sensors, required, options.row_limit)
+  prove every at, each in sensors {
+    (any state in states { state[at] == each.low })
+      and any state in states { state[at] == each.high }
+  }
+
   var learned = model.new(sensors, states, options.conditions)
   learned.limit_conditions(alone)
-  samples = Samples.of(complete, guessed, extreme_rows(complete_extremes))
-  finish(learned, complete, samples, options.reach)
+  learned
 }
 
 fn required_rows(extremes: [Extremes], row_limit: Size) -> List<Size> {
@@ -179,6 +211,11 @@ fn guess(rows: [List<F32>], extremes: [Extremes]) -> List<Sensor> {
 
 // Takes a model that has its states, and measures the rest of it on samples of these rows.
 fn finish(take learned: Model, rows: [List<F32>], samples: Samples, reach: Share) -> Model {
+  claim identical(result.states, (old learned).states)
+    and result.conditions == (old learned).conditions
+  claim sensor.have_same_ranges(result.sensors, (old learned).sensors)
+  claim every each in result.sensors { each.has_reach_of(reach) }
+
   measured = measure(learned, rows, samples)
   enough = enough_rows(measured, rows.size)
   learned.recalibrate(calibrate(learned, measured, enough, reach))
@@ -420,8 +457,35 @@ spec fn all_come_from(states: [List<F32>], rows: [List<F32>]) -> Bool {
   }
 }
 
-spec fn has_a_change(rows: [List<F32>]) -> Bool {
-  any row in rows { row != rows[0] }
+spec fn are_complete(rows: [List<F32>]) -> Bool {
+  every row in rows { not history.has_blank(row) }
+}
+
+spec fn spans(known: Model, rows: [List<F32>], options: Options) -> Bool {
+  has_extremes(known, rows, options)
+    and every each in known.sensors { each.has_reach_of(options.reach) }
+}
+
+// Says that a model has the extremes of these rows, within its limit, and the conditions it's
+// given.
+spec fn has_extremes(known: Model, rows: [List<F32>], options: Options) -> Bool {
+  history.is_well_formed(rows)
+    and known.states.size <= options.row_limit
+    and known.conditions == options.conditions
+    and known.sensors.size == rows[0].size
+    and every at, each in known.sensors {
+      (every row in rows { row[at].is_nan() or each.low <= row[at] <= each.high })
+        and (any state in known.states { state[at] == each.low })
+        and (any state in known.states { state[at] == each.high })
+    }
+}
+
+pub spec fn has_a_change(rows: [List<F32>]) -> Bool {
+  any a in rows {
+    any b in rows {
+      any at, value in a { value < vectors.item(b, at) }
+    }
+  }
 }
 
 spec fn suit(options: Options, sensor_count: Int) -> Bool {

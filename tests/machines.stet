@@ -30,7 +30,10 @@ pub fn any_records(
   history[0][0] += 1.0 + history[1][0].abs() + history[0][0].abs()
 
   // Something has to change, and beside a huge value that nudge can round onto it.
-  if history[0] == history[1] { history[0][0] = if history[1][0] == 0.0 { 1.0 } else { 0.0 } }
+  if history[0] == history[1] {
+    history[0][0] = if history[1][0] == 0.0 { 1.0 } else { 0.0 }
+  }
+
   faulty = rng.below(sensor_count)
   for edit reading in readings {
     if rng.chance(0.5) { reading[faulty] *= 1.3 }

@@ -1,0 +1,36 @@
+part of learning
+
+proof fn some_are_complete(complete: [List<F32>], rows: [List<F32>]) {
+  require history.is_well_formed(rows), history.is_half_complete(rows)
+  require identical(complete, rows.filter(row => not history.has_blank(row)))
+
+  claim history.is_well_formed(complete) and complete[0].size == rows[0].size
+  claim history.is_half_complete(complete) and blanks.are_complete_in(complete, rows)
+}
+
+proof fn rows_are_within(known: Model, rows: [List<F32>], options: Options) {
+  require has_extremes(known, rows, options)
+
+  claim blanks.are_within(rows, known.states)
+
+  prove every at, each in known.sensors {
+    any state in known.states { vectors.item(state, at) == each.low }
+  }
+
+  prove every at, each in known.sensors {
+    any state in known.states { vectors.item(state, at) == each.high }
+  }
+}
+
+// What's true of learning from a few rows is true of the history that they stand for.
+proof fn carries_over(few: [List<F32>], rows: [List<F32>], options: Options) {
+  require blanks.stand_for(few, rows)
+
+  claim history.is_half_complete(few)
+  claim if has_a_change(rows) { has_a_change(few) }
+  claim every known: Model {
+    if spans(known, few, options) and all_come_from(known.states, few) {
+      spans(known, rows, options) and blanks.are_drawn_from(known.states, rows)
+    }
+  }
+}
