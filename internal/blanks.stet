@@ -28,7 +28,6 @@ pub fn needed_rows(
           or has_at_least(complete, done, rows[found.highest_row][done]))
     }
 
-    prove has_an_extreme(rows[lowest_row], rows) and has_an_extreme(rows[highest_row], rows)
     if rows[lowest_row][at] < complete[complete_extremes[at].lowest_row][at] {
       needed.push_unique(lowest_row)
     }

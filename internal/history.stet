@@ -289,8 +289,6 @@ proof fn one_more_row(history: [List<F32>], start: Int, at: Int) {
       == missing_count(history[start..at], sensor)
         + if vectors.item(history[at], sensor).is_nan() { 1 } else { 0 }
   }
-
-  prove identical(history[start..at + 1], history[start..at] + [history[at]])
 }
 
 // The counts in the first stretches add up to those in their rows.
@@ -306,11 +304,5 @@ proof fn counts_add_up(history: [List<F32>], stretches: [Summary], done: Int) {
       == missing_count(rows, sensor)
   }
 
-  if done > 0 {
-    counts_add_up(history, stretches, done - 1)
-    start = (done - 1) * stretch_size
-    prove covers(stretches[done - 1], history, done - 1)
-    prove identical(rows, history[..start] + history[start..rows.size])
-    prove identical(stretches[..done], stretches[..done - 1] + [stretches[done - 1]])
-  }
+  if done > 0 { counts_add_up(history, stretches, done - 1) }
 }

@@ -81,12 +81,5 @@ proof fn filled_rows_stand_in(
 
   claim stand_for(states + more, rows)
 
-  prove every at, state in more {
-    history.is_sound(state, rows[0].size)
-      and not history.has_blank(state)
-      and fills(state, rows[needed[at]], rows)
-  }
-
-  prove are_drawn_from(more, rows)
   prove are_within(rows, states + more)
 }

@@ -13,6 +13,7 @@ proof fn rows_are_within(known: Model, rows: [List<F32>], options: Options) {
 
   claim blanks.are_within(rows, known.states)
 
+  // Every value is within its sensor's range, and each end of that is in some state.
   prove every at, each in known.sensors {
     any state in known.states { vectors.item(state, at) == each.low }
   }
