@@ -69,10 +69,10 @@ None.
   values are unusual for that way. So a change in the machine can widen the spreads it's judged by.
 - A way's spread is at least 0.3 of its sensor's. It's no wider than is reached in three eighths of
   the rows above, which is one in 200 of a long history, so starts that are rarer may be accused.
-- Conditions are familiar if they're within their ranges, and no farther from a remembered state's
-  than those of a sample of the history were. A state that stands alone, more than 3 typical gaps
-  from the rest, doesn't widen that. In a long history, the odd row that wasn't sampled is
-  unfamiliar.
+- Conditions are familiar if they're within their ranges in the complete rows, and no farther from a
+  remembered state's than those of a sample of the history were. A state that stands alone, more than
+  3 typical gaps from the rest, doesn't widen that. In a long history, the odd row that wasn't
+  sampled is unfamiliar.
 - Time is counted in readings, from 0. A fault's episode begins when the alarm is raised, which is
   later than the fault did, and ends when it clears.
 - While no state is within reach on all sensors but one, or the conditions are unfamiliar, alarms
