@@ -82,3 +82,69 @@ README.md or NOTES.md names each of these gaps. I tried them, and each could hur
 - **Of two loosely tied probes, the healthy one can be named,** for over 400 readings of 500, with
   the other 4 or 5 spreads low and the true value near the top of its range.
 - **A loose wire that's off once in 13 readings isn't reported,** when it's off by 18, or 9 spreads.
+
+## 2027-01-09, at 0b65201
+The code is as it was in the review above, so its bugs stand, and I looked elsewhere. I called the
+package from optimized programs that aren't committed. These showed no bug, though 24 states, or
+eight of twelve sensors out, let large faults pass:
+- README.md's examples, in a new program that got the package by `stet add`.
+- Row limits from the least to beyond the history, reaches from 1e-9 to 1, other slacks and
+  persistences, and conditions that were repeated or took in every sensor.
+- A history that was doubled, reversed, sorted, free of noise or frozen for a month, and one sensor
+  logged twice in different units.
+- Each of the demo plant's sensors stuck, zeroed, halved, missing or at either end of its range,
+  while running and stopped. Offsets, zeros and blanks in 28 smaller sets of its sensors, and the
+  first two with 50 sets out of service.
+- Twin probes that move in just one way of running, and taking one out after they disagreed.
+
+I also tried plants that start and stop in time order, with metal that warms and cools slowly, and
+sensors that have nothing to do with load. I found two bugs. The *year*, the *running rows* and
+`steady` are as above, as are the options. Seeds 1 to 5 all show both.
+
+### 1. Time spent stopped hides a faulty thermocouple, if some sensors are unrelated to load
+**Input.** The running rows and 47,500 of `stopped`, from tests/peaker.stet. Extend every row with six
+sensors that each read their own `rng.float()`, as tank levels or filter pressures might. Watch 100
+steady readings with those at 0.5, and sensor 4 at 527.
+
+**Right answer.** Suspect sensor 4 from 11 to 99. The same rows without the stopped ones give that,
+and so does the whole history without the six sensors. README.md says that each way of running is
+judged by its own spreads, however much of the history the others took. Its warning about a noisier
+way doesn't apply, since running is the noisier one here.
+
+**What it did.** All 100 were healthy, and sensor 4's spread went from 2.1 to 5.2. It gets worse with
+more such sensors. With 56, which makes 64 in all, a running turbine whose sensor 4 read **15 in place
+of 515 was healthy** in all 100. It expected 297, with a spread of 160. Without the stopped rows it
+expected 519, called those readings unfamiliar, and named sensor 4 from 11 to 99.
+
+### 2. Once the history has a stop, a load it never ran at is a changed machine
+**Input.** The year, with the second half of each day's 144 rows replaced by a stopped row,
+`[0, air, air, 1, 0, air, air, air, air, air, air, 0]`. Its lowest running load is 79.1. Watch 200
+healthy readings from the plant's `read_at(76.0, 12.0)`.
+
+**Right answer.** Unfamiliar, with no fault episode, which is what the running half alone gives. No
+row has a load between 0 and 79. README.md says that conditions unlike any in the history are
+unfamiliar, and that naming them keeps them from looking like a changed machine. NOTES.md's rule on
+familiar conditions lets these readings in, but the machine is healthy, and is accused only because
+its history has stops, which is the harm that rule 10 is there to prevent.
+
+**What it did.** None was unfamiliar, and it reported a wider change in eight sensors from 11 to 199.
+The whole year and just one stopped row, with air at 12, gave such an episode too.
+
+It also shows in ordinary use. With the plant stopped on 19 days in 20, a healthy next year of running
+had 33 false episodes, where the running rows alone gave 10. Four seeds of five had two to five times
+as many readings accused.
+
+### For the owner to decide
+README.md or NOTES.md names the first three gaps, and neither names the last.
+- **Daily warm-ups blunt a sensor all day.** In three rows of each day of the year, I put the load
+  under 80 and the bearing anywhere between the air and its usual temperature. Its spread went from
+  0.38 to 17.7. On load, a bearing that ran 12 degrees hot was then healthy, where 2 had been named
+  from reading 11. README.md speaks only of "small drifts".
+- **A turbine that seldom runs isn't watched while it does.** With 400 running rows in 50,000, over
+  99% of healthy running readings were unfamiliar. With 600 it was 10%, and 900 were enough.
+- **Cooling down in a new season is a fault.** I learned a year in which the plant ran only in summer,
+  and then ran it daily all year. About 40% of the readings in which it was stopped and still warm
+  were accused, since being stopped in that weather was familiar.
+- **Unrelated sensors blunt the rest, even with no stops.** With 20 of bug 1's sensors beside the
+  running rows alone, the thermocouples' spreads went from 2 to 10. One that read 30 above the five
+  others was healthy. README.md could tell callers to leave such sensors out.
