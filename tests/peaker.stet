@@ -32,3 +32,8 @@ pub fn history(edit rng: random.Rng, duties: [(Duty, Size)]) -> List<List<F32>> 
 pub fn with_probes(edit rng: random.Rng, row: [F32], vibration: F64) -> List<F32> {
   row + List.filled_by(3, _ => F32(vibration + 0.05 * (2.0 * rng.float() - 1.0)))
 }
+
+// Adds gauges that have nothing to do with load, such as tank levels, each drawn from 0 to 1.
+pub fn with_gauges(edit rng: random.Rng, rows: [List<F32>], count: Size) -> List<List<F32>> {
+  rows.map(row => row + List.filled_by(count, _ => F32(rng.float())))
+}
