@@ -50,6 +50,9 @@ pub fn Plant.read_at(edit self, load: F64, air: F64, fouling: F64 = 0.0) -> List
 
 pub fn Plant.run(edit self, count: Size) -> List<List<F32>> { List.filled_by(count, _ => @next()) }
 
+// What the sensors read once the turbine has stopped and cooled.
+pub fn at_rest(air: F32) -> List<F32> { [0.0, air, air, 1.0, 0.0] + List.filled(6, air) + [0.0] }
+
 pub fn true_value(sensor: Sensor, load: F64, air: F64, fouling: F64 = 0.0) -> F64 {
   pressure = 7.0 + 0.055 * load - 0.02 * air
   exhaust = 380.0 + 1.5 * load - 0.002 * load * load + 1.1 * air + 400.0 * fouling

@@ -9,7 +9,8 @@ Misjudged is Shown {
 
 pub data Watch { labels: List<Label>, faults: List<Episode> }
 
-pub fn watch(take monitor: Monitor, readings: [List<F32>]) -> Watch {
+pub fn watch(start: Monitor, readings: [List<F32>]) -> Watch {
+  var monitor = copy start
   labels = readings.map(reading => monitor.observe(reading).label) catch e { panic("{e}") }
   episodes = monitor.take_finished_episodes() + monitor.open_episodes()
   Watch { labels, faults: episodes.filter(episode => episode.label != :unfamiliar) }

@@ -16,9 +16,13 @@ pub fn Duty.rows(self, edit rng: random.Rng, count: Size) -> List<List<F32>> {
   List.filled_by(count, _ => {
     load = @least_load + (@most_load - @least_load) * rng.float()
     air = 30.0 * rng.float()
-    exhaust = List.filled_by(6, _ => F32(@heat + load + air + @noise * (2.0 * rng.float() - 1.0)))
-    [F32(load), F32(air)] + exhaust
+    @row_at(edit rng, load, air)
   })
+}
+
+pub fn Duty.row_at(self, edit rng: random.Rng, load: F64, air: F64) -> List<F32> {
+  exhaust = List.filled_by(6, _ => F32(@heat + load + air + @noise * (2.0 * rng.float() - 1.0)))
+  [F32(load), F32(air)] + exhaust
 }
 
 // A shuffled history, with so many rows of each way of running.

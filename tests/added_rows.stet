@@ -1,0 +1,123 @@
+// Draws machines, and adds healthy rows of other kinds to a history of their running. Whatever the
+// running rows alone get right has to stay right. test/added_rows.sh runs it.
+import random
+import ../demo/plant { Plant }
+import ../turbine { Monitor }
+import ./checks { Misjudged, failures_of, learned, shifted, watch }
+import ./peaker
+
+type Engine = peaker | plant
+
+// What the sensors that have nothing to do with load are like.
+type Gauge = level | noise | flag
+
+data Machine { engine: Engine, gauge: Gauge, gauge_count: Size }
+
+fn any_machine(edit rng: random.Rng) -> Machine {
+  Machine {
+    engine: Engine.all[rng.below(2)],
+    gauge: Gauge.all[rng.below(3)],
+    gauge_count: [0, 0, 1, 3, 6, 12, 24, 52][rng.below(8)],
+  }
+}
+
+fn Machine.with_gauges(self, edit rng: random.Rng, row: [F32]) -> List<F32> {
+  row + List.filled_by(@gauge_count, _ => match @gauge {
+    :level => F32(rng.float())
+    :noise => F32(rng.normal())
+    :flag => F32(rng.below(2))
+  })
+}
+
+fn Machine.at(self, edit rng: random.Rng, load: F64, air: F64) -> List<F32> {
+  var machine = Plant.new(rng.below(1 << 32))
+  row = match @engine {
+    :peaker => peaker.running.row_at(edit rng, load, air)
+    :plant => machine.read_at(load, air)
+  }
+
+  @with_gauges(edit rng, row)
+}
+
+fn Machine.running(self, edit rng: random.Rng) -> List<F32> {
+  (load, air) = (80.0 + 90.0 * rng.float(), 30.0 * rng.float())
+  @at(edit rng, load, air)
+}
+
+fn Machine.stopped(self, edit rng: random.Rng) -> List<F32> {
+  air = 30.0 * rng.float()
+  row = match @engine {
+    :peaker => peaker.stopped.row_at(edit rng, 0.0, air)
+    :plant => plant.at_rest(F32(air))
+  }
+
+  @with_gauges(edit rng, row)
+}
+
+// The machine stays at one load, in weather that the history has plenty of.
+fn Machine.spell(self, edit rng: random.Rng) -> List<List<F32>> {
+  (load, air) = (90.0 + 70.0 * rng.float(), 4.0 + 22.0 * rng.float())
+  List.filled_by(30, _ => @at(edit rng, load, air))
+}
+
+fn is_named(monitor: Monitor, readings: [List<F32>], sensor: Size) -> Bool {
+  watch(monitor, readings).faults.map(fault => fault.label) == [:suspect_sensor(sensor)]
+}
+
+// A sensor drifts by ten spreads, or falls to what it reads when the machine is stopped. Either
+// model can be unlucky at one load, so two misses in 60 are let pass.
+fn check_faults(edit rng: random.Rng, machine: Machine, alone: Monitor, mixed: Monitor) {
+  var hidden = List<(Size, F32)>()
+  for _ in 0..60 {
+    healthy = machine.spell(edit rng)
+    sensor: Size = 2 + rng.below(healthy[0].size - machine.gauge_count - 2)
+
+    // README.md gives this limit, which a stop puts on a shaft speed.
+    least = 0.001 * F64(mixed.model.sensors[sensor].high - mixed.model.sensors[sensor].low)
+    spread = max(alone.model.sensors[sensor].spread, least)
+    drift = F32(spread * if rng.chance(0.5) { 10.0 } else { -10.0 })
+    fall = machine.stopped(edit rng)[sensor] - healthy[0][sensor]
+    offset = if fall.abs() > drift.abs() and rng.chance(0.5) { fall } else { drift }
+    readings = shifted(healthy, sensor, offset)
+    if is_named(alone, readings, sensor) and not is_named(mixed, readings, sensor) {
+      hidden.push((sensor, offset))
+    }
+  }
+
+  if hidden.size > 2 {
+    fail Misjudged { what: "{machine} has these faults hidden: {hidden}" }
+  }
+}
+
+fn check_health(edit rng: random.Rng, machine: Machine, alone: Monitor, mixed: Monitor) {
+  spells = List.filled_by(100, _ => machine.spell(edit rng))
+  accused = spells.count(readings => {
+    watch(alone, readings).faults.is_empty() and not watch(mixed, readings).faults.is_empty()
+  })
+
+  if accused > 1 {
+    fail Misjudged { what: "{machine} is accused in {accused} healthy spells" }
+  }
+}
+
+// Takes a function that draws the rows to add.
+fn check_added(seed: Int, added: fn(edit random.Rng, Machine) -> List<List<F32>>) {
+  var rng = random.new(seed)
+  machine = any_machine(edit rng)
+  var history = List.filled_by(2500, _ => machine.running(edit rng))
+  alone = Monitor.new(learned(history))
+  history.append(added(edit rng, machine))
+  rng.shuffle(edit history)
+  mixed = Monitor.new(learned(history))
+  check_faults(edit rng, machine, alone, mixed)
+  check_health(edit rng, machine, alone, mixed)
+}
+
+fn stops(edit rng: random.Rng, machine: Machine) -> List<List<F32>> {
+  List.filled_by([1, 25, 300, 2500, 47_500][rng.below(5)], _ => machine.stopped(edit rng))
+}
+
+fn main() -> u8 {
+  failures = [failures_of("stops", 100, seed => check_added(seed, stops))]
+  if failures.sum() == 0 { 0 } else { 1 }
+}
