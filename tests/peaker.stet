@@ -25,6 +25,11 @@ pub fn Duty.row_at(self, edit rng: random.Rng, load: F64, air: F64) -> List<F32>
   [F32(load), F32(air)] + exhaust
 }
 
+// Steady rows from holding one load very quietly.
+pub fn held(edit rng: random.Rng, count: Size, row: [F32] = steady) -> List<List<F32>> {
+  List.filled_by(count, _ => row.map(value => value + F32(0.2 * rng.float() - 0.1)))
+}
+
 // A shuffled history, with so many rows of each way of running.
 pub fn history(edit rng: random.Rng, duties: [(Duty, Size)]) -> List<List<F32>> {
   var rows = duties.flat_map(((duty, count)) => duty.rows(edit rng, count))
