@@ -24,6 +24,8 @@ None.
 13. While sensors are out of service, rules 1, 4, 5, 6 and 9 hold for those that are in it.
 14. No remembered state, range, spread or expected value is ever NaN.
 15. Accepting blanks changes no bit of the answers for a history that has none.
+16. Stops, trips and rows with blanks in a history don't hide a failed sensor that the rest of it
+    would name, and don't get a healthy running turbine accused. README.md gives the limits.
 
 ## Other rules
 - Every row of a history is taken as healthy, so the caller removes glitches.
@@ -53,8 +55,9 @@ None.
   sensors' comparisons.
 - Within a hundred-thousandth of a sensor's range from the edge of its reach, rounding decides
   whether a reading is familiar.
-- When some sensor is beyond the slack, the others are judged with the furthest one set aside. So
-  sensors that take turns at being furthest off may go unreported while they're barely beyond it.
+- When some sensor is beyond the slack, the others are judged with the furthest one set aside, in
+  the way of running that they show. So sensors that take turns at being furthest off may go
+  unreported while they're barely beyond it.
 - A reading that's only just inside the slack wears down earlier differences slowly, so one odd
   reading can complete an alarm that those had nearly raised.
 - Any move in a sensor that never moved in the history is unfamiliar.
@@ -64,11 +67,15 @@ None.
 - A history of over 1,000 rows is divided into ways of running. A sensor's `spread` is pooled from
   the ways within 3 times of the noisiest that isn't rare. Noisy ways are rare if together they have
   under one row in 75 or under 667 rows, unless that's an eighth of the history.
+- What's similar is first guessed from each sensor's range, less a jump: a stretch that's most of the
+  range, has no more than a sixteenth of the sampled rows, and divides them as another sensor's does.
 - The ways of running share one memory, whose blends are no finer than the noisiest way allows.
 - A reading is judged by the spreads of the nearest way, or by the sensors' own if two or more of its
   values are unusual for that way. So a change in the machine can widen the spreads it's judged by.
 - A way's spread is at least 0.3 of its sensor's. It's no wider than is reached in three eighths of
   the rows above, which is one in 200 of a long history, so starts that are rarer may be accused.
+- A drift pulls the other expected values, so no sensor in a way is watched much more closely than
+  the rest. If one has its whole spread there, every other has at least 0.6 of its own.
 - Conditions are familiar if they're within their ranges in the complete rows, and no farther from a
   remembered state's than those of a sample of the history were. A state that stands alone, more than
   3 typical gaps from the rest, doesn't widen that. In a long history, the odd row that wasn't
@@ -83,8 +90,9 @@ None.
 - Two sensors that are off at once are a wider change.
 - A sensor that relies on the furthest one is allowed the wider spread that it has without it, if
   that one is dead, or is still beyond the slack without this one.
-- Otherwise, if they're twins, they're a wider change. Sensors are twins if one's spread is over 3
-  times as wide without the other. So a drifting twin is named once a third sensor can settle it.
+- Otherwise, if they're twins, they're a wider change. Sensors are twins if one's errors without the
+  other are over 3 times its spread in that way of running. So a drifting twin is named once a third
+  sensor can settle it.
 - A slow change in the machine may be a suspect sensor until a second sensor shows it. A change of
   label ends one episode and begins another.
 - A wider change turns into a suspect sensor only after that sensor has been the only one alarmed for
@@ -103,9 +111,8 @@ None.
 - If a sensor's spread has more than doubled, overall and in a way, that way's is widened until none
   of its remembered states is over 2.5 spreads off. `spreads()` doesn't show that. A level that only
   a few dozen rows of the history had can still be accused if it lasts, despite rule 12.
-- With fewer sensors a drift pulls the others further, so no sensor in a way is left much more
-  closely watched than the rest. With two of eight out, a quiet way's spreads can be 1.4 times as
-  wide for that.
+- With fewer sensors a drift pulls the others further, so with two of eight out, the least share of
+  a sensor's spread that a way may have is up to 0.84, and not 0.6.
 - A drift that the sensors in service can't pin on one of them is a wider change, as with twins.
 - Taking a sensor out clears all that was held against it, and nothing against the others. If no
   alarm is left, the open fault finishes at once, at the last reading it had. Otherwise the label

@@ -9,6 +9,7 @@ import ./model { Dependent, Model, Sampled }
 import ./sampling { Samples, WaySample }
 import ./selection
 import ./sensor { Sensor }
+import ./spans
 import ./typical
 import ./vectors
 import ./ways { Bounds, Way, Ways }
@@ -16,6 +17,9 @@ import ./ways { Bounds, Way, Ways }
 // This many sampled rows are predicted again without each sensor. Few will do, since they're
 // compared with their own errors.
 const small_sample_size = 128
+
+// This many sampled rows are enough to show where a sensor's range is empty.
+const span_sample_size = 256
 
 // A spread that widens by less than this without some sensor is taken not to depend on it.
 pub const least_widening = 1.25
@@ -117,8 +121,10 @@ fn learn_complete(rows: [List<F32>], extremes: [Extremes], options: Options) -> 
   // What's similar depends on the spreads, which come from predicting, so a draft goes first.
   guessed = guess(rows, extremes)
   samples = Samples.of(rows, guessed, required)
+  moves = spans.of((required + samples.few(span_sample_size)).map(row => rows[row]), guessed)
+  rough = List.filled_by(guessed.size, at => guessed[at].counted_in_span(moves[at]))
   sensors =
-    draft(rows, samples, guessed, required.size, options).map(each => each.counted_in_spreads())
+    draft(rows, samples, rough, required.size, options).map(each => each.counted_in_spreads())
 
   states = remember(rows, sensors, required, options.row_limit)
   prove every at, each in sensors {
@@ -355,7 +361,9 @@ fn find_ways(sensors: [Sensor], rows: [List<F32>], measured: [Measured]) -> Ways
     spreads: spreads.map(each => each[way]),
   })
 
-  Ways.new(sensors, ways)
+  var found = Ways.new(sensors, ways)
+  found.allow_for_pull(sensors, sensors, [])
+  found
 }
 
 // Returns one sensor's spread in each way of running.
@@ -389,10 +397,13 @@ pub fn find_dependents(
   parallel.filled_by(known.sensors.size, aside => {
     without = few.map(sample => typical_errors(known, rows, sample, out, Size(aside)))
     var dependents = List<Dependent>()
-    for at, each in known.sensors {
+    for at in 0..known.sensors.size {
       errors = List.filled_by(few.size, way => (without[way][at], usual[way][at]))
       if errors.all(((wide, narrow)) => wide <= least_widening * narrow) { continue }
-      widenings = peers[at].map(ways => widening(each, ways.map(way => errors[way])))
+      widenings = List.filled_by(peers[at].size, own => {
+        widening(known.ways.spreads[own][at], peers[at][own].map(way => errors[way]))
+      })
+
       if widenings.any(found => found > 1.0) {
         dependents.push(Dependent { sensor: at, widenings })
       }
@@ -417,10 +428,11 @@ fn peers_of(known: Sensor, at: Size, measured: [Measured]) -> List<List<Int>> {
   })
 }
 
-// Takes a sensor's typical errors in some ways of running, without another sensor and with it.
-fn widening(known: Sensor, errors: [(F64, F64)]) -> F64 {
-  wide = known.spread_for(typical.size_of(errors.map(each => each.0)))
-  narrow = known.spread_for(typical.size_of(errors.map(each => each.1)))
+// Takes a sensor's typical errors in some ways of running, without another sensor and with it. At a
+// quiet point those can differ many times over by chance, and both still be well inside its spread.
+fn widening(spread: F64, errors: [(F64, F64)]) -> F64 {
+  wide = typical.size_of(errors.map(each => each.0))
+  narrow = max(typical.size_of(errors.map(each => each.1)), spread)
   if wide > least_widening * narrow { wide / narrow } else { 1.0 }
 }
 

@@ -354,14 +354,16 @@ fn isolate_deviations(
 
   claim every at in out { at < deviations.size and deviations[at] == 0.0 }
 
-  way = known.ways.way_of(reading)
-  largest = known.find_deviations(reading, probe, expected, way, out, edit deviations)
+  seeming_way = known.ways.way_of(reading)
+  largest = known.find_deviations(reading, probe, expected, seeming_way, out, edit deviations)
   prove every at, found in first { identical(deviations[at], found) }
   if largest <= slack { return }
   worst = deviations.find(largest) else panic("the largest deviation is some sensor's")
 
-  // A value that's missing or far out of range is set aside already, and is wrong beyond doubt.
+  // A value that's missing or far out of range is set aside already, and is wrong beyond doubt. Any
+  // other may also have put the reading in the wrong way of running.
   is_dead = probe.values[worst].is_nan()
+  way = if is_dead { seeming_way } else { known.ways.way_of(model.blanked(reading, [worst])) }
   if not is_dead {
     without_worst = known.predict_without(worst, probe, edit workspace)
     _ = known.find_deviations(reading, probe, without_worst, way, out, edit deviations)

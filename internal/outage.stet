@@ -29,7 +29,7 @@ pub fn reduce(whole: Model, out: [Size]) -> Model? {
   reduced.recalibrate(widened(reduced.sensors, whole, measured))
   reduced.ways = widened_ways(reduced.sensors, whole, measured, out)
   allow_for_states(edit reduced, whole, out)
-  allow_for_pull(edit reduced, whole, out)
+  reduced.ways.allow_for_pull(reduced.sensors, whole.sensors, out)
   reduced.dependents = learning.find_dependents(reduced, whole.survey.rows, measured, out)
   reduced
 }
@@ -116,24 +116,5 @@ fn allow_for_states(edit reduced: Model, whole: Model, out: [Size]) {
         reduced.ways.widen(way, at, (F64(state[at]) - F64(expected[at])).abs() / most_in_a_state)
       }
     }
-  }
-}
-
-// With fewer sensors, a drift in one pulls the others' expected values further. If their spreads
-// are much narrower than its own in some way of running, one of them would seem to be the furthest
-// off.
-fn allow_for_pull(edit reduced: Model, whole: Model, out: [Size]) {
-  count = whole.sensors.size
-  least_share = learning.narrowest_share * F64(count - 1) / F64(count - 1 - out.size)
-  for way in 0..whole.ways.spreads.size {
-    var widest_share = 0.0
-    for at, each in reduced.sensors {
-      if each.spread > 0.0 and not out.has(at) {
-        widest_share = max(widest_share, reduced.ways.spreads[way][at] / each.spread)
-      }
-    }
-
-    share = min(least_share, 1.0) * min(widest_share, 1.0)
-    for at, each in whole.sensors { reduced.ways.widen(way, at, share * each.spread) }
   }
 }

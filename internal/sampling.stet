@@ -38,6 +38,11 @@ pub fn Samples.of(rows: [List<F32>], sensors: [Sensor], required: [Size]) -> Sam
   }
 }
 
+// Returns up to so many of the sampled rows, with each way of running about as common as the rest.
+pub fn Samples.few(self, most: Size) -> List<Size> {
+  some_of(if @by_way.is_empty() { @overall } else { @by_way.flat_map(way => way.rows) }, most)
+}
+
 fn from_each_way(rows: [List<F32>], sensors: [Sensor]) -> List<WaySample> {
   candidates = from_all(rows.size, candidate_count)
   chosen =

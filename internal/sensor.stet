@@ -38,7 +38,7 @@ internal fn Sensor.new(low: F32, high: F32) -> Sensor {
   Sensor { low, high, spread, reach: range, unit: unit_for(spread) }
 }
 
-fn Sensor.range(self) -> F64 { F64(@high) - F64(@low) }
+internal fn Sensor.range(self) -> F64 { F64(@high) - F64(@low) }
 
 internal fn Sensor.is_in_range(self, value: F32) -> Bool { @low <= value <= @high }
 
@@ -57,6 +57,11 @@ internal fn Sensor.calibrated(self, spread: F64, reach: F64) -> Sensor {
 
 // Counts the sensor in spreads, so that one that's mostly noise has little say in what's similar.
 internal fn Sensor.counted_in_spreads(self) -> Sensor { Sensor { ..self, unit: unit_for(@spread) } }
+
+// Guesses the unit from how far the sensor moves in one way of running, and not from its range.
+internal fn Sensor.counted_in_span(self, span: F64) -> Sensor {
+  Sensor { ..self, unit: unit_for(@spread_for(guessed_spread * span)) }
+}
 
 // Counts the sensor as it was counted in a part of its range, if it moved there at all.
 internal fn Sensor.counted_like(self, other: Sensor) -> Sensor {

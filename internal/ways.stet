@@ -8,6 +8,10 @@ import ./vectors
 // A way's bounds are this many typical distances on either side of its mean.
 const bounds_factor = 3.0
 
+// A drift of one spread pulls another sensor's expected value by under this many of its own. With
+// 0.5, a drift at a quiet point was still blamed on others in one history in 1,000.
+const pull = 0.6
+
 // What each sensor usually reads in one way of running.
 pub type Bounds { floors: List<F32>, ceilings: List<F32> } where floors.size == ceilings.size
 
@@ -53,6 +57,24 @@ pub fn Ways.new(sensors: [Sensor], ways: [Way]) -> Ways {
 
 pub fn Ways.widen(edit self, way: Size, sensor: Size, spread: F64) {
   @spreads[way][sensor] = max(@spreads[way][sensor], spread)
+}
+
+// A drift in one sensor pulls the others' expected values, and further if some are `out`. If their
+// spreads are much narrower than its own in some way of running, one of them would seem to be the
+// furthest off. This takes the sensors as they are now, and as they were with none out.
+pub fn Ways.allow_for_pull(edit self, sensors: [Sensor], whole: [Sensor], out: [Size]) {
+  least_share = pull * F64(whole.size - 1) / F64(whole.size - 1 - out.size)
+  for way in 0..@spreads.size {
+    var widest_share = 0.0
+    for at, each in sensors {
+      if each.spread > 0.0 and not out.has(at) {
+        widest_share = max(widest_share, @spreads[way][at] / each.spread)
+      }
+    }
+
+    share = min(least_share, 1.0) * min(widest_share, 1.0)
+    for at, each in whole { @widen(way, at, share * each.spread) }
+  }
 }
 
 // Says whose spreads a reading is judged by. Being nearest to a way isn't enough, since a quiet and

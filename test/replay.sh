@@ -6,7 +6,7 @@ folder=$(mktemp -d)
 trap 'rm -rf "$folder"' EXIT
 stet build bench/replay.stet -o "$folder/replay"
 "$folder/replay" > "$folder/answers"
-if [ "$(cksum < "$folder/answers")" != "2652351570 11799" ]; then
+if [ "$(cksum < "$folder/answers")" != "1743033043 11799" ]; then
   echo "the replay's answers have changed, to these:"
   cat "$folder/answers"
   exit 1

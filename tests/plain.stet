@@ -339,8 +339,8 @@ fn Model.widenings_in(self, ways: [Way]) -> List<List<List<F64>>> {
         peers.retain(peer => ways[peer].sample.size >= 16)
       }
 
-      wide = max(typical(peers.map(peer => without[peer][at])), least)
-      narrow = max(typical(peers.map(peer => usual[peer][at])), least)
+      wide = typical(peers.map(peer => without[peer][at]))
+      narrow = max(typical(peers.map(peer => usual[peer][at])), @spreads[way][at])
       if wide > 1.25 * narrow { wide / narrow } else { 1.0 }
     }))
   })
@@ -392,6 +392,37 @@ fn extremes_of(rows: [List<F32>]) -> (List<Size>, List<Sensor>) {
   }
 
   (required, guessed)
+}
+
+// The ends of the widest stretch that has no more than a sixteenth of the rows inside it, if that's
+// most of the sensor's range.
+fn jump_of(rows: [List<F32>], at: Size) -> (F64, F64)? {
+  values = rows.map(row => F64(row[at])).sorted()
+  inside = values.size / 16
+  stretches = List.filled_by(values.size - inside - 1, k => (values[k], values[k + inside + 1]))
+  (low, high) = try stretches.max_by(((a, b)) => b - a)
+  if high - low > (values[values.size - 1] - values[0]) / 2.0 { (low, high) } else { none }
+}
+
+// Guesses the units again, leaving out of each range a jump that another sensor shares.
+fn without_jumps(sensors: [Sensor], rows: [List<F32>]) -> List<Sensor> {
+  jumps = List.filled_by(sensors.size, at => jump_of(rows, at))
+  var rough = copy sensors
+  for at, edit sensor in rough {
+    (low, high) = jumps[at] else continue
+    above = rows.count(row => F64(row[at]) > (low + high) / 2.0)
+    for other, jump in jumps {
+      (a, b) = jump else continue
+      alike =
+        rows.count(row => (F64(row[at]) > (low + high) / 2.0) == (F64(row[other]) > (a + b) / 2.0))
+      if other != at and 4 * min(alike, rows.size - alike) <= min(above, rows.size - above) {
+        range = sensor.high - sensor.low
+        sensor.unit = max(0.03 * (range - (high - low)), 0.001 * range)
+      }
+    }
+  }
+
+  rough
 }
 
 // Adds each incomplete row that's the first with an extreme which the complete rows don't reach.
@@ -454,8 +485,9 @@ fn learn_complete(rows: [List<F32>], options: Options) -> Model {
   parts = divided(rows, guessed)
 
   first_rows: List<Size> = List.filled_by(required.size, row => row)
-  draft =
-    remember(sample + parts.flat_map(way => way.sample), guessed, first_rows, options.row_limit)
+  few = picked(if parts.is_empty() { sample } else { parts.flat_map(way => way.sample) }, 256)
+  rough = without_jumps(guessed, sample[..required.size] + few)
+  draft = remember(sample + parts.flat_map(way => way.sample), rough, first_rows, options.row_limit)
   sensors =
     draft.calibrated(draft.measurable(parts, whole), rows.size, options.reach).map(in_spreads)
   var model = remember(rows, sensors, required, options.row_limit)
@@ -476,6 +508,7 @@ fn measured(
   model.centers = ways.map(way => way.center)
   model.bounds = ways.map(way => way.bounds())
   model.spreads = model.spreads_in(ways, rows.size) + [model.sensors.map(each => each.spread)]
+  model.allow_for_pull(model.sensors)
   (model.ways, model.row_count) = (ways, rows.size)
   model.conditions = options.conditions
   model.widenings = model.widenings_in(ways)
@@ -484,6 +517,17 @@ fn measured(
   sparsest = widest(ways, rows.size, ways.map(way => model.usual_gap(way.sample)))
   for way in ways { model.widen(way.sample, sparsest) }
   model
+}
+
+// Takes the sensors as they are with none out.
+fn Model.allow_for_pull(edit self, whole: [Sensor]) {
+  all: List<Size> = List.filled_by(@sensors.size, at => at)
+  moving = all.filter(at => not @out.has(at) and @sensors[at].spread > 0.0)
+  pull = min(0.6 * F64(all.size - 1) / F64(all.size - 1 - @out.size), 1.0)
+  for edit spreads in @spreads {
+    most = moving.map(at => min(spreads[at] / @sensors[at].spread, 1.0)).max() else 0.0
+    for at, sensor in whole { spreads[at] = max(spreads[at], pull * most * sensor.spread) }
+  }
 }
 
 // Each sensor's spread as this model measures it, or as it was if that's wider.
@@ -534,14 +578,7 @@ fn Model.without(self, out: [Size]) -> Model {
     }
   }
 
-  all: List<Size> = List.filled_by(@sensors.size, at => at)
-  moving = all.filter(at => not out.has(at) and fewer.sensors[at].spread > 0.0)
-  pull = min(0.3 * F64(all.size - 1) / F64(all.size - 1 - out.size), 1.0)
-  for edit spreads in fewer.spreads {
-    most = moving.map(at => min(spreads[at] / fewer.sensors[at].spread, 1.0)).max() else 0.0
-    for at, sensor in @sensors { spreads[at] = max(spreads[at], pull * most * sensor.spread) }
-  }
-
+  fewer.allow_for_pull(@sensors)
   fewer.widenings = fewer.widenings_in(@ways)
   fewer
 }
@@ -619,20 +656,23 @@ pub fn Monitor.spreads(self) -> List<F64?> {
 }
 
 fn Monitor.weigh(edit self, reading: [F32], state: [F32?]) {
-  var deviations = @judge.deviations(reading, state), worst: Size = 0
+  var deviations = @judge.deviations(reading, state, @judge.way_of(reading)), worst: Size = 0
   for at, deviation in deviations {
     if deviation > deviations[worst] { worst = at }
   }
 
   if deviations[worst] > @thresholds.slack {
     largest = deviations[worst]
-    deviations = @judge.deviations_without(worst, reading, copy state)
-    way = @judge.way_of(reading)
+    var others = copy reading
+    if state[worst] is not none { others[worst] = F32.nan() }
+    way = @judge.way_of(others)
+    deviations = @judge.deviations_without(worst, reading, copy state, way)
+    deviations[worst] = largest
     for at, widenings in @judge.widenings[worst] {
       widening = widenings[way]
       if widening == 1.0 or @judge.out.has(at) { continue }
-      remaining =
-        @judge.deviations_without(at, reading, copy state)[worst] / @judge.widenings[at][worst][way]
+      remaining = @judge.deviations_without(at, reading, copy state, way)[worst]
+        / @judge.widenings[at][worst][way]
       if remaining > @thresholds.slack {
         deviations[at] /= widening
       } else if widening > 3.0 {
@@ -672,9 +712,9 @@ fn Monitor.weigh(edit self, reading: [F32], state: [F32?]) {
   @alarmed = alarmed
 }
 
-fn Model.deviations(self, reading: [F32], state: [F32?]) -> List<F64> {
+fn Model.deviations(self, reading: [F32], state: [F32?], way: Int) -> List<F64> {
   expected = @expected(state)
-  spreads = @spreads[@way_of(reading)]
+  spreads = @spreads[way]
   List.filled_by(reading.size, at => {
     if @out.has(at) {
       0.0
@@ -689,9 +729,10 @@ fn Model.deviations_without(
   aside: Size,
   reading: [F32],
   take state: List<F32?>,
+  way: Int,
 ) -> List<F64> {
   state[aside] = none
-  @deviations(reading, state)
+  @deviations(reading, state, way)
 }
 
 pub fn Monitor.observe(edit self, reading: [F32]) -> (Label, List<F32>) {
