@@ -44,8 +44,9 @@ fn Machine.running(self, edit rng: random.Rng) -> List<F32> {
   @at(edit rng, load, air)
 }
 
+// It has been stopped in weather that it never ran in.
 fn Machine.stopped(self, edit rng: random.Rng) -> List<F32> {
-  air = 30.0 * rng.float()
+  air = 40.0 * rng.float() - 5.0
   row = match @engine {
     :peaker => peaker.stopped.row_at(edit rng, 0.0, air)
     :plant => plant.at_rest(F32(air))
@@ -57,6 +58,20 @@ fn Machine.stopped(self, edit rng: random.Rng) -> List<F32> {
 // The machine stays at one load, in weather that the history has plenty of.
 fn Machine.spell(self, edit rng: random.Rng) -> List<List<F32>> {
   (load, air) = (90.0 + 70.0 * rng.float(), 4.0 + 22.0 * rng.float())
+  List.filled_by(30, _ => @at(edit rng, load, air))
+}
+
+// The machine stays just beyond the load or the weather that it has run in.
+fn Machine.new_spell(self, edit rng: random.Rng) -> List<List<F32>> {
+  var load = 80.0 + 90.0 * rng.float(), air = 30.0 * rng.float()
+  beyond = 3.0 + 2.0 * rng.float()
+  match rng.below(4) {
+    0 => load = 80.0 - beyond
+    1 => load = 170.0 + beyond
+    2 => air = 1.0 - beyond
+    else => air = 29.0 + beyond
+  }
+
   List.filled_by(30, _ => @at(edit rng, load, air))
 }
 
@@ -97,6 +112,13 @@ fn check_health(edit rng: random.Rng, machine: Machine, alone: Monitor, mixed: M
 
   if accused > 1 {
     fail Misjudged { what: "{machine} is accused in {accused} healthy spells" }
+  }
+
+  unseen = List.filled_by(20, _ => machine.new_spell(edit rng))
+  judged =
+    unseen.count(readings => watch(mixed, readings).labels.any(label => label != :unfamiliar))
+  if judged > 0 {
+    fail Misjudged { what: "{machine} is familiar in {judged} new spells" }
   }
 }
 
