@@ -76,7 +76,9 @@ None.
   the rows above, which is one in 200 of a long history, so starts that are rarer may be accused.
 - A drift pulls the other expected values, so no sensor in a way is watched much more closely than
   the rest. If one has its whole spread there, every other has at least 0.6 of its own.
-- Conditions are familiar if they're within their ranges in the complete rows, and no farther from a
+- The states are in separate groups, such as stopped and running, wherever a condition has a gap so
+  wide that its middle is unfamiliar. Each group has its own ranges, from its states and a sample.
+- Conditions are familiar if they're all within one group's ranges, and no farther from a
   remembered state's than those of a sample of the history were. A state that stands alone, more than
   3 typical gaps from the rest, doesn't widen that. In a long history, the odd row that wasn't
   sampled is unfamiliar.

@@ -164,7 +164,7 @@ fn learn_with_blanks(rows: [List<F32>], extremes: [Extremes], options: Options) 
   }
 
   // Their own extremes may take more room than the whole history's.
-  roomy = Options { row_limit: max(options.row_limit, 2 * extremes.size) }
+  roomy = Options { ..options, row_limit: max(options.row_limit, 2 * extremes.size) }
   prove has_a_change(complete)
   alone = learn_complete(complete, complete_extremes, roomy)
   proof rows_are_within(alone, complete, roomy)
@@ -174,7 +174,9 @@ fn learn_with_blanks(rows: [List<F32>], extremes: [Extremes], options: Options) 
   wider = stretched(alone, candidates, options)
   guessed = wider.sensors.map(each => Sensor.new(each.low, each.high))
   samples = Samples.of(complete, guessed, extreme_rows(complete_extremes))
-  finish(wider, complete, samples, options.reach)
+  var learned = finish(wider, complete, samples, options.reach)
+  learned.extents = alone.extents
+  learned
 }
 
 // Chooses the states again, from those of the complete rows and some that were filled in.
@@ -230,6 +232,9 @@ fn finish(take learned: Model, rows: [List<F32>], samples: Samples, reach: Share
   learned.widen_condition_reach(rows, matched, learned.typical_gap(rows, matched))
   sparsest = widest(measured, enough, way => learned.typical_gap(rows, way.sample))
   learned.widen_condition_reach(rows, measured.flat_map(way => way.sample), sparsest)
+  learned.find_extents(
+    (matched + measured.flat_map(way => way.sample)).map(((row, _)) => rows[row])
+  )
   learned.dependents = find_dependents(learned, rows, measured)
   learned.survey = Survey.of(rows, measured, enough)
   learned

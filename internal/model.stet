@@ -3,6 +3,7 @@ part proofs/model
 
 import parallel
 import ./conditions { Conditions }
+import ./extents { Extents }
 import ./formula
 import ./gauges { Gauges }
 import ./learning { Survey }
@@ -25,8 +26,8 @@ pub type Model {
   // How many of each sensor's values were missing from the history.
   pub readonly missing_counts: List<Size> = [],
   known_conditions: Conditions,
-  // Each sensor's range in the history's complete rows, which a familiar condition is within.
-  known_ranges: List<(F32, F32)>,
+  // Familiar conditions are also within one of these.
+  internal extents: Extents = Extents.empty(),
   internal readonly gauges: Gauges,
   internal readonly memory: Memory,
   // Each sensor's reach, in the memory's units.
@@ -107,23 +108,11 @@ pub fn new(
   points = states.map(state => List.filled_by(sensors.size, at => sensors[at].scale(state[at])))
   memory = Memory.new(points)
   known_conditions = Conditions.new(states.size, conditions, (row, at) => points[row][at])
-  known_ranges = sensors.map(each => (each.low, each.high))
   gauges = Gauges.new(sensors)
   reaches = Reaches.new(sensors.map(each => each.scaled_reach()))
   ways = Ways.new(sensors, [])
   dependents = List.filled(sensors.size, List<Dependent>())
-  Model {
-    sensors,
-    states,
-    conditions,
-    known_conditions,
-    known_ranges,
-    gauges,
-    memory,
-    reaches,
-    ways,
-    dependents,
-  }
+  Model { sensors, states, conditions, known_conditions, gauges, memory, reaches, ways, dependents }
 }
 
 // Returns what each sensor should read, going by all the other sensors.
@@ -354,11 +343,7 @@ internal fn Model.deviation_without(
 // would a load that has only been seen in other weather.
 fn Model.knows_conditions(self, reading: [F32], probe: Probe, out: [Size]) -> Bool {
   if @conditions.is_empty() { return true }
-  for at in @conditions {
-    (low, high) = @known_ranges[at]
-    if not (low <= reading[at] <= high) and not out.has(at) { return false }
-  }
-
+  if not @extents.hold(reading, out) { return false }
   @known_conditions.is_near(probe.values, probe.place.likely_row)
     or @known_conditions.has_near(probe.values)
 }
@@ -375,7 +360,6 @@ internal fn Model.recalibrate(edit self, take sensors: List<Sensor>) {
 // Keeps just the conditions that are known from the complete rows, given their model. Beyond those
 // the memory has only states that were filled in, and a guess could get a healthy sensor accused.
 internal fn Model.limit_conditions(edit self, alone: Model) {
-  @known_ranges = alone.known_ranges
   for row, state in @states {
     if not alone.states.has(state) { @known_conditions.forget(row) }
   }
@@ -410,6 +394,13 @@ internal fn Model.widen_condition_reach(
   for at, (_, own_state) in sample {
     if own_state is none or F64(gaps[at]) <= lonely_gap { @known_conditions.widen_reach(gaps[at]) }
   }
+}
+
+// Takes rows from the history. States are in separate groups if some conditions between them are
+// out of reach of both, so the reach has to be settled first.
+internal fn Model.find_extents(edit self, sample: [List<F32>]) {
+  widest_gap = 2.0 * F64(@known_conditions.reach)
+  @extents = Extents.new(@sensors, @conditions, widest_gap, @states, sample)
 }
 
 // Pairs each row of a sample with the first remembered state that's equal to it, if there is one.

@@ -116,9 +116,10 @@ pub data Model {
   memory: List<List<F32>>,
   conditions: List<Size> = [],
   condition_reach: F32 = 0.0,
-  // The states that were filled in, and each sensor's range without them.
+  // The states that were filled in.
   filled: List<List<F32>> = [],
-  complete_sensors: List<Sensor> = [],
+  // Each sensor's range, in each group of rows whose conditions are apart from the rest.
+  groups: List<List<(F32, F32)>> = [],
   // For each sensor that's set aside, how many times as wide each sensor's spread is in each way
   // of running, and then in none.
   widenings: List<List<List<F64>>> = [],
@@ -374,6 +375,37 @@ fn Model.widen(edit self, sample: [List<F32>], usual: F64) {
   }
 }
 
+// Cuts the rows in two at the first gap of over twice the conditions' reach, and then each part.
+fn Model.grouped(self, rows: [List<F32>]) -> List<List<List<F32>>> {
+  for at in @conditions {
+    sorted = rows.sorted_by(row => row[at])
+    for cut in 1..rows.size {
+      gap = F64(sorted[cut][at]) - F64(sorted[cut - 1][at])
+      if gap > 2.0 * F64(@condition_reach) * @sensors[at].unit {
+        return @grouped(sorted[cut..]) + @grouped(sorted[..cut])
+      }
+    }
+  }
+
+  List.filled(1, copy rows)
+}
+
+fn ranges_of(rows: [List<F32>]) -> List<(F32, F32)> {
+  List.filled_by(rows[0].size, at => {
+    values = rows.map(row => row[at]).sorted()
+    (values[0], values[values.size - 1])
+  })
+}
+
+// How many units the furthest of a row's conditions is outside its range.
+fn Model.beyond(self, ranges: [(F32, F32)], row: [F32]) -> F64 {
+  gaps = @conditions.map(at => {
+    (F64(row[at]) - F64(row[at].clamp(ranges[at].0, ranges[at].1))).abs() / @sensors[at].unit
+  })
+
+  gaps.max() else 0.0
+}
+
 // Returns the first rows with each sensor's extremes, and a guess at each sensor.
 fn extremes_of(rows: [List<F32>]) -> (List<Size>, List<Sensor>) {
   var required = List<Size>(), guessed = List<Sensor>()
@@ -456,7 +488,11 @@ pub fn learn(rows: [List<F32>], options: Options) -> Model {
   if few.size == 1 { return learn_complete(complete, options) }
   if own_rows.size == 1 { return learn_complete(few, options) }
 
-  alone = learn_complete(complete, Options { row_limit: max(options.row_limit, 2 * rows[0].size) })
+  alone = learn_complete(complete, Options {
+    ..options,
+    row_limit: max(options.row_limit, 2 * rows[0].size),
+  })
+
   candidates = with_extremes(alone.states, alone.sensors, rows)
   (required, guessed) = extremes_of(candidates)
   var sensors = copy guessed
@@ -473,9 +509,11 @@ pub fn learn(rows: [List<F32>], options: Options) -> Model {
 
   var model = remember(candidates, sensors, required, options.row_limit)
   model.filled = candidates[alone.states.size..]
-  model.complete_sensors = own_sensors
   sample = own_rows.map(row => complete[row]) + picked(complete, 4096)
-  measured(model, complete, sample, divided(complete, guessed), options)
+  Model {
+    ..measured(model, complete, sample, divided(complete, guessed), options),
+    groups: alone.groups,
+  }
 }
 
 fn learn_complete(rows: [List<F32>], options: Options) -> Model {
@@ -490,9 +528,7 @@ fn learn_complete(rows: [List<F32>], options: Options) -> Model {
   draft = remember(sample + parts.flat_map(way => way.sample), rough, first_rows, options.row_limit)
   sensors =
     draft.calibrated(draft.measurable(parts, whole), rows.size, options.reach).map(in_spreads)
-  var model = remember(rows, sensors, required, options.row_limit)
-  model.complete_sensors = guessed
-  measured(model, rows, sample, parts, options)
+  measured(remember(rows, sensors, required, options.row_limit), rows, sample, parts, options)
 }
 
 fn measured(
@@ -516,6 +552,14 @@ fn measured(
   model.widen(thinned, model.usual_gap(thinned))
   sparsest = widest(ways, rows.size, ways.map(way => model.usual_gap(way.sample)))
   for way in ways { model.widen(way.sample, sparsest) }
+  model.groups = model.grouped(model.states).map(group => ranges_of(group))
+  for row in thinned + ways.flat_map(way => way.sample) {
+    nearest = model.groups.find_min_by(ranges => model.beyond(ranges, row)) else panic("no groups")
+    for at, edit range in model.groups[nearest] {
+      range = (min(range.0, row[at]), max(range.1, row[at]))
+    }
+  }
+
   model
 }
 
@@ -586,9 +630,8 @@ fn Model.without(self, out: [Size]) -> Model {
 // Counts the sensors that are out of reach of the row that has the fewest, or 2 in unknown weather.
 fn Model.misses(self, reading: [F32]) -> Int {
   state = @state_of(reading)
-  if @conditions.any(
-    at => not @out.has(at) and not @complete_sensors[at].is_in_range(reading[at])
-  ) {
+  watched = @conditions.filter(at => not @out.has(at))
+  if not @groups.any(ranges => watched.all(at => ranges[at].0 <= reading[at] <= ranges[at].1)) {
     return 2
   }
 
