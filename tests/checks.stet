@@ -49,6 +49,16 @@ pub fn check_all(monitor: Monitor, readings: [List<F32>], label: Label) {
   }
 }
 
+pub fn check_near(title: Str, value: F64, wanted: F64, margin: F64) {
+  if not ((value - wanted).abs() <= margin) {
+    fail Misjudged { what: "{title} is {value}, and not within {margin} of {wanted}" }
+  }
+}
+
+pub fn expected_of(known: Model, reading: [F32], sensor: Size) -> F64 {
+  F64(known.expected(reading)[sensor]) catch e { panic("{e}") }
+}
+
 // Runs a check with so many seeds, logs those that fail, and returns how many did.
 pub fn failures_of(title: Str, seed_count: Size, check: fn(Int) fails Misjudged) -> Int {
   var failures = 0

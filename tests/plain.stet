@@ -377,6 +377,8 @@ fn Model.widen(edit self, sample: [List<F32>], usual: F64) {
 
 // Cuts the rows in two at the first gap of over twice the conditions' reach, and then each part.
 fn Model.grouped(self, rows: [List<F32>]) -> List<List<List<F32>>> {
+  decreases rows.size
+
   for at in @conditions {
     sorted = rows.sorted_by(row => row[at])
     for cut in 1..rows.size {

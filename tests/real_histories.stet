@@ -2,7 +2,9 @@
 import random
 import ../demo/plant { Plant, readings_per_day }
 import ../turbine { Label, Monitor }
-import ./checks { check_all, check_fair, check_named, failures_of, learned, shifted }
+import ./checks {
+  check_all, check_fair, check_named, check_near, expected_of, failures_of, learned, shifted,
+}
 import ./peaker { running, steady, stopped, with_gauges }
 
 const year = 365 * readings_per_day
@@ -40,6 +42,42 @@ fn check_low_load(seed: Int, is_daily: Bool) {
   }
 }
 
+// A row in which only one sensor was logged.
+fn only(sensor: Size, value: F32, sensor_count: Size) -> List<F32> {
+  List.filled_by(sensor_count, at => if at == sensor { value } else { F32.nan() })
+}
+
+fn check_only_shaft_speed(seed: Int) {
+  var machine = Plant.new(seed)
+  known = learned(machine.run(year) + [only(11, 0.0, 12)])
+  check_named(Monitor.new(known), shifted(machine.run(1000), 11, 100.0), 11)
+}
+
+fn check_only_cold_thermocouple(seed: Int) {
+  var rng = random.new(seed)
+  var history = running.rows(edit rng, 2500) + [only(4, 15.0, 8)]
+  rng.shuffle(edit history)
+  known = learned(history)
+  reading: List<F32> = [82.0, 2.0, 464.0, 464.0, 464.0, 464.0, 464.0, 464.0]
+  check_all(Monitor.new(known), List.filled(100, reading), :healthy)
+  check_near("sensor 4's lowest reading", F64(known.sensors[4].low), 15.0, 0.0)
+  check_near("sensor 4's expected value", expected_of(known, reading, 4), 464.0, 5.0)
+}
+
+fn check_missed_stops(seed: Int) {
+  var rng = random.new(seed)
+  for missing in [4, 0] {
+    var history = shifted(stopped.rows(edit rng, 300), missing, F32.nan())
+    history.append(running.rows(edit rng, 2500))
+    rng.shuffle(edit history)
+    var without_load = Monitor.new(learned(history))
+    without_load.take_out(0) catch e { panic("{e}") }
+    readings = stopped.rows(edit rng, 2000)
+    check_all(Monitor.new(learned(history, [])), readings, :unfamiliar)
+    check_all(without_load, readings, :unfamiliar)
+  }
+}
+
 fn check_held_load(seed: Int) {
   var rng = random.new(seed)
   var history = running.rows(edit rng, 2500) + peaker.held(edit rng, 2500)
@@ -63,6 +101,9 @@ fn main() -> u8 {
     failures_of("a drift among six gauges", 20, seed => check_gauges(seed, 6, 12.0)),
     failures_of("a low load after daily stops", 20, seed => check_low_load(seed, true)),
     failures_of("a low load after one stop", 20, seed => check_low_load(seed, false)),
+    failures_of("a row with only shaft speed", 20, check_only_shaft_speed),
+    failures_of("a row with only a cold thermocouple", 20, check_only_cold_thermocouple),
+    failures_of("stops that one logger missed", 20, check_missed_stops),
     failures_of("a drift at a held load", 300, check_held_load),
   ]
 
