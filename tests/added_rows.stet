@@ -4,6 +4,7 @@ import random
 import ../demo/plant { Plant }
 import ../turbine { Monitor }
 import ./checks { Misjudged, failures_of, learned, shifted, watch }
+import ./machines
 import ./peaker
 
 type Engine = peaker | plant
@@ -139,7 +140,20 @@ fn stops(edit rng: random.Rng, machine: Machine) -> List<List<F32>> {
   List.filled_by([1, 25, 300, 2500, 47_500][rng.below(5)], _ => machine.stopped(edit rng))
 }
 
+// Rows from running or from stops, that lack one value, some, or nearly all.
+fn blanks(edit rng: random.Rng, machine: Machine) -> List<List<F32>> {
+  List.filled_by([1, 25, 300, 2500][rng.below(4)], _ => {
+    var row = if rng.chance(0.5) { machine.running(edit rng) } else { machine.stopped(edit rng) }
+    machines.blank_some(edit rng, edit row)
+    row
+  })
+}
+
 fn main() -> u8 {
-  failures = [failures_of("stops", 100, seed => check_added(seed, stops))]
+  failures = [
+    failures_of("stops", 100, seed => check_added(seed, stops)),
+    failures_of("blanks", 50, seed => check_added(seed, blanks)),
+  ]
+
   if failures.sum() == 0 { 0 } else { 1 }
 }

@@ -1,7 +1,8 @@
 // Learning from a history in which some values are missing.
 import random
-import ../turbine { Episode, HistoryError, Model, Monitor, Options, RowLimitTooSmall }
+import ../turbine { Episode, HistoryError, Model, Monitor, Options, RowLimitTooSmall, Thresholds }
 import ./helpers { episodes_of, expect_fair, faults_of, monitor_without }
+import ./machines
 import ./peaker { running, steady, stopped }
 
 const every_sensor: List<Size> = [0, 1, 2, 3, 4, 5, 6, 7]
@@ -208,4 +209,41 @@ test "a state that was filled in doesn't make its conditions familiar, though th
   missed = firing.rows(edit rng, 100)
   known = learn_shuffled(edit rng, complete + missed.map(row => lacking([5], row)))
   expect faults_of(known, missed.flat_map(reading => List.filled(20, reading))) == []
+}
+
+// Rows with blanks take up some room in the memory. Beyond that they have no say in anything.
+test "any machine is judged just as by its complete rows, whatever the others hold" (seed: u32) {
+  set_time_limit(120s)
+  var rng = random.new(seed)
+  sensor_count = 2 + rng.below(7)
+  (complete, readings) = machines.any_records(edit rng, sensor_count, 12 + rng.below(40), 20)
+  odd = List.filled_by(1 + rng.below(complete.size), _ => {
+    var row = copy complete[rng.below(complete.size)]
+    for edit value in row { value *= F32([1.0, 1.0, 1.1, 0.0, -1.0][rng.below(5)]) }
+    row
+  })
+
+  var history = copy odd
+  for edit row in history { machines.blank_some(edit rng, edit row) }
+  options = Options {
+    row_limit: 4 * sensor_count + rng.below(20),
+    conditions: List.filled_by(rng.below(3), _ => rng.below(sensor_count)),
+  }
+
+  known = turbine.learn(history + complete, options)
+  room = options.row_limit - known.states.count(state => not complete.has(state))
+  alone = turbine.learn(complete, Options { ..options, row_limit: room })
+  thresholds = Thresholds { persistence: 2 }
+  var mixed = Monitor.new(known, thresholds), plain = Monitor.new(alone, thresholds)
+  for at, reading in readings + odd.first_items(10) {
+    if at == 10 and sensor_count > 2 {
+      mixed.take_out(0)
+      plain.take_out(0)
+    }
+
+    expect mixed.observe(reading) == plain.observe(reading)
+  }
+
+  expect mixed.spreads() == plain.spreads()
+  expect episodes_of(edit mixed) == episodes_of(edit plain)
 }

@@ -376,6 +376,7 @@ fn Model.widen(edit self, sample: [List<F32>], usual: F64) {
 }
 
 // Cuts the rows in two at the first gap of over twice the conditions' reach, and then each part.
+// allow(deep-input): each part has fewer rows, and they're no more than the memory's.
 fn Model.grouped(self, rows: [List<F32>]) -> List<List<List<F32>>> {
   decreases rows.size
 
