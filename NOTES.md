@@ -33,10 +33,10 @@ None.
   and in README.md refer to. The only other rows that are used are those that rule 3 needs: the
   first with each extreme that no complete row has.
 - Such a row's blanks are filled in from the most similar state that the complete rows alone give.
-  It counts toward the row limit, and sets `low` or `high`, and so the reach and the least spread.
-  It isn't measured for the spreads, and makes no conditions familiar, not even its own, since a
-  guess could get a healthy sensor accused. But if the complete rows are all the same, it's learned
-  from as if it were complete.
+  It counts toward the row limit, and sets `low` or `high`, but it isn't *trusted*. If the complete
+  rows are all the same, or the limit leaves room for under two of them, every state is trusted.
+- Only trusted states are blended or make a reading familiar. Wherever a rule below speaks of a state
+  or a sensor's range, it means those that are trusted and its range in them.
 - Too few complete rows is refused before anything that's wrong with the options.
 - A history in which only the blanks differ is refused as one that never changes.
 - A reading is "far" from a state if any one sensor differs from it by more than that sensor's reach.

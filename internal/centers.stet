@@ -13,7 +13,7 @@ pub type Centers { pub readonly count: Size, rulers: List<Ruler> } where count <
 
 pub fn Centers.new(sensors: [Sensor], rows: [List<F32>]) -> Centers {
   rulers = List.filled_by(sensors.size, at => {
-    Sensor { low, high, .. } = sensors[at]
+    (low, high) = (sensors[at].floor, sensors[at].ceiling)
     factor = if low < high { 1.0 / (F64(high) - F64(low)) } else { 0.0 }
     var ruler = Ruler { low, high, factor, places: [0.0; most] }
     for center, row in rows { ruler.places[center] = ruler.place_of(row[at]) }

@@ -69,11 +69,4 @@ pub simd fn Conditions.least_gap(self, state: [F32], ignored_row: Size?) -> F32 
   vectors.least(least)
 }
 
-// Puts a row as far from every state as the padding is.
-pub fn Conditions.forget(edit self, row: Size) {
-  for edit column in @columns.chunk(row / lanes, @sensors.size) {
-    column[row % lanes] = F32.infinity()
-  }
-}
-
 pub fn Conditions.widen_reach(edit self, gap: F32) { @reach = max(@reach, gap) }

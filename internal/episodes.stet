@@ -8,8 +8,8 @@ pub data Episode {
   // The first and last readings in it, counted from 0.
   first: Int,
   last: Int,
-  // In order, the sensors that were alarmed during a fault, or that were outside their healthy
-  // range during unfamiliar operation.
+  // In order, the sensors that were alarmed during a fault, or that were outside their range in
+  // the trusted states during unfamiliar operation.
   sensors: List<Size>,
 }
 

@@ -35,7 +35,7 @@ spec fn Bank.holds(self, lane: Int, sensor: Sensor?) -> Bool {
   identical(
     (@low[lane], @high[lane], @unit[lane], @reach[lane]),
     if sensor is some(it) {
-      (F64(it.low), F64(it.high), it.unit, it.reach)
+      (F64(it.floor), F64(it.ceiling), it.unit, it.reach)
     } else {
       (0.0, 0.0, 1.0, 0.0)
     },
@@ -61,15 +61,15 @@ pub fn Gauges.new(sensors: [Sensor]) -> Gauges {
     }
 
     edit bank = banks[at / lanes]
-    bank.low[at % lanes] = F64(each.low)
-    bank.high[at % lanes] = F64(each.high)
+    bank.low[at % lanes] = F64(each.floor)
+    bank.high[at % lanes] = F64(each.ceiling)
     bank.unit[at % lanes] = each.unit
     bank.reach[at % lanes] = each.reach
-    bank.rough_low[at % lanes] = each.low
+    bank.rough_low[at % lanes] = each.floor
     bank.rough_factor[at % lanes] = F32(1.0 / each.unit)
   }
 
-  diagonal = sensors.sum(each => F64(each.scale(each.high)).powi(2)).sqrt()
+  diagonal = sensors.sum(each => F64(each.scale(each.ceiling)).powi(2)).sqrt()
   Gauges { banks, roughness: F32(2e-6 * diagonal), sensors: proof_only(sensors) }
 }
 

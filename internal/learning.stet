@@ -69,6 +69,9 @@ pub data Measured { center: Size, row_count: Size, sample: List<Sampled>, errors
 // ways number their rows as `rows` does.
 pub data Survey { rows: List<List<F32>> = [], ways: List<Measured> = [], enough: Size = 0 }
 
+// The states that were chosen from some complete rows, in these sensors' units.
+data Choice { samples: Samples, sensors: List<Sensor>, states: List<List<F32>> }
+
 pub fn learn(rows: [List<F32>], options: Options) -> Model {
   claim if succeeds {
     spans(result, rows, options) and blanks.are_drawn_from(result.states, rows)
@@ -111,32 +114,18 @@ fn learn_complete(rows: [List<F32>], extremes: [Extremes], options: Options) -> 
   proved require history.are_extremes(extremes, rows), are_complete(rows)
 
   claim if succeeds {
-    spans(result, rows, options) and all_come_from(result.states, rows)
+    spans(result, rows, options) and model.are_among(result.states, rows)
   }
 
   claim if has_a_change(rows) and options.row_limit >= 2 * rows[0].size { succeeds }
 
-  required = required_rows(extremes, options.row_limit)
-
-  // What's similar depends on the spreads, which come from predicting, so a draft goes first.
-  guessed = guess(rows, extremes)
-  samples = Samples.of(rows, guessed, required)
-  moves = spans.of((required + samples.few(span_sample_size)).map(row => rows[row]), guessed)
-  rough = List.filled_by(guessed.size, at => guessed[at].counted_in_span(moves[at]))
-  sensors =
-    draft(rows, samples, rough, required.size, options).map(each => each.counted_in_spreads())
-
-  states = remember(rows, sensors, required, options.row_limit)
-  prove every at, each in sensors {
-    (any state in states { state[at] == each.low })
-      and any state in states { state[at] == each.high }
-  }
-
-  finish(model.new(sensors, states, options.conditions), rows, samples, options.reach)
+  choice = choose(rows, extremes, options)
+  proof carries_over(choice.states, rows, options)
+  finish(assemble(choice.states, choice, options), rows, choice.samples, options.reach)
 }
 
-// Learns from the complete rows, and makes room for any others that have an extreme. Those get no
-// say in the units or the spreads, since they're partly guessed.
+// Learns from the complete rows, and leaves room for any others that have an extreme. Those get no
+// say in the judging, since they're partly guessed.
 fn learn_with_blanks(rows: [List<F32>], extremes: [Extremes], options: Options) -> Model {
   proved require history.are_extremes(extremes, rows), history.is_half_complete(rows)
 
@@ -163,45 +152,83 @@ fn learn_with_blanks(rows: [List<F32>], extremes: [Extremes], options: Options) 
     return learn_complete(few, history.summarize(few).extremes, options)
   }
 
-  // Their own extremes may take more room than the whole history's.
-  roomy = Options { ..options, row_limit: max(options.row_limit, 2 * extremes.size) }
+  // Their own extremes may take more room than is left.
+  room = max(options.row_limit - needed.size, 2 * extremes.size)
   prove has_a_change(complete)
-  alone = learn_complete(complete, complete_extremes, roomy)
-  proof rows_are_within(alone, complete, roomy)
-  proof blanks.still_needed(needed, rows, complete, alone.states)
-  candidates = blanks.added(alone.states, alone.sensors, rows, needed)
+  choice = choose(complete, complete_extremes, Options { ..options, row_limit: room })
+  proof blanks.still_needed(needed, rows, complete, choice.states)
+  candidates = blanks.added(choice.states, choice.sensors, rows, needed)
   proof carries_over(candidates, rows, options)
-  wider = stretched(alone, candidates, options)
-  guessed = wider.sensors.map(each => Sensor.new(each.low, each.high))
-  samples = Samples.of(complete, guessed, extreme_rows(complete_extremes))
-  var learned = finish(wider, complete, samples, options.reach)
-  learned.extents = alone.extents
-  learned
+  finish(assemble(candidates, choice, options), complete, choice.samples, options.reach)
 }
 
-// Chooses the states again, from those of the complete rows and some that were filled in.
-fn stretched(alone: Model, candidates: [List<F32>], options: Options) -> Model {
+// Chooses states from rows that have no blanks.
+fn choose(rows: [List<F32>], extremes: [Extremes], options: Options) -> Choice {
+  proved require history.are_extremes(extremes, rows), are_complete(rows)
+
+  claim if succeeds {
+    blanks.stand_for(result.states, rows) and model.are_among(result.states, rows)
+  }
+
+  claim if has_a_change(rows) and options.row_limit >= 2 * rows[0].size { succeeds }
+
+  required = required_rows(extremes, options.row_limit)
+
+  // What's similar depends on the spreads, which come from predicting, so a draft goes first.
+  guessed = guess(rows, extremes)
+  samples = Samples.of(rows, guessed, required)
+  moves = spans.of((required + samples.few(span_sample_size)).map(row => rows[row]), guessed)
+  rough = List.filled_by(guessed.size, at => guessed[at].counted_in_span(moves[at]))
+  sensors =
+    draft(rows, samples, rough, required.size, options).map(each => each.counted_in_spreads())
+
+  Choice { samples, sensors, states: remember(rows, sensors, required, options.row_limit) }
+}
+
+// Makes a model of the candidates, which are the chosen states and then any that were filled in.
+fn assemble(candidates: [List<F32>], choice: Choice, options: Options) -> Model {
   proved require history.is_well_formed(candidates), are_complete(candidates)
 
   claim if succeeds {
-    has_extremes(result, candidates, options) and all_come_from(result.states, candidates)
+    has_extremes(result, candidates, options) and model.are_among(result.states, candidates)
   }
 
   claim if has_a_change(candidates) and options.row_limit >= 2 * candidates[0].size { succeeds }
 
   extremes = history.summarize(candidates).extremes
-  required = required_rows(extremes, options.row_limit)
-  guessed = guess(candidates, extremes)
-  sensors = List.filled_by(guessed.size, at => guessed[at].counted_like(alone.sensors[at]))
-  states = remember(candidates, sensors, required, options.row_limit)
-  prove every at, each in sensors {
-    (any state in states { state[at] == each.low })
-      and any state in states { state[at] == each.high }
+  kept = fitted(candidates.size, required_rows(extremes, options.row_limit), options.row_limit)
+  states = kept.map(at => candidates[at])
+
+  // It takes two states to measure anything.
+  var trusted = kept.filter(at => at < choice.states.size).map(at => candidates[at])
+  if trusted.size < 2 { trusted = states }
+
+  (whole, usual) =
+    (guess(candidates, extremes), guess(trusted, history.summarize(trusted).extremes))
+  sensors = List.filled_by(whole.size, at => {
+    whole[at].judged_as(usual[at].counted_in(choice.sensors[at].unit))
+  })
+
+  var known = model.new(sensors, trusted, options.conditions)
+  known.remember(states)
+  known
+}
+
+// Says which of so many candidates to keep. If they don't all fit, the last that aren't required
+// go.
+fn fitted(count: Size, required: [Size], limit: Size) -> List<Size> {
+  proved require required.size <= limit, every at in required { at < count }
+
+  claim result.size <= limit and every at in required { result.has(at) }
+  claim every at in result { at < count }
+
+  if count <= limit { return List.filled_by(count, at => at) }
+  var kept = copy required
+  for at in 0..count {
+    if kept.size < limit { kept.push_unique(at) }
   }
 
-  var learned = model.new(sensors, states, options.conditions)
-  learned.limit_conditions(alone)
-  learned
+  kept
 }
 
 fn required_rows(extremes: [Extremes], row_limit: Size) -> List<Size> {
@@ -299,7 +326,7 @@ fn remember(
 ) -> List<List<F32>> {
   claim required.size <= result.size <= limit
   claim every at, row in required { identical(result[at], rows[row]) }
-  claim all_come_from(result, rows)
+  claim model.are_among(result, rows)
 
   selection.choose(rows, Gauges.new(sensors), required, limit).map(row => rows[row])
 }
@@ -466,12 +493,6 @@ pub fn typical_errors(
       F64(rows[sample[number].0][at]) - F64(expected)
     }))
   })
-}
-
-spec fn all_come_from(states: [List<F32>], rows: [List<F32>]) -> Bool {
-  every state in states {
-    any row in rows { identical(state, row) }
-  }
 }
 
 spec fn are_complete(rows: [List<F32>]) -> Bool {

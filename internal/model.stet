@@ -19,8 +19,11 @@ const gaps_to_stand_alone = 3.0
 
 pub type Model {
   pub readonly sensors: List<Sensor>,
-  // The remembered rows, exactly as the history had them.
+  // The remembered rows, as the history had them, but with any blanks filled in.
   pub readonly states: List<List<F32>>,
+  // Those of them that readings are compared with. A row that was filled in is partly a guess, so
+  // it's only there for its extreme.
+  internal readonly trusted: List<List<F32>>,
   // The sensors that say how the machine is being run.
   pub readonly conditions: List<Size>,
   // How many of each sensor's values were missing from the history.
@@ -37,11 +40,13 @@ pub type Model {
   internal dependents: List<List<Dependent>>,
   internal survey: Survey = Survey {},
 }
+  claim are_among(@trusted, @states)
+
   // The states are within the sensors' ranges, and what's kept in other forms is never out of date.
-  claim every state in @states { is_in_ranges(state, @sensors) }
+  claim every state in @trusted { is_in_ranges(state, @sensors) }
   claim identical(@gauges.sensors, @sensors)
-  claim @memory.row_count == @states.size and @memory.sensor_count == @sensors.size
-  claim every row, state in @states {
+  claim @memory.row_count == @trusted.size and @memory.sensor_count == @sensors.size
+  claim every row, state in @trusted {
     every at, each in @sensors { identical(@memory.points[row][at], each.scale(state[at])) }
   }
 
@@ -49,18 +54,24 @@ pub type Model {
   claim every at, each in @sensors { identical(@reaches.values[at], each.scaled_reach()) }
 
 internal spec fn is_in_ranges(row: [F32], sensors: [Sensor]) -> Bool {
-  row.size == sensors.size and every at, each in sensors { each.low <= row[at] <= each.high }
+  row.size == sensors.size and every at, each in sensors { each.floor <= row[at] <= each.ceiling }
 }
 
-// Says that some state is within reach of the reading on every sensor, if each reach is widened by
-// this share of its sensor's healthy range.
+internal spec fn are_among(states: [List<F32>], rows: [List<F32>]) -> Bool {
+  every state in states {
+    any row in rows { identical(state, row) }
+  }
+}
+
+// Says that a trusted state is within reach of the reading on every sensor, if each reach is
+// widened by this share of its sensor's healthy range.
 pub spec fn Model.has_state_near(self, reading: [F32], margin: F64) -> Bool {
   @has_state_near_without(reading, margin, [])
 }
 
 // Says the same of just the sensors that aren't `out`.
 pub spec fn Model.has_state_near_without(self, reading: [F32], margin: F64, out: [Size]) -> Bool {
-  reading.size == @sensors.size and any state in @states {
+  reading.size == @sensors.size and any state in @trusted {
     every at, each in @sensors {
       out.has(at) or each.are_within_reach(state[at], reading[at], margin)
     }
@@ -103,7 +114,7 @@ pub fn new(
 ) -> Model {
   proved require every state in states { is_in_ranges(state, sensors) }
 
-  claim identical(result.states, old states) and identical(result.sensors, old sensors)
+  claim identical(result.trusted, old states) and identical(result.sensors, old sensors)
 
   points = states.map(state => List.filled_by(sensors.size, at => sensors[at].scale(state[at])))
   memory = Memory.new(points)
@@ -112,7 +123,18 @@ pub fn new(
   reaches = Reaches.new(sensors.map(each => each.scaled_reach()))
   ways = Ways.new(sensors, [])
   dependents = List.filled(sensors.size, List<Dependent>())
-  Model { sensors, states, conditions, known_conditions, gauges, memory, reaches, ways, dependents }
+  Model {
+    sensors,
+    states,
+    trusted: states,
+    conditions,
+    known_conditions,
+    gauges,
+    memory,
+    reaches,
+    ways,
+    dependents,
+  }
 }
 
 // Returns what each sensor should read, going by all the other sensors.
@@ -357,12 +379,10 @@ internal fn Model.recalibrate(edit self, take sensors: List<Sensor>) {
   @sensors = sensors
 }
 
-// Keeps just the conditions that are known from the complete rows, given their model. Beyond those
-// the memory has only states that were filled in, and a guess could get a healthy sensor accused.
-internal fn Model.limit_conditions(edit self, alone: Model) {
-  for row, state in @states {
-    if not alone.states.has(state) { @known_conditions.forget(row) }
-  }
+internal fn Model.remember(edit self, take states: List<List<F32>>) {
+  proved require are_among(@trusted, states)
+
+  @states = states
 }
 
 internal fn Model.note_missing(edit self, take counts: List<Size>) { @missing_counts = counts }
@@ -400,17 +420,17 @@ internal fn Model.widen_condition_reach(
 // out of reach of both, so the reach has to be settled first.
 internal fn Model.find_extents(edit self, sample: [List<F32>]) {
   widest_gap = 2.0 * F64(@known_conditions.reach)
-  @extents = Extents.new(@sensors, @conditions, widest_gap, @states, sample)
+  @extents = Extents.new(@sensors, @conditions, widest_gap, @trusted, sample)
 }
 
 // Pairs each row of a sample with the first remembered state that's equal to it, if there is one.
 internal fn Model.with_own_states(self, rows: [List<F32>], sample: [Size]) -> List<Sampled> {
-  order = @states.sorted_indexes((a, b) => a < b)
+  order = @trusted.sorted_indexes((a, b) => a < b)
   parallel.map(sample, row => {
-    next = order.get(order.partition_point(at => @states[at] < rows[row]))
+    next = order.get(order.partition_point(at => @trusted[at] < rows[row]))
     (
       row,
-      if next is some(state) and @states[state] == rows[row] { some(Size(state)) } else { none },
+      if next is some(state) and @trusted[state] == rows[row] { some(Size(state)) } else { none },
     )
   })
 }

@@ -19,12 +19,12 @@ const most_in_a_state = 2.5
 pub fn reduce(whole: Model, out: [Size]) -> Model? {
   claim (result is none) == out.is_empty()
   claim if result is some(reduced) {
-    identical(reduced.states, whole.states)
+    identical(reduced.trusted, whole.trusted)
       and sensor.have_same_ranges(reduced.sensors, whole.sensors)
   }
 
   if out.is_empty() { return none }
-  var reduced = model.new(recounted(whole, out), whole.states)
+  var reduced = model.new(recounted(whole, out), whole.trusted)
   measured = measure(reduced, whole, out)
   reduced.recalibrate(widened(reduced.sensors, whole, measured))
   reduced.ways = widened_ways(reduced.sensors, whole, measured, out)
@@ -105,7 +105,7 @@ fn mistaken_for(whole: Model, way: Measured, out: [Size]) -> List<Size> {
 // them. A way in which the sensor is still well predicted is left as it is.
 fn allow_for_states(edit reduced: Model, whole: Model, out: [Size]) {
   var workspace = reduced.memory.workspace()
-  for row, state in whole.states {
+  for row, state in whole.trusted {
     reading = model.blanked(state, out)
     expected =
       reduced.predict(reduced.memory.probe(reduced.gauges.state_of(reading), row), edit workspace)

@@ -16,31 +16,41 @@ const spreads_in_reach = 8.0
 pub type Sensor {
   pub readonly low: F32,
   pub readonly high: F32,
+  // Its range in the states that are trusted, which is the one that all the judging goes by.
+  internal readonly floor: F32,
+  internal readonly ceiling: F32,
   // The root mean square of a healthy reading's difference from its expected value, leaving out the
   // rare ones that are far larger. Where ways of running differ much, it's that of the noisiest.
   pub readonly spread: F64,
   // How far a reading can be from a remembered state's, and still resemble it.
   pub readonly reach: F64,
-  // The memory counts this sensor in these units, from `low`.
+  // The memory counts this sensor in these units, from `floor`.
   internal unit: F64,
 }
   // This is what keeps the rounding of a scaled value small beside the sensor's range.
-  where low.is_finite()
-    and high.is_finite()
-    and 0.0 <= reach <= F64(high) - F64(low)
+  where floor.is_finite()
+    and ceiling.is_finite()
+    and low <= floor
+    and ceiling <= high
+    and 0.0 <= reach <= F64(ceiling) - F64(floor)
     and 1e-50 <= unit <= 1e40
-    and (low == high or 0.5 * unit <= F64(high) - F64(low) <= 2000.0 * unit)
-    and (low == high or F64(low).abs() <= 1e8 * (F64(high) - F64(low)))
+    and (floor == ceiling or 0.5 * unit <= F64(ceiling) - F64(floor) <= 2000.0 * unit)
+    and (floor == ceiling or F64(floor).abs() <= 1e8 * (F64(ceiling) - F64(floor)))
 
 internal fn Sensor.new(low: F32, high: F32) -> Sensor {
   range = F64(high) - F64(low)
   spread = guessed_spread * range
-  Sensor { low, high, spread, reach: range, unit: unit_for(spread) }
+  Sensor { low, high, floor: low, ceiling: high, spread, reach: range, unit: unit_for(spread) }
 }
 
-internal fn Sensor.range(self) -> F64 { F64(@high) - F64(@low) }
+// Keeps the healthy extremes, and takes all else from the sensor as the trusted states show it.
+internal fn Sensor.judged_as(self, trusted: Sensor) -> Sensor {
+  Sensor { ..trusted, low: @low, high: @high }
+}
 
-internal fn Sensor.is_in_range(self, value: F32) -> Bool { @low <= value <= @high }
+internal fn Sensor.range(self) -> F64 { F64(@ceiling) - F64(@floor) }
+
+internal fn Sensor.is_in_range(self, value: F32) -> Bool { @floor <= value <= @ceiling }
 
 internal fn Sensor.spread_for(self, measured: F64) -> F64 { max(measured, least_spread * @range()) }
 
@@ -55,24 +65,19 @@ internal fn Sensor.calibrated(self, spread: F64, reach: F64) -> Sensor {
   }
 }
 
+// Counts the sensor in these units, or the nearest that suit its range.
+internal fn Sensor.counted_in(self, unit: F64) -> Sensor {
+  Sensor { ..self, unit: unit_for(min(@spread_for(unit), @range())) }
+}
+
 // Counts the sensor in spreads, so that one that's mostly noise has little say in what's similar.
-internal fn Sensor.counted_in_spreads(self) -> Sensor { Sensor { ..self, unit: unit_for(@spread) } }
+internal fn Sensor.counted_in_spreads(self) -> Sensor { @counted_in(@spread) }
 
 // Guesses the unit from how far the sensor moves in one way of running, and not from its range.
-internal fn Sensor.counted_in_span(self, span: F64) -> Sensor {
-  Sensor { ..self, unit: unit_for(@spread_for(guessed_spread * span)) }
-}
-
-// Counts the sensor as it was counted in a part of its range, if it moved there at all.
-internal fn Sensor.counted_like(self, other: Sensor) -> Sensor {
-  Sensor {
-    ..self,
-    unit: unit_for(@spread_for(if other.low < other.high { other.unit } else { 0.0 })),
-  }
-}
+internal fn Sensor.counted_in_span(self, span: F64) -> Sensor { @counted_in(guessed_spread * span) }
 
 // Counts the sensor in whole ranges, so that the memory's rows hardly differ in it.
-internal fn Sensor.counted_in_ranges(self) -> Sensor { Sensor { ..self, unit: unit_for(@range()) } }
+internal fn Sensor.counted_in_ranges(self) -> Sensor { @counted_in(@range()) }
 
 // Takes a spread that was measured with fewer sensors. The reach stays as it is.
 internal fn Sensor.widened(self, spread: F64) -> Sensor {
@@ -84,7 +89,7 @@ fn unit_for(spread: F64) -> F64 {
   if spread > 0.0 { spread } else { 1.0 }
 }
 
-internal fn Sensor.scale(self, value: F32) -> F32 { F32((F64(value) - F64(@low)) / @unit) }
+internal fn Sensor.scale(self, value: F32) -> F32 { F32((F64(value) - F64(@floor)) / @unit) }
 
 internal fn Sensor.scaled_reach(self) -> F32 { F32(@reach / @unit) }
 
@@ -94,7 +99,10 @@ internal spec fn Sensor.has_reach_of(self, share: F64) -> Bool {
 
 internal spec fn have_same_ranges(sensors: [Sensor], others: [Sensor]) -> Bool {
   sensors.size == others.size and every at, each in sensors {
-    identical(each.low, others[at].low) and identical(each.high, others[at].high)
+    identical(each.low, others[at].low)
+      and identical(each.high, others[at].high)
+      and identical(each.floor, others[at].floor)
+      and identical(each.ceiling, others[at].ceiling)
   }
 }
 
@@ -105,7 +113,7 @@ internal spec fn have_same_units(sensors: [Sensor], others: [Sensor]) -> Bool {
 
 // Says that a value is no more than its reach outside the healthy range, and so isn't NaN.
 internal spec fn Sensor.can_compare(self, value: F32) -> Bool {
-  F64(@low) - @reach <= F64(value) <= F64(@high) + @reach
+  F64(@floor) - @reach <= F64(value) <= F64(@ceiling) + @reach
 }
 
 // What a value is in a reading's state.
@@ -121,7 +129,7 @@ internal spec fn Sensor.seems_near(self, remembered: F32, value: F32) -> Bool {
 
 // Says that two values differ by no more than the reach, plus this share of the healthy range.
 pub spec fn Sensor.are_within_reach(self, a: F32, b: F32, margin: F64) -> Bool {
-  (F64(a) - F64(b)).abs() <= @reach + margin * (F64(@high) - F64(@low))
+  (F64(a) - F64(b)).abs() <= @reach + margin * (F64(@ceiling) - F64(@floor))
 }
 
 // How many spreads a value is from what was expected, in either direction.
@@ -132,5 +140,5 @@ pub spec fn Sensor.deviation(self, value: F32, expected: F32, spread: F64) -> F6
 
 // Takes a blend out of the memory's units.
 internal spec fn Sensor.unscaled(self, blend: F32) -> F32 {
-  F32(vectors.limited(F64(@low) + F64(blend) * @unit, F64(@low), F64(@high)))
+  F32(vectors.limited(F64(@floor) + F64(blend) * @unit, F64(@floor), F64(@ceiling)))
 }

@@ -18,9 +18,9 @@ fn expect_agreement(
 ) {
   var fast = Monitor.new(turbine.learn(history, options), thresholds)
   var slow = plain.Monitor.new(plain.learn(history, options), thresholds)
-  expect fast.model.states == slow.model.states
+  expect fast.model.states == slow.model.remembered
   expect fast.model.sensors.map(each => (F64(each.low), F64(each.high), each.spread, each.reach))
-    == slow.model.sensors.map(each => (each.low, each.high, each.spread, each.reach))
+    == slow.model.described()
   for at, reading in readings {
     for (_, sensor) in switches.filter(each => each.0 == at) {
       if fast.out_of_service.has(sensor) {

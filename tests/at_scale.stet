@@ -44,8 +44,8 @@ fn plain_answers(history: [List<F32>], options: Options, readings: [List<F32>]) 
   monitor.switch(retired(history[0].size))
   verdicts.append(readings.map(reading => monitor.observe(reading)))
   episodes = monitor.journal.finished + monitor.journal.open()
-  sensors = monitor.model.sensors.map(each => (each.low, each.high, each.spread, each.reach))
-  Answers { states: monitor.model.states, sensors, verdicts, episodes, spreads: monitor.spreads() }
+  (states, sensors) = (monitor.model.remembered, monitor.model.described())
+  Answers { states, sensors, verdicts, episodes, spreads: monitor.spreads() }
 }
 
 // Mixes in every bit of some values.

@@ -19,9 +19,12 @@ fn Sensor.deviation(self, value: F32, expected: F32, spread: F64) -> F64 {
   if value == expected { 0.0 } else { (F64(value) - F64(expected)).abs() / spread }
 }
 
-fn in_spreads(sensor: Sensor) -> Sensor {
-  Sensor { ..sensor, unit: if sensor.spread > 0.0 { sensor.spread } else { 1.0 } }
+fn counted_in(sensor: Sensor, unit: F64) -> Sensor {
+  range = sensor.high - sensor.low
+  Sensor { ..sensor, unit: if range > 0.0 { unit.clamp(0.001 * range, range) } else { 1.0 } }
 }
+
+fn in_spreads(sensor: Sensor) -> Sensor { counted_in(sensor, sensor.spread) }
 
 fn scaled(sensors: [Sensor], rows: [List<F32>]) -> List<List<F32>> {
   rows.map(row => List.filled_by(row.size, at => sensors[at].scale(row[at])))
@@ -116,8 +119,9 @@ pub data Model {
   memory: List<List<F32>>,
   conditions: List<Size> = [],
   condition_reach: F32 = 0.0,
-  // The states that were filled in.
-  filled: List<List<F32>> = [],
+  // All that's remembered, and its extremes. The sensors and states above are just what's trusted.
+  remembered: List<List<F32>> = [],
+  extremes: List<Sensor> = [],
   // Each sensor's range, in each group of rows whose conditions are apart from the rest.
   groups: List<List<(F32, F32)>> = [],
   // For each sensor that's set aside, how many times as wide each sensor's spread is in each way
@@ -354,7 +358,6 @@ fn Model.condition_gap(self, reading: [F32], ignored_row: Size?) -> F32 {
     for at in @conditions {
       if @out.has(at) { continue }
       gap = max(gap, (state[at] - @sensors[at].scale(reading[at])).abs())
-      if @filled.has(@states[row]) { gap = F32.infinity() }
     }
 
     if row != ignored_row { least = min(least, gap) }
@@ -488,50 +491,49 @@ pub fn learn(rows: [List<F32>], options: Options) -> Model {
   complete = rows.filter(row => row.all(value => not value.is_nan()))
   (own_rows, own_sensors) = extremes_of(complete)
   few = with_extremes([complete[0]], own_sensors, rows)
-  if few.size == 1 { return learn_complete(complete, options) }
-  if own_rows.size == 1 { return learn_complete(few, options) }
+  if few.size > 1 and own_rows.size == 1 { return learn(few, options) }
 
-  alone = learn_complete(complete, Options {
-    ..options,
-    row_limit: max(options.row_limit, 2 * rows[0].size),
-  })
-
-  candidates = with_extremes(alone.states, alone.sensors, rows)
-  (required, guessed) = extremes_of(candidates)
-  var sensors = copy guessed
-  for at, edit sensor in sensors {
-    least = 0.001 * (sensor.high - sensor.low)
-    if least > 0.0 {
-      sensor.unit = if own_sensors[at].reach > 0.0 {
-        max(alone.sensors[at].unit, least)
-      } else {
-        least
-      }
-    }
+  filled_count = few.size - 1
+  room = if filled_count == 0 {
+    options.row_limit
+  } else {
+    max(options.row_limit - filled_count, 2 * rows[0].size)
   }
 
-  var model = remember(candidates, sensors, required, options.row_limit)
-  model.filled = candidates[alone.states.size..]
   sample = own_rows.map(row => complete[row]) + picked(complete, 4096)
-  Model {
-    ..measured(model, complete, sample, divided(complete, guessed), options),
-    groups: alone.groups,
+  parts = divided(complete, own_sensors)
+  chosen = remember(complete, drafted(complete, sample, parts, room, options.reach), own_rows, room)
+  candidates = with_extremes(chosen.states, chosen.sensors, rows)
+  (required, extremes) = extremes_of(candidates)
+  var remembered = copy candidates
+  if candidates.size > options.row_limit {
+    first = required.map(at => candidates[at])
+    remembered = (first + candidates.filter(row => not first.has(row)))[..options.row_limit]
   }
+
+  var trusted = remembered.filter(row => chosen.states.has(row))
+  if trusted.size < 2 { trusted = remembered }
+  var sensors = extremes_of(trusted).1
+  for at, edit sensor in sensors { sensor = counted_in(sensor, chosen.sensors[at].unit) }
+  model = Model { sensors, states: trusted, memory: scaled(sensors, trusted), remembered, extremes }
+  measured(model, complete, sample, parts, options)
 }
 
-fn learn_complete(rows: [List<F32>], options: Options) -> Model {
+// The sensors, counted in the spreads that they have in a memory of just the samples.
+fn drafted(
+  rows: [List<F32>],
+  sample: [List<F32>],
+  parts: [Way],
+  limit: Size,
+  reach: F64,
+) -> List<Sensor> {
   (required, guessed) = extremes_of(rows)
-  sample = required.map(row => rows[row]) + picked(rows, 4096)
   whole = Way { center: rows[0], sample, row_count: rows.size }
-  parts = divided(rows, guessed)
-
   first_rows: List<Size> = List.filled_by(required.size, row => row)
   few = picked(if parts.is_empty() { sample } else { parts.flat_map(way => way.sample) }, 256)
   rough = without_jumps(guessed, sample[..required.size] + few)
-  draft = remember(sample + parts.flat_map(way => way.sample), rough, first_rows, options.row_limit)
-  sensors =
-    draft.calibrated(draft.measurable(parts, whole), rows.size, options.reach).map(in_spreads)
-  measured(remember(rows, sensors, required, options.row_limit), rows, sample, parts, options)
+  draft = remember(sample + parts.flat_map(way => way.sample), rough, first_rows, limit)
+  draft.calibrated(draft.measurable(parts, whole), rows.size, reach).map(in_spreads)
 }
 
 fn measured(
@@ -564,6 +566,13 @@ fn measured(
   }
 
   model
+}
+
+// Each sensor's lowest and highest reading, its spread and its reach.
+pub fn Model.described(self) -> List<(F64, F64, F64, F64)> {
+  List.filled_by(@sensors.size, at => {
+    (@extremes[at].low, @extremes[at].high, @sensors[at].spread, @sensors[at].reach)
+  })
 }
 
 // Takes the sensors as they are with none out.

@@ -8,21 +8,6 @@ proof fn some_are_complete(complete: [List<F32>], rows: [List<F32>]) {
   claim history.is_half_complete(complete) and blanks.are_complete_in(complete, rows)
 }
 
-proof fn rows_are_within(known: Model, rows: [List<F32>], options: Options) {
-  require has_extremes(known, rows, options)
-
-  claim blanks.are_within(rows, known.states)
-
-  // Every value is within its sensor's range, and each end of that is in some state.
-  prove every at, each in known.sensors {
-    any state in known.states { vectors.item(state, at) == each.low }
-  }
-
-  prove every at, each in known.sensors {
-    any state in known.states { vectors.item(state, at) == each.high }
-  }
-}
-
 // What's true of learning from a few rows is true of the history that they stand for.
 proof fn carries_over(few: [List<F32>], rows: [List<F32>], options: Options) {
   require blanks.stand_for(few, rows)
@@ -30,7 +15,7 @@ proof fn carries_over(few: [List<F32>], rows: [List<F32>], options: Options) {
   claim history.is_half_complete(few)
   claim if has_a_change(rows) { has_a_change(few) }
   claim every known: Model {
-    if spans(known, few, options) and all_come_from(known.states, few) {
+    if spans(known, few, options) and model.are_among(known.states, few) {
       spans(known, rows, options) and blanks.are_drawn_from(known.states, rows)
     }
   }

@@ -12,33 +12,33 @@ proof fn nearness_carries_over(known: Model, reading: [F32], values: [F32], out:
   claim if seems_near { known.has_state_near_without(reading, 1e-5, out) }
   claim if known.has_state_near_without(reading, -1e-5, out) { seems_near }
 
-  prove every row in 0..known.states.size { carries_over(known, reading, values, out, row) } by {
+  prove every row in 0..known.trusted.size { carries_over(known, reading, values, out, row) } by {
     row_carries_over(known, reading, values, out, row)
   }
 }
 
 spec fn carries_over(known: Model, reading: [F32], values: [F32], out: [Size], row: Int) -> Bool {
-  require 0 <= row < known.states.size, reading.size == known.sensors.size
+  require 0 <= row < known.trusted.size, reading.size == known.sensors.size
 
   if memory.are_all_compared(values, out)
       and memory.is_near(known.memory.points[row], values, known.reaches.values) {
     every at, each in known.sensors {
-      out.has(at) or each.are_within_reach(known.states[row][at], reading[at], 1e-5)
+      out.has(at) or each.are_within_reach(known.trusted[row][at], reading[at], 1e-5)
     }
   } else {
     not every at, each in known.sensors {
-      out.has(at) or each.are_within_reach(known.states[row][at], reading[at], -1e-5)
+      out.has(at) or each.are_within_reach(known.trusted[row][at], reading[at], -1e-5)
     }
   }
 }
 
 proof fn row_carries_over(known: Model, reading: [F32], values: [F32], out: [Size], row: Int) {
   require reading.size == known.sensors.size, gauges.is_state_of(values, known.sensors, reading)
-  require 0 <= row < known.states.size, is_blank(reading, out)
+  require 0 <= row < known.trusted.size, is_blank(reading, out)
 
   claim carries_over(known, reading, values, out, row)
 
-  (state, point) = (known.states[row], known.memory.points[row])
+  (state, point) = (known.trusted[row], known.memory.points[row])
   prove every at, each in known.sensors {
     if out.has(at) {
       values[at].is_nan() and not memory.is_beyond(point[at], values[at], known.reaches.values[at])
@@ -69,7 +69,7 @@ internal proof fn state_is_tame(known: Model, reading: [F32], values: [F32]) {
     )
   }
 
-  prove every row, state in known.states {
+  prove every row, state in known.trusted {
     every at, each in known.sensors {
       known.memory.points[row][at].abs() <= 9000.0
         and (values[at].is_nan() or values[at].abs() <= 9000.0)

@@ -4,7 +4,7 @@ part of sensor
 
 // Scaling moves the edge of a sensor's reach by less than a hundred-thousandth of its range.
 internal proof fn rounding_is_slight(sensor: Sensor, remembered: F32, value: F32) {
-  require sensor.low <= remembered <= sensor.high
+  require sensor.floor <= remembered <= sensor.ceiling
 
   claim if sensor.seems_near(remembered, value) { sensor.are_within_reach(remembered, value, 1e-5) }
   claim if sensor.are_within_reach(remembered, value, -1e-5) {
@@ -15,10 +15,10 @@ internal proof fn rounding_is_slight(sensor: Sensor, remembered: F32, value: F32
   claim sensor.scale(remembered).abs() <= 9000.0
   claim if sensor.can_compare(value) { sensor.scale(value).abs() <= 9000.0 }
 
-  (low, high, unit, reach) = (F64(sensor.low), F64(sensor.high), sensor.unit, sensor.reach)
+  (low, high, unit, reach) = (F64(sensor.floor), F64(sensor.ceiling), sensor.unit, sensor.reach)
   (s, v, range) = (F64(remembered), F64(value), high - low)
   prove low.abs() <= 1e39 and high.abs() <= 1e39
-  if sensor.low == sensor.high {
+  if sensor.floor == sensor.ceiling {
     prove s == low and high == low
     prove range == 0.0 and reach == 0.0
     prove s - low == 0.0
