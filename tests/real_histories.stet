@@ -42,6 +42,29 @@ fn check_low_load(seed: Int, is_daily: Bool) {
   }
 }
 
+fn tripped(take row: List<F32>) -> List<F32> {
+  row[0] = 0.0
+  row
+}
+
+fn check_trip(seed: Int) {
+  var rng = random.new(seed)
+  rows = running.rows(edit rng, 2500)
+  var history = rows + [tripped(steady)]
+  rng.shuffle(edit history)
+  (known, usual) = (learned(history), learned(rows).sensors[0].spread)
+  check_near("load's lowest reading", F64(known.sensors[0].low), 0.0, 0.0)
+  check_near("load's spread", known.sensors[0].spread, usual, usual / 4.0)
+  check_all(Monitor.new(known), List.filled(100, steady), :healthy)
+  check_near("load's expected value", expected_of(known, steady, 0), 120.0, 5.0)
+}
+
+fn check_trip_in_a_year(seed: Int) {
+  var machine = Plant.new(seed)
+  rows = machine.run(year)
+  check_near("load's spread", learned(rows + [tripped(rows[1000])]).sensors[0].spread, 0.5, 0.5)
+}
+
 // A row in which only one sensor was logged.
 fn only(sensor: Size, value: F32, sensor_count: Size) -> List<F32> {
   List.filled_by(sensor_count, at => if at == sensor { value } else { F32.nan() })
@@ -101,6 +124,8 @@ fn main() -> u8 {
     failures_of("a drift among six gauges", 20, seed => check_gauges(seed, 6, 12.0)),
     failures_of("a low load after daily stops", 20, seed => check_low_load(seed, true)),
     failures_of("a low load after one stop", 20, seed => check_low_load(seed, false)),
+    failures_of("a trip", 20, check_trip),
+    failures_of("a trip in a year", 20, check_trip_in_a_year),
     failures_of("a row with only shaft speed", 20, check_only_shaft_speed),
     failures_of("a row with only a cold thermocouple", 20, check_only_cold_thermocouple),
     failures_of("stops that one logger missed", 20, check_missed_stops),
