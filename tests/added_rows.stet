@@ -140,6 +140,29 @@ fn stops(edit rng: random.Rng, machine: Machine) -> List<List<F32>> {
   List.filled_by([1, 25, 300, 2500, 47_500][rng.below(5)], _ => machine.stopped(edit rng))
 }
 
+// Running rows in which load has fallen, wholly or partly, and perhaps some other sensors with it.
+// A logger that freezes repeats one.
+fn trips(edit rng: random.Rng, machine: Machine) -> List<List<F32>> {
+  fallen = [0] + List.filled_by(rng.below(3), _ => 2 + rng.below(6))
+  is_partial = rng.chance(0.3)
+  rows = List.filled_by([1, 1, 3, 10, 25][rng.below(5)], _ => {
+    var row = machine.running(edit rng)
+    rest = machine.stopped(edit rng)
+    share = F32(if is_partial { 0.3 + 0.7 * rng.float() } else { 1.0 })
+    for at in fallen { row[at] += share * (rest[at] - row[at]) }
+    row
+  })
+
+  rows + List.filled(if rng.chance(0.2) { 4 } else { 0 }, rows[0])
+}
+
+fn everything(edit rng: random.Rng, machine: Machine) -> List<List<F32>> {
+  var rows = stops(edit rng, machine)
+  rows.append(trips(edit rng, machine))
+  rows.append(blanks(edit rng, machine))
+  rows
+}
+
 // Rows from running or from stops, that lack one value, some, or nearly all.
 fn blanks(edit rng: random.Rng, machine: Machine) -> List<List<F32>> {
   List.filled_by([1, 25, 300, 2500][rng.below(4)], _ => {
@@ -153,6 +176,8 @@ fn main() -> u8 {
   failures = [
     failures_of("stops", 100, seed => check_added(seed, stops)),
     failures_of("blanks", 50, seed => check_added(seed, blanks)),
+    failures_of("trips", 100, seed => check_added(seed, trips)),
+    failures_of("all three", 100, seed => check_added(seed, everything)),
   ]
 
   if failures.sum() == 0 { 0 } else { 1 }
