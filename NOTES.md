@@ -28,13 +28,19 @@ None.
     would name, and don't get a healthy running turbine accused. README.md gives the limits.
 
 ## Other rules
-- Every row of a history is taken as healthy, so the caller removes glitches.
+- Every row of a history is taken as healthy, so the caller removes glitches. One may be found odd.
 - A history with blanks is learned from its complete rows, and those are what the row counts here
   and in README.md refer to. The only other rows that are used are those that rule 3 needs: the
   first with each extreme that no complete row has.
 - Such a row's blanks are filled in from the most similar state that the complete rows alone give.
   It counts toward the row limit, and sets `low` or `high`, but it isn't *trusted*. If the complete
   rows are all the same, or the limit leaves room for under two of them, every state is trusted.
+- Nor is an *odd* state trusted. Two rows are linked if no sensor differs by over 8 rough spreads, and
+  links join the states into groups. A group is odd if each of its states is within that of a common
+  group's state on most of the sensors that can differ so much. The rarest go first, up to one
+  sampled row in 64 between them. Rows that are linked to them aren't measured.
+- So a reading like a trip is unfamiliar. If it lasts, and just one sensor that isn't a condition
+  makes it odd, that sensor is a suspect.
 - Only trusted states are blended or make a reading familiar. Wherever a rule below speaks of a state
   or a sensor's range, it means those that are trusted and its range in them.
 - Too few complete rows is refused before anything that's wrong with the options.

@@ -109,7 +109,9 @@ test "nothing is familiar that's a whole range beyond a sensor's extremes" (
 ) {
   rows = finite_rows(values)
   known = learn(rows, Options { reach: 1.0 })
-  expect rows.all(row => known.is_familiar(row))
+
+  // Odd rows aren't familiar, and are no more than one in 64 of the rows and the six extremes.
+  expect rows.count(row => not known.is_familiar(row)) <= (rows.size + 6) / 64
   for at, value in reading {
     var low = F64.infinity(), high = -F64.infinity()
     for row in rows {

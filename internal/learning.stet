@@ -6,6 +6,7 @@ import ./blanks
 import ./gauges { Gauges }
 import ./history { Extremes, HistoryError }
 import ./model { Dependent, Model, Sampled }
+import ./oddities
 import ./sampling { Samples, WaySample }
 import ./selection
 import ./sensor { Sensor }
@@ -69,8 +70,14 @@ pub data Measured { center: Size, row_count: Size, sample: List<Sampled>, errors
 // ways number their rows as `rows` does.
 pub data Survey { rows: List<List<F32>> = [], ways: List<Measured> = [], enough: Size = 0 }
 
-// The states that were chosen from some complete rows, in these sensors' units.
-data Choice { samples: Samples, sensors: List<Sensor>, states: List<List<F32>> }
+// The states that were chosen from some complete rows, in these sensors' units, and which of them
+// are odd. The samples have no odd rows.
+data Choice {
+  samples: Samples,
+  sensors: List<Sensor>,
+  states: List<List<F32>>,
+  are_odd: List<Bool>,
+}
 
 pub fn learn(rows: [List<F32>], options: Options) -> Model {
   claim if succeeds {
@@ -176,13 +183,17 @@ fn choose(rows: [List<F32>], extremes: [Extremes], options: Options) -> Choice {
 
   // What's similar depends on the spreads, which come from predicting, so a draft goes first.
   guessed = guess(rows, extremes)
-  samples = Samples.of(rows, guessed, required)
-  moves = spans.of((required + samples.few(span_sample_size)).map(row => rows[row]), guessed)
-  rough = List.filled_by(guessed.size, at => guessed[at].counted_in_span(moves[at]))
-  sensors =
-    draft(rows, samples, rough, required.size, options).map(each => each.counted_in_spreads())
+  var samples = Samples.of(rows, guessed, required)
+  sensors = draft(rows, samples, guessed, required, options).map(each => each.counted_in_spreads())
 
-  Choice { samples, sensors, states: remember(rows, sensors, required, options.row_limit) }
+  chosen = selection.choose(rows, Gauges.new(sensors), required, options.row_limit)
+  odd = oddities.screen(rows, chosen, sensors, edit samples)
+  Choice {
+    samples,
+    sensors,
+    states: chosen.map(row => rows[row]),
+    are_odd: chosen.map(row => odd.has(row)),
+  }
 }
 
 // Makes a model of the candidates, which are the chosen states and then any that were filled in.
@@ -200,7 +211,7 @@ fn assemble(candidates: [List<F32>], choice: Choice, options: Options) -> Model 
   states = kept.map(at => candidates[at])
 
   // It takes two states to measure anything.
-  var trusted = kept.filter(at => at < choice.states.size).map(at => candidates[at])
+  var trusted = kept.filter(at => choice.are_odd.get(at) == false).map(at => candidates[at])
   if trusted.size < 2 { trusted = states }
 
   (whole, usual) =
@@ -285,19 +296,27 @@ fn keep(row: [F32], edit kept: List<List<F32>>) -> Size {
 // Calibrates the sensors by a memory of just the samples, which begin with the required rows.
 fn draft(
   rows: [List<F32>],
-  samples: Samples,
+  take samples: Samples,
   sensors: [Sensor],
-  required_count: Size,
+  required: [Size],
   options: Options,
 ) -> List<Sensor> {
   proved require every row in rows { model.is_in_ranges(row, sensors) }
 
   claim sensor.have_same_ranges(result, sensors)
 
-  sample = samples.overall + samples.by_way.flat_map(way => way.rows)
-  first_rows: List<Size> = List.filled_by(required_count, row => row)
-  states = remember(sample.map(row => rows[row]), sensors, first_rows, options.row_limit)
-  known = model.new(sensors, states)
+  few = required + sampling.some_of(samples.evened(), span_sample_size)
+  rough = spans.counted(sensors, few.map(row => rows[row]))
+  sample = samples.all()
+  first_rows: List<Size> = List.filled_by(required.size, row => row)
+  chosen =
+    selection.choose(sample.map(row => rows[row]), Gauges.new(rough), first_rows, options.row_limit)
+  numbers = chosen.map(at => sample[at])
+  odd = oddities.screen(rows, numbers, rough, edit samples)
+
+  // An odd row may have stretched a range too.
+  states = numbers.filter(row => not odd.has(row)).map(row => rows[row])
+  known = model.new(if odd.is_empty() { rough } else { spans.counted(sensors, states) }, states)
   measured = measure(known, rows, samples)
   calibrate(known, measured, enough_rows(measured, rows.size), options.reach)
 }
@@ -316,19 +335,6 @@ fn extreme_rows(extremes: [Extremes]) -> List<Size> {
   }
 
   rows
-}
-
-fn remember(
-  rows: [List<F32>],
-  sensors: [Sensor],
-  required: [Size],
-  limit: Size,
-) -> List<List<F32>> {
-  claim required.size <= result.size <= limit
-  claim every at, row in required { identical(result[at], rows[row]) }
-  claim model.are_among(result, rows)
-
-  selection.choose(rows, Gauges.new(sensors), required, limit).map(row => rows[row])
 }
 
 // Keeps one copy of each remembered state. A rare state may have been logged for hours on end, and
@@ -359,12 +365,8 @@ fn measure_way(known: Model, rows: [List<F32>], way: WaySample) -> Measured? {
   Measured { center: way.center, row_count: way.row_count, sample, errors }
 }
 
-// Ways of running are rare if they have fewer rows than this between them. It's two thirds of what
-// README.md promises to cover, since a commoner way may overlap one and take some of its rows. But
-// an eighth of a short history isn't rare, and nor is most of what could be measured.
 fn enough_rows(measured: [Measured], row_count: Size) -> Size {
-  promised = max(row_count / 50, 1000)
-  min(min(promised, measured.sum(way => way.row_count)) * 2 / 3, row_count / 8)
+  sampling.enough_rows(measured.sum(way => way.row_count), row_count)
 }
 
 // Returns how large something is in the ways of running where it's largest, passing over rare ones.
@@ -477,6 +479,21 @@ pub fn typical_errors(
   out: [Size] = [],
   aside: Size? = none,
 ) -> List<F64> {
+  expected = predictions(known, rows, sample, out, aside)
+  parallel.filled_by(known.sensors.size, at => {
+    typical.size_of(List.filled_by(sample.size, number => {
+      F64(rows[sample[number].0][at]) - F64(expected[number][at])
+    }))
+  })
+}
+
+pub fn predictions(
+  known: Model,
+  rows: [List<F32>],
+  sample: [Sampled],
+  out: [Size] = [],
+  aside: Size? = none,
+) -> List<List<F32>> {
   batches = parallel.map(sample.chunks(batch_size).list(), batch => {
     var workspace = known.memory.workspace()
     batch.map(((row, own_state)) => {
@@ -487,12 +504,7 @@ pub fn typical_errors(
     })
   })
 
-  parallel.filled_by(known.sensors.size, at => {
-    typical.size_of(List.filled_by(sample.size, number => {
-      expected = batches[number / batch_size][number % batch_size][at]
-      F64(rows[sample[number].0][at]) - F64(expected)
-    }))
-  })
+  batches.flatten()
 }
 
 spec fn are_complete(rows: [List<F32>]) -> Bool {

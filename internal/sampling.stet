@@ -25,6 +25,9 @@ const candidate_count = 1024
 // This many rows are sorted into ways, so that a fiftieth of them is still some hundreds.
 const survey_size = 32_768
 
+// The rarest way that README.md covers has about this many rows in an evened sample.
+const evened_rows = 256
+
 pub data Samples { overall: List<Size>, by_way: List<WaySample> }
 
 // `row_count` is about how many rows of the history are in the way.
@@ -38,10 +41,38 @@ pub fn Samples.of(rows: [List<F32>], sensors: [Sensor], required: [Size]) -> Sam
   }
 }
 
-// Returns up to so many of the sampled rows, with each way of running about as common as the rest.
-pub fn Samples.few(self, most: Size) -> List<Size> {
-  some_of(if @by_way.is_empty() { @overall } else { @by_way.flat_map(way => way.rows) }, most)
+pub fn Samples.all(self) -> List<Size> { @overall + @by_way.flat_map(way => way.rows) }
+
+// Returns rows in which no way of running that README.md covers is rare, and any rarer one is.
+pub fn Samples.evened(self) -> List<Size> { @evened_ways().flat_map(way => way.rows) }
+
+// A rare way's own sample may be as large as any, so this cuts each to its share. A history that
+// isn't divided is one way.
+pub fn Samples.evened_ways(self) -> List<WaySample> {
+  if @by_way.is_empty() {
+    return [WaySample { center: 0, rows: @overall, row_count: @overall.size }]
+  }
+
+  promised = promised_rows(@by_way.sum(way => way.row_count))
+  @by_way.map(way => {
+    WaySample { ..way, rows: some_of(way.rows, (way.row_count * evened_rows).ceil_div(promised)) }
+  })
 }
+
+pub fn Samples.remove(edit self, unwanted: Set<Size>) {
+  @overall.retain(row => not unwanted.has(row))
+  for edit way in @by_way { way.rows.retain(row => not unwanted.has(row)) }
+}
+
+// Ways of running are rare if they have fewer rows than this between them, where all the ways have
+// `counted`. It's two thirds of what README.md promises to cover, since a commoner way may overlap
+// one and take some of its rows. But an eighth of a short history isn't rare, and nor is most of
+// what was counted.
+pub fn enough_rows(counted: Size, row_count: Size) -> Size {
+  min(min(promised_rows(row_count), counted) * 2 / 3, row_count / 8)
+}
+
+fn promised_rows(row_count: Size) -> Size { max(row_count / 50, 1000) }
 
 fn from_each_way(rows: [List<F32>], sensors: [Sensor]) -> List<WaySample> {
   candidates = from_all(rows.size, candidate_count)
@@ -72,7 +103,9 @@ fn from_all(row_count: Size, most: Size) -> List<Size> {
   })
 }
 
-fn some_of(rows: [Size], most: Size) -> List<Size> { from_all(rows.size, most).map(at => rows[at]) }
+pub fn some_of(rows: [Size], most: Size) -> List<Size> {
+  from_all(rows.size, most).map(at => rows[at])
+}
 
 // A rare row is nearest to some center, however unlike it. So this leaves out those that are over
 // twice as far as the middle one, given the square of each one's distance.

@@ -4,7 +4,7 @@
 
 // An error that's more than this many times the typical one is wild. Noise doesn't get so far, and
 // errors that are all of one size only do if they're fewer than one in 64.
-const wild_factor = 8.0
+pub const wild_factor = 8.0
 
 // Ways of running are alike if one's errors are no more than this many times the other's.
 const alike_factor = 3.0

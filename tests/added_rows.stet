@@ -140,15 +140,18 @@ fn stops(edit rng: random.Rng, machine: Machine) -> List<List<F32>> {
   List.filled_by([1, 25, 300, 2500, 47_500][rng.below(5)], _ => machine.stopped(edit rng))
 }
 
-// Running rows in which load has fallen, wholly or partly, and perhaps some other sensors with it.
-// A logger that freezes repeats one.
+// Running rows in which load has fallen, and perhaps some other sensors with it. A logger that
+// freezes repeats one. README.md gives the limits: trips have to be rare, and a fall has to be of 8
+// spreads, which many gauges widen.
 fn trips(edit rng: random.Rng, machine: Machine) -> List<List<F32>> {
-  fallen = [0] + List.filled_by(rng.below(3), _ => 2 + rng.below(6))
-  is_partial = rng.chance(0.3)
-  rows = List.filled_by([1, 1, 3, 10, 25][rng.below(5)], _ => {
+  fallen = [0]
+    + List.filled_by(if machine.gauge_count <= 6 { rng.below(3) } else { 0 }, _ => 2 + rng.below(6))
+  count: Size = [1, 1, 3, 5, 10][rng.below(5)]
+  is_partial = machine.gauge_count <= 1 and rng.chance(0.4)
+  rows = List.filled_by(count, _ => {
     var row = machine.running(edit rng)
     rest = machine.stopped(edit rng)
-    share = F32(if is_partial { 0.3 + 0.7 * rng.float() } else { 1.0 })
+    share = F32(if is_partial { 0.5 + 0.5 * rng.float() } else { 1.0 })
     for at in fallen { row[at] += share * (rest[at] - row[at]) }
     row
   })

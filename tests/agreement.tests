@@ -75,6 +75,17 @@ test "a peaking turbine gets the plain answers, running, stopped and in between"
   expect_agreement(history, options, readings, Thresholds { persistence: 3 }, switches)
 }
 
+test "a turbine that has tripped gets the plain answers" {
+  set_time_limit(120s)
+  var rng = random.new(1), trips = running.rows(edit rng, 3)
+  for edit row in trips { row[0] = 0.0 }
+  trips[2][5] = 0.0
+  history = peaker.history(edit rng, [(running, 700), (stopped, each(0, 500))]) + trips + trips[..1]
+  readings = trips + running.rows(edit rng, 20)
+  options = Options { row_limit: 100, conditions: [0, 1] }
+  expect_agreement(history, options, readings, Thresholds { persistence: 2 }, [(10, 1)])
+}
+
 test "any machine gets the plain answers" (seed: u32) {
   set_time_limit(120s)
   var rng = random.new(seed)

@@ -109,4 +109,19 @@ fn main() {
     machines.make_blanks(edit rng, edit rows)
     report("{size} rows with blanks", rows, Options { row_limit: 80, conditions: [0] }, later)
   }
+
+  // Stops and trips, some of them alike, in histories that are divided and one that isn't.
+  tripping_sizes: List<Size> = [900, 5000, 70_000]
+  for size in tripping_sizes {
+    var rows = copy history[..size]
+    for at in 0..size by 7 {
+      for edit value in rows[at][2..] { value *= 0.01 }
+    }
+
+    for at in 1..size - 1 by size / 6 {
+      (rows[at][0], rows[at + 1][0], rows[at + 1][4]) = (0.0, 0.0, 0.0)
+    }
+
+    report("{size} rows with trips", rows, Options { row_limit: 200, conditions: [0, 1] }, readings)
+  }
 }

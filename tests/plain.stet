@@ -432,35 +432,34 @@ fn extremes_of(rows: [List<F32>]) -> (List<Size>, List<Sensor>) {
   (required, guessed)
 }
 
-// The ends of the widest stretch that has no more than a sixteenth of the rows inside it, if that's
-// most of the sensor's range.
-fn jump_of(rows: [List<F32>], at: Size) -> (F64, F64)? {
+// A sensor's range in some rows, and the ends of the widest stretch that has no more than a
+// sixteenth of them inside it.
+fn jump_of(rows: [List<F32>], at: Size) -> (F64, F64, F64) {
   values = rows.map(row => F64(row[at])).sorted()
   inside = values.size / 16
   stretches = List.filled_by(values.size - inside - 1, k => (values[k], values[k + inside + 1]))
-  (low, high) = try stretches.max_by(((a, b)) => b - a)
-  if high - low > (values[values.size - 1] - values[0]) / 2.0 { (low, high) } else { none }
+  (low, high) = stretches.max_by(((a, b)) => b - a) else panic("there are two rows or more")
+  (values[values.size - 1] - values[0], low, high)
 }
 
 // Guesses the units again, leaving out of each range a jump that another sensor shares.
 fn without_jumps(sensors: [Sensor], rows: [List<F32>]) -> List<Sensor> {
   jumps = List.filled_by(sensors.size, at => jump_of(rows, at))
-  var rough = copy sensors
-  for at, edit sensor in rough {
-    (low, high) = jumps[at] else continue
+  List.filled_by(sensors.size, at => {
+    (range, low, high) = jumps[at]
     above = rows.count(row => F64(row[at]) > (low + high) / 2.0)
-    for other, jump in jumps {
-      (a, b) = jump else continue
+    var span = range
+    for other, (whole, a, b) in jumps {
+      if other == at or not (high - low > range / 2.0 or b - a > whole / 2.0) { continue }
       alike =
         rows.count(row => (F64(row[at]) > (low + high) / 2.0) == (F64(row[other]) > (a + b) / 2.0))
-      if other != at and 4 * min(alike, rows.size - alike) <= min(above, rows.size - above) {
-        range = sensor.high - sensor.low
-        sensor.unit = max(0.03 * (range - (high - low)), 0.001 * range)
+      if 4 * min(alike, rows.size - alike) <= min(above, rows.size - above) {
+        span = range - (high - low)
       }
     }
-  }
 
-  rough
+    counted_in(sensors[at], 0.03 * span)
+  })
 }
 
 // Adds each incomplete row that's the first with an extreme which the complete rows don't reach.
@@ -491,18 +490,28 @@ pub fn learn(rows: [List<F32>], options: Options) -> Model {
   complete = rows.filter(row => row.all(value => not value.is_nan()))
   (own_rows, own_sensors) = extremes_of(complete)
   few = with_extremes([complete[0]], own_sensors, rows)
-  if few.size > 1 and own_rows.size == 1 { return learn(few, options) }
+  if few.size > 1 and own_rows.size == 1 { return learn_rows(few, few, options) }
+  learn_rows(rows, complete, options)
+}
 
-  filled_count = few.size - 1
+fn learn_rows(rows: [List<F32>], complete: [List<F32>], options: Options) -> Model {
+  (own_rows, own_sensors) = extremes_of(complete)
+  filled_count = with_extremes(complete[..1], own_sensors, rows).size - 1
   room = if filled_count == 0 {
     options.row_limit
   } else {
     max(options.row_limit - filled_count, 2 * rows[0].size)
   }
 
-  sample = own_rows.map(row => complete[row]) + picked(complete, 4096)
-  parts = divided(complete, own_sensors)
-  chosen = remember(complete, drafted(complete, sample, parts, room, options.reach), own_rows, room)
+  var samples = Samples {
+    overall: own_rows.map(row => complete[row]) + picked(complete, 4096),
+    parts: divided(complete, own_sensors),
+    row_count: complete.size,
+  }
+
+  units = drafted(complete, samples, room, options.reach)
+  chosen = remember(complete, units, own_rows, room)
+  usual = screened(chosen, edit samples)
   candidates = with_extremes(chosen.states, chosen.sensors, rows)
   (required, extremes) = extremes_of(candidates)
   var remembered = copy candidates
@@ -511,29 +520,126 @@ pub fn learn(rows: [List<F32>], options: Options) -> Model {
     remembered = (first + candidates.filter(row => not first.has(row)))[..options.row_limit]
   }
 
-  var trusted = remembered.filter(row => chosen.states.has(row))
+  var trusted = remembered.filter(row => usual.has(row))
   if trusted.size < 2 { trusted = remembered }
   var sensors = extremes_of(trusted).1
   for at, edit sensor in sensors { sensor = counted_in(sensor, chosen.sensors[at].unit) }
   model = Model { sensors, states: trusted, memory: scaled(sensors, trusted), remembered, extremes }
-  measured(model, complete, sample, parts, options)
+  measured(model, complete, samples.overall, samples.parts, options)
 }
 
 // The sensors, counted in the spreads that they have in a memory of just the samples.
-fn drafted(
-  rows: [List<F32>],
-  sample: [List<F32>],
-  parts: [Way],
-  limit: Size,
-  reach: F64,
-) -> List<Sensor> {
+fn drafted(rows: [List<F32>], take samples: Samples, limit: Size, reach: F64) -> List<Sensor> {
   (required, guessed) = extremes_of(rows)
-  whole = Way { center: rows[0], sample, row_count: rows.size }
   first_rows: List<Size> = List.filled_by(required.size, row => row)
-  few = picked(if parts.is_empty() { sample } else { parts.flat_map(way => way.sample) }, 256)
-  rough = without_jumps(guessed, sample[..required.size] + few)
-  draft = remember(sample + parts.flat_map(way => way.sample), rough, first_rows, limit)
-  draft.calibrated(draft.measurable(parts, whole), rows.size, reach).map(in_spreads)
+  rough = without_jumps(guessed, samples.overall[..required.size] + picked(samples.evened(), 256))
+  var draft =
+    remember(samples.overall + samples.parts.flat_map(way => way.sample), rough, first_rows, limit)
+  usual = screened(draft, edit samples)
+  if usual.size < draft.states.size {
+    sensors = without_jumps(guessed, usual)
+    draft = Model { sensors, states: usual, memory: scaled(sensors, usual) }
+  }
+
+  whole = Way { center: rows[0], sample: samples.overall, row_count: rows.size }
+  draft.calibrated(draft.measurable(samples.parts, whole), rows.size, reach).map(in_spreads)
+}
+
+// Samples of a history of so many rows: from all of it, and from each way of running.
+data Samples { overall: List<List<F32>>, parts: List<Way>, row_count: Int }
+
+fn Samples.evened_ways(self) -> List<Way> {
+  if @parts.is_empty() {
+    return [Way { center: [], sample: @overall, row_count: @overall.size }]
+  }
+
+  least = max(@parts.sum(way => way.row_count) / 50, 1000)
+  @parts.map(way => Way {
+    ..way,
+    sample: picked(way.sample, (256 * way.row_count + least - 1) / least),
+  })
+}
+
+fn Samples.evened(self) -> List<List<F32>> { @evened_ways().flat_map(way => way.sample) }
+
+// The most that each sensor can differ without that being wild, or none if that's its whole range.
+fn tolerances(known: Model, samples: Samples) -> List<F64?> {
+  states = picked(samples.evened(), known.states.size)
+  plain = Model { sensors: known.sensors, states, memory: scaled(known.sensors, states) }
+  ways = samples.evened_ways().filter(way => not way.sample.is_empty()).map(way => {
+    Way { ..way, sample: picked(way.sample, (way.sample.size + 3) / 4) }
+  })
+
+  errors = ways.map(way => way.sample.map(row => {
+    expected = plain.expected(plain.state_of(row), states.find(row))
+    List.filled_by(row.size, at => (F64(row[at]) - F64(expected[at])).abs())
+  }))
+
+  List.filled_by(known.sensors.size, at => {
+    falling = errors.map(way => way.map(row => row[at]).sorted().reversed())
+    middle =
+      reached(ways, falling.map(way => way[way.size / 2]), enough_rows(ways, samples.row_count))
+    all = falling.flatten().sorted().reversed()
+    range = known.sensors[at].high - known.sensors[at].low
+    most = max(8.0 * max(middle, 0.001 * range), 1.5 * all[all.size / 32])
+    if most < range { some(most) } else { none }
+  })
+}
+
+fn wild_count(a: [F32], b: [F32], limits: [F64?]) -> Int {
+  var count = 0
+  for at, limit in limits {
+    count += Int(limit is some(most) and (F64(a[at]) - F64(b[at])).abs() > most)
+  }
+
+  count
+}
+
+// Returns the states that aren't odd, and takes what's linked to the others out of the samples.
+fn screened(known: Model, edit samples: Samples) -> List<List<F32>> {
+  (states, limits) = (known.states, tolerances(known, samples))
+
+  // Each group is named after its last state, and they're listed from the last name to the first.
+  var names = List.filled_by(states.size, at => at)
+  for a in 0..states.size {
+    for b in 0..a {
+      if names[a] != names[b] and wild_count(states[a], states[b], limits) == 0 {
+        joined = names[b]
+        names = names.map(name => if name == joined { a } else { name })
+      }
+    }
+  }
+
+  groups = Set.of(names).keys().sorted().reversed().map(name => {
+    List.filled_by(states.size, at => at).filter(at => names[at] == name).map(at => states[at])
+  })
+
+  homes = samples.evened().map(row => {
+    groups.find_where(group => group.any(state => wild_count(row, state, limits) == 0))
+  })
+
+  counted = List.filled_by(groups.size, at => (homes.count(home => home == at), groups[at]))
+  common = counted.filter(((count, _)) => count > homes.size / 64).flat_map(each => each.1)
+  informative = limits.count(limit => limit is not none)
+  var odd = List<List<F32>>(), total = 0
+  for (count, group) in counted.sorted_by(each => each.0) {
+    is_alike =
+      group.all(state => common.any(other => 2 * wild_count(state, other, limits) < informative))
+    if is_alike and total + count <= homes.size / 64 {
+      odd.extend(group)
+      total += count
+    }
+  }
+
+  usual = states.filter(state => not odd.has(state))
+  if odd.is_empty() or usual.size < 2 { return states }
+  samples.overall.retain(row => odd.all(state => wild_count(row, state, limits) > 0))
+  samples.overall.extend(usual[..2])
+  for edit way in samples.parts {
+    way.sample.retain(row => odd.all(state => wild_count(row, state, limits) > 0))
+  }
+
+  usual
 }
 
 fn measured(

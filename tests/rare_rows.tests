@@ -3,7 +3,7 @@
 import random
 import ../demo/plant { Plant, Sensor }
 import ../turbine { Label, Model, Monitor, Options }
-import ./helpers { learned, survey }
+import ./helpers { faults_of, learned, survey }
 
 const options = Options { row_limit: 128, conditions: [0, 1] }
 
@@ -13,7 +13,7 @@ fn label_after(known: Model, readings: [List<F32>]) -> Label? {
 }
 
 // Up to three ways of running, in which four or more sensors are one to five ranges from the usual.
-// Each may have many copies. A row with one wild sensor is an instrument's fault, so isn't healthy.
+// Each may have many copies.
 fn rare_rows(edit rng: random.Rng) -> List<List<F32>> {
   var rows = List<List<F32>>()
   for healthy in survey(2, 1 + rng.below(3)) {
@@ -71,11 +71,52 @@ test "conditions that are unlike any row's are unfamiliar, whatever rare rows th
 
   history = survey(1, 600) + rare
   known = turbine.learn(history, options)
-  expect rare.all(row => known.is_familiar(row))
+
+  // One that's like the usual rows on most sensors may be taken for odd, but is never accused.
+  for row in rare {
+    expect known.is_familiar(row)
+      or (row[0] > 40.0 and faults_of(known, List.filled(12, row)) == [])
+  }
+
   for _ in 0..40 {
     reading = machine.read_at(50.0 + 150.0 * rng.float(), 70.0 * rng.float() - 25.0)
     is_unseen =
       history.all(row => (row[0] - reading[0]).abs() > 12.0 or (row[1] - reading[1]).abs() > 8.0)
     if is_unseen { expect not known.is_familiar(reading) }
   }
+}
+
+// The breaker has opened, and the fuel may have been cut, but nothing has cooled yet.
+fn tripped(take row: List<F32>, fallen: [Sensor]) -> List<F32> {
+  for sensor in fallen { row[Int(sensor)] = 0.0 }
+  row
+}
+
+test "a trip is remembered, but a sensor that reads as it did then has failed" {
+  set_time_limit(120s)
+  fallen: List<Sensor> = each([:load], [:load, :fuel_flow])
+  trips = survey(2, each(1, 4)).map(row => tripped(row, fallen))
+  known = turbine.learn(survey(1, 600) + trips, Options { row_limit: 128 })
+  expect known.sensors[0].low == 0.0 and known.states.has(trips[0])
+  expect trips.all(row => not known.is_familiar(row))
+  for sensor in fallen {
+    failed = List.filled(20, tripped(survey(2, 1)[0], [sensor]))
+    expect faults_of(known, failed).map(fault => fault.label) == [:suspect_sensor(Int(sensor))]
+  }
+}
+
+test "a few stops aren't taken for trips, and nor is a flag that's on in one row in fifty" {
+  set_time_limit(120s)
+  stops = List.filled_by(5, at => plant.at_rest(F32(at)) + [0.0])
+  var rows = survey(1, 600)
+  for at, edit row in rows { row.push(F32(Int(at % 50 == 0))) }
+  known = turbine.learn(rows + stops, options)
+  expect stops.all(row => label_after(known, List.filled(20, row)) == :healthy)
+  expect known.is_familiar(rows[50]) and known.is_familiar(rows[100])
+}
+
+test "a history is learned though all but one of its states look odd" {
+  rows: List<List<F32>> = List.filled(500, [1.0, 2.0, 3.0, 4.0, 5.0])
+  known = turbine.learn(rows + [[0.0, 2.0, 3.0, 4.0, 5.0], [1.0, 0.0, 3.0, 4.0, 5.0]])
+  expect known.states.size == 3 and known.is_familiar(rows[0])
 }
