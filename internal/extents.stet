@@ -11,7 +11,7 @@ pub type Extents { conditions: List<Size> = [], groups: List<Extent> = [] }
 pub fn Extents.empty() -> Extents { Extents {} }
 
 // Divides the states wherever some condition has a gap of more than `widest_gap` of its units. Then
-// each of the other rows stretches the group that it's nearest to.
+// each of the `others`, which are just the conditions of some rows, stretches its nearest group.
 pub fn Extents.new(
   sensors: [Sensor],
   conditions: [Size],
@@ -33,8 +33,7 @@ pub fn Extents.new(
     }
   }
 
-  for row in others {
-    point = conditions.map(at => row[at])
+  for point in others {
     nearest = groups.find_min_by(extent => gap(extent, point, units)) else panic("there's a state")
     stretch(edit groups[nearest], point)
   }

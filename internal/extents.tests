@@ -27,7 +27,7 @@ test "each group has its own ranges, and is divided again on any condition" {
 }
 
 test "another row stretches just the group that it's nearest to" {
-  known = extents_of(stopped_and_running, [[78.0, 0.0, 15.0]])
+  known = extents_of(stopped_and_running, [[78.0, 15.0]])
   expect known.hold([78.0, 0.0, 20.0], []) and not known.hold([77.9, 0.0, 15.0], [])
 }
 

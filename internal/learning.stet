@@ -269,10 +269,9 @@ fn finish(take learned: Model, rows: [List<F32>], samples: Samples, reach: Share
   matched = once_each(learned.with_own_states(rows, samples.overall))
   learned.widen_condition_reach(rows, matched, learned.typical_gap(rows, matched))
   sparsest = widest(measured, enough, way => learned.typical_gap(rows, way.sample))
-  learned.widen_condition_reach(rows, measured.flat_map(way => way.sample), sparsest)
-  learned.find_extents(
-    (matched + measured.flat_map(way => way.sample)).map(((row, _)) => rows[row])
-  )
+  by_way = measured.flat_map(way => way.sample)
+  learned.widen_condition_reach(rows, by_way, sparsest)
+  learned.find_extents(rows, matched + by_way)
   learned.dependents = find_dependents(learned, rows, measured)
   learned.survey = Survey.of(rows, measured, enough)
   learned

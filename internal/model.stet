@@ -24,6 +24,8 @@ pub type Model {
   // Those of them that readings are compared with. A row that was filled in is partly a guess, so
   // it's only there for its extreme.
   internal readonly trusted: List<List<F32>>,
+  // Their positions, in the order of their values.
+  order: List<Int>,
   // The sensors that say how the machine is being run.
   pub readonly conditions: List<Size>,
   // How many of each sensor's values were missing from the history.
@@ -121,12 +123,14 @@ pub fn new(
   known_conditions = Conditions.new(states.size, conditions, (row, at) => points[row][at])
   gauges = Gauges.new(sensors)
   reaches = Reaches.new(sensors.map(each => each.scaled_reach()))
+  order = states.sorted_indexes((a, b) => a < b)
   ways = Ways.new(sensors, [])
   dependents = List.filled(sensors.size, List<Dependent>())
   Model {
     sensors,
     states,
     trusted: states,
+    order,
     conditions,
     known_conditions,
     gauges,
@@ -416,18 +420,19 @@ internal fn Model.widen_condition_reach(
   }
 }
 
-// Takes rows from the history. States are in separate groups if some conditions between them are
-// out of reach of both, so the reach has to be settled first.
-internal fn Model.find_extents(edit self, sample: [List<F32>]) {
+// States are in separate groups if some conditions between them are out of reach of both, so the
+// reach has to be settled first.
+internal fn Model.find_extents(edit self, rows: [List<F32>], sample: [Sampled]) {
+  if @conditions.is_empty() { return }
   widest_gap = 2.0 * F64(@known_conditions.reach)
-  @extents = Extents.new(@sensors, @conditions, widest_gap, @trusted, sample)
+  others = parallel.map(sample, ((row, _)) => @conditions.map(at => rows[row][at]))
+  @extents = Extents.new(@sensors, @conditions, widest_gap, @trusted, others)
 }
 
 // Pairs each row of a sample with the first remembered state that's equal to it, if there is one.
 internal fn Model.with_own_states(self, rows: [List<F32>], sample: [Size]) -> List<Sampled> {
-  order = @trusted.sorted_indexes((a, b) => a < b)
   parallel.map(sample, row => {
-    next = order.get(order.partition_point(at => @trusted[at] < rows[row]))
+    next = @order.get(@order.partition_point(at => @trusted[at] < rows[row]))
     (
       row,
       if next is some(state) and @trusted[state] == rows[row] { some(Size(state)) } else { none },

@@ -17,8 +17,12 @@ const rows_per_odd_row = 64
 // An error is common if one row in this many has one as large.
 const rows_per_common_error = 32
 
-// Rough spreads will do, so they're measured on one evened row in this many.
-const rows_per_trial = 4
+// Rough spreads will do, so they're measured on about this many rows, or on a quarter of the evened
+// sample if that's fewer.
+const trial_count = 256
+
+// They're predicted from as many rows as the memory has, up to this many.
+const most_plain_rows = 1024
 
 // How far apart a sensor can be in two rows that are linked.
 data Link { sensor: Size, most: F64 }
@@ -34,7 +38,7 @@ pub fn screen(
 ) -> Set<Size> {
   proved require every row in rows { model.is_in_ranges(row, sensors) }
 
-  links = links_of(rows, samples, sensors, chosen.size)
+  links = links_of(rows, samples, sensors, min(chosen.size, most_plain_rows))
   groups = grouped(rows, chosen, links)
   if groups.size == 1 { return Set() }
 
@@ -79,15 +83,17 @@ fn odd_states(
 }
 
 // What's wild goes by spreads that odd rows have little say in. A memory has as much of a rare
-// state as of a common one, so these come from a plain sample of as many rows. A sensor that
+// state as of a common one, so these come from a plain sample of `size` rows. A sensor that
 // nothing predicts, such as a tank level, can't differ wildly, and isn't listed.
 fn links_of(rows: [List<F32>], samples: Samples, sensors: [Sensor], size: Size) -> List<Link> {
   proved require every row in rows { model.is_in_ranges(row, sensors) }
 
-  plain = model.new(sensors, sampling.some_of(samples.evened(), size).map(row => rows[row]))
+  evened = samples.evened()
+  plain = model.new(sensors, sampling.some_of(evened, size).map(row => rows[row]))
+  step = max(evened.size / trial_count, 4)
   var ways = samples.evened_ways().filter(way => not way.rows.is_empty())
   for edit way in ways {
-    way.rows = sampling.some_of(way.rows, way.rows.size.ceil_div(rows_per_trial))
+    way.rows = sampling.some_of(way.rows, way.rows.size.ceil_div(step))
   }
 
   expected = parallel.map(ways, way => {
@@ -95,7 +101,7 @@ fn links_of(rows: [List<F32>], samples: Samples, sensors: [Sensor], size: Size) 
   })
 
   enough = sampling.enough_rows(ways.sum(way => way.row_count), rows.size)
-  links = List.filled_by(sensors.size, at => {
+  links = parallel.filled_by(sensors.size, at => {
     errors = List.filled_by(ways.size, way => List.filled_by(ways[way].rows.size, number => {
       (F64(rows[ways[way].rows[number]][at]) - F64(expected[way][number][at])).abs()
     }))
@@ -106,7 +112,7 @@ fn links_of(rows: [List<F32>], samples: Samples, sensors: [Sensor], size: Size) 
 
     // Nor is what happens often wild, as when a flag is on.
     often = reached(errors.flatten(), rows_per_common_error)
-    Link { sensor: at, most: max(typical.wild_factor * spread, 1.5 * often) }
+    Link { sensor: Size(at), most: max(typical.wild_factor * spread, 1.5 * often) }
   })
 
   links.filter(link => link.most < sensors[link.sensor].range())
@@ -117,18 +123,18 @@ fn reached(errors: [F64], one_in: Size) -> F64 {
   errors.sorted()[errors.size - 1 - errors.size / one_in]
 }
 
+// Going on from the newest member crosses a group in a few steps, and soon leaves little to search.
 fn grouped(rows: [List<F32>], chosen: [Size], links: [Link]) -> List<List<Size>> {
   var groups = List<List<Size>>(), left = copy chosen
   while left.pop() is some(first) {
-    var group: List<Size> = [first], done = 0
-    while group.get(done) is some(state) {
+    var group = List<Size>(), pending: List<Size> = [first]
+    while pending.pop() is some(state) {
+      group.push(state)
       left.retain(other => {
         joins = are_linked(rows[state], rows[other], links)
-        if joins { group.push(other) }
+        if joins { pending.push(other) }
         not joins
       })
-
-      done += 1
     }
 
     groups.push(group)

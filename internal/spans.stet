@@ -1,6 +1,7 @@
 // How far each sensor moves while the machine is run in one way. A stop stretches a thermocouple's
 // range several times over, and leaves a tank level's as it was. Going by the ranges, the levels
 // would then say what's similar, and a running turbine would be blended with a stopped one.
+import parallel
 import ./sensor { Sensor }
 
 // A stretch of a range is all but empty if it has no more than one row in this many.
@@ -20,7 +21,7 @@ pub fn counted(sensors: [Sensor], rows: [List<F32>]) -> List<Sensor> {
 // Returns each sensor's range, less a jump that it makes along with another sensor, if that's most
 // of either's range. A flag or a spike jumps alone, and says nothing of how the machine is run.
 fn of(rows: [List<F32>]) -> List<F64> {
-  jumps = List.filled_by(rows[0].size, at => jump_in(rows.map(row => F64(row[at]))))
+  jumps = parallel.filled_by(rows[0].size, at => jump_in(rows.map(row => F64(row[at]))))
   List.filled_by(jumps.size, at => {
     own = jumps[at]
     for other, jump in jumps {

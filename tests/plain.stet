@@ -357,7 +357,8 @@ fn Model.condition_gap(self, reading: [F32], ignored_row: Size?) -> F32 {
     var gap = F32(0)
     for at in @conditions {
       if @out.has(at) { continue }
-      gap = max(gap, (state[at] - @sensors[at].scale(reading[at])).abs())
+      value = @sensors[at].comparable(reading[at]) else continue
+      gap = max(gap, (state[at] - value).abs())
     }
 
     if row != ignored_row { least = min(least, gap) }
@@ -564,10 +565,11 @@ fn Samples.evened(self) -> List<List<F32>> { @evened_ways().flat_map(way => way.
 
 // The most that each sensor can differ without that being wild, or none if that's its whole range.
 fn tolerances(known: Model, samples: Samples) -> List<F64?> {
-  states = picked(samples.evened(), known.states.size)
+  states = picked(samples.evened(), min(known.states.size, 1024))
   plain = Model { sensors: known.sensors, states, memory: scaled(known.sensors, states) }
+  step = max(samples.evened().size / 256, 4)
   ways = samples.evened_ways().filter(way => not way.sample.is_empty()).map(way => {
-    Way { ..way, sample: picked(way.sample, (way.sample.size + 3) / 4) }
+    Way { ..way, sample: picked(way.sample, (way.sample.size + step - 1) / step) }
   })
 
   errors = ways.map(way => way.sample.map(row => {

@@ -64,7 +64,7 @@ fn check_trip_in_a_year(seed: Int) {
   rows = machine.run(year)
   check_near("load's spread", learned(rows + [tripped(rows[1000])]).sensors[0].spread, 0.5, 0.5)
 
-  // README.md allows one row in 500.
+  // This is twice as many as README.md allows.
   many = rows + rows.chunks(500).map(part => tripped(part[0]))
   check_near("load's spread after many trips", learned(many).sensors[0].spread, 0.5, 0.5)
 }
