@@ -188,12 +188,9 @@ fn choose(rows: [List<F32>], extremes: [Extremes], options: Options) -> Choice {
 
   chosen = selection.choose(rows, Gauges.new(sensors), required, options.row_limit)
   odd = oddities.screen(rows, chosen, sensors, edit samples)
-  Choice {
-    samples,
-    sensors,
-    states: chosen.map(row => rows[row]),
-    are_odd: chosen.map(row => odd.has(row)),
-  }
+  states = chosen.map(row => rows[row])
+  proof states_stand_in(states, rows, extremes)
+  Choice { samples, sensors, states, are_odd: chosen.map(row => odd.has(row)) }
 }
 
 // Makes a model of the candidates, which are the chosen states and then any that were filled in.
@@ -210,16 +207,40 @@ fn assemble(candidates: [List<F32>], choice: Choice, options: Options) -> Model 
   kept = fitted(candidates.size, required_rows(extremes, options.row_limit), options.row_limit)
   states = kept.map(at => candidates[at])
 
+  whole = guess(candidates, extremes)
+  prove model.are_among(states, candidates)
+  prove every at, each in whole {
+    (any state in states { state[at] == each.low })
+      and any state in states { state[at] == each.high }
+  }
+
   // It takes two states to measure anything.
-  var trusted = kept.filter(at => choice.are_odd.get(at) == false).map(at => candidates[at])
-  if trusted.size < 2 { trusted = states }
+  usual = kept.filter(at => choice.are_odd.get(at) == false).map(at => candidates[at])
+  trusting(if usual.size < 2 { states } else { usual }, states, whole, choice.sensors, options)
+}
 
-  (whole, usual) =
-    (guess(candidates, extremes), guess(trusted, history.summarize(trusted).extremes))
-  sensors = List.filled_by(whole.size, at => {
-    whole[at].judged_as(usual[at].counted_in(choice.sensors[at].unit))
-  })
+// Makes a model that remembers the states, and has the extremes of the `whole` sensors. It judges
+// by just the trusted ones, in their own ranges and the units of the `drafted` sensors.
+fn trusting(
+  trusted: [List<F32>],
+  states: [List<F32>],
+  whole: [Sensor],
+  drafted: [Sensor],
+  options: Options,
+) -> Model {
+  proved require trusted.size > 0, whole.size >= 2, model.are_among(trusted, states)
+  proved require every state in states { model.is_in_extremes(state, whole) }
 
+  claim succeeds and identical(result.states, states) and identical(result.trusted, trusted)
+  claim succeeds and result.conditions == options.conditions and result.sensors.size == whole.size
+  claim succeeds and every at, each in result.sensors {
+    identical(each.low, whole[at].low) and identical(each.high, whole[at].high)
+  }
+
+  prove history.is_well_formed(trusted) and history.incomplete_count(trusted) == 0
+  usual = guess(trusted, history.summarize(trusted).extremes)
+  sensors =
+    List.filled_by(whole.size, at => whole[at].judged_as(usual[at].counted_in(drafted[at].unit)))
   var known = model.new(sensors, trusted, options.conditions)
   known.remember(states)
   known
@@ -233,7 +254,12 @@ fn fitted(count: Size, required: [Size], limit: Size) -> List<Size> {
   claim result.size <= limit and every at in required { result.has(at) }
   claim every at in result { at < count }
 
-  if count <= limit { return List.filled_by(count, at => at) }
+  if count <= limit {
+    all: List<Size> = List.filled_by(count, at => at)
+    prove every at in required { all[at] == at }
+    return all
+  }
+
   var kept = copy required
   for at in 0..count {
     if kept.size < limit { kept.push_unique(at) }

@@ -43,6 +43,7 @@ pub type Model {
   internal survey: Survey = Survey {},
 }
   claim are_among(@trusted, @states)
+  claim every state in @states { is_in_extremes(state, @sensors) }
 
   // The states are within the sensors' ranges, and what's kept in other forms is never out of date.
   claim every state in @trusted { is_in_ranges(state, @sensors) }
@@ -59,6 +60,10 @@ internal spec fn is_in_ranges(row: [F32], sensors: [Sensor]) -> Bool {
   row.size == sensors.size and every at, each in sensors { each.floor <= row[at] <= each.ceiling }
 }
 
+internal spec fn is_in_extremes(row: [F32], sensors: [Sensor]) -> Bool {
+  row.size == sensors.size and every at, each in sensors { each.low <= row[at] <= each.high }
+}
+
 internal spec fn are_among(states: [List<F32>], rows: [List<F32>]) -> Bool {
   every state in states {
     any row in rows { identical(state, row) }
@@ -67,13 +72,31 @@ internal spec fn are_among(states: [List<F32>], rows: [List<F32>]) -> Bool {
 
 // Says that a trusted state is within reach of the reading on every sensor, if each reach is
 // widened by this share of its sensor's healthy range.
+pub spec fn Model.trusts_state_near(self, reading: [F32], margin: F64) -> Bool {
+  @trusts_state_near_without(reading, margin, [])
+}
+
+// Says the same of just the sensors that aren't `out`.
+pub spec fn Model.trusts_state_near_without(
+  self,
+  reading: [F32],
+  margin: F64,
+  out: [Size],
+) -> Bool {
+  reading.size == @sensors.size and any state in @trusted {
+    every at, each in @sensors {
+      out.has(at) or each.are_within_reach(state[at], reading[at], margin)
+    }
+  }
+}
+
+// These two say the same of any remembered state, trusted or not.
 pub spec fn Model.has_state_near(self, reading: [F32], margin: F64) -> Bool {
   @has_state_near_without(reading, margin, [])
 }
 
-// Says the same of just the sensors that aren't `out`.
 pub spec fn Model.has_state_near_without(self, reading: [F32], margin: F64, out: [Size]) -> Bool {
-  reading.size == @sensors.size and any state in @trusted {
+  reading.size == @sensors.size and any state in @states {
     every at, each in @sensors {
       out.has(at) or each.are_within_reach(state[at], reading[at], margin)
     }
@@ -181,13 +204,14 @@ pub spec fn Model.skips_no_weight(self, reading: [F32], workspace: Workspace, se
   @memory.skips_no_weight(@probe_of(reading), workspace, sensor)
 }
 
-// Says whether the conditions are like some in the history, and a remembered state is within reach
+// Says whether the conditions are like some in the history, and a trusted state is within reach
 // of the reading on every sensor. If not, the expected values are only those of the least distant
 // states.
 pub fn Model.is_familiar(self, reading: [F32]) -> Bool fails WrongReadingSize {
   claim fails == (reading.size != @sensors.size)
   claim if succeeds and result { @has_state_near(reading, 1e-5) }
-  claim if @conditions.is_empty() and @has_state_near(reading, -1e-5) { succeeds and result }
+  claim if succeeds and result { @trusts_state_near(reading, 1e-5) }
+  claim if @conditions.is_empty() and @trusts_state_near(reading, -1e-5) { succeeds and result }
 
   @resemblance(reading, @probe(reading)) == :whole
 }
@@ -204,12 +228,12 @@ internal fn Model.resemblance(self, reading: [F32], probe: Probe, out: [Size] = 
   proved require @is_probe_of(probe, reading)
 
   claim if is_blank(reading, out) and result == :whole {
-    @has_state_near_without(reading, 1e-5, out)
+    @trusts_state_near_without(reading, 1e-5, out)
   }
 
   claim if is_blank(reading, out)
       and @conditions.is_empty()
-      and @has_state_near_without(reading, -1e-5, out) {
+      and @trusts_state_near_without(reading, -1e-5, out) {
     result == :whole
   }
 
@@ -385,6 +409,7 @@ internal fn Model.recalibrate(edit self, take sensors: List<Sensor>) {
 
 internal fn Model.remember(edit self, take states: List<List<F32>>) {
   proved require are_among(@trusted, states)
+  proved require every state in states { is_in_extremes(state, @sensors) }
 
   @states = states
 }

@@ -91,10 +91,15 @@ pub fn Monitor.observe(edit self, reading: [F32]) -> Verdict fails WrongReadingS
     result.label == :unfamiliar
   }
 
+  // So is one that's near only to a trip, or to a row that had blanks.
+  claim if succeeds and not @model.trusts_state_near_without(reading, 1e-5, @out_of_service) {
+    result.label == :unfamiliar
+  }
+
   // Sensors that are out of service don't make one unfamiliar, and aren't added to an episode.
   claim if succeeds
       and @model.conditions.is_empty()
-      and @model.has_state_near_without(reading, -1e-5, @out_of_service) {
+      and @model.trusts_state_near_without(reading, -1e-5, @out_of_service) {
     result.label != :unfamiliar
   }
 

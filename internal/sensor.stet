@@ -28,7 +28,9 @@ pub type Sensor {
   internal unit: F64,
 }
   // This is what keeps the rounding of a scaled value small beside the sensor's range.
-  where floor.is_finite()
+  where low.is_finite()
+    and high.is_finite()
+    and floor.is_finite()
     and ceiling.is_finite()
     and low <= floor
     and ceiling <= high
@@ -56,6 +58,8 @@ internal fn Sensor.spread_for(self, measured: F64) -> F64 { max(measured, least_
 
 // Takes in a spread that was measured. `reach` is a share of the healthy range.
 internal fn Sensor.calibrated(self, spread: F64, reach: F64) -> Sensor {
+  require 0.0 < reach <= 1.0
+
   claim result.has_reach_of(reach)
 
   Sensor {

@@ -8,6 +8,23 @@ proof fn some_are_complete(complete: [List<F32>], rows: [List<F32>]) {
   claim history.is_half_complete(complete) and blanks.are_complete_in(complete, rows)
 }
 
+proof fn states_stand_in(states: [List<F32>], rows: [List<F32>], extremes: [Extremes]) {
+  require history.are_extremes(extremes, rows), are_complete(rows), model.are_among(states, rows)
+  require every found in extremes {
+    (any state in states { identical(state, rows[found.lowest_row]) })
+      and any state in states { identical(state, rows[found.highest_row]) }
+  }
+
+  claim blanks.stand_for(states, rows)
+
+  prove every at, found in extremes {
+    blanks.has_at_most(states, at, rows[found.lowest_row][at])
+      and blanks.has_at_least(states, at, rows[found.highest_row][at])
+  }
+
+  prove blanks.are_within(rows, states)
+}
+
 // What's true of learning from a few rows is true of the history that they stand for.
 proof fn carries_over(few: [List<F32>], rows: [List<F32>], options: Options) {
   require blanks.stand_for(few, rows)

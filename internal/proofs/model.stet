@@ -9,8 +9,8 @@ proof fn nearness_carries_over(known: Model, reading: [F32], values: [F32], out:
     and any point in known.memory.points { memory.is_near(point, values, known.reaches.values) }
 
   claim every reach in known.reaches.values { reach >= 0.0 }
-  claim if seems_near { known.has_state_near_without(reading, 1e-5, out) }
-  claim if known.has_state_near_without(reading, -1e-5, out) { seems_near }
+  claim if seems_near { known.trusts_state_near_without(reading, 1e-5, out) }
+  claim if known.trusts_state_near_without(reading, -1e-5, out) { seems_near }
 
   prove every row in 0..known.trusted.size { carries_over(known, reading, values, out, row) } by {
     row_carries_over(known, reading, values, out, row)
