@@ -35,10 +35,10 @@ None.
 - Such a row's blanks are filled in from the most similar state that the complete rows alone give.
   It counts toward the row limit, and sets `low` or `high`, but it isn't *trusted*. If the complete
   rows are all the same, or the limit leaves room for under two of them, every state is trusted.
-- Nor is an *odd* state trusted. Two rows are linked if no sensor differs by over 8 rough spreads, and
-  links join the states into groups. A group is odd if each of its states is within that of a common
-  group's state on most of the sensors that can differ so much. The rarest go first, up to one
-  sampled row in 64 between them. Rows that are linked to them aren't measured.
+- Nor is an *odd* state trusted. Two rows are linked if no sensor differs by over 8 rough spreads,
+  and links join the states into groups. A group is odd if each of its states is within that of a
+  common group's state on most of the sensors that can differ so much. The rarest go first, up to
+  one sampled row in 64 between them. Rows that are linked to them aren't measured.
 - So a reading like a trip is unfamiliar. If it lasts, and just one sensor that isn't a condition
   makes it odd, that sensor is a suspect.
 - Only trusted states are blended or make a reading familiar. Wherever a rule below speaks of a state
@@ -73,8 +73,9 @@ None.
 - A history of over 1,000 rows is divided into ways of running. A sensor's `spread` is pooled from
   the ways within 3 times of the noisiest that isn't rare. Noisy ways are rare if together they have
   under one row in 75 or under 667 rows, unless that's an eighth of the history.
-- What's similar is first guessed from each sensor's range, less a jump: a stretch that's most of the
-  range, has no more than a sixteenth of the sampled rows, and divides them as another sensor's does.
+- What's similar is first guessed from each sensor's range, less a jump: a stretch that has no more
+  than a sixteenth of the sampled rows, divides them as another sensor's does, and is most of
+  either's range.
 - The ways of running share one memory, whose blends are no finer than the noisiest way allows.
 - A reading is judged by the spreads of the nearest way, or by the sensors' own if two or more of its
   values are unusual for that way. So a change in the machine can widen the spreads it's judged by.
