@@ -1,5 +1,5 @@
 // A few rows that are far apart, each at the center of a way of running. Distances from them count
-// each sensor in shares of its healthy range, which don't depend on what the machine did most.
+// each sensor in shares of its trusted range, which don't depend on what the machine did most.
 import ./sensor { Sensor }
 
 pub const most = 32
@@ -24,7 +24,7 @@ pub fn Centers.new(sensors: [Sensor], rows: [List<F32>]) -> Centers {
 }
 
 // Returns the first of the nearest centers, and the square of its distance. That leaves out any
-// value that's missing or outside its healthy range.
+// value that's missing or outside that range.
 pub simd fn Centers.nearest(self, reading: [F32]) -> (Size, F32) {
   require @count > 0
 

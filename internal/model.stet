@@ -21,8 +21,8 @@ pub type Model {
   pub readonly sensors: List<Sensor>,
   // The remembered rows, as the history had them, but with any blanks filled in.
   pub readonly states: List<List<F32>>,
-  // Those of them that readings are compared with. A row that was filled in is partly a guess, so
-  // it's only there for its extreme.
+  // Those of them that readings are compared with. That leaves out any that's odd, as a trip is,
+  // or that was filled in, and so is partly a guess.
   internal readonly trusted: List<List<F32>>,
   // Their positions, in the order of their values.
   order: List<Int>,
@@ -32,7 +32,7 @@ pub type Model {
   pub readonly missing_counts: List<Size> = [],
   known_conditions: Conditions,
   // Familiar conditions are also within one of these.
-  internal extents: Extents = Extents.empty(),
+  extents: Extents = Extents.empty(),
   internal readonly gauges: Gauges,
   internal readonly memory: Memory,
   // Each sensor's reach, in the memory's units.
@@ -71,7 +71,7 @@ internal spec fn are_among(states: [List<F32>], rows: [List<F32>]) -> Bool {
 }
 
 // Says that a trusted state is within reach of the reading on every sensor, if each reach is
-// widened by this share of its sensor's healthy range.
+// widened by this share of its sensor's trusted range.
 pub spec fn Model.trusts_state_near(self, reading: [F32], margin: F64) -> Bool {
   @trusts_state_near_without(reading, margin, [])
 }

@@ -56,7 +56,7 @@ internal fn Sensor.is_in_range(self, value: F32) -> Bool { @floor <= value <= @c
 
 internal fn Sensor.spread_for(self, measured: F64) -> F64 { max(measured, least_spread * @range()) }
 
-// Takes in a spread that was measured. `reach` is a share of the healthy range.
+// Takes in a spread that was measured. `reach` is a share of the trusted range.
 internal fn Sensor.calibrated(self, spread: F64, reach: F64) -> Sensor {
   require 0.0 < reach <= 1.0
 
@@ -115,7 +115,7 @@ internal spec fn have_same_units(sensors: [Sensor], others: [Sensor]) -> Bool {
     and every at, each in sensors { identical(each.unit, others[at].unit) }
 }
 
-// Says that a value is no more than its reach outside the healthy range, and so isn't NaN.
+// Says that a value is no more than its reach outside the trusted range, and so isn't NaN.
 internal spec fn Sensor.can_compare(self, value: F32) -> Bool {
   F64(@floor) - @reach <= F64(value) <= F64(@ceiling) + @reach
 }
@@ -131,7 +131,7 @@ internal spec fn Sensor.seems_near(self, remembered: F32, value: F32) -> Bool {
     and not (@scale(remembered).mul_add(1.0, -@scale(value)).abs() > @scaled_reach())
 }
 
-// Says that two values differ by no more than the reach, plus this share of the healthy range.
+// Says that two values differ by no more than the reach, plus this share of the trusted range.
 pub spec fn Sensor.are_within_reach(self, a: F32, b: F32, margin: F64) -> Bool {
   (F64(a) - F64(b)).abs() <= @reach + margin * (F64(@ceiling) - F64(@floor))
 }

@@ -42,7 +42,7 @@ test "a stopped machine in the history doesn't hide faults in a running one" {
   expect label_after(known, fouled) == :wider_change
 }
 
-// They can still double, since rare rows widen the ranges that the first guess at them comes from.
+// They can still double, since rare rows can widen the ranges that the first guess comes from.
 test "a few rare rows don't set the spreads" (seed: u32) {
   set_time_limit(120s)
   var rng = random.new(seed)

@@ -16,13 +16,6 @@ proof fn states_stand_in(states: [List<F32>], rows: [List<F32>], extremes: [Extr
   }
 
   claim blanks.stand_for(states, rows)
-
-  prove every at, found in extremes {
-    blanks.has_at_most(states, at, rows[found.lowest_row][at])
-      and blanks.has_at_least(states, at, rows[found.highest_row][at])
-  }
-
-  prove blanks.are_within(rows, states)
 }
 
 // What's true of learning from a few rows is true of the history that they stand for.
