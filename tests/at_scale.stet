@@ -113,7 +113,7 @@ fn main() {
   // Stops and trips, some of them alike, in histories that are divided and one that isn't.
   tripping_sizes: List<Size> = [900, 5000, 70_000]
   for size in tripping_sizes {
-    var rows = copy history[..size]
+    var rows = history[..size].map(row => copy row[..17])
     for at in 0..size by 7 {
       for edit value in rows[at][2..] { value *= 0.01 }
     }
@@ -122,6 +122,7 @@ fn main() {
       (rows[at][0], rows[at + 1][0], rows[at + 1][4]) = (0.0, 0.0, 0.0)
     }
 
-    report("{size} rows with trips", rows, Options { row_limit: 200, conditions: [0, 1] }, readings)
+    later = readings.map(row => copy row[..17])
+    report("{size} rows with trips", rows, Options { row_limit: 200, conditions: [0, 1] }, later)
   }
 }
