@@ -8,24 +8,19 @@ None.
 2. The memory never has more rows than its limit.
 3. The memory includes every sensor's lowest and highest healthy reading, even if its row has blanks.
 4. A reading that's far from all remembered states is labeled unfamiliar, and never healthy.
-5. A difference that persists is reported, and a single odd reading accuses nothing, unless the
-   caller has set `persistence` to 1.
-6. One drifting instrument is named, and isn't taken for a change in the machine.
-7. Every reading that isn't healthy is part of an episode with its label.
-8. The answers are the same to the last bit, whichever rows are skipped and however many cores run.
-9. A sensor that's far off in `persistence` readings, with never `persistence` other readings in a
-   row between them, is reported.
-10. A healthy turbine isn't accused because its history was mostly spent in another way of running,
-    if this one has at least one row in 50 and 1,000 rows. But a rare, noisy way that touches a
-    common, quiet one may be judged too strictly.
-11. The value of a sensor that's out of service changes no label, expected value or episode, not even
-    in the last bit, then or after it's put back.
-12. A healthy turbine isn't accused because sensors are out of service.
-13. While sensors are out of service, rules 1, 4, 5, 6 and 9 hold for those that are in it.
-14. No remembered state, range, spread or expected value is ever NaN.
-15. Accepting blanks changes no bit of the answers for a history that has none.
-16. Stops, trips and rows with blanks in a history don't hide a failed sensor that the rest of it
-    would name, and don't get a healthy running turbine accused. README.md gives the limits.
+5. A difference that persists is reported. So is a sensor that's far off in `persistence` readings,
+   with never `persistence` other readings in a row between them. A single odd reading accuses
+   nothing, unless the caller has set `persistence` to 1.
+6. One drifting or failed instrument is named, and isn't taken for a change in the machine. Stops,
+   trips and rows with blanks don't hide one that the rest of the history would name.
+7. A healthy turbine isn't accused because its history was mostly spent in another way of running,
+   because that has stops, trips or blanks, or because sensors are out of service. README.md gives
+   the limits of this rule and the one before.
+8. Every reading that isn't healthy is part of an episode with its label.
+9. The value of a sensor that's out of service changes no label, expected value or episode, not even
+   in the last bit, then or after it's put back. Rules 1, 4, 5 and 6 hold for the sensors in service.
+10. No remembered state, range, spread or expected value is ever NaN.
+11. The answers are the same to the last bit, whichever rows are skipped and however many cores run.
 
 ## Other rules
 - Every row of a history is taken as healthy, so the caller removes glitches. One may be found odd.
@@ -116,10 +111,10 @@ None.
   predicted about as well is watched about as closely. No spread gets narrower, and the spreads
   depend only on which sensors are out.
 - A way of running also gets the spreads of any other from which one row in 32 now falls into it. So
-  rule 12 comes before close watching, where a quiet way can't be told from a noisy one.
+  rule 7 comes before close watching, where a quiet way can't be told from a noisy one.
 - If a sensor's spread has more than doubled, overall and in a way, that way's is widened until none
   of its remembered states is over 2.5 spreads off. `spreads()` doesn't show that. A level that only
-  a few dozen rows of the history had can still be accused if it lasts, despite rule 12.
+  a few dozen rows of the history had can still be accused if it lasts, despite rule 7.
 - With fewer sensors a drift pulls the others further, so with two of eight out, the least share of
   a sensor's spread that a way may have is up to 0.84, and not 0.6.
 - A drift that the sensors in service can't pin on one of them is a wider change, as with twins.
