@@ -1,5 +1,5 @@
 import ./demo/plant { Plant }
-import ./tests/helpers { learned, survey }
+import ./tests/helpers { plant_model, survey }
 
 // Any finite numbers at all, three to a row.
 fn finite_rows(values: [(F32, F32, F32)]) -> List<List<F32>> {
@@ -50,7 +50,7 @@ test "a sensor's own reading never influences its expected value" (
   for other in [value, reading[at] + F32(nudge) / 8.0, -9999.0, F32.nan(), F32.infinity()] {
     var changed = copy reading
     changed[at] = other
-    expect learned.expected(changed)[at].bits() == learned.expected(reading)[at].bits()
+    expect plant_model.expected(changed)[at].bits() == plant_model.expected(reading)[at].bits()
   }
 }
 
@@ -58,25 +58,25 @@ test "expected values follow load and weather" {
   load = each(90.0, 125.0, 160.0)
   air = each(0.0, 10.0, 20.0)
   var machine = Plant.new(2)
-  expected = learned.expected(machine.read_at(load, air))
+  expected = plant_model.expected(machine.read_at(load, air))
   for kind in plant.Sensor.all {
     truth = plant.true_value(kind, load, air)
-    expect F64(expected[Int(kind)]).is_near(truth, 2.0 * learned.sensors[Int(kind)].spread)
-    expect learned.sensors[Int(kind)].spread < 5.0 * kind.noise
+    expect F64(expected[Int(kind)]).is_near(truth, 2.0 * plant_model.sensors[Int(kind)].spread)
+    expect plant_model.sensors[Int(kind)].spread < 5.0 * kind.noise
   }
 }
 
 test "a dead sensor doesn't spoil what's expected of the others" {
   var machine = Plant.new(2), reading = machine.read_at(120.0, 10.0)
-  healthy = learned.expected(reading)
+  healthy = plant_model.expected(reading)
   reading[Int(plant.Sensor.exhaust_2)] = each(0.0, -9999.0, 1e30, F32.nan())
-  for at, expected in learned.expected(reading) {
-    expect F64(expected).is_near(F64(healthy[at]), learned.sensors[at].spread)
+  for at, expected in plant_model.expected(reading) {
+    expect F64(expected).is_near(F64(healthy[at]), plant_model.sensors[at].spread)
   }
 }
 
 test "a reading of the wrong size is refused" {
-  expect learned.expected([1.0]) fails WrongReadingSize { size: 1, sensor_count: 12 }
+  expect plant_model.expected([1.0]) fails WrongReadingSize { size: 1, sensor_count: 12 }
 }
 
 // Whether every state differs from the reading by more than `share` of some sensor's reach.
@@ -99,8 +99,8 @@ test "a reading is familiar just when a state is within reach" (seed: u16, nudge
   reading[Int(seed) / 12 % 12] += F32(nudges[1]) / 4.0
 
   // At the very edge of a reach, rounding decides.
-  if is_far(learned, reading, 1.001) { expect not learned.is_familiar(reading) }
-  if not is_far(learned, reading, 0.999) { expect learned.is_familiar(reading) }
+  if is_far(plant_model, reading, 1.001) { expect not plant_model.is_familiar(reading) }
+  if not is_far(plant_model, reading, 0.999) { expect plant_model.is_familiar(reading) }
 }
 
 test "nothing is familiar that's a whole range beyond a sensor's extremes" (
@@ -152,7 +152,7 @@ test "a range can be as narrow or as wide as an F32 allows" {
 }
 
 test "new healthy readings are familiar" {
-  expect survey(3, 300).all(reading => learned.is_familiar(reading))
+  expect survey(3, 300).all(reading => plant_model.is_familiar(reading))
 }
 
 test "a gap in the history is unfamiliar, though every sensor is within its extremes" {

@@ -1,31 +1,26 @@
 // Learns a whole simulated year with the default options, and checks what's found in the next.
 import turbine { Episode, Label, Model, Monitor, Options }
 import ../demo/plant { Plant, Sensor, readings_per_day }
+import ../tests/checks { Misjudged, watch }
 
 const year = 365 * readings_per_day
 
-data Mistake { what: Text }
-
-Mistake is Shown {
-  fn text(self) -> Text { @what }
-}
-
 fn check_memory(model: Model, history: [List<F32>]) {
-  if model.states.size != 512 { fail Mistake { what: "{model.states.size} states" } }
+  if model.states.size != 512 { fail Misjudged { what: "{model.states.size} states" } }
   for sensor in Sensor.all {
     remembered = model.states.map(state => state[Int(sensor)])
     seen = history.map(row => row[Int(sensor)])
     if (remembered.min(), remembered.max()) != (seen.min(), seen.max()) {
-      fail Mistake { what: "an extreme of {sensor.title} was forgotten" }
+      fail Misjudged { what: "an extreme of {sensor.title} was forgotten" }
     }
   }
 }
 
 fn check_healthy_year(model: Model, start: Plant) {
-  var monitor = Monitor.new(model), machine = copy start
-  flagged = machine.run(year).count(reading => monitor.observe(reading).label != :healthy)
+  var machine = copy start
+  flagged = watch(Monitor.new(model), machine.run(year)).labels.count(label => label != :healthy)
   if flagged > year / 500 {
-    fail Mistake { what: "{flagged} healthy readings were flagged" }
+    fail Misjudged { what: "{flagged} healthy readings were flagged" }
   }
 }
 
@@ -44,7 +39,7 @@ fn check_slow_drift(model: Model, start: Plant, sensor: Sensor, direction: F64) 
   found = monitor.take_finished_episodes() + open
   is_named = open.any(episode => episode.label == suspect and episode.first < count * 2 / 3)
   if not is_named or found.any(episode => not [suspect, :unfamiliar].has(episode.label)) {
-    fail Mistake { what: "a drift in {sensor.title} gave {found}" }
+    fail Misjudged { what: "a drift in {sensor.title} gave {found}" }
   }
 }
 
@@ -57,7 +52,7 @@ fn check_slow_fouling(model: Model, start: Plant) {
 
   open = monitor.open_episodes()
   if not open.any(episode => episode.label == :wider_change and episode.first < count / 2) {
-    fail Mistake { what: "slow fouling gave {open}" }
+    fail Misjudged { what: "slow fouling gave {open}" }
   }
 }
 

@@ -3,8 +3,8 @@
 import random
 import ../demo/plant { Plant }
 import ../turbine { Monitor }
-import ./checks { Misjudged, failures_of, learned, shifted, watch }
-import ./machines
+import ./checks { Misjudged, failures_of, learned, watch }
+import ./machines { shifted }
 import ./peaker
 
 type Engine = peaker | plant
@@ -141,8 +141,8 @@ fn stops(edit rng: random.Rng, machine: Machine) -> List<List<F32>> {
 }
 
 // Running rows in which load has fallen, and perhaps some other sensors with it. A logger that
-// freezes repeats one. README.md gives the limits: trips have to be rare, and a fall has to be of 8
-// spreads, which many gauges widen.
+// freezes repeats one. README.md gives the limits: trips have to be rare, and a fall has to be of
+// about 20 spreads, which many gauges widen.
 fn trips(edit rng: random.Rng, machine: Machine) -> List<List<F32>> {
   fallen = [0]
     + List.filled_by(if machine.gauge_count <= 6 { rng.below(3) } else { 0 }, _ => 2 + rng.below(6))

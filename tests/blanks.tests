@@ -1,7 +1,8 @@
 // Learning from a history in which some values are missing.
 import random
-import ../turbine { Episode, HistoryError, Model, Monitor, Options, RowLimitTooSmall, Thresholds }
-import ./helpers { episodes_of, expect_fair, faults_of, monitor_without }
+import ../turbine { HistoryError, Model, Monitor, Options, RowLimitTooSmall, Thresholds }
+import ./checks { episodes_of, suspect, watch }
+import ./helpers { expect_watched, monitor_without }
 import ./machines
 import ./peaker { running, steady, stopped }
 
@@ -23,7 +24,7 @@ test "blanks are counted, and the model judges about as well as one of the compl
   complete = running.rows(edit rng, 2500)
   known = learn_shuffled(edit rng, complete + List.filled(100, lacking([4])))
   expect known.missing_counts == [0, 0, 0, 0, 100, 0, 0, 0]
-  expect_fair(edit rng, known, running)
+  expect_watched(edit rng, known, running)
 
   alone = turbine.learn(complete, peaker.options)
   expect alone.missing_counts == [0, 0, 0, 0, 0, 0, 0, 0]
@@ -39,10 +40,8 @@ test "a sensor that had blanks is watched as any other" {
   high[4] = 529.0
   outages: List<List<Int>> = [[], [3]]
   for out in outages {
-    var monitor = monitor_without(known, out)
-    for _ in 0..100 { _ = monitor.observe(high) }
-    expect episodes_of(edit monitor)
-      == [Episode { label: :suspect_sensor(4), first: 11, last: 99, sensors: [4] }]
+    expect watch(monitor_without(known, out), List.filled(100, high)).episodes
+      == [suspect(4, 11, 99)]
   }
 
   var fresh = Monitor.new(known)
@@ -58,7 +57,7 @@ test "a row may lack a condition, or every value, even if it's the first" {
   rng.shuffle(edit rows)
   known = turbine.learn([lacking(every_sensor)] + rows, peaker.options)
   expect known.missing_counts == [60, 60, 10, 10, 10, 10, 10, 60]
-  expect_fair(edit rng, known, running)
+  expect_watched(edit rng, known, running)
 }
 
 test "half of the rows have to be complete, or the sensor that's missing most is named" {
@@ -96,8 +95,8 @@ test "blanks in one way of running don't spoil the judging of either" {
   complete = peaker.history(edit rng, [(running, 2500), (stopped, 47_500)])
   known = learn_shuffled(edit rng, complete + List.filled(2000, parked))
   expect known.missing_counts[5] == 2000
-  expect_fair(edit rng, known, running)
-  expect_fair(edit rng, known, stopped)
+  expect_watched(edit rng, known, running)
+  expect_watched(edit rng, known, stopped)
 }
 
 test "a blank isn't a change" {
@@ -114,8 +113,8 @@ test "an extreme is remembered though its row has a blank, which is filled in fr
   expect (known.sensors[1].low, known.sensors[1].high) == (-2.0, 33.0)
   expect known.states.any(state => state[1] == 33.0 and (state[4] - 533.0).abs() <= 8.0)
   expect known.states.any(state => state[1] == -2.0 and state[5].abs() <= 2.0)
-  expect_fair(edit rng, known, running)
-  expect_fair(edit rng, known, stopped)
+  expect_watched(edit rng, known, running)
+  expect_watched(edit rng, known, stopped)
 }
 
 test "an extreme is remembered though it's all that its row has" {
@@ -128,7 +127,7 @@ test "an extreme is remembered though it's all that its row has" {
 
   known = learn_shuffled(edit rng, rows)
   for at, row in rows[2500..] { expect known.states.any(state => state[at] == row[at]) }
-  expect_fair(edit rng, known, running)
+  expect_watched(edit rng, known, running)
 }
 
 test "a row with a blank isn't used for an extreme that a complete row has too" {
@@ -197,8 +196,8 @@ test "a heat wave that one logger missed is unfamiliar, and nothing is accused i
     learn_shuffled(edit rng, running.rows(edit rng, 2500) + wave.map(row => lacking([4], row)))
   expect known.sensors[1].high > 41.0
   expect wave.all(reading => not known.is_familiar(reading))
-  expect faults_of(known, wave.flat_map(reading => List.filled(20, reading))) == []
-  expect_fair(edit rng, known, running)
+  expect watch(Monitor.new(known), wave.flat_map(reading => List.filled(20, reading))).faults == []
+  expect_watched(edit rng, known, running)
 }
 
 test "a state that was filled in doesn't make its conditions familiar, though they're in range" {
@@ -208,7 +207,8 @@ test "a state that was filled in doesn't make its conditions familiar, though th
   complete = peaker.history(edit rng, [(running, 1500), (stopped, 1500)])
   missed = firing.rows(edit rng, 100)
   known = learn_shuffled(edit rng, complete + missed.map(row => lacking([5], row)))
-  expect faults_of(known, missed.flat_map(reading => List.filled(20, reading))) == []
+  expect watch(Monitor.new(known), missed.flat_map(reading => List.filled(20, reading))).faults
+    == []
 }
 
 // Rows with blanks take up some room in the memory. Beyond that they have no say in anything.

@@ -1,5 +1,6 @@
-// What the optimized scripts ask of a monitor. Each check watches a copy of the one it's given.
-import ../turbine { Episode, Label, Model, Monitor }
+// How the tests and the long checks watch some readings, and what they ask of the answers. A
+// monitor that's passed in is left as it was.
+import ../turbine { Episode, Label, Model, Monitor, Options }
 
 pub data Misjudged { what: Text }
 
@@ -7,23 +8,35 @@ Misjudged is Shown {
   fn text(self) -> Text { @what }
 }
 
-pub data Watch { labels: List<Label>, faults: List<Episode> }
+// Learns from a history that can be learned from.
+pub fn learned(history: [List<F32>], conditions: [Size] = [0, 1]) -> Model {
+  turbine.learn(history, Options { conditions }) catch e { panic("{e}") }
+}
 
-pub fn watch(start: Monitor, readings: [List<F32>]) -> Watch {
-  var monitor = copy start
+// The faults are the episodes that aren't unfamiliar.
+pub data Watch { labels: List<Label>, episodes: List<Episode>, faults: List<Episode> }
+
+// The values of any sensors that are out of service are given as missing.
+pub fn watch(take monitor: Monitor, take readings: List<List<F32>>) -> Watch {
+  for edit reading in readings {
+    for at in monitor.out_of_service { reading[at] = F32.nan() }
+  }
+
   labels = readings.map(reading => monitor.observe(reading).label) catch e { panic("{e}") }
-  episodes = monitor.take_finished_episodes() + monitor.open_episodes()
-  Watch { labels, faults: episodes.filter(episode => episode.label != :unfamiliar) }
+  episodes = episodes_of(edit monitor)
+  Watch { labels, episodes, faults: episodes.filter(episode => episode.label != :unfamiliar) }
 }
 
-pub fn shifted(take readings: List<List<F32>>, sensor: Size, by: F32) -> List<List<F32>> {
-  for edit reading in readings { reading[sensor] += by }
-  readings
+pub fn episodes_of(edit monitor: Monitor) -> List<Episode> {
+  monitor.take_finished_episodes() + monitor.open_episodes()
 }
 
-// At most 1% of the readings are accused, and at most 3% are unfamiliar.
-pub fn check_fair(monitor: Monitor, readings: [List<F32>]) {
-  labels = watch(monitor, readings).labels
+pub fn suspect(sensor: Size, first: Int, last: Int) -> Episode {
+  Episode { label: :suspect_sensor(sensor), first, last, sensors: [sensor] }
+}
+
+// Takes the labels of healthy readings. At most 1% may be accused, and at most 3% unfamiliar.
+pub fn check_fair(labels: [Label]) {
   accused = labels.count(label => label is :suspect_sensor(_) | :wider_change)
   unfamiliar = labels.count(label => label == :unfamiliar)
   if 100 * accused > labels.size or 100 * unfamiliar > 3 * labels.size {
@@ -34,15 +47,22 @@ pub fn check_fair(monitor: Monitor, readings: [List<F32>]) {
 // The only fault episode names this sensor, as soon as it can and until the last reading.
 pub fn check_named(monitor: Monitor, readings: [List<F32>], sensor: Size) {
   found = watch(monitor, readings).faults
-  last = readings.size - 1
-  if found != [Episode { label: :suspect_sensor(sensor), first: 11, last, sensors: [sensor] }] {
+  if found != [suspect(sensor, 11, readings.size - 1)] {
+    fail Misjudged { what: "a fault in sensor {sensor} gave {found}" }
+  }
+}
+
+// In noisy readings an alarm can take longer, so this allows the episode 20 readings to begin.
+pub fn check_named_soon(monitor: Monitor, readings: [List<F32>], sensor: Size) {
+  found = watch(monitor, readings).faults
+  if found.map(fault => fault.label) != [:suspect_sensor(sensor)] or found[0].first >= 20 {
     fail Misjudged { what: "a fault in sensor {sensor} gave {found}" }
   }
 }
 
 // Every reading has this label, and there's no fault episode.
 pub fn check_all(monitor: Monitor, readings: [List<F32>], label: Label) {
-  Watch { labels, faults } = watch(monitor, readings)
+  Watch { labels, faults, .. } = watch(monitor, readings)
   count = labels.count(each => each == label)
   if count < labels.size or not faults.is_empty() {
     fail Misjudged { what: "{count} of {labels.size} were {label}, and the faults were {faults}" }
@@ -70,9 +90,4 @@ pub fn failures_of(title: Str, seed_count: Size, check: fn(Int) fails Misjudged)
   }
 
   failures
-}
-
-// Learns from a history that can be learned from.
-pub fn learned(history: [List<F32>], conditions: [Size] = [0, 1]) -> Model {
-  turbine.learn(history, turbine.Options { conditions }) catch e { panic("{e}") }
 }

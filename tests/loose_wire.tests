@@ -1,14 +1,10 @@
 // A thermocouple with a loose wire is far off now and then, and right in between.
 import random
 import ../demo/plant
-import ../turbine { Episode, Model, Monitor, Thresholds }
-import ./helpers { faults_of, learned }
+import ../turbine { Monitor, Thresholds }
+import ./checks { suspect, watch }
+import ./helpers { learn_running, plant_model }
 import ./peaker { steady }
-
-fn learn_running() -> Model {
-  var rng = random.new(1)
-  turbine.learn(peaker.running.rows(edit rng, 2500), peaker.options)
-}
 
 // Sensor 4 reads `value` in reading 0, and again after every `step` as far as `last`.
 fn loose(value: F32, step: Int, last: Int) -> List<List<F32>> {
@@ -17,14 +13,10 @@ fn loose(value: F32, step: Int, last: Int) -> List<List<F32>> {
   readings
 }
 
-fn suspect(first: Int, last: Int) -> Episode {
-  Episode { label: :suspect_sensor(4), first, last, sensors: [4] }
-}
-
 test "a sensor that's far off in every fourth reading is named, until it's mended" {
   known = learn_running()
   readings = loose(each(495.0, 535.0), 4, 996)
-  expect faults_of(known, readings) == [suspect(44, 1007)]
+  expect watch(Monitor.new(known), readings).faults == [suspect(4, 44, 1007)]
 
   var monitor = Monitor.new(known)
   for at, reading in readings {
@@ -35,22 +27,22 @@ test "a sensor that's far off in every fourth reading is named, until it's mende
 
 test "far-off readings add up, unless there are `persistence` others between them" {
   known = learn_running()
-  expect faults_of(known, loose(495.0, 12, 996)) == [suspect(132, 1007)]
-  expect faults_of(known, loose(495.0, 13, 988)) == []
+  expect watch(Monitor.new(known), loose(495.0, 12, 996)).faults == [suspect(4, 132, 1007)]
+  expect watch(Monitor.new(known), loose(495.0, 13, 988)).faults == []
 }
 
 test "fewer than `persistence` far-off readings accuse nothing" {
-  expect faults_of(learn_running(), loose(495.0, 4, 40)) == []
+  expect watch(Monitor.new(learn_running()), loose(495.0, 4, 40)).faults == []
 }
 
 test "a sensor that's about 5 spreads off in every fourth reading isn't accused" {
-  expect faults_of(learn_running(), loose(505.0, 4, 996)) == []
+  expect watch(Monitor.new(learn_running()), loose(505.0, 4, 996)).faults == []
 }
 
 test "a sensor that's missing from every fourth reading is named, and those are unfamiliar" {
   known = learn_running()
   readings = loose(F32.nan(), 4, 996)
-  expect faults_of(known, readings) == [suspect(44, 1007)]
+  expect watch(Monitor.new(known), readings).faults == [suspect(4, 44, 1007)]
 
   var monitor = Monitor.new(known)
   for reading in readings {
@@ -63,12 +55,12 @@ test "any sensor that keeps going far off is named, however its bad readings are
 ) {
   var rng = random.new(seed)
   (faulty, persistence) = (rng.below(12), 1 + rng.below(8))
-  var monitor = Monitor.new(learned, Thresholds { persistence: u32(persistence) })
+  var monitor = Monitor.new(plant_model, Thresholds { persistence: u32(persistence) })
   healthy = plant.Sensor.all.map(kind => F32(plant.true_value(kind, 120.0, 10.0)))
   for count in 1..=2 * persistence {
     var reading = copy healthy
     spreads = [12.0, -12.0, 1e9, F64.nan()][rng.below(4)]
-    reading[faulty] += F32(spreads * learned.sensors[faulty].spread)
+    reading[faulty] += F32(spreads * plant_model.sensors[faulty].spread)
     for each_reading in [reading] + List.filled(rng.below(persistence), healthy) {
       _ = monitor.observe(each_reading)
       open = monitor.open_episodes().map(episode => episode.label)
@@ -87,12 +79,13 @@ test "readings that can't be judged neither add to the count nor end it" {
     readings.append([reading] + List.filled(19, unknown_load))
   }
 
-  expect faults_of(learn_running(), readings) == [suspect(44 * 20, 55 * 20)]
+  expect watch(Monitor.new(learn_running()), readings).faults == [suspect(4, 44 * 20, 55 * 20)]
 }
 
 test "a loose wire is found while another sensor is further off" {
   var readings = loose(495.0, 4, 1096)
   for edit reading in readings { reading[6] += 24.0 }
-  found = faults_of(learn_running(), readings).map(fault => (fault.label, fault.first))
+  found =
+    watch(Monitor.new(learn_running()), readings).faults.map(fault => (fault.label, fault.first))
   expect found == [(:suspect_sensor(6), 11), (:wider_change, 44)]
 }

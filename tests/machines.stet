@@ -1,4 +1,4 @@
-// Made-up machines of every kind, for the tests and the scripts.
+// Made-up machines of every kind, and the things that go wrong with their rows.
 import random
 
 // Sensors that follow a few hidden causes. Some are exact, some stuck, and some coarse.
@@ -60,4 +60,16 @@ pub fn blank_some(edit rng: random.Rng, edit row: [F32]) {
   for edit value in row {
     if rng.chance(share) { value = F32.nan() }
   }
+}
+
+pub fn shifted(take readings: List<List<F32>>, sensor: Size, by: F32) -> List<List<F32>> {
+  for edit reading in readings { reading[sensor] += by }
+  readings
+}
+
+// The breaker has opened, so load and perhaps other sensors have fallen, but nothing has cooled
+// yet.
+pub fn tripped(take row: List<F32>, fallen: [Size] = [0]) -> List<F32> {
+  for sensor in fallen { row[sensor] = 0.0 }
+  row
 }

@@ -1,23 +1,15 @@
 // Taking sensors out of service and putting them back, and what that does to alarms and episodes.
 import random
-import ../turbine { Episode, Label, Model, Monitor, ServiceError, WrongReadingSize }
-import ./helpers { episodes_of, monitor_without }
+import ../turbine { Episode, Label, Monitor, ServiceError, WrongReadingSize }
+import ./checks { check_fair, episodes_of, suspect }
+import ./helpers { learn_running, monitor_without }
 import ./peaker { running, steady }
 
-fn learn_running() -> Model {
-  var rng = random.new(1)
-  turbine.learn(running.rows(edit rng, 2500), peaker.options)
-}
-
-// Watches a steady reading with these changes, so many times.
-fn watch(edit monitor: Monitor, count: Size, changes: [(Size, F32)]) -> List<Label> {
+// Gives the monitor a steady reading with these changes, so many times.
+fn feed(edit monitor: Monitor, count: Size, changes: [(Size, F32)]) -> List<Label> {
   var reading = copy steady
   for (at, value) in changes { reading[at] = value }
   List.filled_by(count, _ => monitor.observe(reading).label)
-}
-
-fn suspect(first: Int, last: Int) -> Episode {
-  Episode { label: :suspect_sensor(4), first, last, sensors: [4] }
 }
 
 const missing: List<(Size, F32)> = [(3, F32.nan()), (5, F32.nan())]
@@ -48,8 +40,7 @@ test "the values of sensors that are out change nothing, then or after they're p
   }
 
   expect episodes_of(edit dead) == episodes_of(edit other)
-  expect labels[..5000].count(label => label is :suspect_sensor(_) | :wider_change) <= 50
-  expect labels[..5000].count(label => label == :unfamiliar) <= 150
+  expect check_fair(labels[..5000]) succeeds
 }
 
 test "a sensor that's out still gets an expected value" {
@@ -62,13 +53,13 @@ test "a sensor that's out still gets an expected value" {
 
 test "a drift beside two sensors that are out is named" {
   var monitor = monitor_without(learn_running(), [3, 5])
-  _ = watch(edit monitor, 100, missing + [(4, 529.0)])
-  expect episodes_of(edit monitor) == [suspect(11, 99)]
+  _ = feed(edit monitor, 100, missing + [(4, 529.0)])
+  expect episodes_of(edit monitor) == [suspect(4, 11, 99)]
 }
 
 test "a wider change doesn't include the sensors that are out" {
   var monitor = monitor_without(learn_running(), [3, 5])
-  _ = watch(edit monitor, 100, missing + [(4, 529.0), (6, 501.0)])
+  _ = feed(edit monitor, 100, missing + [(4, 529.0), (6, 501.0)])
   found = episodes_of(edit monitor)
   expect found.map(each => (each.label, each.first, each.last)) == [(:wider_change, 11, 99)]
   expect [3, 4, 5, 6].map(at => found[0].sensors.has(at)) == [false, true, false, true]
@@ -78,77 +69,77 @@ test "one further failed sensor is unfamiliar and named, and two stop fault find
   var one = monitor_without(learn_running(), [3, 5]), two = copy one
   dead: F32 = each(700.0, F32.nan())
   unfamiliar = Episode { label: :unfamiliar, first: 0, last: 99, sensors: [4] }
-  expect watch(edit one, 100, missing + [(4, dead)]).all(label => label == :unfamiliar)
-  expect episodes_of(edit one) == [suspect(11, 99), unfamiliar]
+  expect feed(edit one, 100, missing + [(4, dead)]).all(label => label == :unfamiliar)
+  expect episodes_of(edit one) == [suspect(4, 11, 99), unfamiliar]
 
-  _ = watch(edit two, 100, missing + [(4, dead), (6, dead)])
+  _ = feed(edit two, 100, missing + [(4, dead), (6, dead)])
   expect episodes_of(edit two) == [Episode { ..unfamiliar, sensors: [4, 6] }]
 }
 
 test "a loose wire beside two sensors that are out is named, and one odd reading isn't" {
   var monitor = monitor_without(learn_running(), [3, 5])
-  _ = watch(edit monitor, 1, missing + [(4, 495.0)]) + watch(edit monitor, 19, missing)
+  _ = feed(edit monitor, 1, missing + [(4, 495.0)]) + feed(edit monitor, 19, missing)
   for _ in 0..20 {
-    _ = watch(edit monitor, 1, missing + [(4, 495.0)]) + watch(edit monitor, 3, missing)
+    _ = feed(edit monitor, 1, missing + [(4, 495.0)]) + feed(edit monitor, 3, missing)
   }
 
-  expect episodes_of(edit monitor) == [suspect(64, 99)]
+  expect episodes_of(edit monitor) == [suspect(4, 64, 99)]
 }
 
 test "taking out the suspect ends its episode at once, and it's named again if it's put back" {
   var monitor = Monitor.new(learn_running())
-  _ = watch(edit monitor, 50, [(4, 529.0)])
+  _ = feed(edit monitor, 50, [(4, 529.0)])
   monitor.take_out(4)
-  expect monitor.take_finished_episodes() == [suspect(11, 49)] and monitor.open_episodes() == []
+  expect monitor.take_finished_episodes() == [suspect(4, 11, 49)] and monitor.open_episodes() == []
 
-  var labels = watch(edit monitor, 50, [(4, 529.0)])
+  var labels = feed(edit monitor, 50, [(4, 529.0)])
   monitor.put_back(4)
-  labels.append(watch(edit monitor, 100, [(4, 529.0)]))
+  labels.append(feed(edit monitor, 100, [(4, 529.0)]))
   expect labels[..61].all(label => label == :healthy)
-  expect episodes_of(edit monitor) == [suspect(111, 199)]
+  expect episodes_of(edit monitor) == [suspect(4, 111, 199)]
   expect monitor.spreads() == monitor.model.sensors.map(each => some(each.spread))
 }
 
 test "taking a sensor out clears its sum and its far-off readings, even if it's put straight back" {
   var monitor = Monitor.new(learn_running())
   drift: List<(Size, F32)> = [(4, each(529.0, 495.0))]
-  _ = watch(edit monitor, 11, drift)
+  _ = feed(edit monitor, 11, drift)
   monitor.take_out(4)
   monitor.put_back(4)
-  _ = watch(edit monitor, 19, drift)
-  expect episodes_of(edit monitor) == [suspect(22, 29)]
+  _ = feed(edit monitor, 19, drift)
+  expect episodes_of(edit monitor) == [suspect(4, 22, 29)]
 }
 
 test "what's held against the others is kept" {
   var monitor = Monitor.new(learn_running())
-  _ = watch(edit monitor, 6, [(4, 529.0)])
+  _ = feed(edit monitor, 6, [(4, 529.0)])
   monitor.take_out(3)
-  _ = watch(edit monitor, 24, [(4, 529.0)])
+  _ = feed(edit monitor, 24, [(4, 529.0)])
   monitor.put_back(3)
   monitor.put_back(4)
-  _ = watch(edit monitor, 70, [(4, 529.0)])
-  expect episodes_of(edit monitor) == [suspect(11, 99)]
+  _ = feed(edit monitor, 70, [(4, 529.0)])
+  expect episodes_of(edit monitor) == [suspect(4, 11, 99)]
 }
 
 test "a wider change that loses one of its two sensors turns into a suspect sensor as it would" {
   var monitor = Monitor.new(learn_running())
   changes: List<(Size, F32)> = [(4, 529.0), (6, 501.0)]
-  _ = watch(edit monitor, 50, changes)
+  _ = feed(edit monitor, 50, changes)
   monitor.take_out(6)
-  _ = watch(edit monitor, 5, changes)
+  _ = feed(edit monitor, 5, changes)
 
   // Taking out a sensor that has no alarm doesn't start the wait again.
   if each(false, true) { monitor.take_out(2) }
-  _ = watch(edit monitor, 45, changes)
+  _ = feed(edit monitor, 45, changes)
   wider = Episode { label: :wider_change, first: 11, last: 61, sensors: [4, 6] }
-  expect episodes_of(edit monitor) == [wider, suspect(62, 99)]
+  expect episodes_of(edit monitor) == [wider, suspect(4, 62, 99)]
 }
 
 test "a fault that's ended among skipped readings keeps the last reading that it had" {
   var monitor = Monitor.new(learn_running())
-  _ = watch(edit monitor, 20, [(4, 529.0)]) + watch(edit monitor, 10, [(0, F32.nan())])
+  _ = feed(edit monitor, 20, [(4, 529.0)]) + feed(edit monitor, 10, [(0, F32.nan())])
   monitor.take_out(4)
-  expect monitor.take_finished_episodes() == [suspect(11, 19)]
+  expect monitor.take_finished_episodes() == [suspect(4, 11, 19)]
   expect monitor.open_episodes()
     == [Episode { label: :unfamiliar, first: 20, last: 29, sensors: [0] }]
 }

@@ -1,7 +1,8 @@
 // Time spent in one way of running mustn't spoil the judging of another.
 import random
-import ../turbine
-import ./helpers { expect_fair, faults_of }
+import ../turbine { Monitor }
+import ./checks { watch }
+import ./helpers { expect_watched }
 import ./peaker { Duty, running, stopped }
 
 test "a turbine that was mostly stopped is judged fairly, running or not" {
@@ -10,15 +11,15 @@ test "a turbine that was mostly stopped is judged fairly, running or not" {
   count: Size = each(2500, 1000)
   history = peaker.history(edit rng, [(running, count), (stopped, 50_000 - count)])
   known = turbine.learn(history, peaker.options)
-  expect_fair(edit rng, known, running)
-  expect_fair(edit rng, known, stopped)
+  expect_watched(edit rng, known, running)
+  expect_watched(edit rng, known, stopped)
 }
 
 test "one stopped row doesn't spoil the judging of a running turbine" {
   set_time_limit(120s)
   var rng = random.new(1)
   history = peaker.history(edit rng, [(running, 50_000), (stopped, 1)])
-  expect_fair(edit rng, turbine.learn(history, peaker.options), running)
+  expect_watched(edit rng, turbine.learn(history, peaker.options), running)
 }
 
 test "a stop that's logged as one row, over and over, doesn't set the spreads" {
@@ -26,8 +27,8 @@ test "a stop that's logged as one row, over and over, doesn't set the spreads" {
   var rng = random.new(1)
   parked = stopped.rows(edit rng, 1)[0]
   known = turbine.learn(running.rows(edit rng, 1000) + List.filled(49_000, parked), peaker.options)
-  expect_fair(edit rng, known, running)
-  expect faults_of(known, List.filled(100, parked)) == []
+  expect_watched(edit rng, known, running)
+  expect watch(Monitor.new(known), List.filled(100, parked)).faults == []
 }
 
 test "a noisier way of running is allowed its noise, and doesn't hide a drift in another" {
@@ -36,8 +37,9 @@ test "a noisier way of running is allowed its noise, and doesn't hide a drift in
   idling = Duty { least_load: 30.0, most_load: 35.0, noise: 10.0 }
   known =
     turbine.learn(peaker.history(edit rng, [(running, 49_000), (idling, 1000)]), peaker.options)
-  expect_fair(edit rng, known, running)
-  expect faults_of(known, idling.rows(edit rng, 2000).sorted_by(row => row[1])) == []
+  expect_watched(edit rng, known, running)
+  expect watch(Monitor.new(known), idling.rows(edit rng, 2000).sorted_by(row => row[1])).faults
+    == []
 }
 
 // Noisy rows from between stopped and running.
@@ -61,5 +63,5 @@ test "starts are just as rare when the stops are all copies of one row" {
   parked = List.filled(49_000, stopped.rows(edit rng, 1)[0])
   known =
     turbine.learn(running.rows(edit rng, 1000) + starts(edit rng, 300) + parked, peaker.options)
-  expect_fair(edit rng, known, running)
+  expect_watched(edit rng, known, running)
 }

@@ -2,7 +2,8 @@
 // Whichever sensor drifts there, no other may be blamed. test/quiet_points.sh runs it.
 import random
 import ../turbine { Monitor }
-import ./checks { Misjudged, check_all, failures_of, learned, shifted, watch }
+import ./checks { Misjudged, check_all, failures_of, learned, watch }
+import ./machines { shifted }
 import ./peaker { Duty, running, stopped }
 
 // The readings are all alike, so a drift that's beyond doubt has to be named and nothing else.

@@ -2,15 +2,12 @@
 // remembered, and shouldn't change how the rest of the machine's life is judged.
 import random
 import ../demo/plant { Plant, Sensor }
-import ../turbine { Label, Model, Monitor, Options }
-import ./helpers { faults_of, learned, survey }
+import ../turbine { Monitor, Options }
+import ./checks { watch }
+import ./helpers { plant_model, survey }
+import ./machines { tripped }
 
 const options = Options { row_limit: 128, conditions: [0, 1] }
-
-fn label_after(known: Model, readings: [List<F32>]) -> Label? {
-  var monitor = Monitor.new(known)
-  readings.map(reading => monitor.observe(reading).label).last()
-}
 
 // Up to three ways of running, in which four or more sensors are one to five ranges from the usual.
 // Each may have many copies.
@@ -20,7 +17,7 @@ fn rare_rows(edit rng: random.Rng) -> List<List<F32>> {
     var row = copy healthy, moved = List.filled_by(healthy.size, at => at)
     rng.shuffle(edit moved)
     for at in moved[..4 + rng.below(9)] {
-      range = F64(learned.sensors[at].high - learned.sensors[at].low)
+      range = F64(plant_model.sensors[at].high - plant_model.sensors[at].low)
       row[at] += F32(range * (1.0 + 4.0 * rng.float()) * if rng.chance(0.5) { 1.0 } else { -1.0 })
     }
 
@@ -36,10 +33,10 @@ test "a stopped machine in the history doesn't hide faults in a running one" {
 
   var machine = Plant.new(2), drifted = List.filled_by(20, _ => machine.read_at(120.0, 10.0))
   for edit reading in drifted { reading[Int(Sensor.exhaust_2)] += 20.0 }
-  expect label_after(known, drifted) == :suspect_sensor(Int(Sensor.exhaust_2))
+  expect watch(Monitor.new(known), drifted).labels.last() == :suspect_sensor(Int(Sensor.exhaust_2))
 
   fouled = List.filled_by(20, _ => machine.read_at(120.0, 10.0, 0.03))
-  expect label_after(known, fouled) == :wider_change
+  expect watch(Monitor.new(known), fouled).labels.last() == :wider_change
 }
 
 // They can still double, since rare rows can widen the ranges that the first guess comes from.
@@ -48,14 +45,16 @@ test "a few rare rows don't set the spreads" (seed: u32) {
   var rng = random.new(seed)
   known = turbine.learn(survey(1, 600) + rare_rows(edit rng), options)
   for at, sensor in known.sensors {
-    expect 0.5 <= sensor.spread / learned.sensors[at].spread <= 3.0
+    expect 0.5 <= sensor.spread / plant_model.sensors[at].spread <= 3.0
   }
 }
 
 test "one reading at idle doesn't make the loads above it familiar" {
   var machine = Plant.new(2)
   known = turbine.learn(survey(1, 600) + [machine.read_at(35.0, 12.0)], options)
-  expect label_after(known, List.filled_by(20, _ => machine.read_at(68.0, 10.0))) == :unfamiliar
+  expect watch(Monitor.new(known), List.filled_by(20, _ => machine.read_at(68.0, 10.0))).labels
+      .last()
+    == :unfamiliar
 }
 
 // The usual history has loads of 80 to 170 MW, in air of -5 to 25 degrees. With so few states,
@@ -75,7 +74,7 @@ test "conditions that are unlike any row's are unfamiliar, whatever rare rows th
   // One that's like the usual rows on most sensors may be taken for odd, but is never accused.
   for row in rare {
     expect known.is_familiar(row)
-      or (row[0] > 40.0 and faults_of(known, List.filled(12, row)) == [])
+      or (row[0] > 40.0 and watch(Monitor.new(known), List.filled(12, row)).faults == [])
   }
 
   for _ in 0..40 {
@@ -86,22 +85,17 @@ test "conditions that are unlike any row's are unfamiliar, whatever rare rows th
   }
 }
 
-// The breaker has opened, and the fuel may have been cut, but nothing has cooled yet.
-fn tripped(take row: List<F32>, fallen: [Sensor]) -> List<F32> {
-  for sensor in fallen { row[Int(sensor)] = 0.0 }
-  row
-}
-
 test "a trip is remembered, but a sensor that reads as it did then has failed" {
   set_time_limit(120s)
-  fallen: List<Sensor> = each([:load], [:load, :fuel_flow])
+  fallen: List<Size> = each([Int(Sensor.load)], [Int(Sensor.load), Int(Sensor.fuel_flow)])
   trips = survey(2, each(1, 4)).map(row => tripped(row, fallen))
   known = turbine.learn(survey(1, 600) + trips, Options { row_limit: 128 })
   expect known.sensors[0].low == 0.0 and known.states.has(trips[0])
   expect trips.all(row => not known.is_familiar(row))
   for sensor in fallen {
     failed = List.filled(20, tripped(survey(2, 1)[0], [sensor]))
-    expect faults_of(known, failed).map(fault => fault.label) == [:suspect_sensor(Int(sensor))]
+    expect watch(Monitor.new(known), failed).faults.map(fault => fault.label)
+      == [:suspect_sensor(sensor)]
   }
 }
 
@@ -111,7 +105,7 @@ test "a few stops aren't taken for trips, and nor is a flag that's on in one row
   var rows = survey(1, 600)
   for at, edit row in rows { row.push(F32(Int(at % 50 == 0))) }
   known = turbine.learn(rows + stops, options)
-  expect stops.all(row => label_after(known, List.filled(20, row)) == :healthy)
+  expect stops.all(row => watch(Monitor.new(known), List.filled(20, row)).labels.last() == :healthy)
   expect known.is_familiar(rows[50]) and known.is_familiar(rows[100])
 }
 

@@ -1,10 +1,12 @@
-// The owner's cases of histories that have stops, trips and blanks. test/real_histories.sh runs it.
+// Histories with stops, trips and blanks that were once misjudged. test/real_histories.sh runs it.
 import random
 import ../demo/plant { Plant, readings_per_day }
 import ../turbine { Label, Monitor }
 import ./checks {
-  check_all, check_fair, check_named, check_near, expected_of, failures_of, learned, shifted,
+  Misjudged, check_all, check_fair, check_named, check_near, expected_of, failures_of, learned,
+  watch,
 }
+import ./machines { shifted, tripped }
 import ./peaker { running, steady, stopped, with_gauges }
 
 const year = 365 * readings_per_day
@@ -16,13 +18,13 @@ fn check_gauges(seed: Int, gauge_count: Size, offset: F32) {
   readings = List.filled(100, steady + List<F32>.filled(gauge_count, 0.5))
   failed = shifted(readings, 4, offset)
   check_named(monitor, failed, 4)
-  if offset == -500.0 and checks.watch(monitor, failed).labels.has(:healthy) {
-    fail checks.Misjudged { what: "a failed thermocouple was healthy" }
+  if offset == -500.0 and watch(monitor, failed).labels.has(:healthy) {
+    fail Misjudged { what: "a failed thermocouple was healthy" }
   }
 
   for duty in [running, stopped] {
     healthy = duty.rows(edit rng, 5000)
-    check_fair(monitor, with_gauges(edit rng, healthy, gauge_count))
+    check_fair(watch(monitor, with_gauges(edit rng, healthy, gauge_count)).labels)
   }
 }
 
@@ -40,11 +42,6 @@ fn check_low_load(seed: Int, is_daily: Bool) {
   for (load, label) in [(76.0, Label.unfamiliar), (74.0, :unfamiliar), (120.0, :healthy)] {
     check_all(monitor, List.filled_by(200, _ => machine.read_at(load, 12.0)), label)
   }
-}
-
-fn tripped(take row: List<F32>) -> List<F32> {
-  row[0] = 0.0
-  row
 }
 
 fn check_trip(seed: Int) {

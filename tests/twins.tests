@@ -1,7 +1,9 @@
 // Two probes often measure one thing that the other sensors say little about. Each then relies on
 // the other for its expected value, which is far less sure once the other is set aside.
 import random
-import ../turbine { Episode, Label, Model, Monitor, Options }
+import ../turbine { Label, Model, Monitor, Options }
+import ./checks { watch }
+import ./machines { shifted }
 
 // Instruments with these noises, which all measure the same thing. The noise is uniform, so that it
 // doesn't go beyond the slack by chance.
@@ -15,31 +17,22 @@ fn learn_probes(edit rng: random.Rng, noises: [F64]) -> Model {
   turbine.learn(history, Options { row_limit: 200 })
 }
 
-// Returns the faults that are found while one of them is off, and the truth stays where it is.
-fn faults(
+// Thirty readings in which one of them is off, and the truth stays where it is.
+fn spell(
   edit rng: random.Rng,
-  known: Model,
   noises: [F64],
   truth: F64,
   faulty: Size,
   offset: F64,
-) -> List<Episode> {
-  var monitor = Monitor.new(known)
-  for _ in 0..30 {
-    var reading = probes(edit rng, noises, truth)
-    reading[faulty] += F32(offset)
-    _ = monitor.observe(reading)
-  }
-
-  episodes = monitor.take_finished_episodes() + monitor.open_episodes()
-  episodes.filter(episode => episode.label != :unfamiliar)
+) -> List<List<F32>> {
+  shifted(List.filled_by(30, _ => probes(edit rng, noises, truth)), faulty, F32(offset))
 }
 
 test "a dead probe is named, though its twin relied on it" {
   var rng = random.new(1)
   (noises, faulty) = ([1.0, 1.0], each(0, 1))
   known = learn_probes(edit rng, noises)
-  found = faults(edit rng, known, noises, 800.0, faulty, F64.nan())
+  found = watch(Monitor.new(known), spell(edit rng, noises, 800.0, faulty, F64.nan())).faults
   expect found.map(episode => episode.label) == [:suspect_sensor(faulty)]
 }
 
@@ -47,7 +40,7 @@ test "a coarse third probe settles which twin has drifted far" {
   var rng = random.new(1)
   (noises, faulty) = ([1.0, 1.0, 25.0], each(0, 1))
   known = learn_probes(edit rng, noises)
-  found = faults(edit rng, known, noises, 300.0, faulty, 180.0)
+  found = watch(Monitor.new(known), spell(edit rng, noises, 300.0, faulty, 180.0)).faults
   expect found.map(episode => episode.label) == [:suspect_sensor(faulty)]
 }
 
@@ -56,7 +49,7 @@ test "a healthy probe isn't named because its twin has drifted to the middle of 
   (noises, faulty) = ([1.0, 1.0], each(0, 1))
   known = learn_probes(edit rng, noises)
   middle = F64(known.expected([F32.nan(), F32.nan()])[0])
-  found = faults(edit rng, known, noises, middle - 30.0, faulty, 30.0)
+  found = watch(Monitor.new(known), spell(edit rng, noises, middle - 30.0, faulty, 30.0)).faults
   expect found.map(episode => (episode.label, episode.sensors)) == [(:wider_change, [0, 1])]
 }
 
@@ -71,13 +64,15 @@ test "however probes rely on each other, one that fails is reported and no other
   suspect = Label.suspect_sensor(faulty)
 
   // There's no doubt about one that's dead.
-  dead = faults(edit rng, known, noises, 50.0 + 900.0 * rng.float(), faulty, F64.nan())
+  truth = 50.0 + 900.0 * rng.float()
+  dead = watch(Monitor.new(known), spell(edit rng, noises, truth, faulty, F64.nan())).faults
   expect dead.map(episode => episode.label) == [suspect]
 
   // A drift may be beyond settling, and then it's a wider change that includes that probe.
   offset = known.sensors[faulty].spread * (8.0 + 30.0 * rng.float())
     * if rng.chance(0.5) { 1.0 } else { -1.0 }
-  drifted = faults(edit rng, known, noises, 400.0 + 200.0 * rng.float(), faulty, offset)
+  later = 400.0 + 200.0 * rng.float()
+  drifted = watch(Monitor.new(known), spell(edit rng, noises, later, faulty, offset)).faults
   expect not drifted.is_empty()
   for episode in drifted {
     expect [suspect, :wider_change].has(episode.label) and episode.sensors.has(faulty)
@@ -99,6 +94,7 @@ test "a dead twin is named while the machine runs, though it was mostly stopped"
     }
   })
 
-  found = faults(edit rng, turbine.learn(history), noises, 800.0, faulty, F64.nan())
+  known = turbine.learn(history)
+  found = watch(Monitor.new(known), spell(edit rng, noises, 800.0, faulty, F64.nan())).faults
   expect found.map(episode => episode.label) == [:suspect_sensor(faulty)]
 }

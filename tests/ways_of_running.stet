@@ -1,17 +1,12 @@
 // Draws histories that were spent unevenly in a few ways of running, and checks that each way is
 // judged fairly, with every sensor and with some out of service. test/ways_of_running.sh runs it.
 import random
-import ./machines
+import ./checks { Misjudged, check_fair, watch }
+import ./machines { shifted }
 import ./peaker { Duty }
-import ../turbine { Label, Monitor, Options }
+import ../turbine { Monitor, Options }
 
-data Unfair { what: Text }
-
-Unfair is Shown {
-  fn text(self) -> Text { @what }
-}
-
-// The ticket's running, and one or two of stopped, idling, a steady load and peak firing. One of
+// Running on load, and one or two of stopped, idling, a steady load and peak firing. One of
 // them takes up most of the history, and the others have as little as README.md promises to cover.
 fn any_duties(edit rng: random.Rng) -> List<(Duty, Size)> {
   steady = 80.0 + 90.0 * rng.float()
@@ -29,29 +24,15 @@ fn any_duties(edit rng: random.Rng) -> List<(Duty, Size)> {
   rarer + [(duties[0], Size(total - rarer.sum(each => each.1)))]
 }
 
-fn labels_of(take monitor: Monitor, readings: [List<F32>]) -> List<Label> {
-  readings.map(reading => monitor.observe(reading).label)
-}
-
-fn check_healthy(edit rng: random.Rng, monitor: Monitor, duty: Duty) {
-  healthy = labels_of(monitor, duty.rows(edit rng, 5000))
-  accused = healthy.count(label => label is :suspect_sensor(_) | :wider_change)
-  unfamiliar = healthy.count(label => label == :unfamiliar)
-  if accused > 50 or unfamiliar > 150 {
-    fail Unfair { what: "{accused} of 5000 were accused, and {unfamiliar} unfamiliar" }
-  }
-}
-
 fn check_drift(edit rng: random.Rng, monitor: Monitor, duty: Duty) {
   all: List<Size> = [2, 3, 4, 5, 6, 7]
   watched = all.filter(at => not monitor.out_of_service.has(at))
   (faulty, drift) = (watched[rng.below(watched.size)], if rng.chance(0.5) { 12.0 } else { -12.0 })
-  var drifted = duty.rows(edit rng, 500)
-  for edit reading in drifted { reading[faulty] += F32(drift) }
-  var labels = labels_of(monitor, drifted)[19..].filter(label => label != :unfamiliar)
+  drifted = shifted(duty.rows(edit rng, 500), faulty, F32(drift))
+  var labels = watch(monitor, drifted).labels[19..].filter(label => label != :unfamiliar)
   labels.dedup()
   if labels != [:suspect_sensor(faulty)] {
-    fail Unfair { what: "a drift in sensor {faulty} gave {labels}" }
+    fail Misjudged { what: "a drift in sensor {faulty} gave {labels}" }
   }
 }
 
@@ -86,11 +67,11 @@ fn main() {
       for sensor in order[..out_count] { monitor.take_out(sensor) }
       for (duty, count) in duties {
         {
-          check_healthy(edit rng, monitor, duty)
+          check_fair(watch(monitor, duty.rows(edit rng, 5000)).labels)
           if out_count <= 2 { check_drift(edit rng, monitor, duty) }
-        } catch Unfair(e) {
+        } catch Misjudged(e) {
           out = monitor.out_of_service
-          fail Unfair { what: "seed {seed}, without {out}, {count} rows of {duty}: {e.what}" }
+          fail Misjudged { what: "seed {seed}, without {out}, {count} rows of {duty}: {e.what}" }
         }
       }
     }

@@ -3,50 +3,44 @@
 import random
 import ../turbine { Model, Monitor, Options }
 import ../bench/station { Station, readings_per_day, sensor_count }
+import ./checks { Misjudged, watch }
 
 const options = Options { row_limit: 1024, conditions: [0, 1] }
-
-data Mistake { what: Text }
-
-Mistake is Shown {
-  fn text(self) -> Text { @what }
-}
 
 fn check_sensors(model: Model, alone: Model, history: [List<F32>]) {
   for at, sensor in model.sensors {
     seen = history.map(row => row[at]).filter(value => not value.is_nan())
     remembered = model.states.map(state => state[at])
     if (remembered.min(), remembered.max()) != (seen.min(), seen.max()) {
-      fail Mistake { what: "an extreme of sensor {at} was forgotten" }
+      fail Misjudged { what: "an extreme of sensor {at} was forgotten" }
     }
 
     if model.missing_counts[at] != history.size - seen.size {
-      fail Mistake { what: "sensor {at} has a count of {model.missing_counts[at]}" }
+      fail Misjudged { what: "sensor {at} has a count of {model.missing_counts[at]}" }
     }
 
     usual = alone.sensors[at].spread
     if not sensor.spread.is_near(usual, usual / 4.0) {
-      fail Mistake { what: "sensor {at} has a spread of {sensor.spread}, and not {usual}" }
+      fail Misjudged { what: "sensor {at} has a spread of {sensor.spread}, and not {usual}" }
     }
   }
 }
 
 fn flagged(model: Model, readings: [List<F32>]) -> Int {
-  var monitor = Monitor.new(model)
-  readings.count(reading => monitor.observe(reading).label != :healthy)
+  watch(Monitor.new(model), readings).labels.count(label => label != :healthy)
 }
 
 fn check(title: Str, history: [List<F32>], later: [List<F32>]) {
   start = Clock.monotonic()
   model = turbine.learn(history, options)
   Log.line("{title}: learned in {Clock.monotonic() - start}")
-  if model.states.size != 1024 { fail Mistake { what: "{model.states.size} states" } }
+  if model.states.size != 1024 { fail Misjudged { what: "{model.states.size} states" } }
 
   alone = turbine.learn(history.filter(row => row.all(value => not value.is_nan())), options)
   check_sensors(model, alone, history)
   (count, usual) = (flagged(model, later), flagged(alone, later))
   Log.line("{count} of {later.size} healthy readings were flagged, against {usual}")
-  if count > usual + later.size / 200 { fail Mistake { what: "that's too many" } }
+  if count > usual + later.size / 200 { fail Misjudged { what: "that's too many" } }
 }
 
 fn main() {
