@@ -1,10 +1,10 @@
 // Draws histories that were spent unevenly in a few ways of running, and checks that each way is
-// judged fairly, with every sensor and with some out of service. test/ways_of_running.sh runs it.
+// judged fairly, with every sensor and with some out of service.
 import random
-import ./checks { Misjudged, check_fair, watch }
-import ./machines { shifted }
-import ./peaker { Duty }
-import ../turbine { Monitor, Options }
+import ../checks { Misjudged, check_fair, watch }
+import ../machines { shifted }
+import ../peaker { Duty }
+import ../../turbine { Monitor, Options }
 
 // Running on load, and one or two of stopped, idling, a steady load and peak firing. One of
 // them takes up most of the history, and the others have as little as README.md promises to cover.

@@ -1,10 +1,10 @@
 // Draws histories in which a turbine spent a long time at one quiet operating point, or stopped.
-// Whichever sensor drifts there, no other may be blamed. test/quiet_points.sh runs it.
+// Whichever sensor drifts there, no other may be blamed.
 import random
-import ../turbine { Monitor }
-import ./checks { Misjudged, check_all, failures_of, learned, watch }
-import ./machines { shifted }
-import ./peaker { Duty, running, stopped }
+import ../../turbine { Monitor }
+import ../checks { Misjudged, check_all, failures_of, learned, watch }
+import ../machines { shifted }
+import ../peaker { Duty, running, stopped }
 
 // The readings are all alike, so a drift that's beyond doubt has to be named and nothing else.
 fn check_drifts(monitor: Monitor, readings: [List<F32>], sensors: [Size]) {

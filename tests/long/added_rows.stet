@@ -1,11 +1,11 @@
 // Draws machines, and adds healthy rows of other kinds to a history of their running. Whatever the
-// running rows alone get right has to stay right. test/added_rows.sh runs it.
+// running rows alone get right has to stay right.
 import random
-import ../demo/plant { Plant }
-import ../turbine { Monitor }
-import ./checks { Misjudged, failures_of, learned, watch }
-import ./machines { shifted }
-import ./peaker
+import ../../demo/plant { Plant }
+import ../../turbine { Monitor }
+import ../checks { Misjudged, failures_of, learned, watch }
+import ../machines { shifted }
+import ../peaker
 
 type Engine = peaker | plant
 

@@ -1,7 +1,7 @@
 // Learns a whole simulated year with the default options, and checks what's found in the next.
-import turbine { Episode, Label, Model, Monitor, Options }
-import ../demo/plant { Plant, Sensor, readings_per_day }
-import ../tests/checks { Misjudged, watch }
+import ../../turbine { Episode, Label, Model, Monitor, Options }
+import ../../demo/plant { Plant, Sensor, readings_per_day }
+import ../checks { Misjudged, watch }
 
 const year = 365 * readings_per_day
 

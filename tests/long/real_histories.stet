@@ -1,13 +1,13 @@
-// Histories with stops, trips and blanks that were once misjudged. test/real_histories.sh runs it.
+// Histories with stops, trips and blanks that were once misjudged.
 import random
-import ../demo/plant { Plant, readings_per_day }
-import ../turbine { Label, Monitor }
-import ./checks {
+import ../../demo/plant { Plant, readings_per_day }
+import ../../turbine { Label, Monitor }
+import ../checks {
   Misjudged, check_all, check_fair, check_named, check_near, expected_of, failures_of, learned,
   watch,
 }
-import ./machines { shifted, tripped }
-import ./peaker { running, steady, stopped, with_gauges }
+import ../machines { shifted, tripped }
+import ../peaker { running, steady, stopped, with_gauges }
 
 const year = 365 * readings_per_day
 

@@ -1,9 +1,9 @@
 // Learns a year of 64 sensors that has a blank in one row in twenty, and compares the next ninety
 // days with what the complete rows alone make of them. It logs how long learning took.
 import random
-import ../turbine { Model, Monitor, Options }
-import ../bench/station { Station, readings_per_day, sensor_count }
-import ./checks { Misjudged, watch }
+import ../../turbine { Model, Monitor, Options }
+import ../../bench/station { Station, readings_per_day, sensor_count }
+import ../checks { Misjudged, watch }
 
 const options = Options { row_limit: 1024, conditions: [0, 1] }
 
