@@ -18,6 +18,22 @@ test "learning refuses what it can't learn from" {
   expect learn(corners, Options { conditions: [0, 2] }) fails UnknownCondition { sensor: 2 }
 }
 
+fn refusal_of(rows: [List<F32>], options: Options) -> Text? {
+  _ = learn(rows, options) catch e { return "{e}" }
+  none
+}
+
+test "too few complete rows are refused first, then an unknown condition, and then the limit" {
+  corners: List<List<F32>> = [[0.0, 5.0], [9.0, 5.0], [5.0, 0.0], [5.0, 9.0]]
+  blank: List<F32> = [1.0, F32.nan()]
+  options = Options { row_limit: 3, conditions: [2] }
+  expect refusal_of(corners + List.filled(5, blank), options)
+    == "under half of the history's rows are complete, and sensor 1 is missing most often"
+  expect refusal_of(corners, options) == "conditions names sensor 2, which the history doesn't have"
+  expect refusal_of(corners, Options { row_limit: 3 })
+    == "row_limit has to be at least 4, to hold the sensors' extremes"
+}
+
 test "the memory keeps to its limit, and has every extreme" (values: [(F32, F32, F32)], spare: u8) {
   rows = finite_rows(values)
   limit = 6 + Int(spare % 4)

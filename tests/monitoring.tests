@@ -2,9 +2,10 @@
 import random
 import ../demo/plant { Plant, Sensor }
 import ../turbine { Episode, Label, Monitor, Options, Thresholds, WrongReadingSize }
-import ./checks { episodes_of }
-import ./helpers { plant_model, survey }
+import ./checks { episodes_of, suspect }
+import ./helpers { learn_running, plant_model, survey }
 import ./machines { shifted }
+import ./peaker { steady }
 
 const exhaust_2: Size = Int(Sensor.exhaust_2)
 
@@ -53,6 +54,15 @@ test "one odd reading accuses nothing, whatever it holds" (values: [(u8, F32)], 
   expect phases(edit monitor, readings).all(label => [Label.healthy, :unfamiliar].has(label))
   episodes = episodes_of(edit monitor)
   expect episodes.all(episode => episode.label == :unfamiliar)
+}
+
+test "with a `persistence` of 1, one odd reading is an episode" {
+  var monitor = Monitor.new(learn_running(), Thresholds { persistence: 1 })
+  var readings = List.filled(4, steady)
+  readings[1][4] = 529.0
+  labels = readings.map(reading => monitor.observe(reading).label)
+  expect labels == [:healthy, :suspect_sensor(4), :healthy, :healthy]
+  expect monitor.take_finished_episodes() == [suspect(4, 1, 1)] and monitor.open_episodes() == []
 }
 
 // Only the sensor that's furthest off is sure to be weighed, and here that keeps changing.

@@ -1,9 +1,10 @@
 // Time spent in one way of running mustn't spoil the judging of another.
 import random
 import ../turbine { Monitor }
-import ./checks { watch }
+import ./checks { episodes_of, learned, watch }
 import ./helpers { expect_watched }
-import ./peaker { Duty, running, stopped }
+import ./machines { shifted }
+import ./peaker { Duty, running, steady, stopped }
 
 test "a turbine that was mostly stopped is judged fairly, running or not" {
   set_time_limit(120s)
@@ -64,4 +65,19 @@ test "starts are just as rare when the stops are all copies of one row" {
   known =
     turbine.learn(running.rows(edit rng, 1000) + starts(edit rng, 300) + parked, peaker.options)
   expect_watched(edit rng, known, running)
+}
+
+test "naming a condition twice changes nothing" {
+  set_time_limit(120s)
+  var rng = random.new(1)
+  history = peaker.history(edit rng, [(running, 2500), (stopped, 2500)])
+  var once = Monitor.new(learned(history, [0, 1])), twice = Monitor.new(learned(history, [0, 1, 0]))
+  expect once.model.states == twice.model.states and once.spreads() == twice.spreads()
+
+  healthy = [running, stopped].flat_map(duty => duty.rows(edit rng, 500))
+  for reading in healthy + shifted(List.filled(100, steady), 4, 14.0) {
+    expect once.observe(reading) == twice.observe(reading)
+  }
+
+  expect episodes_of(edit once) == episodes_of(edit twice)
 }
