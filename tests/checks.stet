@@ -17,12 +17,15 @@ pub fn learned(history: [List<F32>], conditions: [Size] = [0, 1]) -> Model {
 pub data Watch { labels: List<Label>, episodes: List<Episode>, faults: List<Episode> }
 
 // The values of any sensors that are out of service are given as missing.
-pub fn watch(take monitor: Monitor, take readings: List<List<F32>>) -> Watch {
-  for edit reading in readings {
-    for at in monitor.out_of_service { reading[at] = F32.nan() }
+pub fn watch(start: Monitor, readings: [List<F32>]) -> Watch {
+  var monitor = copy start, labels = List<Label>()
+  for reading in readings {
+    var logged = copy reading
+    for at in monitor.out_of_service { logged[at] = F32.nan() }
+    verdict = monitor.observe(logged) catch e { panic("{e}") }
+    labels.push(verdict.label)
   }
 
-  labels = readings.map(reading => monitor.observe(reading).label) catch e { panic("{e}") }
   episodes = episodes_of(edit monitor)
   Watch { labels, episodes, faults: episodes.filter(episode => episode.label != :unfamiliar) }
 }
