@@ -4,18 +4,20 @@ import ./sensor { Sensor }
 
 pub const most = 32
 
-// One sensor's range, and where each center is in it.
-type Ruler { low: F32, high: F32, factor: F64, places: [F32; most] }
+// One sensor's trusted range, and where each center is in it.
+type Ruler { trusted_low: F32, trusted_high: F32, factor: F64, places: [F32; most] }
 
-inline fn Ruler.place_of(self, value: F32) -> F32 { F32((F64(value) - F64(@low)) * @factor) }
+inline fn Ruler.place_of(self, value: F32) -> F32 {
+  F32((F64(value) - F64(@trusted_low)) * @factor)
+}
 
 pub type Centers { pub readonly count: Size, rulers: List<Ruler> } where count <= most
 
 pub fn Centers.new(sensors: [Sensor], rows: [List<F32>]) -> Centers {
   rulers = List.filled_by(sensors.size, at => {
-    (low, high) = (sensors[at].floor, sensors[at].ceiling)
-    factor = if low < high { 1.0 / (F64(high) - F64(low)) } else { 0.0 }
-    var ruler = Ruler { low, high, factor, places: [0.0; most] }
+    Sensor { trusted_low, trusted_high, .. } = sensors[at]
+    factor = if trusted_low < trusted_high { 1.0 / sensors[at].trusted_range() } else { 0.0 }
+    var ruler = Ruler { trusted_low, trusted_high, factor, places: [0.0; most] }
     for center, row in rows { ruler.places[center] = ruler.place_of(row[at]) }
     ruler
   })
@@ -32,7 +34,7 @@ pub simd fn Centers.nearest(self, reading: [F32]) -> (Size, F32) {
 
   var squares = [F32(0); most]
   for at, ruler in @rulers {
-    if reading.get(at) is some(value) and ruler.low <= value <= ruler.high {
+    if reading.get(at) is some(value) and ruler.trusted_low <= value <= ruler.trusted_high {
       place = ruler.place_of(value)
       for center in 0..most {
         difference = ruler.places[center] - place

@@ -1,4 +1,4 @@
-// The load and weather of each remembered state, in the memory's units.
+// The load and weather of each trusted state, in the memory's units.
 import masks
 import ./vectors { Vector, greater, lanes }
 

@@ -10,8 +10,9 @@ pub type Extents { conditions: List<Size> = [], groups: List<Extent> = [] }
 
 pub fn Extents.empty() -> Extents { Extents {} }
 
-// Divides the states wherever some condition has a gap of more than `widest_gap` of its units. Then
-// each of the `others`, which are just the conditions of some rows, stretches its nearest group.
+// Divides the trusted states wherever some condition has a gap of more than `widest_gap` of its
+// units. Then each of the `others`, which are just the conditions of some rows, stretches its
+// nearest group.
 pub fn Extents.new(
   sensors: [Sensor],
   conditions: [Size],

@@ -1,9 +1,15 @@
 // What a blend is, down to the order of each sum. None of this is compiled: both ways of blending
-// are proved to give these bits. A `point` is a remembered row in the memory's units, and `values`
+// are proved to give these bits. A `point` is a trusted state in the memory's units, and `values`
 // is a state that's padded to whole vectors.
 part proofs/formula
 
 import ./vectors { item, lanes }
+
+// No value is larger than this in the memory's units. A sensor's trusted range is at most 2,000 of
+// its units, as Sensor's `where` says, and a value is compared only if it's within one more range
+// of that. The proofs allow three ranges, and half as much again for rounding. The size matters
+// little, so long as sums of squares stay far from overflowing.
+pub const largest_value: F32 = 9000.0
 
 // One sensor's prediction.
 pub spec fn blend_at(points: [List<F32>], values: [F32], sensor: Int, sensor_count: Size) -> F32 {
@@ -64,8 +70,8 @@ pub spec fn swept(point: [F32], values: [F32], is_backward: Bool, count: Int) ->
 }
 
 // A value that's NaN isn't compared.
-pub spec fn square(remembered: F32, value: F32) -> F32 {
-  difference = remembered.mul_add(1.0, -value)
+pub spec fn square(stored: F32, value: F32) -> F32 {
+  difference = stored.mul_add(1.0, -value)
   if value.is_nan() { 0.0 } else { difference * difference }
 }
 
@@ -87,8 +93,8 @@ pub spec fn lane_sum(terms: [F32], lane: Int, count: Int) -> F32 {
 
 // Says that no number is anywhere near overflowing, as holds of all that a model scales.
 pub spec fn is_tame(point: [F32], values: [F32]) -> Bool {
-  (every remembered in point { remembered.abs() <= 9000.0 })
-    and every value in values { value.is_nan() or value.abs() <= 9000.0 }
+  (every stored in point { stored.abs() <= largest_value })
+    and every value in values { value.is_nan() or value.abs() <= largest_value }
 }
 
 // Says that a number is finite, and isn't negative or -0, so adding 0 to it changes no bit.

@@ -9,11 +9,11 @@ type Column = [F64; lanes]
 
 // Sixteen sensors. Those that pad the last bank always read 0.
 type Bank {
-  low: Column,
-  high: Column,
+  trusted_low: Column,
+  trusted_high: Column,
   unit: Column,
   reach: Column,
-  rough_low: Vector,
+  rough_origin: Vector,
   rough_factor: Vector,
 }
 
@@ -33,9 +33,9 @@ spec fn Bank.holds(self, lane: Int, sensor: Sensor?) -> Bool {
   require 0 <= lane < lanes
 
   identical(
-    (@low[lane], @high[lane], @unit[lane], @reach[lane]),
+    (@trusted_low[lane], @trusted_high[lane], @unit[lane], @reach[lane]),
     if sensor is some(it) {
-      (F64(it.floor), F64(it.ceiling), it.unit, it.reach)
+      (F64(it.trusted_low), F64(it.trusted_high), it.unit, it.reach)
     } else {
       (0.0, 0.0, 1.0, 0.0)
     },
@@ -46,11 +46,11 @@ pub fn Gauges.new(sensors: [Sensor]) -> Gauges {
   claim identical(result.sensors, sensors)
 
   blank = Bank {
-    low: [0.0; lanes],
-    high: [0.0; lanes],
+    trusted_low: [0.0; lanes],
+    trusted_high: [0.0; lanes],
     unit: [1.0; lanes],
     reach: [0.0; lanes],
-    rough_low: vectors.zeros,
+    rough_origin: vectors.zeros,
     rough_factor: vectors.zeros,
   }
 
@@ -61,15 +61,15 @@ pub fn Gauges.new(sensors: [Sensor]) -> Gauges {
     }
 
     edit bank = banks[at / lanes]
-    bank.low[at % lanes] = F64(each.floor)
-    bank.high[at % lanes] = F64(each.ceiling)
+    bank.trusted_low[at % lanes] = F64(each.trusted_low)
+    bank.trusted_high[at % lanes] = F64(each.trusted_high)
     bank.unit[at % lanes] = each.unit
     bank.reach[at % lanes] = each.reach
-    bank.rough_low[at % lanes] = each.floor
+    bank.rough_origin[at % lanes] = each.trusted_low
     bank.rough_factor[at % lanes] = F32(1.0 / each.unit)
   }
 
-  diagonal = sensors.sum(each => F64(each.scale(each.ceiling)).powi(2)).sqrt()
+  diagonal = sensors.sum(each => F64(each.scale(each.trusted_high)).powi(2)).sqrt()
   Gauges { banks, roughness: F32(2e-6 * diagonal), sensors: proof_only(sensors) }
 }
 
@@ -87,7 +87,7 @@ pub spec fn is_state_of(state: [F32], sensors: [Sensor], reading: [F32]) -> Bool
     and every at, value in state { is_value_at(value, sensors, reading, at) }
 }
 
-// Returns a state, padded to whole vectors. A value that's out of every remembered state's reach is
+// Returns a state, padded to whole vectors. A value that's out of every trusted state's reach is
 // NaN in it, since it says nothing about which state is nearest, and would swamp those that do.
 pub simd fn Gauges.state_of(self, reading: [F32]) -> List<F32> {
   claim if reading.size == @sensors.size { is_state_of(result, @sensors, reading) }
@@ -119,8 +119,8 @@ pub simd fn Gauges.state_of(self, reading: [F32]) -> List<F32> {
 }
 
 inline fn Bank.compared(self, lane: Int, reading: F32) -> F32 {
-  (value, low, reach) = (F64(reading), @low[lane], @reach[lane])
-  is_comparable = (low - reach <= value) & (value <= @high[lane] + reach)
+  (value, low, reach) = (F64(reading), @trusted_low[lane], @reach[lane])
+  is_comparable = (low - reach <= value) & (value <= @trusted_high[lane] + reach)
   scaled = (value - low) / @unit[lane]
   F32(if is_comparable { scaled } else { F64.nan() })
 }
@@ -130,7 +130,8 @@ pub simd fn Gauges.point_of(self, row: [F32]) -> List<Vector> {
   var point = List.filled(@banks.size, vectors.zeros)
   for at, bank in @banks {
     values = vectors.load(row, at)
-    point[at] = vectors.of(lane => F32((F64(values[lane]) - bank.low[lane]) / bank.unit[lane]))
+    point[at] =
+      vectors.of(lane => F32((F64(values[lane]) - bank.trusted_low[lane]) / bank.unit[lane]))
   }
 
   point
@@ -140,10 +141,10 @@ pub simd fn Gauges.point_of(self, row: [F32]) -> List<Vector> {
 // may be infinite or NaN instead, if a range is near the limits of an F32.
 pub inline fn Gauges.roughly_scaled(self, row: [F32], at: Size) -> Vector {
   bank = @banks[at]
-  vectors.times(vectors.minus(vectors.load(row, at), bank.rough_low), bank.rough_factor)
+  vectors.times(vectors.minus(vectors.load(row, at), bank.rough_origin), bank.rough_factor)
 }
 
-// A blend of remembered values lies between them, so the limits only take off rounding.
+// A blend of trusted values lies between them, so the limits only take off rounding.
 pub simd fn Gauges.unscale(self, edit blends: [F32]) {
   claim every at, each in @sensors { identical(blends[at], each.unscaled((old blends)[at])) }
 
@@ -171,12 +172,18 @@ inline fn Bank.unscaled(self, scaled: Vector) -> Vector {
   claim every lane in 0..lanes {
     identical(
       result[lane],
-      F32(vectors.limited(@low[lane] + F64(scaled[lane]) * @unit[lane], @low[lane], @high[lane])),
+      F32(
+        vectors.limited(
+          @trusted_low[lane] + F64(scaled[lane]) * @unit[lane],
+          @trusted_low[lane],
+          @trusted_high[lane],
+        )
+      ),
     )
   }
 
   vectors.of(lane => {
-    (low, high) = (@low[lane], @high[lane])
+    (low, high) = (@trusted_low[lane], @trusted_high[lane])
     F32(vectors.limited(low + F64(scaled[lane]) * @unit[lane], low, high))
   })
 }

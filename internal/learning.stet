@@ -30,7 +30,7 @@ pub const least_widening = 1.25
 pub const narrowest_share = 0.3
 
 // A way with fewer sampled rows than this may only seem quiet, or seem to tie two sensors together.
-pub const fewest_trusted = 16
+pub const fewest_reliable = 16
 
 // The sample is shared among threads in batches of this many.
 const batch_size = 32
@@ -239,8 +239,10 @@ fn trusting(
 
   prove history.is_well_formed(trusted) and history.incomplete_count(trusted) == 0
   usual = guess(trusted, history.summarize(trusted).extremes)
-  sensors =
-    List.filled_by(whole.size, at => whole[at].judged_as(usual[at].counted_in(drafted[at].unit)))
+  sensors = List.filled_by(
+    whole.size,
+    at => usual[at].counted_in(drafted[at].unit).with_extremes(whole[at].low, whole[at].high),
+  )
   var known = model.new(sensors, trusted, options.conditions)
   known.remember(states)
   known
@@ -362,16 +364,17 @@ fn extreme_rows(extremes: [Extremes]) -> List<Size> {
   rows
 }
 
-// Keeps one copy of each remembered state. A rare state may have been logged for hours on end, and
+// Keeps one copy of each trusted state. A rare state may have been logged for hours on end, and
 // its copies would make its errors look typical.
 fn once_each(sample: [Sampled]) -> List<Sampled> {
   var seen = Set<Size>()
   sample.filter(((_, own_state)) => if own_state is some(state) { seen.add(state) } else { true })
 }
 
-// Measures how well each sensor is predicted in each way of running. A row that's remembered isn't
-// allowed to predict itself, which would make the model look better than it'll be on new readings.
-// So a way that's all copies of one state can't be measured. If none can, the history is one way.
+// Measures how well each sensor is predicted in each way of running. A row that's a trusted state
+// isn't allowed to predict itself, which would make the model look better than it'll be on new
+// readings. So a way that's all copies of one state can't be measured. If none can, the history is
+// one way.
 fn measure(known: Model, rows: [List<F32>], samples: Samples) -> List<Measured> {
   var measured =
     parallel.map(samples.by_way, way => measure_way(known, rows, way)).filter_map(way => way)
@@ -433,7 +436,7 @@ fn way_spreads(known: Sensor, at: Size, measured: [Measured], enough: Size) -> L
     // One way's sample is small, so it isn't taken to be quieter than those that are like it.
     own = way.errors[at]
     pooled = typical.pooled(errors, own)
-    least = known.spread * if way.sample.size < fewest_trusted { 1.0 } else { narrowest_share }
+    least = known.spread * if way.sample.size < fewest_reliable { 1.0 } else { narrowest_share }
     known.spread_for(max(min(max(own, pooled), most), least))
   })
 }
@@ -482,8 +485,8 @@ fn peers_of(known: Sensor, at: Size, measured: [Measured]) -> List<List<Int>> {
 
     // With sensors out, a spread stays as wide as it was, and so may be unlike any way's errors.
     if alike.is_empty() { alike = all }
-    trusted = alike.filter(way => measured[way].sample.size >= fewest_trusted)
-    if trusted.is_empty() { alike } else { trusted }
+    reliable = alike.filter(way => measured[way].sample.size >= fewest_reliable)
+    if reliable.is_empty() { alike } else { reliable }
   })
 }
 
@@ -523,9 +526,9 @@ pub fn predictions(
     var workspace = known.memory.workspace()
     batch.map(((row, own_state)) => {
       state = model.blanked(known.gauges.state_of(rows[row]), out)
-      var probe = known.memory.probe(state, own_state)
-      if aside is some(at) { known.memory.set_aside(at, edit probe) }
-      known.predict(probe, edit workspace)
+      var query = known.memory.query(state, own_state)
+      if aside is some(at) { known.memory.set_aside(at, edit query) }
+      known.predict(query, edit workspace)
     })
   })
 

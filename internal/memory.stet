@@ -1,5 +1,5 @@
-// The remembered states, and how a new state is compared with them. Each sensor's values are in a
-// unit of its own, so that a difference of 1 means as much in any of them.
+// The trusted states, and how a new state is compared with them. Each sensor's values are in a unit
+// of its own, so that a difference of 1 means as much in any of them.
 //
 // A state has a value for each sensor, and is padded with zeros to whole vectors. A sensor that's
 // NaN in it isn't compared.
@@ -32,7 +32,7 @@ pub type Memory {
   claim identical(@columns.points, @points) and @columns.sensor_count == @sensor_count
 
 // A state that's ready to be compared with the rows. `ignored_row` gets no weight.
-pub type Probe {
+pub type Query {
   pub readonly values: List<F32>,
   // The same values, folded as the rows are.
   state: List<Target>,
@@ -92,12 +92,12 @@ inline fn Memory.row(self, row: Size) -> [Vector] {
   @rows[row * @width..][..@width]
 }
 
-// Says that a probe is of this memory's size, and that its two forms agree.
-pub spec fn Memory.suits(self, probe: Probe) -> Bool {
-  probe.state.size == @width and are_targets(probe.state, probe.values)
+// Says that a query is of this memory's size, and that its two forms agree.
+pub spec fn Memory.suits(self, query: Query) -> Bool {
+  query.state.size == @width and are_targets(query.state, query.values)
 }
 
-pub simd fn Memory.probe(self, take values: List<F32>, ignored_row: Size? = none) -> Probe {
+pub simd fn Memory.query(self, take values: List<F32>, ignored_row: Size? = none) -> Query {
   require values.size == @width * lanes
 
   claim @suits(result) and identical(result.values, old values)
@@ -115,47 +115,47 @@ pub simd fn Memory.probe(self, take values: List<F32>, ignored_row: Size? = none
     state.push(Target.of(folded(values, at)))
   }
 
-  Probe { place: @index.place_of(state, ignored_row), values, state, ignored_row }
+  Query { place: @index.place_of(state, ignored_row), values, state, ignored_row }
 }
 
 // Stops comparing one more sensor.
-pub simd fn Memory.set_aside(self, sensor: Size, edit probe: Probe) {
+pub simd fn Memory.set_aside(self, sensor: Size, edit query: Query) {
   (at, aside) = blending.folded_position(sensor, @width)
-  Target { values, is_compared } = probe.state[at]
+  Target { values, is_compared } = query.state[at]
   keep = vectors.of(lane => if u32(lane) == u32(aside) { 0.0 } else { is_compared[lane] })
-  probe.state[at] = Target { values: vectors.times(values, keep), is_compared: keep }
-  probe.values[sensor] = F32.nan()
-  probe.place = @index.moved(probe.state, probe.place)
+  query.state[at] = Target { values: vectors.times(values, keep), is_compared: keep }
+  query.values[sensor] = F32.nan()
+  query.place = @index.moved(query.state, query.place)
 }
 
 // Predicts each sensor from the others, as a blend of the rows that are most like the state. A
 // sensor that isn't compared is still predicted.
-pub fn Memory.predict(self, probe: Probe, edit workspace: Workspace, edit predicted: [F32]) {
-  claim if @suits(probe) and probe.ignored_row is none and @is_tame(probe.values) {
+pub fn Memory.predict(self, query: Query, edit workspace: Workspace, edit predicted: [F32]) {
+  claim if @suits(query) and query.ignored_row is none and @is_tame(query.values) {
     every sensor in 0..@sensor_count {
-      if @skips_no_weight(probe, old workspace, sensor) {
-        identical(predicted[sensor], formula.blend_at(@points, probe.values, sensor, @sensor_count))
+      if @skips_no_weight(query, old workspace, sensor) {
+        identical(predicted[sensor], formula.blend_at(@points, query.values, sensor, @sensor_count))
       }
     }
   }
 
   if @index.can_rule_out() {
-    count = @shortlist(probe, edit workspace.listed)
+    count = @shortlist(query, edit workspace.listed)
     if blending.cost(count, @width) < @columns.cost() {
       listed = workspace.listed[..count]
       return blending.blend(
         @rows,
         listed,
-        probe.state,
+        query.state,
         @sensor_count,
         edit workspace.scratch,
         edit predicted,
-        proof_only(Given { points: @points, values: probe.values, listed }),
+        proof_only(Given { points: @points, values: query.values, listed }),
       )
     }
   }
 
-  @columns.blend(probe.values, probe.ignored_row, edit workspace.sums, edit predicted)
+  @columns.blend(query.values, query.ignored_row, edit workspace.sums, edit predicted)
 }
 
 // Says that no number is near overflowing, and that the padding is zero.
@@ -163,30 +163,30 @@ pub spec fn Memory.is_tame(self, values: [F32]) -> Bool { @columns.suits(values)
 
 // Says that the shortlist is in order, and has every row that has some weight for this sensor. This
 // rests on the geometry in shortlist.stet, which is only tested.
-pub spec fn Memory.skips_no_weight(self, probe: Probe, workspace: Workspace, sensor: Int) -> Bool {
+pub spec fn Memory.skips_no_weight(self, query: Query, workspace: Workspace, sensor: Int) -> Bool {
   if not @index.can_rule_out() { return true }
-  listed = @shortlisted(probe, workspace.listed)
+  listed = @shortlisted(query, workspace.listed)
   formula.are_rising(listed, @row_count)
-    and formula.has_all_weight(listed, @points, probe.values, sensor, @sensor_count)
+    and formula.has_all_weight(listed, @points, query.values, sensor, @sensor_count)
 }
 
 // This is for claims, which can't call a function that edits its argument.
-fn Memory.shortlisted(self, probe: Probe, take listed: List<Size>) -> List<Size> {
-  count = @shortlist(probe, edit listed)
+fn Memory.shortlisted(self, query: Query, take listed: List<Size>) -> List<Size> {
+  count = @shortlist(query, edit listed)
   listed[..count]
 }
 
 // Lists the rows that may have some weight, and returns how many there are. Any row's distance over
 // all the sensors sets a limit on that, and the nearer the row is, the fewer are listed.
-simd fn Memory.shortlist(self, probe: Probe, edit listed: [Size]) -> Size {
+simd fn Memory.shortlist(self, query: Query, edit listed: [Size]) -> Size {
   var squares = vectors.zeros
-  for at, values in @row(probe.place.likely_row) {
-    squares = vectors.plus(squares, probe.state[at].squared_differences(values))
+  for at, values in @row(query.place.likely_row) {
+    squares = vectors.plus(squares, query.state[at].squared_differences(values))
   }
 
   square = blending.cutoff(vectors.sum(squares), @sensor_count)
-  count = @index.list_within(probe.state, probe.place, square, edit listed)
-  ignored = probe.ignored_row else return count
+  count = @index.list_within(query.state, query.place, square, edit listed)
+  ignored = query.ignored_row else return count
   at = listed[..count].find(ignored) else return count
   listed.copy_items(at + 1, at, count - at - 1)
   count - 1
@@ -203,8 +203,8 @@ pub fn Reaches.new(reaches: [F32]) -> Reaches {
   Reaches { folded: folded_row(reaches), values: proof_only(reaches) }
 }
 
-pub spec fn is_beyond(remembered: F32, value: F32, reach: F32) -> Bool {
-  not value.is_nan() and remembered.mul_add(1.0, -value).abs() > reach
+pub spec fn is_beyond(stored: F32, value: F32, reach: F32) -> Bool {
+  not value.is_nan() and stored.mul_add(1.0, -value).abs() > reach
 }
 
 // Says that no sensor is beyond its reach of a point.
@@ -218,9 +218,9 @@ pub spec fn are_all_compared(values: [F32], out: [Size]) -> Bool {
   every at, value in values { not value.is_nan() or out.has(at) }
 }
 
-spec fn Memory.can_count_misses(self, probe: Probe, reaches: Reaches) -> Bool {
-  @suits(probe)
-    and formula.are_tame(@points, probe.values)
+spec fn Memory.can_count_misses(self, query: Query, reaches: Reaches) -> Bool {
+  @suits(query)
+    and formula.are_tame(@points, query.values)
     and reaches.values.size == @sensor_count
     and every reach in reaches.values { reach >= 0.0 }
 }
@@ -230,36 +230,36 @@ spec fn Memory.can_count_misses(self, probe: Probe, reaches: Reaches) -> Bool {
 // one of those that are `out`.
 pub simd fn Memory.fewest_misses(
   self,
-  probe: Probe,
+  query: Query,
   reaches: Reaches,
   limit: Size,
   out: [Size] = [],
 ) -> Size {
-  claim if @can_count_misses(probe, reaches) and limit > 0 {
+  claim if @can_count_misses(query, reaches) and limit > 0 {
     (result == 0)
-      == (are_all_compared(probe.values, out)
-        and any point in @points { is_near(point, probe.values, reaches.values) })
+      == (are_all_compared(query.values, out)
+        and any point in @points { is_near(point, query.values, reaches.values) })
   }
 
   uncompared = if out.is_empty() {
-    count_uncompared(probe)
+    count_uncompared(query)
   } else {
-    count_missing(probe.values, out)
+    count_missing(query.values, out)
   }
 
   if uncompared >= limit { return limit }
-  var fewest = @misses(probe.place.likely_row, probe, reaches, limit - uncompared)
+  var fewest = @misses(query.place.likely_row, query, reaches, limit - uncompared)
   for row in 0..@row_count {
-    invariant if @can_count_misses(probe, reaches) and uncompared == 0 {
+    invariant if @can_count_misses(query, reaches) and uncompared == 0 {
       if fewest == 0 {
-        any point in @points { is_near(point, probe.values, reaches.values) }
+        any point in @points { is_near(point, query.values, reaches.values) }
       } else {
-        every done in 0..row { not is_near(@points[done], probe.values, reaches.values) }
+        every done in 0..row { not is_near(@points[done], query.values, reaches.values) }
       }
     }
 
     if fewest == 0 { break }
-    fewest = @misses(row, probe, reaches, fewest)
+    fewest = @misses(row, query, reaches, fewest)
   }
 
   uncompared + fewest
@@ -276,16 +276,16 @@ fn count_missing(values: [F32], out: [Size]) -> Size {
   missing
 }
 
-inline fn count_uncompared(probe: Probe) -> Size {
-  claim if are_targets(probe.state, probe.values) {
-    (result == 0) == are_all_compared(probe.values, [])
+inline fn count_uncompared(query: Query) -> Size {
+  claim if are_targets(query.state, query.values) {
+    (result == 0) == are_all_compared(query.values, [])
   }
 
   var uncompared: Size = 0
-  for at, target in probe.state {
-    invariant if are_targets(probe.state, probe.values) {
-      (uncompared == 0) == every sensor, value in probe.values {
-        is_inside(sensor, at, probe.state.size) or not value.is_nan()
+  for at, target in query.state {
+    invariant if are_targets(query.state, query.values) {
+      (uncompared == 0) == every sensor, value in query.values {
+        is_inside(sensor, at, query.state.size) or not value.is_nan()
       }
     }
 
@@ -296,27 +296,27 @@ inline fn count_uncompared(probe: Probe) -> Size {
 }
 
 // Counts the compared sensors that are beyond their reach of a row, up to `limit`.
-inline fn Memory.misses(self, row: Size, probe: Probe, reaches: Reaches, limit: Size) -> Size {
+inline fn Memory.misses(self, row: Size, query: Query, reaches: Reaches, limit: Size) -> Size {
   claim row < @row_count
-  claim if @can_count_misses(probe, reaches) and limit > 0 {
-    (result == 0) == is_near(@points[row], probe.values, reaches.values)
+  claim if @can_count_misses(query, reaches) and limit > 0 {
+    (result == 0) == is_near(@points[row], query.values, reaches.values)
   }
 
   var misses: Size = 0
   for at, values in @row(row) {
-    invariant if @can_count_misses(probe, reaches) {
-      (misses == 0) == every sensor, value in probe.values {
+    invariant if @can_count_misses(query, reaches) {
+      (misses == 0) == every sensor, value in query.values {
         is_inside(sensor, at, @width)
           or not is_beyond(item(@points[row], sensor), value, item(reaches.values, sensor))
       }
     }
 
-    differences = probe.state[at].differences(values)
-    prove if @can_count_misses(probe, reaches) {
+    differences = query.state[at].differences(values)
+    prove if @can_count_misses(query, reaches) {
       every lane in 0..lanes {
         (differences[lane].abs() > reaches.folded[at][lane]) == is_beyond(
           item(@points[row], sensor_at(at, lane, @width)),
-          item(probe.values, sensor_at(at, lane, @width)),
+          item(query.values, sensor_at(at, lane, @width)),
           item(reaches.values, sensor_at(at, lane, @width)),
         )
       }
@@ -324,15 +324,15 @@ inline fn Memory.misses(self, row: Size, probe: Probe, reaches: Reaches, limit: 
       prove every lane in 0..lanes {
         (differences[lane].abs() > reaches.folded[at][lane]) == is_beyond(
           item(@points[row], sensor_at(at, lane, @width)),
-          item(probe.values, sensor_at(at, lane, @width)),
+          item(query.values, sensor_at(at, lane, @width)),
           item(reaches.values, sensor_at(at, lane, @width)),
         )
       } by {
         lane_is_beyond(
-          probe.state[at],
+          query.state[at],
           lane,
           values[lane],
-          item(probe.values, sensor_at(at, lane, @width)),
+          item(query.values, sensor_at(at, lane, @width)),
           reaches.folded[at][lane],
         )
       }
@@ -346,9 +346,12 @@ inline fn Memory.misses(self, row: Size, probe: Probe, reaches: Reaches, limit: 
 }
 
 // A value that's NaN differs by nothing in a target, and isn't beyond any reach either.
-proof fn lane_is_beyond(target: Target, lane: Int, remembered: F32, value: F32, reach: F32) {
-  require 0 <= lane < lanes, target.holds(lane, value), reach >= 0.0, remembered.abs() <= 9000.0
+proof fn lane_is_beyond(target: Target, lane: Int, stored: F32, value: F32, reach: F32) {
+  require 0 <= lane < lanes,
+    target.holds(lane, value),
+    reach >= 0.0,
+    stored.abs() <= formula.largest_value
 
-  claim (remembered.mul_add(target.is_compared[lane], -target.values[lane]).abs() > reach)
-    == is_beyond(remembered, value, reach)
+  claim (stored.mul_add(target.is_compared[lane], -target.values[lane]).abs() > reach)
+    == is_beyond(stored, value, reach)
 }

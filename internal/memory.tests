@@ -10,9 +10,9 @@ fn predictions(rows: [List<F32>], state: [F32?], ignored_row: Size? = none) -> L
   var workspace = memory.workspace(), predicted = state_of(state)
 
   // A workspace is reused, so what an earlier call left in it mustn't matter.
-  earlier = memory.probe(state_of(List.filled(state.size, some(F32(77)))))
+  earlier = memory.query(state_of(List.filled(state.size, some(F32(77)))))
   memory.predict(earlier, edit workspace, edit predicted)
-  memory.predict(memory.probe(state_of(state), ignored_row), edit workspace, edit predicted)
+  memory.predict(memory.query(state_of(state), ignored_row), edit workspace, edit predicted)
   predicted[..state.size]
 }
 
@@ -82,19 +82,19 @@ test "both ways of blending add in the plain version's order, in rows of any wid
   expect predictions(rows, state, ignored_row) == wanted
 
   memory = Memory.new(rows)
-  probe = memory.probe(state_of(state))
+  query = memory.query(state_of(state))
   var workspace = memory.workspace(), by_rows = state_of(state), by_columns = state_of(state)
   listed = List<Size>.filled_by(rows.size, row => row).filter(row => row != ignored_row)
   blending.blend(
     memory.rows,
     listed,
-    probe.state,
+    query.state,
     sensor_count,
     edit workspace.scratch,
     edit by_rows,
-    proof_only(Given { points: rows, values: probe.values, listed }),
+    proof_only(Given { points: rows, values: query.values, listed }),
   )
-  memory.columns.blend(probe.values, ignored_row, edit workspace.sums, edit by_columns)
+  memory.columns.blend(query.values, ignored_row, edit workspace.sums, edit by_columns)
   expect by_rows[..sensor_count] == wanted and by_columns[..sensor_count] == wanted
 }
 
@@ -120,11 +120,11 @@ test "setting a sensor aside is like never having compared it" (seed: u32) {
   rows = any_rows(edit rng)
   var state = any_state(edit rng, rows[0].size)
   memory = Memory.new(rows)
-  var probe = memory.probe(state_of(state)), workspace = memory.workspace()
+  var query = memory.query(state_of(state)), workspace = memory.workspace()
   var predicted = state_of(state)
   sensor = rng.below(state.size)
-  memory.set_aside(sensor, edit probe)
-  memory.predict(probe, edit workspace, edit predicted)
+  memory.set_aside(sensor, edit query)
+  memory.predict(query, edit workspace, edit predicted)
   state[sensor] = none
   expect predicted[..state.size] == predictions(rows, state)
 }
@@ -166,7 +166,7 @@ test "misses are counted as the plain way counts them" (seed: u32) {
 
   memory = Memory.new(rows)
   for limit in 0..=state.size {
-    fewest = memory.fewest_misses(memory.probe(state_of(state)), Reaches.new(reaches), limit)
+    fewest = memory.fewest_misses(memory.query(state_of(state)), Reaches.new(reaches), limit)
     expect fewest == (counts + [limit]).min()
   }
 }
@@ -190,15 +190,15 @@ test "a row that's left off the shortlist has no weight for any sensor" (seed: u
   while rng.chance(0.4) { state[rng.below(state.size)] = none }
   ignored_row = if rng.chance(0.7) { none } else { some(rng.below(rows.size)) }
   memory = Memory.new(rows)
-  var probe = memory.probe(state_of(state), ignored_row), workspace = memory.workspace()
+  var query = memory.query(state_of(state), ignored_row), workspace = memory.workspace()
   if rng.chance(0.3) {
     aside = rng.below(state.size)
-    memory.set_aside(aside, edit probe)
+    memory.set_aside(aside, edit query)
     state[aside] = none
   }
 
   if not memory.index.can_rule_out() { return }
-  count = memory.shortlist(probe, edit workspace.listed)
+  count = memory.shortlist(query, edit workspace.listed)
   listed = workspace.listed[..count]
   expect not listed.any(row => row == ignored_row)
   for weights in plain.weights(rows, state, ignored_row) {
@@ -216,7 +216,7 @@ test "a sensor's own value can change the shortlist and the way of blending, but
   var counts = Set<Size>(), ways = Set<Bool>()
   for value in [150.0, 160.0, 200.0, 300.0, 600.0] {
     state[sensor] = F32(value)
-    count = memory.shortlist(memory.probe(state_of(state)), edit workspace.listed)
+    count = memory.shortlist(memory.query(state_of(state)), edit workspace.listed)
     counts.add(count)
     ways.add(blending.cost(count, memory.width) < memory.columns.cost())
     expect predictions(rows, state)[sensor].bits() == wanted.bits()

@@ -7,7 +7,7 @@ import ./extents { Extents }
 import ./formula
 import ./gauges { Gauges }
 import ./learning { Survey }
-import ./memory { Memory, Probe, Reaches, Workspace }
+import ./memory { Memory, Query, Reaches, Workspace }
 import ./sensor { Sensor }
 import ./typical
 import ./vectors
@@ -57,7 +57,8 @@ pub type Model {
   claim every at, each in @sensors { identical(@reaches.values[at], each.scaled_reach()) }
 
 internal spec fn is_in_ranges(row: [F32], sensors: [Sensor]) -> Bool {
-  row.size == sensors.size and every at, each in sensors { each.floor <= row[at] <= each.ceiling }
+  row.size == sensors.size
+    and every at, each in sensors { each.trusted_low <= row[at] <= each.trusted_high }
 }
 
 internal spec fn is_in_extremes(row: [F32], sensors: [Sensor]) -> Bool {
@@ -107,10 +108,10 @@ pub spec fn Model.has_state_near_without(self, reading: [F32], margin: F64, out:
 // as wide, for each of the ways' spreads.
 internal data Dependent { sensor: Size, widenings: List<F64> }
 
-// How much of a reading is within reach of a single remembered state.
+// How much of a reading is within reach of a single trusted state.
 internal type Resemblance = whole | all_but_one_sensor | less
 
-// A row of the history, and the remembered state that's equal to it if there is one.
+// A row of the history, and the trusted state that's equal to it if there is one.
 internal type Sampled = (Size, Size?)
 
 // How far each value of a reading is from what was expected, in its way of running's spreads.
@@ -169,10 +170,10 @@ pub fn Model.expected(self, reading: [F32]) -> List<F32> fails WrongReadingSize 
   claim fails == (reading.size != @sensors.size)
   claim if succeeds { @are_expected(result, reading, @new_space()) }
 
-  probe = @probe(reading)
+  query = @query(reading)
   var workspace = @memory.workspace()
-  proof state_is_tame(self, reading, probe.values)
-  @predict(probe, edit workspace)
+  proof state_is_tame(self, reading, query.values)
+  @predict(query, edit workspace)
 }
 
 // What a sensor should read. proved.stet shows that its own reading has no part in this.
@@ -201,7 +202,7 @@ pub spec fn Model.are_expected(self, values: [F32], reading: [F32], workspace: W
 pub spec fn Model.new_space(self) -> Workspace { @memory.workspace() }
 
 pub spec fn Model.skips_no_weight(self, reading: [F32], workspace: Workspace, sensor: Int) -> Bool {
-  @memory.skips_no_weight(@probe_of(reading), workspace, sensor)
+  @memory.skips_no_weight(@query_of(reading), workspace, sensor)
 }
 
 // Says whether the conditions are like some in the history, and a trusted state is within reach
@@ -213,19 +214,19 @@ pub fn Model.is_familiar(self, reading: [F32]) -> Bool fails WrongReadingSize {
   claim if succeeds and result { @trusts_state_near(reading, 1e-5) }
   claim if @conditions.is_empty() and @trusts_state_near(reading, -1e-5) { succeeds and result }
 
-  @resemblance(reading, @probe(reading)) == :whole
+  @resemblance(reading, @query(reading)) == :whole
 }
 
 // Says that a reading's conditions are familiar, and that some state is within reach of it on all
 // sensors but one. Alarms neither build nor clear in any other. This is for claims.
 pub fn can_judge(known: Model, reading: [F32], out: [Size] = []) -> Bool {
   reading.size == known.sensors.size
-    and known.resemblance(reading, known.probe_of(reading), out) != :less
+    and known.resemblance(reading, known.query_of(reading), out) != :less
 }
 
 // This leaves out the sensors that are `out`, whose values have to be NaN.
-internal fn Model.resemblance(self, reading: [F32], probe: Probe, out: [Size] = []) -> Resemblance {
-  proved require @is_probe_of(probe, reading)
+internal fn Model.resemblance(self, reading: [F32], query: Query, out: [Size] = []) -> Resemblance {
+  proved require @is_query_of(query, reading)
 
   claim if is_blank(reading, out) and result == :whole {
     @trusts_state_near_without(reading, 1e-5, out)
@@ -237,10 +238,10 @@ internal fn Model.resemblance(self, reading: [F32], probe: Probe, out: [Size] = 
     result == :whole
   }
 
-  proof state_is_tame(self, reading, probe.values)
-  proof if is_blank(reading, out) { nearness_carries_over(self, reading, probe.values, out) }
-  if not @knows_conditions(reading, probe, out) { return :less }
-  match @memory.fewest_misses(probe, @reaches, 2, out) {
+  proof state_is_tame(self, reading, query.values)
+  proof if is_blank(reading, out) { nearness_carries_over(self, reading, query.values, out) }
+  if not @knows_conditions(reading, query, out) { return :less }
+  match @memory.fewest_misses(query, @reaches, 2, out) {
     0 => :whole
     1 => :all_but_one_sensor
     else => :less
@@ -252,16 +253,16 @@ internal fn Model.sensors_out_of_range(self, reading: [F32], out: [Size]) -> Lis
 
   var outside = List<Size>()
   for at, sensor in @sensors {
-    if not sensor.is_in_range(reading[at]) and not out.has(at) { outside.push(at) }
+    if not sensor.is_in_trusted_range(reading[at]) and not out.has(at) { outside.push(at) }
   }
 
   outside
 }
 
-internal spec fn Model.is_probe_of(self, probe: Probe, reading: [F32]) -> Bool {
+internal spec fn Model.is_query_of(self, query: Query, reading: [F32]) -> Bool {
   reading.size == @sensors.size
-    and @memory.suits(probe)
-    and gauges.is_state_of(probe.values, @sensors, reading)
+    and @memory.suits(query)
+    and gauges.is_state_of(query.values, @sensors, reading)
 }
 
 spec fn is_blank(reading: [F32], out: [Size]) -> Bool {
@@ -283,28 +284,28 @@ internal fn blanked(take values: List<F32>, out: [Size]) -> List<F32> {
 }
 
 // Puts a reading in the memory's units, ready to be compared with the states.
-internal fn Model.probe(self, reading: [F32]) -> Probe {
-  claim if succeeds { @is_probe_of(result, reading) and result.ignored_row is none }
-  claim if succeeds { identical(result, @probe_of(reading)) }
+internal fn Model.query(self, reading: [F32]) -> Query {
+  claim if succeeds { @is_query_of(result, reading) and result.ignored_row is none }
+  claim if succeeds { identical(result, @query_of(reading)) }
 
   if reading.size != @sensors.size {
     fail WrongReadingSize { size: reading.size, sensor_count: @sensors.size }
   }
 
-  @probe_of(reading)
+  @query_of(reading)
 }
 
-fn Model.probe_of(self, reading: [F32]) -> Probe { @memory.probe(@gauges.state_of(reading)) }
+fn Model.query_of(self, reading: [F32]) -> Query { @memory.query(@gauges.state_of(reading)) }
 
-internal fn Model.predict(self, probe: Probe, edit workspace: Workspace) -> List<F32> {
+internal fn Model.predict(self, query: Query, edit workspace: Workspace) -> List<F32> {
   claim result.size == @sensors.size
-  claim if @memory.suits(probe) and probe.ignored_row is none and @memory.is_tame(probe.values) {
+  claim if @memory.suits(query) and query.ignored_row is none and @memory.is_tame(query.values) {
     every sensor, each in @sensors {
-      if @memory.skips_no_weight(probe, old workspace, sensor) {
+      if @memory.skips_no_weight(query, old workspace, sensor) {
         identical(
           result[sensor],
           each.unscaled(
-            formula.blend_at(@memory.points, probe.values, sensor, @memory.sensor_count)
+            formula.blend_at(@memory.points, query.values, sensor, @memory.sensor_count)
           ),
         )
       }
@@ -312,7 +313,7 @@ internal fn Model.predict(self, probe: Probe, edit workspace: Workspace) -> List
   }
 
   var expected = List.filled(@sensors.size.round_up(vectors.lanes), F32(0))
-  @memory.predict(probe, edit workspace, edit expected)
+  @memory.predict(query, edit workspace, edit expected)
   @gauges.unscale(edit expected)
   expected.truncate(@sensors.size)
   expected
@@ -321,11 +322,11 @@ internal fn Model.predict(self, probe: Probe, edit workspace: Workspace) -> List
 internal fn Model.predict_without(
   self,
   aside: Size,
-  take probe: Probe,
+  take query: Query,
   edit workspace: Workspace,
 ) -> List<F32> {
-  @memory.set_aside(aside, edit probe)
-  @predict(probe, edit workspace)
+  @memory.set_aside(aside, edit query)
+  @predict(query, edit workspace)
 }
 
 // Finds how many spreads each value is from what was expected, and returns the most. A sensor
@@ -333,15 +334,15 @@ internal fn Model.predict_without(
 internal fn Model.find_deviations(
   self,
   reading: [F32],
-  probe: Probe,
+  query: Query,
   expected: [F32],
   way: Size,
   out: [Size],
   edit deviations: [F64],
 ) -> F64 {
-  spec suits = @is_probe_of(probe, reading)
+  spec suits = @is_query_of(query, reading)
     and expected.size == reading.size
-    and (old deviations).size == probe.values.size
+    and (old deviations).size == query.values.size
 
   claim every at in out { at < deviations.size and deviations[at] == 0.0 }
   claim if suits {
@@ -362,7 +363,7 @@ internal fn Model.find_deviations(
       and (result == 0.0 or any found in deviations { found == result })
   }
 
-  largest = @gauges.deviations(@ways.spreads[way], reading, probe.values, expected, edit deviations)
+  largest = @gauges.deviations(@ways.spreads[way], reading, query.values, expected, edit deviations)
   if out.is_empty() { return largest }
   for at in out { deviations[at] = 0.0 }
   var most = 0.0
@@ -379,11 +380,11 @@ internal fn Model.deviation_without(
   aside: Size,
   sensor: Size,
   reading: [F32],
-  probe: Probe,
+  query: Query,
   way: Size,
   edit workspace: Workspace,
 ) -> F64 {
-  expected = @predict_without(aside, probe, edit workspace)[sensor]
+  expected = @predict_without(aside, query, edit workspace)[sensor]
   dependent = @dependents[aside].first_where(each => each.sensor == sensor)
   widening = dependent.map(each => each.widenings[way]) else 1.0
   (F64(reading[sensor]) - F64(expected)).abs() / @ways.spreads[way][sensor] / widening
@@ -391,11 +392,11 @@ internal fn Model.deviation_without(
 
 // A blend can't go beyond the memory, so a record heat wave would look like a changed machine. So
 // would a load that has only been seen in other weather.
-fn Model.knows_conditions(self, reading: [F32], probe: Probe, out: [Size]) -> Bool {
+fn Model.knows_conditions(self, reading: [F32], query: Query, out: [Size]) -> Bool {
   if @conditions.is_empty() { return true }
   if not @extents.hold(reading, out) { return false }
-  @known_conditions.is_near(probe.values, probe.place.likely_row)
-    or @known_conditions.has_near(probe.values)
+  @known_conditions.is_near(query.values, query.place.likely_row)
+    or @known_conditions.has_near(query.values)
 }
 
 // Takes new spreads and reaches for the sensors. Their units have to be as they were.
@@ -416,7 +417,7 @@ internal fn Model.remember(edit self, take states: List<List<F32>>) {
 
 internal fn Model.note_missing(edit self, take counts: List<Size>) { @missing_counts = counts }
 
-// How far each sampled row's conditions are from the memory. A remembered row is measured from the
+// How far each sampled row's conditions are from the memory. A trusted state is measured from the
 // others, as a new reading would be.
 fn Model.condition_gaps(self, rows: [List<F32>], sample: [Sampled]) -> List<F32> {
   if @conditions.is_empty() { return List.filled(sample.size, 0.0) }
@@ -430,7 +431,7 @@ internal fn Model.typical_gap(self, rows: [List<F32>], sample: [Sampled]) -> F64
 }
 
 // Lets the conditions be as far from the memory as those of the rows in a sample of the history
-// are. But a remembered row is familiar anyway, so one that stands alone has no say: its gap would
+// are. But a trusted state is familiar anyway, so one that stands alone has no say: its gap would
 // make all that's around it familiar.
 internal fn Model.widen_condition_reach(
   edit self,
@@ -454,7 +455,7 @@ internal fn Model.find_extents(edit self, rows: [List<F32>], sample: [Sampled]) 
   @extents = Extents.new(@sensors, @conditions, widest_gap, @trusted, others)
 }
 
-// Pairs each row of a sample with the first remembered state that's equal to it, if there is one.
+// Pairs each row of a sample with the first trusted state that's equal to it, if there is one.
 internal fn Model.with_own_states(self, rows: [List<F32>], sample: [Size]) -> List<Sampled> {
   parallel.map(sample, row => {
     next = @order.get(@order.partition_point(at => @trusted[at] < rows[row]))

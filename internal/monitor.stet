@@ -1,7 +1,7 @@
 // Follows one machine's readings in order, labels each, and gathers the labels into episodes.
 import ./episodes { Episode, Journal, lists }
 import ./evidence { Evidence, Label, Tally, Thresholds }
-import ./memory { Probe, Workspace }
+import ./memory { Query, Workspace }
 import ./model { Dependent, Model, WrongReadingSize }
 import ./outage
 import ./vectors
@@ -179,15 +179,15 @@ pub fn Monitor.observe(edit self, reading: [F32]) -> Verdict fails WrongReadingS
 // Takes a reading in which the sensors that are out of service are NaN.
 fn Monitor.judge(edit self, reading: [F32]) -> Verdict fails WrongReadingSize {
   known = @reduced else @model
-  probe = known.probe(reading)
-  proof model.state_is_tame(known, reading, probe.values)
-  expected = known.predict(probe, edit @workspace)
+  query = known.query(reading)
+  proof model.state_is_tame(known, reading, query.values)
+  expected = known.predict(query, edit @workspace)
 
   // What's familiar is always for the whole model to say, in its own units.
   resemblance = if @reduced is none {
-    @model.resemblance(reading, probe)
+    @model.resemblance(reading, query)
   } else {
-    @model.resemblance(reading, @model.probe(reading), @out_of_service)
+    @model.resemblance(reading, @model.query(reading), @out_of_service)
   }
 
   at = @reading_count
@@ -201,7 +201,7 @@ fn Monitor.judge(edit self, reading: [F32]) -> Verdict fails WrongReadingSize {
       @out_of_service,
       @evidence.thresholds.slack,
       reading,
-      probe,
+      query,
       expected,
       edit @workspace,
       edit @deviations,
@@ -339,13 +339,13 @@ fn isolate_deviations(
   out: [Size],
   slack: F64,
   reading: [F32],
-  probe: Probe,
+  query: Query,
   expected: [F32],
   edit workspace: Workspace,
   edit deviations: [F64],
 ) {
-  proved require known.is_probe_of(probe, reading), expected.size == reading.size
-  proved require deviations.size == probe.values.size, slack >= 0.0
+  proved require known.is_query_of(query, reading), expected.size == reading.size
+  proved require deviations.size == query.values.size, slack >= 0.0
 
   spec first = known.deviations(reading, expected, out)
 
@@ -360,18 +360,18 @@ fn isolate_deviations(
   claim every at in out { at < deviations.size and deviations[at] == 0.0 }
 
   seeming_way = known.ways.way_of(reading)
-  largest = known.find_deviations(reading, probe, expected, seeming_way, out, edit deviations)
+  largest = known.find_deviations(reading, query, expected, seeming_way, out, edit deviations)
   prove every at, found in first { identical(deviations[at], found) }
   if largest <= slack { return }
   worst = deviations.find(largest) else panic("the largest deviation is some sensor's")
 
   // A value that's missing or far out of range is set aside already, and is wrong beyond doubt. Any
   // other may also have put the reading in the wrong way of running.
-  is_dead = probe.values[worst].is_nan()
+  is_dead = query.values[worst].is_nan()
   way = if is_dead { seeming_way } else { known.ways.way_of(model.blanked(reading, [worst])) }
   if not is_dead {
-    without_worst = known.predict_without(worst, probe, edit workspace)
-    _ = known.find_deviations(reading, probe, without_worst, way, out, edit deviations)
+    without_worst = known.predict_without(worst, query, edit workspace)
+    _ = known.find_deviations(reading, query, without_worst, way, out, edit deviations)
   }
 
   // Less can be expected of a sensor that relied on the worst one. But it may be the one that's
@@ -381,7 +381,7 @@ fn isolate_deviations(
     widening = widenings[way]
     if widening == 1.0 or out.has(sensor) { continue }
     is_excused =
-      is_dead or known.deviation_without(sensor, worst, reading, probe, way, edit workspace) > slack
+      is_dead or known.deviation_without(sensor, worst, reading, query, way, edit workspace) > slack
     if is_excused {
       deviations[sensor] /= widening
     } else if widening > twin_widening {

@@ -115,7 +115,7 @@ fn links_of(rows: [List<F32>], samples: Samples, sensors: [Sensor], size: Size) 
     Link { sensor: Size(at), most: max(typical.wild_factor * spread, 1.5 * often) }
   })
 
-  links.filter(link => link.most < sensors[link.sensor].range())
+  links.filter(link => link.most < sensors[link.sensor].trusted_range())
 }
 
 // The size that one error in so many reaches.

@@ -12,7 +12,7 @@ const rows_per_mistake = 32
 // A sensor whose spread is over this many times as wide has lost what it was predicted from.
 const lost_widening = 2.0
 
-// Such a sensor is never further off than this in a remembered state. It's inside the usual slack.
+// Such a sensor is never further off than this in a trusted state. It's inside the usual slack.
 const most_in_a_state = 2.5
 
 // Returns a model for readings in which the sensors that are `out` are NaN, or none if none is out.
@@ -78,7 +78,7 @@ fn widened_ways(sensors: [Sensor], whole: Model, measured: [Measured], out: [Siz
       // A rare way may have been allowed less than its errors, and then it gets the same share.
       spread = whole.ways.spreads[way][at]
       needed = if was > spread { now * (spread / was) } else { now }
-      least = if measured[way].sample.size < learning.fewest_trusted { each.spread } else { 0.0 }
+      least = if measured[way].sample.size < learning.fewest_reliable { each.spread } else { 0.0 }
       for judge in judges { found.widen(judge, at, max(needed, least)) }
     }
   }
@@ -108,7 +108,7 @@ fn allow_for_states(edit reduced: Model, whole: Model, out: [Size]) {
   for row, state in whole.trusted {
     reading = model.blanked(state, out)
     expected =
-      reduced.predict(reduced.memory.probe(reduced.gauges.state_of(reading), row), edit workspace)
+      reduced.predict(reduced.memory.query(reduced.gauges.state_of(reading), row), edit workspace)
     way = reduced.ways.way_of(reading)
     for at, known in whole.sensors {
       is_lost = reduced.sensors[at].spread > lost_widening * known.spread

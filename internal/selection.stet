@@ -18,16 +18,16 @@ const round_share: F32 = 0.9
 // The points are shared among threads in stretches of this many.
 const stretch_size = 4096
 
-// The chosen points, in the memory's units.
-type Centers { axes: Axes, width: Size, values: List<Vector> = [], shadows: Shadows }
+// The points that have been chosen so far, in the memory's units.
+type Picks { axes: Axes, width: Size, values: List<Vector> = [], shadows: Shadows }
 
-inline fn Centers.at(self, center: Size) -> [Vector] { @values.chunk(center, @width) }
+inline fn Picks.at(self, pick: Size) -> [Vector] { @values.chunk(pick, @width) }
 
-inline fn Centers.shadow_of(self, point: [Vector]) -> Shadow {
+inline fn Picks.shadow_of(self, point: [Vector]) -> Shadow {
   @axes.shadow_of(at => @axes.parts[at].offset_of(point[at]))
 }
 
-simd fn Centers.add(edit self, point: [Vector]) {
+simd fn Picks.add(edit self, point: [Vector]) {
   var squares = zeros
   for at, part in @axes.parts {
     offset = part.offset_of(point[at])
@@ -38,8 +38,8 @@ simd fn Centers.add(edit self, point: [Vector]) {
   @values.extend(point)
 }
 
-// Bounds the gaps of sixteen points that were roughly scaled, by their distances from some centers.
-inline fn Centers.bounds(
+// Bounds the gaps of sixteen points that were roughly scaled, by their distances from some picks.
+inline fn Picks.bounds(
   self,
   points: [[Vector; lanes]],
   likely: [u32; lanes],
@@ -59,15 +59,15 @@ inline fn Centers.bounds(
   vectors.times(distances, distances)
 }
 
-// Returns a point's exact gap, given one center that's probably near it.
-inline fn Centers.gap(self, point: [Vector], likely: Size, edit listed: [Size]) -> F32 {
+// Returns a point's exact gap, given one pick that's probably near it.
+inline fn Picks.gap(self, point: [Vector], likely: Size, edit listed: [Size]) -> F32 {
   var gap = squared_distance(point, @at(likely))
   shadow = @shadow_of(point)
   rounding = vectors.rounding(@width)
   radius = gap.sqrt() * (1.0 + rounding) + 2.0 * rounding * @shadows.greatest_square.sqrt()
   count = @shadows.list_within(shadow, radius * radius + F32.smallest_normal(), edit listed)
-  for center in listed[..count] {
-    gap = vectors.lesser(squared_distance(point, @at(center)), gap)
+  for pick in listed[..count] {
+    gap = vectors.lesser(squared_distance(point, @at(pick)), gap)
   }
 
   gap
@@ -101,7 +101,7 @@ pub fn choose(rows: [List<F32>], gauges: Gauges, required: [Size], limit: Size) 
   claim required.size <= result.size <= limit
   claim result[..required.size] == required
 
-  var chosen = copy required, centers = first_centers(rows, gauges, required)
+  var chosen = copy required, picks = first_picks(rows, gauges, required)
   var stretches = rows.chunks(stretch_size).map(part => {
     Stretch { bounds: Ceilings.unknown(part.size), highest: F32.infinity() }
   })
@@ -111,13 +111,7 @@ pub fn choose(rows: [List<F32>], gauges: Gauges, required: [Size], limit: Size) 
   while chosen.size < limit {
     stretches.parallel_each((at, edit stretch) => {
       if stretch.highest >= floor {
-        stretch.review(
-          rows.chunk_up_to(at, stretch_size),
-          at * stretch_size,
-          gauges,
-          centers,
-          floor,
-        )
+        stretch.review(rows.chunk_up_to(at, stretch_size), at * stretch_size, gauges, picks, floor)
       }
     })
 
@@ -126,7 +120,7 @@ pub fn choose(rows: [List<F32>], gauges: Gauges, required: [Size], limit: Size) 
     while chosen.size < limit and not contenders.is_empty() {
       winner = contenders.remove(farthest(contenders))
       chosen.push(winner.point)
-      centers.add(winner.values)
+      picks.add(winner.values)
       set_bound(edit stretches, winner.point, 0.0)
       narrow(edit contenders, winner.values, floor, edit stretches)
     }
@@ -149,14 +143,14 @@ fn next_floor(floor: F32, stretches: [Stretch]) -> F32? {
   if highest > 0.0 and floor > least { least } else { none }
 }
 
-fn first_centers(rows: [List<F32>], gauges: Gauges, required: [Size]) -> Centers {
+fn first_picks(rows: [List<F32>], gauges: Gauges, required: [Size]) -> Picks {
   step = rows.size.ceil_div(axes.fitted_rows)
   sample = rows.chunks(step).map(part => gauges.point_of(part[0])).flatten()
   width = vectors.needed_for(rows[0].size)
   fitted = Axes.fit(sample, width, 0.0, F32.infinity())
-  var centers = Centers { shadows: Shadows.new(fitted.count), axes: fitted, width }
-  for row in required { centers.add(gauges.point_of(rows[row])) }
-  centers
+  var picks = Picks { shadows: Shadows.new(fitted.count), axes: fitted, width }
+  for row in required { picks.add(gauges.point_of(rows[row])) }
+  picks
 }
 
 // Lowers each bound that's at least `floor`, or else makes its point a contender.
@@ -165,22 +159,22 @@ simd fn Stretch.review(
   rows: [List<F32>],
   start: Size,
   gauges: Gauges,
-  centers: Centers,
+  picks: Picks,
   floor: F32,
 ) {
   due = @bounds.reaching(floor)
-  var points = List.filled(centers.width, [zeros; lanes])
-  var listed = List<Size>.filled(centers.shadows.list_size(), 0)
+  var points = List.filled(picks.width, [zeros; lanes])
+  var listed = List<Size>.filled(picks.shadows.list_size(), 0)
   for first in 0..due.size by lanes {
     batch = due[first..].first_items(lanes)
     for k, at in batch {
-      prefetch(rows, due[first + k..], centers.width)
+      prefetch(rows, due[first + k..], picks.width)
       for part, edit values in points { values[k] = gauges.roughly_scaled(rows[at], part) }
     }
 
-    shadows = centers.axes.shadows_of(points)
-    likely = centers.shadows.likely_nearest_each(shadows, floor.sqrt(), edit listed)
-    bounds = centers.bounds(points, likely, gauges.roughness)
+    shadows = picks.axes.shadows_of(points)
+    likely = picks.shadows.likely_nearest_each(shadows, floor.sqrt(), edit listed)
+    bounds = picks.bounds(points, likely, gauges.roughness)
     for k, at in batch {
       if bounds[k] < floor {
         @bounds.set(at, bounds[k])
@@ -188,7 +182,7 @@ simd fn Stretch.review(
       }
 
       values = gauges.point_of(rows[at])
-      gap = centers.gap(values, likely[k], edit listed)
+      gap = picks.gap(values, likely[k], edit listed)
       @bounds.set(at, gap)
       if gap >= floor {
         @contenders.push(Contender { point: start + at, gap, values })
@@ -217,15 +211,15 @@ fn farthest(contenders: [Contender]) -> Size {
   farthest
 }
 
-// Takes a new center into account, and drops the contenders that it brings below `floor`.
+// Takes a new pick into account, and drops the contenders that it brings below `floor`.
 simd fn narrow(
   edit contenders: List<Contender>,
-  center: [Vector],
+  pick: [Vector],
   floor: F32,
   edit stretches: [Stretch],
 ) {
   for edit contender in contenders {
-    contender.gap = vectors.lesser(squared_distance(contender.values, center), contender.gap)
+    contender.gap = vectors.lesser(squared_distance(contender.values, pick), contender.gap)
     if contender.gap < floor { set_bound(edit stretches, contender.point, contender.gap) }
   }
 

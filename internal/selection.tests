@@ -82,7 +82,7 @@ test "rounding never makes a bound too low, or hides the nearest center" (seed: 
     Sensor.new(low, high).calibrated(0.0, 1.0).counted_in_spreads()
   }))
 
-  centers = first_centers(rows, gauges, List<Size>.filled_by(32, row => row))
+  centers = first_picks(rows, gauges, List<Size>.filled_by(32, row => row))
   points = List.filled_by(centers.width, part => {
     var all = [zeros; lanes]
     for k in 0..lanes { all[k] = gauges.roughly_scaled(rows[32 + k], part) }

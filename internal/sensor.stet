@@ -1,6 +1,7 @@
 // What's known of one sensor from its healthy history.
 part proofs/sensor
 
+import ./formula
 import ./vectors
 
 // However well a sensor is predicted, its spread is taken to be at least this share of its range.
@@ -14,47 +15,63 @@ const spreads_in_reach = 8.0
 
 // The arithmetic is in F64, where no difference between two finite readings can overflow.
 pub type Sensor {
+  // Its lowest and highest readings in the whole history.
   pub readonly low: F32,
   pub readonly high: F32,
   // Its range in the states that are trusted, which is the one that all the judging goes by.
-  internal readonly floor: F32,
-  internal readonly ceiling: F32,
+  internal readonly trusted_low: F32,
+  internal readonly trusted_high: F32,
   // The root mean square of a healthy reading's difference from its expected value, leaving out the
   // rare ones that are far larger. Where ways of running differ much, it's that of the noisiest.
   pub readonly spread: F64,
-  // How far a reading can be from a remembered state's, and still resemble it.
+  // How far a reading can be from a trusted state's, and still resemble it.
   pub readonly reach: F64,
-  // The memory counts this sensor in these units, from `floor`.
+  // The memory counts this sensor in these units, from `trusted_low`.
   internal unit: F64,
 }
   // This is what keeps the rounding of a scaled value small beside the sensor's range.
   where low.is_finite()
     and high.is_finite()
-    and floor.is_finite()
-    and ceiling.is_finite()
-    and low <= floor
-    and ceiling <= high
-    and 0.0 <= reach <= F64(ceiling) - F64(floor)
+    and trusted_low.is_finite()
+    and trusted_high.is_finite()
+    and low <= trusted_low
+    and trusted_high <= high
+    and 0.0 <= reach <= F64(trusted_high) - F64(trusted_low)
     and 1e-50 <= unit <= 1e40
-    and (floor == ceiling or 0.5 * unit <= F64(ceiling) - F64(floor) <= 2000.0 * unit)
-    and (floor == ceiling or F64(floor).abs() <= 1e8 * (F64(ceiling) - F64(floor)))
+    and (trusted_low == trusted_high
+      or 0.5 * unit <= F64(trusted_high) - F64(trusted_low) <= 2000.0 * unit)
+    and (trusted_low == trusted_high
+      or F64(trusted_low).abs() <= 1e8 * (F64(trusted_high) - F64(trusted_low)))
 
+// Makes a first guess at a sensor from its range, all of which is trusted.
 internal fn Sensor.new(low: F32, high: F32) -> Sensor {
   range = F64(high) - F64(low)
   spread = guessed_spread * range
-  Sensor { low, high, floor: low, ceiling: high, spread, reach: range, unit: unit_for(spread) }
+  Sensor {
+    low,
+    high,
+    trusted_low: low,
+    trusted_high: high,
+    spread,
+    reach: range,
+    unit: unit_for(spread),
+  }
 }
 
-// Keeps the healthy extremes, and takes all else from the sensor as the trusted states show it.
-internal fn Sensor.judged_as(self, trusted: Sensor) -> Sensor {
-  Sensor { ..trusted, low: @low, high: @high }
+// Takes in the whole history's extremes, which may be in states that aren't trusted.
+internal fn Sensor.with_extremes(self, low: F32, high: F32) -> Sensor {
+  Sensor { ..self, low, high }
 }
 
-internal fn Sensor.range(self) -> F64 { F64(@ceiling) - F64(@floor) }
+internal fn Sensor.trusted_range(self) -> F64 { F64(@trusted_high) - F64(@trusted_low) }
 
-internal fn Sensor.is_in_range(self, value: F32) -> Bool { @floor <= value <= @ceiling }
+internal fn Sensor.is_in_trusted_range(self, value: F32) -> Bool {
+  @trusted_low <= value <= @trusted_high
+}
 
-internal fn Sensor.spread_for(self, measured: F64) -> F64 { max(measured, least_spread * @range()) }
+internal fn Sensor.spread_for(self, measured: F64) -> F64 {
+  max(measured, least_spread * @trusted_range())
+}
 
 // Takes in a spread that was measured. `reach` is a share of the trusted range.
 internal fn Sensor.calibrated(self, spread: F64, reach: F64) -> Sensor {
@@ -65,13 +82,13 @@ internal fn Sensor.calibrated(self, spread: F64, reach: F64) -> Sensor {
   Sensor {
     ..self,
     spread: @spread_for(spread),
-    reach: min(max(reach * @range(), spreads_in_reach * spread), @range()),
+    reach: min(max(reach * @trusted_range(), spreads_in_reach * spread), @trusted_range()),
   }
 }
 
 // Counts the sensor in these units, or the nearest that suit its range.
 internal fn Sensor.counted_in(self, unit: F64) -> Sensor {
-  Sensor { ..self, unit: unit_for(min(@spread_for(unit), @range())) }
+  Sensor { ..self, unit: unit_for(min(@spread_for(unit), @trusted_range())) }
 }
 
 // Counts the sensor in spreads, so that one that's mostly noise has little say in what's similar.
@@ -81,7 +98,7 @@ internal fn Sensor.counted_in_spreads(self) -> Sensor { @counted_in(@spread) }
 internal fn Sensor.counted_in_span(self, span: F64) -> Sensor { @counted_in(guessed_spread * span) }
 
 // Counts the sensor in whole ranges, so that the memory's rows hardly differ in it.
-internal fn Sensor.counted_in_ranges(self) -> Sensor { @counted_in(@range()) }
+internal fn Sensor.counted_in_ranges(self) -> Sensor { @counted_in(@trusted_range()) }
 
 // Takes a spread that was measured with fewer sensors. The reach stays as it is.
 internal fn Sensor.widened(self, spread: F64) -> Sensor {
@@ -93,7 +110,7 @@ fn unit_for(spread: F64) -> F64 {
   if spread > 0.0 { spread } else { 1.0 }
 }
 
-internal fn Sensor.scale(self, value: F32) -> F32 { F32((F64(value) - F64(@floor)) / @unit) }
+internal fn Sensor.scale(self, value: F32) -> F32 { F32((F64(value) - F64(@trusted_low)) / @unit) }
 
 internal fn Sensor.scaled_reach(self) -> F32 { F32(@reach / @unit) }
 
@@ -105,8 +122,8 @@ internal spec fn have_same_ranges(sensors: [Sensor], others: [Sensor]) -> Bool {
   sensors.size == others.size and every at, each in sensors {
     identical(each.low, others[at].low)
       and identical(each.high, others[at].high)
-      and identical(each.floor, others[at].floor)
-      and identical(each.ceiling, others[at].ceiling)
+      and identical(each.trusted_low, others[at].trusted_low)
+      and identical(each.trusted_high, others[at].trusted_high)
   }
 }
 
@@ -117,7 +134,7 @@ internal spec fn have_same_units(sensors: [Sensor], others: [Sensor]) -> Bool {
 
 // Says that a value is no more than its reach outside the trusted range, and so isn't NaN.
 internal spec fn Sensor.can_compare(self, value: F32) -> Bool {
-  F64(@floor) - @reach <= F64(value) <= F64(@ceiling) + @reach
+  F64(@trusted_low) - @reach <= F64(value) <= F64(@trusted_high) + @reach
 }
 
 // What a value is in a reading's state.
@@ -126,14 +143,14 @@ internal spec fn Sensor.compared(self, value: F32) -> F32 {
 }
 
 // The comparison that's made in the memory's units, with all its rounding.
-internal spec fn Sensor.seems_near(self, remembered: F32, value: F32) -> Bool {
+internal spec fn Sensor.seems_near(self, stored: F32, value: F32) -> Bool {
   not @compared(value).is_nan()
-    and not (@scale(remembered).mul_add(1.0, -@scale(value)).abs() > @scaled_reach())
+    and not (@scale(stored).mul_add(1.0, -@scale(value)).abs() > @scaled_reach())
 }
 
 // Says that two values differ by no more than the reach, plus this share of the trusted range.
 pub spec fn Sensor.are_within_reach(self, a: F32, b: F32, margin: F64) -> Bool {
-  (F64(a) - F64(b)).abs() <= @reach + margin * (F64(@ceiling) - F64(@floor))
+  (F64(a) - F64(b)).abs() <= @reach + margin * (F64(@trusted_high) - F64(@trusted_low))
 }
 
 // How many spreads a value is from what was expected, in either direction.
@@ -144,5 +161,7 @@ pub spec fn Sensor.deviation(self, value: F32, expected: F32, spread: F64) -> F6
 
 // Takes a blend out of the memory's units.
 internal spec fn Sensor.unscaled(self, blend: F32) -> F32 {
-  F32(vectors.limited(F64(@floor) + F64(blend) * @unit, F64(@floor), F64(@ceiling)))
+  F32(
+    vectors.limited(F64(@trusted_low) + F64(blend) * @unit, F64(@trusted_low), F64(@trusted_high))
+  )
 }

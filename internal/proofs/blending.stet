@@ -151,13 +151,13 @@ spec fn Target.square(self, row: Vector, lane: Int) -> F32 {
   difference * difference
 }
 
-proof fn square_is_found(target: Target, row: Vector, lane: Int, remembered: F32, value: F32) {
+proof fn square_is_found(target: Target, row: Vector, lane: Int, stored: F32, value: F32) {
   require 0 <= lane < lanes,
     target.holds(lane, value),
-    identical(row[lane], remembered),
-    remembered.abs() <= 9000.0
+    identical(row[lane], stored),
+    stored.abs() <= formula.largest_value
 
-  claim identical(target.square(row, lane), formula.square(remembered, value))
+  claim identical(target.square(row, lane), formula.square(stored, value))
 
   if value.is_nan() {
     formula.zero_squared(row[lane].mul_add(target.is_compared[lane], -target.values[lane]))
@@ -479,7 +479,7 @@ proof fn mean_is_blend(
     prove identical(all, formula.weights_at(given.points, given.values, sensor, sensor_count))
     prove every row, term in terms { term == 0.0 or formula.is_listed(given.listed, row) } by {
       prove formula.is_tame(given.points[row], given.values)
-      prove item(given.points[row], sensor).abs() <= 9000.0
+      prove item(given.points[row], sensor).abs() <= formula.largest_value
       prove identical(term, all[row] * item(given.points[row], sensor))
     }
 

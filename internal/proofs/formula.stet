@@ -59,10 +59,10 @@ proof fn sweeps_are_alike(
   }
 }
 
-pub proof fn square_is_small(remembered: F32, value: F32) {
-  require remembered.abs() <= 9000.0, value.is_nan() or value.abs() <= 9000.0
+pub proof fn square_is_small(stored: F32, value: F32) {
+  require stored.abs() <= largest_value, value.is_nan() or value.abs() <= largest_value
 
-  claim is_length(square(remembered, value)) and square(remembered, value) <= 1e9
+  claim is_length(square(stored, value)) and square(stored, value) <= 1e9
 }
 
 // However long a sum of small squares is, it stops growing once they're lost in its rounding.

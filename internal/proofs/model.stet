@@ -71,8 +71,8 @@ internal proof fn state_is_tame(known: Model, reading: [F32], values: [F32]) {
 
   prove every row, state in known.trusted {
     every at, each in known.sensors {
-      known.memory.points[row][at].abs() <= 9000.0
-        and (values[at].is_nan() or values[at].abs() <= 9000.0)
+      known.memory.points[row][at].abs() <= formula.largest_value
+        and (values[at].is_nan() or values[at].abs() <= formula.largest_value)
     }
   } by {
     sensor.rounding_is_slight(each, state[at], reading[at])

@@ -1,34 +1,33 @@
 // The prover takes the worst case of each rounding, so these follow one operation at a time. Each
-// error is measured against the sensor's healthy range.
+// error is measured against the sensor's trusted range.
 part of sensor
 
 // Scaling moves the edge of a sensor's reach by less than a hundred-thousandth of its range.
-internal proof fn rounding_is_slight(sensor: Sensor, remembered: F32, value: F32) {
-  require sensor.floor <= remembered <= sensor.ceiling
+internal proof fn rounding_is_slight(sensor: Sensor, stored: F32, value: F32) {
+  require sensor.trusted_low <= stored <= sensor.trusted_high
 
-  claim if sensor.seems_near(remembered, value) { sensor.are_within_reach(remembered, value, 1e-5) }
-  claim if sensor.are_within_reach(remembered, value, -1e-5) {
-    sensor.seems_near(remembered, value)
-  }
+  claim if sensor.seems_near(stored, value) { sensor.are_within_reach(stored, value, 1e-5) }
+  claim if sensor.are_within_reach(stored, value, -1e-5) { sensor.seems_near(stored, value) }
 
   // So no scaled value is near the limits of an F32.
-  claim sensor.scale(remembered).abs() <= 9000.0
-  claim if sensor.can_compare(value) { sensor.scale(value).abs() <= 9000.0 }
+  claim sensor.scale(stored).abs() <= formula.largest_value
+  claim if sensor.can_compare(value) { sensor.scale(value).abs() <= formula.largest_value }
 
-  (low, high, unit, reach) = (F64(sensor.floor), F64(sensor.ceiling), sensor.unit, sensor.reach)
-  (s, v, range) = (F64(remembered), F64(value), high - low)
+  (low, high, unit, reach) =
+    (F64(sensor.trusted_low), F64(sensor.trusted_high), sensor.unit, sensor.reach)
+  (s, v, range) = (F64(stored), F64(value), high - low)
   prove low.abs() <= 1e39 and high.abs() <= 1e39
-  if sensor.floor == sensor.ceiling {
+  if sensor.trusted_low == sensor.trusted_high {
     prove s == low and high == low
     prove range == 0.0 and reach == 0.0
     prove s - low == 0.0
-    prove sensor.scaled_reach() == 0.0 and sensor.scale(remembered) == 0.0
+    prove sensor.scaled_reach() == 0.0 and sensor.scale(stored) == 0.0
     prove low - reach == low and high + reach == low
     prove sensor.can_compare(value) == (v == s)
     prove if v == s { v - low == 0.0 and s - v == 0.0 }
     prove if v == s { sensor.scale(value) == 0.0 }
     prove if v == s {
-      sensor.scale(remembered).mul_add(1.0, -sensor.scale(value)) == 0.0
+      sensor.scale(stored).mul_add(1.0, -sensor.scale(value)) == 0.0
     }
 
     prove reach + 1e-5 * range == 0.0 and reach + -1e-5 * range == 0.0
@@ -37,7 +36,7 @@ internal proof fn rounding_is_slight(sensor: Sensor, remembered: F32, value: F32
     prove suits(unit, range)
     offset_is_small(low, high, s, reach)
     scaling_is_close(s - low, unit, range)
-    if sensor.are_within_reach(remembered, value, -1e-5) {
+    if sensor.are_within_reach(stored, value, -1e-5) {
       prove v.abs() <= 1e39
       near_is_comparable(low, high, s, v, reach)
     }
@@ -118,13 +117,13 @@ proof fn scaled_comparison(x: F64, y: F64, gap: F64, reach: F64, unit: F64, rang
 proof fn scaling_is_close(x: F64, unit: F64, range: F64) {
   require suits(unit, range), x.abs() <= 3.0 * range
 
-  claim F32(x / unit).abs() <= 9000.0
+  claim F32(x / unit).abs() <= formula.largest_value
   claim (F64(F32(x / unit)) * unit - x).abs() <= 2e-7 * range
   claim (F64(F32(x / unit)) * unit).abs() <= 4.0 * range
 }
 
 proof fn difference_is_close(a: F32, b: F32, unit: F64, range: F64) {
-  require suits(unit, range), a.abs() <= 9000.0, b.abs() <= 9000.0
+  require suits(unit, range), a.abs() <= formula.largest_value, b.abs() <= formula.largest_value
   require (F64(a) * unit).abs() <= 4.0 * range, (F64(b) * unit).abs() <= 4.0 * range
 
   claim a.mul_add(1.0, -b).abs() <= 20_000.0
