@@ -1,7 +1,8 @@
 // Laws about several calls. Each function makes the calls as a caller would, and its claims say
 // what comes of that. Nothing calls them, and `stet prove` proves them.
-import ./internal/model
+import ./internal/model { predictor_of }
 import ./internal/monitor { Monitor, Verdict, deviations_in, is_furthest, tallies }
+import ./internal/predictor
 
 // Two readings that differ only in one sensor get the same bits as its expected value, one from the
 // model and one from a monitor with any past and no sensor out. With five sensors or more, rows may
@@ -26,7 +27,10 @@ pub fn own_reading_is_ignored(edit watcher: Monitor, a: [F32], b: [F32], own: Si
     identical(watcher.seen(b), b) and identical(watcher.working(), known)
   }
 
-  proof if is_same_elsewhere { model.expectation_ignores_own(watcher.model, a, b, own) }
+  proof if is_same_elsewhere {
+    predictor.expectation_ignores_own(predictor_of(watcher.model), a, b, own)
+  }
+
   first = watcher.model.expected(a)[own]
   (first, watcher.observe(b).expected[own])
 }
@@ -52,7 +56,7 @@ pub fn own_reading_is_ignored_with_some_out(
   }
 
   proof if is_same_elsewhere {
-    model.expectation_ignores_own(known, watcher.seen(a), watcher.seen(b), own)
+    predictor.expectation_ignores_own(predictor_of(known), watcher.seen(a), watcher.seen(b), own)
   }
 
   var first = copy watcher, second = copy watcher

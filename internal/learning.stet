@@ -5,8 +5,9 @@ import parallel
 import ./blanks
 import ./gauges { Gauges }
 import ./history { Extremes, HistoryError }
-import ./model { Dependent, Model, Sampled }
+import ./model { Dependent, Model }
 import ./oddities
+import ./predictor { Predictor, Sampled }
 import ./sampling { Samples, WaySample }
 import ./selection
 import ./sensor { Sensor }
@@ -229,9 +230,11 @@ fn trusting(
   options: Options,
 ) -> Model {
   proved require trusted.size > 0, whole.size >= 2, model.are_among(trusted, states)
-  proved require every state in states { model.is_in_extremes(state, whole) }
+  proved require every state in states { sensor.is_in_extremes(state, whole) }
 
-  claim succeeds and identical(result.states, states) and identical(result.trusted, trusted)
+  claim succeeds
+    and identical(result.states, states)
+    and identical(result.predictor.states, trusted)
   claim succeeds and result.conditions == options.conditions and result.sensors.size == whole.size
   claim succeeds and every at, each in result.sensors {
     identical(each.low, whole[at].low) and identical(each.high, whole[at].high)
@@ -290,11 +293,11 @@ fn finish(take learned: Model, rows: [List<F32>], samples: Samples, reach: Share
   claim sensor.have_same_ranges(result.sensors, (old learned).sensors)
   claim every each in result.sensors { each.has_reach_of(reach) }
 
-  measured = measure(learned, rows, samples)
+  measured = measure(learned.predictor, rows, samples)
   enough = enough_rows(measured, rows.size)
-  learned.recalibrate(calibrate(learned, measured, enough, reach))
+  learned.recalibrate(calibrate(learned.predictor, measured, enough, reach))
   learned.ways = find_ways(learned.sensors, rows, measured)
-  matched = once_each(learned.with_own_states(rows, samples.overall))
+  matched = once_each(learned.predictor.with_own_states(rows, samples.overall))
   learned.widen_condition_reach(rows, matched, learned.typical_gap(rows, matched))
   sparsest = widest(measured, enough, way => learned.typical_gap(rows, way.sample))
   by_way = measured.flat_map(way => way.sample)
@@ -328,7 +331,7 @@ fn draft(
   required: [Size],
   options: Options,
 ) -> List<Sensor> {
-  proved require every row in rows { model.is_in_ranges(row, sensors) }
+  proved require every row in rows { sensor.is_in_trusted_ranges(row, sensors) }
 
   claim sensor.have_same_ranges(result, sensors)
 
@@ -343,7 +346,7 @@ fn draft(
 
   // An odd row may have stretched a range too.
   states = numbers.filter(row => not odd.has(row)).map(row => rows[row])
-  known = model.new(if odd.is_empty() { rough } else { spans.counted(sensors, states) }, states)
+  known = Predictor.new(if odd.is_empty() { rough } else { spans.counted(sensors, states) }, states)
   measured = measure(known, rows, samples)
   calibrate(known, measured, enough_rows(measured, rows.size), options.reach)
 }
@@ -375,7 +378,7 @@ fn once_each(sample: [Sampled]) -> List<Sampled> {
 // isn't allowed to predict itself, which would make the model look better than it'll be on new
 // readings. So a way that's all copies of one state can't be measured. If none can, the history is
 // one way.
-fn measure(known: Model, rows: [List<F32>], samples: Samples) -> List<Measured> {
+fn measure(known: Predictor, rows: [List<F32>], samples: Samples) -> List<Measured> {
   var measured =
     parallel.map(samples.by_way, way => measure_way(known, rows, way)).filter_map(way => way)
   if measured.is_empty() {
@@ -386,7 +389,7 @@ fn measure(known: Model, rows: [List<F32>], samples: Samples) -> List<Measured> 
   measured
 }
 
-fn measure_way(known: Model, rows: [List<F32>], way: WaySample) -> Measured? {
+fn measure_way(known: Predictor, rows: [List<F32>], way: WaySample) -> Measured? {
   sample = once_each(known.with_own_states(rows, way.rows))
   if sample.size < 2 { return none }
   errors = typical_errors(known, rows, sample)
@@ -403,7 +406,7 @@ pub fn widest(measured: [Measured], enough: Size, size: fn(Measured) -> F64) -> 
   typical.pooled(sizes.map(each => each.0), typical.widest_in(sizes, enough))
 }
 
-fn calibrate(known: Model, measured: [Measured], enough: Size, reach: Share) -> List<Sensor> {
+fn calibrate(known: Predictor, measured: [Measured], enough: Size, reach: Share) -> List<Sensor> {
   claim sensor.have_same_units(result, known.sensors)
   claim every each in result { each.has_reach_of(reach) }
 
@@ -453,11 +456,11 @@ pub fn find_dependents(
     way.sample.chunks(step).map(part => part[part.size - 1])
   })
 
-  usual = few.map(sample => typical_errors(known, rows, sample, out))
+  usual = few.map(sample => typical_errors(known.predictor, rows, sample, out))
   peers =
     parallel.filled_by(known.sensors.size, at => peers_of(known.sensors[at], Size(at), measured))
   parallel.filled_by(known.sensors.size, aside => {
-    without = few.map(sample => typical_errors(known, rows, sample, out, Size(aside)))
+    without = few.map(sample => typical_errors(known.predictor, rows, sample, out, Size(aside)))
     var dependents = List<Dependent>()
     for at in 0..known.sensors.size {
       errors = List.filled_by(few.size, way => (without[way][at], usual[way][at]))
@@ -501,7 +504,7 @@ fn widening(spread: F64, errors: [(F64, F64)]) -> F64 {
 // Returns each sensor's typical distance from its expected value, in a sample. Nothing is predicted
 // from the sensors that are `out` or `aside`.
 pub fn typical_errors(
-  known: Model,
+  known: Predictor,
   rows: [List<F32>],
   sample: [Sampled],
   out: [Size] = [],
@@ -516,7 +519,7 @@ pub fn typical_errors(
 }
 
 pub fn predictions(
-  known: Model,
+  known: Predictor,
   rows: [List<F32>],
   sample: [Sampled],
   out: [Size] = [],

@@ -4,13 +4,12 @@ part proofs/model
 import parallel
 import ./conditions { Conditions }
 import ./extents { Extents }
-import ./formula
-import ./gauges { Gauges }
+import ./gauges
 import ./learning { Survey }
-import ./memory { Memory, Query, Reaches, Workspace }
+import ./memory { Query, Reaches, Workspace }
+import ./predictor { Predictor, Sampled }
 import ./sensor { Sensor }
 import ./typical
-import ./vectors
 import ./ways { Ways }
 
 // A state stands alone if its conditions are more than this many typical gaps from any other's. On
@@ -21,11 +20,8 @@ pub type Model {
   pub readonly sensors: List<Sensor>,
   // The remembered rows, as the history had them, but with any blanks filled in.
   pub readonly states: List<List<F32>>,
-  // Those of them that readings are compared with. That leaves out any that's odd, as a trip is,
-  // or that was filled in, and so is partly a guess.
-  internal readonly trusted: List<List<F32>>,
-  // Their positions, in the order of their values.
-  order: List<Int>,
+  // It has the trusted states, which leave out any that's odd, as a trip is, or that was filled in.
+  internal readonly predictor: Predictor,
   // The sensors that say how the machine is being run.
   pub readonly conditions: List<Size>,
   // How many of each sensor's values were missing from the history.
@@ -33,8 +29,6 @@ pub type Model {
   known_conditions: Conditions,
   // Familiar conditions are also within one of these.
   extents: Extents = Extents.empty(),
-  internal readonly gauges: Gauges,
-  internal readonly memory: Memory,
   // Each sensor's reach, in the memory's units.
   reaches: Reaches,
   internal ways: Ways,
@@ -42,28 +36,12 @@ pub type Model {
   internal dependents: List<List<Dependent>>,
   internal survey: Survey = Survey {},
 }
-  claim are_among(@trusted, @states)
-  claim every state in @states { is_in_extremes(state, @sensors) }
+  claim are_among(@predictor.states, @states)
+  claim every state in @states { sensor.is_in_extremes(state, @sensors) }
 
-  // The states are within the sensors' ranges, and what's kept in other forms is never out of date.
-  claim every state in @trusted { is_in_ranges(state, @sensors) }
-  claim identical(@gauges.sensors, @sensors)
-  claim @memory.row_count == @trusted.size and @memory.sensor_count == @sensors.size
-  claim every row, state in @trusted {
-    every at, each in @sensors { identical(@memory.points[row][at], each.scale(state[at])) }
-  }
-
+  claim identical(@predictor.sensors, @sensors)
   claim @reaches.values.size == @sensors.size
   claim every at, each in @sensors { identical(@reaches.values[at], each.scaled_reach()) }
-
-internal spec fn is_in_ranges(row: [F32], sensors: [Sensor]) -> Bool {
-  row.size == sensors.size
-    and every at, each in sensors { each.trusted_low <= row[at] <= each.trusted_high }
-}
-
-internal spec fn is_in_extremes(row: [F32], sensors: [Sensor]) -> Bool {
-  row.size == sensors.size and every at, each in sensors { each.low <= row[at] <= each.high }
-}
 
 internal spec fn are_among(states: [List<F32>], rows: [List<F32>]) -> Bool {
   every state in states {
@@ -84,7 +62,7 @@ pub spec fn Model.trusts_state_near_without(
   margin: F64,
   out: [Size],
 ) -> Bool {
-  reading.size == @sensors.size and any state in @trusted {
+  reading.size == @sensors.size and any state in @predictor.states {
     every at, each in @sensors {
       out.has(at) or each.are_within_reach(state[at], reading[at], margin)
     }
@@ -111,9 +89,6 @@ internal data Dependent { sensor: Size, widenings: List<F64> }
 // How much of a reading is within reach of a single trusted state.
 internal type Resemblance = whole | all_but_one_sensor | less
 
-// A row of the history, and the trusted state that's equal to it if there is one.
-internal type Sampled = (Size, Size?)
-
 // How far each value of a reading is from what was expected, in its way of running's spreads.
 // A sensor that's `out` is never off at all.
 pub spec fn Model.deviations(self, reading: [F32], expected: [F32], out: [Size]) -> [F64] {
@@ -138,27 +113,22 @@ pub fn new(
   take states: List<List<F32>>,
   conditions: [Size] = [],
 ) -> Model {
-  proved require every state in states { is_in_ranges(state, sensors) }
+  proved require every state in states { sensor.is_in_trusted_ranges(state, sensors) }
 
-  claim identical(result.trusted, old states) and identical(result.sensors, old sensors)
+  claim identical(result.predictor.states, old states) and identical(result.sensors, old sensors)
 
-  points = states.map(state => List.filled_by(sensors.size, at => sensors[at].scale(state[at])))
-  memory = Memory.new(points)
-  known_conditions = Conditions.new(states.size, conditions, (row, at) => points[row][at])
-  gauges = Gauges.new(sensors)
+  predicting = Predictor.new(sensors, states)
+  known_conditions =
+    Conditions.new(states.size, conditions, (row, at) => sensors[at].scale(states[row][at]))
   reaches = Reaches.new(sensors.map(each => each.scaled_reach()))
-  order = states.sorted_indexes((a, b) => a < b)
   ways = Ways.new(sensors, [])
   dependents = List.filled(sensors.size, List<Dependent>())
   Model {
     sensors,
     states,
-    trusted: states,
-    order,
+    predictor: predicting,
     conditions,
     known_conditions,
-    gauges,
-    memory,
     reaches,
     ways,
     dependents,
@@ -170,39 +140,30 @@ pub fn Model.expected(self, reading: [F32]) -> List<F32> fails WrongReadingSize 
   claim fails == (reading.size != @sensors.size)
   claim if succeeds { @are_expected(result, reading, @new_space()) }
 
-  query = @query(reading)
-  var workspace = @memory.workspace()
-  proof state_is_tame(self, reading, query.values)
-  @predict(query, edit workspace)
+  @check_size(reading)
+  query = @predictor.query(reading)
+  var workspace = @predictor.memory.workspace()
+  proof predictor.state_is_tame(@predictor, reading, query.values)
+  @predictor.predict(query, edit workspace)
 }
 
 // What a sensor should read. proved.stet shows that its own reading has no part in this.
 pub spec fn Model.expectation(self, reading: [F32], sensor: Int) -> F32 {
-  each = @sensors.get(sensor) else return 0.0
-  each.unscaled(formula.blend_at(@memory.points, @state(reading), sensor, @memory.sensor_count))
-}
-
-// A reading in the memory's units, padded to whole vectors.
-spec fn Model.state(self, reading: [F32]) -> [F32] {
-  claim gauges.is_state_of(result, @sensors, reading)
-
-  range_list(0, (@sensors.size + vectors.lanes - 1) / vectors.lanes * vectors.lanes).map(at => {
-    if @sensors.get(at) is some(each) { each.compared(vectors.item(reading, at)) } else { 0.0 }
-  })
+  @predictor.expectation(reading, sensor)
 }
 
 // Says that each value is that sensor's expectation, unless a row that mattered was skipped.
 pub spec fn Model.are_expected(self, values: [F32], reading: [F32], workspace: Workspace) -> Bool {
-  values.size == @sensors.size and every sensor, value in values {
-    not @skips_no_weight(reading, workspace, sensor)
-      or identical(value, @expectation(reading, sensor))
-  }
+  @predictor.are_expected(values, reading, workspace)
 }
 
-pub spec fn Model.new_space(self) -> Workspace { @memory.workspace() }
+// This is for proved.stet, which can't read an internal field.
+pub spec fn predictor_of(known: Model) -> Predictor { known.predictor }
+
+pub spec fn Model.new_space(self) -> Workspace { @predictor.memory.workspace() }
 
 pub spec fn Model.skips_no_weight(self, reading: [F32], workspace: Workspace, sensor: Int) -> Bool {
-  @memory.skips_no_weight(@query_of(reading), workspace, sensor)
+  @predictor.skips_no_weight(reading, workspace, sensor)
 }
 
 // Says whether the conditions are like some in the history, and a trusted state is within reach
@@ -214,19 +175,20 @@ pub fn Model.is_familiar(self, reading: [F32]) -> Bool fails WrongReadingSize {
   claim if succeeds and result { @trusts_state_near(reading, 1e-5) }
   claim if @conditions.is_empty() and @trusts_state_near(reading, -1e-5) { succeeds and result }
 
-  @resemblance(reading, @query(reading)) == :whole
+  @check_size(reading)
+  @resemblance(reading, @predictor.query(reading)) == :whole
 }
 
 // Says that a reading's conditions are familiar, and that some state is within reach of it on all
 // sensors but one. Alarms neither build nor clear in any other. This is for claims.
 pub fn can_judge(known: Model, reading: [F32], out: [Size] = []) -> Bool {
   reading.size == known.sensors.size
-    and known.resemblance(reading, known.query_of(reading), out) != :less
+    and known.resemblance(reading, known.predictor.query(reading), out) != :less
 }
 
 // This leaves out the sensors that are `out`, whose values have to be NaN.
 internal fn Model.resemblance(self, reading: [F32], query: Query, out: [Size] = []) -> Resemblance {
-  proved require @is_query_of(query, reading)
+  proved require @predictor.is_query_of(query, reading)
 
   claim if is_blank(reading, out) and result == :whole {
     @trusts_state_near_without(reading, 1e-5, out)
@@ -238,10 +200,10 @@ internal fn Model.resemblance(self, reading: [F32], query: Query, out: [Size] = 
     result == :whole
   }
 
-  proof state_is_tame(self, reading, query.values)
+  proof predictor.state_is_tame(@predictor, reading, query.values)
   proof if is_blank(reading, out) { nearness_carries_over(self, reading, query.values, out) }
   if not @knows_conditions(reading, query, out) { return :less }
-  match @memory.fewest_misses(query, @reaches, 2, out) {
+  match @predictor.memory.fewest_misses(query, @reaches, 2, out) {
     0 => :whole
     1 => :all_but_one_sensor
     else => :less
@@ -257,12 +219,6 @@ internal fn Model.sensors_out_of_range(self, reading: [F32], out: [Size]) -> Lis
   }
 
   outside
-}
-
-internal spec fn Model.is_query_of(self, query: Query, reading: [F32]) -> Bool {
-  reading.size == @sensors.size
-    and @memory.suits(query)
-    and gauges.is_state_of(query.values, @sensors, reading)
 }
 
 spec fn is_blank(reading: [F32], out: [Size]) -> Bool {
@@ -283,50 +239,10 @@ internal fn blanked(take values: List<F32>, out: [Size]) -> List<F32> {
   values
 }
 
-// Puts a reading in the memory's units, ready to be compared with the states.
-internal fn Model.query(self, reading: [F32]) -> Query {
-  claim if succeeds { @is_query_of(result, reading) and result.ignored_row is none }
-  claim if succeeds { identical(result, @query_of(reading)) }
-
+internal fn Model.check_size(self, reading: [F32]) fails WrongReadingSize {
   if reading.size != @sensors.size {
     fail WrongReadingSize { size: reading.size, sensor_count: @sensors.size }
   }
-
-  @query_of(reading)
-}
-
-fn Model.query_of(self, reading: [F32]) -> Query { @memory.query(@gauges.state_of(reading)) }
-
-internal fn Model.predict(self, query: Query, edit workspace: Workspace) -> List<F32> {
-  claim result.size == @sensors.size
-  claim if @memory.suits(query) and query.ignored_row is none and @memory.is_tame(query.values) {
-    every sensor, each in @sensors {
-      if @memory.skips_no_weight(query, old workspace, sensor) {
-        identical(
-          result[sensor],
-          each.unscaled(
-            formula.blend_at(@memory.points, query.values, sensor, @memory.sensor_count)
-          ),
-        )
-      }
-    }
-  }
-
-  var expected = List.filled(@sensors.size.round_up(vectors.lanes), F32(0))
-  @memory.predict(query, edit workspace, edit expected)
-  @gauges.unscale(edit expected)
-  expected.truncate(@sensors.size)
-  expected
-}
-
-internal fn Model.predict_without(
-  self,
-  aside: Size,
-  take query: Query,
-  edit workspace: Workspace,
-) -> List<F32> {
-  @memory.set_aside(aside, edit query)
-  @predict(query, edit workspace)
 }
 
 // Finds how many spreads each value is from what was expected, and returns the most. A sensor
@@ -340,7 +256,7 @@ internal fn Model.find_deviations(
   out: [Size],
   edit deviations: [F64],
 ) -> F64 {
-  spec suits = @is_query_of(query, reading)
+  spec suits = @predictor.is_query_of(query, reading)
     and expected.size == reading.size
     and (old deviations).size == query.values.size
 
@@ -363,7 +279,13 @@ internal fn Model.find_deviations(
       and (result == 0.0 or any found in deviations { found == result })
   }
 
-  largest = @gauges.deviations(@ways.spreads[way], reading, query.values, expected, edit deviations)
+  largest = @predictor.gauges.deviations(
+    @ways.spreads[way],
+    reading,
+    query.values,
+    expected,
+    edit deviations,
+  )
   if out.is_empty() { return largest }
   for at in out { deviations[at] = 0.0 }
   var most = 0.0
@@ -384,7 +306,7 @@ internal fn Model.deviation_without(
   way: Size,
   edit workspace: Workspace,
 ) -> F64 {
-  expected = @predict_without(aside, query, edit workspace)[sensor]
+  expected = @predictor.predict_without(aside, query, edit workspace)[sensor]
   dependent = @dependents[aside].first_where(each => each.sensor == sensor)
   widening = dependent.map(each => each.widenings[way]) else 1.0
   (F64(reading[sensor]) - F64(expected)).abs() / @ways.spreads[way][sensor] / widening
@@ -403,14 +325,14 @@ fn Model.knows_conditions(self, reading: [F32], query: Query, out: [Size]) -> Bo
 internal fn Model.recalibrate(edit self, take sensors: List<Sensor>) {
   proved require sensor.have_same_units(sensors, @sensors)
 
-  @gauges = Gauges.new(sensors)
+  @predictor.recalibrate(sensors)
   @reaches = Reaches.new(sensors.map(each => each.scaled_reach()))
   @sensors = sensors
 }
 
 internal fn Model.remember(edit self, take states: List<List<F32>>) {
-  proved require are_among(@trusted, states)
-  proved require every state in states { is_in_extremes(state, @sensors) }
+  proved require are_among(@predictor.states, states)
+  proved require every state in states { sensor.is_in_extremes(state, @sensors) }
 
   @states = states
 }
@@ -422,7 +344,7 @@ internal fn Model.note_missing(edit self, take counts: List<Size>) { @missing_co
 fn Model.condition_gaps(self, rows: [List<F32>], sample: [Sampled]) -> List<F32> {
   if @conditions.is_empty() { return List.filled(sample.size, 0.0) }
   parallel.map(sample, ((row, own_state)) => {
-    @known_conditions.least_gap(@gauges.state_of(rows[row]), own_state)
+    @known_conditions.least_gap(@predictor.gauges.state_of(rows[row]), own_state)
   })
 }
 
@@ -452,16 +374,5 @@ internal fn Model.find_extents(edit self, rows: [List<F32>], sample: [Sampled]) 
   if @conditions.is_empty() { return }
   widest_gap = 2.0 * F64(@known_conditions.reach)
   others = parallel.map(sample, ((row, _)) => @conditions.map(at => rows[row][at]))
-  @extents = Extents.new(@sensors, @conditions, widest_gap, @trusted, others)
-}
-
-// Pairs each row of a sample with the first trusted state that's equal to it, if there is one.
-internal fn Model.with_own_states(self, rows: [List<F32>], sample: [Size]) -> List<Sampled> {
-  parallel.map(sample, row => {
-    next = @order.get(@order.partition_point(at => @trusted[at] < rows[row]))
-    (
-      row,
-      if next is some(state) and @trusted[state] == rows[row] { some(Size(state)) } else { none },
-    )
-  })
+  @extents = Extents.new(@sensors, @conditions, widest_gap, @predictor.states, others)
 }

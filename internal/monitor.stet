@@ -4,6 +4,7 @@ import ./evidence { Evidence, Label, Tally, Thresholds }
 import ./memory { Query, Workspace }
 import ./model { Dependent, Model, WrongReadingSize }
 import ./outage
+import ./predictor
 import ./vectors
 
 // A sensor is another's twin if its spread is over this many times as wide without that one. A
@@ -67,7 +68,7 @@ pub fn Monitor.new(take model: Model, thresholds: Thresholds = Thresholds {}) ->
   claim result.is_settled() and identical(result.model, old model)
   claim identical(result.thresholds(), thresholds) and result.out_of_service.is_empty()
 
-  workspace = model.memory.workspace()
+  workspace = model.predictor.memory.workspace()
   deviations = List.filled(model.sensors.size.round_up(vectors.lanes), 0.0)
   evidence = Evidence.new(model.sensors.size, thresholds)
   Monitor { model, workspace, deviations, evidence, journal: Journal.new() }
@@ -179,15 +180,16 @@ pub fn Monitor.observe(edit self, reading: [F32]) -> Verdict fails WrongReadingS
 // Takes a reading in which the sensors that are out of service are NaN.
 fn Monitor.judge(edit self, reading: [F32]) -> Verdict fails WrongReadingSize {
   known = @reduced else @model
-  query = known.query(reading)
-  proof model.state_is_tame(known, reading, query.values)
-  expected = known.predict(query, edit @workspace)
+  @model.check_size(reading)
+  query = known.predictor.query(reading)
+  proof predictor.state_is_tame(known.predictor, reading, query.values)
+  expected = known.predictor.predict(query, edit @workspace)
 
   // What's familiar is always for the whole model to say, in its own units.
   resemblance = if @reduced is none {
     @model.resemblance(reading, query)
   } else {
-    @model.resemblance(reading, @model.query(reading), @out_of_service)
+    @model.resemblance(reading, @model.predictor.query(reading), @out_of_service)
   }
 
   at = @reading_count
@@ -344,7 +346,7 @@ fn isolate_deviations(
   edit workspace: Workspace,
   edit deviations: [F64],
 ) {
-  proved require known.is_query_of(query, reading), expected.size == reading.size
+  proved require known.predictor.is_query_of(query, reading), expected.size == reading.size
   proved require deviations.size == query.values.size, slack >= 0.0
 
   spec first = known.deviations(reading, expected, out)
@@ -370,7 +372,7 @@ fn isolate_deviations(
   is_dead = query.values[worst].is_nan()
   way = if is_dead { seeming_way } else { known.ways.way_of(model.blanked(reading, [worst])) }
   if not is_dead {
-    without_worst = known.predict_without(worst, query, edit workspace)
+    without_worst = known.predictor.predict_without(worst, query, edit workspace)
     _ = known.find_deviations(reading, query, without_worst, way, out, edit deviations)
   }
 

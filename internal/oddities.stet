@@ -6,7 +6,7 @@
 // A group is *odd* if it's rare, and each of its states is like a common one on most sensors.
 import parallel
 import ./learning
-import ./model { Model }
+import ./predictor { Predictor }
 import ./sampling { Samples }
 import ./sensor { Sensor }
 import ./typical
@@ -36,7 +36,7 @@ pub fn screen(
   sensors: [Sensor],
   edit samples: Samples,
 ) -> Set<Size> {
-  proved require every row in rows { model.is_in_ranges(row, sensors) }
+  proved require every row in rows { sensor.is_in_trusted_ranges(row, sensors) }
 
   links = links_of(rows, samples, sensors, min(chosen.size, most_plain_rows))
   groups = grouped(rows, chosen, links)
@@ -86,10 +86,10 @@ fn odd_states(
 // state as of a common one, so these come from a plain sample of `size` rows. A sensor that
 // nothing predicts, such as a tank level, can't differ wildly, and isn't listed.
 fn links_of(rows: [List<F32>], samples: Samples, sensors: [Sensor], size: Size) -> List<Link> {
-  proved require every row in rows { model.is_in_ranges(row, sensors) }
+  proved require every row in rows { sensor.is_in_trusted_ranges(row, sensors) }
 
   evened = samples.evened()
-  plain = model.new(sensors, sampling.some_of(evened, size).map(row => rows[row]))
+  plain = Predictor.new(sensors, sampling.some_of(evened, size).map(row => rows[row]))
   step = max(evened.size / trial_count, 4)
   var ways = samples.evened_ways().filter(way => not way.rows.is_empty())
   for edit way in ways {

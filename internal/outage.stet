@@ -19,12 +19,12 @@ const most_in_a_state = 2.5
 pub fn reduce(whole: Model, out: [Size]) -> Model? {
   claim (result is none) == out.is_empty()
   claim if result is some(reduced) {
-    identical(reduced.trusted, whole.trusted)
+    identical(reduced.predictor.states, whole.predictor.states)
       and sensor.have_same_ranges(reduced.sensors, whole.sensors)
   }
 
   if out.is_empty() { return none }
-  var reduced = model.new(recounted(whole, out), whole.trusted)
+  var reduced = model.new(recounted(whole, out), whole.predictor.states)
   measured = measure(reduced, whole, out)
   reduced.recalibrate(widened(reduced.sensors, whole, measured))
   reduced.ways = widened_ways(reduced.sensors, whole, measured, out)
@@ -37,7 +37,10 @@ pub fn reduce(whole: Model, out: [Size]) -> Model? {
 // Measures each way of running on the rows that the whole model was measured on.
 fn measure(known: Model, whole: Model, out: [Size]) -> List<Measured> {
   parallel.map(whole.survey.ways, way => {
-    Measured { ..way, errors: learning.typical_errors(known, whole.survey.rows, way.sample, out) }
+    Measured {
+      ..way,
+      errors: learning.typical_errors(known.predictor, whole.survey.rows, way.sample, out),
+    }
   })
 }
 
@@ -104,11 +107,13 @@ fn mistaken_for(whole: Model, way: Measured, out: [Size]) -> List<Size> {
 // downs, and a rare one can last for hours. A typical error leaves those out, but the memory has
 // them. A way in which the sensor is still well predicted is left as it is.
 fn allow_for_states(edit reduced: Model, whole: Model, out: [Size]) {
-  var workspace = reduced.memory.workspace()
-  for row, state in whole.trusted {
+  var workspace = reduced.predictor.memory.workspace()
+  for row, state in whole.predictor.states {
     reading = model.blanked(state, out)
-    expected =
-      reduced.predict(reduced.memory.query(reduced.gauges.state_of(reading), row), edit workspace)
+    expected = reduced.predictor.predict(
+      reduced.predictor.memory.query(reduced.predictor.gauges.state_of(reading), row),
+      edit workspace,
+    )
     way = reduced.ways.way_of(reading)
     for at, known in whole.sensors {
       is_lost = reduced.sensors[at].spread > lost_widening * known.spread

@@ -118,6 +118,15 @@ internal spec fn Sensor.has_reach_of(self, share: F64) -> Bool {
   @reach <= max(share * (F64(@high) - F64(@low)), 8.0 * @spread)
 }
 
+internal spec fn is_in_trusted_ranges(row: [F32], sensors: [Sensor]) -> Bool {
+  row.size == sensors.size
+    and every at, each in sensors { each.trusted_low <= row[at] <= each.trusted_high }
+}
+
+internal spec fn is_in_extremes(row: [F32], sensors: [Sensor]) -> Bool {
+  row.size == sensors.size and every at, each in sensors { each.low <= row[at] <= each.high }
+}
+
 internal spec fn have_same_ranges(sensors: [Sensor], others: [Sensor]) -> Bool {
   sensors.size == others.size and every at, each in sensors {
     identical(each.low, others[at].low)
