@@ -3,38 +3,22 @@ part proofs/learning
 
 import parallel
 import ./blanks
+import ./dependents
 import ./gauges { Gauges }
 import ./history { Extremes, HistoryError }
-import ./model { Dependent, Model }
+import ./model { Model }
 import ./oddities
-import ./predictor { Predictor, Sampled }
-import ./sampling { Samples, WaySample }
+import ./predictor { Predictor }
+import ./sampling { Samples }
 import ./selection
 import ./sensor { Sensor }
 import ./spans
-import ./typical
+import ./spreads
+import ./survey { Survey }
 import ./vectors
-import ./ways { Bounds, Way, Ways }
-
-// This many sampled rows are predicted again without each sensor. Few will do, since they're
-// compared with their own errors.
-const small_sample_size = 128
 
 // This many sampled rows are enough to show where a sensor's range is empty.
 const span_sample_size = 256
-
-// A spread that widens by less than this without some sensor is taken not to depend on it.
-pub const least_widening = 1.25
-
-// No way's spread is under this share of its sensor's. The memory counts in the sensors' spreads,
-// so a blend can be off by that much, and a drift in one sensor could put another more spreads off.
-pub const narrowest_share = 0.3
-
-// A way with fewer sampled rows than this may only seem quiet, or seem to tie two sensors together.
-pub const fewest_reliable = 16
-
-// The sample is shared among threads in batches of this many.
-const batch_size = 32
 
 pub type Share = F64 where 0.0 < it <= 1.0
 
@@ -63,13 +47,6 @@ UnknownCondition is Shown {
     "conditions names sensor {@sensor}, which the history doesn't have"
   }
 }
-
-// One way of running, and each sensor's typical distance from its expected value there.
-pub data Measured { center: Size, row_count: Size, sample: List<Sampled>, errors: List<F64> }
-
-// What a model keeps of its history, so that it can be measured again without some sensors. The
-// ways number their rows as `rows` does.
-pub data Survey { rows: List<List<F32>> = [], ways: List<Measured> = [], enough: Size = 0 }
 
 // The states that were chosen from some complete rows, in these sensors' units, and which of them
 // are odd. The samples have no odd rows.
@@ -293,34 +270,19 @@ fn finish(take learned: Model, rows: [List<F32>], samples: Samples, reach: Share
   claim sensor.have_same_ranges(result.sensors, (old learned).sensors)
   claim every each in result.sensors { each.has_reach_of(reach) }
 
-  measured = measure(learned.predictor, rows, samples)
-  enough = enough_rows(measured, rows.size)
-  learned.recalibrate(calibrate(learned.predictor, measured, enough, reach))
-  learned.ways = find_ways(learned.sensors, rows, measured)
-  matched = once_each(learned.predictor.with_own_states(rows, samples.overall))
-  learned.widen_condition_reach(rows, matched, learned.typical_gap(rows, matched))
-  sparsest = widest(measured, enough, way => learned.typical_gap(rows, way.sample))
-  by_way = measured.flat_map(way => way.sample)
-  learned.widen_condition_reach(rows, by_way, sparsest)
-  learned.find_extents(rows, matched + by_way)
-  learned.dependents = find_dependents(learned, rows, measured)
-  learned.survey = Survey.of(rows, measured, enough)
+  surveyed = Survey.of(learned.predictor, rows, samples)
+  learned.recalibrate(spreads.calibrated(learned.sensors, surveyed, reach))
+  learned.ways = spreads.by_way(learned.sensors, surveyed)
+  overall = survey.thinned_sample(learned.predictor, rows, samples.overall)
+  learned.widen_condition_reach(overall, learned.typical_gap(overall))
+  sparsest = surveyed.widest(surveyed.ways.map(way => learned.typical_gap(way.sample)))
+  by_way = surveyed.ways.flat_map(way => way.sample)
+  learned.widen_condition_reach(by_way, sparsest)
+  learned.find_extents(overall + by_way)
+  learned.dependents =
+    dependents.find(learned.predictor, learned.ways, surveyed.ways, surveyed.errors)
+  learned.survey = surveyed
   learned
-}
-
-fn Survey.of(rows: [List<F32>], measured: [Measured], enough: Size) -> Survey {
-  var survey = Survey { ways: measured, enough }
-  for edit way in survey.ways {
-    way.center = keep(rows[way.center], edit survey.rows)
-    for edit sampled in way.sample { sampled.0 = keep(rows[sampled.0], edit survey.rows) }
-  }
-
-  survey
-}
-
-fn keep(row: [F32], edit kept: List<List<F32>>) -> Size {
-  kept.push(row)
-  kept.size - 1
 }
 
 // Calibrates the sensors by a memory of just the samples, which begin with the required rows.
@@ -347,8 +309,7 @@ fn draft(
   // An odd row may have stretched a range too.
   states = numbers.filter(row => not odd.has(row)).map(row => rows[row])
   known = Predictor.new(if odd.is_empty() { rough } else { spans.counted(sensors, states) }, states)
-  measured = measure(known, rows, samples)
-  calibrate(known, measured, enough_rows(measured, rows.size), options.reach)
+  spreads.calibrated(known.sensors, Survey.of(known, rows, samples), options.reach)
 }
 
 fn extreme_rows(extremes: [Extremes]) -> List<Size> {
@@ -365,177 +326,6 @@ fn extreme_rows(extremes: [Extremes]) -> List<Size> {
   }
 
   rows
-}
-
-// Keeps one copy of each trusted state. A rare state may have been logged for hours on end, and
-// its copies would make its errors look typical.
-fn once_each(sample: [Sampled]) -> List<Sampled> {
-  var seen = Set<Size>()
-  sample.filter(((_, own_state)) => if own_state is some(state) { seen.add(state) } else { true })
-}
-
-// Measures how well each sensor is predicted in each way of running. A row that's a trusted state
-// isn't allowed to predict itself, which would make the model look better than it'll be on new
-// readings. So a way that's all copies of one state can't be measured. If none can, the history is
-// one way.
-fn measure(known: Predictor, rows: [List<F32>], samples: Samples) -> List<Measured> {
-  var measured =
-    parallel.map(samples.by_way, way => measure_way(known, rows, way)).filter_map(way => way)
-  if measured.is_empty() {
-    whole = WaySample { center: 0, rows: samples.overall, row_count: rows.size }
-    measured.push(measure_way(known, rows, whole) else panic("the extremes are two states or more"))
-  }
-
-  measured
-}
-
-fn measure_way(known: Predictor, rows: [List<F32>], way: WaySample) -> Measured? {
-  sample = once_each(known.with_own_states(rows, way.rows))
-  if sample.size < 2 { return none }
-  errors = typical_errors(known, rows, sample)
-  Measured { center: way.center, row_count: way.row_count, sample, errors }
-}
-
-fn enough_rows(measured: [Measured], row_count: Size) -> Size {
-  sampling.enough_rows(measured.sum(way => way.row_count), row_count)
-}
-
-// Returns how large something is in the ways of running where it's largest, passing over rare ones.
-pub fn widest(measured: [Measured], enough: Size, size: fn(Measured) -> F64) -> F64 {
-  sizes = measured.map(way => (size(way), way.row_count))
-  typical.pooled(sizes.map(each => each.0), typical.widest_in(sizes, enough))
-}
-
-fn calibrate(known: Predictor, measured: [Measured], enough: Size, reach: Share) -> List<Sensor> {
-  claim sensor.have_same_units(result, known.sensors)
-  claim every each in result { each.has_reach_of(reach) }
-
-  spreads =
-    List.filled_by(known.sensors.size, at => widest(measured, enough, way => way.errors[at]))
-  List.filled_by(known.sensors.size, at => known.sensors[at].calibrated(spreads[at], reach))
-}
-
-fn find_ways(sensors: [Sensor], rows: [List<F32>], measured: [Measured]) -> Ways {
-  // A way needs fewer rows to set just its own spreads, but still more than a few.
-  enough = enough_rows(measured, rows.size) * 3 / 8
-  spreads =
-    parallel.filled_by(sensors.size, at => way_spreads(sensors[at], Size(at), measured, enough))
-  ways = parallel.filled_by(measured.size, way => Way {
-    center: rows[measured[way].center],
-    bounds: Bounds.of(rows, measured[way].sample.map(((row, _)) => row)),
-    spreads: spreads.map(each => each[way]),
-  })
-
-  var found = Ways.new(sensors, ways)
-  found.allow_for_pull(sensors, sensors, [])
-  found
-}
-
-// Returns one sensor's spread in each way of running.
-fn way_spreads(known: Sensor, at: Size, measured: [Measured], enough: Size) -> List<F64> {
-  errors = measured.map(way => way.errors[at])
-  most = typical.widest_in(measured.map(way => (way.errors[at], way.row_count)), enough)
-  measured.map(way => {
-    // One way's sample is small, so it isn't taken to be quieter than those that are like it.
-    own = way.errors[at]
-    pooled = typical.pooled(errors, own)
-    least = known.spread * if way.sample.size < fewest_reliable { 1.0 } else { narrowest_share }
-    known.spread_for(max(min(max(own, pooled), most), least))
-  })
-}
-
-// Sets each sensor aside in turn, and finds which of the others are then much less well predicted.
-pub fn find_dependents(
-  known: Model,
-  rows: [List<F32>],
-  measured: [Measured],
-  out: [Size] = [],
-) -> List<List<Dependent>> {
-  few = measured.map(way => {
-    step = way.sample.size.ceil_div(small_sample_size / measured.size)
-    way.sample.chunks(step).map(part => part[part.size - 1])
-  })
-
-  usual = few.map(sample => typical_errors(known.predictor, rows, sample, out))
-  peers =
-    parallel.filled_by(known.sensors.size, at => peers_of(known.sensors[at], Size(at), measured))
-  parallel.filled_by(known.sensors.size, aside => {
-    without = few.map(sample => typical_errors(known.predictor, rows, sample, out, Size(aside)))
-    var dependents = List<Dependent>()
-    for at in 0..known.sensors.size {
-      errors = List.filled_by(few.size, way => (without[way][at], usual[way][at]))
-      if errors.all(((wide, narrow)) => wide <= least_widening * narrow) { continue }
-      widenings = List.filled_by(peers[at].size, own => {
-        widening(known.ways.spreads[own][at], peers[at][own].map(way => errors[way]))
-      })
-
-      if widenings.any(found => found > 1.0) {
-        dependents.push(Dependent { sensor: at, widenings })
-      }
-    }
-
-    dependents
-  })
-}
-
-// A way has too few of those rows to go by, so it's pooled with the ways in which the sensor is
-// about as noisy. This lists them for each way, and then for a reading that's in none.
-fn peers_of(known: Sensor, at: Size, measured: [Measured]) -> List<List<Int>> {
-  sizes = measured.map(way => known.spread_for(way.errors[at]))
-  all = List.filled_by(measured.size, way => way)
-  (sizes + [known.spread]).map(own => {
-    var alike = all.filter(way => typical.are_alike(sizes[way], own))
-
-    // With sensors out, a spread stays as wide as it was, and so may be unlike any way's errors.
-    if alike.is_empty() { alike = all }
-    reliable = alike.filter(way => measured[way].sample.size >= fewest_reliable)
-    if reliable.is_empty() { alike } else { reliable }
-  })
-}
-
-// Takes a sensor's typical errors in some ways of running, without another sensor and with it. At a
-// quiet point those can differ many times over by chance, and both still be well inside its spread.
-fn widening(spread: F64, errors: [(F64, F64)]) -> F64 {
-  wide = typical.size_of(errors.map(each => each.0))
-  narrow = max(typical.size_of(errors.map(each => each.1)), spread)
-  if wide > least_widening * narrow { wide / narrow } else { 1.0 }
-}
-
-// Returns each sensor's typical distance from its expected value, in a sample. Nothing is predicted
-// from the sensors that are `out` or `aside`.
-pub fn typical_errors(
-  known: Predictor,
-  rows: [List<F32>],
-  sample: [Sampled],
-  out: [Size] = [],
-  aside: Size? = none,
-) -> List<F64> {
-  expected = predictions(known, rows, sample, out, aside)
-  parallel.filled_by(known.sensors.size, at => {
-    typical.size_of(List.filled_by(sample.size, number => {
-      F64(rows[sample[number].0][at]) - F64(expected[number][at])
-    }))
-  })
-}
-
-pub fn predictions(
-  known: Predictor,
-  rows: [List<F32>],
-  sample: [Sampled],
-  out: [Size] = [],
-  aside: Size? = none,
-) -> List<List<F32>> {
-  batches = parallel.map(sample.chunks(batch_size).list(), batch => {
-    var workspace = known.memory.workspace()
-    batch.map(((row, own_state)) => {
-      state = model.blanked(known.gauges.state_of(rows[row]), out)
-      var query = known.memory.query(state, own_state)
-      if aside is some(at) { known.memory.set_aside(at, edit query) }
-      known.predict(query, edit workspace)
-    })
-  })
-
-  batches.flatten()
 }
 
 spec fn are_complete(rows: [List<F32>]) -> Bool {

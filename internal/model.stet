@@ -3,12 +3,13 @@ part proofs/model
 
 import parallel
 import ./conditions { Conditions }
+import ./dependents { Dependent }
 import ./extents { Extents }
 import ./gauges
-import ./learning { Survey }
 import ./memory { Query, Reaches, Workspace }
 import ./predictor { Predictor, Sampled }
 import ./sensor { Sensor }
+import ./survey { Survey }
 import ./typical
 import ./ways { Ways }
 
@@ -34,7 +35,7 @@ pub type Model {
   internal ways: Ways,
   // For each sensor, those that are predicted much less well without it.
   internal dependents: List<List<Dependent>>,
-  internal survey: Survey = Survey {},
+  internal survey: Survey = Survey { ways: [], errors: [], enough: 0 },
 }
   claim are_among(@predictor.states, @states)
   claim every state in @states { sensor.is_in_extremes(state, @sensors) }
@@ -82,17 +83,13 @@ pub spec fn Model.has_state_near_without(self, reading: [F32], margin: F64, out:
   }
 }
 
-// A sensor whose spread is wider when some other one is set aside. `widenings` says how many times
-// as wide, for each of the ways' spreads.
-internal data Dependent { sensor: Size, widenings: List<F64> }
-
 // How much of a reading is within reach of a single trusted state.
 internal type Resemblance = whole | all_but_one_sensor | less
 
 // How far each value of a reading is from what was expected, in its way of running's spreads.
 // A sensor that's `out` is never off at all.
 pub spec fn Model.deviations(self, reading: [F32], expected: [F32], out: [Size]) -> [F64] {
-  spreads = @ways.spreads[@ways.way_of(reading)]
+  spreads = @ways.spreads.at(@ways.way_of(reading))
   range_list(0, @sensors.size).map(at => if out.has(at) {
     0.0
   } else {
@@ -121,8 +118,7 @@ pub fn new(
   known_conditions =
     Conditions.new(states.size, conditions, (row, at) => sensors[at].scale(states[row][at]))
   reaches = Reaches.new(sensors.map(each => each.scaled_reach()))
-  ways = Ways.new(sensors, [])
-  dependents = List.filled(sensors.size, List<Dependent>())
+  ways = Ways.new(sensors, [], [])
   Model {
     sensors,
     states,
@@ -131,7 +127,7 @@ pub fn new(
     known_conditions,
     reaches,
     ways,
-    dependents,
+    dependents: [],
   }
 }
 
@@ -225,20 +221,6 @@ spec fn is_blank(reading: [F32], out: [Size]) -> Bool {
   every at, value in reading { not out.has(at) or value.is_nan() }
 }
 
-// Returns a reading with no values for the sensors that are `out`, whatever its size.
-internal fn blanked(take values: List<F32>, out: [Size]) -> List<F32> {
-  claim result.size == (old values).size
-  claim every at, value in result {
-    identical(value, if out.has(at) { F32.nan() } else { (old values)[at] })
-  }
-
-  for at in out {
-    if at < values.size { values[at] = F32.nan() }
-  }
-
-  values
-}
-
 internal fn Model.check_size(self, reading: [F32]) fails WrongReadingSize {
   if reading.size != @sensors.size {
     fail WrongReadingSize { size: reading.size, sensor_count: @sensors.size }
@@ -252,7 +234,7 @@ internal fn Model.find_deviations(
   reading: [F32],
   query: Query,
   expected: [F32],
-  way: Size,
+  way: Size?,
   out: [Size],
   edit deviations: [F64],
 ) -> F64 {
@@ -268,7 +250,7 @@ internal fn Model.find_deviations(
         if out.has(at) {
           0.0
         } else {
-          gauges.deviation_at(@sensors, @ways.spreads[way], reading, expected, at)
+          gauges.deviation_at(@sensors, @ways.spreads.at(way), reading, expected, at)
         },
       )
     }
@@ -280,7 +262,7 @@ internal fn Model.find_deviations(
   }
 
   largest = @predictor.gauges.deviations(
-    @ways.spreads[way],
+    @ways.spreads.at(way),
     reading,
     query.values,
     expected,
@@ -303,13 +285,13 @@ internal fn Model.deviation_without(
   sensor: Size,
   reading: [F32],
   query: Query,
-  way: Size,
+  way: Size?,
   edit workspace: Workspace,
 ) -> F64 {
   expected = @predictor.predict_without(aside, query, edit workspace)[sensor]
   dependent = @dependents[aside].first_where(each => each.sensor == sensor)
-  widening = dependent.map(each => each.widenings[way]) else 1.0
-  (F64(reading[sensor]) - F64(expected)).abs() / @ways.spreads[way][sensor] / widening
+  widening = dependent.map(each => each.widenings.at(way)) else 1.0
+  (F64(reading[sensor]) - F64(expected)).abs() / @ways.spreads.at(way)[sensor] / widening
 }
 
 // A blend can't go beyond the memory, so a record heat wave would look like a changed machine. So
@@ -341,38 +323,35 @@ internal fn Model.note_missing(edit self, take counts: List<Size>) { @missing_co
 
 // How far each sampled row's conditions are from the memory. A trusted state is measured from the
 // others, as a new reading would be.
-fn Model.condition_gaps(self, rows: [List<F32>], sample: [Sampled]) -> List<F32> {
+fn Model.condition_gaps(self, sample: [Sampled]) -> List<F32> {
   if @conditions.is_empty() { return List.filled(sample.size, 0.0) }
-  parallel.map(sample, ((row, own_state)) => {
-    @known_conditions.least_gap(@predictor.gauges.state_of(rows[row]), own_state)
+  parallel.map(sample, row => {
+    @known_conditions.least_gap(@predictor.gauges.state_of(row.values), row.own_state)
   })
 }
 
-internal fn Model.typical_gap(self, rows: [List<F32>], sample: [Sampled]) -> F64 {
-  typical.size_of(@condition_gaps(rows, sample).map(gap => F64(gap)))
+internal fn Model.typical_gap(self, sample: [Sampled]) -> F64 {
+  typical.size_of(@condition_gaps(sample).map(gap => F64(gap)))
 }
 
 // Lets the conditions be as far from the memory as those of the rows in a sample of the history
 // are. But a trusted state is familiar anyway, so one that stands alone has no say: its gap would
 // make all that's around it familiar.
-internal fn Model.widen_condition_reach(
-  edit self,
-  rows: [List<F32>],
-  sample: [Sampled],
-  typical_gap: F64,
-) {
-  gaps = @condition_gaps(rows, sample)
+internal fn Model.widen_condition_reach(edit self, sample: [Sampled], typical_gap: F64) {
+  gaps = @condition_gaps(sample)
   lonely_gap = gaps_to_stand_alone * typical_gap
-  for at, (_, own_state) in sample {
-    if own_state is none or F64(gaps[at]) <= lonely_gap { @known_conditions.widen_reach(gaps[at]) }
+  for at, row in sample {
+    if row.own_state is none or F64(gaps[at]) <= lonely_gap {
+      @known_conditions.widen_reach(gaps[at])
+    }
   }
 }
 
 // States are in separate groups if some conditions between them are out of reach of both, so the
 // reach has to be settled first.
-internal fn Model.find_extents(edit self, rows: [List<F32>], sample: [Sampled]) {
+internal fn Model.find_extents(edit self, sample: [Sampled]) {
   if @conditions.is_empty() { return }
   widest_gap = 2.0 * F64(@known_conditions.reach)
-  others = parallel.map(sample, ((row, _)) => @conditions.map(at => rows[row][at]))
+  others = parallel.map(sample, row => @conditions.map(at => row.values[at]))
   @extents = Extents.new(@sensors, @conditions, widest_gap, @predictor.states, others)
 }

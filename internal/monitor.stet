@@ -1,8 +1,10 @@
 // Follows one machine's readings in order, labels each, and gathers the labels into episodes.
+import ./dependents { Dependent }
 import ./episodes { Episode, Journal, lists }
 import ./evidence { Evidence, Label, Tally, Thresholds }
+import ./masking
 import ./memory { Query, Workspace }
-import ./model { Dependent, Model, WrongReadingSize }
+import ./model { Model, WrongReadingSize }
 import ./outage
 import ./predictor
 import ./vectors
@@ -111,7 +113,7 @@ pub fn Monitor.observe(edit self, reading: [F32]) -> Verdict fails WrongReadingS
 
   // Their values have no part in the verdict, or in what the monitor is left with.
   claim if succeeds {
-    identical((result, self), outcome(old self, model.blanked(reading, @out_of_service)))
+    identical((result, self), outcome(old self, masking.blanked(reading, @out_of_service)))
   }
 
   // What came before has no part in the expected values.
@@ -174,7 +176,7 @@ pub fn Monitor.observe(edit self, reading: [F32]) -> Verdict fails WrongReadingS
     @diagnosis() == :healthy
   }
 
-  @judge(model.blanked(reading, @out_of_service))
+  @judge(masking.blanked(reading, @out_of_service))
 }
 
 // Takes a reading in which the sensors that are out of service are NaN.
@@ -370,7 +372,7 @@ fn isolate_deviations(
   // A value that's missing or far out of range is set aside already, and is wrong beyond doubt. Any
   // other may also have put the reading in the wrong way of running.
   is_dead = query.values[worst].is_nan()
-  way = if is_dead { seeming_way } else { known.ways.way_of(model.blanked(reading, [worst])) }
+  way = if is_dead { seeming_way } else { known.ways.way_of(masking.blanked(reading, [worst])) }
   if not is_dead {
     without_worst = known.predictor.predict_without(worst, query, edit workspace)
     _ = known.find_deviations(reading, query, without_worst, way, out, edit deviations)
@@ -380,7 +382,7 @@ fn isolate_deviations(
   // wrong, so it's only excused if the worst is still off without it. If not, twins share the
   // blame.
   for Dependent { sensor, widenings } in known.dependents[worst] {
-    widening = widenings[way]
+    widening = widenings.at(way)
     if widening == 1.0 or out.has(sensor) { continue }
     is_excused =
       is_dead or known.deviation_without(sensor, worst, reading, query, way, edit workspace) > slack
@@ -399,7 +401,9 @@ fn isolate_deviations(
 pub spec fn Monitor.working(self) -> Model { @reduced else @model }
 
 // A reading without the values of the sensors that are out of service.
-pub spec fn Monitor.seen(self, reading: [F32]) -> [F32] { model.blanked(reading, @out_of_service) }
+pub spec fn Monitor.seen(self, reading: [F32]) -> [F32] {
+  masking.blanked(reading, @out_of_service)
+}
 
 // How far each value of a reading is from what was expected, in the spreads that it's judged by.
 pub spec fn deviations_in(watcher: Monitor, reading: [F32], expected: [F32]) -> [F64] {
@@ -410,7 +414,7 @@ pub spec fn deviations_in(watcher: Monitor, reading: [F32], expected: [F32]) -> 
 pub fn can_judge(watcher: Monitor, reading: [F32]) -> Bool {
   model.can_judge(
     watcher.model,
-    model.blanked(reading, watcher.out_of_service),
+    masking.blanked(reading, watcher.out_of_service),
     watcher.out_of_service,
   )
 }

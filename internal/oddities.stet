@@ -5,7 +5,6 @@
 // Two rows are *linked* if no sensor differs wildly in them, and links join the states into groups.
 // A group is *odd* if it's rare, and each of its states is like a common one on most sensors.
 import parallel
-import ./learning
 import ./predictor { Predictor }
 import ./sampling { Samples }
 import ./sensor { Sensor }
@@ -16,6 +15,9 @@ const rows_per_odd_row = 64
 
 // An error is common if one row in this many has one as large.
 const rows_per_common_error = 32
+
+// Links allow for a common error with this much to spare.
+const common_error_margin = 1.5
 
 // Rough spreads will do, so they're measured on about this many rows, or on a quarter of the evened
 // sample if that's fewer.
@@ -96,9 +98,7 @@ fn links_of(rows: [List<F32>], samples: Samples, sensors: [Sensor], size: Size) 
     way.rows = sampling.some_of(way.rows, way.rows.size.ceil_div(step))
   }
 
-  expected = parallel.map(ways, way => {
-    learning.predictions(plain, rows, plain.with_own_states(rows, way.rows))
-  })
+  expected = parallel.map(ways, way => plain.predict_each(plain.sample(rows, way.rows)))
 
   enough = sampling.enough_rows(ways.sum(way => way.row_count), rows.size)
   links = parallel.filled_by(sensors.size, at => {
@@ -112,7 +112,7 @@ fn links_of(rows: [List<F32>], samples: Samples, sensors: [Sensor], size: Size) 
 
     // Nor is what happens often wild, as when a flag is on.
     often = reached(errors.flatten(), rows_per_common_error)
-    Link { sensor: Size(at), most: max(typical.wild_factor * spread, 1.5 * often) }
+    Link { sensor: Size(at), most: max(typical.wild_factor * spread, common_error_margin * often) }
   })
 
   links.filter(link => link.most < sensors[link.sensor].trusted_range())

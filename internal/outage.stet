@@ -1,10 +1,12 @@
 // Measures a model again for a monitor that has sensors out of service. The states, the reaches and
 // the ways of running stay as they are, and no spread gets narrower.
-import parallel
-import ./learning { Measured }
+import ./dependents
+import ./masking
 import ./model { Model }
 import ./sensor { Sensor }
-import ./ways { Ways }
+import ./spreads
+import ./survey { Errors, errors_in }
+import ./ways { PerWay, Way, Ways }
 
 // A way passes for another if at least one of its rows in this many is now taken to be in that one.
 const rows_per_mistake = 32
@@ -25,30 +27,21 @@ pub fn reduce(whole: Model, out: [Size]) -> Model? {
 
   if out.is_empty() { return none }
   var reduced = model.new(recounted(whole, out), whole.predictor.states)
-  measured = measure(reduced, whole, out)
-  reduced.recalibrate(widened(reduced.sensors, whole, measured))
-  reduced.ways = widened_ways(reduced.sensors, whole, measured, out)
+  errors = errors_in(whole.survey.ways, reduced.predictor, out)
+  reduced.recalibrate(widened(reduced.sensors, whole, errors))
+  reduced.ways = widened_ways(reduced.sensors, whole, errors, out)
   allow_for_states(edit reduced, whole, out)
   reduced.ways.allow_for_pull(reduced.sensors, whole.sensors, out)
-  reduced.dependents = learning.find_dependents(reduced, whole.survey.rows, measured, out)
+  reduced.dependents =
+    dependents.find(reduced.predictor, reduced.ways, whole.survey.ways, errors, out)
   reduced
 }
 
-// Measures each way of running on the rows that the whole model was measured on.
-fn measure(known: Model, whole: Model, out: [Size]) -> List<Measured> {
-  parallel.map(whole.survey.ways, way => {
-    Measured {
-      ..way,
-      errors: learning.typical_errors(known.predictor, whole.survey.rows, way.sample, out),
-    }
-  })
-}
-
-fn widened(sensors: [Sensor], whole: Model, measured: [Measured]) -> List<Sensor> {
+fn widened(sensors: [Sensor], whole: Model, errors: Errors) -> List<Sensor> {
   claim sensor.have_same_units(result, sensors)
 
   List.filled_by(sensors.size, at => {
-    sensors[at].widened(learning.widest(measured, whole.survey.enough, way => way.errors[at]))
+    sensors[at].widened(spreads.measured(whole.survey, errors, at))
   })
 }
 
@@ -57,12 +50,12 @@ fn widened(sensors: [Sensor], whole: Model, measured: [Measured]) -> List<Sensor
 fn recounted(whole: Model, out: [Size]) -> List<Sensor> {
   claim sensor.have_same_ranges(result, whole.sensors)
 
-  drafts = widened(whole.sensors, whole, measure(whole, whole, out))
+  drafts = widened(whole.sensors, whole, errors_in(whole.survey.ways, whole.predictor, out))
   List.filled_by(whole.sensors.size, at => {
     known = whole.sensors[at]
     if out.has(at) {
       known.counted_in_ranges()
-    } else if drafts[at].spread > learning.least_widening * known.spread {
+    } else if drafts[at].spread > dependents.least_widening * known.spread {
       drafts[at].counted_in_spreads()
     } else {
       known
@@ -70,19 +63,19 @@ fn recounted(whole: Model, out: [Size]) -> List<Sensor> {
   })
 }
 
-fn widened_ways(sensors: [Sensor], whole: Model, measured: [Measured], out: [Size]) -> Ways {
+fn widened_ways(sensors: [Sensor], whole: Model, errors: Errors, out: [Size]) -> Ways {
   var found = whole.ways
-  for at, each in sensors { found.widen(measured.size, at, each.spread) }
-  for way in 0..measured.size {
-    judges = [Size(way)] + mistaken_for(whole, measured[way], out)
+  for at, each in sensors { found.widen(none, at, each.spread) }
+  for own, way in whole.survey.ways {
+    affected = [some(Size(own))] + mistaken_for(whole.ways, way, out)
     for at, each in sensors {
-      (was, now) = (whole.survey.ways[way].errors[at], measured[way].errors[at])
+      (was, now) = (whole.survey.errors[own][at], errors[own][at])
 
       // A rare way may have been allowed less than its errors, and then it gets the same share.
-      spread = whole.ways.spreads[way][at]
+      spread = whole.ways.spreads.in_each[own][at]
       needed = if was > spread { now * (spread / was) } else { now }
-      least = if measured[way].sample.size < learning.fewest_reliable { each.spread } else { 0.0 }
-      for judge in judges { found.widen(judge, at, max(needed, least)) }
+      least = if way.is_well_sampled() { 0.0 } else { each.spread }
+      for other in affected { found.widen(other, at, max(needed, least)) }
     }
   }
 
@@ -91,16 +84,14 @@ fn widened_ways(sensors: [Sensor], whole: Model, measured: [Measured], out: [Siz
 
 // The sensors that are out may be all that told a noisy way from a quiet one. This lists the ways
 // whose spreads some of this one's readings will now be judged by.
-fn mistaken_for(whole: Model, way: Measured, out: [Size]) -> List<Size> {
-  var counts = List.filled(whole.ways.spreads.size, 0)
-  for (row, _) in way.sample {
-    reading = whole.survey.rows[row]
-    now = whole.ways.way_of(model.blanked(reading, out))
-    if now != whole.ways.way_of(reading) { counts[now] += 1 }
+fn mistaken_for(known: Ways, way: Way, out: [Size]) -> List<Size?> {
+  var counts = PerWay<Int>.filled_by(known.spreads.in_each.size, _ => 0)
+  for row in way.sample {
+    now = known.way_of(masking.blanked(row.values, out))
+    if now != known.way_of(row.values) { counts.at(now) += 1 }
   }
 
-  all: List<Size> = List.filled_by(counts.size, other => other)
-  all.filter(other => counts[other] * rows_per_mistake >= way.sample.size)
+  known.all().filter(other => counts.at(other) * rows_per_mistake >= way.sample.size)
 }
 
 // The errors of a sensor that has lost what it was predicted from aren't noise, but its own ups and
@@ -109,7 +100,7 @@ fn mistaken_for(whole: Model, way: Measured, out: [Size]) -> List<Size> {
 fn allow_for_states(edit reduced: Model, whole: Model, out: [Size]) {
   var workspace = reduced.predictor.memory.workspace()
   for row, state in whole.predictor.states {
-    reading = model.blanked(state, out)
+    reading = masking.blanked(state, out)
     expected = reduced.predictor.predict(
       reduced.predictor.memory.query(reduced.predictor.gauges.state_of(reading), row),
       edit workspace,
@@ -117,7 +108,8 @@ fn allow_for_states(edit reduced: Model, whole: Model, out: [Size]) {
     way = reduced.ways.way_of(reading)
     for at, known in whole.sensors {
       is_lost = reduced.sensors[at].spread > lost_widening * known.spread
-      if is_lost and reduced.ways.spreads[way][at] > lost_widening * whole.ways.spreads[way][at] {
+      if is_lost
+          and reduced.ways.spreads.at(way)[at] > lost_widening * whole.ways.spreads.at(way)[at] {
         reduced.ways.widen(way, at, (F64(state[at]) - F64(expected[at])).abs() / most_in_a_state)
       }
     }

@@ -5,9 +5,13 @@ part proofs/predictor
 import parallel
 import ./formula
 import ./gauges { Gauges }
+import ./masking
 import ./memory { Memory, Query, Workspace }
 import ./sensor { Sensor }
 import ./vectors
+
+// A sample is shared among threads in batches of this many rows.
+const batch_size = 32
 
 pub type Predictor {
   pub readonly sensors: List<Sensor>,
@@ -25,8 +29,8 @@ pub type Predictor {
     every at, each in @sensors { identical(@memory.points[row][at], each.scale(state[at])) }
   }
 
-// A row of the history, and the trusted state that's equal to it if there is one.
-pub type Sampled = (Size, Size?)
+// A row of the history, and the predictor's state that's equal to it, if there is one.
+pub data Sampled { values: List<F32>, own_state: Size? }
 
 pub fn Predictor.new(take sensors: List<Sensor>, take states: List<List<F32>>) -> Predictor {
   proved require every state in states { sensor.is_in_trusted_ranges(state, sensors) }
@@ -86,15 +90,34 @@ pub fn Predictor.predict_without(
   @predict(query, edit workspace)
 }
 
-// Pairs each row of a sample with the first trusted state that's equal to it, if there is one.
-pub fn Predictor.with_own_states(self, rows: [List<F32>], sample: [Size]) -> List<Sampled> {
-  parallel.map(sample, row => {
-    next = @order.get(@order.partition_point(at => @states[at] < rows[row]))
-    (
-      row,
-      if next is some(state) and @states[state] == rows[row] { some(Size(state)) } else { none },
-    )
+// Copies these rows of a history, and finds the first state that's equal to each.
+pub fn Predictor.sample(self, rows: [List<F32>], numbers: [Size]) -> List<Sampled> {
+  parallel.map(numbers, row => Sampled { values: rows[row], own_state: @find_state(rows[row]) })
+}
+
+fn Predictor.find_state(self, row: List<F32>) -> Size? {
+  next = try @order.get(@order.partition_point(at => @states[at] < row))
+  if @states[next] == row { Size(next) } else { none }
+}
+
+// Predicts each row of a sample, from none of the sensors that are `out` or `aside`. A row isn't
+// predicted from its own state, which would make the errors look smaller than a new reading's.
+pub fn Predictor.predict_each(
+  self,
+  sample: [Sampled],
+  out: [Size] = [],
+  aside: Size? = none,
+) -> List<List<F32>> {
+  batches = parallel.map(sample.chunks(batch_size).list(), batch => {
+    var workspace = @memory.workspace()
+    batch.map(row => {
+      var query = @memory.query(masking.blanked(@gauges.state_of(row.values), out), row.own_state)
+      if aside is some(at) { @memory.set_aside(at, edit query) }
+      @predict(query, edit workspace)
+    })
   })
+
+  batches.flatten()
 }
 
 pub spec fn Predictor.is_query_of(self, query: Query, reading: [F32]) -> Bool {

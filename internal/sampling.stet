@@ -30,7 +30,8 @@ const evened_rows = 256
 
 pub data Samples { overall: List<Size>, by_way: List<WaySample> }
 
-// `row_count` is about how many rows of the history are in the way.
+// The rows that were picked from one way, by their numbers in the history. `row_count` is about how
+// many it has in all.
 pub data WaySample { center: Size, rows: List<Size>, row_count: Size }
 
 // The overall sample begins with the required rows.

@@ -1,6 +1,8 @@
 // The ways that a machine was run in its history, each with its own spreads. A stopped machine's
 // sensors may be far quieter than a running one's, and neither should be judged by the other.
+import parallel
 import ./centers { Centers }
+import ./predictor { Sampled }
 import ./sensor { Sensor }
 import ./typical
 import ./vectors
@@ -12,51 +14,82 @@ const bounds_factor = 3.0
 // 0.5, a drift at a quiet point was still blamed on others in one history in 1,000.
 const pull = 0.6
 
-// What each sensor usually reads in one way of running.
-pub type Bounds { floors: List<F32>, ceilings: List<F32> } where floors.size == ceilings.size
+// A way with fewer sampled rows than this may only seem quiet, or seem to tie two sensors together.
+const fewest_reliable = 16
 
-pub fn Bounds.of(rows: [List<F32>], sample: [Size]) -> Bounds {
-  var floors = List<F32>(), ceilings = List<F32>()
-  for at in 0..rows[0].size {
-    values = sample.map(row => F64(rows[row][at]))
+// One way of running: the row at its center, about how many the history has, and a sample of them.
+pub data Way { center: List<F32>, row_count: Size, sample: List<Sampled> }
+
+pub fn Way.is_well_sampled(self) -> Bool { @sample.size >= fewest_reliable }
+
+// Something that each way has, and that a reading which is in no way has too.
+pub data PerWay<T: Owned> { in_each: List<T>, in_none: T }
+
+pub fn PerWay.filled_by(way_count: Size, make: fn(Size?) -> T) -> PerWay<T> {
+  PerWay { in_each: List.filled_by(way_count, way => make(Size(way))), in_none: make(none) }
+}
+
+pub inline fn PerWay.at(self, way: Size?) -> edit T {
+  if way is some(number) { @in_each[number] } else { @in_none }
+}
+
+// What each sensor usually reads in one way of running.
+type Bounds { least: List<F32>, most: List<F32> } where least.size == most.size
+
+fn Bounds.of(way: Way) -> Bounds {
+  var least = List<F32>(), most = List<F32>()
+  for at in 0..way.center.size {
+    values = way.sample.map(row => F64(row.values[at]))
     mean = values.sum() / F64(values.size)
     margin = bounds_factor * typical.size_of(values.map(value => value - mean))
-    floors.push(F32(mean - margin))
-    ceilings.push(F32(mean + margin))
+    least.push(F32(mean - margin))
+    most.push(F32(mean + margin))
   }
 
-  Bounds { floors, ceilings }
+  Bounds { least, most }
 }
 
 // Says whether a reading is inside, but for one sensor that may be faulty.
 simd fn Bounds.hold(self, reading: [F32]) -> Bool {
-  if reading.size != @floors.size { return false }
+  if reading.size != @least.size { return false }
   var outside = 0
-  for at, value in reading {
-    outside += Int((value < @floors[at]) | (value > @ceilings[at]))
-  }
+  for at, value in reading { outside += Int((value < @least[at]) | (value > @most[at])) }
 
   outside <= 1
 }
 
-pub data Way { center: List<F32>, bounds: Bounds, spreads: List<F64> }
-
+// Finds which way a reading is in, and has the spreads that it's judged by there.
 pub type Ways {
   centers: Centers,
   bounds: List<Bounds>,
-  // Each way's spreads, padded to whole vectors. The last are for a reading that's in none of them.
-  pub readonly spreads: List<List<F64>>,
-} where bounds.size == centers.count and spreads.size == centers.count + 1
+  // These are padded to whole vectors.
+  pub readonly spreads: PerWay<List<F64>>,
+} where bounds.size == centers.count and spreads.in_each.size == centers.count
 
-pub fn Ways.new(sensors: [Sensor], ways: [Way]) -> Ways {
-  var spreads = ways.map(way => way.spreads) + [sensors.map(each => each.spread)]
-  for edit each in spreads { each.grow_to(sensors.size.round_up(vectors.lanes), 1.0) }
-  centers = Centers.new(sensors, ways.map(way => way.center))
-  Ways { centers, bounds: ways.map(way => way.bounds), spreads }
+// Takes each way's spreads. A reading that's in no way gets the sensors' own.
+pub fn Ways.new(sensors: [Sensor], ways: [Way], spreads: [List<F64>]) -> Ways {
+  Ways {
+    centers: Centers.new(sensors, ways.map(way => way.center)),
+    bounds: parallel.map(ways, way => Bounds.of(way)),
+    spreads: PerWay {
+      in_each: spreads.map(each => padded(each)),
+      in_none: padded(sensors.map(each => each.spread)),
+    },
+  }
 }
 
-pub fn Ways.widen(edit self, way: Size, sensor: Size, spread: F64) {
-  @spreads[way][sensor] = max(@spreads[way][sensor], spread)
+fn padded(take spreads: List<F64>) -> List<F64> {
+  spreads.grow_to(spreads.size.round_up(vectors.lanes), 1.0)
+  spreads
+}
+
+// Lists all that `way_of` can return.
+pub fn Ways.all(self) -> List<Size?> {
+  List.filled_by(@centers.count, way => some(Size(way))) + [none]
+}
+
+pub fn Ways.widen(edit self, way: Size?, sensor: Size, spread: F64) {
+  @spreads.at(way)[sensor] = max(@spreads.at(way)[sensor], spread)
 }
 
 // A drift in one sensor pulls the others' expected values, and further if some are `out`. If their
@@ -64,11 +97,11 @@ pub fn Ways.widen(edit self, way: Size, sensor: Size, spread: F64) {
 // furthest off. This takes the sensors as they are now, and as they were with none out.
 pub fn Ways.allow_for_pull(edit self, sensors: [Sensor], whole: [Sensor], out: [Size]) {
   least_share = pull * F64(whole.size - 1) / F64(whole.size - 1 - out.size)
-  for way in 0..@spreads.size {
+  for way in @all() {
     var widest_share = 0.0
     for at, each in sensors {
       if each.spread > 0.0 and not out.has(at) {
-        widest_share = max(widest_share, @spreads[way][at] / each.spread)
+        widest_share = max(widest_share, @spreads.at(way)[at] / each.spread)
       }
     }
 
@@ -77,12 +110,12 @@ pub fn Ways.allow_for_pull(edit self, sensors: [Sensor], whole: [Sensor], out: [
   }
 }
 
-// Says whose spreads a reading is judged by. Being nearest to a way isn't enough, since a quiet and
-// steady one can lie in the middle of one that's noisy and rare.
-pub fn Ways.way_of(self, reading: [F32]) -> Size {
-  claim result < @spreads.size
+// Says which way a reading is in, if any. Being nearest to one isn't enough, since a quiet and
+// steady way can lie in the middle of one that's noisy and rare.
+pub fn Ways.way_of(self, reading: [F32]) -> Size? {
+  claim if result is some(way) { way < @spreads.in_each.size }
 
-  if @centers.count == 0 { return 0 }
+  if @centers.count == 0 { return none }
   (way, _) = @centers.nearest(reading)
-  if @bounds[way].hold(reading) { way } else { @centers.count }
+  if @bounds[way].hold(reading) { way } else { none }
 }
