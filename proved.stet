@@ -1,7 +1,8 @@
 // Laws about several calls. Each function makes the calls as a caller would, and its claims say
 // what comes of that. Nothing calls them, and `stet prove` proves them.
-import ./internal/model { predictor_of }
-import ./internal/monitor { Monitor, Verdict, deviations_in, is_furthest, tallies }
+import ./internal/judging { is_furthest }
+import ./internal/model { judge_of }
+import ./internal/monitor { Monitor, Verdict, deviations_in, tallies, working }
 import ./internal/predictor
 
 // Two readings that differ only in one sensor get the same bits as its expected value, one from the
@@ -24,11 +25,11 @@ pub fn own_reading_is_ignored(edit watcher: Monitor, a: [F32], b: [F32], own: Si
 
   // With no sensor out, the monitor gives the reading to its model as it is.
   prove if is_same_elsewhere {
-    identical(watcher.seen(b), b) and identical(watcher.working(), known)
+    identical(watcher.seen(b), b) and identical(working(watcher), judge_of(known))
   }
 
   proof if is_same_elsewhere {
-    predictor.expectation_ignores_own(predictor_of(watcher.model), a, b, own)
+    predictor.expectation_ignores_own(judge_of(watcher.model).predictor, a, b, own)
   }
 
   first = watcher.model.expected(a)[own]
@@ -44,7 +45,7 @@ pub fn own_reading_is_ignored_with_some_out(
 ) -> (F32, F32) {
   require a.size == b.size, own < a.size
 
-  spec known = watcher.working()
+  spec known = working(watcher).predictor
   spec is_same_elsewhere = every at, value in a { at == own or identical(value, b[at]) }
 
   claim if succeeds and is_same_elsewhere and a.size < 5 { identical(result.0, result.1) }
@@ -56,7 +57,7 @@ pub fn own_reading_is_ignored_with_some_out(
   }
 
   proof if is_same_elsewhere {
-    predictor.expectation_ignores_own(predictor_of(known), watcher.seen(a), watcher.seen(b), own)
+    predictor.expectation_ignores_own(known, watcher.seen(a), watcher.seen(b), own)
   }
 
   var first = copy watcher, second = copy watcher
@@ -341,7 +342,7 @@ spec fn has_counted(watcher: Monitor, sensor: Int, run: Run) -> Bool {
 spec fn is_same_watch(watcher: Monitor, start: Monitor) -> Bool {
   identical(watcher.model, start.model)
     and watcher.out_of_service == start.out_of_service
-    and identical(watcher.working(), start.working())
+    and identical(working(watcher), working(start))
     and identical(watcher.thresholds(), start.thresholds())
 }
 

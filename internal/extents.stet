@@ -6,9 +6,7 @@ import ./sensor { Sensor }
 // The lowest and highest value of each condition, in one group of rows.
 type Extent = List<(F32, F32)>
 
-pub type Extents { conditions: List<Size> = [], groups: List<Extent> = [] }
-
-pub fn Extents.empty() -> Extents { Extents {} }
+pub type Extents { conditions: List<Size>, groups: List<Extent> }
 
 // Divides the trusted states wherever some condition has a gap of more than `widest_gap` of its
 // units. Then each of the `others`, which are just the conditions of some rows, stretches its

@@ -3,9 +3,11 @@ part proofs/learning
 
 import parallel
 import ./blanks
+import ./coverage { Coverage }
 import ./dependents
 import ./gauges { Gauges }
 import ./history { Extremes, HistoryError }
+import ./judging { Judge }
 import ./model { Model }
 import ./oddities
 import ./predictor { Predictor }
@@ -57,6 +59,9 @@ data Choice {
   are_odd: List<Bool>,
 }
 
+// The states to remember, those of them that are trusted, and the sensors that go with both.
+data States { remembered: List<List<F32>>, trusted: List<List<F32>>, sensors: List<Sensor> }
+
 pub fn learn(rows: [List<F32>], options: Options) -> Model {
   claim if succeeds {
     spans(result, rows, options) and blanks.are_drawn_from(result.states, rows)
@@ -84,18 +89,20 @@ pub fn learn(rows: [List<F32>], options: Options) -> Model {
     fail UnknownCondition { sensor: unknown }
   }
 
-  var learned = if summary.incomplete_rows == 0 {
-    learn_complete(rows, summary.extremes, options)
+  if summary.incomplete_rows == 0 {
+    learn_complete(rows, summary.extremes, options, summary.missing_counts)
   } else {
-    learn_with_blanks(rows, summary.extremes, options)
+    learn_with_blanks(rows, summary.extremes, options, summary.missing_counts)
   }
-
-  learned.note_missing(summary.missing_counts)
-  learned
 }
 
 // Learns from rows that have no blanks.
-fn learn_complete(rows: [List<F32>], extremes: [Extremes], options: Options) -> Model {
+fn learn_complete(
+  rows: [List<F32>],
+  extremes: [Extremes],
+  options: Options,
+  missing_counts: [Size],
+) -> Model {
   proved require history.are_extremes(extremes, rows), are_complete(rows)
 
   claim if succeeds {
@@ -106,12 +113,17 @@ fn learn_complete(rows: [List<F32>], extremes: [Extremes], options: Options) -> 
 
   choice = choose(rows, extremes, options)
   proof carries_over(choice.states, rows, options)
-  finish(assemble(choice.states, choice, options), rows, choice.samples, options.reach)
+  finish(assemble(choice.states, choice, options), rows, choice.samples, options, missing_counts)
 }
 
 // Learns from the complete rows, and leaves room for any others that have an extreme. Those get no
 // say in the judging, since they're partly guessed.
-fn learn_with_blanks(rows: [List<F32>], extremes: [Extremes], options: Options) -> Model {
+fn learn_with_blanks(
+  rows: [List<F32>],
+  extremes: [Extremes],
+  options: Options,
+  missing_counts: [Size],
+) -> Model {
   proved require history.are_extremes(extremes, rows), history.is_half_complete(rows)
 
   claim if succeeds {
@@ -126,7 +138,7 @@ fn learn_with_blanks(rows: [List<F32>], extremes: [Extremes], options: Options) 
   needed = blanks.needed_rows(rows, extremes, complete, complete_extremes)
   if needed.is_empty() {
     proof carries_over(complete, rows, options)
-    return learn_complete(complete, complete_extremes, options)
+    return learn_complete(complete, complete_extremes, options, missing_counts)
   }
 
   // If the complete rows are all the same, there's nothing to measure without the others.
@@ -134,7 +146,7 @@ fn learn_with_blanks(rows: [List<F32>], extremes: [Extremes], options: Options) 
     proof blanks.still_needed(needed, rows, complete, complete[..1])
     few = blanks.added(complete[..1], guess(complete, complete_extremes), rows, needed)
     proof carries_over(few, rows, options)
-    return learn_complete(few, history.summarize(few).extremes, options)
+    return learn_complete(few, history.summarize(few).extremes, options, missing_counts)
   }
 
   // Their own extremes may take more room than is left.
@@ -144,7 +156,7 @@ fn learn_with_blanks(rows: [List<F32>], extremes: [Extremes], options: Options) 
   proof blanks.still_needed(needed, rows, complete, choice.states)
   candidates = blanks.added(choice.states, choice.sensors, rows, needed)
   proof carries_over(candidates, rows, options)
-  finish(assemble(candidates, choice, options), complete, choice.samples, options.reach)
+  finish(assemble(candidates, choice, options), complete, choice.samples, options, missing_counts)
 }
 
 // Chooses states from rows that have no blanks.
@@ -172,13 +184,10 @@ fn choose(rows: [List<F32>], extremes: [Extremes], options: Options) -> Choice {
 }
 
 // Makes a model of the candidates, which are the chosen states and then any that were filled in.
-fn assemble(candidates: [List<F32>], choice: Choice, options: Options) -> Model {
+fn assemble(candidates: [List<F32>], choice: Choice, options: Options) -> States {
   proved require history.is_well_formed(candidates), are_complete(candidates)
 
-  claim if succeeds {
-    has_extremes(result, candidates, options) and model.are_among(result.states, candidates)
-  }
-
+  claim if succeeds { model.are_among(result.remembered, candidates) }
   claim if has_a_change(candidates) and options.row_limit >= 2 * candidates[0].size { succeeds }
 
   extremes = history.summarize(candidates).extremes
@@ -194,38 +203,13 @@ fn assemble(candidates: [List<F32>], choice: Choice, options: Options) -> Model 
 
   // It takes two states to measure anything.
   usual = kept.filter(at => choice.are_odd.get(at) == false).map(at => candidates[at])
-  trusting(if usual.size < 2 { states } else { usual }, states, whole, choice.sensors, options)
-}
+  trusted = if usual.size < 2 { states } else { usual }
+  own = guess(trusted, history.summarize(trusted).extremes)
+  sensors = List.filled_by(whole.size, at => {
+    own[at].counted_in(choice.sensors[at].unit).with_extremes(whole[at].low, whole[at].high)
+  })
 
-// Makes a model that remembers the states, and has the extremes of the `whole` sensors. It judges
-// by just the trusted ones, in their own ranges and the units of the `drafted` sensors.
-fn trusting(
-  trusted: [List<F32>],
-  states: [List<F32>],
-  whole: [Sensor],
-  drafted: [Sensor],
-  options: Options,
-) -> Model {
-  proved require trusted.size > 0, whole.size >= 2, model.are_among(trusted, states)
-  proved require every state in states { sensor.is_in_extremes(state, whole) }
-
-  claim succeeds
-    and identical(result.states, states)
-    and identical(result.predictor.states, trusted)
-  claim succeeds and result.conditions == options.conditions and result.sensors.size == whole.size
-  claim succeeds and every at, each in result.sensors {
-    identical(each.low, whole[at].low) and identical(each.high, whole[at].high)
-  }
-
-  prove history.is_well_formed(trusted) and history.incomplete_count(trusted) == 0
-  usual = guess(trusted, history.summarize(trusted).extremes)
-  sensors = List.filled_by(
-    whole.size,
-    at => usual[at].counted_in(drafted[at].unit).with_extremes(whole[at].low, whole[at].high),
-  )
-  var known = model.new(sensors, trusted, options.conditions)
-  known.remember(states)
-  known
+  States { remembered: states, trusted, sensors }
 }
 
 // Says which of so many candidates to keep. If they don't all fit, the last that aren't required
@@ -263,26 +247,28 @@ fn guess(rows: [List<F32>], extremes: [Extremes]) -> List<Sensor> {
   })
 }
 
-// Takes a model that has its states, and measures the rest of it on samples of these rows.
-fn finish(take learned: Model, rows: [List<F32>], samples: Samples, reach: Share) -> Model {
-  claim identical(result.states, (old learned).states)
-    and result.conditions == (old learned).conditions
-  claim sensor.have_same_ranges(result.sensors, (old learned).sensors)
-  claim every each in result.sensors { each.has_reach_of(reach) }
+// Measures how well the trusted states predict samples of these rows, and makes the model.
+fn finish(
+  take states: States,
+  rows: [List<F32>],
+  samples: Samples,
+  options: Options,
+  missing_counts: [Size],
+) -> Model {
+  var known = Predictor.new(states.sensors, states.trusted)
+  surveyed = Survey.of(known, rows, samples)
+  known.recalibrate(spreads.calibrated(known.sensors, surveyed, options.reach))
+  ways = spreads.by_way(known.sensors, surveyed)
+  relying = dependents.find(known, ways, surveyed.ways, surveyed.errors)
+  covered = if options.conditions.is_empty() {
+    none
+  } else {
+    overall = survey.thinned_sample(known, rows, samples.overall)
+    some(Coverage.of(options.conditions, known, overall, surveyed))
+  }
 
-  surveyed = Survey.of(learned.predictor, rows, samples)
-  learned.recalibrate(spreads.calibrated(learned.sensors, surveyed, reach))
-  learned.ways = spreads.by_way(learned.sensors, surveyed)
-  overall = survey.thinned_sample(learned.predictor, rows, samples.overall)
-  learned.widen_condition_reach(overall, learned.typical_gap(overall))
-  sparsest = surveyed.widest(surveyed.ways.map(way => learned.typical_gap(way.sample)))
-  by_way = surveyed.ways.flat_map(way => way.sample)
-  learned.widen_condition_reach(by_way, sparsest)
-  learned.find_extents(overall + by_way)
-  learned.dependents =
-    dependents.find(learned.predictor, learned.ways, surveyed.ways, surveyed.errors)
-  learned.survey = surveyed
-  learned
+  judge = Judge { predictor: known, ways, dependents: relying }
+  model.new(states.remembered, judge, options.conditions, covered, surveyed, missing_counts)
 }
 
 // Calibrates the sensors by a memory of just the samples, which begin with the required rows.

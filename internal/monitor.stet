@@ -1,25 +1,21 @@
 // Follows one machine's readings in order, labels each, and gathers the labels into episodes.
-import ./dependents { Dependent }
 import ./episodes { Episode, Journal, lists }
 import ./evidence { Evidence, Label, Tally, Thresholds }
+import ./judging { Judge, is_furthest }
 import ./masking
-import ./memory { Query, Workspace }
+import ./memory { Workspace }
 import ./model { Model, WrongReadingSize }
 import ./outage
 import ./predictor
 import ./vectors
-
-// A sensor is another's twin if its spread is over this many times as wide without that one. A
-// drift in either then puts both about as far off, so which is further says little.
-const twin_widening = 3.0
 
 pub type Monitor {
   pub readonly model: Model,
   pub readonly reading_count: Int = 0,
   // The sensors that the caller has taken out of service, in order.
   pub readonly out_of_service: List<Size> = [],
-  // While any are, this is what the others are predicted and judged by.
-  reduced: Model? = none,
+  // While any are, this takes the place of the model's own judge.
+  reduced: Judge? = none,
   workspace: Workspace,
   // Room for how far each sensor is from its expected value, padded to whole vectors.
   deviations: List<F64>,
@@ -37,7 +33,7 @@ pub type Monitor {
 
   // With no sensor out of service, everything goes by the model itself.
   claim (@reduced is none) == @out_of_service.is_empty()
-  claim if @reduced is some(reduced) { reduced.sensors.size == @model.sensors.size }
+  claim if @reduced is some(reduced) { reduced.predictor.sensors.size == @model.sensors.size }
 
   // The sensors that are out are in order, and nothing is held against them.
   claim every at, sensor in @out_of_service {
@@ -70,7 +66,7 @@ pub fn Monitor.new(take model: Model, thresholds: Thresholds = Thresholds {}) ->
   claim result.is_settled() and identical(result.model, old model)
   claim identical(result.thresholds(), thresholds) and result.out_of_service.is_empty()
 
-  workspace = model.predictor.memory.workspace()
+  workspace = model.judge.predictor.memory.workspace()
   deviations = List.filled(model.sensors.size.round_up(vectors.lanes), 0.0)
   evidence = Evidence.new(model.sensors.size, thresholds)
   Monitor { model, workspace, deviations, evidence, journal: Journal.new() }
@@ -83,7 +79,7 @@ pub fn Monitor.observe(edit self, reading: [F32]) -> Verdict fails WrongReadingS
 
   claim fails == (reading.size != @model.sensors.size)
   claim if fails { identical(self, old self) }
-  claim identical(@model, old @model) and identical(@working(), (old self).working())
+  claim identical(@model, old @model) and identical(working(self), working(old self))
   claim @out_of_service == old @out_of_service
   claim if succeeds and @out_of_service.is_empty() {
     (result.label == :unfamiliar) == not @model.is_familiar(reading)
@@ -118,7 +114,7 @@ pub fn Monitor.observe(edit self, reading: [F32]) -> Verdict fails WrongReadingS
 
   // What came before has no part in the expected values.
   claim if succeeds {
-    @working().are_expected(result.expected, @seen(reading), (old self).space())
+    working(self).predictor.are_expected(result.expected, @seen(reading), (old self).space())
   }
 
   // No label goes unreported.
@@ -176,13 +172,13 @@ pub fn Monitor.observe(edit self, reading: [F32]) -> Verdict fails WrongReadingS
     @diagnosis() == :healthy
   }
 
-  @judge(masking.blanked(reading, @out_of_service))
+  @take_in(masking.blanked(reading, @out_of_service))
 }
 
 // Takes a reading in which the sensors that are out of service are NaN.
-fn Monitor.judge(edit self, reading: [F32]) -> Verdict fails WrongReadingSize {
-  known = @reduced else @model
+fn Monitor.take_in(edit self, reading: [F32]) -> Verdict fails WrongReadingSize {
   @model.check_size(reading)
+  known = in_use(@reduced, @model)
   query = known.predictor.query(reading)
   proof predictor.state_is_tame(known.predictor, reading, query.values)
   expected = known.predictor.predict(query, edit @workspace)
@@ -191,7 +187,7 @@ fn Monitor.judge(edit self, reading: [F32]) -> Verdict fails WrongReadingSize {
   resemblance = if @reduced is none {
     @model.resemblance(reading, query)
   } else {
-    @model.resemblance(reading, @model.predictor.query(reading), @out_of_service)
+    @model.resemblance(reading, @model.judge.predictor.query(reading), @out_of_service)
   }
 
   at = @reading_count
@@ -200,8 +196,7 @@ fn Monitor.judge(edit self, reading: [F32]) -> Verdict fails WrongReadingSize {
   // Far from the memory, a difference says nothing for or against the machine, so the evidence is
   // left as it is. But if only one sensor is far, the rest can still judge it and each other.
   if resemblance != :less {
-    isolate_deviations(
-      known,
+    known.isolate_deviations(
       @out_of_service,
       @evidence.thresholds.slack,
       reading,
@@ -227,9 +222,12 @@ fn Monitor.judge(edit self, reading: [F32]) -> Verdict fails WrongReadingSize {
   Verdict { label: @evidence.diagnosis, expected }
 }
 
+// This takes the two fields, and not the monitor, so that the others can change while it's in use.
+fn in_use(reduced: Judge?, whole: Model) -> read Judge { reduced else whole.judge }
+
 // This is for claims, which can't call a function that edits its argument.
 fn outcome(take watcher: Monitor, reading: [F32]) -> (Verdict, Monitor) fails WrongReadingSize {
-  verdict = watcher.judge(reading)
+  verdict = watcher.take_in(reading)
   (verdict, watcher)
 }
 
@@ -302,7 +300,7 @@ pub fn Monitor.spreads(self) -> List<F64?> {
       and if @out_of_service.is_empty() { identical(spread, some(@model.sensors[at].spread)) }
   }
 
-  known = @reduced else @model
+  known = in_use(@reduced, @model).predictor
   List.filled_by(known.sensors.size, at => {
     if @out_of_service.has(at) { none } else { some(known.sensors[at].spread) }
   })
@@ -335,70 +333,8 @@ pub fn Monitor.take_finished_episodes(edit self) -> List<Episode> {
 // unfamiliar operation.
 pub fn Monitor.open_episodes(self) -> List<Episode> { @journal.open() }
 
-// A drifting sensor is in every other sensor's comparison, and pulls their expected values off too.
-// So the one that's furthest off is set aside, and the others are judged without it. If it was the
-// only fault they then look normal, and if the machine has changed they don't.
-fn isolate_deviations(
-  known: Model,
-  out: [Size],
-  slack: F64,
-  reading: [F32],
-  query: Query,
-  expected: [F32],
-  edit workspace: Workspace,
-  edit deviations: [F64],
-) {
-  proved require known.predictor.is_query_of(query, reading), expected.size == reading.size
-  proved require deviations.size == query.values.size, slack >= 0.0
-
-  spec first = known.deviations(reading, expected, out)
-
-  claim if every found in first { found <= slack } {
-    every at, found in first { identical(deviations[at], found) }
-  }
-
-  claim every at, found in first {
-    if is_furthest(first, at) { deviations[at] == found }
-  }
-
-  claim every at in out { at < deviations.size and deviations[at] == 0.0 }
-
-  seeming_way = known.ways.way_of(reading)
-  largest = known.find_deviations(reading, query, expected, seeming_way, out, edit deviations)
-  prove every at, found in first { identical(deviations[at], found) }
-  if largest <= slack { return }
-  worst = deviations.find(largest) else panic("the largest deviation is some sensor's")
-
-  // A value that's missing or far out of range is set aside already, and is wrong beyond doubt. Any
-  // other may also have put the reading in the wrong way of running.
-  is_dead = query.values[worst].is_nan()
-  way = if is_dead { seeming_way } else { known.ways.way_of(masking.blanked(reading, [worst])) }
-  if not is_dead {
-    without_worst = known.predictor.predict_without(worst, query, edit workspace)
-    _ = known.find_deviations(reading, query, without_worst, way, out, edit deviations)
-  }
-
-  // Less can be expected of a sensor that relied on the worst one. But it may be the one that's
-  // wrong, so it's only excused if the worst is still off without it. If not, twins share the
-  // blame.
-  for Dependent { sensor, widenings } in known.dependents[worst] {
-    widening = widenings.at(way)
-    if widening == 1.0 or out.has(sensor) { continue }
-    is_excused =
-      is_dead or known.deviation_without(sensor, worst, reading, query, way, edit workspace) > slack
-    if is_excused {
-      deviations[sensor] /= widening
-    } else if widening > twin_widening {
-      deviations[sensor] = largest
-    }
-  }
-
-  // Its own expected value never depended on it, so it's as far off as it was.
-  deviations[worst] = largest
-}
-
-// The model that predicts the sensors and has their spreads, as things stand.
-pub spec fn Monitor.working(self) -> Model { @reduced else @model }
+// What predicts the sensors and has their spreads, as things stand.
+pub spec fn working(watcher: Monitor) -> Judge { in_use(watcher.reduced, watcher.model) }
 
 // A reading without the values of the sensors that are out of service.
 pub spec fn Monitor.seen(self, reading: [F32]) -> [F32] {
@@ -407,7 +343,7 @@ pub spec fn Monitor.seen(self, reading: [F32]) -> [F32] {
 
 // How far each value of a reading is from what was expected, in the spreads that it's judged by.
 pub spec fn deviations_in(watcher: Monitor, reading: [F32], expected: [F32]) -> [F64] {
-  watcher.working().deviations(watcher.seen(reading), expected, watcher.out_of_service)
+  working(watcher).deviations(watcher.seen(reading), expected, watcher.out_of_service)
 }
 
 // Says that a reading isn't skipped, going by the sensors in service. This is for claims.
@@ -439,13 +375,6 @@ pub spec fn Monitor.open_fault(self) -> Episode? { @journal.fault }
 pub spec fn Monitor.is_settled(self) -> Bool {
   (every level in @evidence.levels { level == 0.0 })
     and every tally in @evidence.tallies { tally.count == 0 }
-}
-
-// Says that one sensor is further from its expected value than every other.
-pub spec fn is_furthest(deviations: [F64], sensor: Int) -> Bool {
-  0 <= sensor < deviations.size
-    and deviations[sensor] > 0.0
-    and every other, found in deviations { other == sensor or found < deviations[sensor] }
 }
 
 // Says that a sensor is judged by this deviation. Otherwise another sensor is set aside, and this

@@ -1,8 +1,10 @@
-// Measures a model again for a monitor that has sensors out of service. The states, the reaches and
+// Makes a judge for a monitor that has sensors out of service. The states, the reaches and
 // the ways of running stay as they are, and no spread gets narrower.
 import ./dependents
+import ./judging { Judge }
 import ./masking
 import ./model { Model }
+import ./predictor { Predictor }
 import ./sensor { Sensor }
 import ./spreads
 import ./survey { Errors, errors_in }
@@ -17,24 +19,23 @@ const lost_widening = 2.0
 // Such a sensor is never further off than this in a trusted state. It's inside the usual slack.
 const most_in_a_state = 2.5
 
-// Returns a model for readings in which the sensors that are `out` are NaN, or none if none is out.
-pub fn reduce(whole: Model, out: [Size]) -> Model? {
+// Measures the model again without the sensors that are `out`, or returns none if none is.
+pub fn reduce(whole: Model, out: [Size]) -> Judge? {
   claim (result is none) == out.is_empty()
   claim if result is some(reduced) {
-    identical(reduced.predictor.states, whole.predictor.states)
-      and sensor.have_same_ranges(reduced.sensors, whole.sensors)
+    identical(reduced.predictor.states, whole.judge.predictor.states)
+      and sensor.have_same_ranges(reduced.predictor.sensors, whole.sensors)
   }
 
   if out.is_empty() { return none }
-  var reduced = model.new(recounted(whole, out), whole.predictor.states)
-  errors = errors_in(whole.survey.ways, reduced.predictor, out)
-  reduced.recalibrate(widened(reduced.sensors, whole, errors))
-  reduced.ways = widened_ways(reduced.sensors, whole, errors, out)
-  allow_for_states(edit reduced, whole, out)
-  reduced.ways.allow_for_pull(reduced.sensors, whole.sensors, out)
-  reduced.dependents =
-    dependents.find(reduced.predictor, reduced.ways, whole.survey.ways, errors, out)
-  reduced
+  var known = Predictor.new(recounted(whole, out), whole.judge.predictor.states)
+  errors = errors_in(whole.survey.ways, known, out)
+  known.recalibrate(widened(known.sensors, whole, errors))
+  var found = widened_ways(known.sensors, whole, errors, out)
+  allow_for_states(edit found, known, whole, out)
+  found.allow_for_pull(known.sensors, whole.sensors, out)
+  relying = dependents.find(known, found, whole.survey.ways, errors, out)
+  Judge { predictor: known, ways: found, dependents: relying }
 }
 
 fn widened(sensors: [Sensor], whole: Model, errors: Errors) -> List<Sensor> {
@@ -50,7 +51,7 @@ fn widened(sensors: [Sensor], whole: Model, errors: Errors) -> List<Sensor> {
 fn recounted(whole: Model, out: [Size]) -> List<Sensor> {
   claim sensor.have_same_ranges(result, whole.sensors)
 
-  drafts = widened(whole.sensors, whole, errors_in(whole.survey.ways, whole.predictor, out))
+  drafts = widened(whole.sensors, whole, errors_in(whole.survey.ways, whole.judge.predictor, out))
   List.filled_by(whole.sensors.size, at => {
     known = whole.sensors[at]
     if out.has(at) {
@@ -64,15 +65,15 @@ fn recounted(whole: Model, out: [Size]) -> List<Sensor> {
 }
 
 fn widened_ways(sensors: [Sensor], whole: Model, errors: Errors, out: [Size]) -> Ways {
-  var found = whole.ways
+  var found = whole.judge.ways
   for at, each in sensors { found.widen(none, at, each.spread) }
   for own, way in whole.survey.ways {
-    affected = [some(Size(own))] + mistaken_for(whole.ways, way, out)
+    affected = [some(Size(own))] + mistaken_for(whole.judge.ways, way, out)
     for at, each in sensors {
       (was, now) = (whole.survey.errors[own][at], errors[own][at])
 
       // A rare way may have been allowed less than its errors, and then it gets the same share.
-      spread = whole.ways.spreads.in_each[own][at]
+      spread = whole.judge.ways.spreads.in_each[own][at]
       needed = if was > spread { now * (spread / was) } else { now }
       least = if way.is_well_sampled() { 0.0 } else { each.spread }
       for other in affected { found.widen(other, at, max(needed, least)) }
@@ -97,20 +98,18 @@ fn mistaken_for(known: Ways, way: Way, out: [Size]) -> List<Size?> {
 // The errors of a sensor that has lost what it was predicted from aren't noise, but its own ups and
 // downs, and a rare one can last for hours. A typical error leaves those out, but the memory has
 // them. A way in which the sensor is still well predicted is left as it is.
-fn allow_for_states(edit reduced: Model, whole: Model, out: [Size]) {
-  var workspace = reduced.predictor.memory.workspace()
-  for row, state in whole.predictor.states {
+fn allow_for_states(edit found: Ways, known: Predictor, whole: Model, out: [Size]) {
+  var workspace = known.memory.workspace()
+  for row, state in known.states {
     reading = masking.blanked(state, out)
-    expected = reduced.predictor.predict(
-      reduced.predictor.memory.query(reduced.predictor.gauges.state_of(reading), row),
-      edit workspace,
-    )
-    way = reduced.ways.way_of(reading)
-    for at, known in whole.sensors {
-      is_lost = reduced.sensors[at].spread > lost_widening * known.spread
+    expected =
+      known.predict(known.memory.query(known.gauges.state_of(reading), row), edit workspace)
+    way = found.way_of(reading)
+    for at, each in whole.sensors {
+      is_lost = known.sensors[at].spread > lost_widening * each.spread
       if is_lost
-          and reduced.ways.spreads.at(way)[at] > lost_widening * whole.ways.spreads.at(way)[at] {
-        reduced.ways.widen(way, at, (F64(state[at]) - F64(expected[at])).abs() / most_in_a_state)
+          and found.spreads.at(way)[at] > lost_widening * whole.judge.ways.spreads.at(way)[at] {
+        found.widen(way, at, (F64(state[at]) - F64(expected[at])).abs() / most_in_a_state)
       }
     }
   }

@@ -64,7 +64,7 @@ pub type Ways {
   bounds: List<Bounds>,
   // These are padded to whole vectors.
   pub readonly spreads: PerWay<List<F64>>,
-} where bounds.size == centers.count and spreads.in_each.size == centers.count
+} where centers.count > 0 and bounds.size == centers.count and spreads.in_each.size == centers.count
 
 // Takes each way's spreads. A reading that's in no way gets the sensors' own.
 pub fn Ways.new(sensors: [Sensor], ways: [Way], spreads: [List<F64>]) -> Ways {
@@ -115,7 +115,6 @@ pub fn Ways.allow_for_pull(edit self, sensors: [Sensor], whole: [Sensor], out: [
 pub fn Ways.way_of(self, reading: [F32]) -> Size? {
   claim if result is some(way) { way < @spreads.in_each.size }
 
-  if @centers.count == 0 { return none }
   (way, _) = @centers.nearest(reading)
   if @bounds[way].hold(reading) { way } else { none }
 }

@@ -6,7 +6,7 @@ proof fn nearness_carries_over(known: Model, reading: [F32], values: [F32], out:
   require is_blank(reading, out)
 
   spec seems_near = memory.are_all_compared(values, out)
-    and any point in known.predictor.memory.points {
+    and any point in known.judge.predictor.memory.points {
       memory.is_near(point, values, known.reaches.values)
     }
 
@@ -14,7 +14,7 @@ proof fn nearness_carries_over(known: Model, reading: [F32], values: [F32], out:
   claim if seems_near { known.trusts_state_near_without(reading, 1e-5, out) }
   claim if known.trusts_state_near_without(reading, -1e-5, out) { seems_near }
 
-  prove every row in 0..known.predictor.states.size {
+  prove every row in 0..known.judge.predictor.states.size {
     carries_over(known, reading, values, out, row)
   } by {
     row_carries_over(known, reading, values, out, row)
@@ -22,27 +22,28 @@ proof fn nearness_carries_over(known: Model, reading: [F32], values: [F32], out:
 }
 
 spec fn carries_over(known: Model, reading: [F32], values: [F32], out: [Size], row: Int) -> Bool {
-  require 0 <= row < known.predictor.states.size, reading.size == known.sensors.size
+  require 0 <= row < known.judge.predictor.states.size, reading.size == known.sensors.size
 
   if memory.are_all_compared(values, out)
-      and memory.is_near(known.predictor.memory.points[row], values, known.reaches.values) {
+      and memory.is_near(known.judge.predictor.memory.points[row], values, known.reaches.values) {
     every at, each in known.sensors {
-      out.has(at) or each.are_within_reach(known.predictor.states[row][at], reading[at], 1e-5)
+      out.has(at) or each.are_within_reach(known.judge.predictor.states[row][at], reading[at], 1e-5)
     }
   } else {
     not every at, each in known.sensors {
-      out.has(at) or each.are_within_reach(known.predictor.states[row][at], reading[at], -1e-5)
+      out.has(at)
+        or each.are_within_reach(known.judge.predictor.states[row][at], reading[at], -1e-5)
     }
   }
 }
 
 proof fn row_carries_over(known: Model, reading: [F32], values: [F32], out: [Size], row: Int) {
   require reading.size == known.sensors.size, gauges.is_state_of(values, known.sensors, reading)
-  require 0 <= row < known.predictor.states.size, is_blank(reading, out)
+  require 0 <= row < known.judge.predictor.states.size, is_blank(reading, out)
 
   claim carries_over(known, reading, values, out, row)
 
-  (state, point) = (known.predictor.states[row], known.predictor.memory.points[row])
+  (state, point) = (known.judge.predictor.states[row], known.judge.predictor.memory.points[row])
   prove every at, each in known.sensors {
     if out.has(at) {
       values[at].is_nan() and not memory.is_beyond(point[at], values[at], known.reaches.values[at])

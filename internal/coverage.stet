@@ -1,0 +1,65 @@
+// Which load and weather a history covers. A blend can't go beyond the memory, so a record heat
+// wave would look like a changed machine. So would a load that has only been seen in other weather.
+import parallel
+import ./conditions { Conditions }
+import ./extents { Extents }
+import ./memory { Query }
+import ./predictor { Predictor, Sampled }
+import ./survey { Survey }
+import ./typical
+
+// A state stands alone if its conditions are more than this many typical gaps from any other's. On
+// simulated years, 4 let in more false faults, and 2.5 made more healthy readings unfamiliar.
+const gaps_to_stand_alone = 3.0
+
+// Conditions are covered if they're near a trusted state's, and within one of the extents.
+pub type Coverage { near: Conditions, extents: Extents }
+
+// Measures the named sensors, on the survey's samples and an `overall` one of the whole history.
+pub fn Coverage.of(
+  named: [Size],
+  known: Predictor,
+  overall: [Sampled],
+  surveyed: Survey,
+) -> Coverage {
+  var near = Conditions.new(known.states.size, named, (row, at) => {
+    known.sensors[at].scale(known.states[row][at])
+  })
+
+  gaps = parallel.map(overall, row => gap_of(row, near, known))
+  widen_reach(edit near, overall, gaps, typical_gap(gaps))
+
+  by_way = parallel.map(surveyed.ways, way => way.sample.map(row => gap_of(row, near, known)))
+  sparsest = surveyed.widest(by_way.map(each => typical_gap(each)))
+  for at, way in surveyed.ways { widen_reach(edit near, way.sample, by_way[at], sparsest) }
+
+  // States are in separate groups if some conditions between them are out of reach of both.
+  widest_gap = 2.0 * F64(near.reach)
+  others = parallel.map(overall, row => named.map(at => row.values[at]))
+    + parallel
+      .map(surveyed.ways, way => way.sample.map(row => named.map(at => row.values[at])))
+      .flatten()
+  Coverage { near, extents: Extents.new(known.sensors, named, widest_gap, known.states, others) }
+}
+
+// How far a row's conditions are from the nearest state's. One that's a state itself is measured
+// from the others, as a new reading would be.
+fn gap_of(row: Sampled, near: Conditions, known: Predictor) -> F32 {
+  near.least_gap(known.gauges.state_of(row.values), row.own_state)
+}
+
+fn typical_gap(gaps: [F32]) -> F64 { typical.size_of(gaps.map(gap => F64(gap))) }
+
+// Lets conditions be as far from the states as those of a sample are. But a state is familiar
+// anyway, so one that stands alone has no say: its gap would make all that's around it familiar.
+fn widen_reach(edit near: Conditions, sample: [Sampled], gaps: [F32], usual_gap: F64) {
+  lonely_gap = gaps_to_stand_alone * usual_gap
+  for at, row in sample {
+    if row.own_state is none or F64(gaps[at]) <= lonely_gap { near.widen_reach(gaps[at]) }
+  }
+}
+
+pub fn Coverage.has(self, reading: [F32], query: Query, out: [Size]) -> Bool {
+  @extents.hold(reading, out)
+    and (@near.is_near(query.values, query.place.likely_row) or @near.has_near(query.values))
+}
