@@ -3,6 +3,7 @@
 import parallel
 import ./conditions { Conditions }
 import ./extents { Extents }
+import ./masking { Masked }
 import ./memory { Query }
 import ./predictor { Predictor, Sampled }
 import ./survey { Survey }
@@ -59,7 +60,7 @@ fn widen_reach(edit near: Conditions, sample: [Sampled], gaps: [F32], usual_gap:
   }
 }
 
-pub fn Coverage.has(self, reading: [F32], query: Query, out: [Size]) -> Bool {
-  @extents.hold(reading, out)
+pub fn Coverage.has(self, reading: Masked, query: Query) -> Bool {
+  @extents.hold(reading.values, reading.out)
     and (@near.is_near(query.values, query.place.likely_row) or @near.has_near(query.values))
 }

@@ -2,7 +2,7 @@
 // while sensors are out of service. What's familiar is only for the model to say.
 import ./dependents { Dependent }
 import ./gauges
-import ./masking
+import ./masking { Masked }
 import ./memory { Query, Workspace }
 import ./predictor { Predictor }
 import ./ways { Ways }
@@ -23,18 +23,17 @@ pub data Judge {
 // only fault they then look normal, and if the machine has changed they don't.
 pub fn Judge.isolate_deviations(
   self,
-  out: [Size],
   slack: F64,
-  reading: [F32],
+  reading: Masked,
   query: Query,
   expected: [F32],
   edit workspace: Workspace,
   edit deviations: [F64],
 ) {
-  proved require @predictor.is_query_of(query, reading), expected.size == reading.size
+  proved require @predictor.is_query_of(query, reading.values), expected.size == reading.values.size
   proved require deviations.size == query.values.size, slack >= 0.0
 
-  spec first = @deviations(reading, expected, out)
+  spec first = @deviations(reading.values, expected, reading.out)
 
   claim if every found in first { found <= slack } {
     every at, found in first { identical(deviations[at], found) }
@@ -44,10 +43,10 @@ pub fn Judge.isolate_deviations(
     if is_furthest(first, at) { deviations[at] == found }
   }
 
-  claim every at in out { at < deviations.size and deviations[at] == 0.0 }
+  claim every at in reading.out { at < deviations.size and deviations[at] == 0.0 }
 
-  seeming_way = @ways.way_of(reading)
-  largest = @find_deviations(reading, query, expected, seeming_way, out, edit deviations)
+  seeming_way = @ways.way_of(reading.values)
+  largest = @find_deviations(reading, query, expected, seeming_way, edit deviations)
   prove every at, found in first { identical(deviations[at], found) }
   if largest <= slack { return }
   worst = deviations.find(largest) else panic("the largest deviation is some sensor's")
@@ -55,10 +54,10 @@ pub fn Judge.isolate_deviations(
   // A value that's missing or far out of range is set aside already, and is wrong beyond doubt. Any
   // other may also have put the reading in the wrong way of running.
   is_dead = query.values[worst].is_nan()
-  way = if is_dead { seeming_way } else { @ways.way_of(masking.blanked(reading, [worst])) }
+  way = if is_dead { seeming_way } else { @ways.way_of(masking.blanked(reading.values, [worst])) }
   if not is_dead {
     without_worst = @predictor.predict_without(worst, query, edit workspace)
-    _ = @find_deviations(reading, query, without_worst, way, out, edit deviations)
+    _ = @find_deviations(reading, query, without_worst, way, edit deviations)
   }
 
   // Less can be expected of a sensor that relied on the worst one. But it may be the one that's
@@ -66,7 +65,7 @@ pub fn Judge.isolate_deviations(
   // blame.
   for Dependent { sensor, widenings } in @dependents[worst] {
     widening = widenings.at(way)
-    if widening == 1.0 or out.has(sensor) { continue }
+    if widening == 1.0 or reading.out.has(sensor) { continue }
     is_excused =
       is_dead or @deviation_without(sensor, worst, reading, query, way, edit workspace) > slack
     if is_excused {
@@ -84,26 +83,31 @@ pub fn Judge.isolate_deviations(
 // that's `out` is never off at all.
 fn Judge.find_deviations(
   self,
-  reading: [F32],
+  reading: Masked,
   query: Query,
   expected: [F32],
   way: Size?,
-  out: [Size],
   edit deviations: [F64],
 ) -> F64 {
-  spec suits = @predictor.is_query_of(query, reading)
-    and expected.size == reading.size
+  spec suits = @predictor.is_query_of(query, reading.values)
+    and expected.size == reading.values.size
     and (old deviations).size == query.values.size
 
-  claim every at in out { at < deviations.size and deviations[at] == 0.0 }
+  claim every at in reading.out { at < deviations.size and deviations[at] == 0.0 }
   claim if suits {
     every at, found in deviations {
       identical(
         found,
-        if out.has(at) {
+        if reading.out.has(at) {
           0.0
         } else {
-          gauges.deviation_at(@predictor.sensors, @ways.spreads.at(way), reading, expected, at)
+          gauges.deviation_at(
+            @predictor.sensors,
+            @ways.spreads.at(way),
+            reading.values,
+            expected,
+            at,
+          )
         },
       )
     }
@@ -116,13 +120,13 @@ fn Judge.find_deviations(
 
   largest = @predictor.gauges.deviations(
     @ways.spreads.at(way),
-    reading,
+    reading.values,
     query.values,
     expected,
     edit deviations,
   )
-  if out.is_empty() { return largest }
-  for at in out { deviations[at] = 0.0 }
+  if reading.out.is_empty() { return largest }
+  for at in reading.out { deviations[at] = 0.0 }
   var most = 0.0
   for found in deviations {
     if found > most { most = found }
@@ -136,7 +140,7 @@ fn Judge.deviation_without(
   self,
   aside: Size,
   sensor: Size,
-  reading: [F32],
+  reading: Masked,
   query: Query,
   way: Size?,
   edit workspace: Workspace,
@@ -144,7 +148,7 @@ fn Judge.deviation_without(
   expected = @predictor.predict_without(aside, query, edit workspace)[sensor]
   dependent = @dependents[aside].first_where(each => each.sensor == sensor)
   widening = dependent.map(each => each.widenings.at(way)) else 1.0
-  (F64(reading[sensor]) - F64(expected)).abs() / @ways.spreads.at(way)[sensor] / widening
+  (F64(reading.values[sensor]) - F64(expected)).abs() / @ways.spreads.at(way)[sensor] / widening
 }
 
 // How far each value of a reading is from what was expected, in its way of running's spreads.

@@ -214,10 +214,6 @@ pub spec fn is_near(point: [F32], values: [F32], reaches: [F32]) -> Bool {
   }
 }
 
-pub spec fn are_all_compared(values: [F32], out: [Size]) -> Bool {
-  every at, value in values { not value.is_nan() or out.has(at) }
-}
-
 spec fn Memory.can_count_misses(self, query: Query, reaches: Reaches) -> Bool {
   @suits(query)
     and formula.are_tame(@points, query.values)
@@ -226,31 +222,20 @@ spec fn Memory.can_count_misses(self, query: Query, reaches: Reaches) -> Bool {
 }
 
 // Counts the sensors that are beyond their reach of a row, for the row that has the fewest, and
-// stops counting at `limit`. A sensor that isn't compared is beyond reach of every row, unless it's
-// one of those that are `out`.
-pub simd fn Memory.fewest_misses(
-  self,
-  query: Query,
-  reaches: Reaches,
-  limit: Size,
-  out: [Size] = [],
-) -> Size {
-  claim if @can_count_misses(query, reaches) and limit > 0 {
-    (result == 0)
-      == (are_all_compared(query.values, out)
-        and any point in @points { is_near(point, query.values, reaches.values) })
+// stops counting at `limit`. A sensor that isn't compared is beyond reach of every row.
+pub simd fn Memory.fewest_misses(self, query: Query, reaches: Reaches, limit: Size) -> Size {
+  spec least = query.values.count(value => value.is_nan())
+
+  claim result >= min(least, limit)
+  claim if @can_count_misses(query, reaches) and limit > least {
+    (result == least) == any point in @points { is_near(point, query.values, reaches.values) }
   }
 
-  uncompared = if out.is_empty() {
-    count_uncompared(query)
-  } else {
-    count_missing(query.values, out)
-  }
-
+  uncompared = count_uncompared(query.values)
   if uncompared >= limit { return limit }
   var fewest = @misses(query.place.likely_row, query, reaches, limit - uncompared)
   for row in 0..@row_count {
-    invariant if @can_count_misses(query, reaches) and uncompared == 0 {
+    invariant if @can_count_misses(query, reaches) {
       if fewest == 0 {
         any point in @points { is_near(point, query.values, reaches.values) }
       } else {
@@ -265,31 +250,14 @@ pub simd fn Memory.fewest_misses(
   uncompared + fewest
 }
 
-fn count_missing(values: [F32], out: [Size]) -> Size {
-  claim (result == 0) == are_all_compared(values, out)
-
-  var missing: Size = 0
-  for at, value in values {
-    if value.is_nan() and not out.has(at) { missing += 1 }
-  }
-
-  missing
-}
-
-inline fn count_uncompared(query: Query) -> Size {
-  claim if are_targets(query.state, query.values) {
-    (result == 0) == are_all_compared(query.values, [])
-  }
+inline fn count_uncompared(values: [F32]) -> Size {
+  claim result == values.count(value => value.is_nan())
 
   var uncompared: Size = 0
-  for at, target in query.state {
-    invariant if are_targets(query.state, query.values) {
-      (uncompared == 0) == every sensor, value in query.values {
-        is_inside(sensor, at, query.state.size) or not value.is_nan()
-      }
-    }
+  for at, value in values {
+    invariant uncompared == values[..at].count(each => each.is_nan())
 
-    uncompared += vectors.count_above(vectors.all(1.0), target.is_compared)
+    uncompared += Int(value.is_nan())
   }
 
   uncompared

@@ -4,6 +4,7 @@ part proofs/model
 import ./coverage { Coverage }
 import ./gauges
 import ./judging { Judge }
+import ./masking { Masked }
 import ./memory { Query, Reaches, Workspace }
 import ./predictor
 import ./sensor { Sensor }
@@ -146,53 +147,48 @@ pub fn Model.is_familiar(self, reading: [F32]) -> Bool fails WrongReadingSize {
   claim if @conditions.is_empty() and @trusts_state_near(reading, -1e-5) { succeeds and result }
 
   @check_size(reading)
-  @resemblance(reading, @judge.predictor.query(reading)) == :whole
+  @resemblance(Masked.new(reading), @judge.predictor.query(reading)) == :whole
 }
 
-// Says that a reading's conditions are familiar, and that some state is within reach of it on all
-// sensors but one. Alarms neither build nor clear in any other. This is for claims.
-pub fn can_judge(known: Model, reading: [F32], out: [Size] = []) -> Bool {
-  reading.size == known.sensors.size
-    and known.resemblance(reading, known.judge.predictor.query(reading), out) != :less
-}
+// This goes by the sensors that are in service.
+internal fn Model.resemblance(self, reading: Masked, query: Query) -> Resemblance {
+  proved require @judge.predictor.is_query_of(query, reading.values)
 
-// This leaves out the sensors that are `out`, whose values have to be NaN.
-internal fn Model.resemblance(self, reading: [F32], query: Query, out: [Size] = []) -> Resemblance {
-  proved require @judge.predictor.is_query_of(query, reading)
-
-  claim if is_blank(reading, out) and result == :whole {
-    @trusts_state_near_without(reading, 1e-5, out)
+  claim if result == :whole {
+    @trusts_state_near_without(reading.values, 1e-5, reading.out)
   }
 
-  claim if is_blank(reading, out)
-      and @conditions.is_empty()
-      and @trusts_state_near_without(reading, -1e-5, out) {
+  claim if @conditions.is_empty()
+      and @trusts_state_near_without(reading.values, -1e-5, reading.out) {
     result == :whole
   }
 
-  proof predictor.state_is_tame(@judge.predictor, reading, query.values)
-  proof if is_blank(reading, out) { nearness_carries_over(self, reading, query.values, out) }
-  if @coverage is some(seen) and not seen.has(reading, query, out) { return :less }
-  match @judge.predictor.memory.fewest_misses(query, @reaches, 2, out) {
+  proof predictor.state_is_tame(@judge.predictor, reading.values, query.values)
+  proof nearness_carries_over(self, reading.values, query.values, reading.out)
+  proof masking.hidden_are_counted(query.values, reading.out)
+  if @coverage is some(covered) and not covered.has(reading, query) { return :less }
+
+  // A sensor that's out has no value, so it misses every state.
+  excused = reading.out.size
+  match @judge.predictor.memory.fewest_misses(query, @reaches, excused + 2) - excused {
     0 => :whole
     1 => :all_but_one_sensor
     else => :less
   }
 }
 
-internal fn Model.sensors_out_of_range(self, reading: [F32], out: [Size]) -> List<Size> {
-  claim every at in result { not out.has(at) }
+// Lists the sensors in service that are outside their trusted ranges.
+internal fn Model.sensors_out_of_range(self, reading: Masked) -> List<Size> {
+  claim every at in result { not reading.out.has(at) }
 
   var outside = List<Size>()
-  for at, sensor in @sensors {
-    if not sensor.is_in_trusted_range(reading[at]) and not out.has(at) { outside.push(at) }
+  for at, each in @sensors {
+    if not each.is_in_trusted_range(reading.values[at]) and not reading.out.has(at) {
+      outside.push(at)
+    }
   }
 
   outside
-}
-
-spec fn is_blank(reading: [F32], out: [Size]) -> Bool {
-  every at, value in reading { not out.has(at) or value.is_nan() }
 }
 
 internal fn Model.check_size(self, reading: [F32]) fails WrongReadingSize {

@@ -2,7 +2,7 @@
 import ./episodes { Episode, Journal, lists }
 import ./evidence { Evidence, Label, Tally, Thresholds }
 import ./judging { Judge, is_furthest }
-import ./masking
+import ./masking { Masked }
 import ./memory { Workspace }
 import ./model { Model, WrongReadingSize }
 import ./outage
@@ -36,13 +36,9 @@ pub type Monitor {
   claim if @reduced is some(reduced) { reduced.predictor.sensors.size == @model.sensors.size }
 
   // The sensors that are out are in order, and nothing is held against them.
-  claim every at, sensor in @out_of_service {
-    every earlier in 0..at { @out_of_service[earlier] < sensor }
-  }
-
+  claim masking.are_in_order(@out_of_service, @model.sensors.size)
   claim every sensor in @out_of_service {
-    sensor < @model.sensors.size
-      and @evidence.levels[sensor] == 0.0
+    @evidence.levels[sensor] == 0.0
       and @evidence.tallies[sensor].count == 0
       and not @evidence.alarmed.has(sensor)
   }
@@ -109,7 +105,7 @@ pub fn Monitor.observe(edit self, reading: [F32]) -> Verdict fails WrongReadingS
 
   // Their values have no part in the verdict, or in what the monitor is left with.
   claim if succeeds {
-    identical((result, self), outcome(old self, masking.blanked(reading, @out_of_service)))
+    identical((result, self), outcome(old self, Masked.new(reading, @out_of_service)))
   }
 
   // What came before has no part in the expected values.
@@ -172,22 +168,24 @@ pub fn Monitor.observe(edit self, reading: [F32]) -> Verdict fails WrongReadingS
     @diagnosis() == :healthy
   }
 
-  @take_in(masking.blanked(reading, @out_of_service))
+  @model.check_size(reading)
+  @take_in(Masked.new(reading, @out_of_service))
 }
 
-// Takes a reading in which the sensors that are out of service are NaN.
-fn Monitor.take_in(edit self, reading: [F32]) -> Verdict fails WrongReadingSize {
-  @model.check_size(reading)
-  known = in_use(@reduced, @model)
-  query = known.predictor.query(reading)
-  proof predictor.state_is_tame(known.predictor, reading, query.values)
-  expected = known.predictor.predict(query, edit @workspace)
+fn Monitor.take_in(edit self, reading: Masked) -> Verdict {
+  proved require reading.values.size == @model.sensors.size, reading.out == @out_of_service
 
-  // What's familiar is always for the whole model to say, in its own units.
+  judge = in_use(@reduced, @model)
+  query = judge.predictor.query(reading.values)
+  proof predictor.state_is_tame(judge.predictor, reading.values, query.values)
+  expected = judge.predictor.predict(query, edit @workspace)
+
+  // What's familiar is for the model to say. Any other judge counts in other units, so its query
+  // won't do.
   resemblance = if @reduced is none {
     @model.resemblance(reading, query)
   } else {
-    @model.resemblance(reading, @model.judge.predictor.query(reading), @out_of_service)
+    @model.resemblance(reading, @model.judge.predictor.query(reading.values))
   }
 
   at = @reading_count
@@ -196,25 +194,16 @@ fn Monitor.take_in(edit self, reading: [F32]) -> Verdict fails WrongReadingSize 
   // Far from the memory, a difference says nothing for or against the machine, so the evidence is
   // left as it is. But if only one sensor is far, the rest can still judge it and each other.
   if resemblance != :less {
-    known.isolate_deviations(
-      @out_of_service,
-      @evidence.thresholds.slack,
-      reading,
-      query,
-      expected,
-      edit @workspace,
-      edit @deviations,
-    )
-    prove every sensor in @out_of_service {
-      @deviations[sensor] - @evidence.thresholds.slack <= 0.0
-    }
+    slack = @evidence.thresholds.slack
+    judge.isolate_deviations(slack, reading, query, expected, edit @workspace, edit @deviations)
+    prove every sensor in @out_of_service { @deviations[sensor] - slack <= 0.0 }
 
-    @evidence.add(@deviations[..reading.size])
+    @evidence.add(@deviations[..expected.size])
     @journal.note_diagnosis(at, @evidence.diagnosis, @evidence.alarmed)
   }
 
   if resemblance != :whole {
-    @journal.note_unfamiliar(at, @model.sensors_out_of_range(reading, @out_of_service))
+    @journal.note_unfamiliar(at, @model.sensors_out_of_range(reading))
     return Verdict { label: :unfamiliar, expected }
   }
 
@@ -226,7 +215,10 @@ fn Monitor.take_in(edit self, reading: [F32]) -> Verdict fails WrongReadingSize 
 fn in_use(reduced: Judge?, whole: Model) -> read Judge { reduced else whole.judge }
 
 // This is for claims, which can't call a function that edits its argument.
-fn outcome(take watcher: Monitor, reading: [F32]) -> (Verdict, Monitor) fails WrongReadingSize {
+fn outcome(take watcher: Monitor, reading: Masked) -> (Verdict, Monitor) {
+  proved require reading.values.size == watcher.model.sensors.size,
+    reading.out == watcher.out_of_service
+
   verdict = watcher.take_in(reading)
   (verdict, watcher)
 }
@@ -346,13 +338,13 @@ pub spec fn deviations_in(watcher: Monitor, reading: [F32], expected: [F32]) -> 
   working(watcher).deviations(watcher.seen(reading), expected, watcher.out_of_service)
 }
 
-// Says that a reading isn't skipped, going by the sensors in service. This is for claims.
+// Says that a reading's conditions are familiar, and that some trusted state is within reach of it
+// on all sensors in service but one. Alarms neither build nor clear in any other. This is for
+// claims.
 pub fn can_judge(watcher: Monitor, reading: [F32]) -> Bool {
-  model.can_judge(
-    watcher.model,
-    masking.blanked(reading, watcher.out_of_service),
-    watcher.out_of_service,
-  )
+  if reading.size != watcher.model.sensors.size { return false }
+  masked = Masked.new(reading, watcher.out_of_service)
+  watcher.model.resemblance(masked, watcher.model.judge.predictor.query(masked.values)) != :less
 }
 
 pub spec fn Monitor.thresholds(self) -> Thresholds { @evidence.thresholds }

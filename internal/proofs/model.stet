@@ -3,9 +3,9 @@ part of model
 // What's near in the memory's units is near in the sensors' own, and the other way around.
 proof fn nearness_carries_over(known: Model, reading: [F32], values: [F32], out: [Size]) {
   require reading.size == known.sensors.size, gauges.is_state_of(values, known.sensors, reading)
-  require is_blank(reading, out)
+  require masking.are_hidden(reading, out)
 
-  spec seems_near = memory.are_all_compared(values, out)
+  spec seems_near = masking.has_all_but(values, out)
     and any point in known.judge.predictor.memory.points {
       memory.is_near(point, values, known.reaches.values)
     }
@@ -24,7 +24,7 @@ proof fn nearness_carries_over(known: Model, reading: [F32], values: [F32], out:
 spec fn carries_over(known: Model, reading: [F32], values: [F32], out: [Size], row: Int) -> Bool {
   require 0 <= row < known.judge.predictor.states.size, reading.size == known.sensors.size
 
-  if memory.are_all_compared(values, out)
+  if masking.has_all_but(values, out)
       and memory.is_near(known.judge.predictor.memory.points[row], values, known.reaches.values) {
     every at, each in known.sensors {
       out.has(at) or each.are_within_reach(known.judge.predictor.states[row][at], reading[at], 1e-5)
@@ -39,7 +39,7 @@ spec fn carries_over(known: Model, reading: [F32], values: [F32], out: [Size], r
 
 proof fn row_carries_over(known: Model, reading: [F32], values: [F32], out: [Size], row: Int) {
   require reading.size == known.sensors.size, gauges.is_state_of(values, known.sensors, reading)
-  require 0 <= row < known.judge.predictor.states.size, is_blank(reading, out)
+  require 0 <= row < known.judge.predictor.states.size, masking.are_hidden(reading, out)
 
   claim carries_over(known, reading, values, out, row)
 
