@@ -8,15 +8,14 @@ import ./internal/episodes
 import ./internal/evidence
 import ./internal/history
 import ./internal/learning
+import ./internal/memory
 import ./internal/model
 import ./internal/monitor
+import ./internal/options
 import ./internal/sensor
-import ./internal/memory
 
-pub type Workspace = memory.Workspace
-
-pub type Options = learning.Options
-pub type Share = learning.Share
+pub type Options = options.Options
+pub type Share = options.Share
 pub type Model = model.Model
 pub type Sensor = sensor.Sensor
 
@@ -29,10 +28,13 @@ pub type Label = evidence.Label
 pub type Episode = episodes.Episode
 
 pub type HistoryError = history.HistoryError
-pub type RowLimitTooSmall = learning.RowLimitTooSmall
-pub type UnknownCondition = learning.UnknownCondition
+pub type RowLimitTooSmall = options.RowLimitTooSmall
+pub type UnknownCondition = options.UnknownCondition
 pub type WrongReadingSize = model.WrongReadingSize
 pub type ServiceError = monitor.ServiceError
+
+// Only claims use this.
+pub type Workspace = memory.Workspace
 
 // Learns from readings that were taken while the machine and its sensors were healthy. Each row has
 // one value for each sensor, which is NaN if it's missing. At least half of the rows have to be
@@ -92,7 +94,7 @@ pub fn learn(rows: [List<F32>], options: Options = Options {}) -> Model
   // Nothing is refused that can be learned from.
   claim if history.is_well_formed(rows)
       and history.is_half_complete(rows)
-      and learning.has_a_change(rows)
+      and history.has_a_change(rows)
       and options.row_limit >= 2 * rows[0].size
       and (every at in options.conditions { at < rows[0].size }) {
     succeeds

@@ -46,6 +46,24 @@ pub spec fn has_blank(row: [F32]) -> Bool {
   any value in row { value.is_nan() }
 }
 
+pub spec fn are_complete(rows: [List<F32>]) -> Bool {
+  every row in rows { not has_blank(row) }
+}
+
+pub spec fn has_a_change(rows: [List<F32>]) -> Bool {
+  any a in rows {
+    any b in rows {
+      any at, value in a { value < vectors.item(b, at) }
+    }
+  }
+}
+
+pub spec fn are_among(states: [List<F32>], rows: [List<F32>]) -> Bool {
+  every state in states {
+    any row in rows { identical(state, row) }
+  }
+}
+
 pub spec fn incomplete_count(rows: [List<F32>]) -> Int { rows.count(row => has_blank(row)) }
 
 pub spec fn missing_count(rows: [List<F32>], sensor: Int) -> Int {

@@ -3,6 +3,7 @@ part proofs/model
 
 import ./coverage { Coverage }
 import ./gauges
+import ./history
 import ./judging { Judge }
 import ./masking { Masked }
 import ./memory { Query, Reaches, Workspace }
@@ -27,18 +28,12 @@ pub type Model {
   internal readonly survey: Survey,
 }
   claim if @conditions.is_empty() { @coverage is none }
-  claim are_among(@judge.predictor.states, @states)
+  claim history.are_among(@judge.predictor.states, @states)
   claim every state in @states { sensor.is_in_extremes(state, @sensors) }
 
   claim identical(@judge.predictor.sensors, @sensors)
   claim @reaches.values.size == @sensors.size
   claim every at, each in @sensors { identical(@reaches.values[at], each.scaled_reach()) }
-
-internal spec fn are_among(states: [List<F32>], rows: [List<F32>]) -> Bool {
-  every state in states {
-    any row in rows { identical(state, row) }
-  }
-}
 
 // Says that a trusted state is within reach of the reading on every sensor, if each reach is
 // widened by this share of its sensor's trusted range.
@@ -97,7 +92,7 @@ pub fn new(
   take survey: Survey,
   take missing_counts: List<Size>,
 ) -> Model {
-  proved require are_among(judge.predictor.states, states)
+  proved require history.are_among(judge.predictor.states, states)
   proved require every state in states { sensor.is_in_extremes(state, judge.predictor.sensors) }
   proved require if conditions.is_empty() { coverage is none }
 

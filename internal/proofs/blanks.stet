@@ -54,6 +54,18 @@ spec fn is_filled(state: [F32], row: [F32], source: [F32]) -> Bool {
   }
 }
 
+// Rows that stand for a history can be learned from if it can, and so can states that are chosen
+// from them.
+pub proof fn carries_over(few: [List<F32>], rows: [List<F32>]) {
+  require stand_for(few, rows)
+
+  claim history.is_half_complete(few)
+  claim if history.has_a_change(rows) { history.has_a_change(few) }
+  claim every states: List<List<F32>> {
+    if stand_for(states, few) and history.are_among(states, few) { stand_for(states, rows) }
+  }
+}
+
 // Fewer states will do, if they have the same extremes.
 pub proof fn still_needed(
   needed: [Size],
