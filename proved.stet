@@ -1,9 +1,27 @@
-// Laws about several calls. Each function makes the calls as a caller would, and its claims say
+// Laws about the public calls. Each function makes the calls as a caller would, and its claims say
 // what comes of that. Nothing calls them, and `stet prove` proves them.
 import ./internal/judging { is_furthest }
-import ./internal/model { judge_of }
+import ./internal/model { Model, judge_of }
 import ./internal/monitor { Monitor, Verdict, deviations_in, tallies, working }
 import ./internal/predictor
+
+// A reading that's far from all remembered states is labeled unfamiliar, and so is never declared
+// healthy. Far is out of reach on some sensor in service, with a margin for rounding.
+pub fn far_reading_is_unfamiliar(edit watcher: Monitor, reading: [F32]) -> Verdict {
+  claim if succeeds
+      and not watcher.model.has_state_near_without(reading, 1e-5, watcher.out_of_service) {
+    result.label == :unfamiliar
+  }
+
+  watcher.observe(reading)
+}
+
+// A model says the same.
+pub fn familiar_reading_is_near(known: Model, reading: [F32]) -> Bool {
+  claim if succeeds and result { known.has_state_near_without(reading, 1e-5, []) }
+
+  known.is_familiar(reading)
+}
 
 // Two readings that differ only in one sensor get the same bits as its expected value, one from the
 // model and one from a monitor with any past and no sensor out. With five sensors or more, rows may

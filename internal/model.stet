@@ -35,34 +35,31 @@ pub type Model {
   claim @reaches.values.size == @sensors.size
   claim every at, each in @sensors { identical(@reaches.values[at], each.scaled_reach()) }
 
-// Says that a trusted state is within reach of the reading on every sensor, if each reach is
-// widened by this share of its sensor's trusted range.
-pub spec fn Model.trusts_state_near(self, reading: [F32], margin: F64) -> Bool {
-  @trusts_state_near_without(reading, margin, [])
+// Says that a remembered state is within reach of the reading on every sensor that isn't `out`, if
+// each reach is widened by this share of its sensor's trusted range.
+pub spec fn Model.has_state_near_without(self, reading: [F32], margin: F64, out: [Size]) -> Bool {
+  is_any_near(@states, @sensors, reading, margin, out)
 }
 
-// Says the same of just the sensors that aren't `out`.
+// Says the same of a trusted state.
 pub spec fn Model.trusts_state_near_without(
   self,
   reading: [F32],
   margin: F64,
   out: [Size],
 ) -> Bool {
-  reading.size == @sensors.size and any state in @judge.predictor.states {
-    every at, each in @sensors {
-      out.has(at) or each.are_within_reach(state[at], reading[at], margin)
-    }
-  }
+  is_any_near(@judge.predictor.states, @sensors, reading, margin, out)
 }
 
-// These two say the same of any remembered state, trusted or not.
-pub spec fn Model.has_state_near(self, reading: [F32], margin: F64) -> Bool {
-  @has_state_near_without(reading, margin, [])
-}
-
-pub spec fn Model.has_state_near_without(self, reading: [F32], margin: F64, out: [Size]) -> Bool {
-  reading.size == @sensors.size and any state in @states {
-    every at, each in @sensors {
+spec fn is_any_near(
+  states: [List<F32>],
+  sensors: [Sensor],
+  reading: [F32],
+  margin: F64,
+  out: [Size],
+) -> Bool {
+  reading.size == sensors.size and any state in states {
+    state.size == sensors.size and every at, each in sensors {
       out.has(at) or each.are_within_reach(state[at], reading[at], margin)
     }
   }
@@ -137,9 +134,10 @@ pub spec fn Model.skips_no_weight(self, reading: [F32], workspace: Workspace, se
 // states.
 pub fn Model.is_familiar(self, reading: [F32]) -> Bool fails WrongReadingSize {
   claim fails == (reading.size != @sensors.size)
-  claim if succeeds and result { @has_state_near(reading, 1e-5) }
-  claim if succeeds and result { @trusts_state_near(reading, 1e-5) }
-  claim if @conditions.is_empty() and @trusts_state_near(reading, -1e-5) { succeeds and result }
+  claim if succeeds and result { @trusts_state_near_without(reading, 1e-5, []) }
+  claim if @conditions.is_empty() and @trusts_state_near_without(reading, -1e-5, []) {
+    succeeds and result
+  }
 
   @check_size(reading)
   @resemblance(Masked.new(reading), @judge.predictor.query(reading)) == :whole

@@ -81,12 +81,8 @@ pub fn Monitor.observe(edit self, reading: [F32]) -> Verdict fails WrongReadingS
     (result.label == :unfamiliar) == not @model.is_familiar(reading)
   }
 
-  // A reading that's far from every remembered state is unfamiliar, and so never healthy.
-  claim if succeeds and not @model.has_state_near_without(reading, 1e-5, @out_of_service) {
-    result.label == :unfamiliar
-  }
-
-  // So is one that's near only to a trip, or to a row that had blanks.
+  // A reading that's far from every trusted state is unfamiliar. proved.stet has SPEC.md's rule,
+  // which follows from this.
   claim if succeeds and not @model.trusts_state_near_without(reading, 1e-5, @out_of_service) {
     result.label == :unfamiliar
   }
