@@ -2,13 +2,14 @@
 
 // A reading as a monitor sees it. A value that's NaN is left out of every comparison, whether it's
 // missing or hidden. Only `out` says which sensors aren't to be blamed for that.
-pub type Masked { pub readonly values: List<F32>, pub readonly out: List<Size> }
+pub type Masked { pub readonly values: [F32], pub readonly out: [Size] }
   claim are_hidden(@values, @out)
 
-pub fn Masked.new(reading: [F32], out: [Size] = []) -> Masked {
-  proved require are_in_order(out, reading.size)
+// Takes what `blanked` returned. With no sensor out, that's the reading itself, and needs no copy.
+pub fn Masked.new(values: [F32], out: [Size] = []) -> Masked {
+  proved require are_hidden(values, out)
 
-  Masked { values: blanked(reading, out), out }
+  Masked { values, out }
 }
 
 // Returns a reading with no values for the sensors that are `out`, whatever its size.

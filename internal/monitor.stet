@@ -101,7 +101,7 @@ pub fn Monitor.observe(edit self, reading: [F32]) -> Verdict fails WrongReadingS
 
   // Their values have no part in the verdict, or in what the monitor is left with.
   claim if succeeds {
-    identical((result, self), outcome(old self, Masked.new(reading, @out_of_service)))
+    identical((result, self), outcome(old self, masking.blanked(reading, @out_of_service)))
   }
 
   // What came before has no part in the expected values.
@@ -165,15 +165,16 @@ pub fn Monitor.observe(edit self, reading: [F32]) -> Verdict fails WrongReadingS
   }
 
   @model.check_size(reading)
-  @take_in(Masked.new(reading, @out_of_service))
+  @take_in(masking.blanked(reading, @out_of_service))
 }
 
-fn Monitor.take_in(edit self, reading: Masked) -> Verdict {
-  proved require reading.values.size == @model.sensors.size, reading.out == @out_of_service
+fn Monitor.take_in(edit self, values: [F32]) -> Verdict {
+  proved require values.size == @model.sensors.size, masking.are_hidden(values, @out_of_service)
 
+  reading = Masked.new(values, @out_of_service)
   judge = in_use(@reduced, @model)
-  query = judge.predictor.query(reading.values)
-  proof predictor.state_is_tame(judge.predictor, reading.values, query.values)
+  query = judge.predictor.query(values)
+  proof predictor.state_is_tame(judge.predictor, values, query.values)
   expected = judge.predictor.predict(query, edit @workspace)
 
   // What's familiar is for the model to say. Any other judge counts in other units, so its query
@@ -181,7 +182,7 @@ fn Monitor.take_in(edit self, reading: Masked) -> Verdict {
   resemblance = if @reduced is none {
     @model.resemblance(reading, query)
   } else {
-    @model.resemblance(reading, @model.judge.predictor.query(reading.values))
+    @model.resemblance(reading, @model.judge.predictor.query(values))
   }
 
   at = @reading_count
@@ -194,7 +195,7 @@ fn Monitor.take_in(edit self, reading: Masked) -> Verdict {
     judge.isolate_deviations(slack, reading, query, expected, edit @workspace, edit @deviations)
     prove every sensor in @out_of_service { @deviations[sensor] - slack <= 0.0 }
 
-    @evidence.add(@deviations[..expected.size])
+    @evidence.add(@deviations[..values.size])
     @journal.note_diagnosis(at, @evidence.diagnosis, @evidence.alarmed)
   }
 
@@ -211,11 +212,11 @@ fn Monitor.take_in(edit self, reading: Masked) -> Verdict {
 fn in_use(reduced: Judge?, whole: Model) -> read Judge { reduced else whole.judge }
 
 // This is for claims, which can't call a function that edits its argument.
-fn outcome(take watcher: Monitor, reading: Masked) -> (Verdict, Monitor) {
-  proved require reading.values.size == watcher.model.sensors.size,
-    reading.out == watcher.out_of_service
+fn outcome(take watcher: Monitor, values: [F32]) -> (Verdict, Monitor) {
+  proved require values.size == watcher.model.sensors.size
+  proved require masking.are_hidden(values, watcher.out_of_service)
 
-  verdict = watcher.take_in(reading)
+  verdict = watcher.take_in(values)
   (verdict, watcher)
 }
 
@@ -339,8 +340,9 @@ pub spec fn deviations_in(watcher: Monitor, reading: [F32], expected: [F32]) -> 
 // claims.
 pub fn can_judge(watcher: Monitor, reading: [F32]) -> Bool {
   if reading.size != watcher.model.sensors.size { return false }
-  masked = Masked.new(reading, watcher.out_of_service)
-  watcher.model.resemblance(masked, watcher.model.judge.predictor.query(masked.values)) != :less
+  values = masking.blanked(reading, watcher.out_of_service)
+  masked = Masked.new(values, watcher.out_of_service)
+  watcher.model.resemblance(masked, watcher.model.judge.predictor.query(values)) != :less
 }
 
 pub spec fn Monitor.thresholds(self) -> Thresholds { @evidence.thresholds }
