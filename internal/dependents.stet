@@ -27,8 +27,9 @@ pub fn find(
   out: [Size] = [],
 ) -> List<List<Dependent>> {
   few = ways.map(way => {
-    step = way.sample.size.ceil_div(small_sample_size / ways.size)
-    way.sample.chunks(step).map(part => part[part.size - 1])
+    count = way.sample.rows.size
+    step = count.ceil_div(small_sample_size / ways.size)
+    way.sample.part(List.filled_by(count.ceil_div(step), at => min((at + 1) * step, count) - 1))
   })
 
   usual = few.map(sample => typical_errors(known, sample, out))

@@ -87,12 +87,12 @@ fn widened_ways(sensors: [Sensor], whole: Model, errors: Errors, out: [Size]) ->
 // whose spreads some of this one's readings will now be judged by.
 fn mistaken_for(known: Ways, way: Way, out: [Size]) -> List<Size?> {
   var counts = PerWay<Int>.filled_by(known.spreads.in_each.size, _ => 0)
-  for row in way.sample {
-    now = known.way_of(masking.blanked(row.values, out))
-    if now != known.way_of(row.values) { counts.at(now) += 1 }
+  for row in way.sample.rows {
+    now = known.way_of(masking.blanked(row, out))
+    if now != known.way_of(row) { counts.at(now) += 1 }
   }
 
-  known.all().filter(other => counts.at(other) * rows_per_mistake >= way.sample.size)
+  known.all().filter(other => counts.at(other) * rows_per_mistake >= way.sample.rows.size)
 }
 
 // The errors of a sensor that has lost what it was predicted from aren't noise, but its own ups and

@@ -29,8 +29,14 @@ pub type Predictor {
     every at, each in @sensors { identical(@memory.points[row][at], each.scale(state[at])) }
   }
 
-// A row of the history, and the predictor's state that's equal to it, if there is one.
-pub data Sampled { values: List<F32>, own_state: Size? }
+// Some rows of the history, and for each the predictor's state that's equal to it, if there is one.
+pub data Sample { rows: List<List<F32>>, own_states: List<Size?> }
+  where rows.size == own_states.size
+
+// Copies just the rows at these positions.
+pub fn Sample.part(self, positions: [Int]) -> Sample {
+  Sample { rows: positions.map(at => @rows[at]), own_states: positions.map(at => @own_states[at]) }
+}
 
 pub fn Predictor.new(take sensors: List<Sensor>, take states: List<List<F32>>) -> Predictor {
   proved require every state in states { sensor.is_in_trusted_ranges(state, sensors) }
@@ -90,11 +96,15 @@ pub fn Predictor.predict_without(
   @predict(query, edit workspace)
 }
 
-// Copies these rows of a history, and finds the first state that's equal to each.
-pub fn Predictor.sample(self, rows: [List<F32>], numbers: [Size]) -> List<Sampled> {
-  parallel.map(numbers, row => Sampled { values: rows[row], own_state: @find_state(rows[row]) })
+// Copies these rows of a history.
+pub fn Predictor.sample(self, rows: [List<F32>], numbers: [Size]) -> Sample {
+  Sample {
+    rows: parallel.map(numbers, row => rows[row]),
+    own_states: parallel.map(numbers, row => @find_state(rows[row])),
+  }
 }
 
+// Finds the first state that's equal to a row.
 fn Predictor.find_state(self, row: List<F32>) -> Size? {
   next = try @order.get(@order.partition_point(at => @states[at] < row))
   if @states[next] == row { Size(next) } else { none }
@@ -104,14 +114,16 @@ fn Predictor.find_state(self, row: List<F32>) -> Size? {
 // predicted from its own state, which would make the errors look smaller than a new reading's.
 pub fn Predictor.predict_each(
   self,
-  sample: [Sampled],
+  sample: Sample,
   out: [Size] = [],
   aside: Size? = none,
 ) -> List<List<F32>> {
-  batches = parallel.map(sample.chunks(batch_size).list(), batch => {
+  batches = parallel.filled_by(sample.rows.size.ceil_div(batch_size), batch => {
     var workspace = @memory.workspace()
-    batch.map(row => {
-      var query = @memory.query(masking.blanked(@gauges.state_of(row.values), out), row.own_state)
+    rows = sample.rows.chunk_up_to(batch, batch_size)
+    own_states = sample.own_states.chunk_up_to(batch, batch_size)
+    List.filled_by(rows.size, row => {
+      var query = @memory.query(masking.blanked(@gauges.state_of(rows[row]), out), own_states[row])
       if aside is some(at) { @memory.set_aside(at, edit query) }
       @predict(query, edit workspace)
     })

@@ -3,7 +3,7 @@ test "a row is matched with the first state that's equal to it" (picks: [(u8, u8
   rows: List<List<F32>> = picks.map(((a, b)) => [values[a % 4], values[b % 4]])
   states = rows[..rows.size / 2] + [[2.0, 2.0]]
   known = Predictor.new(List.filled(2, Sensor.new(0.0, 2.0)), states)
-  for at, row in known.sample(rows, List<Size>.filled_by(rows.size, at => at)) {
-    expect row.values == rows[at] and row.own_state == states.find(rows[at])
-  }
+  sample = known.sample(rows, List<Size>.filled_by(rows.size, at => at))
+  expect sample.rows == rows
+  for at, found in sample.own_states { expect found == states.find(rows[at]) }
 }

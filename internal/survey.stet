@@ -1,7 +1,7 @@
 // Measures how well each sensor is predicted in each way of running. A model keeps its survey, so
 // that it can be measured again without some sensors, and without the history.
 import parallel
-import ./predictor { Predictor, Sampled }
+import ./predictor { Predictor, Sample }
 import ./sampling { Samples }
 import ./typical
 import ./ways { Way }
@@ -26,10 +26,10 @@ pub fn Survey.of(known: Predictor, rows: [List<F32>], samples: Samples) -> Surve
     sample: thinned_sample(known, rows, way.rows),
   })
 
-  ways.retain(way => way.sample.size >= 2)
+  ways.retain(way => way.sample.rows.size >= 2)
   if ways.is_empty() {
     sample = thinned_sample(known, rows, samples.overall)
-    if sample.size < 2 { panic("the extremes are two states or more") }
+    if sample.rows.size < 2 { panic("the extremes are two states or more") }
     ways.push(Way { center: rows[0], row_count: rows.size, sample })
   }
 
@@ -39,10 +39,15 @@ pub fn Survey.of(known: Predictor, rows: [List<F32>], samples: Samples) -> Surve
 
 // Samples these rows, but keeps just one copy of each state. A rare state may have been logged for
 // hours on end, and its copies would make its errors look typical.
-pub fn thinned_sample(known: Predictor, rows: [List<F32>], numbers: [Size]) -> List<Sampled> {
-  var sample = known.sample(rows, numbers), seen = Set<Size>()
-  sample.retain(row => if row.own_state is some(state) { seen.add(state) } else { true })
-  sample
+pub fn thinned_sample(known: Predictor, rows: [List<F32>], numbers: [Size]) -> Sample {
+  sample = known.sample(rows, numbers)
+  var seen = Set<Size>(), kept = List<Int>()
+  for at, own_state in sample.own_states {
+    if own_state is some(state) and not seen.add(state) { continue }
+    kept.push(at)
+  }
+
+  if kept.size == numbers.size { sample } else { sample.part(kept) }
 }
 
 pub fn errors_in(ways: [Way], known: Predictor, out: [Size] = []) -> Errors {
@@ -53,14 +58,14 @@ pub fn errors_in(ways: [Way], known: Predictor, out: [Size] = []) -> Errors {
 // from the sensors that are `out` or `aside`.
 pub fn typical_errors(
   known: Predictor,
-  sample: [Sampled],
+  sample: Sample,
   out: [Size],
   aside: Size? = none,
 ) -> List<F64> {
   expected = known.predict_each(sample, out, aside)
   parallel.filled_by(known.sensors.size, at => {
-    typical.size_of(List.filled_by(sample.size, row => {
-      F64(sample[row].values[at]) - F64(expected[row][at])
+    typical.size_of(List.filled_by(sample.rows.size, row => {
+      F64(sample.rows[row][at]) - F64(expected[row][at])
     }))
   })
 }

@@ -2,7 +2,7 @@
 // sensors may be far quieter than a running one's, and neither should be judged by the other.
 import parallel
 import ./centers { Centers }
-import ./predictor { Sampled }
+import ./predictor { Sample }
 import ./sensor { Sensor }
 import ./typical
 import ./vectors
@@ -18,9 +18,9 @@ const pull = 0.6
 const fewest_reliable = 16
 
 // One way of running: the row at its center, about how many the history has, and a sample of them.
-pub data Way { center: List<F32>, row_count: Size, sample: List<Sampled> }
+pub data Way { center: List<F32>, row_count: Size, sample: Sample }
 
-pub fn Way.is_well_sampled(self) -> Bool { @sample.size >= fewest_reliable }
+pub fn Way.is_well_sampled(self) -> Bool { @sample.rows.size >= fewest_reliable }
 
 // Something that each way has, and that a reading which is in no way has too.
 pub data PerWay<T: Owned> { in_each: List<T>, in_none: T }
@@ -39,7 +39,7 @@ type Bounds { least: List<F32>, most: List<F32> } where least.size == most.size
 fn Bounds.of(way: Way) -> Bounds {
   var least = List<F32>(), most = List<F32>()
   for at in 0..way.center.size {
-    values = way.sample.map(row => F64(row.values[at]))
+    values = way.sample.rows.map(row => F64(row[at]))
     mean = values.sum() / F64(values.size)
     margin = bounds_factor * typical.size_of(values.map(value => value - mean))
     least.push(F32(mean - margin))
