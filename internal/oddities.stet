@@ -16,7 +16,9 @@ const rows_per_odd_row = 64
 // An error is common if one row in this many has one as large.
 const rows_per_common_error = 32
 
-// Links allow for a common error with this much to spare.
+// Rows are linked if they differ by up to this many common errors, since some healthy ones are a
+// little larger. With 1, one drawn history had 4% of its healthy running called unfamiliar. With 3,
+// a test in tests/rare_rows.tests fails.
 const common_error_margin = 1.5
 
 // Rough spreads will do, so they're measured on about this many rows, or on a quarter of the evened

@@ -9,6 +9,12 @@ import ./ways { Ways }
 // so a blend can be off by that much, and a drift in one sensor could put another more spreads off.
 const narrowest_share = 0.3
 
+// A way's own spreads affect no other, so it needs only this many eighths of the rows that it takes
+// to set a sensor's. That comes to a quarter of the rarest way that README.md covers, whose
+// noisiest part is then still allowed its noise. With no such floor, a few rows from starts hid a
+// drift while running. The exact size isn't critical, as the tests also pass with 8.
+const eighths_for_own_spreads = 3
+
 // A sensor's own spread comes from the noisiest ways that aren't rare.
 pub fn measured(surveyed: Survey, errors: Errors, sensor: Size) -> F64 {
   surveyed.widest(errors.map(way => way[sensor]))
@@ -36,7 +42,7 @@ pub fn by_way(sensors: [Sensor], surveyed: Survey) -> Ways {
 
 fn in_each_way(known: Sensor, at: Size, surveyed: Survey) -> List<F64> {
   errors = surveyed.errors.map(way => way[at])
-  most = surveyed.reached(errors, enough_for_own_spreads(surveyed))
+  most = surveyed.reached(errors, surveyed.enough * eighths_for_own_spreads / 8)
   List.filled_by(errors.size, way => {
     // One way's sample is small, so it isn't taken to be quieter than those that are like it.
     own = max(errors[way], typical.pooled(errors, errors[way]))
@@ -44,6 +50,3 @@ fn in_each_way(known: Sensor, at: Size, surveyed: Survey) -> List<F64> {
     known.spread_for(max(min(own, most), least))
   })
 }
-
-// A way needs fewer rows to set just its own spreads, but still more than a few.
-fn enough_for_own_spreads(surveyed: Survey) -> Size { surveyed.enough * 3 / 8 }
