@@ -34,13 +34,9 @@ pub fn Columns.new(points: [List<F32>]) -> Columns {
   values.reserve_exact(sensor_count * height)
   for sensor in 0..sensor_count {
     invariant values.size == sensor * height
-    invariant every done in 0..sensor { is_column(part(values, done, height), points, done) }
 
-    spec earlier = values
     column = column_of(points, sensor)
     values.extend(column)
-    proof vectors.other_parts_are_kept(earlier, values, sensor, height)
-    prove identical(part(values, sensor, height), column)
   }
 
   Columns { row_count, sensor_count, height, values, points: proof_only(points) }

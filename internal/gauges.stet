@@ -219,6 +219,7 @@ pub simd fn Gauges.deviations(
 
   var largest = [0.0; lanes]
   for at in 0..@banks.size {
+    // The banks before this one have their deviations.
     invariant if suits {
       every done in 0..at * lanes {
         identical(deviations[done], deviation_at(@sensors, spreads, reading, expected, done))

@@ -83,12 +83,6 @@ inline fn Memory.row(self, row: Size) -> [Vector] {
   claim row < @row_count and result.size == @width
   claim every at, vector in result { is_fold(vector, @points[row], at, @width) }
 
-  prove every at in 0..@width {
-    if row * @width + at < @rows.size {
-      identical(vector_in(@rows, row, at, @width), @rows[row * @width + at])
-    }
-  }
-
   @rows[row * @width..][..@width]
 }
 
@@ -254,12 +248,7 @@ inline fn count_uncompared(values: [F32]) -> Size {
   claim result == values.count(value => value.is_nan())
 
   var uncompared: Size = 0
-  for at, value in values {
-    invariant uncompared == values[..at].count(each => each.is_nan())
-
-    uncompared += Int(value.is_nan())
-  }
-
+  for value in values { uncompared += Int(value.is_nan()) }
   uncompared
 }
 

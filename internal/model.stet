@@ -31,6 +31,7 @@ pub type Model {
   claim history.are_among(@judge.predictor.states, @states)
   claim every state in @states { sensor.is_in_extremes(state, @sensors) }
 
+  // What's kept in two forms is never out of step.
   claim identical(@judge.predictor.sensors, @sensors)
   claim @reaches.values.size == @sensors.size
   claim every at, each in @sensors { identical(@reaches.values[at], each.scaled_reach()) }
@@ -67,11 +68,6 @@ spec fn is_any_near(
 
 // How much of a reading is within reach of a single trusted state.
 internal type Resemblance = whole | all_but_one_sensor | less
-
-// How far each value of a reading is from what was expected, in its way of running's spreads.
-pub spec fn Model.deviations(self, reading: [F32], expected: [F32], out: [Size]) -> [F64] {
-  @judge.deviations(reading, expected, out)
-}
 
 pub data WrongReadingSize { size: Size, sensor_count: Size }
 
@@ -120,14 +116,19 @@ pub spec fn Model.are_expected(self, values: [F32], reading: [F32], workspace: W
   @judge.predictor.are_expected(values, reading, workspace)
 }
 
-// This is for proved.stet, which can't read an internal field.
-pub spec fn judge_of(known: Model) -> Judge { known.judge }
-
 pub spec fn Model.new_space(self) -> Workspace { @judge.predictor.memory.workspace() }
 
 pub spec fn Model.skips_no_weight(self, reading: [F32], workspace: Workspace, sensor: Int) -> Bool {
   @judge.predictor.skips_no_weight(reading, workspace, sensor)
 }
+
+// How far each value of a reading is from what was expected, in its way of running's spreads.
+pub spec fn Model.deviations(self, reading: [F32], expected: [F32], out: [Size]) -> [F64] {
+  @judge.deviations(reading, expected, out)
+}
+
+// This is for proved.stet, which can't read an internal field.
+pub spec fn judge_of(known: Model) -> Judge { known.judge }
 
 // Says whether the conditions are like some in the history, and a trusted state is within reach
 // of the reading on every sensor. If not, the expected values are only those of the least distant

@@ -128,7 +128,6 @@ pub proof fn far_has_no_weight(nearest: F32, sensor_count: Size) {
   falling = 1.0 - (F32.infinity() - nearest) * slope
   similarity = if falling > 0.0 { falling } else { 0.0 }
   zero_squared(similarity)
-  zero_squared(similarity * similarity)
 }
 
 pub proof fn zero_squared(x: F32) {
